@@ -1,0 +1,40 @@
+// A slow and obvious search, written from the spec's words. It calls nothing of the program's.
+
+// With so few different bytes, generated texts often match, overlap and repeat.
+pub table Letter | byte: u8 {
+  a              | 'a'
+  b              | 'b'
+  line_feed      | '\n'
+  zero           | 0
+  high           | 0xff
+}
+
+pub fn spelled(letters: [Letter]) -> List<u8> { letters.map(letter => letter.byte) }
+
+// Returns every offset at which the query starts, even where two matches overlap.
+pub fn occurrences(text: [u8], query: [u8]) -> List<Int> {
+  var found = List<Int>()
+  for at in 0..=text.size - query.size {
+    if text[at..at + query.size] == query { found.push(at) }
+  }
+
+  found
+}
+
+// Marks each byte of each match, and returns the number and text of the lines that have a mark.
+pub fn matching_lines(text: [u8], query: [u8]) -> List<(Int, List<u8>)> {
+  var is_marked = List.filled(text.size, query.is_empty())
+  for at in occurrences(text, query) { is_marked[at..at + query.size].fill(true) }
+
+  var found = List<(Int, List<u8>)>(), line = List<u8>(), number = 1, has_mark = false
+  for at, byte in text {
+    has_mark = has_mark or is_marked[at]
+    if byte != '\n' { line.push(byte) }
+    if byte == '\n' or at == text.size - 1 {
+      if has_mark { found.push((number, line)) }
+      (line, number, has_mark) = ([], number + 1, false)
+    }
+  }
+
+  found
+}
