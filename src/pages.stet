@@ -1,0 +1,91 @@
+// Files that are written once and then read a part at a time. Each page ends with a checksum, so a
+// reader notices damage in whatever it uses, without reading the rest.
+import io
+import system
+import xxh
+
+const page_size = 4096
+const checksum_size = 8
+const payload_size = page_size - checksum_size
+const max_cached_pages = 64
+
+pub data Damaged { file: Text }
+
+pub Damaged is Shown {
+  fn text(self) -> LogLine { "{system.unquoted_line(@file)} is damaged" }
+}
+
+// The checksum covers where the page belongs too, so a page from another place doesn't pass.
+fn checksum(file_number: Size, page: Int, payload: [u8]) -> u64 {
+  xxh.xxh64(payload, u64(file_number).rotate_left(32) ^ u64(page))
+}
+
+// Saves the bytes that `fill` adds. After a crash, the file is either whole or missing.
+pub fn save(path: Path, file_number: Size, fill: fn(fn([u8]) fails io.Error) fails io.Error) {
+  io.save_with(path, write => {
+    var payload = List<u8>(), page = 0
+    fill(bytes => {
+      var rest = bytes
+      while payload.size + rest.size > payload_size {
+        room = payload_size - payload.size
+        payload.extend(rest[..room])
+        rest = rest[room..]
+        payload.put_le64(checksum(file_number, page, payload))
+        write(payload)
+        payload.clear()
+        page += 1
+      }
+
+      payload.extend(rest)
+    })
+
+    payload.put_le64(checksum(file_number, page, payload))
+    write(payload)
+  })
+}
+
+// Its offsets count only the bytes that were added, and not the checksums between them.
+pub type Reader {
+  file: io.File,
+  file_number: Size,
+  file_size: Size,
+  cache: Map<Int, List<u8>> = Map(),
+}
+
+pub fn open(path: Path, file_number: Size) -> Reader {
+  file = io.open(path)
+  file_size = file.size()
+  Reader { file, file_number, file_size }
+}
+
+pub fn Reader.damaged(self) -> Damaged { Damaged { file: @file.name } }
+
+// Returns the bytes from `start` up to `end`. Those may come from the file itself, so a range that
+// it doesn't have counts as damage.
+pub fn Reader.read(edit self, start: Int, end: Int) -> List<u8> {
+  if not (0 <= start <= end <= @file_size) { fail @damaged() }
+
+  var bytes = List<u8>()
+  bytes.reserve(end - start)
+  while bytes.size < end - start {
+    at = start + bytes.size
+    (page, offset) = (at / payload_size, at % payload_size)
+    if not @cache.has(page) { @load(page) }
+    part = @cache[page].slice(offset, min(offset + end - at, payload_size)) else fail @damaged()
+    bytes.extend(part)
+  }
+
+  bytes
+}
+
+fn Reader.load(edit self, page: Int) {
+  size = min(page_size, @file_size - page * page_size)
+  if size < checksum_size { fail @damaged() }
+  var payload = @file.read_exact(page * page_size, size) else fail @damaged()
+  saved_checksum = payload.load_le64(size - checksum_size)
+  payload.truncate(size - checksum_size)
+  if saved_checksum != checksum(@file_number, page, payload) { fail @damaged() }
+
+  if @cache.size == max_cached_pages { @cache.clear() }
+  @cache[page] = payload
+}

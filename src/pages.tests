@@ -1,0 +1,54 @@
+import system { FakeDisk }
+
+with Fs, Disk, FileInfo, FileControl = FakeDisk.new()
+
+// Saves a file of this size, in uneven parts, and returns what was added.
+fn save_sample(size: Size) -> List<u8> {
+  contents = List.filled_by(size, i => u8(i % 251))
+  save("f", 7, add => for part in contents.chunks(5000) { add(part) })
+  contents
+}
+
+test "a file reads back, wherever its last page ends" {
+  contents = save_sample(each(0, 1, payload_size - 1, payload_size, payload_size + 1, 300_000))
+  var reader = open("f", 7)
+  expect reader.read(0, contents.size) == contents
+  expect reader.read(0, contents.size + 1) fails Damaged { .. }
+}
+
+test "any range reads back" (ranges: List<(u16, u16)>) {
+  contents = save_sample(20_000)
+  var reader = open("f", 7)
+  for (a, b) in ranges {
+    start = Int(a) * 7 % contents.size
+    end = min(start + b, contents.size)
+    expect reader.read(start, end) == contents[start..end]
+  }
+}
+
+test "a changed byte spoils its own page alone" {
+  contents = save_sample(3 * payload_size)
+  offset = each(0, 100, payload_size, page_size - 1)
+  Fs.files["f"][page_size + offset] ^= 1
+  var reader = open("f", 7)
+  expect reader.read(payload_size, payload_size + 1) fails Damaged { file: "f" }
+  expect reader.read(0, payload_size) == contents[..payload_size]
+}
+
+test "a file that was cut short is damaged" {
+  contents = save_sample(2 * payload_size)
+  size = each(0, page_size, page_size + 3, 2 * page_size - 1)
+  Fs.files["f"].truncate(size)
+  var reader = open("f", 7)
+  expect reader.read(contents.size - 1, contents.size) fails Damaged { .. }
+}
+
+test "a page from another place or another file is damaged" {
+  _ = save_sample(2 * payload_size)
+  var renamed = open("f", 8)
+  expect renamed.read(0, 1) fails Damaged { .. }
+
+  Fs.files["f"].rotate_left(page_size)
+  var swapped = open("f", 7)
+  expect swapped.read(0, 1) fails Damaged { .. }
+}
