@@ -1,0 +1,13 @@
+// A document is a review comment or a patch: any bytes, under an id that the caller chooses.
+
+// An id is printed in each line of results, so it can't hold a tab or a line break.
+pub type Id = Text where is_id(it), "must be text with no control characters, and not empty"
+
+fn is_id(text: Str) -> Bool {
+  not text.is_empty() and text.chars.all(c => not c.is_unsafe_to_print())
+}
+
+pub data Document { id: Id, text: List<u8> }
+
+expect Id.of("review 12/comment:3 é") is not none
+expect Id.of(each("", "a\tb", "a\n", "\u{1b}[0m")) is none

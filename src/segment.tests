@@ -1,0 +1,34 @@
+import system { FakeDisk }
+import ./model { Letter, spelled }
+
+with Fs, Disk, FileInfo, FileControl = FakeDisk.new()
+
+// The documents' ids are 000, 002, 004 and so on.
+fn sealed(texts: [List<u8>]) -> Segment {
+  contents = List.filled_by(texts.size, i => Document { id: (2 * i).zero_pad(3), text: texts[i] })
+  seal(".", 1, contents)
+  open(".", 1)
+}
+
+test "documents read back" (letters: List<List<Letter>>) {
+  texts = letters.first_items(500).map(text => spelled(text))
+  var segment = sealed(texts)
+  expect segment.document_count == texts.size
+  for i, text in texts {
+    expect segment.id(i) == (2 * i).zero_pad(3)
+    expect segment.text(i) == text
+  }
+}
+
+test "only the ids that are there are found" {
+  var segment = sealed(List.filled(400, []))
+  expect segment.find(["0", "000", "001", "002", "0020", "500", "798", "799"]) == [0, 1, 250, 399]
+  expect segment.find([]).is_empty()
+}
+
+test "a file with good checksums and a wrong layout is damaged" {
+  size = each(u64(0), 16, 1 << 50, 1 << 63)
+  pages.save(path(".", 1), 1, add => for _ in Section.all { add(size.le_bytes()) })
+  var segment = open(".", 1) catch pages.Damaged(_) { return }
+  expect segment.id(0) fails pages.Damaged { .. }
+}
