@@ -1,0 +1,65 @@
+// The manifest says which segments make up an index, and which of their documents are masked. It's
+// the only file that is ever replaced, so saving it is what makes a change happen.
+import bitset { BitSet }
+import bytes { Bytes }
+import io
+import xxh
+import ./pages { Damaged }
+
+pub type SegmentSize = Size where it >= 1
+
+// What changes about a segment after it's sealed.
+pub data Listing {
+  number: Size,
+  live_size: Size,  // the total `Document.size` of those that aren't masked
+  masked: BitSet,   // the ordinals of the documents that have been edited or removed
+}
+
+pub type Manifest {
+  pub readonly segment_size: SegmentSize,  // a segment is sealed once its documents reach this size
+  // A number is never used again, so a reader can't take a new segment for one that was merged.
+  pub readonly next_number: Size = 1,
+  pub readonly listings: List<Listing> = [],
+}
+
+Manifest is Bytes { is_saved = true }
+
+pub fn Manifest.new(segment_size: SegmentSize) -> Manifest { Manifest { segment_size } }
+
+pub fn Manifest.lists(self, number: Size) -> Bool {
+  @listings.any(listing => listing.number == number)
+}
+
+// Lists the segment that has been sealed under `next_number`.
+pub fn Manifest.add_segment(edit self, size: Size) {
+  @listings.push(Listing { number: @next_number, live_size: size, masked: BitSet.new() })
+  @next_number += 1
+}
+
+// Masks a document of this size in `listings[at]`, unless it's masked already.
+pub fn Manifest.mask(edit self, at: Size, ordinal: Size, size: Size) {
+  edit listing = @listings[at]
+  if listing.masked.add(ordinal) { listing.live_size -= size }
+}
+
+const checksum_size = 8
+
+fn path(folder: Path) -> Path { "{folder}/manifest" }
+
+pub fn save(folder: Path, manifest: Manifest) {
+  var contents = bytes.encode(manifest)
+  contents.put_le64(xxh.xxh64(contents))
+  io.save(path(folder), contents)
+}
+
+// Returns none if the folder has no manifest.
+pub fn find(folder: Path) -> Manifest? {
+  contents = io.read(path(folder)) catch io.Error { reason: :missing, .. } { return none }
+  decode(contents) else fail Damaged { file: "{path(folder)}" }
+}
+
+fn decode(contents: [u8]) -> Manifest? {
+  body = try contents.slice(0, contents.size - checksum_size)
+  if contents.le64(body.size) != xxh.xxh64(body) { return none }
+  bytes.try_decode<Manifest>(body)
+}
