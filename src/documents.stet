@@ -9,5 +9,8 @@ fn is_id(text: Str) -> Bool {
 
 pub data Document { id: Id, text: List<u8> }
 
+// About how much of a segment a document fills. Even an empty one has an entry in two tables.
+pub fn size_of(id: Id, text_size: Size) -> Size { id.size + text_size + 16 }
+
 expect Id.of("review 12/comment:3 é") is not none
 expect Id.of(each("", "a\tb", "a\n", "\u{1b}[0m")) is none

@@ -11,7 +11,7 @@ pub type SegmentSize = Size where it >= 1
 // What changes about a segment after it's sealed.
 pub data Listing {
   number: Size,
-  live_size: Size,  // the total `Document.size` of those that aren't masked
+  live_size: Size,  // the total `documents.size_of` of those that aren't masked
   masked: BitSet,   // the ordinals of the documents that have been edited or removed
 }
 
@@ -51,6 +51,14 @@ pub fn save(folder: Path, manifest: Manifest) {
   contents.put_le64(xxh.xxh64(contents))
   io.save(path(folder), contents)
 }
+
+pub data NoIndex { folder: Text }
+
+pub NoIndex is Shown {
+  fn text(self) -> LogLine { "there's no index in {@folder}" }
+}
+
+pub fn load(folder: Path) -> Manifest { find(folder) else fail NoIndex { folder: "{folder}" } }
 
 // Returns none if the folder has no manifest.
 pub fn find(folder: Path) -> Manifest? {

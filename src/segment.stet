@@ -15,6 +15,12 @@ const suffix = ".segment"
 
 pub fn path(folder: Path, number: Size) -> Path { "{folder}/{number}{suffix}" }
 
+// Returns the number of the segment that has this file name, or none if it isn't a segment's.
+pub fn number_in(name: Str) -> Size? {
+  number = try Size.of(try (try name.strip_suffix(suffix)).parse_digits(10))
+  if name == "{number}{suffix}" { number } else { none }
+}
+
 pub fn seal(folder: Path, number: Size, contents: [Document]) {
   require every i in 1..contents.size { contents[i - 1].id < contents[i].id }
 
@@ -91,6 +97,12 @@ pub fn Segment.id(edit self, ordinal: Size) -> Id {
 }
 
 pub fn Segment.text(edit self, ordinal: Size) -> List<u8> { @item(:text_starts, :texts, ordinal) }
+
+pub fn Segment.text_size(edit self, ordinal: Size) -> Size {
+  start = @number(:text_starts, ordinal)
+  end = @number(:text_starts, ordinal + 1)
+  Size.of(end - start) else fail @file.damaged()
+}
 
 // Returns the ordinals of the documents that have one of these ids, which have to be in order.
 pub fn Segment.find(edit self, ids: [Id]) -> List<Size> {

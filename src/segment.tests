@@ -17,6 +17,7 @@ test "documents read back" (letters: List<List<Letter>>) {
   for i, text in texts {
     expect segment.id(i) == (2 * i).zero_pad(3)
     expect segment.text(i) == text
+    expect segment.text_size(i) == text.size
   }
 }
 
@@ -31,4 +32,9 @@ test "a file with good checksums and a wrong layout is damaged" {
   pages.save(path(".", 1), 1, add => for _ in Section.all { add(size.le_bytes()) })
   var segment = open(".", 1) catch pages.Damaged(_) { return }
   expect segment.id(0) fails pages.Damaged { .. }
+}
+
+test "only the names that `path` makes are segments'" {
+  expect number_in("12.segment") == 12
+  expect number_in(each("012.segment", ".segment", "-1.segment", "12", "manifest")) is none
 }
