@@ -2,6 +2,9 @@
 // if something went wrong.
 import cli
 import io
+import system
+import unix { Terminal }
+import ./display
 import ./documents { Id }
 import ./manifest { SegmentSize }
 import ./snapshot
@@ -18,15 +21,21 @@ type Command =
   | put(id: Id, file: cli.FileOrDash?)  // add or replace a document, from a file or standard input
   | remove(ids: Ids)                    // remove documents
   | get(id: Id)                         // print a document
+  | search(query: cli.AnyText, Search)  // print the id, number and text of each matching line
 
 data Init {
   segment_size: SegmentSize = 32 << 20,  // seal a segment once its documents reach this size
+}
+
+data Search {
+  ids: Bool,  // print only the ids of the documents that match
 }
 
 type Ids = List<Id> where it.size > 0
 
 Options is cli.Cli { index as "INDEX", command as "COMMAND" }
 Init is cli.Cli { segment_size as "--segment-size BYTES" }
+Search is cli.Cli { ids as "-l --ids" }
 
 const found_nothing: u8 = 1
 const failed: u8 = 2
@@ -42,6 +51,7 @@ fn run(folder: Path, command: Command) -> u8 {
     :put(id, file) => put(folder, id, file?.path())
     :remove(ids) => writer.change(folder, (edit change) => for id in ids { change.remove(id) })
     :get(id) => return get(folder, id)
+    :search(query, options) => return search(folder, system.raw_name_bytes(query.text()), options)
   }
 
   0
@@ -57,4 +67,15 @@ fn get(folder: Path, id: Id) -> u8 {
   text = index.get(id) else return io.report(found_nothing, "revgrep: there's no document {id}")
   io.with_stdout(print => print(text))
   0
+}
+
+fn search(folder: Path, query: [u8], options: Search) -> u8 {
+  var index = snapshot.open(folder), exit_code = found_nothing
+  is_terminal = Terminal.is_terminal(:output)
+  io.with_stdout(print => index.search(query, (id, text) => {
+    exit_code = 0
+    if options.ids { print("{id}\n") } else { display.matches(id, text, query, is_terminal, print) }
+  }))
+
+  exit_code
 }

@@ -49,3 +49,29 @@ test "mistakes are reported" with scenarios {
     expect run_command("i get a") == failure("i/manifest is damaged")
   })
 }
+
+test "a search shows the matching lines of live documents, in the order of their ids"
+    with scenarios {
+  with_index(scene: () => {
+    store("p1", "@@ -1 +1 @@\n-x = parse_hdr(b)?;\n+x = parse_header(b)?;\n")
+    store("c1", "Why not\nparse_head?")
+    expect output("i search rse_hea") == "c1\t2\tparse_head?\np1\t3\t+x = parse_header(b)?;\n"
+    expect output("i search ')?;' --ids") == "p1\n"
+    expect output("i search '-x ='") == "p1\t2\t-x = parse_hdr(b)?;\n"
+    expect output("i search -l ''") == "c1\np1\n"
+    expect run_command("i search -- --ids") == CommandResult { exit_code: 1 }
+
+    store("c1", "Thanks, parse_header is clearer")
+    expect output("i remove p1") == ""
+    expect output("i search rse_hea") == "c1\t1\tThanks, parse_header is clearer\n"
+    expect run_command("i search Why") == CommandResult { exit_code: 1 }
+  })
+}
+
+test "a comment can't send commands to a terminal, but a pipe gets its bytes" with scenarios {
+  with_index(scene: () => {
+    store("c1", "\tx\u{1b}[2J\r\n")
+    expect output("i search x") == "c1\t1\t\tx\u{1b}[2J\r\n"
+    expect run_command("i search x", has_terminal: true).stdout == "c1\t1\t\tx\u{fffd}[2J\n"
+  })
+}

@@ -38,3 +38,9 @@ pub fn matching_lines(text: [u8], query: [u8]) -> List<(Int, List<u8>)> {
 
   found
 }
+
+// Returns the id and text of each document that has the query, in the order of the ids.
+pub fn search(live: Map<Text, List<u8>>, query: [u8]) -> List<(Text, List<u8>)> {
+  ids = live.keys().sorted().filter(id => not occurrences(live[id], query).is_empty())
+  ids.map(id => (copy id, copy live[id]))
+}

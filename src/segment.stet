@@ -91,6 +91,8 @@ fn Segment.item(edit self, starts: Section, items: Section, index: Size) -> List
   @read(items, start, end)
 }
 
+pub fn Segment.all_ordinals(self) -> List<Size> { List.filled_by(@document_count, i => i) }
+
 pub fn Segment.id(edit self, ordinal: Size) -> Id {
   id = @item(:id_starts, :ids, ordinal).into_text() else fail @file.damaged()
   Id.of(id) else fail @file.damaged()

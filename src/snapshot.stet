@@ -26,3 +26,38 @@ pub fn Snapshot.get(edit self, id: Id) -> List<u8>? {
 
   none
 }
+
+// Passes `found` the id and text of each live document that has the query, in the order of the ids.
+pub fn Snapshot.search<E>(edit self, query: [u8], found: fn(Id, [u8]) fails E) {
+  candidates = @parts.map(part => part.live(part.segment.all_ordinals()))
+  @each_in_order(candidates, (id, text) => if text.contains(query) { found(id, text) })
+}
+
+fn Part.live(self, ordinals: [Size]) -> List<Size> {
+  ordinals.filter(ordinal => not @listing.masked.has(ordinal))
+}
+
+// The next document of one part, which is `ordinals[part][at]`.
+type Head { id: Id, part: Size, at: Size }
+
+fn is_before(a: Head, b: Head) -> Bool { a.id < b.id }
+
+// Visits the documents that have these ordinals in each part, in the order of their ids. Only one
+// is in memory at a time.
+fn Snapshot.each_in_order<E>(edit self, ordinals: [List<Size>], visit: fn(Id, [u8]) fails E) {
+  var heads = Heap<Head>()
+  for part in 0..@parts.size {
+    first = ordinals[part].first() else continue
+    heads.push(Head { id: @parts[part].segment.id(first), part, at: 0 }, is_before)
+  }
+
+  while heads.pop(is_before) is some(head) {
+    if heads.peek() is some(next) and next.id == head.id { panic("a document has two live forms") }
+
+    edit sealed = @parts[head.part].segment
+    visit(head.id, sealed.text(ordinals[head.part][head.at]))
+    if ordinals[head.part].get(head.at + 1) is some(ordinal) {
+      heads.push(Head { id: sealed.id(ordinal), part: head.part, at: head.at + 1 }, is_before)
+    }
+  }
+}

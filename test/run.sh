@@ -21,6 +21,10 @@ expect_exit 0 "$PROGRAM" index put a document
 expect_exit 0 "$PROGRAM" index get b
 cmp document out
 
+# A query needn't be UTF-8.
+expect_exit 0 "$PROGRAM" index search "$(printf 'af\351')"
+printf 'a\t1\tcaf\351\000\nb\t1\tcaf\351\000\n' | cmp - out
+
 expect_exit 0 "$PROGRAM" index remove a
 expect_exit 1 "$PROGRAM" index get a
 expect_exit 2 "$PROGRAM" missing get a

@@ -1,0 +1,63 @@
+import system { FakeDisk }
+import ./model { Letter, spelled }
+import ./writer
+
+with Fs, Disk, FileInfo, FileControl = FakeDisk.new()
+
+fn Snapshot.results(edit self, query: [u8]) -> List<(Text, List<u8>)> {
+  var found = List<(Text, List<u8>)>()
+  @search(query, (id, text) => found.push((copy id, copy text)))
+  found
+}
+
+// With only a few ids, most puts are edits.
+type Name = ann | bob | cy | di | ed
+type Edit = put(Name, List<Letter>) | remove(Name)
+
+// Makes one change, both to the index and to the model's documents.
+fn make_edits(edits: [Edit], edit live: Map<Text, List<u8>>) {
+  writer.change(
+    "index",
+    (edit change) => for each_edit in edits {
+      match each_edit {
+        :put(who, letters) => {
+          change.put(who.name, spelled(letters))
+          live[who.name] = spelled(letters)
+        }
+        :remove(who) => {
+          change.remove(who.name)
+          _ = live.swap_remove(who.name)
+        }
+      }
+    },
+  )
+}
+
+// Returns the start and the end of each document that was ever put, at several lengths. So some
+// queries are only in old forms, and some only across the end of a document.
+fn queries_for(changes: [List<Edit>]) -> Set<List<u8>> {
+  var queries = Set<List<u8>>()
+  for each_edit in changes.flatten() {
+    :put(_, letters) = each_edit else continue
+    text = spelled(letters)
+    for size in [0, 1, 2, 3, 4, 9] {
+      queries.add(copy text.first_items(size))
+      queries.add(copy text.last_items(size))
+      queries.add(text.last_items(size) + [0])
+    }
+  }
+
+  queries
+}
+
+type Few<T> = List<T> where it.size <= 12
+
+test "after any changes, a search finds what a scan does" (changes: Few<Few<Edit>>, size: u8) {
+  writer.create("index", Int(size) + 1)
+  var live = Map<Text, List<u8>>()
+  for edits in changes { make_edits(edits, edit live) }
+
+  var index = open("index")
+  for who in Name.all { expect index.get(who.name) == live.get(who.name) }
+  for query in queries_for(changes) { expect index.results(query) == model.search(live, query) }
+}
