@@ -38,3 +38,27 @@ test "only the names that `path` makes are segments'" {
   expect number_in("12.segment") == 12
   expect number_in(each("012.segment", ".segment", "-1.segment", "12", "manifest")) is none
 }
+
+fn trigram(text: Str) -> Trigram { trigrams.at(text, 0) }
+
+test "a segment has the count and the positions of each trigram" {
+  var segment = sealed([copy "abcabc".bytes, [], copy "abd".bytes, copy "abc".bytes])
+  abc = segment.look_up(trigram("abc"), trigram("abc"))
+  expect abc.count == 3 and segment.positions_of(abc) == [0, 3, 9]
+
+  both = segment.look_up(trigram("aba"), trigram("abz"))
+  expect both.count == 4 and segment.positions_of(both) == [0, 3, 6, 9]
+
+  absent = trigram(each("aaa", "abe", "zzz"))
+  nothing = segment.look_up(absent, absent)
+  expect nothing.count == 0 and segment.positions_of(nothing).is_empty()
+}
+
+test "positions lead to their documents, and never to an empty one" (sizes: List<u8>, step: u8) {
+  texts = sizes.first_items(500).map(size => List.filled(size % 4, u8('a')))
+  var segment = sealed(texts), owners = List<Size>()
+  for ordinal, text in texts { owners.grow_by(text.size, ordinal) }
+
+  places = List.filled_by(owners.size, i => Size(i)).filter(i => i % (step % 7 + 1) == 0)
+  expect segment.ordinals_at(places) == Set.of(places.map(i => owners[i])).keys()
+}
