@@ -1,6 +1,7 @@
 // Reads an index as it was at one moment. Readers take no lock, so they never hold up a change.
 import ./documents { Id }
 import ./manifest { Listing }
+import ./narrowing { Plan }
 import ./segment { Segment }
 
 pub data Part { listing: Listing, segment: Segment }
@@ -29,12 +30,17 @@ pub fn Snapshot.get(edit self, id: Id) -> List<u8>? {
 
 // Passes `found` the id and text of each live document that has the query, in the order of the ids.
 pub fn Snapshot.search<E>(edit self, query: [u8], found: fn(Id, [u8]) fails E) {
-  candidates = @parts.map(part => part.live(part.segment.all_ordinals()))
+  var candidates = List<List<Size>>()
+  for edit part in @parts {
+    plan = narrowing.plan(edit part.segment, query)
+    candidates.push(part.candidates(plan))
+  }
+
   @each_in_order(candidates, (id, text) => if text.contains(query) { found(id, text) })
 }
 
-fn Part.live(self, ordinals: [Size]) -> List<Size> {
-  ordinals.filter(ordinal => not @listing.masked.has(ordinal))
+fn Part.candidates(edit self, plan: Plan) -> List<Size> {
+  narrowing.candidates(edit @segment, plan).filter(ordinal => not @listing.masked.has(ordinal))
 }
 
 // The next document of one part, which is `ordinals[part][at]`.

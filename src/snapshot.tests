@@ -61,3 +61,16 @@ test "after any changes, a search finds what a scan does" (changes: Few<Few<Edit
   for who in Name.all { expect index.get(who.name) == live.get(who.name) }
   for query in queries_for(changes) { expect index.results(query) == model.search(live, query) }
 }
+
+test "a survivor that has only the rarest pieces isn't a result" {
+  writer.create("index", 1000)
+  writer.change("index", (edit change) => {
+    change.put("near", copy "abcdefX".bytes)
+    change.put("other", copy "efg efg".bytes)
+  })
+
+  var index = open("index")
+  plan = narrowing.plan(edit index.parts[0].segment, "abcdefg")
+  expect index.parts[0].candidates(plan) == [0]
+  expect index.results("abcdefg").is_empty()
+}

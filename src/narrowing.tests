@@ -1,0 +1,44 @@
+import system { FakeDisk }
+import ./documents { Document }
+
+with Fs, Disk, FileInfo, FileControl = FakeDisk.new()
+
+fn segment_of(texts: [Text]) -> Segment {
+  contents =
+    List.filled_by(texts.size, i => Document { id: i.zero_pad(4), text: copy texts[i].bytes })
+  segment.seal(".", 1, contents)
+  segment.open(".", 1)
+}
+
+// Returns the offset and count of each clue, or none for a scan.
+fn clues_for(texts: [Text], query: Str) -> List<(Size, Size)>? {
+  var sealed = segment_of(texts)
+  :intersect(clues) = plan(edit sealed, query) else return none
+  clues.map(clue => (clue.offset, clue.entries.count))
+}
+
+fn survivors(texts: [Text], query: Str) -> List<Size> {
+  var sealed = segment_of(texts)
+  chosen = plan(edit sealed, query)
+  candidates(edit sealed, chosen)
+}
+
+test "each segment chooses from its own counts" {
+  expect clues_for(["abcd", "abc abc"], "abcd") == [(1, 1), (0, 3)]
+  expect clues_for(["abcd", "bcd bcd"], "abcd") == [(0, 1), (1, 3)]
+}
+
+test "a trigram that the segment lacks rules all of it out" {
+  expect clues_for(["abc cde"], "abcde") == [(1, 0)]
+  expect survivors(["abc cde"], "abcde").is_empty()
+}
+
+test "the trigrams have to be at the right distances" {
+  expect survivors(["abc bcd", "bcd abc", "..abcd", "bcd", "abcd"], "abcd") == [2, 4]
+}
+
+test "a segment that's mostly the query is scanned" {
+  texts: List<Text> = ["b", "a".repeat(2000)]
+  expect clues_for(texts, "aaaa") is none
+  expect survivors(texts, "aaaa") == [0, 1]
+}

@@ -1,0 +1,34 @@
+// Chooses which of a query's trigrams to look for in one segment.
+
+// The trigram that's `offset` bytes into the query, and how often the segment has it.
+pub data Piece { offset: Size, count: Size }
+
+// By then, nearly all of the survivors are true matches.
+pub const max_pieces = 4
+
+// Reading this many positions takes about as long as checking one survivor. So a list that's this
+// many times longer than the shortest costs more than it could save.
+pub const max_ratio = 256
+
+// Returns the rarest pieces, with the rarest of all first. `counts` has one for each offset.
+pub fn choose(counts: [Size]) -> List<Piece> {
+  require not counts.is_empty()
+
+  var pieces = List.filled_by(counts.size, offset => Piece { offset, count: counts[offset] })
+  pieces.sort_by(piece => piece.count)
+  var chosen = 1
+  while chosen < min(pieces.size, max_pieces)
+      and pieces[chosen].count / max_ratio < pieces[0].count {
+    chosen += 1
+  }
+
+  pieces.truncate(chosen)
+  pieces
+}
+
+fn offsets(counts: [Size]) -> List<Size> { choose(counts).map(piece => piece.offset) }
+
+expect offsets([90, 7, 50, 3, 80, 20]) == [3, 1, 5, 2]
+expect offsets([5, 5, 5, 5, 5]) == [0, 1, 2, 3]
+expect offsets([512, 2, 511]) == [1, 2]
+expect offsets([9, 0, 0, 1]) == [1]
