@@ -13,7 +13,7 @@ pub type Plan =
   | intersect(clues: List<Clue>)  // the rarest comes first
 
 pub fn plan(edit sealed: Segment, query: [u8]) -> Plan {
-  if query.size < 3 { return :scan }
+  if query.is_empty() { return :scan }
 
   clues = rarest_clues(edit sealed, query)
   if is_too_common(clues[0].entries.count, sealed.position_count) {
@@ -26,11 +26,12 @@ pub fn plan(edit sealed: Segment, query: [u8]) -> Plan {
 // Such a list would take more time and memory than the text that it stands for.
 fn is_too_common(count: Size, position_count: Size) -> Bool { count > 1000 + position_count / 16 }
 
+// A query of one or two bytes has a single clue, which is all the trigrams that begin with it.
 fn rarest_clues(edit sealed: Segment, query: [u8]) -> List<Clue> {
   var entries = List<Entries>()
-  for offset in 0..query.size - 2 {
-    trigram = trigrams.at(query, offset)
-    entries.push(sealed.look_up(trigram, trigram))
+  for offset in 0..max(query.size - 2, 1) {
+    (low, high) = trigrams.starting_with(query[offset..].first_items(3))
+    entries.push(sealed.look_up(low, high))
     if entries[offset].count == 0 { break }  // Nothing is rarer, and the segment has no match.
   }
 

@@ -42,3 +42,12 @@ test "a segment that's mostly the query is scanned" {
   expect clues_for(texts, "aaaa") is none
   expect survivors(texts, "aaaa") == [0, 1]
 }
+
+test "a short query uses the index too, even at the end of a document" {
+  texts: List<Text> = ["a?", "?", "!?!", "??x", "", "none"]
+  expect clues_for(texts, "?") == [(0, 5)]
+  expect survivors(texts, "?") == [0, 1, 2, 3]
+  expect survivors(texts, "?!") == [2]
+  expect survivors(texts, "ne") == [5]
+  expect clues_for(texts, "") is none
+}

@@ -14,6 +14,14 @@ pub fn at(text: [u8], offset: Int) -> Trigram {
   Int(text[offset]) * 65536 + Int(second) * 256 + third
 }
 
+// Returns the lowest and the highest trigram that begin with these bytes.
+pub fn starting_with(prefix: [u8]) -> (Trigram, Trigram) {
+  require 1 <= prefix.size <= 3
+
+  low = at(prefix, 0)
+  (low, low + [0xffff, 0xff, 0][prefix.size - 1])
+}
+
 pub fn bytes_of(trigram: Trigram) -> [u8; 3] {
   [u8(trigram / 65536), u8(trigram / 256 % 256), u8(trigram % 256)]
 }
