@@ -22,6 +22,8 @@ type Command =
   | remove(ids: Ids)                    // remove documents
   | get(id: Id)                         // print a document
   | search(query: cli.AnyText, Search)  // print the id, number and text of each matching line
+  | explain(query: cli.AnyText)         // show how each segment narrows a search
+  | status                              // list the segments
 
 data Init {
   segment_size: SegmentSize = 32 << 20,  // seal a segment once its documents reach this size
@@ -51,11 +53,16 @@ fn run(folder: Path, command: Command) -> u8 {
     :put(id, file) => put(folder, id, file?.path())
     :remove(ids) => writer.change(folder, (edit change) => for id in ids { change.remove(id) })
     :get(id) => return get(folder, id)
-    :search(query, options) => return search(folder, system.raw_name_bytes(query.text()), options)
+    :search(query, options) => return search(folder, bytes_of(query), options)
+    :explain(query) => explain(folder, bytes_of(query))
+    :status => for part in snapshot.open(folder).parts { Console.print(display.status(part)) }
   }
 
   0
 }
+
+// A query is exactly what was typed, even if that isn't UTF-8.
+fn bytes_of(query: cli.AnyText) -> List<u8> { system.raw_name_bytes(query.text()) }
 
 fn put(folder: Path, id: Id, file: Path?) {
   text = io.reader_or_stdin(file).read_all()
@@ -78,4 +85,9 @@ fn search(folder: Path, query: [u8], options: Search) -> u8 {
   }))
 
   exit_code
+}
+
+fn explain(folder: Path, query: [u8]) {
+  var index = snapshot.open(folder)
+  for how in index.explain(query) { Console.print(display.explanation(how, query)) }
 }

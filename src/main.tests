@@ -75,3 +75,20 @@ test "a comment can't send commands to a terminal, but a pipe gets its bytes" wi
     expect run_command("i search x", has_terminal: true).stdout == "c1\t1\t\tx\u{fffd}[2J\n"
   })
 }
+
+test "explain and status describe each segment" with scenarios {
+  with_index(scene: () => {
+    store("a", "abcd abc")
+    store("b", "abcd bcd")
+    expect output("i explain abcd").lines() == [
+      `segment 1: "bcd" at 1 (1), "abc" at 0 (2); 1 document to check`,
+      `segment 2: "abc" at 0 (1), "bcd" at 1 (2); 1 document to check`,
+    ]
+
+    expect output("i remove a") == ""
+    expect output("i status") == "segment 1: 0 live, 1 masked\nsegment 2: 1 live, 0 masked\n"
+    expect output("i explain ''")
+      == "segment 1: scan; 0 documents to check\nsegment 2: scan; 1 document to check\n"
+    expect output("i explain '\"é'").starts_with(`segment 1: "\"\xc3\xa9" at 0 (0);`)
+  })
+}

@@ -67,3 +67,17 @@ fn Snapshot.each_in_order<E>(edit self, ordinals: [List<Size>], visit: fn(Id, [u
     }
   }
 }
+
+// How a search goes in one segment: its plan, and how many live documents it has to check.
+pub data Explanation { number: Size, plan: Plan, candidate_count: Size }
+
+pub fn Snapshot.explain(edit self, query: [u8]) -> List<Explanation> {
+  var explanations = List<Explanation>()
+  for edit part in @parts {
+    plan = narrowing.plan(edit part.segment, query)
+    candidate_count = part.candidates(plan).size
+    explanations.push(Explanation { number: part.listing.number, plan, candidate_count })
+  }
+
+  explanations
+}
