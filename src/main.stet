@@ -24,6 +24,7 @@ type Command =
   | search(query: cli.AnyText, Search)  // print the id, number and text of each matching line
   | explain(query: cli.AnyText)         // show how each segment narrows a search
   | status                              // list the segments
+  | merge                               // drop the masked documents, and join the small segments
 
 data Init {
   segment_size: SegmentSize = 32 << 20,  // seal a segment once its documents reach this size
@@ -52,6 +53,7 @@ fn run(folder: Path, command: Command) -> u8 {
     :init(init) => writer.create(folder, init.segment_size)
     :put(id, file) => put(folder, id, file?.path())
     :remove(ids) => writer.change(folder, (edit change) => for id in ids { change.remove(id) })
+    :merge => writer.change(folder, (edit change) => change.merge())
     :get(id) => return get(folder, id)
     :search(query, options) => return search(folder, bytes_of(query), options)
     :explain(query) => explain(folder, bytes_of(query))

@@ -92,3 +92,13 @@ test "explain and status describe each segment" with scenarios {
     expect output("i explain '\"é'").starts_with(`segment 1: "\"\xc3\xa9" at 0 (0);`)
   })
 }
+
+test "a merge changes no answer" with scenarios {
+  with_index(scene: () => {
+    for (id, text) in [("b", "one"), ("a", "once"), ("b", "only")] { store(id, text) }
+    expect output("i search on") == "a\t1\tonce\nb\t1\tonly\n"
+    expect output("i merge") == ""
+    expect output("i search on") == "a\t1\tonce\nb\t1\tonly\n"
+    expect output("i status") == "segment 4: 2 live, 0 masked\n"
+  })
+}

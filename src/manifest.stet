@@ -42,6 +42,10 @@ pub fn Manifest.mask(edit self, at: Size, ordinal: Size, size: Size) {
   if listing.masked.add(ordinal) { listing.live_size -= size }
 }
 
+pub fn Manifest.remove_segment(edit self, number: Size) {
+  @listings.retain(listing => listing.number != number)
+}
+
 const checksum_size = 8
 
 fn path(folder: Path) -> Path { "{folder}/manifest" }

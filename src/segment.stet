@@ -4,6 +4,7 @@
 //
 // The file begins with the size of each section, and the sections follow in the same order. Every
 // number outside a position list takes 8 bytes, lowest first.
+import io
 import ./documents { Document, Id }
 import ./gallop { first_reached }
 import ./pages
@@ -24,13 +25,15 @@ type Section =
 const number_size = 8
 const suffix = ".segment"
 
-pub fn path(folder: Path, number: Size) -> Path { "{folder}/{number}{suffix}" }
+fn path(folder: Path, number: Size) -> Path { "{folder}/{number}{suffix}" }
 
 // Returns the number of the segment that has this file name, or none if it isn't a segment's.
 pub fn number_in(name: Str) -> Size? {
   number = try Size.of(try (try name.strip_suffix(suffix)).parse_digits(10))
   if name == "{number}{suffix}" { number } else { none }
 }
+
+pub fn remove(folder: Path, number: Size) { io.remove(path(folder, number)) }
 
 pub fn seal(folder: Path, number: Size, contents: [Document]) {
   require every i in 1..contents.size { contents[i - 1].id < contents[i].id }

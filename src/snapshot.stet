@@ -1,4 +1,5 @@
 // Reads an index as it was at one moment. Readers take no lock, so they never hold up a change.
+import io
 import ./documents { Id }
 import ./manifest { Listing }
 import ./narrowing { Plan }
@@ -6,15 +7,30 @@ import ./segment { Segment }
 
 pub data Part { listing: Listing, segment: Segment }
 
-// Later changes don't affect a snapshot, since a sealed file never changes.
+// Later changes don't affect a snapshot. A sealed file never changes, and one that's open can still
+// be read after a merge has removed it.
 pub type Snapshot { pub readonly parts: List<Part> }
 
 pub fn open(folder: Path) -> Snapshot {
-  parts = manifest.load(folder).listings.map(listing => {
-    Part { listing, segment: segment.open(folder, listing.number) }
-  })
+  loop {
+    listings = manifest.load(folder).listings
+    return of(folder, listings) catch io.Error(e) {
+      // A merge may have removed a segment since the manifest was read. If not, one has been lost.
+      latest = manifest.load(folder)
+      if e.reason is :missing and listings.any(listing => not latest.lists(listing.number)) {
+        continue
+      }
 
-  Snapshot { parts }
+      fail e
+    }
+  }
+}
+
+// Opens just these segments.
+pub fn of(folder: Path, listings: [Listing]) -> Snapshot {
+  Snapshot {
+    parts: listings.map(listing => Part { listing, segment: segment.open(folder, listing.number) }),
+  }
 }
 
 // Returns the text of the live document that has this id.

@@ -12,7 +12,7 @@ fn Snapshot.results(edit self, query: [u8]) -> List<(Text, List<u8>)> {
 
 // With only a few ids, most puts are edits.
 type Name = ann | bob | cy | di | ed
-type Edit = put(Name, List<Letter>) | remove(Name)
+type Edit = put(Name, List<Letter>) | remove(Name) | merge
 
 // Makes one change, both to the index and to the model's documents.
 fn make_edits(edits: [Edit], edit live: Map<Text, List<u8>>) {
@@ -28,6 +28,7 @@ fn make_edits(edits: [Edit], edit live: Map<Text, List<u8>>) {
           change.remove(who.name)
           _ = live.swap_remove(who.name)
         }
+        :merge => change.merge()
       }
     },
   )
@@ -73,4 +74,24 @@ test "a survivor that has only the rarest pieces isn't a result" {
   plan = narrowing.plan(edit index.parts[0].segment, "abcdefg")
   expect index.parts[0].candidates(plan) == [0]
   expect index.results("abcdefg").is_empty()
+}
+
+test "a snapshot outlasts an edit and a merge" {
+  writer.create("index", 1000)
+  writer.change("index", (edit change) => change.put("a", "old form".repeat(2000).into_bytes()))
+  var before = open("index")
+  writer.change("index", (edit change) => {
+    change.put("a", copy "new form".bytes)
+    change.merge()
+  })
+
+  expect not io.exists("index/1.segment")
+  expect before.results("form") == [("a", "old form".repeat(2000).into_bytes())]
+}
+
+test "a lost segment is an error" {
+  writer.create("index", 1000)
+  writer.change("index", (edit change) => change.put("a", []))
+  io.remove("index/1.segment")
+  expect open("index") fails io.Error { reason: :missing, .. }
 }

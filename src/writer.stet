@@ -1,9 +1,12 @@
 // Changes an index. A change seals new segments, which nobody can see yet, and then saves one
 // manifest that both lists them and masks the documents that they replace.
+import file_changes
 import io
 import ./documents { Document, Id }
-import ./manifest { Manifest, SegmentSize }
+import ./manifest { Listing, Manifest, SegmentSize }
+import ./merge_policy
 import ./segment
+import ./snapshot
 
 pub data ManifestLost { folder: Text }
 
@@ -31,10 +34,39 @@ pub fn create(folder: Path, segment_size: SegmentSize) {
 pub fn change<E>(folder: Path, fill: fn(edit Change) fails E) {
   _ = manifest.load(folder)  // This says that there's no index more clearly than the lock would.
   _lock = io.lock("{folder}/")
+
+  // A change that was killed may have left files, and this one may need their space.
+  _ = file_changes.remove_temps(folder)
+  remove_unlisted(folder)
+
+  changed = prepare(folder, fill) catch e {
+    // The first failure matters more, and the next change retries.
+    remove_unlisted(folder) catch _ {}
+    fail e
+  }
+
+  manifest.save(folder, changed)
+  remove_unlisted(folder)
+}
+
+// Seals the change's segments, and returns the manifest that would make it happen.
+fn prepare<E>(folder: Path, fill: fn(edit Change) fails E) -> Manifest {
   var draft = Change { folder, manifest: manifest.load(folder) }
   fill(edit draft)
   draft.flush()
-  manifest.save(folder, draft.manifest)
+  draft.manifest
+}
+
+// Removes the segments that were merged, and those of changes that didn't happen.
+fn remove_unlisted(folder: Path) {
+  saved = manifest.load(folder)
+  numbers = io.list_names(folder).filter_map(name => segment.number_in(name))
+  unlisted = numbers.filter(number => not saved.lists(number))
+  if unlisted.is_empty() { return }
+
+  // If its writer was killed, a power cut could still bring back a manifest that lists them.
+  io.sync(folder)
+  for number in unlisted { segment.remove(folder, number) }
 }
 
 pub type Change {
@@ -48,6 +80,12 @@ pub type Change {
 pub fn Change.put(edit self, id: Id, take text: List<u8>) { @set(id, text) }
 
 pub fn Change.remove(edit self, id: Id) { @set(id, none) }
+
+// Rewrites the index without its masked documents, and with its small segments joined.
+pub fn Change.merge(edit self) {
+  @flush()
+  @rewrite(merge_policy.worth_merging(@manifest))
+}
 
 fn Change.set(edit self, id: Id, take text: List<u8>?) {
   @pending_size += documents.size_of(id, text?.size else 0)
@@ -79,6 +117,22 @@ fn Change.mask(edit self, ids: [Id]) {
       @manifest.mask(at, ordinal, documents.size_of(id, sealed.text_size(ordinal)))
     }
   }
+}
+
+// Replaces these segments with new ones that hold their live documents.
+fn Change.rewrite(edit self, listings: [Listing]) {
+  var sources = snapshot.of(@folder, listings), contents = List<Document>(), size = 0
+  sources.search("", (id, text) => {
+    contents.push(Document { id, text })
+    size += documents.size_of(id, text.size)
+    if size >= @manifest.segment_size {
+      @seal(contents)
+      (contents, size) = ([], 0)
+    }
+  })
+
+  @seal(contents)
+  for listing in listings { @manifest.remove_segment(listing.number) }
 }
 
 fn Change.seal(edit self, contents: [Document]) {

@@ -50,6 +50,32 @@ test "a change that fails leaves the index as it was" {
   }) fails Abandoned {}
 
   expect get("a") == "old"
+  expect io.list_names("index") == ["1.segment", "manifest"]
+}
+
+fn merge() { change("index", (edit draft) => draft.merge()) }
+
+test "a merge drops masked documents from the disk, and leaves other files alone" {
+  create("index", 1000)
+  io.save("index/notes.txt", "mine")
+  put("full", "x".repeat(500))
+  put("a", "secret")
+  put("b", "kept")
+  put("a", "edited")
+  merge()
+  expect io.list_names("index") == ["1.segment", "5.segment", "manifest", "notes.txt"]
+  expect masks() == [[], []] and not io.read("index/5.segment").contains("secret")
+  expect (get("a"), get("b")) == ("edited", "kept")
+
+  merge()  // There's nothing left to gain.
+  expect io.exists("index/5.segment")
+}
+
+test "a merge keeps to the segment size" {
+  create("index", 100)
+  for id in ["a", "b", "c", "d", "e"] { put(id, "x".repeat(23)) }
+  merge()
+  expect manifest.load("index").listings.map(listing => listing.live_size) == [120, 80]
 }
 
 test "creating an index never loses one" {
