@@ -13,3 +13,32 @@ pub fn worth_merging(manifest: Manifest) -> List<Listing> {
   )
   if chosen is [only] and only.masked.is_empty() { [] } else { chosen }
 }
+
+const tier_bits = 3
+const tier_capacity = 1 << tier_bits
+
+// Each tier's segments are eight times the size of those below. So a document is rewritten about
+// once for each tier that it climbs, and an index has only a few dozen small segments.
+fn tier(listing: Listing) -> Int { u64(listing.live_size).bit_width() / tier_bits }
+
+// For a merge after a change: the small segments of a tier that has filled up.
+pub fn due(manifest: Manifest) -> List<Listing> {
+  small = manifest.listings.filter(listing => is_small(manifest, listing))
+  for _, peers in small.group_by(listing => tier(listing)) {
+    if peers.size >= tier_capacity { return peers }
+  }
+
+  []
+}
+
+fn due_numbers(sizes: [Size]) -> List<Size> {
+  var manifest = Manifest.new(10_000)
+  for size in sizes { manifest.add_segment(size) }
+  due(manifest).map(listing => listing.number)
+}
+
+test "eight small segments of a like size are due, and no others" {
+  expect due_numbers([3000, 40, 40, 40, 40, 40, 40, 250]).is_empty()
+  expect due_numbers([3000, 40, 40, 40, 40, 40, 40, 250, 32]) == [2, 3, 4, 5, 6, 7, 8, 9]
+  expect due_numbers([5000; 20]).is_empty()
+}

@@ -54,7 +54,13 @@ fn prepare<E>(folder: Path, fill: fn(edit Change) fails E) -> Manifest {
   var draft = Change { folder, manifest: manifest.load(folder) }
   fill(edit draft)
   draft.flush()
-  draft.manifest
+
+  // This ends, because a merge replaces several small segments with at most one.
+  loop {
+    due = merge_policy.due(draft.manifest)
+    if due.is_empty() { return draft.manifest }
+    draft.rewrite(due)
+  }
 }
 
 // Removes the segments that were merged, and those of changes that didn't happen.

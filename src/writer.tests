@@ -88,3 +88,13 @@ test "creating an index never loses one" {
   io.remove("index/manifest")
   expect create("index", 1000) fails ManifestLost { .. }
 }
+
+test "segments don't pile up, however many changes there are" {
+  create("index", 1 << 20)
+  for i in 0..200 {
+    put("comment {i % 150}", "text {i}")
+    expect masks().size <= 21
+  }
+
+  for i in 50..200 { expect get("comment {i % 150}") == "text {i}" }
+}
