@@ -4,6 +4,7 @@ import cli
 import io
 import system
 import unix { Terminal }
+import ./batch
 import ./display
 import ./documents { Id }
 import ./manifest { SegmentSize }
@@ -20,6 +21,7 @@ type Command =
   | init(Init)                          // make an empty index
   | put(id: Id, file: cli.FileOrDash?)  // add or replace a document, from a file or standard input
   | remove(ids: Ids)                    // remove documents
+  | apply(file: cli.FileOrDash?)        // make a batch of puts and removals, all or none
   | get(id: Id)                         // print a document
   | search(query: cli.AnyText, Search)  // print the id, number and text of each matching line
   | explain(query: cli.AnyText)         // show how each segment narrows a search
@@ -53,6 +55,7 @@ fn run(folder: Path, command: Command) -> u8 {
     :init(init) => writer.create(folder, init.segment_size)
     :put(id, file) => put(folder, id, file?.path())
     :remove(ids) => writer.change(folder, (edit change) => for id in ids { change.remove(id) })
+    :apply(file) => apply(folder, file?.path())
     :merge => writer.change(folder, (edit change) => change.merge())
     :get(id) => return get(folder, id)
     :search(query, options) => return search(folder, bytes_of(query), options)
@@ -69,6 +72,10 @@ fn bytes_of(query: cli.AnyText) -> List<u8> { system.raw_name_bytes(query.text()
 fn put(folder: Path, id: Id, file: Path?) {
   text = io.reader_or_stdin(file).read_all()
   writer.change(folder, (edit change) => change.put(id, text))
+}
+
+fn apply(folder: Path, file: Path?) {
+  writer.change(folder, (edit change) => batch.add_to(edit change, io.reader_or_stdin(file)))
 }
 
 fn get(folder: Path, id: Id) -> u8 {

@@ -1,4 +1,5 @@
 // These tests run the real main on a simulated machine.
+import json
 import server/scenarios { CommandResult, run_command, write_file }
 
 // Runs a test's commands on a machine that has an empty index in the folder `i`.
@@ -100,5 +101,31 @@ test "a merge changes no answer" with scenarios {
     expect output("i merge") == ""
     expect output("i search on") == "a\t1\tonce\nb\t1\tonly\n"
     expect output("i status") == "segment 4: 2 live, 0 masked\n"
+  })
+}
+
+fn put_line(id: Str, text: Str) -> Text {
+  "\{\"op\":\"put\",\"id\":{json.quote(id)},\"text\":{json.quote(text)}}\n"
+}
+
+fn remove_line(id: Str) -> Text { "\{\"op\":\"remove\",\"id\":{json.quote(id)}}\n" }
+
+test "a batch is applied in order" with scenarios {
+  with_index(scene: () => {
+    store("a", "old")
+    edits = [put_line("b", "old"), remove_line("a"), "\n", put_line("b", "first\nsecond é")]
+    expect output("i apply", edits.join("")) == ""
+    expect output("i search ''") == "b\t1\tfirst\nb\t2\tsecond é\n"
+  })
+}
+
+test "a batch with a bad line changes nothing" with scenarios {
+  with_index("--segment-size 1", () => {
+    store("a", "old")
+    for bad in ["not JSON", `{"op":"put","id":"b"}`, `{"op":"move","id":"b"}`, put_line("", "x")] {
+      ran = run_command("i apply", input: put_line("a", "new") + bad)
+      expect ran.exit_code == 2 and ran.stderr.starts_with("revgrep: line 2: ")
+      expect output("i search ''") == "a\t1\told\n"
+    }
   })
 }
