@@ -1,6 +1,9 @@
 // These tests run the real main on a simulated machine.
 import json
-import server/scenarios { CommandResult, run_command, write_file }
+import tasks
+import server/scenarios {
+  CommandResult, check_all_or_nothing, check_concurrent, read_file_bytes, run_command, write_file,
+}
 
 // Runs a test's commands on a machine that has an empty index in the folder `i`.
 fn with_index(options: Str = "", scene: fn()) {
@@ -127,5 +130,95 @@ test "a batch with a bad line changes nothing" with scenarios {
       expect ran.exit_code == 2 and ran.stderr.starts_with("revgrep: line 2: ")
       expect output("i search ''") == "a\t1\told\n"
     }
+  })
+}
+
+// An index with a masked document, where one more small segment brings on a merge. The batch in it
+// fills more than one segment.
+fn with_busy_index(scene: fn()) {
+  with_index("--segment-size 100", () => {
+    for id in ["a", "b", "c", "d", "e", "f", "g", "h"] {
+      store(id, "the first form of {id}")
+      if id == "c" { expect output("i remove c") == "" }
+    }
+
+    write_file("edit", "the second form")
+    write_file(
+      "batch",
+      put_line("a", "a long form ".repeat(9)) + remove_line("b") + put_line("z", "form"),
+    )
+    scene()
+  })
+}
+
+const changes: List<Text> = [
+  "i put new edit", "i put a edit", "i remove a d", "i apply batch", "i merge",
+]
+
+test "the busy index merges on the next put" with scenarios {
+  with_busy_index(() => {
+    expect output("i status").lines().size == 8
+    expect output("i put new edit") == ""
+    expect output("i status").lines().size == 4
+  })
+}
+
+test "whatever fails, a change is made whole or not at all" with scenarios {
+  command = changes[each(0..changes.size)]
+  with_busy_index(() => check_all_or_nothing(command, reads: ["i search form", "i get a"]))
+}
+
+test "whatever fails, init can be run again" with scenarios {
+  with_index(scene: () => check_all_or_nothing("new init", reads: ["new status"]))
+}
+
+test "two changes at once act as if one ran after the other" with scenarios {
+  set_time_limit(120s)
+  (first, second) = (changes[each(0..changes.size)], changes[each(0..changes.size)])
+  with_busy_index(() => check_concurrent(first, second, reads: ["i search form"]))
+}
+
+test "a search during a change sees all of it or none" with scenarios {
+  (command, search_first) = (changes[each(0..changes.size)], each(true, false))
+  (first, second) = if search_first {
+    ("i search form", command[..])
+  } else {
+    (command[..], "i search form")
+  }
+
+  with_busy_index(() => check_concurrent(first, second, reads: ["i search form"]))
+}
+
+test "among several editors and a merge, a reader sees exactly one form" with scenarios {
+  with_index(scene: () => {
+    store("a", "form 0")
+    simulate(only: [], () => tasks.map_index(5, i => match i {
+      0 | 1 => store("a", "form {i + 1}")
+      2 => expect output("i merge") == ""
+      else => for _ in 0..3 { expect output("i search form").lines().size == 1 }
+    }))
+
+    expect output("i search form") is "a\t1\tform 1\n" | "a\t1\tform 2\n"
+  })
+}
+
+test "a damaged segment gives an error or the right answer" with scenarios {
+  with_index(scene: () => {
+    store("a", List.filled_by(2000, i => "line {i}\n").join(""))
+    right = run_command("i search 'e 777'")
+    expect right == CommandResult { stdout: "a\t778\tline 777\n" }
+
+    saved = read_file_bytes("i/1.segment") else panic("the segment is missing")
+    var errors = 0
+    for at in 0..saved.size by 1999 {
+      var damaged = copy saved
+      damaged[at] ^= 0x10
+      write_file("i/1.segment", damaged)
+      ran = run_command("i search 'e 777'")
+      expect ran == right or ran == failure("i/1.segment is damaged")
+      errors += Int(ran != right)
+    }
+
+    expect errors > 0
   })
 }
