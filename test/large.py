@@ -1,0 +1,78 @@
+#!/usr/bin/env python3
+"""Compares $PROGRAM with a plain scan, on enough reviews to fill several full-size segments."""
+import json
+import os
+import random
+import subprocess
+
+random.seed(1)
+COMMAND = [os.environ["PROGRAM"], "index"]
+WORDS = ["".join(random.choices("abcdefghiklmnoprstu_é", k=random.randint(2, 12))) for _ in range(5000)]
+MARKS = [" ", " ", "(", ");", "->", "::", "[0]", " != ", "?.", "\t"]
+LINES = [
+    "".join(random.choice(WORDS) + random.choice(MARKS) for _ in range(random.randint(0, 8)))
+    for _ in range(50_000)
+]
+live = {}
+
+
+def run(*arguments, input=b""):
+    done = subprocess.run(COMMAND + list(arguments), input=input, capture_output=True, timeout=100)
+    assert done.returncode in (0, 1) and not done.stderr, (arguments, done.returncode, done.stderr)
+    return done.stdout
+
+
+def put(id, line_count):
+    text = "\n".join(random.choices(LINES, k=line_count))
+    live[id] = text.encode()
+    return {"op": "put", "id": id, "text": text}
+
+
+def remove(id):
+    live.pop(id, None)
+    return {"op": "remove", "id": id}
+
+
+def apply(operations):
+    run("apply", input="\n".join(map(json.dumps, operations)).encode())
+
+
+def scan(query):
+    shown = []
+    for id in sorted(id for id, text in live.items() if query in text):
+        text, numbers, number, counted = live[id], set(), 1, 0
+        at = text.find(query)
+        while at >= 0:
+            number, counted = number + text.count(b"\n", counted, at), at
+            numbers.update(range(number, number + query[:-1].count(b"\n") + 1))
+            at = text.find(query, at + 1)
+        lines = text.split(b"\n")
+        shown += [b"%s\t%d\t%s\n" % (id.encode(), n, lines[n - 1]) for n in sorted(numbers)]
+    return b"".join(shown)
+
+
+def compare():
+    for query, expected in answers.items():
+        assert run("search", "--", query) == expected, query
+    assert run("search", "--ids", "").decode().splitlines() == sorted(live)
+
+
+run("init")
+apply([put(f"comment/{i}", random.randint(0, 8)) for i in range(200_000)])
+apply([put(f"patch/{i}", 2000) for i in range(300)] + [put("patch/huge", 100_000)])
+
+# Some queries come from forms that are about to be replaced.
+queries = [b"?", b"];", b"!=", b");\n", b"no such text"]
+for text in random.sample([text for text in live.values() if len(text) > 200], 20):
+    at = random.randrange(len(text) - 100)
+    queries.append(text[at:at + random.choice([3, 5, 8, 20, 100])])
+
+for _ in range(10):
+    ids = [f"comment/{random.randrange(200_000)}" for _ in range(5000)]
+    apply([remove(id) if random.random() < 0.3 else put(id, 3) for id in ids])
+
+answers = {query: scan(query) for query in queries}
+compare()
+run("merge")
+assert all(line.endswith(b" 0 masked") for line in run("status").splitlines())
+compare()
