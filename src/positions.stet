@@ -18,6 +18,12 @@ pub fn Compressed.add(edit self, position: Size) {
   @count += 1
 }
 
+pub spec fn ascends(xs: [Size]) -> Bool {
+  every j in 0..xs.size {
+    every i in 0..j { xs[i] <= xs[j] }
+  }
+}
+
 // Returns none unless the bytes are a whole list of positions below `limit`.
 pub fn decompress(bytes: [u8], limit: Size) -> List<Size>? {
   var found = List<Size>(), at = 0, position: Size = 0
@@ -33,6 +39,12 @@ pub fn decompress(bytes: [u8], limit: Size) -> List<Size>? {
 
 // Returns where a query would start, if the sequence at these positions is `offset` bytes into it.
 pub fn starts_for(positions: [Size], offset: Size) -> List<Size> {
+  claim every start: Size {
+    result.has(start) == positions.any(position => position == start + offset)
+  }
+
+  claim if ascends(positions) { ascends(result) }
+
   var starts = List<Size>()
   for position in positions {
     if position >= offset { starts.push(position - offset) }
@@ -43,9 +55,28 @@ pub fn starts_for(positions: [Size], offset: Size) -> List<Size> {
 
 // Returns the starts that have one of the positions `offset` bytes on. Both lists have to ascend.
 pub fn intersect(starts: [Size], positions: [Size], offset: Size) -> List<Size> {
+  claim if ascends(starts) and ascends(positions) {
+    result == starts.filter(start => positions.any(position => position == start + offset))
+  }
+
   var kept = List<Size>(), at = 0
-  for start in starts {
-    while at < positions.size and positions[at] < start + offset { at += 1 }
+  for done, start in starts {
+    invariant if ascends(starts) and ascends(positions) {
+      kept == starts[..done].filter(each => positions.any(position => position == each + offset))
+    }
+
+    invariant if ascends(starts) and done < starts.size {
+      every i in 0..at { positions[i] < starts[done] + offset }
+    }
+
+    while at < positions.size and positions[at] < start + offset {
+      invariant if ascends(starts) {
+        every i in 0..at { positions[i] < start + offset }
+      }
+
+      at += 1
+    }
+
     if at < positions.size and positions[at] == start + offset { kept.push(start) }
   }
 

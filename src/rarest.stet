@@ -13,6 +13,22 @@ pub const max_ratio = 256
 // Returns the rarest pieces, with the rarest of all first. `counts` has one for each offset.
 pub fn choose(counts: [Size]) -> List<Piece> {
   require not counts.is_empty()
+  claim 1 <= result.size <= max_pieces
+  claim every piece in result {
+    piece.offset < counts.size and piece.count == counts[piece.offset]
+  }
+
+  claim every i, a in result {
+    every b in result[i + 1..] { a.count <= b.count and a.offset != b.offset }
+  }
+
+  // Whatever is left out is at least as common as all that's chosen, and has a reason.
+  claim every offset, count in counts {
+    if not result.any(piece => piece.offset == offset) {
+      (every piece in result { piece.count <= count })
+        and (result.size == max_pieces or count >= max_ratio * result[0].count)
+    }
+  }
 
   var pieces = List.filled_by(counts.size, offset => Piece { offset, count: counts[offset] })
   pieces.sort_by(piece => piece.count)
