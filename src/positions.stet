@@ -6,13 +6,40 @@ pub type Compressed {
   pub readonly bytes: List<u8> = [],
   pub readonly count: Size = 0,
   pub readonly last: Size = 0,
+  pub readonly added: ProofOnly<List<Size>> = proof_only([]),
+}
+  claim @count == @added.size and @last == (@added.last() else 0)
+  claim ascends(@added) and @bytes == encoding(@added, 0)
+
+// The bytes that stand for these positions, when they come after `previous`.
+pub spec fn encoding(positions: [Size], previous: Size) -> [u8] {
+  first = positions.first() else return []
+  leb128.encoding(max(first - previous, 0)) + encoding(positions[1..], first)
 }
 
-pub fn Compressed.new() -> Compressed { Compressed {} }
+proof fn one_more(positions: [Size], previous: Size, next: Size) {
+  claim encoding(positions + [next], previous)
+    == encoding(positions, previous)
+      + leb128.encoding(max(next - (positions.last() else previous), 0))
+
+  if positions.first() is some(first) {
+    one_more(positions[1..], first, next)
+    prove (positions + [next])[1..] == positions[1..] + [next]
+  }
+}
+
+pub fn Compressed.new() -> Compressed {
+  claim result.added.is_empty()
+
+  Compressed {}
+}
 
 pub fn Compressed.add(edit self, position: Size) {
   require position >= @last
+  claim @added == old @added + [position]
 
+  proof one_more(@added, 0, position)
+  @added = proof_only(@added + [position])
   leb128.put(edit @bytes, u64(position - @last))
   @last = position
   @count += 1
@@ -24,10 +51,50 @@ pub spec fn ascends(xs: [Size]) -> Bool {
   }
 }
 
+// What a reader makes of these bytes, after it has read `found`.
+spec fn decoding(bytes: [u8], found: [Size], limit: Size) -> [Size]? {
+  decreases bytes.size
+
+  if bytes.size == 0 { return found }
+  size = leb128.end(bytes, 0)
+  if size == 0 { return none }
+  position = (found.last() else 0) + Int(leb128.first(bytes))
+  if position >= limit { return none }
+  decoding(bytes[size..], found + [position], limit)
+}
+
+proof fn decodes_rest(found: [Size], rest: [Size], limit: Size) {
+  require ascends(rest), every position in rest { (found.last() else 0) <= position < limit }
+  claim decoding(encoding(rest, found.last() else 0), found, limit) == found + rest
+  decreases rest.size
+
+  if rest.first() is some(first) {
+    previous = found.last() else 0
+    bytes = encoding(rest, previous)
+    leb128.reads_back(bytes, u64(first - previous))
+    prove bytes[leb128.end(bytes, 0)..] == encoding(rest[1..], first)
+    decodes_rest(found + [first], rest[1..], limit)
+    prove found + [first] + rest[1..] == found + rest
+  }
+}
+
+// A list reads back as exactly the positions that were added to it.
+pub proof fn reads_back(list: Compressed, limit: Size) {
+  require list.last < limit
+  claim decompress(list.bytes, limit) == list.added
+
+  decodes_rest([], list.added, limit)
+}
+
 // Returns none unless the bytes are a whole list of positions below `limit`.
 pub fn decompress(bytes: [u8], limit: Size) -> List<Size>? {
+  claim result == decoding(bytes, [], limit)
+
   var found = List<Size>(), at = 0, position: Size = 0
   while at < bytes.size {
+    invariant 0 <= at <= bytes.size and position == (found.last() else 0) and position <= limit
+    invariant decoding(bytes[at..], found, limit) == decoding(bytes, [], limit)
+
     gap = try leb128.read(bytes, edit at)
     if gap >= u64(limit - position) { return none }
     position += Int(gap)
