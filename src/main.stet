@@ -1,6 +1,7 @@
 // The command that drives the engine. As with grep, the exit code is 1 if nothing was found, and 2
 // if something went wrong.
 import cli
+import file_changes
 import io
 import system
 import unix { Terminal }
@@ -8,6 +9,7 @@ import ./batch
 import ./display
 import ./documents { Id }
 import ./manifest { SegmentSize }
+import ./segment
 import ./snapshot
 import ./writer
 
@@ -44,6 +46,22 @@ Search is cli.Cli { ids as "-l --ids" }
 
 const found_nothing: u8 = 1
 const failed: u8 = 2
+
+// No command removes a segment that the index still lists, and none writes in any other way.
+claim before segment.remove(_, number) {
+  last manifest.load returned saved and every listing in saved.listings { listing.number != number }
+}
+
+claim never uses files except [
+  files.read,
+  io.make_folders,
+  io.lock,
+  io.sync,
+  file_changes.remove_temps,
+  manifest.save,
+  segment.seal,
+  segment.remove,
+]
 
 fn main() -> u8 {
   options = cli.read<Options>("revgrep") catch e { return cli.report(e) }

@@ -21,6 +21,8 @@ pub type Manifest {
   pub readonly next_number: Size = 1,
   pub readonly listings: List<Listing> = [],
 }
+  claim every listing in @listings { listing.number < @next_number }
+  claim every method { @next_number >= old @next_number }
 
 Manifest is Bytes { is_saved = true }
 
@@ -38,6 +40,14 @@ pub fn Manifest.add_segment(edit self, size: Size) {
 
 // Masks a document of this size in `listings[at]`, unless it's masked already.
 pub fn Manifest.mask(edit self, at: Size, ordinal: Size, size: Size) {
+  // It masks that document and no other, and brings none back.
+  claim @listings.size == old @listings.size
+  claim every i, was in old @listings {
+    @listings[i].number == was.number and every other: Size {
+      @listings[i].masked.has(other) == (was.masked.has(other) or (i == at and other == ordinal))
+    }
+  }
+
   edit listing = @listings[at]
   if listing.masked.add(ordinal) { listing.live_size -= size }
 }

@@ -56,6 +56,10 @@ pub fn Snapshot.search<E>(edit self, query: [u8], found: fn(Id, [u8]) fails E) {
 }
 
 fn Part.candidates(edit self, plan: Plan) -> List<Size> {
+  claim if succeeds {
+    every ordinal in result { not @listing.masked.has(ordinal) }
+  }
+
   narrowing.candidates(edit @segment, plan).filter(ordinal => not @listing.masked.has(ordinal))
 }
 

@@ -32,6 +32,14 @@ pub fn create(folder: Path, segment_size: SegmentSize) {
 
 // Makes all of the puts and removals that `fill` asks for, or none. Other changes wait their turn.
 pub fn change<E>(folder: Path, fill: fn(edit Change) fails E) {
+  // The masks and the new forms are saved together, and success means that they were saved.
+  claim manifest.save.calls.size <= 1
+  claim before manifest.save(_, saved) {
+    last prepare returned changed and identical(saved, changed)
+  }
+
+  claim if succeeds { manifest.save returned _ }
+
   _ = manifest.load(folder)  // This says that there's no index more clearly than the lock would.
   _lock = io.lock("{folder}/")
 
@@ -142,6 +150,9 @@ fn Change.rewrite(edit self, listings: [Listing]) {
 }
 
 fn Change.seal(edit self, contents: [Document]) {
+  // It doesn't write over a listed segment.
+  claim before segment.seal(_, number, _) { not (old @manifest).lists(number) }
+
   if contents.is_empty() { return }
   segment.seal(@folder, @manifest.next_number, contents)
   @manifest.add_segment(
