@@ -49,22 +49,14 @@ pub fn matching(text: [u8], query: [u8]) -> List<Line> {
   var found = List<Line>(), start = 0, number = 1
   var at = next_match(text, query, 0) else return found
   while start < text.size {
-    invariant 0 <= start <= text.size + 1
     invariant start == 0 or start > text.size or text[start - 1] == '\n'
     invariant start > text.size or number == 1 + text[..start].count(byte => byte == '\n')
     invariant appears_at(text, query, at)
     invariant every i in start..at { not is_matched(text, query, i) }
-    invariant every line in found { is_line(text, line) and has_match(text, query, line) }
-    invariant every line in found {
-      line.number == 1 + text[..line.start].count(byte => byte == '\n')
-    }
-
+    invariant every line in found { line.end < start }
     invariant every i in 0..min(start, text.size) {
       if is_matched(text, query, i) { is_shown(found, i) }
     }
-
-    invariant every line in found { line.end < start }
-    invariant every i in 1..found.size { found[i - 1].end < found[i].start }
 
     if not reaches(query, at, start) { at = next_match(text, query, start) else break }
     end = start + text[start..].find_or_end('\n')

@@ -22,10 +22,7 @@ proof fn one_more(positions: [Size], previous: Size, next: Size) {
     == encoding(positions, previous)
       + leb128.encoding(max(next - (positions.last() else previous), 0))
 
-  if positions.first() is some(first) {
-    one_more(positions[1..], first, next)
-    prove (positions + [next])[1..] == positions[1..] + [next]
-  }
+  if positions.first() is some(first) { one_more(positions[1..], first, next) }
 }
 
 pub fn Compressed.new() -> Compressed {
@@ -68,14 +65,7 @@ proof fn decodes_rest(found: [Size], rest: [Size], limit: Size) {
   claim decoding(encoding(rest, found.last() else 0), found, limit) == found + rest
   decreases rest.size
 
-  if rest.first() is some(first) {
-    previous = found.last() else 0
-    bytes = encoding(rest, previous)
-    leb128.reads_back(bytes, u64(first - previous))
-    prove bytes[leb128.end(bytes, 0)..] == encoding(rest[1..], first)
-    decodes_rest(found + [first], rest[1..], limit)
-    prove found + [first] + rest[1..] == found + rest
-  }
+  if rest.first() is some(first) { decodes_rest(found + [first], rest[1..], limit) }
 }
 
 // A list reads back as exactly the positions that were added to it.
@@ -127,15 +117,7 @@ pub fn intersect(starts: [Size], positions: [Size], offset: Size) -> List<Size> 
   }
 
   var kept = List<Size>(), at = 0
-  for done, start in starts {
-    invariant if ascends(starts) and ascends(positions) {
-      kept == starts[..done].filter(each => positions.any(position => position == each + offset))
-    }
-
-    invariant if ascends(starts) and done < starts.size {
-      every i in 0..at { positions[i] < starts[done] + offset }
-    }
-
+  for start in starts {
     while at < positions.size and positions[at] < start + offset {
       invariant if ascends(starts) {
         every i in 0..at { positions[i] < start + offset }
