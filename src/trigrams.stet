@@ -29,10 +29,6 @@ pub proof fn is_looked_up(text: [u8], prefix: [u8], offset: Int) {
   claim starting_with(prefix).0 <= at(text, offset) <= starting_with(prefix).1
 }
 
-pub fn bytes_of(trigram: Trigram) -> [u8; 3] {
-  [u8(trigram / 65536), u8(trigram / 256 % 256), u8(trigram % 256)]
-}
-
 // Lists the positions of each trigram in a run of documents, as if they were laid end to end.
 //
 // A trigram's list is found in two steps, which is much quicker than a Map. Its first two bytes

@@ -1,5 +1,9 @@
 import ./model { Letter, spelled }
 
+fn bytes_of(trigram: Trigram) -> [u8; 3] {
+  [u8(trigram / 65536), u8(trigram / 256 % 256), u8(trigram % 256)]
+}
+
 // Returns each trigram's bytes and positions, in the collector's order.
 fn collected(documents: [List<u8>]) -> List<(List<u8>, List<Size>)> {
   var collector = Collector.new(), lists = List<(List<u8>, List<Size>)>()
