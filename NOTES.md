@@ -17,3 +17,20 @@
 5. A change is saved whole or not at all, whatever crashes, and one that was acknowledged is kept.
 6. Commands that run at the same time act as if they had run one after the other.
 7. A damaged file gives an error, and never a wrong answer.
+
+## Other rules
+- Matching is byte for byte. Case, accents and line endings aren't folded, and no match spans two
+  documents.
+- Ids are compared and ordered by their bytes, so `c10` comes before `c2`.
+- Removing an id that isn't there succeeds, so that any change can be sent again.
+- A change that reports an error was made whole or not at all. It may have been made if the disk
+  failed during the last save, or while old files were being removed.
+- `init` leaves an existing index as it is, segment size included. It refuses a folder that has
+  segments and no manifest. No other command makes an index.
+- In a batch, the last line about an id wins, and blank lines and unknown fields are ignored.
+- A masked document's text stays on the disk until its segment is merged. `merge` drops all of it.
+- A document is never split, so a segment can pass the segment size by one document.
+- An empty document matches only the empty query, and has no line to show.
+- On a terminal, `search` shows control characters other than tabs as U+FFFD, and drops a line's
+  final CR. In a pipe it prints the exact bytes, as `get` does everywhere.
+- A search that meets damage stops with an error, and what it has printed by then is incomplete.
