@@ -222,3 +222,29 @@ test "a damaged segment gives an error or the right answer" with scenarios {
     expect errors > 0
   })
 }
+
+// The first release wrote these files. It imported "comment N\non line 7N" as cNNN for N below 200,
+// with every fiftieth one empty, and then edited c007 and removed c077.
+const first_release = embed "samples/first_release/"
+
+test "an index that the first release wrote can be read, changed and merged" with scenarios {
+  with_index(scene: () => {
+    for (name, contents) in first_release { write_file("i/{name}", contents) }
+    expect output("i status") == "segment 1: 198 live, 2 masked\nsegment 2: 1 live, 0 masked\n"
+    expect output("i search 'ne 49'") == "c070\t2\ton line 490\nc071\t2\ton line 497\n"
+    expect output("i search ed") == "c007\t1\tan edited comment\n"
+    expect output("i get c050") == "" and run_command("i get c077").exit_code == 1
+
+    store("c070", "now on line 49")
+    expect output("i remove c007") == ""
+    all_lines = output("i search ''")
+    for _ in 0..2 {
+      expect output("i search 'ne 49'") == "c070\t1\tnow on line 49\nc071\t2\ton line 497\n"
+      expect output("i search -l ''").lines().size == 198
+      expect output("i search ''") == all_lines
+      expect output("i merge") == ""
+    }
+
+    expect output("i status") == "segment 4: 198 live, 0 masked\n"
+  })
+}
