@@ -4,7 +4,7 @@ import bitset { BitSet }
 import bytes { Bytes }
 import io
 import xxh
-import ./pages { Damaged }
+import ./sealed_file { Damaged }
 
 pub type SegmentSize = Size where it >= 1
 

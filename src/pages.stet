@@ -1,19 +1,13 @@
 // Files that are written once and then read a part at a time. Each page ends with a checksum, so a
 // reader notices damage in whatever it uses, without reading the rest.
 import io
-import system
 import xxh
+import ./sealed_file { Damaged }
 
 const page_size = 4096
 const checksum_size = 8
 const payload_size = page_size - checksum_size
 const max_cached_pages = 64
-
-pub data Damaged { file: Text }
-
-pub Damaged is Shown {
-  fn text(self) -> LogLine { "{system.unquoted_line(@file)} is damaged" }
-}
 
 // The checksum covers where the page belongs too, so a page from another place doesn't pass.
 fn checksum(file_number: Size, page: Int, payload: [u8]) -> u64 {

@@ -1,5 +1,6 @@
 import system { FakeDisk }
 import ./model { Letter, spelled }
+import ./sealed_file { Damaged }
 
 with Fs, Disk, FileInfo, FileControl = FakeDisk.new()
 
@@ -30,8 +31,8 @@ test "only the ids that are there are found" {
 test "a file with good checksums and a wrong layout is damaged" {
   size = each(u64(0), 16, 1 << 50, 1 << 63)
   pages.save(path(".", 1), 1, add => for _ in Section.all { add(size.le_bytes()) })
-  var segment = open(".", 1) catch pages.Damaged(_) { return }
-  expect segment.id(0) fails pages.Damaged { .. }
+  var segment = open(".", 1) catch Damaged(_) { return }
+  expect segment.id(0) fails Damaged { .. }
 }
 
 test "only the names that `path` makes are segments'" {

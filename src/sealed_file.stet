@@ -1,0 +1,66 @@
+// An open segment file, and the checksums on its parts. Reading changes nothing, so several cores
+// can share one.
+import crc
+import io
+import system
+
+pub data Damaged { file: Text }
+
+pub Damaged is Shown {
+  fn text(self) -> LogLine { "{system.unquoted_line(@file)} is damaged" }
+}
+
+pub const checksum_size = 4
+
+// A checksum starts from the segment's number and a `place` that no other part of the file has. So
+// a part from another place or another file doesn't pass.
+pub fn seed(number: Size, place: Int) -> u32 {
+  mixed = (u64(number).rotate_left(40) ^ u64.wrap(place)) *% 0x9e37_79b9_7f4a_7c15
+  u32(mixed >> 32)
+}
+
+// Makes a *block* of the bytes from `start` on, by adding their checksum.
+pub fn end_block(edit bytes: List<u8>, start: Size, number: Size, place: Int) {
+  bytes.put_le32(crc.crc32c(seed(number, place), bytes[start..]))
+}
+
+pub type SealedFile { file: io.File, pub readonly number: Size, pub readonly size: Size }
+
+pub fn open(path: Path, number: Size) -> SealedFile {
+  file = io.open(path)
+  size = file.size()
+  SealedFile { file, number, size }
+}
+
+pub fn SealedFile.damaged(self) -> Damaged { Damaged { file: @file.name } }
+
+// Returns the bytes from `start` up to `end`, for the caller to check. Those offsets may come from
+// the file itself, so a range that it doesn't have counts as damage.
+pub fn SealedFile.read_unchecked(self, start: Int, end: Int) -> List<u8> {
+  if not (0 <= start <= end <= @size) { fail @damaged() }
+  @file.read_exact(start, end - start) else fail @damaged()
+}
+
+// Does the same at the start of a buffer, which grows until it has `spare` more bytes than that.
+pub fn SealedFile.read_unchecked_into(
+  self,
+  start: Int,
+  end: Int,
+  edit buffer: List<u8>,
+  spare: Size,
+) {
+  if not (0 <= start <= end <= @size) { fail @damaged() }
+  size = end - start
+  buffer.grow_to(size + spare, 0)
+  count = @file.handle.read(start, edit buffer[..size]) catch reason { fail @file.error(reason) }
+  if count < size { fail @damaged() }
+}
+
+// Returns a block's bytes, without their checksum.
+pub fn SealedFile.read_block(self, start: Int, end: Int, place: Int) -> List<u8> {
+  var bytes = @read_unchecked(start, end)
+  size = Size.of(bytes.size - checksum_size) else fail @damaged()
+  if bytes.load_le32(size) != crc.crc32c(seed(@number, place), bytes[..size]) { fail @damaged() }
+  bytes.truncate(size)
+  bytes
+}
