@@ -24,8 +24,8 @@ pub fn add_to(edit change: Change, take input: io.Reader) {
     if line.trim().is_empty() { return }
 
     operation = json.decode<Operation>(line) catch e { fail BadLine { number, problem: "{e}" } }
-    match take operation {
-      :put(put) => change.put(put.id, (take put.text).into_bytes())
+    match operation {
+      :put(put) => change.put(put.id, put.text)
       :remove(removal) => change.remove(removal.id)
     }
   })

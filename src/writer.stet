@@ -5,6 +5,7 @@ import io
 import ./documents { Document, Id }
 import ./manifest { Listing, Manifest, SegmentSize }
 import ./merge_policy
+import ./piles { Item, Pile }
 import ./segment
 import ./snapshot
 
@@ -86,14 +87,24 @@ fn remove_unlisted(folder: Path) {
 pub type Change {
   folder: Path,
   manifest: Manifest,
-  pending: Map<Id, List<u8>?> = Map(),  // each id's latest text, or none if it was removed
-  pending_size: Size = 0,
+  pending: Pile = Pile {},  // the puts and removals that haven't been sealed, in order
 }
 
 // Adds a document, in place of any that has its id.
-pub fn Change.put(edit self, id: Id, take text: List<u8>) { @set(id, text) }
+pub fn Change.put(edit self, id: Id, text: [u8]) {
+  @add((edit pending, _) => pending.add(id, text))
+}
 
-pub fn Change.remove(edit self, id: Id) { @set(id, none) }
+pub fn Change.remove(edit self, id: Id) { @add((edit pending, _) => pending.add_removal(id)) }
+
+// Lets `fill` add any puts and removals to a pile. It's told the room that's left in the next
+// segment, and saves memory by stopping soon after that.
+pub fn Change.add<E>(edit self, fill: fn(edit Pile, Size) fails E) {
+  fill(edit @pending, @room())
+  if @room() == 0 { @seal_pending(masks: true, only_full: true) }
+}
+
+fn Change.room(self) -> Size { max(@manifest.segment_size - @pending.size(), 0) }
 
 // Rewrites the index without its masked documents, and with its small segments joined.
 pub fn Change.merge(edit self) {
@@ -101,51 +112,49 @@ pub fn Change.merge(edit self) {
   @rewrite(merge_policy.worth_merging(@manifest))
 }
 
-fn Change.set(edit self, id: Id, take text: List<u8>?) {
-  @pending_size += documents.size_of(id, text?.size else 0)
-  @pending[id] = text
-  if @pending_size >= @manifest.segment_size { @flush() }
-}
+fn Change.flush(edit self) { @seal_pending(masks: true, only_full: false) }
 
-// Masks the earlier forms of the pending documents, and seals the new forms.
-fn Change.flush(edit self) {
-  ids = @pending.keys().sorted()
-  if ids.is_empty() { return }
-  @mask(ids)
+// Seals the pending documents a segment at a time. With `masks`, it masks their earlier forms.
+fn Change.seal_pending(edit self, masks: Bool, only_full: Bool) {
+  var pending = replace(edit @pending, Pile {}), first = 0, size = 0
+  for i, item in pending.items {
+    size += item.size()
+    is_full = size >= @manifest.segment_size
+    if not is_full and (only_full or i + 1 < pending.items.size) { continue }
 
-  var contents = List<Document>()
-  for id in ids {
-    if @pending[id].take() is some(text) { contents.push(Document { id, text }) }
+    latest = pending.latest(pending.items[first..i + 1])
+    if masks { @mask(latest.map(each_item => id_of(pending, each_item))) }
+    @seal(latest
+      .filter(each_item => not each_item.is_removal)
+      .map(each_item => Document { id: id_of(pending, each_item), text: pending.text(each_item) }))
+    (first, size) = (i + 1, 0)
   }
 
-  @seal(contents)
-  @pending.clear()
-  @pending_size = 0
+  pending.remove_first(first)
+  @pending = pending
 }
+
+fn id_of(pile: Pile, item: Item) -> Id { pile.id(item).utf8_lossy() }
 
 fn Change.mask(edit self, ids: [Id]) {
   for at in 0..@manifest.listings.size {
     var sealed = segment.open(@folder, @manifest.listings[at].number)
     for ordinal in sealed.find(ids) {
       id = sealed.id(ordinal)
-      @manifest.mask(at, ordinal, documents.size_of(id, sealed.text_size(ordinal)))
+      @manifest.mask(at, ordinal, documents.size_of(id.size, sealed.text_size(ordinal)))
     }
   }
 }
 
 // Replaces these segments with new ones that hold their live documents.
 fn Change.rewrite(edit self, listings: [Listing]) {
-  var sources = snapshot.of(@folder, listings), contents = List<Document>(), size = 0
+  var sources = snapshot.of(@folder, listings)
   sources.search("", (id, text) => {
-    contents.push(Document { id, text })
-    size += documents.size_of(id, text.size)
-    if size >= @manifest.segment_size {
-      @seal(contents)
-      (contents, size) = ([], 0)
-    }
+    @pending.add(id, text)
+    if @room() == 0 { @seal_pending(masks: false, only_full: true) }
   })
 
-  @seal(contents)
+  @seal_pending(masks: false, only_full: false)
   for listing in listings { @manifest.remove_segment(listing.number) }
 }
 
@@ -156,6 +165,6 @@ fn Change.seal(edit self, contents: [Document]) {
   if contents.is_empty() { return }
   segment.seal(@folder, @manifest.next_number, contents)
   @manifest.add_segment(
-    contents.sum(document => documents.size_of(document.id, document.text.size))
+    contents.sum(document => documents.size_of(document.id.size, document.text.size))
   )
 }
