@@ -1,8 +1,11 @@
 // A batch is many puts and removals, with a line of JSON for each.
+import cores
 import io
 import json { Json }
 import system
 import ./documents { Id }
+import ./json_lines
+import ./piles { Pile }
 import ./writer { Change }
 
 type Operation = put(Put) | remove(Removal)
@@ -16,17 +19,99 @@ pub BadLine is Shown {
   fn text(self) -> LogLine { "line {@number}: {system.unquoted_line(@problem)}" }
 }
 
-// Reads a line at a time, so a batch can be larger than memory.
-pub fn add_to(edit change: Change, take input: io.Reader) {
-  var number = 0
-  input.each_line(line => {
-    number += 1
-    if line.trim().is_empty() { return }
+// Reads a piece at a time, so a batch can be larger than memory.
+pub fn add_to(edit change: Change, take input: io.Reader, piece_size: Size = 256 << 10) {
+  var source = Source { input, piece_size }, line_count = 0
+  while source.input is not none {
+    change.add((edit pending, room) => {
+      var total = Parsed { pile: replace(edit pending, Pile {}), line_count }
+      source.allowance = room
+      if source.is_at_start or room <= piece_size {
+        // Starting the other cores would take longer than a short batch does.
+        if source.next() is some(piece) { total.add(parse(piece)) }
+      } else {
+        moved = replace(edit source, Source { input: none, piece_size })
+        (total, source) = cores.fold_stream(moved, Source.next, :in_order, total, parse, Parsed.add)
+      }
 
-    operation = json.decode<Operation>(line) catch e { fail BadLine { number, problem: "{e}" } }
-    match operation {
-      :put(put) => change.put(put.id, put.text)
-      :remove(removal) => change.remove(removal.id)
+      (pending, line_count) = (take total.pile, total.line_count)
+    })
+  }
+}
+
+type Source {
+  input: io.Reader?,  // none once it has ended
+  piece_size: Size,
+  allowance: Int = 0,   // how many more bytes to give out before pausing
+  rest: List<u8> = [],  // the start of a line that has been read
+  is_at_start: Bool = true,
+}
+
+const byte_order_mark = "\u{feff}"
+
+// Returns some whole lines, or none at a pause or at the end.
+fn Source.next(edit self) -> List<u8>? {
+  if @allowance <= 0 { return none }
+
+  var input = try @input.take(), piece = @rest.take()
+  while input.next() is some(chunk) {
+    if piece.size + chunk.size >= @piece_size and chunk.find_last('\n') is some(at) {
+      piece.extend(chunk[..at + 1])
+      @rest.reserve(2 * @piece_size)
+      @rest.extend(chunk[at + 1..])
+      @input = input
+      break
     }
-  })
+
+    piece.extend(chunk)
+  }
+
+  if replace(edit @is_at_start, false) and piece.starts_with(byte_order_mark) {
+    piece.remove_range(0, byte_order_mark.size)
+  }
+
+  @allowance -= piece.size
+  piece
+}
+
+// What some lines ask for. If there's a problem, it's on the last line that was counted.
+type Parsed { pile: Pile = Pile {}, line_count: Int = 0, problem: Text? = none }
+
+fn Parsed.add(edit self, take next: Parsed) {
+  @line_count += next.line_count
+  if next.problem is some(problem) { fail BadLine { number: @line_count, problem } }
+  if @pile.items.is_empty() { @pile = take next.pile } else { @pile.add_all(next.pile) }
+}
+
+fn parse(take piece: List<u8>) -> Parsed {
+  size = piece.size
+  is_utf8 = piece.utf8() is not none
+  var bytes = piece, parsed = Parsed {}, at = 0
+  bytes.grow_by(1 + json_lines.row_size, '\n')
+  parsed.pile.bytes.reserve(bytes.size)
+  while at < size {
+    parsed.line_count += 1
+    if is_utf8 and json_lines.add_line(edit parsed.pile, bytes, at) is some(next) {
+      at = next
+      continue
+    }
+
+    (line, after) = bytes[at..size].cut('\n')
+    at += line.size + 1
+    bare = if after is none { line } else { line.strip_suffix("\r") else line }
+    decode(edit parsed.pile, bare) catch e {
+      parsed.problem = "{e}"
+      break
+    }
+  }
+
+  parsed
+}
+
+fn decode(edit pile: Pile, line: [u8]) {
+  if line.trim().is_empty() { return }
+  match json.decode<Operation>(line) {
+    :put(put) => pile.add(put.id, put.text)
+    :remove(removal) => pile.add_removal(removal.id)
+  }
 }
