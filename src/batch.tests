@@ -102,6 +102,6 @@ test "a long batch keeps its order and its lines' numbers" {
   piece_size = each(1, 100_000)
   expect apply(lines.join("\n") + "\n\nbad", piece_size) fails BadLine { number: 602, .. }
   apply(byte_order_mark + "\n" + lines.join("\n"), piece_size)
-  var index = snapshot.open("index")
+  index = snapshot.open("index")
   for i in 593..600 { expect index.get("{i % 7}") == "{i}".into_bytes() }
 }

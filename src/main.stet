@@ -9,6 +9,7 @@ import ./batch
 import ./display
 import ./documents { Id }
 import ./manifest { SegmentSize }
+import ./results
 import ./segment
 import ./snapshot
 import ./writer
@@ -97,24 +98,25 @@ fn apply(folder: Path, file: Path?) {
 }
 
 fn get(folder: Path, id: Id) -> u8 {
-  var index = snapshot.open(folder)
+  index = snapshot.open(folder)
   text = index.get(id) else return io.report(found_nothing, "revgrep: there's no document {id}")
   io.with_stdout(print => print(text))
   0
 }
 
 fn search(folder: Path, query: [u8], options: Search) -> u8 {
-  var index = snapshot.open(folder), exit_code = found_nothing
-  is_terminal = Terminal.is_terminal(:output)
-  io.with_stdout(print => index.search(query, (id, text) => {
-    exit_code = 0
-    if options.ids { print("{id}\n") } else { display.matches(id, text, query, is_terminal, print) }
-  }))
+  style: results.Style = if options.ids {
+    :ids
+  } else if Terminal.is_terminal(:output) {
+    :terminal
+  } else {
+    :lines
+  }
 
-  exit_code
+  if results.print(snapshot.open(folder), query, style) { 0 } else { found_nothing }
 }
 
 fn explain(folder: Path, query: [u8]) {
-  var index = snapshot.open(folder)
+  index = snapshot.open(folder)
   for how in index.explain(query) { Console.print(display.explanation(how, query)) }
 }

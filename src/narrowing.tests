@@ -12,15 +12,15 @@ fn segment_of(texts: [Text]) -> Segment {
 
 // Returns the offset and count of each clue, or none for a scan.
 fn clues_for(texts: [Text], query: Str) -> List<(Size, Size)>? {
-  var sealed = segment_of(texts)
-  :intersect(clues) = plan(edit sealed, query) else return none
+  sealed = segment_of(texts)
+  :intersect(clues) = plan(sealed, query) else return none
   clues.map(clue => (clue.offset, clue.entries.count))
 }
 
 fn survivors(texts: [Text], query: Str) -> List<Size> {
-  var sealed = segment_of(texts)
-  chosen = plan(edit sealed, query)
-  candidates(edit sealed, chosen)
+  sealed = segment_of(texts)
+  chosen = plan(sealed, query)
+  candidates(sealed, chosen)
 }
 
 test "each segment chooses from its own counts" {

@@ -2,7 +2,7 @@
 // reader notices damage in whatever it uses, without reading the rest.
 import io
 import xxh
-import ./sealed_file { Damaged }
+import ./sealed_file { Damaged, SealedFile }
 
 const page_size = 4096
 const checksum_size = 8
@@ -39,25 +39,16 @@ pub fn save(path: Path, file_number: Size, fill: fn(fn([u8]) fails io.Error) fai
 }
 
 // Its offsets count only the bytes that were added, and not the checksums between them.
-pub type Reader {
-  file: io.File,
-  file_number: Size,
-  file_size: Size,
-  cache: Map<Int, List<u8>> = Map(),
-}
+pub type Reader { file: read SealedFile, cache: Map<Int, List<u8>> = Map() }
 
-pub fn open(path: Path, file_number: Size) -> Reader {
-  file = io.open(path)
-  file_size = file.size()
-  Reader { file, file_number, file_size }
-}
+pub fn Reader.new(file: SealedFile) -> Reader { Reader { file } }
 
-pub fn Reader.damaged(self) -> Damaged { Damaged { file: @file.name } }
+pub fn Reader.damaged(self) -> Damaged { @file.damaged() }
 
 // Returns the bytes from `start` up to `end`. Those may come from the file itself, so a range that
 // it doesn't have counts as damage.
 pub fn Reader.read(edit self, start: Int, end: Int) -> List<u8> {
-  if not (0 <= start <= end <= @file_size) { fail @damaged() }
+  if not (0 <= start <= end <= @file.size) { fail @damaged() }
 
   var bytes = List<u8>()
   bytes.reserve(end - start)
@@ -73,12 +64,12 @@ pub fn Reader.read(edit self, start: Int, end: Int) -> List<u8> {
 }
 
 fn Reader.load(edit self, page: Int) {
-  size = min(page_size, @file_size - page * page_size)
+  size = min(page_size, @file.size - page * page_size)
   if size < checksum_size { fail @damaged() }
-  var payload = @file.read_exact(page * page_size, size) else fail @damaged()
+  var payload = @file.read_unchecked(page * page_size, page * page_size + size)
   saved_checksum = payload.load_le64(size - checksum_size)
   payload.truncate(size - checksum_size)
-  if saved_checksum != checksum(@file_number, page, payload) { fail @damaged() }
+  if saved_checksum != checksum(@file.number, page, payload) { fail @damaged() }
 
   if @cache.size == max_cached_pages { @cache.clear() }
   @cache[page] = payload

@@ -11,14 +11,16 @@ fn save_sample(size: Size) -> List<u8> {
 
 test "a file reads back, wherever its last page ends" {
   contents = save_sample(each(0, 1, payload_size - 1, payload_size, payload_size + 1, 300_000))
-  var reader = open("f", 7)
+  file = sealed_file.open("f", 7)
+  var reader = Reader.new(file)
   expect reader.read(0, contents.size) == contents
   expect reader.read(0, contents.size + 1) fails Damaged { .. }
 }
 
 test "any range reads back" (ranges: List<(u16, u16)>) {
   contents = save_sample(20_000)
-  var reader = open("f", 7)
+  file = sealed_file.open("f", 7)
+  var reader = Reader.new(file)
   for (a, b) in ranges {
     start = Int(a) * 7 % contents.size
     end = min(start + b, contents.size)
@@ -30,7 +32,8 @@ test "a changed byte spoils its own page alone" {
   contents = save_sample(3 * payload_size)
   offset = each(0, 100, payload_size, page_size - 1)
   Fs.files["f"][page_size + offset] ^= 1
-  var reader = open("f", 7)
+  file = sealed_file.open("f", 7)
+  var reader = Reader.new(file)
   expect reader.read(payload_size, payload_size + 1) fails Damaged { file: "f" }
   expect reader.read(0, payload_size) == contents[..payload_size]
 }
@@ -39,16 +42,19 @@ test "a file that was cut short is damaged" {
   contents = save_sample(2 * payload_size)
   size = each(0, page_size, page_size + 3, 2 * page_size - 1)
   Fs.files["f"].truncate(size)
-  var reader = open("f", 7)
+  file = sealed_file.open("f", 7)
+  var reader = Reader.new(file)
   expect reader.read(contents.size - 1, contents.size) fails Damaged { .. }
 }
 
 test "a page from another place or another file is damaged" {
   _ = save_sample(2 * payload_size)
-  var renamed = open("f", 8)
+  file_8 = sealed_file.open("f", 8)
+  var renamed = Reader.new(file_8)
   expect renamed.read(0, 1) fails Damaged { .. }
 
   Fs.files["f"].rotate_left(page_size)
-  var swapped = open("f", 7)
+  file_7 = sealed_file.open("f", 7)
+  var swapped = Reader.new(file_7)
   expect swapped.read(0, 1) fails Damaged { .. }
 }

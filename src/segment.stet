@@ -5,10 +5,12 @@
 // The file begins with the size of each section, and the sections follow in the same order. Every
 // number outside a position list takes 8 bytes, lowest first.
 import io
-import ./documents { Document, Id }
+import ./documents { Document }
 import ./gallop { first_reached }
 import ./pages
+import ./places { Entries, Found, ListPlace, Span, Stored }
 import ./positions
+import ./sealed_file { SealedFile }
 import ./trigrams { Trigram }
 
 // A section of starts has one more number than there are items, which is where the last one ends.
@@ -89,9 +91,8 @@ fn encoded(numbers: [Int]) -> List<u8> {
   bytes
 }
 
-// An open segment. Reading edits it only because it keeps a cache of pages.
 pub type Segment {
-  file: pages.Reader,
+  file: SealedFile,
   section_starts: List<Int>,
   pub readonly document_count: Size,
   pub readonly position_count: Size,
@@ -99,8 +100,9 @@ pub type Segment {
 }
 
 pub fn open(folder: Path, number: Size) -> Segment {
-  var file = pages.open(path(folder, number), number)
-  header = file.read(0, Section.all.size * number_size)
+  file = sealed_file.open(path(folder, number), number)
+  var reader = pages.Reader.new(file)
+  header = reader.read(0, Section.all.size * number_size)
   sizes = header.load_le64s(size => Int(Size.of(size) else fail file.damaged()))
   section_starts = starts_of(sizes).map(start => header.size + start)
   document_count = Size.of(sizes[Int(Section.id_starts)] / number_size - 1) else fail file.damaged()
@@ -109,90 +111,131 @@ pub fn open(folder: Path, number: Size) -> Segment {
   Segment { file, section_starts, document_count, position_count, trigram_count }
 }
 
-fn Segment.read(edit self, section: Section, start: Int, end: Int) -> List<u8> {
+// Each call has its own cache of pages, so that several cores can read one segment.
+type Reader { pages: pages.Reader, section_starts: [Int] }
+
+fn Segment.reader(self) -> Reader {
+  Reader { pages: pages.Reader.new(@file), section_starts: @section_starts }
+}
+
+fn Reader.read(edit self, section: Section, start: Int, end: Int) -> List<u8> {
   (base, limit) = (@section_starts[Int(section)], @section_starts[Int(section) + 1])
-  if not (0 <= start <= end <= limit - base) { fail @file.damaged() }
-  @file.read(base + start, base + end)
+  if not (0 <= start <= end <= limit - base) { fail @pages.damaged() }
+  @pages.read(base + start, base + end)
 }
 
-fn Segment.number(edit self, section: Section, index: Size) -> Size {
+fn Reader.number(edit self, section: Section, index: Size) -> Size {
   bytes = @read(section, index * number_size, (index + 1) * number_size)
-  Size.of(bytes.load_le64(0)) else fail @file.damaged()
+  Size.of(bytes.load_le64(0)) else fail @pages.damaged()
 }
 
-fn Segment.item(edit self, starts: Section, items: Section, index: Size) -> List<u8> {
-  start = @number(starts, index)
-  end = @number(starts, index + 1)
+// Returns where the items from `first` up to `end` start and end.
+fn Reader.range(edit self, starts: Section, first: Size, end: Size) -> (Size, Size) {
+  low = @number(starts, first)
+  high = @number(starts, end)
+  if high < low { fail @pages.damaged() }
+  (low, high)
+}
+
+fn Reader.item(edit self, starts: Section, items: Section, index: Size) -> List<u8> {
+  (start, end) = @range(starts, index, index + 1)
   @read(items, start, end)
 }
 
-// Returns the total size of the items from `first` up to `end`.
-fn Segment.total_size(edit self, starts: Section, first: Size, end: Size) -> Size {
-  low = @number(starts, first)
-  high = @number(starts, end)
-  Size.of(high - low) else fail @file.damaged()
+fn Reader.span(edit self, first: Size, end: Size) -> Span {
+  (start, stop) = @range(:text_starts, first, end)
+  Span { first, end, start, stop }
 }
 
-pub fn Segment.all_ordinals(self) -> List<Size> { List.filled_by(@document_count, i => i) }
+// Returns all of the documents, in spans of about this size.
+pub fn Segment.all_spans(self, size: Size) -> List<Span> {
+  var reader = @reader(), spans = List<Span>(), first: Size = 0
+  while first < @document_count {
+    goal = reader.number(:text_starts, first) + size
+    limit = min(first + 1 + size / 16, @document_count)
+    end = first_reached(first + 1, limit, i => reader.number(:text_starts, i) >= goal)
+    spans.push(reader.span(first, end))
+    first = end
+  }
 
-pub fn Segment.id(edit self, ordinal: Size) -> Id {
-  id = @item(:id_starts, :ids, ordinal).into_text() else fail @file.damaged()
-  Id.of(id) else fail @file.damaged()
+  spans
 }
 
-pub fn Segment.text(edit self, ordinal: Size) -> List<u8> { @item(:text_starts, :texts, ordinal) }
-
-pub fn Segment.text_size(edit self, ordinal: Size) -> Size {
-  @total_size(:text_starts, ordinal, ordinal + 1)
+pub fn Segment.first_id(self, span: Span) -> List<u8> {
+  var reader = @reader()
+  reader.item(:id_starts, :ids, span.first)
 }
 
-// Returns the ordinals of the documents that have one of these ids, which have to be in order.
-pub fn Segment.find(edit self, ids: [Id]) -> List<Size> {
-  var found = List<Size>(), ordinal: Size = 0
-  count = @document_count
+pub fn Segment.each_document<E>(self, spans: [Span], visit: fn(Stored) fails E) {
+  var reader = @reader()
+  for span in spans {
+    for ordinal in span.first..span.end {
+      id = reader.item(:id_starts, :ids, ordinal)
+      if not documents.is_valid_id(id) { fail @file.damaged() }
+      text = reader.item(:text_starts, :texts, ordinal)
+      bytes = concat([id, text, [u8(0); places.padding]])
+      visit(Stored { ordinal, bytes, id_size: id.size, text_size: text.size })
+    }
+  }
+}
+
+// Finds the documents that have one of these ids, which have to be in order.
+pub fn Segment.find(self, ids: [[u8]]) -> List<Found> {
+  var reader = @reader(), found = List<Found>(), ordinal: Size = 0
   for id in ids {
-    ordinal = first_reached(ordinal, count, i => @item(:id_starts, :ids, i) >= id.bytes)
-    if ordinal == count { break }
-    if @item(:id_starts, :ids, ordinal) == id.bytes { found.push(ordinal) }
+    ordinal = first_reached(ordinal, @document_count, i => reader.item(:id_starts, :ids, i) >= id)
+    if ordinal == @document_count { break }
+    if reader.item(:id_starts, :ids, ordinal) == id {
+      span = reader.span(ordinal, ordinal + 1)
+      found.push(Found { span, size: documents.size_of(id.size, span.size()) })
+    }
   }
 
   found
 }
 
-// A run of entries in the dictionary, and how many positions they have in all.
-pub data Entries { first: Size, end: Size, count: Size }
+// Looks up the trigrams in each range, without reading their lists. It stops after a range that has
+// none, since nothing is rarer.
+pub fn Segment.look_up(self, ranges: [(Trigram, Trigram)]) -> List<Entries> {
+  var reader = @reader(), found = List<Entries>()
+  for (low, high) in ranges {
+    first = first_reached(0, @trigram_count, i => reader.number(:dictionary, i) >= low)
+    end = first_reached(first, @trigram_count, i => reader.number(:dictionary, i) > high)
+    var lists = List<ListPlace>()
+    for entry in first..end {
+      trigram = Trigram.of(reader.number(:dictionary, entry)) else fail @file.damaged()
+      (list_start, list_end) = reader.range(:list_starts, entry, entry + 1)
+      lists.push(ListPlace { trigram, start: list_start, end: list_end })
+    }
 
-// Looks up the trigrams from `low` to `high`, without reading their lists.
-pub fn Segment.look_up(edit self, low: Trigram, high: Trigram) -> Entries {
-  size = @trigram_count
-  first = first_reached(0, size, i => @number(:dictionary, i) >= low)
-  end = first_reached(first, size, i => @number(:dictionary, i) > high)
-  Entries { first, end, count: @total_size(:count_starts, first, end) }
+    (before, after) = reader.range(:count_starts, first, end)
+    found.push(Entries { lists, count: after - before })
+    if after == before { break }
+  }
+
+  found
 }
 
 // Returns the positions of those trigrams, in ascending order.
-pub fn Segment.positions_of(edit self, entries: Entries) -> List<Size> {
-  var found = List<Size>()
-  for entry in entries.first..entries.end {
-    list = @item(:list_starts, :lists, entry)
-    found.append(positions.decompress(list, @position_count) else fail @file.damaged())
+pub fn Segment.positions_of(self, entries: Entries) -> List<Size> {
+  var reader = @reader(), found = List<Size>()
+  for list in entries.lists {
+    bytes = reader.read(:lists, list.start, list.end)
+    found.append(positions.decompress(bytes, @position_count) else fail @file.damaged())
   }
 
-  if entries.end - entries.first > 1 { found.sort() }
+  if entries.lists.size > 1 { found.sort() }
   found
 }
 
-// Returns the ordinal of each document that has one of these ascending positions.
-pub fn Segment.ordinals_at(edit self, places: [Size]) -> List<Size> {
-  var found = List<Size>(), next: Size = 0, covered = 0
-  count = @document_count
-  for position in places {
-    if position < covered { continue }
-    ordinal = first_reached(next, count, i => @number(:text_starts, i + 1) > position)
-    found.push(ordinal)
-    next = ordinal + 1
-    covered = @number(:text_starts, next)
+// Visits each document that has one of these ascending positions.
+pub fn Segment.each_owner(self, sought: [Size], visit: fn(Span)) {
+  var reader = @reader(), last = Span { first: 0, end: 0, start: 0, stop: 0 }
+  for position in sought {
+    if position < last.stop { continue }
+    ordinal =
+      first_reached(last.end, @document_count, i => reader.number(:text_starts, i + 1) > position)
+    last = reader.span(ordinal, ordinal + 1)
+    visit(last)
   }
-
-  found
 }

@@ -1,9 +1,11 @@
 // Reads an index as it was at one moment. Readers take no lock, so they never hold up a change.
+import cores
 import io
 import ./documents { Id }
 import ./manifest { Listing }
 import ./narrowing { Plan }
 import ./segment { Segment }
+import ./sweep { Sweep }
 
 pub data Part { listing: Listing, segment: Segment }
 
@@ -34,67 +36,59 @@ pub fn of(folder: Path, listings: [Listing]) -> Snapshot {
 }
 
 // Returns the text of the live document that has this id.
-pub fn Snapshot.get(edit self, id: Id) -> List<u8>? {
-  for edit part in @parts {
-    for ordinal in part.segment.find([id]) {
-      if not part.listing.masked.has(ordinal) { return part.segment.text(ordinal) }
+pub fn Snapshot.get(self, id: Id) -> List<u8>? {
+  var text: List<u8>? = none
+  for part in @parts {
+    for found in part.segment.find([id.bytes]) {
+      if part.listing.masked.has(found.span.first) { continue }
+      part.segment.each_document([found.span], stored => { text = copy stored.text() })
+      return text
     }
   }
 
   none
 }
 
-// Passes `found` the id and text of each live document that has the query, in the order of the ids.
-pub fn Snapshot.search<E>(edit self, query: [u8], found: fn(Id, [u8]) fails E) {
-  var candidates = List<List<Size>>()
-  for edit part in @parts {
-    plan = narrowing.plan(edit part.segment, query)
-    candidates.push(part.candidates(plan))
+// A span of this size is still in the processor's cache when it's checked.
+const span_size = 64 << 10
+const job_cost = 256 << 10
+
+// Returns a sweep over every live document that has the query, and some that don't.
+pub fn Snapshot.narrow(self, query: [u8]) -> Sweep {
+  plans = @parts.map(part => narrowing.plan(part.segment, query))
+  indexes = List.filled_by(plans.size, i => Size(i))
+  jobs = if plans.sum(plan => plan.cost()) < sweep.parallel_cost {
+    indexes.map(at => @jobs_for(at, plans[at]))
+  } else {
+    cores.map(indexes, at => @jobs_for(at, plans[at]))
   }
 
-  @each_in_order(candidates, (id, text) => if text.contains(query) { found(id, text) })
+  Sweep.new(jobs.flatten(), @parts.size)
 }
 
-fn Part.candidates(edit self, plan: Plan) -> List<Size> {
+fn Snapshot.jobs_for(self, at: Size, plan: Plan) -> List<sweep.Job> {
+  // Each part has a job's results waiting, so with very many parts the jobs are smaller.
+  cost = min(job_cost, (16 << 20) / @parts.size + 1)
+  part = @parts[at]
+  spans = narrowing.spans(part.segment, plan, part.listing.masked, min(span_size, cost))
+  sweep.jobs_for(@parts, at, spans, cost)
+}
+
+fn Part.candidates(self, plan: Plan) -> List<Size> {
   claim if succeeds {
     every ordinal in result { not @listing.masked.has(ordinal) }
   }
 
-  narrowing.candidates(edit @segment, plan).filter(ordinal => not @listing.masked.has(ordinal))
-}
-
-// The next document of one part, which is `ordinals[part][at]`.
-type Head { id: Id, part: Size, at: Size }
-
-fn is_before(a: Head, b: Head) -> Bool { a.id < b.id }
-
-// Visits the documents that have these ordinals in each part, in the order of their ids. Only one
-// is in memory at a time.
-fn Snapshot.each_in_order<E>(edit self, ordinals: [List<Size>], visit: fn(Id, [u8]) fails E) {
-  var heads = Heap<Head>()
-  for part in 0..@parts.size {
-    first = ordinals[part].first() else continue
-    heads.push(Head { id: @parts[part].segment.id(first), part, at: 0 }, is_before)
-  }
-
-  while heads.pop(is_before) is some(head) {
-    if heads.peek() is some(next) and next.id == head.id { panic("a document has two live forms") }
-
-    edit sealed = @parts[head.part].segment
-    visit(head.id, sealed.text(ordinals[head.part][head.at]))
-    if ordinals[head.part].get(head.at + 1) is some(ordinal) {
-      heads.push(Head { id: sealed.id(ordinal), part: head.part, at: head.at + 1 }, is_before)
-    }
-  }
+  narrowing.candidates(@segment, plan).filter(ordinal => not @listing.masked.has(ordinal))
 }
 
 // How a search goes in one segment: its plan, and how many live documents it has to check.
 pub data Explanation { number: Size, plan: Plan, candidate_count: Size }
 
-pub fn Snapshot.explain(edit self, query: [u8]) -> List<Explanation> {
+pub fn Snapshot.explain(self, query: [u8]) -> List<Explanation> {
   var explanations = List<Explanation>()
-  for edit part in @parts {
-    plan = narrowing.plan(edit part.segment, query)
+  for part in @parts {
+    plan = narrowing.plan(part.segment, query)
     candidate_count = part.candidates(plan).size
     explanations.push(Explanation { number: part.listing.number, plan, candidate_count })
   }

@@ -4,10 +4,17 @@ import ./writer
 
 with Fs, Disk, FileInfo, FileControl = FakeDisk.new()
 
-fn Snapshot.results(edit self, query: [u8]) -> List<(Text, List<u8>)> {
-  var found = List<(Text, List<u8>)>()
-  @search(query, (id, text) => found.push((copy id, copy text)))
-  found
+fn Snapshot.results(self, query: [u8]) -> List<(Text, List<u8>)> {
+  var narrowed = @narrow(query)
+  narrowed.advance(
+    @parts,
+    Int.max_value(),
+    List<(Text, List<u8>)>(),
+    (stored, edit pile) => if stored.text().contains(query) {
+      pile.add(stored.id(), stored.text())
+    },
+    (edit found, pile, item) => found.push((pile.id(item).utf8_lossy(), copy pile.text(item))),
+  )
 }
 
 // With only a few ids, most puts are edits.
@@ -58,7 +65,7 @@ test "after any changes, a search finds what a scan does" (changes: Few<Few<Edit
   var live = Map<Text, List<u8>>()
   for edits in changes { make_edits(edits, edit live) }
 
-  var index = open("index")
+  index = open("index")
   for who in Name.all { expect index.get(who.name) == live.get(who.name) }
   for query in queries_for(changes) { expect index.results(query) == model.search(live, query) }
 }
@@ -70,8 +77,8 @@ test "a survivor that has only the rarest pieces isn't a result" {
     change.put("other", copy "efg efg".bytes)
   })
 
-  var index = open("index")
-  plan = narrowing.plan(edit index.parts[0].segment, "abcdefg")
+  index = open("index")
+  plan = narrowing.plan(index.parts[0].segment, "abcdefg")
   expect index.parts[0].candidates(plan) == [0]
   expect index.results("abcdefg").is_empty()
 }
@@ -79,7 +86,7 @@ test "a survivor that has only the rarest pieces isn't a result" {
 test "a snapshot outlasts an edit and a merge" {
   writer.create("index", 1000)
   writer.change("index", (edit change) => change.put("a", "old form".repeat(2000).into_bytes()))
-  var before = open("index")
+  before = open("index")
   writer.change("index", (edit change) => {
     change.put("a", copy "new form".bytes)
     change.merge()
@@ -94,4 +101,41 @@ test "a lost segment is an error" {
   writer.change("index", (edit change) => change.put("a", []))
   io.remove("index/1.segment")
   expect open("index") fails io.Error { reason: :missing, .. }
+}
+
+test "segments whose ids interleave come out in order, however many jobs they take" {
+  writer.create("index", 1 << 20)
+  var live = Map<Text, List<u8>>()
+  for round in 0..3 {
+    writer.change(
+      "index",
+      (edit change) => for i in 0..40 {
+        id = "{"a long shared prefix"[..i % 2 * 20]}{(i * 7 + round * 3) % 90}"
+        live[id] = "{round} {i}".into_bytes()
+        change.put(id, live[id])
+      },
+    )
+  }
+
+  index = open("index")
+  (cost, allowance) = (each(1, 4 * sweep.read_cost), each(1, Int.max_value()))
+  var jobs = List<sweep.Job>(), found = List<(Text, List<u8>)>()
+  for at, part in index.parts {
+    jobs.append(sweep.jobs_for(index.parts, at, part.segment.all_spans(1), cost))
+  }
+
+  // They seem to be slow, so that they're run on several cores.
+  for edit job in jobs { job.cost = sweep.parallel_cost / 50 }
+  var everything = Sweep.new(jobs, index.parts.size)
+  while not everything.is_done() {
+    found = everything.advance(
+      index.parts,
+      allowance,
+      found,
+      (stored, edit pile) => pile.add(stored.id(), stored.text()),
+      (edit so_far, pile, item) => so_far.push((pile.id(item).utf8_lossy(), copy pile.text(item))),
+    )
+  }
+
+  expect found == model.search(live, "")
 }

@@ -8,6 +8,7 @@ import ./merge_policy
 import ./piles { Item, Pile }
 import ./segment
 import ./snapshot
+import ./sweep
 
 pub data ManifestLost { folder: Text }
 
@@ -123,7 +124,7 @@ fn Change.seal_pending(edit self, masks: Bool, only_full: Bool) {
     if not is_full and (only_full or i + 1 < pending.items.size) { continue }
 
     latest = pending.latest(pending.items[first..i + 1])
-    if masks { @mask(latest.map(each_item => id_of(pending, each_item))) }
+    if masks { @mask(latest.map(each_item => pending.id(each_item))) }
     @seal(latest
       .filter(each_item => not each_item.is_removal)
       .map(each_item => Document { id: id_of(pending, each_item), text: pending.text(each_item) }))
@@ -136,23 +137,30 @@ fn Change.seal_pending(edit self, masks: Bool, only_full: Bool) {
 
 fn id_of(pile: Pile, item: Item) -> Id { pile.id(item).utf8_lossy() }
 
-fn Change.mask(edit self, ids: [Id]) {
+fn Change.mask(edit self, ids: [[u8]]) {
   for at in 0..@manifest.listings.size {
-    var sealed = segment.open(@folder, @manifest.listings[at].number)
-    for ordinal in sealed.find(ids) {
-      id = sealed.id(ordinal)
-      @manifest.mask(at, ordinal, documents.size_of(id.size, sealed.text_size(ordinal)))
+    for found in segment.open(@folder, @manifest.listings[at].number).find(ids) {
+      @manifest.mask(at, found.span.first, found.size)
     }
   }
 }
 
 // Replaces these segments with new ones that hold their live documents.
 fn Change.rewrite(edit self, listings: [Listing]) {
-  var sources = snapshot.of(@folder, listings)
-  sources.search("", (id, text) => {
-    @pending.add(id, text)
+  sources = snapshot.of(@folder, listings)
+  var everything = sources.narrow("")
+  while not everything.is_done() {
+    allowance = max(@room(), sweep.parallel_cost)
+    @pending = everything.advance(
+      sources.parts,
+      allowance,
+      replace(edit @pending, Pile {}),
+      (stored, edit pile) => pile.add(stored.id(), stored.text()),
+      (edit pending, pile, item) => pending.add(pile.id(item), pile.text(item)),
+    )
+
     if @room() == 0 { @seal_pending(masks: false, only_full: true) }
-  })
+  }
 
   @seal_pending(masks: false, only_full: false)
   for listing in listings { @manifest.remove_segment(listing.number) }

@@ -8,7 +8,7 @@ fn put(id: Id, text: Str) {
 }
 
 fn get(id: Id) -> Text? {
-  var index = snapshot.open("index")
+  index = snapshot.open("index")
   index.get(id).map(text => text.utf8_lossy())
 }
 

@@ -1,0 +1,29 @@
+// Where things are in a segment, in terms that suit both of its layouts. The documents are in the
+// order of their ids, and one's *ordinal* is its place in that order. Each byte of their texts has
+// a
+// *position*, and those ascend from one document to the next.
+import ./trigrams { Trigram }
+
+// The documents from `first` up to `end`, which have the positions from `start` up to `stop`.
+pub data Span { first: Size, end: Size, start: Size, stop: Size }
+
+pub fn Span.size(self) -> Size { @stop - @start }
+
+// Where one trigram's compressed positions are.
+pub data ListPlace { trigram: Trigram, start: Size, end: Size }
+
+// Some entries of the dictionary, and how many positions they have in all.
+pub data Entries { lists: List<ListPlace>, count: Size }
+
+// A document that was looked up by its id. `size` is its `documents.size_of`.
+pub data Found { span: Span, size: Size }
+
+// Vector code may read this far past the end of a document.
+pub const padding = 128
+
+// A document that has been read. The bytes are its id, its text and at least `padding` others.
+pub data Stored { ordinal: Size, bytes: [u8], id_size: Size, text_size: Size }
+
+pub inline fn Stored.id(self) -> [u8] { @bytes[..@id_size] }
+
+pub inline fn Stored.text(self) -> [u8] { @bytes[@id_size..@id_size + @text_size] }

@@ -1,0 +1,161 @@
+// Reads some documents from each of several segments, on all cores, and passes on what's made of
+// them in the order of their ids. Only a few jobs' worth for each segment is in memory at a time.
+import cores
+import ./piles { Item, Pile }
+import ./places { Span, Stored }
+import ./snapshot { Part }
+
+// Costs are in the time that it takes to go through a byte. A call to read takes this long.
+pub const read_cost = 2500
+
+// Less work than this would be over by the time that the other cores had started.
+pub const parallel_cost = 3 << 20
+
+// Reads spans of one part. Its ids are at least `floor`, and those of the part's earlier jobs are
+// below that.
+pub data Job { part: Size, floor: List<u8>, spans: List<Span>, cost: Size }
+
+// Deals a part's spans, which have to be in order, into jobs of about this cost.
+pub fn jobs_for(parts: [Part], part: Size, spans: [Span], job_cost: Size) -> List<Job> {
+  var jobs = List<Job>(), first = 0, cost = 0
+  for i, span in spans {
+    cost += read_cost + span.size()
+    if cost < job_cost and i + 1 < spans.size { continue }
+
+    floor: List<u8> = if first == 0 { [] } else { parts[part].segment.first_id(spans[first]) }
+    jobs.push(Job { part, floor, spans: copy spans[first..i + 1], cost })
+    (first, cost) = (i + 1, 0)
+  }
+
+  jobs
+}
+
+// The jobs are run in the order of their floors. So once one is done, no later one can have an id
+// that's below the next floor.
+pub type Sweep { jobs: List<Job>, done: Size = 0, waiting: Waiting }
+
+pub fn Sweep.new(take jobs: List<Job>, part_count: Size) -> Sweep {
+  Sweep {
+    jobs: jobs.sorted_by(job => job.floor[..]),
+    waiting: Waiting { piles: List.filled(part_count, Pile {}) },
+  }
+}
+
+pub fn Sweep.is_done(self) -> Bool { @done == @jobs.size }
+
+// Runs the next jobs, until they've cost `allowance`. On any core, `render` may add an item for a
+// live document. `add` then gets those items one at a time, with the state, which is returned.
+pub fn Sweep.advance<S: Owned, E: Copy>(
+  edit self,
+  parts: [Part],
+  allowance: Int,
+  take state: S,
+  render: concurrent fn(Stored, edit Pile),
+  add: concurrent fn(edit S, Pile, Item) fails E,
+) -> S {
+  var chosen = List<Size>(), cost = 0
+  while not @is_done() and cost < allowance {
+    chosen.push(@done)
+    cost += @jobs[@done].cost
+    @done += 1
+  }
+
+  var total = (replace(edit @waiting, Waiting { piles: [] }), state)
+  jobs = @jobs[..]
+  if cost < parallel_cost {
+    for at in chosen {
+      accept(edit total, jobs, at, run(parts, jobs[at], render), add)
+    }
+  } else {
+    total = cores.fold(
+      chosen,
+      :in_order,
+      total,
+      at => (at, run(parts, jobs[at], render)),
+      (edit so_far, take made) => accept(edit so_far, jobs, made.0, take made.1, add),
+    )
+  }
+
+  (waiting, last_state) = take total
+  @waiting = waiting
+  last_state
+}
+
+fn run(parts: [Part], job: Job, render: fn(Stored, edit Pile)) -> Pile {
+  var pile = Pile {}
+  pile.bytes.reserve(job.cost)
+  masked = parts[job.part].listing.masked
+  parts[job.part].segment.each_document(job.spans, stored => {
+    if not masked.has(stored.ordinal) { render(stored, edit pile) }
+  })
+
+  pile
+}
+
+fn accept<S, E>(
+  edit total: (Waiting, S),
+  jobs: [Job],
+  at: Size,
+  take pile: Pile,
+  add: fn(edit S, Pile, Item) fails E,
+) {
+  total.0.add(jobs[at].part, pile)
+  total.0.pass_on(jobs.get(at + 1), edit total.1, add)
+}
+
+// The latest pile from each part, and the first item in each that hasn't been passed on.
+type Waiting { piles: List<Pile>, heads: Heap<Head> = Heap() }
+
+// Ids seldom tie on their first 16 bytes, which are here as numbers.
+type Head { high: u64, low: u64, part: Size, at: Size }
+
+inline fn head_at(piles: [Pile], part: Size, at: Size) -> Head {
+  id = piles[part].id(piles[part].items[at])
+  Head {
+    high: id.load_le64_padded().swap_bytes(),
+    low: id[min(8, id.size)..].load_le64_padded().swap_bytes(),
+    part,
+    at,
+  }
+}
+
+inline fn id_of(piles: [Pile], head: Head) -> [u8] {
+  piles[head.part].id(piles[head.part].items[head.at])
+}
+
+inline fn is_before(piles: [Pile], a: Head, b: Head) -> Bool {
+  if (a.high == b.high) & (a.low == b.low) { return id_of(piles, a) < id_of(piles, b) }
+  (a.high < b.high) | ((a.high == b.high) & (a.low < b.low))
+}
+
+fn Waiting.add(edit self, part: Size, take pile: Pile) {
+  @piles[part] = pile
+  piles = @piles[..]
+  if piles[part].items.is_empty() { return }
+  @heads.push(head_at(piles, part, 0), (a, b) => is_before(piles, a, b))
+}
+
+// Passes on the items that come before any of the next job's.
+fn Waiting.pass_on<S, E>(
+  edit self,
+  next: read Job?,
+  edit state: S,
+  add: fn(edit S, Pile, Item) fails E,
+) {
+  piles = @piles[..]
+  while @heads.peek() is some(first) {
+    head = copy first
+    if next is some(job) and id_of(piles, head) >= job.floor[..] { return }
+    if head.at + 1 < piles[head.part].items.size {
+      @heads.replace_first(head_at(piles, head.part, head.at + 1), (a, b) => is_before(piles, a, b))
+    } else {
+      @heads.pop((a, b) => is_before(piles, a, b))
+    }
+
+    if @heads.peek() is some(second) and not is_before(piles, head, second) {
+      panic("a document has two live forms")
+    }
+
+    add(edit state, piles[head.part], piles[head.part].items[head.at])
+  }
+}
