@@ -52,6 +52,9 @@ pub fn Collector.add_document(edit self, text: [u8]) {
   @text_size += text.size
 }
 
+// Leaves some positions out before the next document.
+pub fn Collector.skip(edit self, count: Size) { @text_size += count }
+
 // Returns an index into `lists`, after starting the trigram's list if it has none.
 fn Collector.list_for(edit self, trigram: Trigram) -> Int {
   edit block = @block_by_pair[trigram / 256]
