@@ -14,8 +14,6 @@ pub inline fn is_valid_id(bytes: [u8]) -> Bool {
   (others == 0 and not bytes.is_empty()) or (bytes.utf8() is some(text) and is_id(text))
 }
 
-pub data Document { id: Id, text: List<u8> }
-
 // About how much of a segment a document fills. Even an empty one has an entry in two tables.
 pub fn size_of(id_size: Size, text_size: Size) -> Size { id_size + text_size + 16 }
 

@@ -1,12 +1,14 @@
+import io
 import system { FakeDisk }
-import ./documents { Document }
+import ./piles { Pile }
 
 with Fs, Disk, FileInfo, FileControl = FakeDisk.new()
 
 fn segment_of(texts: [Text]) -> Segment {
-  contents =
-    List.filled_by(texts.size, i => Document { id: i.zero_pad(4), text: copy texts[i].bytes })
-  segment.seal(".", 1, contents)
+  var pile = Pile {}
+  for i, text in texts { pile.add(i.zero_pad(4), text) }
+  io.remove("1.segment")
+  segment.seal(".", 1, pile, pile.items)
   segment.open(".", 1)
 }
 

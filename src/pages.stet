@@ -1,6 +1,5 @@
-// Files that are written once and then read a part at a time. Each page ends with a checksum, so a
+// Reads the files of the first layout, a part at a time. Each page ends with a checksum, so a
 // reader notices damage in whatever it uses, without reading the rest.
-import io
 import xxh
 import ./sealed_file { Damaged, SealedFile }
 
@@ -12,30 +11,6 @@ const max_cached_pages = 64
 // The checksum covers where the page belongs too, so a page from another place doesn't pass.
 fn checksum(file_number: Size, page: Int, payload: [u8]) -> u64 {
   xxh.xxh64(payload, u64(file_number).rotate_left(32) ^ u64(page))
-}
-
-// Saves the bytes that `fill` adds. After a crash, the file is either whole or missing.
-pub fn save(path: Path, file_number: Size, fill: fn(fn([u8]) fails io.Error) fails io.Error) {
-  io.save_with(path, write => {
-    var payload = List<u8>(), page = 0
-    fill(bytes => {
-      var rest = bytes
-      while payload.size + rest.size > payload_size {
-        room = payload_size - payload.size
-        payload.extend(rest[..room])
-        rest = rest[room..]
-        payload.put_le64(checksum(file_number, page, payload))
-        write(payload)
-        payload.clear()
-        page += 1
-      }
-
-      payload.extend(rest)
-    })
-
-    payload.put_le64(checksum(file_number, page, payload))
-    write(payload)
-  })
 }
 
 // Its offsets count only the bytes that were added, and not the checksums between them.

@@ -1,6 +1,31 @@
+import io
 import system { FakeDisk }
 
 with Fs, Disk, FileInfo, FileControl = FakeDisk.new()
+
+// Saves the bytes that `fill` adds. After a crash, the file is either whole or missing.
+pub fn save(path: Path, file_number: Size, fill: fn(fn([u8]) fails io.Error) fails io.Error) {
+  io.save_with(path, write => {
+    var payload = List<u8>(), page = 0
+    fill(bytes => {
+      var rest = bytes
+      while payload.size + rest.size > payload_size {
+        room = payload_size - payload.size
+        payload.extend(rest[..room])
+        rest = rest[room..]
+        payload.put_le64(checksum(file_number, page, payload))
+        write(payload)
+        payload.clear()
+        page += 1
+      }
+
+      payload.extend(rest)
+    })
+
+    payload.put_le64(checksum(file_number, page, payload))
+    write(payload)
+  })
+}
 
 // Saves a file of this size, in uneven parts, and returns what was added.
 fn save_sample(size: Size) -> List<u8> {

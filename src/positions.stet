@@ -94,6 +94,13 @@ pub fn decompress(bytes: [u8], limit: Size) -> List<Size>? {
   found
 }
 
+// Returns how many positions a compressed list has.
+pub simd fn count_in(bytes: [u8]) -> Size {
+  var count = 0
+  for byte in bytes { count += Int(byte < 0x80) }
+  count
+}
+
 // Returns where a query would start, if the sequence at these positions is `offset` bytes into it.
 pub fn starts_for(positions: [Size], offset: Size) -> List<Size> {
   claim every start: Size {

@@ -1,14 +1,37 @@
 import system { FakeDisk }
 import ./model { Letter, spelled }
+import ./runs
 import ./sealed_file { Damaged }
+import ./first_layout { Document }
+import ./documents
+import ./pages
 
 with Fs, Disk, FileInfo, FileControl = FakeDisk.new()
 
-// The documents' ids are 000, 002, 004 and so on.
+// Each test runs on both layouts. The documents' ids are 000, 002, 004 and so on.
 fn sealed(texts: [List<u8>]) -> Segment {
   contents = List.filled_by(texts.size, i => Document { id: (2 * i).zero_pad(3), text: texts[i] })
-  seal(".", 1, contents)
+  if each(true, false) {
+    first_layout.seal(path(".", 1), 1, contents)
+  } else {
+    var pile = Pile {}
+    for document in contents { pile.add(document.id, document.text) }
+    seal(".", 1, pile, pile.items)
+  }
+
   open(".", 1)
+}
+
+// Returns the position of each byte of the texts, laid end to end.
+fn Segment.text_positions(self, texts: [List<u8>]) -> List<Size> {
+  var found = List<Size>(), next = if @sections is :first(_) { 0 } else { layout.header_size }
+  for text in texts {
+    start = if @sections is :first(_) { next } else { next + records.id_at + 3 }
+    for i in 0..text.size { found.push(start + i) }
+    next += if @sections is :first(_) { text.size } else { records.size_of(3, text.size) }
+  }
+
+  found
 }
 
 test "documents read back" (letters: List<List<Letter>>, size: u8) {
@@ -23,7 +46,7 @@ test "documents read back" (letters: List<List<Letter>>, size: u8) {
   expect read_back == List.filled_by(texts.size, i => (Size(i), (2 * i).zero_pad(3), copy texts[i]))
   for i, text in texts {
     id = (2 * i).zero_pad(3)
-    [found] = segment.find([id.bytes]) else panic("it isn't found")
+    [found] = segment.find(Wanted.new([id.bytes])) else panic("it isn't found")
     expect found.size == documents.size_of(3, text.size)
       and segment.first_id(found.span) == id.bytes
   }
@@ -32,15 +55,58 @@ test "documents read back" (letters: List<List<Letter>>, size: u8) {
 test "only the ids that are there are found" {
   segment = sealed(List.filled(400, []))
   ids = "0 000 001 002 0020 500 798 799".bytes.words().list()
-  expect segment.find(ids).map(found => found.span.first) == [0, 1, 250, 399]
-  expect segment.find([]).is_empty()
+  expect segment.find(Wanted.new(ids)).map(found => found.span.first) == [0, 1, 250, 399]
+  expect segment.find(Wanted.new([])).is_empty()
 }
 
 test "a file with good checksums and a wrong layout is damaged" {
   size = each(u64(0), 16, 1 << 50, 1 << 63)
-  pages.save(path(".", 1), 1, add => for _ in Section.all { add(size.le_bytes()) })
+  pages.save(path(".", 1), 1, add => for _ in 0..8 { add(size.le_bytes()) })
   segment = open(".", 1) catch Damaged(_) { return }
   expect segment.first_id(Span { first: 0, end: 1, start: 0, stop: 0 }) fails Damaged { .. }
+}
+
+test "a header with a good checksum and wrong numbers is damaged" {
+  var pile = Pile {}
+  pile.add("a", "text")
+  seal(".", 1, pile, pile.items)
+  right = try layout.read(sealed_file.open(path(".", 1), 1))
+  wrong = each(Layout { ..right, document_count: 2 }, Layout { ..right, trigram_count: 1 << 50 })
+  Fs.files["1.segment"][..layout.header_size].copy_from(wrong.header(1))
+  expect open(".", 1) fails Damaged { .. }
+}
+
+test "ids that have the same hash aren't taken for each other" {
+  var seen = Map<u64, Text>(), i = 0
+  while not seen.has(layout.id_key("{i}", 0)) {
+    seen[layout.id_key("{i}", 0)] = "{i}"
+    i += 1
+  }
+
+  var pile = Pile {}
+  pile.add("{i}", "text")
+  seal(".", 1, pile, pile.items)
+  twin = seen[layout.id_key("{i}", 0)]
+  expect open(".", 1).find(Wanted.new([twin.bytes])).is_empty()
+}
+
+test "a long id and a document of several windows read back, with all of their positions" {
+  set_time_limit(120s)
+  id = "i".repeat(300)
+  var text = List.filled(2 * runs.window_size, u8('.')), pile = Pile {}
+  start = layout.header_size + records.id_at + id.size
+  edge = layout.header_size + runs.window_size - start
+  offsets = [0, edge - 1, edge + runs.window_size, text.size - 3]
+  for at in offsets { text[at..at + 3].copy_from("abc") }
+  pile.add(id, text)
+  pile.add("j", "abc")
+  seal(".", 1, pile, pile.items)
+
+  segment = open(".", 1)
+  found = segment.positions_of(segment.look_up([(trigram("abc"), trigram("abc"))])[0])
+  expect found.size == 5 and found[..4] == offsets.map(at => Size(start + at))
+  expect segment.first_id(segment.all_spans(1)[0]) == id.bytes
+  expect segment.look_up([(0, 0xff_ffff)])[0].count == text.size + 3
 }
 
 test "only the names that `path` makes are segments'" {
@@ -51,12 +117,14 @@ test "only the names that `path` makes are segments'" {
 fn trigram(text: Str) -> Trigram { trigrams.at(text, 0) }
 
 test "a segment has the count and the positions of each trigram" {
-  segment = sealed([copy "abcabc".bytes, [], copy "abd".bytes, copy "abc".bytes])
+  texts: List<List<u8>> = [copy "abcabc".bytes, [], copy "abd".bytes, copy "abc".bytes]
+  segment = sealed(texts)
+  at = segment.text_positions(texts)
   abc = segment.look_up([(trigram("abc"), trigram("abc"))])[0]
-  expect abc.count == 3 and segment.positions_of(abc) == [0, 3, 9]
+  expect abc.count == 3 and segment.positions_of(abc) == [at[0], at[3], at[9]]
 
   both = segment.look_up([(trigram("aba"), trigram("abz"))])[0]
-  expect both.count == 4 and segment.positions_of(both) == [0, 3, 6, 9]
+  expect both.count == 4 and segment.positions_of(both) == [at[0], at[3], at[6], at[9]]
 
   absent = trigram(each("aaa", "abe", "zzz"))
   nothing = segment.look_up([(absent, absent)])[0]
@@ -71,6 +139,7 @@ test "positions lead to their documents, and never to an empty one" (sizes: List
 
   sought = List.filled_by(owners.size, i => Size(i)).filter(i => i % (step % 7 + 1) == 0)
   var ordinals = List<Size>()
-  segment.each_owner(sought, span => ordinals.push(span.first))
+  at = segment.text_positions(texts)
+  segment.each_owner(sought.map(i => at[i]), span => ordinals.push(span.first))
   expect ordinals == Set.of(sought.map(i => owners[i])).keys()
 }

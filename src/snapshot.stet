@@ -38,8 +38,10 @@ pub fn of(folder: Path, listings: [Listing]) -> Snapshot {
 // Returns the text of the live document that has this id.
 pub fn Snapshot.get(self, id: Id) -> List<u8>? {
   var text: List<u8>? = none
+  ids = [id.bytes]
+  wanted = segment.Wanted.new(ids)
   for part in @parts {
-    for found in part.segment.find([id.bytes]) {
+    for found in part.segment.find(wanted) {
       if part.listing.masked.has(found.span.first) { continue }
       part.segment.each_document([found.span], stored => { text = copy stored.text() })
       return text

@@ -2,7 +2,8 @@
 // manifest that both lists them and masks the documents that they replace.
 import file_changes
 import io
-import ./documents { Document, Id }
+import ./documents { Id }
+import ./layout
 import ./manifest { Listing, Manifest, SegmentSize }
 import ./merge_policy
 import ./piles { Item, Pile }
@@ -120,14 +121,12 @@ fn Change.seal_pending(edit self, masks: Bool, only_full: Bool) {
   var pending = replace(edit @pending, Pile {}), first = 0, size = 0
   for i, item in pending.items {
     size += item.size()
-    is_full = size >= @manifest.segment_size
+    is_full = size >= @manifest.segment_size or i + 1 - first == layout.max_documents
     if not is_full and (only_full or i + 1 < pending.items.size) { continue }
 
     latest = pending.latest(pending.items[first..i + 1])
     if masks { @mask(latest.map(each_item => pending.id(each_item))) }
-    @seal(latest
-      .filter(each_item => not each_item.is_removal)
-      .map(each_item => Document { id: id_of(pending, each_item), text: pending.text(each_item) }))
+    @seal(pending, latest.filter(each_item => not each_item.is_removal))
     (first, size) = (i + 1, 0)
   }
 
@@ -135,11 +134,10 @@ fn Change.seal_pending(edit self, masks: Bool, only_full: Bool) {
   @pending = pending
 }
 
-fn id_of(pile: Pile, item: Item) -> Id { pile.id(item).utf8_lossy() }
-
 fn Change.mask(edit self, ids: [[u8]]) {
+  wanted = segment.Wanted.new(ids)
   for at in 0..@manifest.listings.size {
-    for found in segment.open(@folder, @manifest.listings[at].number).find(ids) {
+    for found in segment.open(@folder, @manifest.listings[at].number).find(wanted) {
       @manifest.mask(at, found.span.first, found.size)
     }
   }
@@ -166,13 +164,11 @@ fn Change.rewrite(edit self, listings: [Listing]) {
   for listing in listings { @manifest.remove_segment(listing.number) }
 }
 
-fn Change.seal(edit self, contents: [Document]) {
+fn Change.seal(edit self, pile: Pile, items: [Item]) {
   // It doesn't write over a listed segment.
-  claim before segment.seal(_, number, _) { not (old @manifest).lists(number) }
+  claim before segment.seal(_, number, _, _) { not (old @manifest).lists(number) }
 
-  if contents.is_empty() { return }
-  segment.seal(@folder, @manifest.next_number, contents)
-  @manifest.add_segment(
-    contents.sum(document => documents.size_of(document.id.size, document.text.size))
-  )
+  if items.is_empty() { return }
+  segment.seal(@folder, @manifest.next_number, pile, items)
+  @manifest.add_segment(items.sum(item => item.size()))
 }

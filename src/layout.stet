@@ -1,0 +1,183 @@
+// The layout that segments are sealed in. A position is an offset in the file, which has:
+// - a header block, with `magic` and the numbers of a `Layout`
+// - each document's record (src/records.stet)
+// - a block for each trigram, with its compressed positions
+// - the three tables below (src/tables.stet)
+import xxh
+import ./documents
+import ./places { Entries, Found, ListPlace, Span }
+import ./records
+import ./sealed_file { SealedFile, checksum_size }
+import ./tables { Cursor, Table }
+import ./trigrams { Trigram }
+
+pub data Layout {
+  document_count: Size,
+  position_count: Size,
+  trigram_count: Size,
+  lists_start: Size,
+  tables_start: Size,
+}
+
+// Where each record starts, and where the last one ends.
+pub fn Layout.starts(self) -> Table {
+  Table { start: @tables_start, rows: @document_count + 1, width: 1 }
+}
+
+// An `id_key` for each document.
+pub fn Layout.ids(self) -> Table {
+  Table { start: @starts().end(), rows: @document_count, width: 1 }
+}
+
+// Each trigram's `dictionary_key`, and where its list starts. One more row has where the last ends.
+pub fn Layout.dictionary(self) -> Table {
+  Table { start: @ids().end(), rows: @trigram_count + 1, width: 2 }
+}
+
+// So many ordinals fit in an `id_key`.
+pub const max_documents = 1 << 32
+
+pub fn id_key(id: [u8], ordinal: Size) -> u64 {
+  require ordinal < max_documents
+
+  xxh.xxh64(id).round_down(max_documents) + u64(ordinal)
+}
+
+// No memory holds a segment with so many positions.
+const count_limit = 1 << 39
+
+// `count` is how many positions the trigrams before this one have in all.
+pub fn dictionary_key(trigram: Int, count: Size) -> u64 {
+  require 0 <= trigram <= 1 << 24, count < count_limit
+
+  u64(trigram) * count_limit + u64(count)
+}
+
+// A list is written before its offset is known, so its checksum has this as its place.
+pub fn list_place(trigram: Trigram) -> Int { -1 - trigram }
+
+// The first layout begins with a multiple of 8, which this isn't.
+const magic = "segment2"
+
+pub const header_size = magic.size + 5 * 8 + checksum_size
+
+pub fn Layout.header(self, number: Size) -> List<u8> {
+  var bytes = copy magic.bytes
+  bytes.put_le64s(
+    [@document_count, @position_count, @trigram_count, @lists_start, @tables_start],
+    size => u64(size),
+  )
+
+  sealed_file.end_block(edit bytes, 0, number, 0)
+  bytes
+}
+
+// Returns none if the file isn't in this layout.
+pub fn read(file: SealedFile) -> Layout? {
+  header = file.read_unchecked(0, header_size)
+  if not header.starts_with(magic) { return none }
+
+  // Each number counts things in the file, or is an offset there.
+  n = header[magic.size..header_size - checksum_size].load_le64s(size => if size <= u64(file.size) {
+    Size(size)
+  } else {
+    fail file.damaged()
+  })
+
+  found = Layout {
+    document_count: n[0],
+    position_count: n[1],
+    trigram_count: n[2],
+    lists_start: n[3],
+    tables_start: n[4],
+  }
+
+  if found.header(file.number) != header or found.dictionary().end() != file.size {
+    fail file.damaged()
+  }
+
+  found
+}
+
+fn offset_at(file: SealedFile, edit rows: Cursor, row: Int, column: Size = 0) -> Size {
+  word = rows.word(row, column)
+  if word > u64(file.size) { fail file.damaged() }
+  Size(word)
+}
+
+fn span_of(file: SealedFile, edit starts: Cursor, first: Size, end: Size) -> Span {
+  start = offset_at(file, edit starts, first)
+  stop = offset_at(file, edit starts, end)
+  if stop <= start or end <= first { fail file.damaged() }
+  Span { first, end, start, stop }
+}
+
+// The rest does the work of the `Segment` methods that have the same names.
+
+pub fn Layout.all_spans(self, file: SealedFile, size: Size) -> List<Span> {
+  var starts = Cursor.new(file, @starts()), spans = List<Span>(), first: Size = 0
+  while first < @document_count {
+    goal = offset_at(file, edit starts, first) + max(size, 1)
+    end = min(starts.count_below(u64(goal)), @document_count)
+    spans.push(span_of(file, edit starts, first, end))
+    first = end
+  }
+
+  spans
+}
+
+pub fn Layout.each_owner(self, file: SealedFile, sought: [Size], visit: fn(Span)) {
+  var starts = Cursor.new(file, @starts()), covered = header_size
+  for position in sought {
+    if position < covered { continue }
+    end = starts.count_below(u64(position + 1))
+    span = span_of(file, edit starts, Size.of(end - 1) else fail file.damaged(), end)
+    visit(span)
+    covered = span.stop
+  }
+}
+
+// `keys` has an `id_key` for each id, with its index as the ordinal, in ascending order.
+pub fn Layout.find(self, file: SealedFile, ids: [[u8]], keys: [u64]) -> List<Found> {
+  var rows = Cursor.new(file, @ids()), alike = List<(Size, Size)>()
+  for key in keys {
+    hash = key.round_down(max_documents)
+    var row = rows.count_below(hash)
+    while row < @document_count and rows.word(row).round_down(max_documents) == hash {
+      alike.push((Size(rows.word(row) - hash), Size(key - hash)))
+      row += 1
+    }
+  }
+
+  alike.sort()
+  var starts = Cursor.new(file, @starts()), found = List<Found>()
+  for (ordinal, index) in alike {
+    span = span_of(file, edit starts, ordinal, ordinal + 1)
+    (id, text_size) = records.read_id(file, span)
+    if id == ids[index] {
+      found.push(Found { span, size: documents.size_of(id.size, text_size) })
+    }
+  }
+
+  found
+}
+
+pub fn Layout.look_up(self, file: SealedFile, ranges: [(Trigram, Trigram)]) -> List<Entries> {
+  var rows = Cursor.new(file, @dictionary()), found = List<Entries>()
+  for (low, high) in ranges {
+    var row = rows.count_below(dictionary_key(low, 0)), lists = List<ListPlace>()
+    before = rows.word(row) % count_limit
+    while rows.word(row) < dictionary_key(high + 1, 0) {
+      trigram = Int(rows.word(row) / count_limit)
+      start = offset_at(file, edit rows, row, 1)
+      row += 1
+      lists.push(ListPlace { trigram, start, end: offset_at(file, edit rows, row, 1) })
+    }
+
+    count = Size.of(Int(rows.word(row) % count_limit) - Int(before)) else fail file.damaged()
+    found.push(Entries { lists, count })
+    if count == 0 { break }
+  }
+
+  found
+}
