@@ -248,3 +248,13 @@ test "an index that the first release wrote can be read, changed and merged" wit
     expect output("i status") == "segment 4: 198 live, 0 masked\n"
   })
 }
+
+test "long ids, long lines, high numbers and large documents are all printed whole" with scenarios {
+  id = "i".repeat(each(1, 32, 33, 5000))
+  texts = List.filled_by(1100, i => "{".".repeat(if i % 100 == 0 { 120 + i / 100 } else { 2 })} x")
+  with_index(scene: () => {
+    store(id, texts.join("\n"))
+    expected = List.filled_by(texts.size, i => "{id}\t{i + 1}\t{texts[i]}\n").join("")
+    expect output("i search x") == expected and output("i search ''") == expected
+  })
+}

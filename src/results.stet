@@ -1,9 +1,10 @@
 // Prints what a search finds. The cores that read the documents also make their lines of output.
 import io
 import printf
-import ./lines
+import ./line_scan { Pattern }
+import ./lines { Line }
 import ./piles { Item, Pile }
-import ./places { Stored }
+import ./places { Stored, padding }
 import ./snapshot { Snapshot }
 
 pub type Style =
@@ -14,11 +15,16 @@ pub type Style =
 // Returns whether any document matched.
 pub fn print(index: Snapshot, query: [u8], style: Style) -> Bool {
   var narrowed = index.narrow(query)
+  pattern = if style is :lines { Pattern.of(query) } else { none }
   var output = narrowed.advance(
     index.parts,
     Int.max_value(),
     Output {},
-    (stored, edit pile) => render(stored, query, style, edit pile),
+    (stored, edit pile) => if pattern is some(quick) and is_short(stored) {
+      render_quickly(stored, quick, edit pile)
+    } else {
+      render(stored, query, style, edit pile)
+    },
     (edit so_far, pile, item) => so_far.add_item(pile, item, query, style),
   )
 
@@ -29,6 +35,10 @@ pub fn print(index: Snapshot, query: [u8], style: Style) -> Bool {
 // Output can be many times the size of its document. If it could pass this, it's made as it's
 // printed.
 const max_rendered_size = 16 << 20
+
+inline fn is_short(stored: Stored) -> Bool {
+  i128(stored.text_size) * (stored.id_size + 12) <= max_rendered_size
+}
 
 // What an item's text is, as its first byte says.
 const rendered: u8 = 0
@@ -45,7 +55,7 @@ fn render(stored: Stored, query: [u8], style: Style, edit pile: Pile) {
     pile.bytes.push(rendered)
     pile.bytes.extend(id)
     pile.bytes.push('\n')
-  } else if text.size > max_rendered_size / (id.size + 12) {
+  } else if not is_short(stored) {
     pile.bytes.push(whole_document)
     pile.bytes.extend(text)
   } else {
@@ -56,7 +66,49 @@ fn render(stored: Stored, query: [u8], style: Style, edit pile: Pile) {
   pile.items.push(Item { start, id_size: id.size, text_size: pile.bytes.size - start - id.size })
 }
 
-fn add_line(edit out: List<u8>, id: [u8], text: [u8], line: lines.Line, style: Style) {
+// Does what `render` does with the style `lines`.
+inline fn render_quickly(stored: Stored, pattern: Pattern, edit pile: Pile) {
+  (start, id_size) = (pile.bytes.size, stored.id_size)
+  text = stored.bytes[id_size..]
+  edit out = pile.bytes
+  add_padded(edit out, stored.bytes, id_size, 32)
+  out.push(rendered)
+  pattern.each_line(text, stored.text_size, line => {
+    add_padded(edit out, stored.bytes, id_size, 32)
+    if line.number < labels.size {
+      label = labels[line.number]
+      add_padded(edit out, label.le_bytes(), Int(label >> 56), 8)
+    } else {
+      out.extend("\t{line.number}\t")
+    }
+
+    add_padded(edit out, text[line.start..], line.end - line.start, padding)
+    out.push('\n')
+  })
+
+  text_size = out.size - start - id_size
+  if text_size == 1 {
+    out.truncate(start)
+  } else {
+    pile.items.push(Item { start, id_size, text_size })
+  }
+}
+
+// Each line's number between tabs, with the size of that in the top byte.
+const labels: List<u64> = List.filled_by(1000, number => {
+  label = "\t{number}\t"
+  label.bytes.load_le64_padded() | (u64(label.size) << 56)
+})
+
+// Adds the first `size` bytes. There are at least `usual`, and a fixed number is quicker to copy.
+inline fn add_padded(edit out: List<u8>, bytes: [u8], size: Size, usual: Size) {
+  if size > usual { return out.extend(bytes[..size]) }
+  end = out.size + size
+  out.extend(bytes[..usual])
+  out.truncate(end)
+}
+
+fn add_line(edit out: List<u8>, id: [u8], text: [u8], line: Line, style: Style) {
   out.extend(id)
   out.push('\t')
   out.extend_number(line.number, 10)
