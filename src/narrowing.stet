@@ -1,8 +1,8 @@
 // Narrows a search to the documents of one segment that may match. It may keep some that don't, but
 // must never drop one that does.
 import bitset { BitSet }
+import ./list_scan { Intersection }
 import ./places { Entries, Span }
-import ./positions
 import ./rarest
 import ./segment { Segment }
 import ./sweep
@@ -18,16 +18,12 @@ pub type Plan =
 pub fn plan(sealed: Segment, query: [u8]) -> Plan {
   if query.is_empty() { return :scan }
 
-  clues = rarest_clues(sealed, query)
-  if is_too_common(clues[0].entries.count, sealed.position_count) {
-    :scan
-  } else {
-    :intersect(clues)
-  }
+  // A longer list would take more time than it could save. That comes sooner if there's only one
+  // piece, since no other list thins it out.
+  most = 1000 + sealed.position_count / (if query.size <= 3 { 256 } else { 64 })
+  clues = rarest_clues(sealed, query).filter(clue => clue.entries.count <= most)
+  if clues.is_empty() { :scan } else { :intersect(clues) }
 }
-
-// Such a list would take more time and memory than the text that it stands for.
-fn is_too_common(count: Size, position_count: Size) -> Bool { count > 1000 + position_count / 16 }
 
 // A query of one or two bytes has a single clue, which is all the trigrams that begin with it.
 fn rarest_clues(sealed: Segment, query: [u8]) -> List<Clue> {
@@ -44,10 +40,17 @@ fn rarest_clues(sealed: Segment, query: [u8]) -> List<Clue> {
 
 // Returns where a match may start, in ascending order.
 fn starts_from(sealed: Segment, clues: [Clue]) -> List<Size> {
-  var starts = positions.starts_for(sealed.positions_of(clues[0].entries), clues[0].offset)
+  first = clues[0]
+  var starts = sealed.positions_of(first.entries)
+  starts.remove_range(0, starts.partition_point(position => position < first.offset))
+  for edit start in starts { start -= first.offset }
+
+  // A query that has several clues has one list for each, unless the first has none.
   for clue in clues[1..] {
     if starts.is_empty() { break }
-    starts = positions.intersect(starts, sealed.positions_of(clue.entries), clue.offset)
+    var intersection = Intersection.new(clue.offset)
+    sealed.each_batch(clue.entries.lists[0], batch => intersection.add(edit starts, batch))
+    intersection.finish(edit starts)
   }
 
   starts
@@ -86,6 +89,6 @@ pub fn spans(sealed: Segment, chosen: Plan, masked: BitSet, size: Size) -> List<
 pub fn Plan.cost(self) -> Int {
   match self {
     :scan => 0
-    :intersect(clues) => clues.sum(clue => clue.entries.count) * 12
+    :intersect(clues) => clues.sum(clue => clue.entries.count) * 10
   }
 }

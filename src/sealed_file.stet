@@ -58,9 +58,14 @@ pub fn SealedFile.read_unchecked_into(
 
 // Returns a block's bytes, without their checksum.
 pub fn SealedFile.read_block(self, start: Int, end: Int, place: Int) -> List<u8> {
-  var bytes = @read_unchecked(start, end)
-  size = Size.of(bytes.size - checksum_size) else fail @damaged()
+  var bytes = List<u8>()
+  @read_block_into(start, end, place, edit bytes)
+  bytes
+}
+
+pub fn SealedFile.read_block_into(self, start: Int, end: Int, place: Int, edit bytes: List<u8>) {
+  @read_unchecked_into(start, end, edit bytes, 0)
+  size = Size.of(end - start - checksum_size) else fail @damaged()
   if bytes.load_le32(size) != crc.crc32c(seed(@number, place), bytes[..size]) { fail @damaged() }
   bytes.truncate(size)
-  bytes
 }

@@ -5,9 +5,9 @@ import io
 import sorted/numbers
 import ./first_layout { FirstLayout }
 import ./layout { Layout }
+import ./list_scan
 import ./piles { Item, Pile }
 import ./places { Entries, Found, ListPlace, Span, Stored }
-import ./positions
 import ./records
 import ./sealed_file { SealedFile }
 import ./sealing
@@ -123,14 +123,17 @@ fn Segment.read_list(self, list: ListPlace) -> (List<u8>, Size) {
   }
 }
 
+// Passes `visit` a list's positions, in ascending batches.
+pub fn Segment.each_batch(self, list: ListPlace, visit: fn([Size])) {
+  (bytes, limit) = @read_list(list)
+  if not list_scan.each_batch(bytes, limit, visit) { fail @file.damaged() }
+}
+
 // Returns the positions of those trigrams, in ascending order.
 pub fn Segment.positions_of(self, entries: Entries) -> List<Size> {
   var found = List<Size>()
-  for list in entries.lists {
-    (bytes, limit) = @read_list(list)
-    found.append(positions.decompress(bytes, limit) else fail @file.damaged())
-  }
-
-  if entries.lists.size > 1 { found.sort() }
+  found.reserve(min(entries.count, @file.size))
+  for list in entries.lists { @each_batch(list, batch => found.extend(batch)) }
+  if entries.lists.size > 1 { found.sort_by_int(position => position) }
   found
 }

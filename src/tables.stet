@@ -37,7 +37,7 @@ pub fn encode(words: [u64], number: Size, start: Size) -> List<u8> {
   bytes
 }
 
-// Reads a table, and keeps the last block that it used.
+// Reads a table, and keeps the last block that it used. It mustn't be used after a failure.
 pub type Cursor {
   file: read SealedFile,
   layout: Table,
@@ -62,7 +62,7 @@ fn Cursor.load(edit self, row: Int) {
   end_row = min(first_row + block_rows, @layout.rows)
   start = @layout.start + row / block_rows * block_size
   end = start + (end_row - first_row) * @layout.width * word_size + checksum_size
-  @block = @file.read_block(start, end, start)
+  @file.read_block_into(start, end, start, edit @block)
   (@first_row, @end_row) = (first_row, end_row)
 }
 
