@@ -80,7 +80,11 @@ type Parsed { pile: Pile = Pile {}, line_count: Int = 0, problem: Text? = none }
 fn Parsed.add(edit self, take next: Parsed) {
   @line_count += next.line_count
   if next.problem is some(problem) { fail BadLine { number: @line_count, problem } }
-  if @pile.items.is_empty() { @pile = take next.pile } else { @pile.add_all(next.pile) }
+  if @pile.items.is_empty() {
+    @pile = take next.pile
+  } else {
+    @pile.add_from(next.pile, next.pile.items)
+  }
 }
 
 fn parse(take piece: List<u8>) -> Parsed {
@@ -112,6 +116,6 @@ fn decode(edit pile: Pile, line: [u8]) {
   if line.trim().is_empty() { return }
   match json.decode<Operation>(line) {
     :put(put) => pile.add(put.id, put.text)
-    :remove(removal) => pile.add_removal(removal.id)
+    :remove(removal) => pile.add_marked(removal.id)
   }
 }

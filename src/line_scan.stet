@@ -38,17 +38,26 @@ pub simd fn Pattern.each_line<E>(self, bytes: [u8], size: Size, visit: fn(Line) 
   (first_byte, middle_byte, last_byte) = (@query[0], @query[middle], @query[last])
   var at: Size = 0, start: Size = 0, number = 1
   while at + last < size {
-    rows = bytes[at..at + 2 * row_size]
-    var hits = masks.bitmask_x64(
-      k => (rows[k] == first_byte)
-        & (rows[k + middle] == middle_byte)
-        & (rows[k + last] == last_byte)
-    )
+    var hits: u64 = 0, feeds: u64 = 0
+    loop {
+      rows = bytes[at..at + 2 * row_size]
+      hits = masks.bitmask_x64(
+        k => (rows[k] == first_byte)
+          & (rows[k + middle] == middle_byte)
+          & (rows[k + last] == last_byte)
+      )
 
-    while hits != 0 and not @is_at(rows, hits.trailing_zeros()) { hits &= hits - 1 }
+      feeds = feeds_in(rows, 0)
+      if hits != 0 { break }
+      number += feeds.count_ones()
+      start = if feeds == 0 { start } else { at + feeds.bit_width() }
+      at += row_size
+      if at + last >= size { return }
+    }
+
+    while hits != 0 and not @is_at(bytes, at + hits.trailing_zeros()) { hits &= hits - 1 }
 
     // With no hit, this is all of the row's line feeds.
-    feeds = feeds_in(rows, 0)
     passed = feeds & (hits -% 1) & ~hits
     number += passed.count_ones()
     start = if passed == 0 { start } else { at + passed.bit_width() }

@@ -2,8 +2,9 @@
 import sorted/numbers
 import ./documents
 
-// An id is at `start` in the pile's bytes, and its text follows it.
-pub data Item { start: Size, id_size: Size, text_size: Size, is_removal: Bool = false }
+// An id is at `start` in the pile's bytes, and its text follows it. In a change, a marked item is a
+// removal.
+pub data Item { start: Size, id_size: Size, text_size: Size, is_marked: Bool = false }
 
 pub fn Item.size(self) -> Size { documents.size_of(@id_size, @text_size) }
 
@@ -25,17 +26,25 @@ pub fn Pile.add(edit self, id: [u8], text: [u8]) {
   @bytes.extend(text)
 }
 
-pub fn Pile.add_removal(edit self, id: [u8]) {
-  @items.push(Item { start: @bytes.size, id_size: id.size, text_size: 0, is_removal: true })
-  @bytes.extend(id)
+pub fn Pile.add_marked(edit self, id: [u8], text: [u8] = []) {
+  @add(id, text)
+  @items[@items.size - 1].is_marked = true
 }
 
-pub fn Pile.add_all(edit self, other: Pile) {
-  for item in other.items {
-    @items.push(Item { ..item, start: @bytes.size + item.start })
+// Adds some items that are next to each other in another pile.
+pub fn Pile.add_from(edit self, other: Pile, items: [Item]) {
+  start = items.first()?.start else return
+  for item in items {
+    @items.push(Item { ..item, start: @bytes.size + item.start - start })
   }
 
-  @bytes.extend(other.bytes)
+  @bytes.extend(other.bytes_of(items))
+}
+
+// Returns the ids and texts of some items that are next to each other.
+pub inline fn Pile.bytes_of(self, items: [Item]) -> [u8] {
+  last = items.last() else return []
+  @bytes[items[0].start..last.start + last.id_size + last.text_size]
 }
 
 // Keeps the buffer's memory for the items that come next.

@@ -25,7 +25,7 @@ pub fn print(index: Snapshot, query: [u8], style: Style) -> Bool {
     } else {
       render(stored, query, style, edit pile)
     },
-    (edit so_far, pile, item) => so_far.add_item(pile, item, query, style),
+    (edit so_far, pile, items) => so_far.add_items(pile, items, query, style),
   )
 
   output.flush()
@@ -40,27 +40,21 @@ inline fn is_short(stored: Stored) -> Bool {
   i128(stored.text_size) * (stored.id_size + 12) <= max_rendered_size
 }
 
-// What an item's text is, as its first byte says.
-const rendered: u8 = 0
-const whole_document: u8 = 1
-
-// Adds an item for the document, if it matches.
+// Adds an item for the document, if it matches. The item's id and text together are its output, so
+// that of several can be written at once. A marked item has the document's own text, which is for
+// one that's long, or has no line to start with its id.
 fn render(stored: Stored, query: [u8], style: Style, edit pile: Pile) {
   (id, text) = (stored.id(), stored.text())
   if not text.contains(query) { return }
 
   start = pile.bytes.size
-  pile.bytes.extend(id)
   if style is :ids {
-    pile.bytes.push(rendered)
     pile.bytes.extend(id)
     pile.bytes.push('\n')
-  } else if not is_short(stored) {
-    pile.bytes.push(whole_document)
-    pile.bytes.extend(text)
-  } else {
-    pile.bytes.push(rendered)
+  } else if is_short(stored) and not text.is_empty() {
     for line in lines.matching(text, query) { add_line(edit pile.bytes, id, text, line, style) }
+  } else {
+    return pile.add_marked(id, text)
   }
 
   pile.items.push(Item { start, id_size: id.size, text_size: pile.bytes.size - start - id.size })
@@ -71,8 +65,6 @@ inline fn render_quickly(stored: Stored, pattern: Pattern, edit pile: Pile) {
   (start, id_size) = (pile.bytes.size, stored.id_size)
   text = stored.bytes[id_size..]
   edit out = pile.bytes
-  add_padded(edit out, stored.bytes, id_size, 32)
-  out.push(rendered)
   pattern.each_line(text, stored.text_size, line => {
     add_padded(edit out, stored.bytes, id_size, 32)
     if line.number < labels.size {
@@ -86,11 +78,9 @@ inline fn render_quickly(stored: Stored, pattern: Pattern, edit pile: Pile) {
     out.push('\n')
   })
 
-  text_size = out.size - start - id_size
-  if text_size == 1 {
-    out.truncate(start)
-  } else {
-    pile.items.push(Item { start, id_size, text_size })
+  size = out.size - start
+  if size > 0 {
+    pile.items.push(Item { start, id_size, text_size: size - id_size })
   }
 }
 
@@ -129,22 +119,38 @@ const write_size = 24 << 10
 
 type Output { buffer: List<u8> = [], has_match: Bool = false }
 
-inline fn Output.add_item(edit self, pile: Pile, item: Item, query: [u8], style: Style) {
+inline fn Output.add_items(edit self, pile: Pile, items: [Item], query: [u8], style: Style) {
   @has_match = true
-  text = pile.text(item)[1..]
-  if pile.text(item)[0] == rendered {
-    @buffer.extend(text)
-    if @buffer.size >= write_size { @flush() }
-    return
+  var rest = items
+  while rest.find_where(item => item.is_marked) is some(at) {
+    @add(pile.bytes_of(rest[..at]))
+    text = pile.text(rest[at])
+    for line in lines.matching(text, query) {
+      add_line(edit @buffer, pile.id(rest[at]), text, line, style)
+      if @buffer.size >= write_size { @flush() }
+    }
+
+    rest = rest[at + 1..]
   }
 
-  for line in lines.matching(text, query) {
-    add_line(edit @buffer, pile.id(item), text, line, style)
+  @add(pile.bytes_of(rest))
+}
+
+fn Output.add(edit self, bytes: [u8]) {
+  if bytes.size < write_size / 2 {
+    @buffer.extend(bytes)
     if @buffer.size >= write_size { @flush() }
+  } else {
+    @flush()
+    io.with_stdout(
+      write => for part in bytes.chunks(bytes.size.ceil_div(bytes.size.ceil_div(write_size))) {
+        write(part)
+      }
+    )
   }
 }
 
 fn Output.flush(edit self) {
-  io.with_stdout(write => write(@buffer))
+  if not @buffer.is_empty() { io.with_stdout(write => write(@buffer)) }
   @buffer.clear()
 }

@@ -1,8 +1,15 @@
 import system { FakeDisk }
 import ./model { Letter, spelled }
+import ./piles { Item, Pile }
 import ./writer
 
 with Fs, Disk, FileInfo, FileControl = FakeDisk.new()
+
+fn collect(edit found: List<(Text, List<u8>)>, pile: Pile, items: [Item]) {
+  for item in items {
+    found.push((pile.id(item).utf8_lossy(), copy pile.text(item)))
+  }
+}
 
 fn Snapshot.results(self, query: [u8]) -> List<(Text, List<u8>)> {
   var narrowed = @narrow(query)
@@ -13,7 +20,7 @@ fn Snapshot.results(self, query: [u8]) -> List<(Text, List<u8>)> {
     (stored, edit pile) => if stored.text().contains(query) {
       pile.add(stored.id(), stored.text())
     },
-    (edit found, pile, item) => found.push((pile.id(item).utf8_lossy(), copy pile.text(item))),
+    collect,
   )
 }
 
@@ -133,7 +140,7 @@ test "segments whose ids interleave come out in order, however many jobs they ta
       allowance,
       found,
       (stored, edit pile) => pile.add(stored.id(), stored.text()),
-      (edit so_far, pile, item) => so_far.push((pile.id(item).utf8_lossy(), copy pile.text(item))),
+      collect,
     )
   }
 

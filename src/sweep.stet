@@ -1,6 +1,7 @@
 // Reads some documents from each of several segments, on all cores, and passes on what's made of
 // them in the order of their ids. Only a few jobs' worth for each segment is in memory at a time.
 import cores
+import ./gallop { first_reached }
 import ./piles { Item, Pile }
 import ./places { Span, Stored }
 import ./snapshot { Part }
@@ -44,14 +45,15 @@ pub fn Sweep.new(take jobs: List<Job>, part_count: Size) -> Sweep {
 pub fn Sweep.is_done(self) -> Bool { @done == @jobs.size }
 
 // Runs the next jobs, until they've cost `allowance`. On any core, `render` may add an item for a
-// live document. `add` then gets those items one at a time, with the state, which is returned.
+// live document. `add` then gets those items in order, some neighbors at a time, with the state,
+// which is returned.
 pub fn Sweep.advance<S: Owned, E: Copy>(
   edit self,
   parts: [Part],
   allowance: Int,
   take state: S,
   render: concurrent fn(Stored, edit Pile),
-  add: concurrent fn(edit S, Pile, Item) fails E,
+  add: concurrent fn(edit S, Pile, [Item]) fails E,
 ) -> S {
   var chosen = List<Size>(), cost = 0
   while not @is_done() and cost < allowance {
@@ -97,7 +99,7 @@ fn accept<S, E>(
   jobs: [Job],
   at: Size,
   take pile: Pile,
-  add: fn(edit S, Pile, Item) fails E,
+  add: fn(edit S, Pile, [Item]) fails E,
 ) {
   total.0.add(jobs[at].part, pile)
   total.0.pass_on(jobs.get(at + 1), edit total.1, add)
@@ -140,22 +142,26 @@ fn Waiting.pass_on<S, E>(
   edit self,
   next: read Job?,
   edit state: S,
-  add: fn(edit S, Pile, Item) fails E,
+  add: fn(edit S, Pile, [Item]) fails E,
 ) {
   piles = @piles[..]
-  while @heads.peek() is some(first) {
-    head = copy first
-    if next is some(job) and id_of(piles, head) >= job.floor[..] { return }
-    if head.at + 1 < piles[head.part].items.size {
-      @heads.replace_first(head_at(piles, head.part, head.at + 1), (a, b) => is_before(piles, a, b))
-    } else {
-      @heads.pop((a, b) => is_before(piles, a, b))
-    }
-
-    if @heads.peek() is some(second) and not is_before(piles, head, second) {
+  while @heads.pop((a, b) => is_before(piles, a, b)) is some(head) {
+    (pile, second) = (piles[head.part], @heads.peek().map(other => copy other))
+    if second is some(other) and not is_before(piles, head, other) {
       panic("a document has two live forms")
     }
 
-    add(edit state, piles[head.part], piles[head.part].items[head.at])
+    // Segments that were sealed together have no ids in between each other's, so runs are long.
+    end = first_reached(head.at, pile.items.size, at => {
+      (second is some(other) and not is_before(piles, head_at(piles, head.part, at), other))
+        or (next is some(job) and pile.id(pile.items[at]) >= job.floor[..])
+    })
+
+    if end < pile.items.size {
+      @heads.push(head_at(piles, head.part, end), (a, b) => is_before(piles, a, b))
+    }
+
+    if end == head.at { return }
+    add(edit state, pile, pile.items[head.at..end])
   }
 }

@@ -97,7 +97,7 @@ pub fn Change.put(edit self, id: Id, text: [u8]) {
   @add((edit pending, _) => pending.add(id, text))
 }
 
-pub fn Change.remove(edit self, id: Id) { @add((edit pending, _) => pending.add_removal(id)) }
+pub fn Change.remove(edit self, id: Id) { @add((edit pending, _) => pending.add_marked(id)) }
 
 // Lets `fill` add any puts and removals to a pile. It's told the room that's left in the next
 // segment, and saves memory by stopping soon after that.
@@ -126,7 +126,7 @@ fn Change.seal_pending(edit self, masks: Bool, only_full: Bool) {
 
     latest = pending.latest(pending.items[first..i + 1])
     if masks { @mask(latest.map(each_item => pending.id(each_item))) }
-    @seal(pending, latest.filter(each_item => not each_item.is_removal))
+    @seal(pending, latest.filter(each_item => not each_item.is_marked))
     (first, size) = (i + 1, 0)
   }
 
@@ -154,7 +154,7 @@ fn Change.rewrite(edit self, listings: [Listing]) {
       allowance,
       replace(edit @pending, Pile {}),
       (stored, edit pile) => pile.add(stored.id(), stored.text()),
-      (edit pending, pile, item) => pending.add(pile.id(item), pile.text(item)),
+      Pile.add_from,
     )
 
     if @room() == 0 { @seal_pending(masks: false, only_full: true) }
