@@ -7,7 +7,7 @@
 import ./documents
 import ./gallop { first_reached }
 import ./pages
-import ./places { Entries, Found, ListPlace, Span, Stored }
+import ./places { Entries, Found, ListPlace, Reach, Span, Stored }
 import ./sealed_file { SealedFile }
 import ./trigrams { Trigram }
 
@@ -160,13 +160,23 @@ pub fn FirstLayout.read_list(self, file: SealedFile, list: ListPlace) -> List<u8
   reader.read(:lists, list.start, list.end)
 }
 
-pub fn FirstLayout.each_owner(self, file: SealedFile, sought: [Size], visit: fn(Span)) {
-  var reader = @reader(file), last = Span { first: 0, end: 0, start: 0, stop: 0 }
-  for position in sought {
-    if position < last.stop { continue }
-    ordinal =
-      first_reached(last.end, @document_count, i => reader.number(:text_starts, i + 1) > position)
-    last = reader.span(ordinal, ordinal + 1)
-    visit(last)
+pub fn FirstLayout.each_owner(
+  self,
+  file: SealedFile,
+  sought: [Size],
+  reach: Reach,
+  visit: fn(Span),
+) {
+  var reader = @reader(file), span = Span { first: 0, end: 0, start: 0, stop: 0 }
+  for at, position in sought {
+    if position < span.stop { continue }
+    first = reader.owner(position, span.end, @document_count)
+    last = sought[reach.last_from(sought, at, reader.number(:text_starts, first + 1))]
+    span = reader.span(first, reader.owner(last, first, @document_count) + 1)
+    visit(span)
   }
+}
+
+fn Reader.owner(edit self, position: Size, low: Size, high: Size) -> Size {
+  first_reached(low, high, i => @number(:text_starts, i + 1) > position)
 }

@@ -5,7 +5,7 @@
 // - the three tables below (src/tables.stet)
 import xxh
 import ./documents
-import ./places { Entries, Found, ListPlace, Span }
+import ./places { Entries, Found, ListPlace, Reach, Span }
 import ./records
 import ./sealed_file { SealedFile, checksum_size }
 import ./tables { Cursor, Table }
@@ -126,14 +126,19 @@ pub fn Layout.all_spans(self, file: SealedFile, size: Size) -> List<Span> {
   spans
 }
 
-pub fn Layout.each_owner(self, file: SealedFile, sought: [Size], visit: fn(Span)) {
-  var starts = Cursor.new(file, @starts()), covered = header_size
-  for position in sought {
-    if position < covered { continue }
-    end = starts.count_below(u64(position + 1))
-    span = span_of(file, edit starts, Size.of(end - 1) else fail file.damaged(), end)
+pub fn Layout.each_owner(self, file: SealedFile, sought: [Size], reach: Reach, visit: fn(Span)) {
+  var starts = Cursor.new(file, @starts()), at = sought.partition_point(p => p < header_size)
+  while at < sought.size {
+    end = starts.count_below(u64(sought[at] + 1))
+    var span = span_of(file, edit starts, Size.of(end - 1) else fail file.damaged(), end)
+    last = reach.last_from(sought, at, span.stop)
+    if sought[last] >= span.stop {
+      span = span_of(file, edit starts, span.first, starts.count_below(u64(sought[last] + 1)))
+    }
+
     visit(span)
-    covered = span.stop
+    at = last + 1
+    while at < sought.size and sought[at] < span.stop { at += 1 }
   }
 }
 

@@ -2,7 +2,7 @@
 // must never drop one that does.
 import bitset { BitSet }
 import ./list_scan { Intersection }
-import ./places { Entries, Span }
+import ./places { Entries, Reach, Span }
 import ./rarest
 import ./segment { Segment }
 import ./sweep
@@ -60,28 +60,23 @@ fn starts_from(sealed: Segment, clues: [Clue]) -> List<Size> {
 pub fn candidates(sealed: Segment, chosen: Plan) -> List<Size> {
   :intersect(clues) = chosen else return List.filled_by(sealed.document_count, i => i)
   var ordinals = List<Size>()
-  sealed.each_owner(starts_from(sealed, clues), span => ordinals.push(span.first))
+  sealed.each_owner(starts_from(sealed, clues), Reach {}, span => ordinals.push(span.first))
   ordinals
 }
 
 // Returns spans of up to about this size, which have all of the live documents that survive. They
 // take in other documents wherever that's quicker than skipping them.
 pub fn spans(sealed: Segment, chosen: Plan, masked: BitSet, size: Size) -> List<Span> {
-  :intersect(clues) = chosen else return sealed.all_spans(size)
-    .filter(span => masked.count_in(span.first, span.end) < span.end - span.first)
-
   var found = List<Span>()
-  sealed.each_owner(starts_from(sealed, clues), span => {
-    if masked.has(span.first) { return }
-    if edit found.last() is some(last)
-        and span.start - last.stop < sweep.read_cost
-        and last.size() < size {
-      (last.end, last.stop) = (span.end, span.stop)
-    } else {
-      found.push(span)
+  match chosen {
+    :scan => found = sealed.all_spans(size)
+    :intersect(clues) => {
+      reach = Reach { gap: sweep.read_cost, size }
+      sealed.each_owner(starts_from(sealed, clues), reach, span => found.push(span))
     }
-  })
+  }
 
+  found.retain(span => masked.count_in(span.first, span.end) < span.end - span.first)
   found
 }
 

@@ -9,6 +9,21 @@ pub data Span { first: Size, end: Size, start: Size, stop: Size }
 
 pub fn Span.size(self) -> Size { @stop - @start }
 
+// How far a span may go to take in more documents: over a gap of less than `gap` between positions
+// that are sought, until it has about this size.
+pub data Reach { gap: Size = 0, size: Size = 0 }
+
+// Returns the index of the last position for a span that has `sought[first]` and goes up to `stop`.
+pub inline fn Reach.last_from(self, sought: [Size], first: Size, stop: Size) -> Size {
+  var last = first
+  while last + 1 < sought.size
+      and sought[last + 1] < min(max(sought[last], stop) + @gap, max(sought[first] + @size, stop)) {
+    last += 1
+  }
+
+  last
+}
+
 // Where one trigram's compressed positions are.
 pub data ListPlace { trigram: Trigram, start: Size, end: Size }
 

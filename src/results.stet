@@ -1,4 +1,5 @@
 // Prints what a search finds. The cores that read the documents also make their lines of output.
+import cores
 import io
 import printf
 import ./line_scan { Pattern }
@@ -12,9 +13,13 @@ pub type Style =
   | lines     // the id, the line's number and the line, with tabs between, for each matching line
   | terminal  // the same, without control characters
 
+// A search of this cost is likely to print so much that whatever reads it needs a core of its own.
+const crowded_cost = 200 << 20
+
 // Returns whether any document matched.
 pub fn print(index: Snapshot, query: [u8], style: Style) -> Bool {
   var narrowed = index.narrow(query)
+  if narrowed.cost() > crowded_cost { cores.at_most(max(cores.count() - 1, 2)) }
   pattern = if style is :lines { Pattern.of(query) } else { none }
   var output = narrowed.advance(
     index.parts,

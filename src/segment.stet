@@ -7,7 +7,7 @@ import ./first_layout { FirstLayout }
 import ./layout { Layout }
 import ./list_scan
 import ./piles { Item, Pile }
-import ./places { Entries, Found, ListPlace, Span, Stored }
+import ./places { Entries, Found, ListPlace, Reach, Span, Stored }
 import ./records
 import ./sealed_file { SealedFile }
 import ./sealing
@@ -63,11 +63,11 @@ pub fn Segment.all_spans(self, size: Size) -> List<Span> {
   }
 }
 
-// Visits each document that has one of these ascending positions.
-pub fn Segment.each_owner(self, sought: [Size], visit: fn(Span)) {
+// Visits spans that have all of these ascending positions. With no reach, each is one document.
+pub fn Segment.each_owner(self, sought: [Size], reach: Reach, visit: fn(Span)) {
   match @sections {
-    :first(sections) => sections.each_owner(@file, sought, visit)
-    :latest(sections) => sections.each_owner(@file, sought, visit)
+    :first(sections) => sections.each_owner(@file, sought, reach, visit)
+    :latest(sections) => sections.each_owner(@file, sought, reach, visit)
   }
 }
 

@@ -140,6 +140,14 @@ test "positions lead to their documents, and never to an empty one" (sizes: List
   sought = List.filled_by(owners.size, i => Size(i)).filter(i => i % (step % 7 + 1) == 0)
   var ordinals = List<Size>()
   at = segment.text_positions(texts)
-  segment.each_owner(sought.map(i => at[i]), span => ordinals.push(span.first))
+  segment.each_owner(sought.map(i => at[i]), Reach {}, span => ordinals.push(span.first))
   expect ordinals == Set.of(sought.map(i => owners[i])).keys()
+
+  // Spans that reach further are in order, and leave none of them out.
+  var reached = List<Size>()
+  segment.each_owner(sought.map(i => at[i]), Reach { gap: step, size: 100 }, span => {
+    for ordinal in span.first..span.end { reached.push(ordinal) }
+  })
+
+  expect reached == Set.of(reached).keys().sorted() and Set.of(reached).has_all(Set.of(ordinals))
 }

@@ -42,6 +42,8 @@ pub fn Sweep.new(take jobs: List<Job>, part_count: Size) -> Sweep {
   }
 }
 
+pub fn Sweep.cost(self) -> Int { @jobs.sum(job => job.cost) }
+
 pub fn Sweep.is_done(self) -> Bool { @done == @jobs.size }
 
 // Runs the next jobs, until they've cost `allowance`. On any core, `render` may add an item for a
