@@ -1,6 +1,7 @@
 // A pile is many documents in one buffer, which is much quicker than an allocation for each.
 import sorted/numbers
 import ./documents
+import ./layout
 
 // An id is at `start` in the pile's bytes, and its text follows it. In a change, a marked item is a
 // removal.
@@ -53,6 +54,22 @@ pub fn Pile.remove_first(edit self, count: Size) {
   @bytes.remove_range(0, size)
   @items.remove_range(0, count)
   for edit item in @items { item.start -= size }
+}
+
+// Passes on and removes each run of items that fills a segment, as long as an item is left after
+// it.
+pub fn Pile.take_full<E>(edit self, segment_size: Size, use: fn(Pile, [Item]) fails E) {
+  var first = 0, size = 0
+  for i in 0..@items.size {
+    if size >= segment_size or i - first == layout.max_documents {
+      use(self, @items[first..i])
+      (first, size) = (i, 0)
+    }
+
+    size += @items[i].size()
+  }
+
+  if first > 0 { @remove_first(first) }
 }
 
 // Returns the last of these items that has each id, in the order of the ids.

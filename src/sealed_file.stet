@@ -26,8 +26,9 @@ pub fn end_block(edit bytes: List<u8>, start: Size, number: Size, place: Int) {
 
 pub type SealedFile { file: io.File, pub readonly number: Size, pub readonly size: Size }
 
-pub fn open(path: Path, number: Size) -> SealedFile {
-  file = io.open(path)
+pub fn open(path: Path, number: Size) -> SealedFile { of(io.open(path), number) }
+
+pub fn of(take file: io.File, number: Size) -> SealedFile {
   size = file.size()
   SealedFile { file, number, size }
 }

@@ -14,7 +14,7 @@ import ./tables
 const share_size = 512 << 10
 
 // The items have to be in the order of their ids.
-pub fn write(file: io.File, number: Size, pile: Pile, items: [Item]) {
+pub fn write(file: io.File, number: Size, pile: Pile, items: [Item], has_lists: Bool) {
   var starts: List<u64> = [u64(layout.header_size)], groups = List<Group>(), position_count = 0
   for i, item in items {
     size = records.size_of(item.id_size, item.text_size)
@@ -29,7 +29,10 @@ pub fn write(file: io.File, number: Size, pile: Pile, items: [Item]) {
   }
 
   var id_keys = List<u64>(), all_runs = List<Run>()
-  for made in take each_of(groups, group => write_group(file, number, pile, items, group)) {
+  for made in take each_of(
+    groups,
+    group => write_group(file, number, pile, items, group, has_lists),
+  ) {
     all_runs.append(take made.runs)
     id_keys.extend(made.id_keys)
   }
@@ -63,7 +66,14 @@ fn each_of(groups: [Group], make: concurrent fn(Group) -> Made fails io.Error) -
   if groups.size <= 1 { groups.map(make) } else { cores.map(groups, make) }
 }
 
-fn write_group(file: io.File, number: Size, pile: Pile, items: [Item], group: Group) -> Made {
+fn write_group(
+  file: io.File,
+  number: Size,
+  pile: Pile,
+  items: [Item],
+  group: Group,
+  has_lists: Bool,
+) -> Made {
   var bytes = List<u8>(), texts = List<Stretch>(), made = Made { runs: [], id_keys: [] }
   bytes.reserve(group.size + 1)
   for ordinal in group.first..group.end {
@@ -76,6 +86,8 @@ fn write_group(file: io.File, number: Size, pile: Pile, items: [Item], group: Gr
   }
 
   file.write_at(group.position, bytes)
+  if not has_lists { return made }
+
   bytes.push(0)  // Trigrams are read as four bytes.
   for base in 0..group.size by window_size {
     inside = texts

@@ -1,6 +1,7 @@
 // A segment is a sealed file of documents, with a list of positions for each of their trigrams.
 // It's sealed in one layout, and can also be read in the first release's. Reading changes nothing,
 // so several cores can share one.
+import file_changes
 import io
 import sorted/numbers
 import ./first_layout { FirstLayout }
@@ -29,9 +30,17 @@ pub fn remove(folder: Path, number: Size) { io.remove(path(folder, number)) }
 // which does no harm, since it's listed only once it's durable.
 pub fn seal(folder: Path, number: Size, pile: Pile, items: [Item]) {
   file = io.create_new(path(folder, number), none)
-  sealing.write(file, number, pile, items)
+  sealing.write(file, number, pile, items, has_lists: true)
   file.sync()
   io.sync(folder)
+}
+
+// Returns a temporary segment of the items. It has no position lists, so it can only be scanned.
+// Its file has no name, and is gone once it's dropped.
+pub fn spill(folder: Path, pile: Pile, items: [Item]) -> Segment {
+  file = file_changes.create_unnamed(folder)
+  sealing.write(file, 0, pile, items, has_lists: false)
+  of(sealed_file.of(file, 0))
 }
 
 type AnyLayout = first(FirstLayout) | latest(Layout)
@@ -44,7 +53,10 @@ pub type Segment {
 }
 
 pub fn open(folder: Path, number: Size) -> Segment {
-  file = sealed_file.open(path(folder, number), number)
+  of(sealed_file.open(path(folder, number), number))
+}
+
+fn of(take file: SealedFile) -> Segment {
   if layout.read(file) is some(found) {
     (document_count, position_count) = (found.document_count, found.position_count)
     return Segment { file, sections: :latest(found), document_count, position_count }

@@ -11,12 +11,12 @@ pub data Part { listing: Listing, segment: Segment }
 
 // Later changes don't affect a snapshot. A sealed file never changes, and one that's open can still
 // be read after a merge has removed it.
-pub type Snapshot { pub readonly parts: List<Part> }
+pub data Snapshot { parts: List<Part> }
 
 pub fn open(folder: Path) -> Snapshot {
   loop {
     listings = manifest.load(folder).listings
-    return of(folder, listings) catch io.Error(e) {
+    parts = parts_of(folder, listings) catch io.Error(e) {
       // A merge may have removed a segment since the manifest was read. If not, one has been lost.
       latest = manifest.load(folder)
       if e.reason is :missing and listings.any(listing => not latest.lists(listing.number)) {
@@ -25,14 +25,14 @@ pub fn open(folder: Path) -> Snapshot {
 
       fail e
     }
+
+    return Snapshot { parts }
   }
 }
 
 // Opens just these segments.
-pub fn of(folder: Path, listings: [Listing]) -> Snapshot {
-  Snapshot {
-    parts: listings.map(listing => Part { listing, segment: segment.open(folder, listing.number) }),
-  }
+pub fn parts_of(folder: Path, listings: [Listing]) -> List<Part> {
+  listings.map(listing => Part { listing, segment: segment.open(folder, listing.number) })
 }
 
 // Returns the text of the live document that has this id.

@@ -1,5 +1,6 @@
 // Changes an index. A change seals new segments, which nobody can see yet, and then saves one
 // manifest that both lists them and masks the documents that they replace.
+import bitset { BitSet }
 import file_changes
 import io
 import ./documents { Id }
@@ -8,7 +9,7 @@ import ./manifest { Listing, Manifest, SegmentSize }
 import ./merge_policy
 import ./piles { Item, Pile }
 import ./segment
-import ./snapshot
+import ./snapshot { Part, Snapshot }
 import ./sweep
 
 pub data ManifestLost { folder: Text }
@@ -86,11 +87,18 @@ fn remove_unlisted(folder: Path) {
   for number in unlisted { segment.remove(folder, number) }
 }
 
+// A change that has more than a segment's worth *spills* each into a temporary file, and merges
+// those at the end. That way its segments have no ids in between each other's, which makes searches
+// quicker.
 pub type Change {
   folder: Path,
   manifest: Manifest,
-  pending: Pile = Pile {},  // the puts and removals that haven't been sealed, in order
+  pending: Pile = Pile {},  // the puts and removals that are only in memory, in order
+  spills: List<Part> = [],
 }
+
+// Each is an open file.
+const max_spills = 64
 
 // Adds a document, in place of any that has its id.
 pub fn Change.put(edit self, id: Id, text: [u8]) {
@@ -102,11 +110,19 @@ pub fn Change.remove(edit self, id: Id) { @add((edit pending, _) => pending.add_
 // Lets `fill` add any puts and removals to a pile. It's told the room that's left in the next
 // segment, and saves memory by stopping soon after that.
 pub fn Change.add<E>(edit self, fill: fn(edit Pile, Size) fails E) {
-  fill(edit @pending, @room())
-  if @room() == 0 { @seal_pending(masks: true, only_full: true) }
+  fill(edit @pending, @room_in(@pending))
+  if @pending.size() <= min(@manifest.segment_size, layout.max_documents) { return }
+
+  var pending = replace(edit @pending, Pile {})
+  pending.take_full(@manifest.segment_size, (pile, items) => {
+    @spill(pile, @mask(pile, items))
+    if @spills.size == max_spills { @seal_all(@spills.take(), Pile {}) }
+  })
+
+  @pending = pending
 }
 
-fn Change.room(self) -> Size { max(@manifest.segment_size - @pending.size(), 0) }
+fn Change.room_in(self, pile: Pile) -> Size { max(@manifest.segment_size - pile.size(), 1) }
 
 // Rewrites the index without its masked documents, and with its small segments joined.
 pub fn Change.merge(edit self) {
@@ -114,54 +130,65 @@ pub fn Change.merge(edit self) {
   @rewrite(merge_policy.worth_merging(@manifest))
 }
 
-fn Change.flush(edit self) { @seal_pending(masks: true, only_full: false) }
+// Seals all that's pending or spilled.
+fn Change.flush(edit self) {
+  var pending = replace(edit @pending, Pile {})
+  if pending.items.is_empty() { return }
+  latest = @mask(pending, pending.items)
+  if @spills.is_empty() { return @seal(pending, latest) }
 
-// Seals the pending documents a segment at a time. With `masks`, it masks their earlier forms.
-fn Change.seal_pending(edit self, masks: Bool, only_full: Bool) {
-  var pending = replace(edit @pending, Pile {}), first = 0, size = 0
-  for i, item in pending.items {
-    size += item.size()
-    is_full = size >= @manifest.segment_size or i + 1 - first == layout.max_documents
-    if not is_full and (only_full or i + 1 < pending.items.size) { continue }
-
-    latest = pending.latest(pending.items[first..i + 1])
-    if masks { @mask(latest.map(each_item => pending.id(each_item))) }
-    @seal(pending, latest.filter(each_item => not each_item.is_marked))
-    (first, size) = (i + 1, 0)
-  }
-
-  pending.remove_first(first)
-  @pending = pending
+  @spill(pending, latest)
+  pending.remove_first(pending.items.size)
+  @seal_all(@spills.take(), pending)
 }
 
-fn Change.mask(edit self, ids: [[u8]]) {
+// Masks the earlier forms of these items' documents, and returns the new forms in order.
+fn Change.mask(edit self, pile: Pile, items: [Item]) -> List<Item> {
+  latest = pile.latest(items)
+  ids = latest.map(item => pile.id(item))
   wanted = segment.Wanted.new(ids)
   for at in 0..@manifest.listings.size {
     for found in segment.open(@folder, @manifest.listings[at].number).find(wanted) {
       @manifest.mask(at, found.span.first, found.size)
     }
   }
+
+  for edit part in @spills {
+    for found in part.segment.find(wanted) { part.listing.masked.add(found.span.first) }
+  }
+
+  latest.filter(item => not item.is_marked)
+}
+
+fn Change.spill(edit self, pile: Pile, items: [Item]) {
+  listing = Listing { number: 0, live_size: 0, masked: BitSet.new() }
+  @spills.push(Part { listing, segment: segment.spill(@folder, pile, items) })
 }
 
 // Replaces these segments with new ones that hold their live documents.
 fn Change.rewrite(edit self, listings: [Listing]) {
-  sources = snapshot.of(@folder, listings)
-  var everything = sources.narrow("")
+  @seal_all(snapshot.parts_of(@folder, listings), Pile {})
+  for listing in listings { @manifest.remove_segment(listing.number) }
+}
+
+// Seals the live documents of these parts, by way of an empty pile.
+fn Change.seal_all(edit self, take parts: List<Part>, take empty: Pile) {
+  sources = Snapshot { parts }
+  var everything = sources.narrow(""), pile = empty
   while not everything.is_done() {
-    allowance = max(@room(), sweep.parallel_cost)
-    @pending = everything.advance(
+    allowance = max(@room_in(pile), sweep.parallel_cost)
+    pile = everything.advance(
       sources.parts,
       allowance,
-      replace(edit @pending, Pile {}),
-      (stored, edit pile) => pile.add(stored.id(), stored.text()),
+      pile,
+      (stored, edit live) => live.add(stored.id(), stored.text()),
       Pile.add_from,
     )
 
-    if @room() == 0 { @seal_pending(masks: false, only_full: true) }
+    pile.take_full(@manifest.segment_size, (full, items) => @seal(full, items))
   }
 
-  @seal_pending(masks: false, only_full: false)
-  for listing in listings { @manifest.remove_segment(listing.number) }
+  @seal(pile, pile.items)
 }
 
 fn Change.seal(edit self, pile: Pile, items: [Item]) {

@@ -39,6 +39,28 @@ test "the last word on an id counts, even in a change that fills several segment
   expect (get("a"), get("b"), get("c")) == ("second", none, "first")
 }
 
+test "a large change's segments are in the order of their ids, however many spills it takes" {
+  create("index", 60)
+  count = each(10, 3 * max_spills + 9)
+  change("index", (edit draft) => {
+    for i in 0..count { draft.put((i * 7 % count).zero_pad(3), "first") }
+    draft.put("001", "again")
+    draft.remove("002")
+  })
+
+  index = snapshot.open("index")
+  var ids = List<Text>()
+  for part in index.parts {
+    part.segment.each_document(part.segment.all_spans(1), stored => {
+      if not part.listing.masked.has(stored.ordinal) { ids.push(stored.id().utf8_lossy()) }
+    })
+  }
+
+  expect ids.sorted() == List.filled_by(count, i => i.zero_pad(3)).filter(id => id != "002")
+  expect ids.is_sorted() == (count == 10) and get("001") == "again"
+  expect io.list_names("index").size == index.parts.size + 1
+}
+
 data Abandoned {}
 
 test "a change that fails leaves the index as it was" {
