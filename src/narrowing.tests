@@ -8,7 +8,7 @@ fn segment_of(texts: [Text]) -> Segment {
   var pile = Pile {}
   for i, text in texts { pile.add(i.zero_pad(4), text) }
   io.remove("1.segment")
-  segment.seal(".", 1, pile, pile.items)
+  _ = segment.seal(".", 1, pile, pile.items)
   segment.open(".", 1)
 }
 

@@ -11,7 +11,9 @@ const offset_bits = 20
 const offset_mask: u32 = (1 << offset_bits) - 1
 const half_count = 1 << 12
 
-pub const window_size = 1 << offset_bits
+// With larger windows there would be fewer pieces to join, but more of the sorting would miss the
+// cache.
+pub const window_size = 1 << 19
 
 type Counts = [u32; half_count]
 
@@ -30,8 +32,13 @@ pub type Run {
 // Gaps are copied this many at a time, so there are some spare bytes after them.
 const copy_size = 32
 
+// Space to make runs in. It's slow to clear, so each core keeps one.
+pub type Sorter { by_low: List<u32> = [], sorted: List<u32> = [] }
+
+pub fn Sorter.new() -> Sorter { Sorter {} }
+
 // The bytes have to go on for three more after each stretch. A trigram takes in the first two.
-pub fn of(bytes: [u8], stretches: [Stretch], base: Size) -> Run {
+pub fn Sorter.run_of(edit self, bytes: [u8], stretches: [Stretch], base: Size) -> Run {
   require every stretch in stretches { stretch.start <= stretch.end <= window_size }
 
   var lows: Counts = [0; half_count], highs: Counts = [0; half_count]
@@ -42,14 +49,16 @@ pub fn of(bytes: [u8], stretches: [Stretch], base: Size) -> Run {
   size = to_starts(edit lows)
   _ = to_starts(edit highs)
 
-  var by_low = List.filled(size, u32(0)), sorted = List.filled(size, u32(0)), start = 0
+  @by_low.grow_to(size, 0)
+  @sorted.grow_to(size, 0)
+  var start = 0
   for stretch in stretches {
-    deal_by_low(bytes[stretch.start..stretch.end + 3], u32(stretch.start), edit lows, edit by_low)
+    deal_by_low(bytes[stretch.start..stretch.end + 3], u32(stretch.start), edit lows, edit @by_low)
   }
 
   for low, end in lows {
     if end > start {
-      deal_by_high(by_low[start..end], u32(low), edit highs, edit sorted)
+      deal_by_high(@by_low[start..end], u32(low), edit highs, edit @sorted)
     }
 
     start = end
@@ -57,10 +66,12 @@ pub fn of(bytes: [u8], stretches: [Stretch], base: Size) -> Run {
 
   var run = Run { base }
   run.gaps.reserve(2 * size + copy_size)
+  run.heads.reserve(size / 16)
+  run.starts.reserve(size / 16)
   start = 0
   for high, end in highs {
     if end > start {
-      run.add_pieces(u64(high), sorted[start..end], edit by_low[..end - start])
+      run.add_pieces(u64(high), @sorted[start..end], edit @by_low[..end - start])
     }
 
     start = end
@@ -68,6 +79,9 @@ pub fn of(bytes: [u8], stretches: [Stretch], base: Size) -> Run {
 
   run.starts.push(u32(run.gaps.size))
   run.gaps.grow_by(copy_size, 0)
+  run.gaps.shrink_to_fit()
+  run.heads.shrink_to_fit()
+  run.starts.shrink_to_fit()
   run
 }
 
@@ -120,24 +134,19 @@ simd fn Run.add_pieces(edit self, high: u64, items: [u32], edit codes: [u32]) {
   require codes.size == items.size > 0
 
   // A code has a gap's bytes, and their number in its top byte. It's 0 where a piece starts.
-  var size = 0
+  var size: u32 = 0
   for i in 1..items.size {
-    gap = items[i] - items[i - 1]
-    spread = (gap & 0x7f) | ((gap & 0x3f80) << 1) | ((gap & 0x1f_c000) << 2)
-    marks: u32 = if gap >= 1 << 14 {
-      0x0300_8080
-    } else if gap >= 1 << 7 {
-      0x0200_0080
-    } else {
-      0x0100_0000
-    }
-
-    codes[i] = if (items[i] ^ items[i - 1]) > offset_mask { 0 } else { spread | marks }
-    size += Int(codes[i] >> 24)
+    gap = i32(items[i] & offset_mask) - i32(items[i - 1] & offset_mask)
+    spread = u32((gap & 0x7f) | ((gap & 0x3f80) << 1) | ((gap & 0x1f_c000) << 2))
+    second: u32 = if gap >= 1 << 7 { 0x0200_0080 } else { 0x0100_0000 }
+    third: u32 = if gap >= 1 << 14 { 0x0100_8000 } else { 0 }
+    is_same = (items[i] ^ items[i - 1]) >> offset_bits == 0
+    codes[i] = if is_same { spread | second | third } else { 0 }
+    size += codes[i] >> 24
   }
 
   var at = @gaps.size, first = 0
-  @gaps.grow_by(size + 3, 0)
+  @gaps.grow_by(Int(size) + 3, 0)
   while first < items.size {
     @starts.push(u32(at))
     last = first + put_codes(codes[first + 1..], edit @gaps, edit at)
@@ -197,6 +206,8 @@ pub fn join(
       keys.push((u64(trigram_of(run.heads[i])) << 40) + (u64(number) << offset_bits) + u64(i))
     }
 
+    for at in Int(run.starts[first])..Int(run.starts[end]) by 64 { run.gaps.prefetch(at) }
+    for i in first..end by 16 { run.starts.prefetch(i) }
     size += Int(run.starts[end] - run.starts[first])
   }
 

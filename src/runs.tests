@@ -2,7 +2,7 @@ import ./model { Letter, spelled }
 
 // Lists the texts' trigrams in windows of this size, each text being followed by two zeros.
 fn joined(texts: [List<u8>], size: Size, share_size: Size) -> List<(Trigram, List<u8>)> {
-  var bytes = List<u8>(), whole = List<Stretch>(), made = List<Run>()
+  var bytes = List<u8>(), whole = List<Stretch>(), made = List<Run>(), sorter = Sorter.new()
   for text in texts {
     whole.push(Stretch { start: bytes.size, end: bytes.size + text.size })
     bytes.extend(text + [0, 0])
@@ -13,7 +13,7 @@ fn joined(texts: [List<u8>], size: Size, share_size: Size) -> List<(Trigram, Lis
     inside = whole
       .filter(text => text.end > base and text.start < base + size)
       .map(text => Stretch { start: max(text.start - base, 0), end: min(text.end - base, size) })
-    made.push(of(bytes[base..], inside, base))
+    made.push(sorter.run_of(bytes[base..], inside, base))
   }
 
   var lists = List<(Trigram, List<u8>)>(), out = List<u8>()
@@ -44,13 +44,13 @@ test "the lists are the collector's" (letters: List<List<Letter>>, size: u8, sha
 
 test "gaps of every size are listed, up to a whole window's" {
   var text = List.filled(window_size + 300, u8('.')), at = 0
-  for gap in [1, 127, 128, 129, 16_383, 16_384, 16_385, 900_000] {
+  for gap in [1, 127, 128, 129, 16_383, 16_384, 16_385, 400_000] {
     at += gap
     text[at] = 'x'
   }
 
   for edge in [0, window_size - 1, window_size] { text[edge] = 0xf1 }
-  for i in 0..256 { text[990_000 + i] = u8(i * 37 % 256) }
+  for i in 0..256 { text[490_000 + i] = u8(i * 37 % 256) }
   texts: List<List<u8>> = [text]
   expect joined(texts, window_size, 1000) == plainly(texts)
 }

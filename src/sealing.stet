@@ -6,7 +6,7 @@ import ./layout { Layout }
 import ./piles { Item, Pile }
 import ./positions
 import ./records
-import ./runs { Run, Share, Stretch, window_size }
+import ./runs { Run, Share, Sorter, Stretch, window_size }
 import ./sealed_file
 import ./tables
 
@@ -29,10 +29,11 @@ pub fn write(file: io.File, number: Size, pile: Pile, items: [Item], has_lists: 
   }
 
   var id_keys = List<u64>(), all_runs = List<Run>()
-  for made in take each_of(
-    groups,
-    group => write_group(file, number, pile, items, group, has_lists),
-  ) {
+  all_made = make_each(groups.size, (at, edit space) => {
+    write_group(file, number, pile, items, groups[at], has_lists, edit space)
+  })
+
+  for made in take all_made {
     all_runs.append(take made.runs)
     id_keys.extend(made.id_keys)
   }
@@ -60,10 +61,41 @@ fn write_table(file: io.File, number: Size, start: Size, words: [u64]) {
 
 // Records that fit in a window together, or one that doesn't.
 type Group { first: Size, end: Size, position: Size, size: Size }
-type Made { runs: List<Run>, id_keys: List<u64> }
+type Made { first: Size, runs: List<Run> = [], id_keys: List<u64> = [] }
 
-fn each_of(groups: [Group], make: concurrent fn(Group) -> Made fails io.Error) -> List<Made> {
-  if groups.size <= 1 { groups.map(make) } else { cores.map(groups, make) }
+// What a core keeps from one group to the next.
+type Space { bytes: List<u8> = [], sorter: Sorter = Sorter.new() }
+
+locked port Turns = Counter
+
+port type Counter { next: Size = 0 }
+
+pub fn Counter.take_next(edit self) -> Size { replace(edit @next, @next + 1) }
+
+// Each core takes the next group whenever it's free. The results are in the groups' order.
+fn make_each(
+  count: Size,
+  make: concurrent fn(Size, edit Space) -> Made fails io.Error,
+) -> List<Made> {
+  if count <= 1 {
+    var space = Space {}
+    return List.filled_by(count, at => make(at, edit space))
+  }
+
+  by_core = with Turns = Counter {} {
+    cores.map(List.filled(min(cores.count(), count), 0), _ => {
+      var space = Space {}, made = List<Made>()
+      loop {
+        at = Turns.take_next()
+        if at >= count { return made }
+        made.push(make(at, edit space))
+      }
+    })
+  }
+
+  var all_made = List<Made>()
+  for made in take by_core { all_made.append(made) }
+  all_made.sorted_by(made => made.first)
 }
 
 fn write_group(
@@ -73,8 +105,11 @@ fn write_group(
   items: [Item],
   group: Group,
   has_lists: Bool,
+  edit space: Space,
 ) -> Made {
-  var bytes = List<u8>(), texts = List<Stretch>(), made = Made { runs: [], id_keys: [] }
+  var texts = List<Stretch>(), made = Made { first: group.first }
+  edit bytes = space.bytes
+  bytes.clear()
   bytes.reserve(group.size + 1)
   for ordinal in group.first..group.end {
     if items.get(ordinal + 4) is some(later) { pile.bytes.prefetch(later.start) }
@@ -97,7 +132,7 @@ fn write_group(
         end: min(text.end - base, window_size),
       })
 
-    made.runs.push(runs.of(bytes[base..], inside, group.position + base))
+    made.runs.push(space.sorter.run_of(bytes[base..], inside, group.position + base))
   }
 
   made

@@ -3,6 +3,7 @@
 // so several cores can share one.
 import file_changes
 import io
+import tasks
 import sorted/numbers
 import ./first_layout { FirstLayout }
 import ./layout { Layout }
@@ -26,12 +27,35 @@ pub fn number_in(name: Str) -> Size? {
 
 pub fn remove(folder: Path, number: Size) { io.remove(path(folder, number)) }
 
-// Seals the items, which have to be in the order of their ids. A crash may leave part of the file,
-// which does no harm, since it's listed only once it's durable.
-pub fn seal(folder: Path, number: Size, pile: Pile, items: [Item]) {
+// A segment's file, which isn't durable yet. A crash may leave part of it, which does no harm,
+// since it's listed only after `finish`.
+pub type Unsynced { file: io.File }
+
+// Seals the items, which have to be in the order of their ids. Meanwhile, it syncs the segment that
+// was sealed before.
+pub fn seal(
+  folder: Path,
+  number: Size,
+  pile: Pile,
+  items: [Item],
+  take before: Unsynced? = none,
+) -> Unsynced {
   file = io.create_new(path(folder, number), none)
-  sealing.write(file, number, pile, items, has_lists: true)
-  file.sync()
+  if before is some(earlier) {
+    _ = tasks.all(
+      () => sealing.write(file, number, pile, items, has_lists: true),
+      () => earlier.file.sync(),
+    )
+  } else {
+    sealing.write(file, number, pile, items, has_lists: true)
+  }
+
+  Unsynced { file }
+}
+
+// Makes the last segment of a change durable, and the names of all of them.
+pub fn finish(folder: Path, take last: Unsynced) {
+  last.file.sync()
   io.sync(folder)
 }
 
@@ -102,7 +126,11 @@ pub type Wanted { ids: [[u8]], keys: List<u64> }
 
 // The ids have to be in order.
 pub fn Wanted.new(ids: [[u8]]) -> Wanted {
-  var keys = List.filled_by(ids.size, i => layout.id_key(ids[i], i))
+  var keys = List.filled_by(ids.size, i => {
+    if ids.get(i + 16) is some(later) { later.prefetch(0) }
+    layout.id_key(ids[i], i)
+  })
+
   numbers.sort_u64s(edit keys)
   Wanted { ids, keys }
 }

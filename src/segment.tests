@@ -16,7 +16,7 @@ fn sealed(texts: [List<u8>]) -> Segment {
   } else {
     var pile = Pile {}
     for document in contents { pile.add(document.id, document.text) }
-    seal(".", 1, pile, pile.items)
+    _ = seal(".", 1, pile, pile.items)
   }
 
   open(".", 1)
@@ -69,7 +69,7 @@ test "a file with good checksums and a wrong layout is damaged" {
 test "a header with a good checksum and wrong numbers is damaged" {
   var pile = Pile {}
   pile.add("a", "text")
-  seal(".", 1, pile, pile.items)
+  _ = seal(".", 1, pile, pile.items)
   right = try layout.read(sealed_file.open(path(".", 1), 1))
   wrong = each(Layout { ..right, document_count: 2 }, Layout { ..right, trigram_count: 1 << 50 })
   Fs.files["1.segment"][..layout.header_size].copy_from(wrong.header(1))
@@ -85,7 +85,7 @@ test "ids that have the same hash aren't taken for each other" {
 
   var pile = Pile {}
   pile.add("{i}", "text")
-  seal(".", 1, pile, pile.items)
+  _ = seal(".", 1, pile, pile.items)
   twin = seen[layout.id_key("{i}", 0)]
   expect open(".", 1).find(Wanted.new([twin.bytes])).is_empty()
 }
@@ -100,7 +100,7 @@ test "a long id and a document of several windows read back, with all of their p
   for at in offsets { text[at..at + 3].copy_from("abc") }
   pile.add(id, text)
   pile.add("j", "abc")
-  seal(".", 1, pile, pile.items)
+  _ = seal(".", 1, pile, pile.items)
 
   segment = open(".", 1)
   found = segment.positions_of(segment.look_up([(trigram("abc"), trigram("abc"))])[0])

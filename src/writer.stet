@@ -1,6 +1,7 @@
 // Changes an index. A change seals new segments, which nobody can see yet, and then saves one
 // manifest that both lists them and masks the documents that they replace.
 import bitset { BitSet }
+import cores
 import file_changes
 import io
 import ./documents { Id }
@@ -70,9 +71,12 @@ fn prepare<E>(folder: Path, fill: fn(edit Change) fails E) -> Manifest {
   // This ends, because a merge replaces several small segments with at most one.
   loop {
     due = merge_policy.due(draft.manifest)
-    if due.is_empty() { return draft.manifest }
+    if due.is_empty() { break }
     draft.rewrite(due)
   }
+
+  if draft.unsynced.take() is some(last) { segment.finish(folder, last) }
+  draft.manifest
 }
 
 // Removes the segments that were merged, and those of changes that didn't happen.
@@ -95,6 +99,7 @@ pub type Change {
   manifest: Manifest,
   pending: Pile = Pile {},  // the puts and removals that are only in memory, in order
   spills: List<Part> = [],
+  unsynced: segment.Unsynced? = none,  // the last segment that it has sealed
 }
 
 // Each is an open file.
@@ -147,17 +152,30 @@ fn Change.mask(edit self, pile: Pile, items: [Item]) -> List<Item> {
   latest = pile.latest(items)
   ids = latest.map(item => pile.id(item))
   wanted = segment.Wanted.new(ids)
-  for at in 0..@manifest.listings.size {
-    for found in segment.open(@folder, @manifest.listings[at].number).find(wanted) {
-      @manifest.mask(at, found.span.first, found.size)
-    }
+  (folder, is_many) = (@folder, ids.size > 2000)
+  listed = each_of(
+    @manifest.listings,
+    is_many,
+    listing => segment.open(folder, listing.number).find(wanted),
+  )
+  for at, all_found in listed {
+    for found in all_found { @manifest.mask(at, found.span.first, found.size) }
   }
 
-  for edit part in @spills {
-    for found in part.segment.find(wanted) { part.listing.masked.add(found.span.first) }
+  for at, all_found in each_of(@spills, is_many, part => part.segment.find(wanted)) {
+    for found in all_found { @spills[at].listing.masked.add(found.span.first) }
   }
 
   latest.filter(item => not item.is_marked)
+}
+
+// Starting the other cores takes about a millisecond, which only a lot of work is worth.
+inline fn each_of<T, R: Copy + Owned, E: Copy>(
+  items: [T],
+  is_slow: Bool,
+  work: concurrent fn(T) -> R fails E,
+) -> List<R> {
+  if is_slow and items.size > 1 { cores.map(items, work) } else { items.map(work) }
 }
 
 fn Change.spill(edit self, pile: Pile, items: [Item]) {
@@ -193,9 +211,9 @@ fn Change.seal_all(edit self, take parts: List<Part>, take empty: Pile) {
 
 fn Change.seal(edit self, pile: Pile, items: [Item]) {
   // It doesn't write over a listed segment.
-  claim before segment.seal(_, number, _, _) { not (old @manifest).lists(number) }
+  claim before segment.seal(_, number, _, _, _) { not (old @manifest).lists(number) }
 
   if items.is_empty() { return }
-  segment.seal(@folder, @manifest.next_number, pile, items)
+  @unsynced = segment.seal(@folder, @manifest.next_number, pile, items, @unsynced.take())
   @manifest.add_segment(items.sum(item => item.size()))
 }
