@@ -26,6 +26,6 @@ fn quoted(bytes: [u8]) -> Text {
 }
 
 pub fn status(part: Part) -> Text {
-  masked = part.listing.masked.count()
+  masked = part.listing.masked.ordinals.count()
   "segment {part.listing.number}: {part.segment.document_count - masked} live, {masked} masked"
 }

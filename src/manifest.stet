@@ -4,6 +4,7 @@ import bitset { BitSet }
 import bytes { Bytes }
 import io
 import xxh
+import ./masking { Masks }
 import ./sealed_file { Damaged }
 
 pub type SegmentSize = Size where it >= 1
@@ -12,8 +13,18 @@ pub type SegmentSize = Size where it >= 1
 pub data Listing {
   number: Size,
   live_size: Size,  // the total `documents.size_of` of those that aren't masked
-  masked: BitSet,   // the ordinals of the documents that have been edited or removed
+  masked: Masks,
 }
+
+pub Listing is Bytes {
+  version = 2
+  fn upgrade(take old: ListingV1) -> Listing {
+    Listing { number: old.number, live_size: old.live_size, masked: Masks { ordinals: old.masked } }
+  }
+}
+
+data ListingV1 { number: Size, live_size: Size, masked: BitSet }
+pub ListingV1 is Bytes
 
 pub type Manifest {
   pub readonly segment_size: SegmentSize,  // a segment is sealed once its documents reach this size
@@ -28,13 +39,18 @@ Manifest is Bytes { is_saved = true }
 
 pub fn Manifest.new(segment_size: SegmentSize) -> Manifest { Manifest { segment_size } }
 
+pub fn Manifest.into_listings(take self) -> List<Listing> { take @listings }
+
 pub fn Manifest.lists(self, number: Size) -> Bool {
   @listings.any(listing => listing.number == number)
 }
 
+// How many segments have ever been merged.
+pub fn Manifest.merged_count(self) -> Int { @next_number - 1 - @listings.size }
+
 // Lists the segment that has been sealed under `next_number`.
 pub fn Manifest.add_segment(edit self, size: Size) {
-  @listings.push(Listing { number: @next_number, live_size: size, masked: BitSet.new() })
+  @listings.push(Listing { number: @next_number, live_size: size, masked: Masks {} })
   @next_number += 1
 }
 
@@ -44,12 +60,13 @@ pub fn Manifest.mask(edit self, at: Size, ordinal: Size, size: Size) {
   claim @listings.size == old @listings.size
   claim every i, was in old @listings {
     @listings[i].number == was.number and every other: Size {
-      @listings[i].masked.has(other) == (was.masked.has(other) or (i == at and other == ordinal))
+      @listings[i].masked.ordinals.has(other)
+        == (was.masked.ordinals.has(other) or (i == at and other == ordinal))
     }
   }
 
   edit listing = @listings[at]
-  if listing.masked.add(ordinal) { listing.live_size -= size }
+  if listing.masked.ordinals.add(ordinal) { listing.live_size -= size }
 }
 
 pub fn Manifest.remove_segment(edit self, number: Size) {

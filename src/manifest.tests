@@ -14,7 +14,7 @@ test "masking a document twice counts once" {
   var manifest = sample()
   manifest.mask(0, 3, 40)
   expect manifest.listings.map(
-    listing => (listing.number, listing.live_size, listing.masked.list())
+    listing => (listing.number, listing.live_size, listing.masked.ordinals.list())
   ) == [(1, 460, [3]), (2, 70, [])]
 }
 

@@ -9,9 +9,9 @@ fn is_small(manifest: Manifest, listing: Listing) -> Bool {
 // For a merge that was asked for: every segment that is small or has a masked document.
 pub fn worth_merging(manifest: Manifest) -> List<Listing> {
   chosen = manifest.listings.filter(
-    listing => is_small(manifest, listing) or not listing.masked.is_empty()
+    listing => is_small(manifest, listing) or not listing.masked.ordinals.is_empty()
   )
-  if chosen is [only] and only.masked.is_empty() { [] } else { chosen }
+  if chosen is [only] and only.masked.ordinals.is_empty() { [] } else { chosen }
 }
 
 const tier_bits = 3

@@ -25,7 +25,10 @@ pub fn number_in(name: Str) -> Size? {
   if name == "{number}{suffix}" { number } else { none }
 }
 
-pub fn remove(folder: Path, number: Size) { io.remove(path(folder, number)) }
+pub fn file_size(folder: Path, number: Size) -> Int { io.stat(path(folder, number))?.size else 0 }
+
+// It's gone for good once the folder is synced.
+pub fn remove(folder: Path, number: Size) { io.remove(path(folder, number), durable: false) }
 
 // A segment's file, which isn't durable yet. A crash may leave part of it, which does no harm,
 // since it's listed only after `finish`.

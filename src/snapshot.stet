@@ -15,13 +15,12 @@ pub data Snapshot { parts: List<Part> }
 
 pub fn open(folder: Path) -> Snapshot {
   loop {
-    listings = manifest.load(folder).listings
+    listings = manifest.load(folder).into_listings()
+    numbers = listings.map(listing => listing.number)
     parts = parts_of(folder, listings) catch io.Error(e) {
       // A merge may have removed a segment since the manifest was read. If not, one has been lost.
       latest = manifest.load(folder)
-      if e.reason is :missing and listings.any(listing => not latest.lists(listing.number)) {
-        continue
-      }
+      if e.reason is :missing and numbers.any(number => not latest.lists(number)) { continue }
 
       fail e
     }
@@ -31,8 +30,14 @@ pub fn open(folder: Path) -> Snapshot {
 }
 
 // Opens just these segments.
-pub fn parts_of(folder: Path, listings: [Listing]) -> List<Part> {
-  listings.map(listing => Part { listing, segment: segment.open(folder, listing.number) })
+pub fn parts_of(folder: Path, take listings: List<Listing>) -> List<Part> {
+  var parts = List<Part>()
+  for listing in take listings {
+    sealed = segment.open(folder, listing.number)
+    parts.push(Part { listing, segment: sealed })
+  }
+
+  parts
 }
 
 // Returns the text of the live document that has this id.
@@ -42,7 +47,7 @@ pub fn Snapshot.get(self, id: Id) -> List<u8>? {
   wanted = segment.Wanted.new(ids)
   for part in @parts {
     for found in part.segment.find(wanted) {
-      if part.listing.masked.has(found.span.first) { continue }
+      if part.listing.masked.ordinals.has(found.span.first) { continue }
       part.segment.each_document([found.span], stored => { text = copy stored.text() })
       return text
     }
@@ -72,16 +77,16 @@ fn Snapshot.jobs_for(self, at: Size, plan: Plan) -> List<sweep.Job> {
   // Each part has a job's results waiting, so with very many parts the jobs are smaller.
   cost = min(job_cost, (16 << 20) / @parts.size + 1)
   part = @parts[at]
-  spans = narrowing.spans(part.segment, plan, part.listing.masked, min(span_size, cost))
+  spans = narrowing.spans(part.segment, plan, part.listing.masked.ordinals, min(span_size, cost))
   sweep.jobs_for(@parts, at, spans, cost)
 }
 
 fn Part.candidates(self, plan: Plan) -> List<Size> {
   claim if succeeds {
-    every ordinal in result { not @listing.masked.has(ordinal) }
+    every ordinal in result { not @listing.masked.ordinals.has(ordinal) }
   }
 
-  narrowing.candidates(@segment, plan).filter(ordinal => not @listing.masked.has(ordinal))
+  narrowing.candidates(@segment, plan).filter(ordinal => not @listing.masked.ordinals.has(ordinal))
 }
 
 // How a search goes in one segment: its plan, and how many live documents it has to check.

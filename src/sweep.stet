@@ -88,7 +88,7 @@ pub fn Sweep.advance<S: Owned, E: Copy>(
 fn run(parts: [Part], job: Job, render: fn(Stored, edit Pile)) -> Pile {
   var pile = Pile {}
   pile.bytes.reserve(job.cost)
-  masked = parts[job.part].listing.masked
+  masked = parts[job.part].listing.masked.ordinals
   parts[job.part].segment.each_document(job.spans, stored => {
     if not masked.has(stored.ordinal) { render(stored, edit pile) }
   })

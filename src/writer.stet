@@ -1,12 +1,12 @@
 // Changes an index. A change seals new segments, which nobody can see yet, and then saves one
 // manifest that both lists them and masks the documents that they replace.
-import bitset { BitSet }
 import cores
 import file_changes
 import io
 import ./documents { Id }
 import ./layout
 import ./manifest { Listing, Manifest, SegmentSize }
+import ./masking { Masks }
 import ./merge_policy
 import ./piles { Item, Pile }
 import ./segment
@@ -45,26 +45,27 @@ pub fn change<E>(folder: Path, fill: fn(edit Change) fails E) {
 
   claim if succeeds { manifest.save returned _ }
 
-  _ = manifest.load(folder)  // This says that there's no index more clearly than the lock would.
-  _lock = io.lock("{folder}/")
+  _lock = io.lock("{folder}/") catch e {
+    _ = manifest.load(folder)  // This says that there's no index more clearly than the lock would.
+    fail e
+  }
 
   // A change that was killed may have left files, and this one may need their space.
-  _ = file_changes.remove_temps(folder)
-  remove_unlisted(folder)
-
-  changed = prepare(folder, fill) catch e {
+  before = remove_leftovers(folder)
+  merged_before = before.merged_count()
+  changed = prepare(folder, before, fill) catch e {
     // The first failure matters more, and the next change retries.
-    remove_unlisted(folder) catch _ {}
+    _ = remove_leftovers(folder) catch _ { fail e }
     fail e
   }
 
   manifest.save(folder, changed)
-  remove_unlisted(folder)
+  if changed.merged_count() > merged_before { _ = remove_leftovers(folder) }
 }
 
 // Seals the change's segments, and returns the manifest that would make it happen.
-fn prepare<E>(folder: Path, fill: fn(edit Change) fails E) -> Manifest {
-  var draft = Change { folder, manifest: manifest.load(folder) }
+fn prepare<E>(folder: Path, take before: Manifest, fill: fn(edit Change) fails E) -> Manifest {
+  var draft = Change { folder, manifest: before }
   fill(edit draft)
   draft.flush()
 
@@ -79,16 +80,22 @@ fn prepare<E>(folder: Path, fill: fn(edit Change) fails E) -> Manifest {
   draft.manifest
 }
 
-// Removes the segments that were merged, and those of changes that didn't happen.
-fn remove_unlisted(folder: Path) {
+// Removes the segments that were merged, and the files of changes that didn't happen. Returns the
+// manifest.
+fn remove_leftovers(folder: Path) -> Manifest {
   saved = manifest.load(folder)
-  numbers = io.list_names(folder).filter_map(name => segment.number_in(name))
+  names = io.list_names(folder)
+  numbers = names.filter_map(name => segment.number_in(name))
+  if names.size > numbers.size + 1 { _ = file_changes.remove_temps(folder) }
   unlisted = numbers.filter(number => not saved.lists(number))
-  if unlisted.is_empty() { return }
+  if unlisted.is_empty() { return saved }
 
   // If its writer was killed, a power cut could still bring back a manifest that lists them.
   io.sync(folder)
-  for number in unlisted { segment.remove(folder, number) }
+  is_slow = unlisted.sum(number => segment.file_size(folder, number)) > 32 << 20
+  _ = each_of(unlisted, is_slow, number => segment.remove(folder, number))
+  io.sync(folder)
+  saved
 }
 
 // A change that has more than a segment's worth *spills* each into a temporary file, and merges
@@ -163,7 +170,7 @@ fn Change.mask(edit self, pile: Pile, items: [Item]) -> List<Item> {
   }
 
   for at, all_found in each_of(@spills, is_many, part => part.segment.find(wanted)) {
-    for found in all_found { @spills[at].listing.masked.add(found.span.first) }
+    for found in all_found { @spills[at].listing.masked.ordinals.add(found.span.first) }
   }
 
   latest.filter(item => not item.is_marked)
@@ -179,12 +186,12 @@ inline fn each_of<T, R: Copy + Owned, E: Copy>(
 }
 
 fn Change.spill(edit self, pile: Pile, items: [Item]) {
-  listing = Listing { number: 0, live_size: 0, masked: BitSet.new() }
+  listing = Listing { number: 0, live_size: 0, masked: Masks {} }
   @spills.push(Part { listing, segment: segment.spill(@folder, pile, items) })
 }
 
 // Replaces these segments with new ones that hold their live documents.
-fn Change.rewrite(edit self, listings: [Listing]) {
+fn Change.rewrite(edit self, listings: List<Listing>) {
   @seal_all(snapshot.parts_of(@folder, listings), Pile {})
   for listing in listings { @manifest.remove_segment(listing.number) }
 }

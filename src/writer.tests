@@ -13,7 +13,7 @@ fn get(id: Id) -> Text? {
 }
 
 fn masks() -> List<List<Size>> {
-  manifest.load("index").listings.map(listing => listing.masked.list())
+  manifest.load("index").listings.map(listing => listing.masked.ordinals.list())
 }
 
 test "an edit or a removal masks the old form, and leaves its segment as it was" {
@@ -52,7 +52,7 @@ test "a large change's segments are in the order of their ids, however many spil
   var ids = List<Text>()
   for part in index.parts {
     part.segment.each_document(part.segment.all_spans(1), stored => {
-      if not part.listing.masked.has(stored.ordinal) { ids.push(stored.id().utf8_lossy()) }
+      if not part.listing.masked.ordinals.has(stored.ordinal) { ids.push(stored.id().utf8_lossy()) }
     })
   }
 
@@ -73,6 +73,16 @@ test "a change that fails leaves the index as it was" {
 
   expect get("a") == "old"
   expect io.list_names("index") == ["1.segment", "manifest"]
+}
+
+test "a change removes the files of one that was killed" {
+  create("index", 1000)
+  for name in ["1.segment", "7.segment", ".manifest.a1f6d4953bacabe4.saving~"] {
+    io.save("index/{name}", "part of a file")
+  }
+
+  put("a", "text")
+  expect io.list_names("index") == ["1.segment", "manifest"] and get("a") == "text"
 }
 
 fn merge() { change("index", (edit draft) => draft.merge()) }
