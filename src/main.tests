@@ -168,6 +168,29 @@ test "whatever fails, a change is made whole or not at all" with scenarios {
   with_busy_index(() => check_all_or_nothing(command, reads: ["i search form", "i get a"]))
 }
 
+// Seven short comments are in the manifest, and an eighth merges them into a file.
+fn with_short_comments(scene: fn()) {
+  with_index(scene: () => {
+    for i in 0..7 { store("c{i}", "form {i}{".".repeat(90)}") }
+    write_file("edit", "new form{".".repeat(90)}")
+    scene()
+  })
+}
+
+test "short comments need no files of their own until they're merged" with scenarios {
+  with_short_comments(() => {
+    expect output("i status").lines().size == 7 and read_file_bytes("i/7.segment") is none
+    expect output("i put new edit") == ""
+    expect output("i status") == "segment 9: 8 live, 0 masked\n"
+    expect read_file_bytes("i/9.segment") is not none
+  })
+}
+
+test "whatever fails, a short comment is saved whole or not at all" with scenarios {
+  command = each("i put c0 edit", "i put new edit")
+  with_short_comments(() => check_all_or_nothing(command, reads: ["i search form"]))
+}
+
 test "whatever fails, init can be run again" with scenarios {
   with_index(scene: () => check_all_or_nothing("new init", reads: ["new status"]))
 }

@@ -14,6 +14,7 @@ pub data Listing {
   number: Size,
   live_size: Size,  // the total `documents.size_of` of those that aren't masked
   masked: Masks,
+  contents: List<u8> = [],  // the segment itself, if it's so small that it has no file of its own
 }
 
 pub Listing is Bytes {
@@ -48,9 +49,13 @@ pub fn Manifest.lists(self, number: Size) -> Bool {
 // How many segments have ever been merged.
 pub fn Manifest.merged_count(self) -> Int { @next_number - 1 - @listings.size }
 
+// Says whether a segment of this size is kept in the manifest, which saves making, syncing and
+// removing a file for it. Merges leave only a few that are so small.
+pub fn Manifest.has_room_for(self, size: Size) -> Bool { size < min(640, @segment_size / 1024) }
+
 // Lists the segment that has been sealed under `next_number`.
-pub fn Manifest.add_segment(edit self, size: Size) {
-  @listings.push(Listing { number: @next_number, live_size: size, masked: Masks {} })
+pub fn Manifest.add_segment(edit self, size: Size, take contents: List<u8> = []) {
+  @listings.push(Listing { number: @next_number, live_size: size, masked: Masks {}, contents })
   @next_number += 1
 }
 
@@ -75,7 +80,7 @@ pub fn Manifest.remove_segment(edit self, number: Size) {
 
 const checksum_size = 8
 
-fn path(folder: Path) -> Path { "{folder}/manifest" }
+pub fn path(folder: Path) -> Path { "{folder}/manifest" }
 
 pub fn save(folder: Path, manifest: Manifest) {
   var contents = bytes.encode(manifest)

@@ -24,22 +24,36 @@ pub fn end_block(edit bytes: List<u8>, start: Size, number: Size, place: Int) {
   bytes.put_le32(crc.crc32c(seed(number, place), bytes[start..]))
 }
 
-pub type SealedFile { file: io.File, pub readonly number: Size, pub readonly size: Size }
+type Source = file(io.File) | memory(name: Text, contents: List<u8>)
+
+pub type SealedFile { source: Source, pub readonly number: Size, pub readonly size: Size }
 
 pub fn open(path: Path, number: Size) -> SealedFile { of(io.open(path), number) }
 
 pub fn of(take file: io.File, number: Size) -> SealedFile {
   size = file.size()
-  SealedFile { file, number, size }
+  SealedFile { source: :file(file), number, size }
 }
 
-pub fn SealedFile.damaged(self) -> Damaged { Damaged { file: @file.name } }
+// Reads contents that came from inside the file that has this name.
+pub fn in_memory(name: Str, take contents: List<u8>, number: Size) -> SealedFile {
+  size = contents.size
+  SealedFile { source: :memory(name, contents), number, size }
+}
+
+pub fn SealedFile.damaged(self) -> Damaged {
+  match @source {
+    :file(file) => Damaged { file: file.name }
+    :memory(name, _) => Damaged { file: name }
+  }
+}
 
 // Returns the bytes from `start` up to `end`, for the caller to check. Those offsets may come from
 // the file itself, so a range that it doesn't have counts as damage.
 pub fn SealedFile.read_unchecked(self, start: Int, end: Int) -> List<u8> {
-  if not (0 <= start <= end <= @size) { fail @damaged() }
-  @file.read_exact(start, end - start) else fail @damaged()
+  var bytes = List<u8>()
+  @read_unchecked_into(start, end, edit bytes, 0)
+  bytes
 }
 
 // Does the same at the start of a buffer, which grows until it has `spare` more bytes than that.
@@ -53,8 +67,13 @@ pub fn SealedFile.read_unchecked_into(
   if not (0 <= start <= end <= @size) { fail @damaged() }
   size = end - start
   buffer.grow_to(size + spare, 0)
-  count = @file.handle.read(start, edit buffer[..size]) catch reason { fail @file.error(reason) }
-  if count < size { fail @damaged() }
+  match @source {
+    :memory(_, contents) => buffer[..size].copy_from(contents[start..end])
+    :file(file) => {
+      count = file.handle.read(start, edit buffer[..size]) catch reason { fail file.error(reason) }
+      if count < size { fail @damaged() }
+    }
+  }
 }
 
 // Returns a block's bytes, without their checksum.

@@ -8,6 +8,7 @@ import sorted/numbers
 import ./first_layout { FirstLayout }
 import ./layout { Layout }
 import ./list_scan
+import ./manifest
 import ./piles { Item, Pile }
 import ./places { Entries, Found, ListPlace, Reach, Span, Stored }
 import ./records
@@ -81,6 +82,11 @@ pub type Segment {
 
 pub fn open(folder: Path, number: Size) -> Segment {
   of(sealed_file.open(path(folder, number), number))
+}
+
+// Opens a segment that's in the manifest.
+pub fn in_manifest(folder: Path, number: Size, take contents: List<u8>) -> Segment {
+  of(sealed_file.in_memory("{manifest.path(folder)}", contents, number))
 }
 
 fn of(take file: SealedFile) -> Segment {

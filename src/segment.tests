@@ -109,6 +109,13 @@ test "a long id and a document of several windows read back, with all of their p
   expect segment.look_up([(0, 0xff_ffff)])[0].count == text.size + 3
 }
 
+test "a small segment is the same in memory as in a file" (letters: List<List<Letter>>) {
+  var pile = Pile {}
+  for i, text in letters.first_items(20) { pile.add(i.zero_pad(2), spelled(text)) }
+  _ = seal(".", 1, pile, pile.items)
+  expect sealing.in_memory(1, pile, pile.items) == io.read("1.segment")
+}
+
 test "only the names that `path` makes are segments'" {
   expect number_in("12.segment") == 12
   expect number_in(each("012.segment", ".segment", "-1.segment", "12", "manifest")) is none

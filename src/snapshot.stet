@@ -32,12 +32,19 @@ pub fn open(folder: Path) -> Snapshot {
 // Opens just these segments.
 pub fn parts_of(folder: Path, take listings: List<Listing>) -> List<Part> {
   var parts = List<Part>()
-  for listing in take listings {
-    sealed = segment.open(folder, listing.number)
-    parts.push(Part { listing, segment: sealed })
+  for listing in take listings { parts.push(Part.open(folder, listing)) }
+  parts
+}
+
+pub fn Part.open(folder: Path, take listed: Listing) -> Part {
+  var listing = listed
+  sealed = if listing.contents.is_empty() {
+    segment.open(folder, listing.number)
+  } else {
+    segment.in_manifest(folder, listing.number, listing.contents.take())
   }
 
-  parts
+  Part { listing, segment: sealed }
 }
 
 // Returns the text of the live document that has this id.

@@ -68,7 +68,8 @@ fn queries_for(changes: [List<Edit>]) -> Set<List<u8>> {
 type Few<T> = List<T> where it.size <= 12
 
 test "after any changes, a search finds what a scan does" (changes: Few<Few<Edit>>, size: u8) {
-  writer.create("index", Int(size) + 1)
+  // With the larger size, the smallest segments are kept in the manifest.
+  writer.create("index", (Int(size) + 1) * each(1, 1024))
   var live = Map<Text, List<u8>>()
   for edits in changes { make_edits(edits, edit live) }
 

@@ -9,6 +9,7 @@ import ./manifest { Listing, Manifest, SegmentSize }
 import ./masking { Masks }
 import ./merge_policy
 import ./piles { Item, Pile }
+import ./sealing
 import ./segment
 import ./snapshot { Part, Snapshot }
 import ./sweep
@@ -160,11 +161,8 @@ fn Change.mask(edit self, pile: Pile, items: [Item]) -> List<Item> {
   ids = latest.map(item => pile.id(item))
   wanted = segment.Wanted.new(ids)
   (folder, is_many) = (@folder, ids.size > 2000)
-  listed = each_of(
-    @manifest.listings,
-    is_many,
-    listing => segment.open(folder, listing.number).find(wanted),
-  )
+  listed =
+    each_of(@manifest.listings, is_many, listing => Part.open(folder, listing).segment.find(wanted))
   for at, all_found in listed {
     for found in all_found { @manifest.mask(at, found.span.first, found.size) }
   }
@@ -221,6 +219,11 @@ fn Change.seal(edit self, pile: Pile, items: [Item]) {
   claim before segment.seal(_, number, _, _, _) { not (old @manifest).lists(number) }
 
   if items.is_empty() { return }
-  @unsynced = segment.seal(@folder, @manifest.next_number, pile, items, @unsynced.take())
-  @manifest.add_segment(items.sum(item => item.size()))
+  (number, size) = (@manifest.next_number, items.sum(item => item.size()))
+  if @manifest.has_room_for(size) {
+    return @manifest.add_segment(size, sealing.in_memory(number, pile, items))
+  }
+
+  @unsynced = segment.seal(@folder, number, pile, items, @unsynced.take())
+  @manifest.add_segment(size)
 }
