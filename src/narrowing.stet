@@ -34,9 +34,14 @@ fn rarest_clues(sealed: Segment, query: [u8]) -> List<Clue> {
     )
   )
 
-  rarest.choose(entries.map(entry => entry.count))
-    .map(piece => Clue { offset: piece.offset, entries: entries[piece.offset] })
+  counts = entries.map(entry => entry.count)
+  var pieces = rarest.choose(counts)
+  if pieces[0].count >= many_survivors { pieces.append(rarest.choose_more(counts, pieces)) }
+  pieces.map(piece => Clue { offset: piece.offset, entries: entries[piece.offset] })
 }
+
+// Fewer are checked too quickly for more pieces to help.
+const many_survivors = 32
 
 // Returns where a match may start, in ascending order.
 fn starts_from(sealed: Segment, clues: [Clue]) -> List<Size> {
@@ -46,11 +51,15 @@ fn starts_from(sealed: Segment, clues: [Clue]) -> List<Size> {
   for edit start in starts { start -= first.offset }
 
   // A query that has several clues has one list for each, unless the first has none.
-  for clue in clues[1..] {
-    if starts.is_empty() { break }
+  for at in 1..clues.size {
+    (clue, before) = (clues[at], starts.size)
+    if clue.entries.count / rarest.max_ratio >= before { break }
     var intersection = Intersection.new(clue.offset)
     sealed.each_batch(clue.entries.lists[0], batch => intersection.add(edit starts, batch))
     intersection.finish(edit starts)
+
+    // If a piece from elsewhere in the query rules few out, most of the survivors are matches.
+    if at >= rarest.max_pieces and starts.size > before - before / 8 { break }
   }
 
   starts
@@ -84,6 +93,6 @@ pub fn spans(sealed: Segment, chosen: Plan, masked: BitSet, size: Size) -> List<
 pub fn Plan.cost(self) -> Int {
   match self {
     :scan => 0
-    :intersect(clues) => clues.sum(clue => clue.entries.count) * 10
+    :intersect(clues) => clues.first_items(rarest.max_pieces).sum(clue => clue.entries.count) * 10
   }
 }

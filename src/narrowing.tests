@@ -53,3 +53,11 @@ test "a short query uses the index too, even at the end of a document" {
   expect survivors(texts, "ne") == [5]
   expect clues_for(texts, "") is none
 }
+
+test "if the rarest pieces leave many survivors, others thin them out" {
+  var texts: List<Text> = List.filled(100, "rarest; other")
+  texts.append(List.filled(200, "st other"))
+  texts.push("rarest other")
+  expect (try clues_for(texts, "rarest other")).map(clue => clue.0) == [0, 1, 2, 3, 5, 7, 9]
+  expect survivors(texts, "rarest other") == [300]
+}

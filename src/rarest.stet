@@ -42,6 +42,30 @@ pub fn choose(counts: [Size]) -> List<Piece> {
   pieces
 }
 
+// The rarest pieces often come from one word, which many documents have without the rest of the
+// query. This returns up to as many again from other parts of it, still with the rarest first.
+pub fn choose_more(counts: [Size], chosen: [Piece]) -> List<Piece> {
+  var pieces = List.filled_by(counts.size, offset => Piece { offset, count: counts[offset] })
+  pieces.sort_by(piece => piece.count)
+  var more = List<Piece>()
+  for piece in pieces {
+    if more.size == max_pieces or piece.count / max_ratio >= chosen[0].count { break }
+    if is_apart(piece, chosen) and is_apart(piece, more) { more.push(piece) }
+  }
+
+  more
+}
+
+// Whether it shares at most one byte with each of the others.
+fn is_apart(piece: Piece, others: [Piece]) -> Bool {
+  others.all(other => (other.offset - piece.offset).abs() >= 2)
+}
+
+test "more pieces come from other parts of the query" {
+  counts: List<Size> = [1, 2, 3, 4, 5, 9, 8, 20, 30, 40, 256]
+  expect choose_more(counts, choose(counts)).map(piece => piece.offset) == [6, 8]
+}
+
 fn offsets(counts: [Size]) -> List<Size> { choose(counts).map(piece => piece.offset) }
 
 expect offsets([90, 7, 50, 3, 80, 20]) == [3, 1, 5, 2]
