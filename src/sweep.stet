@@ -7,10 +7,10 @@ import ./places { Span, Stored }
 import ./snapshot { Part }
 
 // Costs are in the time that it takes to go through a byte. A call to read takes this long.
-pub const read_cost = 2500
+pub const read_cost = 4500
 
 // Less work than this would be over by the time that the other cores had started.
-pub const parallel_cost = 3 << 20
+pub const parallel_cost = 1 << 20
 
 // Reads spans of one part. Its ids are at least `floor`, and those of the part's earlier jobs are
 // below that.
