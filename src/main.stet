@@ -61,6 +61,7 @@ claim never uses files except [
   file_changes.remove_temps,
   manifest.save,
   segment.seal,
+  segment.seal_next,
   segment.finish,
   segment.spill,
   segment.remove,

@@ -56,6 +56,16 @@ pub fn Pile.remove_first(edit self, count: Size) {
   for edit item in @items { item.start -= size }
 }
 
+// Removes the items from `at` on, and returns them in a pile that has room to grow.
+pub fn Pile.split_off(edit self, at: Size) -> Pile {
+  var rest = Pile {}
+  rest.bytes.reserve(1 << 20)
+  rest.add_from(self, @items[at..])
+  @bytes.truncate(@bytes.size - rest.bytes.size)
+  @items.truncate(at)
+  rest
+}
+
 // Passes on and removes each run of items that fills a segment, as long as an item is left after
 // it.
 pub fn Pile.take_full<E>(edit self, segment_size: Size, use: fn(Pile, [Item]) fails E) {

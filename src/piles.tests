@@ -34,6 +34,9 @@ test "items keep their ids and texts as piles are joined and cut" {
   pile.add_from(other, other.items)
   expect pile.size() == pile.items.sum(item => item.size())
 
+  var first = copy pile
+  expect first.split_off(1) == other and first.bytes == "aone".bytes and first.items.size == 1
+
   pile.remove_first(1)
   expect pile == other and pile.text(pile.items[1]) == "two".bytes
   pile.remove_first(2)

@@ -33,7 +33,7 @@ pub type Run {
 const copy_size = 32
 
 // Space to make runs in. It's slow to clear, so each core keeps one.
-pub type Sorter { by_low: List<u32> = [], sorted: List<u32> = [] }
+pub type Sorter { by_low: List<u32> = [], sorted: List<u32> = [], draft: Run = Run { base: 0 } }
 
 pub fn Sorter.new() -> Sorter { Sorter {} }
 
@@ -49,8 +49,12 @@ pub fn Sorter.run_of(edit self, bytes: [u8], stretches: [Stretch], base: Size) -
   size = to_starts(edit lows)
   _ = to_starts(edit highs)
 
-  @by_low.grow_to(size, 0)
-  @sorted.grow_to(size, 0)
+  if size > @sorted.size {
+    // Most windows are nearly full, so rounding up saves doing this again.
+    room = min(size + size / 4, window_size)
+    (@by_low, @sorted) = (List.filled(room, 0), List.filled(room, 0))
+  }
+
   var start = 0
   for stretch in stretches {
     deal_by_low(bytes[stretch.start..stretch.end + 3], u32(stretch.start), edit lows, edit @by_low)
@@ -64,25 +68,21 @@ pub fn Sorter.run_of(edit self, bytes: [u8], stretches: [Stretch], base: Size) -
     start = end
   }
 
-  var run = Run { base }
-  run.gaps.reserve(2 * size + copy_size)
-  run.heads.reserve(size / 16)
-  run.starts.reserve(size / 16)
+  @draft.heads.clear()
+  @draft.starts.clear()
+  @draft.gaps.clear()
   start = 0
   for high, end in highs {
     if end > start {
-      run.add_pieces(u64(high), @sorted[start..end], edit @by_low[..end - start])
+      @draft.add_pieces(u64(high), @sorted[start..end], edit @by_low[..end - start])
     }
 
     start = end
   }
 
-  run.starts.push(u32(run.gaps.size))
-  run.gaps.grow_by(copy_size, 0)
-  run.gaps.shrink_to_fit()
-  run.heads.shrink_to_fit()
-  run.starts.shrink_to_fit()
-  run
+  @draft.starts.push(u32(@draft.gaps.size))
+  @draft.gaps.grow_by(copy_size, 0)
+  Run { ..copy @draft, base }  // A copy has no spare room.
 }
 
 fn count(bytes: [u8], edit lows: Counts, edit highs: Counts) {

@@ -11,52 +11,71 @@ import ./sealed_file
 import ./tables
 
 // The lists are joined and written in shares of about this size.
-const share_size = 512 << 10
+const share_size = 256 << 10
 
 // The items have to be in the order of their ids.
 pub fn write(file: io.File, number: Size, pile: Pile, items: [Item], has_lists: Bool) {
-  var groups = List<Group>(), position = layout.header_size
-  for i, item in items {
-    size = records.size_of(item.id_size, item.text_size)
-    if edit groups.last() is some(group) and group.size + size <= window_size {
-      (group.end, group.size) = (i + 1, group.size + size)
+  var groups = List<Group>(), group = Group {}
+  for item in items {
+    if not group.has_room_for(item) { groups.push(group.start_next()) }
+    group.add(item)
+  }
+
+  groups.push(group)
+  all_made = with Spaces = Pool {} {
+    if groups is [only] {
+      [write_group(file, number, only, pile, items, has_lists)].list()
     } else {
-      groups.push(Group { first: i, end: i + 1, position, size })
+      cores.map(groups, each_group => {
+        write_group(
+          file,
+          number,
+          each_group,
+          pile,
+          items[each_group.first..each_group.end],
+          has_lists,
+        )
+      })
     }
-
-    position += size
   }
 
-  all_made = make_each(groups.size, (at, edit space) => {
-    var made = space.make_records(number, pile, items, groups[at])
-    file.write_at(groups[at].position, space.bytes)
-    if has_lists { made.runs = space.make_runs(groups[at]) }
-    made
-  })
+  write_rest(file, number, all_made)
+}
 
-  var id_keys = List<u64>(), all_runs = List<Run>()
-  for made in take all_made {
-    all_runs.append(take made.runs)
-    id_keys.extend(made.id_keys)
+// Does the same for the documents that `next` gives, a group at a time, so that they're never all
+// in memory. Returns the source as that leaves it.
+pub fn write_stream<Q: Owned, E: Copy>(
+  file: io.File,
+  number: Size,
+  take source: Q,
+  next: concurrent fn(edit Q) -> (Group, Pile)? fails E,
+) -> Q {
+  (all_made, rest) = with Spaces = Pool {} {
+    cores.fold_stream(
+      source,
+      next,
+      :in_order,
+      List<Made>(),
+      (take batch) => write_group(file, number, batch.0, batch.1, batch.1.items, true),
+      (edit so_far, take made) => so_far.push(made),
+    )
   }
 
-  lists = write_lists(file, number, all_runs, position)
-  write_tables(number, items, id_keys, lists, (at, bytes) => file.write_at(at, bytes))
+  write_rest(file, number, all_made)
+  rest
 }
 
 // Returns what `write` would write, for a segment that's small.
 pub fn in_memory(number: Size, pile: Pile, items: [Item]) -> List<u8> {
-  size = items.sum(item => records.size_of(item.id_size, item.text_size))
-  group = Group { first: 0, end: items.size, position: layout.header_size, size }
   var space = Space {}, bytes = List.filled(layout.header_size, u8(0))
-  made = space.make_records(number, pile, items, group)
+  made = space.make_records(number, Group {}, pile, items)
   bytes.extend(space.bytes)
 
   var lists = Written { end: bytes.size }
-  joined = join(number, space.make_runs(group), Share { low: 0, end: 1 << 24 })
+  joined = join(number, space.make_runs(layout.header_size), Share { low: 0, end: 1 << 24 })
   bytes.extend(joined.blocks)
   lists.add(joined)
-  write_tables(number, items, take made.id_keys, lists, (at, part) => {
+  write_tables(number, made, lists, (at, part) => {
     bytes.grow_to(at + part.size, 0)
     bytes[at..at + part.size].copy_from(part)
   })
@@ -64,28 +83,106 @@ pub fn in_memory(number: Size, pile: Pile, items: [Item]) -> List<u8> {
   bytes
 }
 
+// The documents from `first` up to `end`, whose records fit in a window, or else one that doesn't.
+pub type Group {
+  first: Size = 0,
+  pub readonly end: Size = 0,
+  position: Size = layout.header_size,
+  size: Size = 0,
+}
+
+pub fn Group.new() -> Group { Group {} }
+
+pub fn Group.has_room_for(self, item: Item) -> Bool {
+  @size == 0 or @size + records.size_of(item.id_size, item.text_size) <= window_size
+}
+
+pub fn Group.add(edit self, item: Item) {
+  @end += 1
+  @size += records.size_of(item.id_size, item.text_size)
+}
+
+// Makes this the empty group that comes next, and returns what it was.
+pub fn Group.start_next(edit self) -> Group {
+  replace(edit self, Group { first: @end, end: @end, position: @position + @size })
+}
+
+// What the rest of a segment needs from some of its documents.
+type Made {
+  ends: List<u64> = [],  // where each record ends
+  id_keys: List<u64> = [],
+  position_count: Size = 0,
+  runs: List<Run> = [],
+}
+
+// What a core works in, and hands on for another group.
+type Space {
+  bytes: List<u8> = [],       // the group's records
+  texts: List<Stretch> = [],  // where their texts are
+  sorter: Sorter = Sorter.new(),
+}
+
+locked port Spaces = Pool
+
+port type Pool { idle: List<Space> = [] }
+
+pub fn Pool.borrow(edit self) -> Space { @idle.pop() else Space {} }
+
+pub fn Pool.give_back(edit self, take space: Space) { @idle.push(space) }
+
+fn write_group(
+  file: io.File,
+  number: Size,
+  group: Group,
+  pile: Pile,
+  items: [Item],
+  has_lists: Bool,
+) -> Made {
+  var space = Spaces.borrow()
+  space.bytes.clear()
+  space.bytes.reserve_exact(group.size + 1)
+  var made = space.make_records(number, group, pile, items)
+  file.write_at(group.position, space.bytes)
+  if has_lists { made.runs = space.make_runs(group.position) }
+  Spaces.give_back(space)
+  made
+}
+
+// Writes all that comes after the records.
+fn write_rest(file: io.File, number: Size, take all_made: List<Made>) {
+  var whole = Made {}
+  for made in take all_made {
+    whole.ends.extend(made.ends)
+    whole.id_keys.extend(made.id_keys)
+    whole.position_count += made.position_count
+    whole.runs.append(take made.runs)
+  }
+
+  lists = write_lists(file, number, whole.runs, whole.lists_start())
+  whole.runs = []
+  write_tables(number, whole, lists, (at, bytes) => file.write_at(at, bytes))
+}
+
+fn Made.lists_start(self) -> Size { Size(@ends.last() else u64(layout.header_size)) }
+
 // Writes the tables, and then the header.
 fn write_tables<E>(
   number: Size,
-  items: [Item],
-  take id_keys: List<u64>,
+  whole: Made,
   take lists: Written,
   write_at: fn(Size, [u8]) fails E,
 ) {
-  var starts: List<u64> = [u64(layout.header_size)], keys = id_keys, rows = take lists.rows
-  for i, item in items {
-    starts.push(starts[i] + u64(records.size_of(item.id_size, item.text_size)))
-  }
-
+  var keys = copy whole.id_keys, rows = take lists.rows
   numbers.sort_u64s(edit keys)
   sections = Layout {
-    document_count: items.size,
-    position_count: items.sum(item => item.text_size),
+    document_count: keys.size,
+    position_count: whole.position_count,
     trigram_count: rows.size / 2,
-    lists_start: Size(starts[items.size]),
+    lists_start: whole.lists_start(),
     tables_start: lists.end,
   }
 
+  starts = [u64(layout.header_size)] + whole.ends
   rows.extend([layout.dictionary_key(1 << 24, lists.count), u64(lists.end)])
   for (at, words) in [
     (sections.starts().start, starts[..]),
@@ -98,73 +195,31 @@ fn write_tables<E>(
   write_at(0, sections.header(number))
 }
 
-// Records that fit in a window together, or one that doesn't.
-type Group { first: Size, end: Size, position: Size, size: Size }
-type Made { first: Size, runs: List<Run> = [], id_keys: List<u64> = [] }
-
-// What a core keeps from one group to the next.
-type Space {
-  bytes: List<u8> = [],       // the group's records
-  texts: List<Stretch> = [],  // where their texts are
-  sorter: Sorter = Sorter.new(),
-}
-
-locked port Turns = Counter
-
-port type Counter { next: Size = 0 }
-
-pub fn Counter.take_next(edit self) -> Size { replace(edit @next, @next + 1) }
-
-// Each core takes the next group whenever it's free. The results are in the groups' order.
-fn make_each(
-  count: Size,
-  make: concurrent fn(Size, edit Space) -> Made fails io.Error,
-) -> List<Made> {
-  if count <= 1 {
-    var space = Space {}
-    return List.filled_by(count, at => make(at, edit space))
-  }
-
-  by_core = with Turns = Counter {} {
-    cores.map(List.filled(min(cores.count(), count), 0), _ => {
-      var space = Space {}, made = List<Made>()
-      loop {
-        at = Turns.take_next()
-        if at >= count { return made }
-        made.push(make(at, edit space))
-      }
-    })
-  }
-
-  var all_made = List<Made>()
-  for made in take by_core { all_made.append(made) }
-  all_made.sorted_by(made => made.first)
-}
-
-fn Space.make_records(edit self, number: Size, pile: Pile, items: [Item], group: Group) -> Made {
-  var made = Made { first: group.first }
+// `bytes` has to be empty.
+fn Space.make_records(edit self, number: Size, group: Group, pile: Pile, items: [Item]) -> Made {
+  var made = Made {}
   @texts.clear()
-  @bytes.clear()
-  @bytes.reserve(group.size + 1)
-  for ordinal in group.first..group.end {
-    if items.get(ordinal + 4) is some(later) {
+  for i, item in items {
+    if items.get(i + 4) is some(later) {
       for line in 0..4 { pile.bytes.prefetch(later.start + 64 * line) }
     }
 
-    (id, text) = (pile.id(items[ordinal]), pile.text(items[ordinal]))
+    (id, text) = (pile.id(item), pile.text(item))
     start = @bytes.size + records.id_at + id.size
     @texts.push(Stretch { start, end: start + text.size })
     records.put(edit @bytes, number, group.position + @bytes.size, id, text)
-    made.id_keys.push(layout.id_key(id, ordinal))
+    made.ends.push(u64(group.position + @bytes.size))
+    made.id_keys.push(layout.id_key(id, group.first + i))
+    made.position_count += text.size
   }
 
   made
 }
 
-fn Space.make_runs(edit self, group: Group) -> List<Run> {
+fn Space.make_runs(edit self, position: Size) -> List<Run> {
   var made = List<Run>()
   @bytes.push(0)  // Trigrams are read as four bytes.
-  for base in 0..group.size by window_size {
+  for base in 0..@bytes.size - 1 by window_size {
     inside = @texts
       .filter(text => base < text.end and text.start < base + window_size)
       .map(text => Stretch {
@@ -172,7 +227,7 @@ fn Space.make_runs(edit self, group: Group) -> List<Run> {
         end: min(text.end - base, window_size),
       })
 
-    made.push(@sorter.run_of(@bytes[base..], inside, group.position + base))
+    made.push(@sorter.run_of(@bytes[base..], inside, position + base))
   }
 
   made

@@ -8,12 +8,14 @@ import sorted/numbers
 import ./first_layout { FirstLayout }
 import ./layout { Layout }
 import ./list_scan
+import ./live_documents { Live }
 import ./manifest
 import ./piles { Item, Pile }
 import ./places { Entries, Found, ListPlace, Reach, Span, Stored }
 import ./records
 import ./sealed_file { SealedFile }
 import ./sealing
+import ./snapshot { Snapshot }
 import ./trigrams { Trigram }
 
 const suffix = ".segment"
@@ -45,16 +47,33 @@ pub fn seal(
   take before: Unsynced? = none,
 ) -> Unsynced {
   file = io.create_new(path(folder, number), none)
-  if before is some(earlier) {
-    _ = tasks.all(
-      () => sealing.write(file, number, pile, items, has_lists: true),
-      () => earlier.file.sync(),
-    )
-  } else {
-    sealing.write(file, number, pile, items, has_lists: true)
-  }
+  while_syncing(before, () => sealing.write(file, number, pile, items, has_lists: true))
+  Unsynced { file }
+}
+
+// Does the same for the next segment's worth of these documents.
+pub fn seal_next(
+  folder: Path,
+  number: Size,
+  edit live: Live,
+  sources: Snapshot,
+  take before: Unsynced?,
+) -> Unsynced {
+  file = io.create_new(path(folder, number), none)
+  while_syncing(before, () => {
+    source = replace(edit live, Live.empty())
+    live = sealing.write_stream(file, number, source, (edit rest) => rest.next(sources))
+  })
 
   Unsynced { file }
+}
+
+fn while_syncing<E: Copy>(take before: Unsynced?, work: fn() fails E) {
+  if before is some(earlier) {
+    _ = tasks.all(() => work(), () => earlier.file.sync())
+  } else {
+    work()
+  }
 }
 
 // Makes the last segment of a change durable, and the names of all of them.

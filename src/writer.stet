@@ -5,6 +5,7 @@ import file_changes
 import io
 import ./documents { Id }
 import ./layout
+import ./live_documents { Live }
 import ./manifest { Listing, Manifest, SegmentSize }
 import ./masking { Masks }
 import ./merge_policy
@@ -12,7 +13,6 @@ import ./piles { Item, Pile }
 import ./sealing
 import ./segment
 import ./snapshot { Part, Snapshot }
-import ./sweep
 
 pub data ManifestLost { folder: Text }
 
@@ -123,19 +123,17 @@ pub fn Change.remove(edit self, id: Id) { @add((edit pending, _) => pending.add_
 // Lets `fill` add any puts and removals to a pile. It's told the room that's left in the next
 // segment, and saves memory by stopping soon after that.
 pub fn Change.add<E>(edit self, fill: fn(edit Pile, Size) fails E) {
-  fill(edit @pending, @room_in(@pending))
+  fill(edit @pending, max(@manifest.segment_size - @pending.size(), 1))
   if @pending.size() <= min(@manifest.segment_size, layout.max_documents) { return }
 
   var pending = replace(edit @pending, Pile {})
   pending.take_full(@manifest.segment_size, (pile, items) => {
     @spill(pile, @mask(pile, items))
-    if @spills.size == max_spills { @seal_all(@spills.take(), Pile {}) }
+    if @spills.size == max_spills { @seal_all(@spills.take()) }
   })
 
   @pending = pending
 }
-
-fn Change.room_in(self, pile: Pile) -> Size { max(@manifest.segment_size - pile.size(), 1) }
 
 // Rewrites the index without its masked documents, and with its small segments joined.
 pub fn Change.merge(edit self) {
@@ -145,14 +143,14 @@ pub fn Change.merge(edit self) {
 
 // Seals all that's pending or spilled.
 fn Change.flush(edit self) {
-  var pending = replace(edit @pending, Pile {})
+  pending = replace(edit @pending, Pile {})
   if pending.items.is_empty() { return }
   latest = @mask(pending, pending.items)
   if @spills.is_empty() { return @seal(pending, latest) }
 
   @spill(pending, latest)
-  pending.remove_first(pending.items.size)
-  @seal_all(@spills.take(), pending)
+  _ = take pending  // The rest needs its memory.
+  @seal_all(@spills.take())
 }
 
 // Masks the earlier forms of these items' documents, and returns the new forms in order.
@@ -190,28 +188,21 @@ fn Change.spill(edit self, pile: Pile, items: [Item]) {
 
 // Replaces these segments with new ones that hold their live documents.
 fn Change.rewrite(edit self, listings: List<Listing>) {
-  @seal_all(snapshot.parts_of(@folder, listings), Pile {})
+  @seal_all(snapshot.parts_of(@folder, listings))
   for listing in listings { @manifest.remove_segment(listing.number) }
 }
 
-// Seals the live documents of these parts, by way of an empty pile.
-fn Change.seal_all(edit self, take parts: List<Part>, take empty: Pile) {
+// Seals the live documents of these parts.
+fn Change.seal_all(edit self, take parts: List<Part>) {
   sources = Snapshot { parts }
-  var everything = sources.narrow(""), pile = empty
-  while not everything.is_done() {
-    allowance = max(@room_in(pile), sweep.parallel_cost)
-    pile = everything.advance(
-      sources.parts,
-      allowance,
-      pile,
-      (stored, edit live) => live.add(stored.id(), stored.text()),
-      Pile.add_from,
-    )
-
+  var live = Live.of(sources, @manifest.segment_size)
+  if live.is_few() {
+    var pile = live.take_all(sources)
     pile.take_full(@manifest.segment_size, (full, items) => @seal(full, items))
+    return @seal(pile, pile.items)
   }
 
-  @seal(pile, pile.items)
+  while live.start_segment(sources) { @seal_next(edit live, sources) }
 }
 
 fn Change.seal(edit self, pile: Pile, items: [Item]) {
@@ -219,11 +210,20 @@ fn Change.seal(edit self, pile: Pile, items: [Item]) {
   claim before segment.seal(_, number, _, _, _) { not (old @manifest).lists(number) }
 
   if items.is_empty() { return }
-  (number, size) = (@manifest.next_number, items.sum(item => item.size()))
+  size = items.sum(item => item.size())
   if @manifest.has_room_for(size) {
-    return @manifest.add_segment(size, sealing.in_memory(number, pile, items))
+    return @manifest.add_segment(size, sealing.in_memory(@manifest.next_number, pile, items))
   }
 
-  @unsynced = segment.seal(@folder, number, pile, items, @unsynced.take())
+  @unsynced = segment.seal(@folder, @manifest.next_number, pile, items, @unsynced.take())
   @manifest.add_segment(size)
+}
+
+fn Change.seal_next(edit self, edit live: Live, sources: Snapshot) {
+  // Nor does this.
+  claim before segment.seal_next(_, number, _, _, _) { not (old @manifest).lists(number) }
+
+  @unsynced =
+    segment.seal_next(@folder, @manifest.next_number, edit live, sources, @unsynced.take())
+  @manifest.add_segment(live.size)
 }

@@ -61,6 +61,25 @@ test "a large change's segments are in the order of their ids, however many spil
   expect io.list_names("index").size == index.parts.size + 1
 }
 
+test "a merge of more than fits in a window keeps every document, and the segment size" {
+  set_time_limit(120s)
+  create("index", 800_000)
+  texts = List.filled_by(24, i => "{i} ".repeat(if i == 5 { 300_000 } else { 12_000 }))
+  change(
+    "index",
+    (edit draft) => for i, text in texts { draft.put((i * 5 % 24).zero_pad(2), text) },
+  )
+  change("index", (edit draft) => for id in ["00", "23"] { draft.remove(id) })
+  merge()
+
+  sizes = manifest.load("index").listings.map(listing => listing.live_size)
+  expect sizes.size == 2 and 800_000 <= sizes[0] < 840_000 and masks() == [[], []]
+  for i, text in texts {
+    id = (i * 5 % 24).zero_pad(2)
+    expect get(id) == if id is "00" | "23" { none } else { text }
+  }
+}
+
 data Abandoned {}
 
 test "a change that fails leaves the index as it was" {
