@@ -92,8 +92,10 @@ fn run(folder: Path, command: Command) -> u8 {
 fn bytes_of(query: cli.AnyText) -> List<u8> { system.raw_name_bytes(query.text()) }
 
 fn put(folder: Path, id: Id, file: Path?) {
-  text = io.reader_or_stdin(file).read_all()
-  writer.change(folder, (edit change) => change.put(id, text))
+  var text = io.reader_or_stdin(file).read_all()
+
+  // Taking the text frees it once it's been copied.
+  writer.change(folder, (edit change) => change.put(id, text.take()))
 }
 
 fn apply(folder: Path, file: Path?) {

@@ -46,8 +46,8 @@ inline fn is_short(stored: Stored) -> Bool {
 }
 
 // Adds an item for the document, if it matches. The item's id and text together are its output, so
-// that of several can be written at once. A marked item has the document's own text, which is for
-// one that's long, or has no line to start with its id.
+// that of several can be written at once. A marked item has the document's own text and padding,
+// which is for one that's long, or has no line to start with its id.
 fn render(stored: Stored, query: [u8], style: Style, edit pile: Pile) {
   (id, text) = (stored.id(), stored.text())
   if not text.contains(query) { return }
@@ -59,7 +59,7 @@ fn render(stored: Stored, query: [u8], style: Style, edit pile: Pile) {
   } else if is_short(stored) and not text.is_empty() {
     for line in lines.matching(text, query) { add_line(edit pile.bytes, id, text, line, style) }
   } else {
-    return pile.add_marked(id, text)
+    return pile.add_marked(id, stored.bytes[id.size..id.size + text.size + padding])
   }
 
   pile.items.push(Item { start, id_size: id.size, text_size: pile.bytes.size - start - id.size })
@@ -129,16 +129,25 @@ inline fn Output.add_items(edit self, pile: Pile, items: [Item], query: [u8], st
   var rest = items
   while rest.find_where(item => item.is_marked) is some(at) {
     @add(pile.bytes_of(rest[..at]))
-    text = pile.text(rest[at])
-    for line in lines.matching(text, query) {
-      add_line(edit @buffer, pile.id(rest[at]), text, line, style)
-      if @buffer.size >= write_size { @flush() }
-    }
-
+    @add_document(pile.id(rest[at]), pile.text(rest[at]), query, style)
     rest = rest[at + 1..]
   }
 
   @add(pile.bytes_of(rest))
+}
+
+fn Output.add_document(edit self, id: [u8], padded: [u8], query: [u8], style: Style) {
+  text = padded[..padded.size - padding]
+  if Pattern.of(query) is some(pattern) {
+    pattern.each_line(padded, text.size, line => @add_line(id, text, line, style))
+  } else {
+    for line in lines.matching(text, query) { @add_line(id, text, line, style) }
+  }
+}
+
+fn Output.add_line(edit self, id: [u8], text: [u8], line: Line, style: Style) {
+  add_line(edit @buffer, id, text, line, style)
+  if @buffer.size >= write_size { @flush() }
 }
 
 fn Output.add(edit self, bytes: [u8]) {
@@ -147,11 +156,8 @@ fn Output.add(edit self, bytes: [u8]) {
     if @buffer.size >= write_size { @flush() }
   } else {
     @flush()
-    io.with_stdout(
-      write => for part in bytes.chunks(bytes.size.ceil_div(bytes.size.ceil_div(write_size))) {
-        write(part)
-      }
-    )
+    part_size = bytes.size.ceil_div(bytes.size.ceil_div(write_size))
+    io.with_stdout(write => for part in bytes.chunks(part_size) { write(part) })
   }
 }
 

@@ -1,6 +1,7 @@
 // Writes a segment, as src/layout.stet describes it. A large one is made on all cores.
 import cores
 import io
+import parallel
 import sorted/numbers
 import ./layout { Layout }
 import ./piles { Item, Pile }
@@ -144,7 +145,7 @@ fn write_group(
   var made = space.make_records(number, group, pile, items)
   file.write_at(group.position, space.bytes)
   if has_lists { made.runs = space.make_runs(group.position) }
-  Spaces.give_back(space)
+  if group.size <= window_size { Spaces.give_back(space) }
   made
 }
 
@@ -217,20 +218,36 @@ fn Space.make_records(edit self, number: Size, group: Group, pile: Pile, items: 
 }
 
 fn Space.make_runs(edit self, position: Size) -> List<Run> {
-  var made = List<Run>()
+  bases = List.filled_by(@bytes.size.ceil_div(window_size), i => Size(i * window_size))
   @bytes.push(0)  // Trigrams are read as four bytes.
-  for base in 0..@bytes.size - 1 by window_size {
-    inside = @texts
-      .filter(text => base < text.end and text.start < base + window_size)
-      .map(text => Stretch {
-        start: max(text.start - base, 0),
-        end: min(text.end - base, window_size),
-      })
+  (bytes, texts) = (@bytes[..], @texts[..])
+  if bases.size <= windows_per_job {
+    return bases.map(base => run_at(edit @sorter, bytes, texts, base, position))
+  }
 
-    made.push(@sorter.run_of(@bytes[base..], inside, position + base))
+  var made = List<Run>()
+  for some_runs in take parallel.map(bases.chunks(windows_per_job).list(), job => {
+    var sorter = Sorter.new()
+    job.map(base => run_at(edit sorter, bytes, texts, base, position))
+  }) {
+    made.append(some_runs)
   }
 
   made
+}
+
+// A document that has more windows than this is sorted on several cores.
+const windows_per_job = 4
+
+fn run_at(edit sorter: Sorter, bytes: [u8], texts: [Stretch], base: Size, position: Size) -> Run {
+  inside = texts
+    .filter(text => base < text.end and text.start < base + window_size)
+    .map(text => Stretch {
+      start: max(text.start - base, 0),
+      end: min(text.end - base, window_size),
+    })
+
+  sorter.run_of(bytes[base..], inside, position + base)
 }
 
 // The lists that have been written, and their rows of the dictionary.

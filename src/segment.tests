@@ -93,7 +93,7 @@ test "ids that have the same hash aren't taken for each other" {
 test "a long id and a document of several windows read back, with all of their positions" {
   set_time_limit(120s)
   id = "i".repeat(300)
-  var text = List.filled(2 * runs.window_size, u8('.')), pile = Pile {}
+  var text = List.filled(5 * runs.window_size, u8('.')), pile = Pile {}
   start = layout.header_size + records.id_at + id.size
   edge = layout.header_size + runs.window_size - start
   offsets = [0, edge - 1, edge + runs.window_size, text.size - 3]
