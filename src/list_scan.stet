@@ -62,6 +62,12 @@ inline fn has_long_gap(bytes: [u8]) -> Bool {
   marks >= 0x80
 }
 
+// Turns ascending positions into where a query would start, if they're `offset` bytes into it.
+pub fn to_starts(edit places: List<Size>, offset: Size) {
+  places.remove_range(0, places.partition_point(position => position < offset))
+  for edit place in places { place -= offset }
+}
+
 // An intersection that's under way. It moves the starts that it keeps to the front.
 pub type Intersection { offset: Size, kept: Size = 0, seen: Size = 0 }
 

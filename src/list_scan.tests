@@ -39,3 +39,10 @@ test "an intersection is the plain one's" (a: u8, b: u8, offset: u8, size: u8) {
   intersection.finish(edit kept)
   expect kept == positions.intersect(starts, others, offset % 9)
 }
+
+test "the starts are the plain ones" (count: u8, offset: u8) {
+  places = any_positions(count, 4)
+  var starts = copy places
+  to_starts(edit starts, offset)
+  expect starts == positions.starts_for(places, offset)
+}

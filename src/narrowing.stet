@@ -45,10 +45,8 @@ const many_survivors = 32
 
 // Returns where a match may start, in ascending order.
 fn starts_from(sealed: Segment, clues: [Clue]) -> List<Size> {
-  first = clues[0]
-  var starts = sealed.positions_of(first.entries)
-  starts.remove_range(0, starts.partition_point(position => position < first.offset))
-  for edit start in starts { start -= first.offset }
+  var starts = sealed.positions_of(clues[0].entries)
+  list_scan.to_starts(edit starts, clues[0].offset)
 
   // A query that has several clues has one list for each, unless the first has none.
   for at in 1..clues.size {

@@ -1,5 +1,6 @@
 // Reads some documents from each of several segments, on all cores, and passes on what's made of
 // them in the order of their ids. Only a few jobs' worth for each segment is in memory at a time.
+import bitset { BitSet }
 import cores
 import ./gallop { first_reached }
 import ./piles { Item, Pile }
@@ -90,10 +91,22 @@ fn run(parts: [Part], job: Job, render: fn(Stored, edit Pile)) -> Pile {
   pile.bytes.reserve(job.cost)
   masked = parts[job.part].listing.masked.ordinals
   parts[job.part].segment.each_document(job.spans, stored => {
-    if not masked.has(stored.ordinal) { render(stored, edit pile) }
+    if not masked.has(stored.ordinal) { render_live(stored, masked, edit pile, render) }
   })
 
   pile
+}
+
+// Every document that a search or a merge is given comes through here.
+inline fn render_live(
+  stored: Stored,
+  masked: BitSet,
+  edit pile: Pile,
+  render: fn(Stored, edit Pile),
+) {
+  proved require not masked.has(stored.ordinal)
+
+  render(stored, edit pile)
 }
 
 fn accept<S, E>(
