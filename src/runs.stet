@@ -1,6 +1,5 @@
 // Makes a segment's position lists. Each window of its text is sorted by trigram into a *run*, on
 // any core, and each list is then joined from its pieces in the runs.
-import hint
 import leb128
 import sorted/numbers
 import ./trigrams { Trigram }
@@ -106,7 +105,6 @@ const write_ahead = 12
 fn deal_by_low(bytes: [u8], first_offset: u32, edit next: Counts, edit out: [u32]) {
   require first_offset + bytes.size - 3 <= window_size
 
-  hint.no_inline()
   for at in 0..bytes.size - 3 {
     four = bytes.load_be32(at)
     edit slot = next[(four >> 8) % half_count]
@@ -118,7 +116,6 @@ fn deal_by_low(bytes: [u8], first_offset: u32, edit next: Counts, edit out: [u32
 }
 
 fn deal_by_high(items: [u32], low: u32, edit next: Counts, edit out: [u32]) {
-  hint.no_inline()
   low_half = low << offset_bits
   for item in items {
     edit slot = next[item >> offset_bits]
