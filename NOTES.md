@@ -29,6 +29,7 @@
   segments and no manifest. No other command makes an index.
 - In a batch, the last line about an id wins, and blank lines and unknown fields are ignored.
 - A masked document's text stays on the disk until its segment is merged. `merge` drops all of it.
+- A batch that fills several segments is divided among them in the order of its ids, not its lines.
 - A document is never split, so a segment can pass the segment size by one document.
 - An empty document matches only the empty query, and has no line to show.
 - On a terminal, `search` shows control characters other than tabs as U+FFFD, and drops a line's
