@@ -16,7 +16,7 @@
 4. A merge changes no answer, and a sealed segment is never changed.
 5. A change is saved whole or not at all, whatever crashes, and one that was acknowledged is kept.
 6. Commands that run at the same time act as if they had run one after the other.
-7. A damaged file gives an error, and never a wrong answer.
+7. A damaged file gives an error, and never a wrong answer. A segment from another index is damage.
 
 ## Other rules
 - Matching is byte for byte. Case, accents and line endings aren't folded, and no match spans two

@@ -7,7 +7,7 @@ import xxh
 import ./documents
 import ./places { Entries, Found, ListPlace, Reach, Span }
 import ./records
-import ./sealed_file { SealedFile, checksum_size }
+import ./sealed_file { Identity, SealedFile, checksum_size }
 import ./tables { Cursor, Table }
 import ./trigrams { Trigram }
 
@@ -61,14 +61,14 @@ const magic = "segment2"
 
 pub const header_size = magic.size + 5 * 8 + checksum_size
 
-pub fn Layout.header(self, number: Size) -> List<u8> {
+pub fn Layout.header(self, identity: Identity) -> List<u8> {
   var bytes = copy magic.bytes
   bytes.put_le64s(
     [@document_count, @position_count, @trigram_count, @lists_start, @tables_start],
     size => u64(size),
   )
 
-  sealed_file.end_block(edit bytes, 0, number, 0)
+  sealed_file.end_block(edit bytes, 0, identity, 0)
   bytes
 }
 
@@ -92,7 +92,7 @@ pub fn read(file: SealedFile) -> Layout? {
     tables_start: n[4],
   }
 
-  if found.header(file.number) != header or found.dictionary().end() != file.size {
+  if found.header(file.identity) != header or found.dictionary().end() != file.size {
     fail file.damaged()
   }
 

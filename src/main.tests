@@ -246,6 +246,46 @@ test "a damaged segment gives an error or the right answer" with scenarios {
   })
 }
 
+fn copy_file(from: Str, to: Str) {
+  write_file(to, read_file_bytes(from) else panic("the file is missing"))
+}
+
+// Expects every command that reads a's segment to refuse it.
+fn expect_refused(name: Str) {
+  for command in ["search form", "get a", "get b", "explain form", "status", "remove a"] {
+    expect run_command("i {command}") == failure("i/{name} is damaged")
+  }
+}
+
+test "a segment from another index is damage, even if the index is a copy" with scenarios {
+  with_index(scene: () => {
+    expect output("j init") == ""
+    if each(true, false) { copy_file("i/manifest", "j/manifest") }
+    store("a", "our form".repeat(250))
+    expect output("j put b", "its form".repeat(250)) == ""
+    copy_file("j/1.segment", "i/1.segment")
+    expect_refused("1.segment")
+  })
+}
+
+test "a segment whose end is from another index gives an error or the right answer" with scenarios {
+  with_index(scene: () => {
+    expect output("j init") == ""
+    store("a", "our form".repeat(100))
+    expect output("j put a", "fur room".repeat(100)) == ""
+    [some(ours), some(theirs)] = [read_file_bytes("i/1.segment"), read_file_bytes("j/1.segment")]
+      else panic("a segment is missing")
+    expect ours.size == theirs.size
+
+    right = run_command("i search our")
+    for at in 0..ours.size by 13 {
+      write_file("i/1.segment", ours[..at] + theirs[at..])
+      ran = run_command("i search our")
+      expect ran == right or ran == failure("i/1.segment is damaged")
+    }
+  })
+}
+
 // The first release wrote these files. It imported "comment N\non line 7N" as cNNN for N below 200,
 // with every fiftieth one empty, and then edited c007 and removed c077.
 const first_release = embed "samples/first_release/"
@@ -269,6 +309,36 @@ test "an index that the first release wrote can be read, changed and merged" wit
     }
 
     expect output("i status") == "segment 4: 198 live, 0 masked\n"
+  })
+}
+
+// The second release wrote these, with no stamps. It imported the same comments, made the same edit
+// and removal, and then put "filler " 100 times as long.
+const second_release = embed "samples/second_release/"
+
+test "an index that the second release wrote can be read and changed" with scenarios {
+  with_index(scene: () => {
+    for (name, contents) in second_release { write_file("i/{name}", contents) }
+    expect output("i search 'ne 49'") == "c070\t2\ton line 490\nc071\t2\ton line 497\n"
+    expect output("i search ed") == "c007\t1\tan edited comment\n"
+    expect output("i get long") == "filler ".repeat(100)
+      and run_command("i get c077").exit_code == 1
+
+    store("c070", "now on line 49")
+    for _ in 0..2 {
+      expect output("i search 'ne 49'") == "c070\t1\tnow on line 49\nc071\t2\ton line 497\n"
+      expect output("i search -l ''").lines().size == 200
+      expect output("i merge") == ""
+    }
+  })
+}
+
+test "an earlier release's segment can't stand in for a stamped one" with scenarios {
+  (_, contents) = each(first_release[0], second_release[0])
+  with_index(scene: () => {
+    store("a", "our form".repeat(250))
+    write_file("i/1.segment", contents)
+    expect_refused("1.segment")
   })
 }
 

@@ -5,7 +5,7 @@ import bytes { Bytes }
 import io
 import xxh
 import ./masking { Masks }
-import ./sealed_file { Damaged }
+import ./sealed_file { Damaged, Identity, no_stamp }
 
 pub type SegmentSize = Size where it >= 1
 
@@ -15,7 +15,10 @@ pub data Listing {
   live_size: Size,  // the total `documents.size_of` of those that aren't masked
   masked: Masks,
   contents: List<u8> = [],  // the segment itself, if it's so small that it has no file of its own
+  stamp: u64 = no_stamp,
 }
+
+pub fn Listing.identity(self) -> Identity { Identity { number: @number, stamp: @stamp } }
 
 pub Listing is Bytes {
   version = 2
@@ -53,9 +56,16 @@ pub fn Manifest.merged_count(self) -> Int { @next_number - 1 - @listings.size }
 // removing a file for it. Merges leave only a few that are so small.
 pub fn Manifest.has_room_for(self, size: Size) -> Bool { size < min(640, @segment_size / 1024) }
 
-// Lists the segment that has been sealed under `next_number`.
-pub fn Manifest.add_segment(edit self, size: Size, take contents: List<u8> = []) {
-  @listings.push(Listing { number: @next_number, live_size: size, masked: Masks {}, contents })
+// Lists the segment that has been sealed under `next_number` and this stamp.
+pub fn Manifest.add_segment(edit self, stamp: u64, size: Size, take contents: List<u8> = []) {
+  @listings.push(Listing {
+    number: @next_number,
+    live_size: size,
+    masked: Masks {},
+    contents,
+    stamp,
+  })
+
   @next_number += 1
 }
 

@@ -4,8 +4,8 @@ with Fs, Disk, FileInfo, FileControl = FakeDisk.new()
 
 fn sample() -> Manifest {
   var manifest = Manifest.new(1000)
-  manifest.add_segment(500)
-  manifest.add_segment(70)
+  manifest.add_segment(9, 500)
+  manifest.add_segment(9, 70)
   manifest.mask(0, 3, 40)
   manifest
 }

@@ -33,7 +33,7 @@ pub fn due(manifest: Manifest) -> List<Listing> {
 
 fn due_numbers(sizes: [Size]) -> List<Size> {
   var manifest = Manifest.new(10_000)
-  for size in sizes { manifest.add_segment(size) }
+  for size in sizes { manifest.add_segment(1, size) }
   due(manifest).map(listing => listing.number)
 }
 

@@ -1,6 +1,7 @@
 import io
 import system { FakeDisk }
 import ./piles { Pile }
+import ./sealed_file { Identity }
 
 with Fs, Disk, FileInfo, FileControl = FakeDisk.new()
 
@@ -8,8 +9,8 @@ fn segment_of(texts: [Text]) -> Segment {
   var pile = Pile {}
   for i, text in texts { pile.add(i.zero_pad(4), text) }
   io.remove("1.segment")
-  _ = segment.seal(".", 1, pile, pile.items)
-  segment.open(".", 1)
+  _ = segment.seal(".", Identity { number: 1 }, pile, pile.items)
+  segment.open(".", Identity { number: 1 })
 }
 
 // Returns the offset and count of each clue, or none for a scan.

@@ -44,7 +44,7 @@ fn Reader.load(edit self, page: Int) {
   var payload = @file.read_unchecked(page * page_size, page * page_size + size)
   saved_checksum = payload.load_le64(size - checksum_size)
   payload.truncate(size - checksum_size)
-  if saved_checksum != checksum(@file.number, page, payload) { fail @damaged() }
+  if saved_checksum != checksum(@file.identity.number, page, payload) { fail @damaged() }
 
   if @cache.size == max_cached_pages { @cache.clear() }
   @cache[page] = payload

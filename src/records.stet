@@ -1,5 +1,5 @@
 // A record is one document in a segment. It has, in this order:
-// - a mark that's made from its position and the segment's number
+// - a mark that's made from its position and the segment's identity
 // - a checksum of the sizes and the id, so that an id can be read without its text
 // - the size of the id, and that of the text
 // - the id and the text
@@ -9,7 +9,7 @@ import crc
 import masks
 import ./documents
 import ./places { Span, Stored }
-import ./sealed_file { SealedFile, checksum_size }
+import ./sealed_file { Identity, SealedFile, checksum_size }
 
 const sizes_at = 2 * checksum_size
 const size_bytes = 6
@@ -22,8 +22,8 @@ const residue: u32 = 0x4867_4bc7
 
 pub fn size_of(id_size: Size, text_size: Size) -> Size { id_at + id_size + text_size + tail_size }
 
-// Adds the record that will be at this position in the segment that has this number.
-pub fn put(edit out: List<u8>, number: Size, position: Size, id: [u8], text: [u8]) {
+// Adds the record that will be at this position in this segment.
+pub fn put(edit out: List<u8>, identity: Identity, position: Size, id: [u8], text: [u8]) {
   require id.size < 1 << 48, text.size < 1 << 48  // No memory holds more.
 
   start = out.size
@@ -31,7 +31,7 @@ pub fn put(edit out: List<u8>, number: Size, position: Size, id: [u8], text: [u8
   out.extend(u64(id.size).le_bytes()[..size_bytes])
   out.extend(u64(text.size).le_bytes()[..size_bytes])
   out.extend(id)
-  out.store_le32(start, sealed_file.seed(number, position))
+  out.store_le32(start, sealed_file.seed(identity, position))
   out.store_le32(start + checksum_size, crc.crc32c(out.load_le32(start), out[start + sizes_at..]))
   out.extend(text)
   out.put_le16(0)
@@ -53,7 +53,7 @@ pub fn read_id(file: SealedFile, span: Span) -> (List<u8>, Size) {
   (id_size, text_size) = sizes(bytes, span.size()) else fail file.damaged()
   end = id_at + id_size
   if end > bytes.size { bytes = file.read_unchecked(span.start, span.start + end) }
-  checksum = crc.crc32c(sealed_file.seed(file.number, span.start), bytes[sizes_at..end])
+  checksum = crc.crc32c(sealed_file.seed(file.identity, span.start), bytes[sizes_at..end])
   if checksum != bytes.load_le32(checksum_size) { fail file.damaged() }
   (copy bytes[id_at..end], text_size)
 }
@@ -69,7 +69,7 @@ pub simd fn each_document<E>(file: SealedFile, spans: [Span], visit: fn(Stored) 
       bytes = buffer[position - span.start..]
       (id_size, text_size) = sizes(bytes, span.stop - position) else fail file.damaged()
       stored = Stored { ordinal, bytes: bytes[id_at..], id_size, text_size }
-      is_in_place = bytes.load_le32(0) == sealed_file.seed(file.number, position)
+      is_in_place = bytes.load_le32(0) == sealed_file.seed(file.identity, position)
       if not (is_in_place and has_valid_id(stored)) { fail file.damaged() }
       visit(stored)
       position += size_of(id_size, text_size)

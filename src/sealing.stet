@@ -8,14 +8,14 @@ import ./piles { Item, Pile }
 import ./positions
 import ./records
 import ./runs { Run, Share, Sorter, Stretch, window_size }
-import ./sealed_file
+import ./sealed_file { Identity }
 import ./tables
 
 // The lists are joined and written in shares of about this size.
 const share_size = 256 << 10
 
 // The items have to be in the order of their ids.
-pub fn write(file: io.File, number: Size, pile: Pile, items: [Item], has_lists: Bool) {
+pub fn write(file: io.File, identity: Identity, pile: Pile, items: [Item], has_lists: Bool) {
   var groups = List<Group>(), group = Group {}
   for item in items {
     if not group.has_room_for(item) { groups.push(group.start_next()) }
@@ -25,12 +25,12 @@ pub fn write(file: io.File, number: Size, pile: Pile, items: [Item], has_lists: 
   groups.push(group)
   all_made = with Spaces = Pool {} {
     if groups is [only] {
-      [write_group(file, number, only, pile, items, has_lists)].list()
+      [write_group(file, identity, only, pile, items, has_lists)].list()
     } else {
       cores.map(groups, each_group => {
         write_group(
           file,
-          number,
+          identity,
           each_group,
           pile,
           items[each_group.first..each_group.end],
@@ -40,14 +40,14 @@ pub fn write(file: io.File, number: Size, pile: Pile, items: [Item], has_lists: 
     }
   }
 
-  write_rest(file, number, all_made)
+  write_rest(file, identity, all_made)
 }
 
 // Does the same for the documents that `next` gives, a group at a time, so that they're never all
 // in memory. Returns the source as that leaves it.
 pub fn write_stream<Q: Owned, E: Copy>(
   file: io.File,
-  number: Size,
+  identity: Identity,
   take source: Q,
   next: concurrent fn(edit Q) -> (Group, Pile)? fails E,
 ) -> Q {
@@ -57,26 +57,26 @@ pub fn write_stream<Q: Owned, E: Copy>(
       next,
       :in_order,
       List<Made>(),
-      (take batch) => write_group(file, number, batch.0, batch.1, batch.1.items, true),
+      (take batch) => write_group(file, identity, batch.0, batch.1, batch.1.items, true),
       (edit so_far, take made) => so_far.push(made),
     )
   }
 
-  write_rest(file, number, all_made)
+  write_rest(file, identity, all_made)
   rest
 }
 
 // Returns what `write` would write, for a segment that's small.
-pub fn in_memory(number: Size, pile: Pile, items: [Item]) -> List<u8> {
+pub fn in_memory(identity: Identity, pile: Pile, items: [Item]) -> List<u8> {
   var space = Space {}, bytes = List.filled(layout.header_size, u8(0))
-  made = space.make_records(number, Group {}, pile, items)
+  made = space.make_records(identity, Group {}, pile, items)
   bytes.extend(space.bytes)
 
   var lists = Written { end: bytes.size }
-  joined = join(number, space.make_runs(layout.header_size), Share { low: 0, end: 1 << 24 })
+  joined = join(identity, space.make_runs(layout.header_size), Share { low: 0, end: 1 << 24 })
   bytes.extend(joined.blocks)
   lists.add(joined)
-  write_tables(number, made, lists, (at, part) => {
+  write_tables(identity, made, lists, (at, part) => {
     bytes.grow_to(at + part.size, 0)
     bytes[at..at + part.size].copy_from(part)
   })
@@ -133,7 +133,7 @@ pub fn Pool.give_back(edit self, take space: Space) { @idle.push(space) }
 
 fn write_group(
   file: io.File,
-  number: Size,
+  identity: Identity,
   group: Group,
   pile: Pile,
   items: [Item],
@@ -142,7 +142,7 @@ fn write_group(
   var space = Spaces.borrow()
   space.bytes.clear()
   space.bytes.reserve_exact(group.size + 1)
-  var made = space.make_records(number, group, pile, items)
+  var made = space.make_records(identity, group, pile, items)
   file.write_at(group.position, space.bytes)
   if has_lists { made.runs = space.make_runs(group.position) }
   if group.size <= window_size { Spaces.give_back(space) }
@@ -150,7 +150,7 @@ fn write_group(
 }
 
 // Writes all that comes after the records.
-fn write_rest(file: io.File, number: Size, take all_made: List<Made>) {
+fn write_rest(file: io.File, identity: Identity, take all_made: List<Made>) {
   var whole = Made {}
   for made in take all_made {
     whole.ends.extend(made.ends)
@@ -159,16 +159,16 @@ fn write_rest(file: io.File, number: Size, take all_made: List<Made>) {
     whole.runs.append(take made.runs)
   }
 
-  lists = write_lists(file, number, whole.runs, whole.lists_start())
+  lists = write_lists(file, identity, whole.runs, whole.lists_start())
   whole.runs = []
-  write_tables(number, whole, lists, (at, bytes) => file.write_at(at, bytes))
+  write_tables(identity, whole, lists, (at, bytes) => file.write_at(at, bytes))
 }
 
 fn Made.lists_start(self) -> Size { Size(@ends.last() else u64(layout.header_size)) }
 
 // Writes the tables, and then the header.
 fn write_tables<E>(
-  number: Size,
+  identity: Identity,
   whole: Made,
   take lists: Written,
   write_at: fn(Size, [u8]) fails E,
@@ -190,14 +190,20 @@ fn write_tables<E>(
     (sections.ids().start, keys[..]),
     (sections.dictionary().start, rows[..]),
   ] {
-    write_at(at, tables.encode(words, number, at))
+    write_at(at, tables.encode(words, identity, at))
   }
 
-  write_at(0, sections.header(number))
+  write_at(0, sections.header(identity))
 }
 
 // `bytes` has to be empty.
-fn Space.make_records(edit self, number: Size, group: Group, pile: Pile, items: [Item]) -> Made {
+fn Space.make_records(
+  edit self,
+  identity: Identity,
+  group: Group,
+  pile: Pile,
+  items: [Item],
+) -> Made {
   var made = Made {}
   @texts.clear()
   for i, item in items {
@@ -208,7 +214,7 @@ fn Space.make_records(edit self, number: Size, group: Group, pile: Pile, items: 
     (id, text) = (pile.id(item), pile.text(item))
     start = @bytes.size + records.id_at + id.size
     @texts.push(Stretch { start, end: start + text.size })
-    records.put(edit @bytes, number, group.position + @bytes.size, id, text)
+    records.put(edit @bytes, identity, group.position + @bytes.size, id, text)
     made.ends.push(u64(group.position + @bytes.size))
     made.id_keys.push(layout.id_key(id, group.first + i))
     made.position_count += text.size
@@ -256,17 +262,17 @@ type Written { end: Size, count: Size = 0, rows: List<u64> = [] }
 // Some lists' blocks, and their rows as if no list came before them.
 type Joined { blocks: List<u8>, count: Size, rows: List<u64> }
 
-fn write_lists(file: io.File, number: Size, all_runs: [Run], start: Size) -> Written {
+fn write_lists(file: io.File, identity: Identity, all_runs: [Run], start: Size) -> Written {
   shares = runs.shares(all_runs, share_size)
   var written = Written { end: start }
   if all_runs.size <= 1 {
-    for share in shares { written.write(file, join(number, all_runs, share)) }
+    for share in shares { written.write(file, join(identity, all_runs, share)) }
   } else {
     written = cores.fold(
       shares,
       :in_order,
       written,
-      share => join(number, all_runs, share),
+      share => join(identity, all_runs, share),
       (edit so_far, take joined) => so_far.write(file, joined),
     )
   }
@@ -274,12 +280,12 @@ fn write_lists(file: io.File, number: Size, all_runs: [Run], start: Size) -> Wri
   written
 }
 
-fn join(number: Size, all_runs: [Run], share: Share) -> Joined {
+fn join(identity: Identity, all_runs: [Run], share: Share) -> Joined {
   var blocks = List<u8>(), rows = List<u64>(), count = 0
   runs.join(all_runs, share, edit blocks, (edit out, trigram, start) => {
     rows.extend([layout.dictionary_key(trigram, count), u64(start)])
     count += positions.count_in(out[start..])
-    sealed_file.end_block(edit out, start, number, layout.list_place(trigram))
+    sealed_file.end_block(edit out, start, identity, layout.list_place(trigram))
   })
 
   Joined { blocks, count, rows }

@@ -13,7 +13,7 @@ import ./manifest
 import ./piles { Item, Pile }
 import ./places { Entries, Found, ListPlace, Reach, Span, Stored }
 import ./records
-import ./sealed_file { SealedFile }
+import ./sealed_file { Identity, SealedFile, no_stamp }
 import ./sealing
 import ./snapshot { Snapshot }
 import ./trigrams { Trigram }
@@ -41,28 +41,28 @@ pub type Unsynced { file: io.File }
 // was sealed before.
 pub fn seal(
   folder: Path,
-  number: Size,
+  identity: Identity,
   pile: Pile,
   items: [Item],
   take before: Unsynced? = none,
 ) -> Unsynced {
-  file = io.create_new(path(folder, number), none)
-  while_syncing(before, () => sealing.write(file, number, pile, items, has_lists: true))
+  file = io.create_new(path(folder, identity.number), none)
+  while_syncing(before, () => sealing.write(file, identity, pile, items, has_lists: true))
   Unsynced { file }
 }
 
 // Does the same for the next segment's worth of these documents.
 pub fn seal_next(
   folder: Path,
-  number: Size,
+  identity: Identity,
   edit live: Live,
   sources: Snapshot,
   take before: Unsynced?,
 ) -> Unsynced {
-  file = io.create_new(path(folder, number), none)
+  file = io.create_new(path(folder, identity.number), none)
   while_syncing(before, () => {
     source = replace(edit live, Live.empty())
-    live = sealing.write_stream(file, number, source, (edit rest) => rest.next(sources))
+    live = sealing.write_stream(file, identity, source, (edit rest) => rest.next(sources))
   })
 
   Unsynced { file }
@@ -86,8 +86,9 @@ pub fn finish(folder: Path, take last: Unsynced) {
 // Its file has no name, and is gone once it's dropped.
 pub fn spill(folder: Path, pile: Pile, items: [Item]) -> Segment {
   file = file_changes.create_unnamed(folder)
-  sealing.write(file, 0, pile, items, has_lists: false)
-  of(sealed_file.of(file, 0))
+  identity = Identity { number: 0 }
+  sealing.write(file, identity, pile, items, has_lists: false)
+  of(sealed_file.of(file, identity))
 }
 
 type AnyLayout = first(FirstLayout) | latest(Layout)
@@ -99,13 +100,13 @@ pub type Segment {
   pub readonly position_count: Size,
 }
 
-pub fn open(folder: Path, number: Size) -> Segment {
-  of(sealed_file.open(path(folder, number), number))
+pub fn open(folder: Path, identity: Identity) -> Segment {
+  of(sealed_file.open(path(folder, identity.number), identity))
 }
 
 // Opens a segment that's in the manifest.
-pub fn in_manifest(folder: Path, number: Size, take contents: List<u8>) -> Segment {
-  of(sealed_file.in_memory("{manifest.path(folder)}", contents, number))
+pub fn in_manifest(folder: Path, identity: Identity, take contents: List<u8>) -> Segment {
+  of(sealed_file.in_memory("{manifest.path(folder)}", contents, identity))
 }
 
 fn of(take file: SealedFile) -> Segment {
@@ -114,6 +115,8 @@ fn of(take file: SealedFile) -> Segment {
     return Segment { file, sections: :latest(found), document_count, position_count }
   }
 
+  // The first layout's checksums leave out the stamp, since it had none.
+  if file.identity.stamp != no_stamp { fail file.damaged() }
   found = first_layout.read(file)
   (document_count, position_count) = (found.document_count, found.position_count)
   Segment { file, sections: :first(found), document_count, position_count }

@@ -8,6 +8,8 @@ import ./pages
 
 with Fs, Disk, FileInfo, FileControl = FakeDisk.new()
 
+const unstamped = Identity { number: 1 }
+
 // Each test runs on both layouts. The documents' ids are 000, 002, 004 and so on.
 fn sealed(texts: [List<u8>]) -> Segment {
   contents = List.filled_by(texts.size, i => Document { id: (2 * i).zero_pad(3), text: texts[i] })
@@ -16,10 +18,10 @@ fn sealed(texts: [List<u8>]) -> Segment {
   } else {
     var pile = Pile {}
     for document in contents { pile.add(document.id, document.text) }
-    _ = seal(".", 1, pile, pile.items)
+    _ = seal(".", unstamped, pile, pile.items)
   }
 
-  open(".", 1)
+  open(".", unstamped)
 }
 
 // Returns the position of each byte of the texts, laid end to end.
@@ -62,18 +64,18 @@ test "only the ids that are there are found" {
 test "a file with good checksums and a wrong layout is damaged" {
   size = each(u64(0), 16, 1 << 50, 1 << 63)
   pages.save(path(".", 1), 1, add => for _ in 0..8 { add(size.le_bytes()) })
-  segment = open(".", 1) catch Damaged(_) { return }
+  segment = open(".", unstamped) catch Damaged(_) { return }
   expect segment.first_id(Span { first: 0, end: 1, start: 0, stop: 0 }) fails Damaged { .. }
 }
 
 test "a header with a good checksum and wrong numbers is damaged" {
   var pile = Pile {}
   pile.add("a", "text")
-  _ = seal(".", 1, pile, pile.items)
-  right = try layout.read(sealed_file.open(path(".", 1), 1))
+  _ = seal(".", unstamped, pile, pile.items)
+  right = try layout.read(sealed_file.open(path(".", 1), unstamped))
   wrong = each(Layout { ..right, document_count: 2 }, Layout { ..right, trigram_count: 1 << 50 })
-  Fs.files["1.segment"][..layout.header_size].copy_from(wrong.header(1))
-  expect open(".", 1) fails Damaged { .. }
+  Fs.files["1.segment"][..layout.header_size].copy_from(wrong.header(unstamped))
+  expect open(".", unstamped) fails Damaged { .. }
 }
 
 test "ids that have the same hash aren't taken for each other" {
@@ -85,9 +87,9 @@ test "ids that have the same hash aren't taken for each other" {
 
   var pile = Pile {}
   pile.add("{i}", "text")
-  _ = seal(".", 1, pile, pile.items)
+  _ = seal(".", unstamped, pile, pile.items)
   twin = seen[layout.id_key("{i}", 0)]
-  expect open(".", 1).find(Wanted.new([twin.bytes])).is_empty()
+  expect open(".", unstamped).find(Wanted.new([twin.bytes])).is_empty()
 }
 
 test "a long id and a document of several windows read back, with all of their positions" {
@@ -100,9 +102,9 @@ test "a long id and a document of several windows read back, with all of their p
   for at in offsets { text[at..at + 3].copy_from("abc") }
   pile.add(id, text)
   pile.add("j", "abc")
-  _ = seal(".", 1, pile, pile.items)
+  _ = seal(".", unstamped, pile, pile.items)
 
-  segment = open(".", 1)
+  segment = open(".", unstamped)
   found = segment.positions_of(segment.look_up([(trigram("abc"), trigram("abc"))])[0])
   expect found.size == 5 and found[..4] == offsets.map(at => Size(start + at))
   expect segment.first_id(segment.all_spans(1)[0]) == id.bytes
@@ -112,8 +114,8 @@ test "a long id and a document of several windows read back, with all of their p
 test "a small segment is the same in memory as in a file" (letters: List<List<Letter>>) {
   var pile = Pile {}
   for i, text in letters.first_items(20) { pile.add(i.zero_pad(2), spelled(text)) }
-  _ = seal(".", 1, pile, pile.items)
-  expect sealing.in_memory(1, pile, pile.items) == io.read("1.segment")
+  _ = seal(".", unstamped, pile, pile.items)
+  expect sealing.in_memory(unstamped, pile, pile.items) == io.read("1.segment")
 }
 
 test "only the names that `path` makes are segments'" {

@@ -39,9 +39,9 @@ pub fn parts_of(folder: Path, take listings: List<Listing>) -> List<Part> {
 pub fn Part.open(folder: Path, take listed: Listing) -> Part {
   var listing = listed
   sealed = if listing.contents.is_empty() {
-    segment.open(folder, listing.number)
+    segment.open(folder, listing.identity())
   } else {
-    segment.in_manifest(folder, listing.number, listing.contents.take())
+    segment.in_manifest(folder, listing.identity(), listing.contents.take())
   }
 
   Part { listing, segment: sealed }

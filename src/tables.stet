@@ -1,7 +1,7 @@
 // A table is a part of a segment that has rows of one or two 64-bit words, in the order of their
 // first word, which is the *key*. It's stored in blocks, and ends with a block of *fences*: the
 // first key of each block but the first. So a lookup reads the fences, and then just one block.
-import ./sealed_file { SealedFile, checksum_size }
+import ./sealed_file { Identity, SealedFile, checksum_size }
 
 const word_size = 8
 const block_words = 256
@@ -21,19 +21,19 @@ fn Table.fences_start(self) -> Int {
 
 pub fn Table.end(self) -> Int { @fences_start() + @fence_count() * word_size + checksum_size }
 
-// Returns the bytes of a table that will be at `start` in the segment that has this number.
-pub fn encode(words: [u64], number: Size, start: Size) -> List<u8> {
+// Returns the bytes of a table that will be at `start` in this segment.
+pub fn encode(words: [u64], identity: Identity, start: Size) -> List<u8> {
   var bytes = List<u8>()
   bytes.reserve(words.size.ceil_div(block_words) * (block_size + word_size))
   for block in words.chunks(block_words) {
     block_start = bytes.size
     bytes.put_le64s(block, word => word)
-    sealed_file.end_block(edit bytes, block_start, number, start + block_start)
+    sealed_file.end_block(edit bytes, block_start, identity, start + block_start)
   }
 
   fences_start = bytes.size
   for at in block_words..words.size by block_words { bytes.put_le64(words[at]) }
-  sealed_file.end_block(edit bytes, fences_start, number, start + fences_start)
+  sealed_file.end_block(edit bytes, fences_start, identity, start + fences_start)
   bytes
 }
 

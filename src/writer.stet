@@ -10,6 +10,7 @@ import ./manifest { Listing, Manifest, SegmentSize }
 import ./masking { Masks }
 import ./merge_policy
 import ./piles { Item, Pile }
+import ./sealed_file { Identity }
 import ./sealing
 import ./segment
 import ./snapshot { Part, Snapshot }
@@ -207,23 +208,24 @@ fn Change.seal_all(edit self, take parts: List<Part>) {
 
 fn Change.seal(edit self, pile: Pile, items: [Item]) {
   // It doesn't write over a listed segment.
-  claim before segment.seal(_, number, _, _, _) { not (old @manifest).lists(number) }
+  claim before segment.seal(_, sealed, _, _, _) { not (old @manifest).lists(sealed.number) }
 
   if items.is_empty() { return }
   size = items.sum(item => item.size())
+  identity = Identity.fresh(@manifest.next_number)
   if @manifest.has_room_for(size) {
-    return @manifest.add_segment(size, sealing.in_memory(@manifest.next_number, pile, items))
+    return @manifest.add_segment(identity.stamp, size, sealing.in_memory(identity, pile, items))
   }
 
-  @unsynced = segment.seal(@folder, @manifest.next_number, pile, items, @unsynced.take())
-  @manifest.add_segment(size)
+  @unsynced = segment.seal(@folder, identity, pile, items, @unsynced.take())
+  @manifest.add_segment(identity.stamp, size)
 }
 
 fn Change.seal_next(edit self, edit live: Live, sources: Snapshot) {
   // Nor does this.
-  claim before segment.seal_next(_, number, _, _, _) { not (old @manifest).lists(number) }
+  claim before segment.seal_next(_, sealed, _, _, _) { not (old @manifest).lists(sealed.number) }
 
-  @unsynced =
-    segment.seal_next(@folder, @manifest.next_number, edit live, sources, @unsynced.take())
-  @manifest.add_segment(live.size)
+  identity = Identity.fresh(@manifest.next_number)
+  @unsynced = segment.seal_next(@folder, identity, edit live, sources, @unsynced.take())
+  @manifest.add_segment(identity.stamp, live.size)
 }
