@@ -8,6 +8,10 @@
 - **Which lines match a query that has a line feed in it?** Every line that holds a byte of a match.
   A line feed belongs to the line that it ends.
 - **When does a merge happen?** On request, and also unasked once segments of a like size pile up.
+- **Can an earlier release's segment be told from another index's?** No: nothing in those files says
+  which index they belong to, and they must still open. So rule 7 misses one unstamped segment that's
+  copied over another with its number, until `merge` has stamped them. A manifest is the index, so
+  one that's copied in whole, with the segments that it lists, isn't damage either.
 
 ## Rules that must always hold
 1. A search shows exactly what a scan of every live document would, however short the query is.
@@ -29,6 +33,7 @@
   segments and no manifest. No other command makes an index.
 - In a batch, the last line about an id wins, and blank lines and unknown fields are ignored.
 - A masked document's text stays on the disk until its segment is merged. `merge` drops all of it.
+- `merge` also seals again every segment that has no stamp, which is any from an earlier release.
 - A batch that fills several segments is divided among them in the order of its ids, not its lines.
 - A document is never split, so a segment can pass the segment size by one document.
 - An empty document matches only the empty query, and has no line to show.

@@ -1,17 +1,21 @@
 // Decides which segments to merge. Each function returns their listings, or none of them.
 import ./manifest { Listing, Manifest }
+import ./sealed_file { no_stamp }
 
 // Merging a segment that's at least half full would gain little.
 fn is_small(manifest: Manifest, listing: Listing) -> Bool {
   listing.live_size * 2 < manifest.segment_size
 }
 
-// For a merge that was asked for: every segment that is small or has a masked document.
+// A segment with no stamp could be mixed up with another index's until it's sealed again.
+fn is_stale(listing: Listing) -> Bool {
+  not listing.masked.ordinals.is_empty() or listing.stamp == no_stamp
+}
+
+// For a merge that was asked for: every segment that is small, has a masked document or no stamp.
 pub fn worth_merging(manifest: Manifest) -> List<Listing> {
-  chosen = manifest.listings.filter(
-    listing => is_small(manifest, listing) or not listing.masked.ordinals.is_empty()
-  )
-  if chosen is [only] and only.masked.ordinals.is_empty() { [] } else { chosen }
+  chosen = manifest.listings.filter(listing => is_small(manifest, listing) or is_stale(listing))
+  if chosen is [only] and not is_stale(only) { [] } else { chosen }
 }
 
 const tier_bits = 3
@@ -29,6 +33,12 @@ pub fn due(manifest: Manifest) -> List<Listing> {
   }
 
   []
+}
+
+test "a merge takes even a full segment if it has no stamp" {
+  var manifest = Manifest.new(100)
+  for stamp in [7, no_stamp, 8] { manifest.add_segment(stamp, 100) }
+  expect worth_merging(manifest).map(listing => listing.number) == [2]
 }
 
 fn due_numbers(sizes: [Size]) -> List<Size> {
