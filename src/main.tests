@@ -4,6 +4,7 @@ import tasks
 import server/scenarios {
   CommandResult, check_all_or_nothing, check_concurrent, read_file_bytes, run_command, write_file,
 }
+import ./sweep
 
 // Runs a test's commands on a machine that has an empty index in the folder `i`.
 fn with_index(options: Str = "", scene: fn()) {
@@ -210,6 +211,55 @@ test "a search during a change sees all of it or none" with scenarios {
   }
 
   with_busy_index(() => check_concurrent(first, second, reads: ["i search form"]))
+}
+
+// Eight of these are enough for a merge to stream its documents, and four fill a window. Their bulk
+// is in the id, since text would take far longer to index in each of the many runs.
+fn bulky_id(i: Int) -> Text { "{i}" + ".".repeat(sweep.parallel_cost / 7) }
+
+// Two segments whose ids interleave, each with a masked document. Merging them streams two more,
+// and the first of those has two groups. So does the batch, which has to be spilled.
+fn with_bulky_index(scene: fn()) {
+  with_index("--segment-size {5 * bulky_id(0).size}", () => {
+    for first in 0..2 {
+      puts = List.filled_by(4, i => put_line(bulky_id(2 * i + first), "first form {i}"))
+      expect output("i apply", puts.join("") + put_line("gone{first}", "old form")) == ""
+    }
+
+    expect output("i remove gone0 gone1") == ""
+    edits = List.filled_by(8, i => put_line(bulky_id(8 - i), "second form {i}"))
+    write_file("batch", edits.join(""))
+    write_file("edit", "a new form")
+    scene()
+  })
+}
+
+const streamed_changes: List<Text> = ["i merge", "i apply batch"]
+
+test "the bulky index is streamed into two segments" with scenarios {
+  with_bulky_index(() => {
+    expect output(streamed_changes[each(0..2)]) == ""
+    expect output("i status")
+      .ends_with("segment 3: 5 live, 0 masked\nsegment 4: 3 live, 0 masked\n")
+  })
+}
+
+test "whatever fails, a streamed change is made whole or not at all" with scenarios {
+  set_time_limit(300s)
+  command = streamed_changes[each(0..2)]
+  with_bulky_index(() => check_all_or_nothing(command, reads: ["i search form", "i status"]))
+}
+
+test "a streamed change and another command act as if one ran after the other" with scenarios {
+  set_time_limit(300s)
+  (first, second) = each(
+    ("i merge", "i put new edit"),
+    ("i merge", "i search form"),
+    ("i search form", "i merge"),
+    ("i apply batch", "i search form"),
+  )
+
+  with_bulky_index(() => check_concurrent(first, second, reads: ["i search form"]))
 }
 
 test "among several editors and a merge, a reader sees exactly one form" with scenarios {
