@@ -2,7 +2,7 @@ import sim
 
 fn decompressed(bytes: [u8], limit: Size) -> List<Size>? {
   var found = List<Size>()
-  if each_batch(bytes, limit, batch => found.extend(batch)) { found } else { none }
+  if read_into(edit found, bytes, limit) { found } else { none }
 }
 
 // Returns ascending positions, whose gaps have up to this many bits.
@@ -34,10 +34,19 @@ test "any bytes read as they do plainly" (bytes: List<u8>, limit: u32) {
 
 test "an intersection is the plain one's" (a: u8, b: u8, offset: u8, size: u8) {
   (starts, others) = (any_positions(a, Sim.below(5)), any_positions(b, Sim.below(5)))
-  var kept = copy starts, intersection = Intersection.new(offset % 9)
-  for batch in others.chunks(Int(size) % 50 + 1) { intersection.add(edit kept, batch) }
-  intersection.finish(edit kept)
-  expect kept == positions.intersect(starts, others, offset % 9)
+  var intersection = Intersection.new(starts, offset % 9)
+  for batch in others.chunks(Int(size) % 50 + 1) { intersection.add(batch) }
+  expect intersection.finish() == positions.intersect(starts, others, offset % 9)
+}
+
+test "a compressed list is intersected as its positions are" (a: u8, b: u8, offset: u8) {
+  others = any_positions(Int(b) * 4, sim.one_of([3, 14, 30]))
+  starts = others.filter(position => position % 3 == a % 3)
+  var list = positions.Compressed.new()
+  for position in others { list.add(position) }
+  expect intersect(starts, list.bytes, list.last + 1, offset % 3)
+    == positions.intersect(starts, others, offset % 3)
+  expect others.is_empty() or intersect(starts, list.bytes, list.last, 0) is none
 }
 
 test "the starts are the plain ones" (count: u8, offset: u8) {

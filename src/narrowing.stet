@@ -1,7 +1,7 @@
 // Narrows a search to the documents of one segment that may match. It may keep some that don't, but
 // must never drop one that does.
 import bitset { BitSet }
-import ./list_scan { Intersection }
+import ./list_scan
 import ./places { Entries, Reach, Span }
 import ./rarest
 import ./segment { Segment }
@@ -52,9 +52,7 @@ fn starts_from(sealed: Segment, clues: [Clue]) -> List<Size> {
   for at in 1..clues.size {
     (clue, before) = (clues[at], starts.size)
     if clue.entries.count / rarest.max_ratio >= before { break }
-    var intersection = Intersection.new(clue.offset)
-    sealed.each_batch(clue.entries.lists[0], batch => intersection.add(edit starts, batch))
-    intersection.finish(edit starts)
+    starts = sealed.intersect(starts, clue.entries.lists[0], clue.offset)
 
     // If a piece from elsewhere in the query rules few out, most of the survivors are matches.
     if at >= rarest.max_pieces and starts.size > before - before / 8 { break }

@@ -50,7 +50,8 @@ pub spec fn ascends(xs: [Size]) -> Bool {
 }
 
 // What a reader makes of these bytes, after it has read `found`.
-spec fn decoding(bytes: [u8], found: [Size], limit: Size) -> [Size]? {
+pub spec fn decoding(bytes: [u8], found: [Size], limit: Size) -> [Size]? {
+  claim if ascends(found) and result is some(all) { ascends(all) }
   decreases bytes.size
 
   if bytes.size == 0 { return found }

@@ -12,6 +12,7 @@ import ./live_documents { Live }
 import ./manifest
 import ./piles { Item, Pile }
 import ./places { Entries, Found, ListPlace, Reach, Span, Stored }
+import ./positions { ascends }
 import ./records
 import ./sealed_file { Identity, SealedFile, no_stamp }
 import ./sealing
@@ -194,17 +195,34 @@ fn Segment.read_list(self, list: ListPlace) -> (List<u8>, Size) {
   }
 }
 
-// Passes `visit` a list's positions, in ascending batches.
-pub fn Segment.each_batch(self, list: ListPlace, visit: fn([Size])) {
+// Returns the starts that have one of a list's positions `offset` bytes on.
+pub fn Segment.intersect(
+  self,
+  take starts: List<Size>,
+  list: ListPlace,
+  offset: Size,
+) -> List<Size> {
+  proved require ascends(starts)
+  claim if succeeds { ascends(result) }
+
   (bytes, limit) = @read_list(list)
-  if not list_scan.each_batch(bytes, limit, visit) { fail @file.damaged() }
+  list_scan.intersect(starts, bytes, limit, offset) else fail @file.damaged()
 }
 
-// Returns the positions of those trigrams, in ascending order.
+// Returns the positions of those trigrams.
 pub fn Segment.positions_of(self, entries: Entries) -> List<Size> {
+  claim if succeeds { ascends(result) }
+
   var found = List<Size>()
   found.reserve(min(entries.count, @file.size))
-  for list in entries.lists { @each_batch(list, batch => found.extend(batch)) }
+  for i, list in entries.lists {
+    invariant i > 0 or found.is_empty()
+    invariant i > 1 or ascends(found)
+
+    (bytes, limit) = @read_list(list)
+    if not list_scan.read_into(edit found, bytes, limit) { fail @file.damaged() }
+  }
+
   if entries.lists.size > 1 { found.sort_by_int(position => position) }
   found
 }
