@@ -4,7 +4,7 @@
 // A line is `text[start..end]`. The line feed at `end`, if there is one, belongs to it too.
 pub data Line { number: Int, start: Size, end: Size }
 
-spec fn is_line(text: [u8], line: Line) -> Bool {
+pub spec fn is_line(text: [u8], line: Line) -> Bool {
   line.start <= line.end <= text.size
     and line.start < text.size
     and (line.start == 0 or text[line.start - 1] == '\n')
@@ -13,15 +13,15 @@ spec fn is_line(text: [u8], line: Line) -> Bool {
 }
 
 // Whether a match at `at` has a byte in the line. An empty match only has to start there.
-spec fn touches(query: [u8], at: Int, line: Line) -> Bool {
+pub spec fn touches(query: [u8], at: Int, line: Line) -> Bool {
   at <= line.end and line.start < at + max(query.size, 1)
 }
 
-spec fn has_match(text: [u8], query: [u8], line: Line) -> Bool {
+pub spec fn has_match(text: [u8], query: [u8], line: Line) -> Bool {
   any at: Int { appears_at(text, query, at) and touches(query, at, line) }
 }
 
-spec fn is_matched(text: [u8], query: [u8], offset: Int) -> Bool {
+pub spec fn is_matched(text: [u8], query: [u8], offset: Int) -> Bool {
   any at: Int {
     appears_at(text, query, at) and at <= offset < at + max(query.size, 1)
   }
