@@ -1,5 +1,7 @@
 // Makes a segment's position lists. Each window of its text is sorted by trigram into a *run*, on
 // any core, and each list is then joined from its pieces in the runs.
+part proofs/sorting
+
 import leb128
 import sorted/numbers
 import ./trigrams { Trigram }
@@ -17,7 +19,28 @@ pub const window_size = 1 << 19
 type Counts = [u32; half_count]
 
 // The offsets in a window that are to be listed.
-pub data Stretch { start: Size, end: Size }
+pub data Stretch { start: Size, end: Size } where start <= end <= window_size
+
+// What there is to list: an offset, and the trigram that starts there.
+pub spec data Entry { trigram: Trigram, offset: Offset }
+
+pub type Offset = Int where 0 <= it < window_size
+
+spec fn entry_at(bytes: [u8], offset: Offset) -> Entry {
+  Entry { trigram: trigrams.trigram_at(bytes, offset), offset }
+}
+
+pub spec fn entries_of(bytes: [u8], stretches: [Stretch]) -> [Entry] {
+  stretches.flat_map(stretch => entries_in(bytes, stretch))
+}
+
+spec fn entries_in(bytes: [u8], stretch: Stretch) -> [Entry] {
+  claim result.size == stretch.end - stretch.start
+  claim every i, entry in result { entry == entry_at(bytes, stretch.start + i) }
+
+  range_list(stretch.start, stretch.end)
+    .map(offset => entry_at(bytes, offset.clamp(0, window_size - 1)))
+}
 
 // A piece is one trigram's positions in the run. Its head has the trigram, and then the first and
 // the last offset. The distances from each to the next are in `gaps`, as in a compressed list.
@@ -38,39 +61,11 @@ pub fn Sorter.new() -> Sorter { Sorter {} }
 
 // The bytes have to go on for three more after each stretch. A trigram takes in the first two.
 pub fn Sorter.run_of(edit self, bytes: [u8], stretches: [Stretch], base: Size) -> Run {
-  require every stretch in stretches { stretch.start <= stretch.end <= window_size }
-
-  var lows: Counts = [0; half_count], highs: Counts = [0; half_count]
-  for stretch in stretches {
-    count(bytes[stretch.start..stretch.end + 3], edit lows, edit highs)
-  }
-
-  size = to_starts(edit lows)
-  _ = to_starts(edit highs)
-
-  if size > @sorted.size {
-    // Most windows are nearly full, so rounding up saves doing this again.
-    room = min(size + size / 4, window_size)
-    (@by_low, @sorted) = (List.filled(room, 0), List.filled(room, 0))
-  }
-
-  var start = 0
-  for stretch in stretches {
-    deal_by_low(bytes[stretch.start..stretch.end + 3], u32(stretch.start), edit lows, edit @by_low)
-  }
-
-  for low, end in lows {
-    if end > start {
-      deal_by_high(@by_low[start..end], u32(low), edit highs, edit @sorted)
-    }
-
-    start = end
-  }
-
+  highs = @sort(bytes, stretches)
   @draft.heads.clear()
   @draft.starts.clear()
   @draft.gaps.clear()
-  start = 0
+  var start = 0
   for high, end in highs {
     if end > start {
       @draft.add_pieces(u64(high), @sorted[start..end], edit @by_low[..end - start])
@@ -84,46 +79,203 @@ pub fn Sorter.run_of(edit self, bytes: [u8], stretches: [Stretch], base: Size) -
   Run { ..copy @draft, base }  // A copy has no spare room.
 }
 
-fn count(bytes: [u8], edit lows: Counts, edit highs: Counts) {
-  for at in 0..bytes.size - 3 {
-    four = bytes.load_be32(at)
+// Sorts the stretches' offsets into `sorted`, and returns where those with each high half end.
+fn Sorter.sort(edit self, bytes: [u8], stretches: [Stretch]) -> Counts {
+  claim is_dealt(in_low_order(entries_of(bytes, stretches)), :high, result, @sorted)
+
+  spec all = entries_of(bytes, stretches)
+  var lows: Counts = [0; half_count], highs: Counts = [0; half_count]
+  for i, stretch in stretches {
+    invariant is_counted(entries_of(bytes, stretches[..i]), :low, lows)
+    invariant is_counted(entries_of(bytes, stretches[..i]), :high, highs)
+
+    spec done = entries_of(bytes, stretches[..i]).size
+    proof next_stretch(bytes, stretches, i)
+    count(bytes, stretch, edit lows, edit highs, proof_only(Step { all, done }))
+  }
+
+  size = to_starts(edit lows, proof_only(all), proof_only(:low))
+  _ = to_starts(edit highs, proof_only(all), proof_only(:high))
+
+  if size > @sorted.size {
+    // Most windows are nearly full, so rounding up saves doing this again.
+    room = min(size + size / 4, window_size)
+    (@by_low, @sorted) = (List.filled(room, 0), List.filled(room, 0))
+  }
+
+  for i, stretch in stretches {
+    invariant is_dealing(all, entries_of(bytes, stretches[..i]).size, :low, lows, @by_low)
+
+    spec done = entries_of(bytes, stretches[..i]).size
+    proof next_stretch(bytes, stretches, i)
+    deal_by_low(bytes, stretch, edit lows, edit @by_low, proof_only(Step { all, done }))
+  }
+
+  spec ordered = in_low_order(all)
+  prove every high in 0..half_count { highs[high] == count_below(ordered, :high, high) } by {
+    same_counts(all, half_count, high)
+  }
+
+  proof all_dealt(all, :low, lows, @by_low)
+  var start = 0
+  for low, end in lows {
+    invariant start == count_below(all, :low, low)
+      and is_dealing(ordered, start, :high, highs, @sorted)
+
+    proof place_in_low_order(all, low, half_count)
+    if end > start {
+      deal_by_high(
+        @by_low[start..end],
+        u32(low),
+        edit highs,
+        edit @sorted,
+        proof_only(Step { all: ordered, done: start }),
+      )
+    }
+
+    start = end
+  }
+
+  proof size_in_low_order(all, half_count)
+  proof all_dealt(ordered, :high, highs, @sorted)
+  highs
+}
+
+fn count(
+  bytes: [u8],
+  stretch: Stretch,
+  edit lows: Counts,
+  edit highs: Counts,
+  step: ProofOnly<Step>,
+) {
+  spec all = step.all
+  spec done = step.done
+  proved require has_stretch(all, done, bytes, stretch)
+  proved require is_counted(all[..done], :low, lows) and is_counted(all[..done], :high, highs)
+  claim is_counted(all[..done + stretch.end - stretch.start], :low, lows)
+  claim is_counted(all[..done + stretch.end - stretch.start], :high, highs)
+
+  text = bytes[stretch.start..stretch.end + 3]
+  for at in 0..text.size - 3 {
+    invariant is_counted(all[..done + at], :low, lows)
+      and is_counted(all[..done + at], :high, highs)
+
+    four = text.load_be32(at)
+    prove Int(four) / 256 == all[done + at].trigram
+    proof one_more_counted(all, done + at, :low)
+    proof one_more_counted(all, done + at, :high)
     lows[(four >> 8) % half_count] += 1
     highs[four >> offset_bits] += 1
   }
 }
 
 // Turns each count into the total of those before it, and returns the total of all.
-fn to_starts(edit counts: Counts) -> Size {
+fn to_starts(edit counts: Counts, all: ProofOnly<List<Entry>>, half: ProofOnly<Half>) -> Size {
+  proved require is_counted(all, half, counts)
+  claim every key in 0..half_count { counts[key] == count_below(all, half, key) }
+
   var total: u32 = 0
-  for edit item in counts { (item, total) = (total, total + item) }
+  for key in 0..half_count {
+    invariant total == count_below(all, half, key)
+    invariant every k in 0..half_count {
+      counts[k] == if k < key { count_below(all, half, k) } else { bucket(all, half, k).size }
+    }
+
+    proof next_bucket(all, half, key)
+    (counts[key], total) = (total, total + counts[key])
+  }
+
   total
 }
 
 // A place is written to soon after this many before it, so it's worth fetching then.
 const write_ahead = 12
 
-fn deal_by_low(bytes: [u8], first_offset: u32, edit next: Counts, edit out: [u32]) {
-  require first_offset + bytes.size - 3 <= window_size
+fn deal_by_low(
+  bytes: [u8],
+  stretch: Stretch,
+  edit next: Counts,
+  edit out: [u32],
+  step: ProofOnly<Step>,
+) {
+  spec all = step.all
+  spec done = step.done
+  proved require has_stretch(all, done, bytes, stretch) and is_dealing(all, done, :low, next, out)
+  claim is_dealing(all, done + stretch.end - stretch.start, :low, next, out)
 
-  for at in 0..bytes.size - 3 {
-    four = bytes.load_be32(at)
-    edit slot = next[(four >> 8) % half_count]
-    to = Int(slot)
-    out.prefetch(to + write_ahead)
-    out[to] = (four & ~offset_mask) | u32(first_offset + at)
-    slot = u32(to + 1)
+  text = bytes[stretch.start..stretch.end + 3]
+  for at in 0..text.size - 3 {
+    invariant is_dealing(all, done + at, :low, next, out)
+
+    four = text.load_be32(at)
+    prove Int(four) / 256 == all[done + at].trigram
+    item = with_offset(four, u32(stretch.start + at))
+    deal(
+      item,
+      (four >> 8) % half_count,
+      edit next,
+      edit out,
+      proof_only(Step { all, done: done + at }),
+      proof_only(:low),
+    )
   }
 }
 
-fn deal_by_high(items: [u32], low: u32, edit next: Counts, edit out: [u32]) {
-  low_half = low << offset_bits
-  for item in items {
-    edit slot = next[item >> offset_bits]
-    to = Int(slot)
-    out.prefetch(to + write_ahead)
-    out[to] = low_half | (item & offset_mask)
-    slot = u32(to + 1)
+fn deal_by_high(items: [u32], low: u32, edit next: Counts, edit out: [u32], step: ProofOnly<Step>) {
+  spec all = step.all
+  spec done = step.done
+  proved require is_dealing(all, done, :high, next, out) and done + items.size <= all.size
+  proved require every i, item in items {
+    item == item_of(all[done + i], :low) and key_of(all[done + i], :low) == low
   }
+
+  claim is_dealing(all, done + items.size, :high, next, out)
+
+  low_half = low << offset_bits
+  for i, item in items {
+    invariant is_dealing(all, done + i, :high, next, out)
+
+    moved = with_offset(low_half, item & offset_mask)
+    deal(
+      moved,
+      item >> offset_bits,
+      edit next,
+      edit out,
+      proof_only(Step { all, done: done + i }),
+      proof_only(:high),
+    )
+  }
+}
+
+// Replaces the low bits of a word.
+inline fn with_offset(word: u32, offset: u32) -> u32 {
+  proved require offset <= offset_mask
+  claim result == word / (1 << offset_bits) * (1 << offset_bits) + offset
+
+  (word & ~offset_mask) | offset
+}
+
+inline fn deal(
+  item: u32,
+  key: u32,
+  edit next: Counts,
+  edit out: [u32],
+  step: ProofOnly<Step>,
+  half: ProofOnly<Half>,
+) {
+  spec all = step.all
+  spec done = step.done
+  proved require is_dealing(all, done, half, next, out) and done < all.size
+  proved require item == item_of(all[done], half) and key == key_of(all[done], half)
+  claim is_dealing(all, done + 1, half, next, out)
+
+  spec next_before = next
+  spec out_before = out
+  to = Int(next[key])
+  out.prefetch(to + write_ahead)
+  out[to] = item
+  next[key] = u32(to + 1)
+  proof one_more_dealt(all, done, half, next_before, out_before, next, out)
 }
 
 // Adds the pieces of the trigrams that have this high half.

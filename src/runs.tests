@@ -2,17 +2,17 @@ import ./model { Letter, spelled }
 
 // Lists the texts' trigrams in windows of this size, each text being followed by two zeros.
 fn joined(texts: [List<u8>], size: Size, share_size: Size) -> List<(Trigram, List<u8>)> {
-  var bytes = List<u8>(), whole = List<Stretch>(), made = List<Run>(), sorter = Sorter.new()
+  var bytes = List<u8>(), whole = List<(Size, Size)>(), made = List<Run>(), sorter = Sorter.new()
   for text in texts {
-    whole.push(Stretch { start: bytes.size, end: bytes.size + text.size })
+    whole.push((bytes.size, bytes.size + text.size))
     bytes.extend(text + [0, 0])
   }
 
   bytes.push(0xff)
   for base in 0..bytes.size by size {
     inside = whole
-      .filter(text => text.end > base and text.start < base + size)
-      .map(text => Stretch { start: max(text.start - base, 0), end: min(text.end - base, size) })
+      .filter(text => text.1 > base and text.0 < base + size)
+      .map(text => Stretch { start: max(text.0 - base, 0), end: min(text.1 - base, size) })
     made.push(sorter.run_of(bytes[base..], inside, base))
   }
 

@@ -116,10 +116,13 @@ type Made {
   runs: List<Run> = [],
 }
 
+// Where a document's text is in its group's records.
+data Extent { start: Size, end: Size }
+
 // What a core works in, and hands on for another group.
 type Space {
-  bytes: List<u8> = [],       // the group's records
-  texts: List<Stretch> = [],  // where their texts are
+  bytes: List<u8> = [],  // the group's records
+  texts: List<Extent> = [],
   sorter: Sorter = Sorter.new(),
 }
 
@@ -213,7 +216,7 @@ fn Space.make_records(
 
     (id, text) = (pile.id(item), pile.text(item))
     start = @bytes.size + records.id_at + id.size
-    @texts.push(Stretch { start, end: start + text.size })
+    @texts.push(Extent { start, end: start + text.size })
     records.put(edit @bytes, identity, group.position + @bytes.size, id, text)
     made.ends.push(u64(group.position + @bytes.size))
     made.id_keys.push(layout.id_key(id, group.first + i))
@@ -245,7 +248,7 @@ fn Space.make_runs(edit self, position: Size) -> List<Run> {
 // A document that has more windows than this is sorted on several cores.
 const windows_per_job = 4
 
-fn run_at(edit sorter: Sorter, bytes: [u8], texts: [Stretch], base: Size, position: Size) -> Run {
+fn run_at(edit sorter: Sorter, bytes: [u8], texts: [Extent], base: Size, position: Size) -> Run {
   inside = texts
     .filter(text => base < text.end and text.start < base + window_size)
     .map(text => Stretch {

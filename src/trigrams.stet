@@ -3,10 +3,17 @@
 // The first byte is the highest, so trigrams sort as their bytes do.
 pub type Trigram = Int where 0 <= it < 1 << 24
 
+pub spec fn trigram_at(text: [u8], offset: Int) -> Trigram {
+  Int(text.get(offset) else 0) * 65536
+    + Int(text.get(offset + 1) else 0) * 256
+    + Int(text.get(offset + 2) else 0)
+}
+
 // Returns the trigram at `offset`. Bytes past the end count as zeros, so that a document's last two
 // bytes start trigrams too, and a query of one or two bytes can be found there.
 pub fn at(text: [u8], offset: Int) -> Trigram {
   require 0 <= offset < text.size
+  claim result == trigram_at(text, offset)
 
   second = text.get(offset + 1) else 0
   third = text.get(offset + 2) else 0
