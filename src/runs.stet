@@ -1,9 +1,10 @@
 // Makes a segment's position lists. Each window of its text is sorted by trigram into a *run*, on
 // any core, and each list is then joined from its pieces in the runs.
-part proofs/sorting
+part proofs/pieces, proofs/sorting
 
 import leb128
 import sorted/numbers
+import ./positions { ascends, encoding }
 import ./trigrams { Trigram }
 
 // A trigram is sorted by one half and then the other. In between, 32 bits hold an offset in the
@@ -42,41 +43,81 @@ spec fn entries_in(bytes: [u8], stretch: Stretch) -> [Entry] {
     .map(offset => entry_at(bytes, offset.clamp(0, window_size - 1)))
 }
 
-// A piece is one trigram's positions in the run. Its head has the trigram, and then the first and
+// A piece is one trigram's offsets in a window. Its head has the trigram, and then the first and
 // the last offset. The distances from each to the next are in `gaps`, as in a compressed list.
-pub type Run {
-  base: Size,  // the position of offset 0
+type Pieces {
   heads: List<u64> = [],
   starts: List<u32> = [],  // where each piece's gaps start, and where the last one's end
   gaps: List<u8> = [],
 }
 
+// No memory holds a segment that goes further.
+pub type Base = Size where it < 1 << 48
+
+pub type Run {
+  pub readonly base: Base,  // the position of offset 0
+  pieces: Pieces,
+  pub readonly entries: ProofOnly<List<Entry>>,
+} where pieces.heads.size <= window_size
+  claim has_pieces(@pieces, @entries, 1 << 24) and @pieces.starts.size == @pieces.heads.size + 1
+
 // Gaps are copied this many at a time, so there are some spare bytes after them.
 const copy_size = 32
 
 // Space to make runs in. It's slow to clear, so each core keeps one.
-pub type Sorter { by_low: List<u32> = [], sorted: List<u32> = [], draft: Run = Run { base: 0 } }
+pub type Sorter { by_low: List<u32> = [], sorted: List<u32> = [], draft: Pieces = Pieces {} }
 
 pub fn Sorter.new() -> Sorter { Sorter {} }
 
 // The bytes have to go on for three more after each stretch. A trigram takes in the first two.
-pub fn Sorter.run_of(edit self, bytes: [u8], stretches: [Stretch], base: Size) -> Run {
+pub fn Sorter.run_of(edit self, bytes: [u8], stretches: [Stretch], base: Base) -> Run {
+  require every i in 1..stretches.size { stretches[i - 1].end <= stretches[i].start }
+
+  // The run has each offset in the stretches once, under the trigram that starts there.
+  claim result.entries == entries_of(bytes, stretches) and result.base == base
+
+  spec all = entries_of(bytes, stretches)
+  spec ordered = in_low_order(all)
+  proof entries_ascend(bytes, stretches)
   highs = @sort(bytes, stretches)
   @draft.heads.clear()
   @draft.starts.clear()
   @draft.gaps.clear()
   var start = 0
   for high, end in highs {
+    invariant start == count_below(ordered, :high, high)
+      and is_draft(@draft, all, high * half_count)
+
+    proof is_sorted_bucket(all, high)
     if end > start {
-      @draft.add_pieces(u64(high), @sorted[start..end], edit @by_low[..end - start])
+      items = @sorted[start..end]
+      @draft.add_pieces(
+        u64(high),
+        items,
+        edit @by_low[..end - start],
+        proof_only(all),
+        proof_only(bucket(ordered, :high, high)),
+      )
+    } else {
+      proof skip_to(
+        @draft,
+        all,
+        bucket(ordered, :high, high),
+        high,
+        0,
+        high * half_count,
+        (high + 1) * half_count,
+      )
     }
 
     start = end
   }
 
+  spec before = @draft
   @draft.starts.push(u32(@draft.gaps.size))
   @draft.gaps.grow_by(copy_size, 0)
-  Run { ..copy @draft, base }  // A copy has no spare room.
+  proof closed(before, @draft, all)
+  Run { base, pieces: copy @draft, entries: proof_only(all) }  // A copy has no spare room.
 }
 
 // Sorts the stretches' offsets into `sorted`, and returns where those with each high half end.
@@ -278,46 +319,107 @@ inline fn deal(
   proof one_more_dealt(all, done, half, next_before, out_before, next, out)
 }
 
-// Adds the pieces of the trigrams that have this high half.
-simd fn Run.add_pieces(edit self, high: u64, items: [u32], edit codes: [u32]) {
-  require codes.size == items.size > 0
+// Adds the pieces of the trigrams that have this high half. The items stand for `own`.
+simd fn Pieces.add_pieces(
+  edit self,
+  high: u64,
+  items: [u32],
+  edit codes: [u32],
+  all: ProofOnly<List<Entry>>,
+  own: ProofOnly<List<Entry>>,
+) {
+  require codes.size == items.size > 0, high < half_count
+  proved require is_draft(self, all, high * half_count) and is_bucket_of(own, all, high)
+  proved require own.size == items.size
+    and every i, item in items { item == item_of(own[i], :high) }
+  claim is_draft(self, all, (high + 1) * half_count)
 
-  // A code has a gap's bytes, and their number in its top byte. It's 0 where a piece starts.
   var size: u32 = 0
   for i in 1..items.size {
-    gap = i32(items[i] & offset_mask) - i32(items[i - 1] & offset_mask)
-    spread = u32((gap & 0x7f) | ((gap & 0x3f80) << 1) | ((gap & 0x1f_c000) << 2))
-    second: u32 = if gap >= 1 << 7 { 0x0200_0080 } else { 0x0100_0000 }
-    third: u32 = if gap >= 1 << 14 { 0x0100_8000 } else { 0 }
-    is_same = (items[i] ^ items[i - 1]) >> offset_bits == 0
-    codes[i] = if is_same { spread | second | third } else { 0 }
+    invariant every k in 1..i { is_code(codes[k], own[k - 1], own[k]) }
+
+    codes[i] = code_between(items[i - 1], items[i])
     size += codes[i] >> 24
   }
 
+  spec var drafted = self
+  spec var reached = Int(high) * half_count
   var at = @gaps.size, first = 0
   @gaps.grow_by(Int(size) + 3, 0)
   while first < items.size {
+    invariant 0 <= first <= items.size and 0 <= at <= @gaps.size
+    invariant drafted.heads == @heads and drafted.starts == @starts and drafted.gaps == @gaps[..at]
+    invariant is_draft(drafted, all, reached) and is_cut(own, first, reached)
+    invariant high * half_count <= reached <= (high + 1) * half_count
+
     @starts.push(u32(at))
     last = first + put_codes(codes[first + 1..], edit @gaps, edit at)
-    @heads.push((high << 52) | (u64(items[first]) << offset_bits) | u64(items[last] & offset_mask))
+    head = head_of(high, items[first], items[last])
+    @heads.push(head)
+
+    spec gaps = codes[first + 1..last + 1].flat_map(code => code_bytes(code))
+    spec next = Pieces { heads: @heads, starts: @starts, gaps: @gaps[..at] }
+    proof codes_make_piece(all, own, high, codes, first, last, head)
+    proof skip_to(drafted, all, own, high, first, reached, own[first].trigram)
+    proof one_more_piece(drafted, next, all, head, gaps)
+    spec drafted = next
+    spec reached = own[first].trigram + 1
     first = last + 1
   }
 
   @gaps.truncate(at)
+  proof skip_to(drafted, all, own, high, first, reached, (high + 1) * half_count)
+}
+
+// A code has a gap's bytes, and their number in its top byte. It's 0 where a piece starts.
+inline fn code_between(before: u32, item: u32) -> u32 {
+  spec distance = Int(item) % (1 << offset_bits) - Int(before) % (1 << offset_bits)
+  claim (result != 0) == (before / (1 << offset_bits) == item / (1 << offset_bits))
+  claim result == 0 or distance < 0 or result == code_for(distance)
+
+  gap = i32(item & offset_mask) - i32(before & offset_mask)
+  spread = u32((gap & 0x7f) | ((gap & 0x3f80) << 1) | ((gap & 0x1f_c000) << 2))
+  second: u32 = if gap >= 1 << 7 { 0x0200_0080 } else { 0x0100_0000 }
+  third: u32 = if gap >= 1 << 14 { 0x0100_8000 } else { 0 }
+  if (item ^ before) >> offset_bits == 0 { spread | second | third } else { 0 }
 }
 
 // Writes the codes that come before the first 0, and returns how many that is.
 inline fn put_codes(codes: [u32], edit out: [u8], edit at: Int) -> Size {
+  proved require 0 <= at <= out.size and every code in codes { code < 4 << 24 }
+  claim result <= codes.size and (result == codes.size or codes[result] == 0)
+  claim every i in 0..result { codes[i] != 0 }
+  claim 0 <= at <= out.size
+    and out[..at] == (old out)[..old at] + codes[..result].flat_map(code => code_bytes(code))
+
   for i, code in codes {
+    invariant 0 <= at <= out.size
+      and out[..at] == (old out)[..old at] + codes[..i].flat_map(each_code => code_bytes(each_code))
+
     if code == 0 { return i }
+    spec before = out[..at]
     out.store_le32(at, code)
     at += Int(code >> 24)
+    prove out[..at] == before + code_bytes(code)
   }
 
   codes.size
 }
 
-fn trigram_of(head: u64) -> Trigram { Int(head >> (2 * offset_bits)) }
+inline fn head_of(high: u64, first: u32, last: u32) -> u64 {
+  proved require high < half_count
+  claim trigram_of(result) == high * half_count + first / (1 << offset_bits)
+  claim first_of(result) == first % (1 << offset_bits)
+    and last_of(result) == last % (1 << offset_bits)
+
+  (high << 52) | (u64(first) << offset_bits) | u64(last & offset_mask)
+}
+
+inline fn trigram_of(head: u64) -> Trigram { Int(head >> (2 * offset_bits)) }
+
+inline fn first_of(head: u64) -> Size { Int((head >> offset_bits) & offset_mask) }
+
+inline fn last_of(head: u64) -> Size { Int(head & offset_mask) }
 
 // The trigrams from `low` up to `end`.
 pub data Share { low: Int, end: Int }
@@ -325,9 +427,9 @@ pub data Share { low: Int, end: Int }
 // Divides all the trigrams into shares whose lists should take about this many bytes.
 pub fn shares(runs: [Run], size: Size) -> List<Share> {
   var found = List<Share>(), low = 0, reached = 0
-  if runs.max_by(run => run.gaps.size) is some(sample) {
-    for i, head in sample.heads {
-      before = (Int(sample.starts[i]) + 8 * i) * runs.size
+  if runs.max_by(run => run.pieces.gaps.size) is some(sample) {
+    for i, head in sample.pieces.heads {
+      before = (Int(sample.pieces.starts[i]) + 8 * i) * runs.size
       if before - reached < size { continue }
       found.push(Share { low, end: trigram_of(head) })
       (low, reached) = (trigram_of(head), before)
@@ -349,15 +451,20 @@ pub fn join(
   // A key has a piece's trigram, its run and its index there.
   var keys = List<u64>(), size = 0
   for number, run in runs {
-    first = run.heads.partition_point(head => trigram_of(head) < share.low)
-    end = run.heads.partition_point(head => trigram_of(head) < share.end)
+    first = run.pieces.heads.partition_point(head => trigram_of(head) < share.low)
+    end = run.pieces.heads.partition_point(head => trigram_of(head) < share.end)
     for i in first..end {
-      keys.push((u64(trigram_of(run.heads[i])) << 40) + (u64(number) << offset_bits) + u64(i))
+      keys.push(
+        (u64(trigram_of(run.pieces.heads[i])) << 40) + (u64(number) << offset_bits) + u64(i)
+      )
     }
 
-    for at in Int(run.starts[first])..Int(run.starts[end]) by 64 { run.gaps.prefetch(at) }
-    for i in first..end by 16 { run.starts.prefetch(i) }
-    size += Int(run.starts[end] - run.starts[first])
+    for at in Int(run.pieces.starts[first])..Int(run.pieces.starts[end]) by 64 {
+      run.pieces.gaps.prefetch(at)
+    }
+
+    for i in first..end by 16 { run.pieces.starts.prefetch(i) }
+    size += Int(run.pieces.starts[end] - run.pieces.starts[first])
   }
 
   numbers.sort_u64s(edit keys)
@@ -366,16 +473,16 @@ pub fn join(
   for k, key in keys {
     run = runs[Int((key >> offset_bits) & offset_mask)]
     i = Int(key & offset_mask)
-    head = run.heads[i]
-    leb128.put(edit out, u64(run.base + Int((head >> offset_bits) & offset_mask) - previous))
-    previous = run.base + Int(head & offset_mask)
+    head = run.pieces.heads[i]
+    leb128.put(edit out, u64(run.base + first_of(head) - previous))
+    previous = run.base + last_of(head)
 
-    (start, end) = (Int(run.starts[i]), Int(run.starts[i + 1]))
+    (start, end) = (Int(run.pieces.starts[i]), Int(run.pieces.starts[i + 1]))
     if end - start <= copy_size {
-      out.extend(run.gaps[start..start + copy_size])
+      out.extend(run.pieces.gaps[start..start + copy_size])
       out.truncate(out.size - copy_size + end - start)
     } else {
-      out.extend(run.gaps[start..end])
+      out.extend(run.pieces.gaps[start..end])
     }
 
     if k + 1 == keys.size or trigram_of(keys[k + 1]) != trigram_of(key) {

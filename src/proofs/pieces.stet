@@ -1,0 +1,295 @@
+// Why a run's pieces have exactly the offsets of each trigram.
+part of runs
+
+spec fn with_trigram(entries: [Entry], trigram: Int) -> [Entry] {
+  entries.filter(entry => entry.trigram == trigram)
+}
+
+pub spec fn offsets_of(entries: [Entry], trigram: Int) -> [Size] {
+  with_trigram(entries, trigram).map(entry => entry.offset)
+}
+
+spec fn is_piece(head: u64, gaps: [u8], entries: [Entry]) -> Bool {
+  opaque
+
+  offsets = offsets_of(entries, trigram_of(head))
+  offsets.size > 0
+    and ascends(offsets)
+    and first_of(head) == offsets[0]
+    and last_of(head) == offsets[offsets.size - 1]
+    and gaps == encoding(offsets[1..], offsets[0])
+}
+
+spec fn has_piece(pieces: Pieces, i: Int, entries: [Entry]) -> Bool {
+  end = if 0 <= i + 1 < pieces.starts.size { Int(pieces.starts[i + 1]) } else { pieces.gaps.size }
+  0 <= i < min(pieces.heads.size, pieces.starts.size)
+    and pieces.starts[i] <= end <= pieces.gaps.size
+    and is_piece(pieces.heads[i], pieces.gaps[pieces.starts[i]..end], entries)
+}
+
+spec fn heads_ascend(heads: [u64]) -> Bool {
+  every j in 0..heads.size {
+    every i in 0..j { trigram_of(heads[i]) < trigram_of(heads[j]) }
+  }
+}
+
+spec fn has_head(heads: [u64], trigram: Int) -> Bool {
+  any head in heads { trigram_of(head) == trigram }
+}
+
+// There's one piece for each trigram below `end` that the entries have, in order.
+spec fn has_pieces(pieces: Pieces, entries: [Entry], end: Int) -> Bool {
+  heads_ascend(pieces.heads)
+    and (every head in pieces.heads { trigram_of(head) < end })
+    and (every i in 0..pieces.heads.size { has_piece(pieces, i, entries) })
+    and every entry in entries {
+      entry.trigram >= end or has_head(pieces.heads, entry.trigram)
+    }
+}
+
+// Until they're all there, the last piece ends where the gaps do.
+spec fn is_draft(pieces: Pieces, entries: [Entry], end: Int) -> Bool {
+  has_pieces(pieces, entries, end) and pieces.starts.size == pieces.heads.size
+}
+
+proof fn one_more_piece(pieces: Pieces, next: Pieces, all: [Entry], head: u64, gaps: [u8]) {
+  require is_draft(pieces, all, trigram_of(head)), is_piece(head, gaps, all)
+  require next.heads == pieces.heads + [head], next.gaps == pieces.gaps + gaps
+  require next.starts.size == pieces.starts.size + 1, pieces.starts.is_prefix_of(next.starts)
+  require next.starts[pieces.starts.size] == pieces.gaps.size
+  claim is_draft(next, all, trigram_of(head) + 1)
+
+  prove every i in 0..pieces.heads.size { has_piece(next, i, all) } by {
+    same_piece(pieces, next, all, i)
+  }
+
+  prove next.gaps[pieces.gaps.size..next.gaps.size] == gaps
+  prove has_piece(next, pieces.heads.size, all)
+  prove next.heads[pieces.heads.size] == head and has_head(next.heads, trigram_of(head))
+}
+
+proof fn same_piece(pieces: Pieces, next: Pieces, all: [Entry], i: Int) {
+  require has_piece(pieces, i, all), pieces.starts.size < next.starts.size
+  require pieces.heads.is_prefix_of(next.heads), pieces.gaps.is_prefix_of(next.gaps)
+  require pieces.starts.is_prefix_of(next.starts),
+    next.starts[pieces.starts.size] == pieces.gaps.size
+  claim has_piece(next, i, all)
+
+  spec start = pieces.starts[i]
+  prove next.gaps[start..next.starts[i + 1]] == pieces.gaps[start..next.starts[i + 1]]
+}
+
+proof fn closed(pieces: Pieces, next: Pieces, all: [Entry]) {
+  require is_draft(pieces, all, 1 << 24), pieces.starts.size < next.starts.size
+  require pieces.heads == next.heads, pieces.gaps.is_prefix_of(next.gaps)
+  require pieces.starts.is_prefix_of(next.starts),
+    next.starts[pieces.starts.size] == pieces.gaps.size
+  claim has_pieces(next, all, 1 << 24)
+
+  prove every i in 0..pieces.heads.size { has_piece(next, i, all) } by {
+    same_piece(pieces, next, all, i)
+  }
+}
+
+spec fn offsets_ascend(entries: [Entry]) -> Bool {
+  every j in 0..entries.size {
+    every i in 0..j { entries[i].offset < entries[j].offset }
+  }
+}
+
+proof fn entries_ascend(bytes: [u8], stretches: [Stretch]) {
+  require every i in 1..stretches.size { stretches[i - 1].end <= stretches[i].start }
+  claim offsets_ascend(entries_of(bytes, stretches))
+  claim every entry in entries_of(bytes, stretches) {
+    entry.offset < (stretches.last()?.end else 0)
+  }
+
+  decreases stretches.size
+
+  if stretches.last() is some(last) {
+    spec earlier = stretches[..stretches.size - 1]
+    entries_ascend(bytes, earlier)
+    prove entries_of(bytes, stretches) == entries_of(bytes, earlier) + entries_in(bytes, last)
+  }
+}
+
+// They're in the order of the low halves of their trigrams, and then of their offsets.
+spec fn is_ordered(entries: [Entry]) -> Bool {
+  every j in 0..entries.size {
+    every i in 0..j { is_before(entries[i], entries[j]) }
+  }
+}
+
+spec fn is_before(a: Entry, b: Entry) -> Bool {
+  key_of(a, :low) < key_of(b, :low) or (key_of(a, :low) == key_of(b, :low) and a.offset < b.offset)
+}
+
+// `own` is those of the entries that have this high half, sorted.
+spec fn is_bucket_of(own: [Entry], all: [Entry], high: Int) -> Bool {
+  is_ordered(own)
+    and (every entry in own { key_of(entry, :high) == high })
+    and every trigram in high * half_count..(high + 1) * half_count {
+      with_trigram(own, trigram) == with_trigram(all, trigram)
+    }
+}
+
+proof fn low_buckets_are_ordered(all: [Entry], end: Int) {
+  require offsets_ascend(all)
+  claim is_ordered(low_buckets(all, end))
+  claim every entry in low_buckets(all, end) { key_of(entry, :low) < end }
+  decreases end
+
+  if end > 0 {
+    low_buckets_are_ordered(all, end - 1)
+    prove offsets_ascend(bucket(all, :low, end - 1))
+    prove every entry in bucket(all, :low, end - 1) { key_of(entry, :low) == end - 1 }
+  }
+}
+
+proof fn in_one_bucket(all: [Entry], half: Half, key: Int, trigram: Trigram) {
+  claim with_trigram(bucket(all, half, key), trigram)
+    == if key_of(Entry { trigram, offset: 0 }, half) == key {
+      with_trigram(all, trigram)
+    } else {
+      []
+    }
+}
+
+proof fn low_buckets_keep(all: [Entry], end: Int, trigram: Trigram) {
+  claim with_trigram(low_buckets(all, end), trigram)
+    == if trigram % half_count < end { with_trigram(all, trigram) } else { [] }
+  decreases end
+
+  if end > 0 {
+    low_buckets_keep(all, end - 1, trigram)
+    in_one_bucket(all, :low, end - 1, trigram)
+  }
+}
+
+proof fn is_sorted_bucket(all: [Entry], high: Int) {
+  require offsets_ascend(all), 0 <= high < half_count
+
+  spec own = bucket(in_low_order(all), :high, high)
+  claim is_bucket_of(own, all, high)
+
+  low_buckets_are_ordered(all, half_count)
+  prove every trigram in high * half_count..(high + 1) * half_count {
+    with_trigram(own, trigram) == with_trigram(all, trigram)
+  } by {
+    low_buckets_keep(all, half_count, trigram)
+    in_one_bucket(in_low_order(all), :high, high, trigram)
+  }
+}
+
+// The entries before `at` are those whose trigrams are below this one.
+spec fn is_cut(own: [Entry], at: Int, trigram: Int) -> Bool {
+  0 <= at <= own.size and every i, entry in own { (i < at) == (entry.trigram < trigram) }
+}
+
+// No piece is due for the trigrams that come between two neighbors in a bucket.
+proof fn skip_to(
+  pieces: Pieces,
+  all: [Entry],
+  own: [Entry],
+  high: Int,
+  at: Int,
+  from: Int,
+  to: Int,
+) {
+  require is_draft(pieces, all, from),
+    is_bucket_of(own, all, high),
+    is_cut(own, at, from),
+    is_cut(own, at, to)
+  require high * half_count <= from <= to <= (high + 1) * half_count
+  claim is_draft(pieces, all, to)
+
+  prove every entry in all { not (from <= entry.trigram < to) } by {
+    if from <= entry.trigram < to {
+      filter_none(own, other => other.trigram == entry.trigram)
+      prove with_trigram(all, entry.trigram).size > 0
+    }
+  }
+}
+
+spec fn code_for(gap: Int) -> Int {
+  if gap < 0x80 { return 0x0100_0000 + gap }
+  if gap < 0x4000 { return 0x0200_0080 + gap % 0x80 + gap / 0x80 * 0x100 }
+  0x0300_8080 + gap % 0x80 + gap / 0x80 % 0x80 * 0x100 + gap / 0x4000 * 0x1_0000
+}
+
+spec fn is_code(code: u32, before: Entry, entry: Entry) -> Bool {
+  code == if before.trigram == entry.trigram { code_for(entry.offset - before.offset) } else { 0 }
+}
+
+// The bytes that a code stands for.
+spec fn code_bytes(code: u32) -> [u8] {
+  bytes: List<u8> = [u8(code % 256), u8(code / 256 % 256), u8(code / 65536 % 256)]
+  bytes[..min(Int(code) / (1 << 24), 3)]
+}
+
+proof fn spells_gap(code: u32, gap: Int) {
+  require 0 <= gap < window_size, code == code_for(gap)
+  claim code_bytes(code) == leb128.encoding(gap) by {
+    unfold leb128.encoding(gap) 3
+    if gap < 0x80 {} else if gap < 0x4000 {} else {}
+  }
+}
+
+proof fn codes_spell(codes: [u32], offsets: [Size]) {
+  require offsets.size == codes.size + 1
+  require every i, code in codes {
+    0 <= offsets[i + 1] - offsets[i] < window_size and code == code_for(offsets[i + 1] - offsets[i])
+  }
+
+  claim codes.flat_map(code => code_bytes(code)) == encoding(offsets[1..], offsets[0])
+  decreases codes.size
+
+  if codes.size > 0 {
+    spells_gap(codes[0], offsets[1] - offsets[0])
+    codes_spell(codes[1..], offsets[1..])
+  }
+}
+
+proof fn codes_make_piece(
+  all: [Entry],
+  own: [Entry],
+  high: Int,
+  codes: [u32],
+  first: Int,
+  last: Int,
+  head: u64,
+) {
+  require is_bucket_of(own, all, high), codes.size == own.size, 0 <= first <= last < own.size
+  require every k in 1..own.size { is_code(codes[k], own[k - 1], own[k]) }
+  require first == 0 or own[first - 1].trigram < own[first].trigram
+  require last + 1 == own.size or codes[last + 1] == 0
+  require every k in first + 1..last + 1 { codes[k] != 0 }
+
+  spec trigram = own[first].trigram
+
+  require trigram_of(head) == trigram,
+    first_of(head) == own[first].offset,
+    last_of(head) == own[last].offset
+
+  claim is_cut(own, first, trigram) and is_cut(own, last + 1, trigram + 1)
+  claim is_piece(head, codes[first + 1..last + 1].flat_map(code => code_bytes(code)), all)
+
+  prove every k in first..last + 1 { own[k].trigram == trigram }
+  prove last + 1 == own.size or own[last + 1].trigram > trigram
+  prove is_cut(own, first, trigram) and is_cut(own, last + 1, trigram + 1)
+  between_cuts(own, first, last + 1, trigram)
+  spec offsets = offsets_of(all, trigram)
+  prove offsets.size == last + 1 - first
+    and every i, offset in offsets { offset == own[first + i].offset }
+  codes_spell(codes[first + 1..last + 1], offsets)
+}
+
+proof fn between_cuts(own: [Entry], start: Int, end: Int, trigram: Int) {
+  require start <= end, is_cut(own, start, trigram), is_cut(own, end, trigram + 1)
+  claim with_trigram(own, trigram) == own[start..end]
+
+  filter_none(own[..start], entry => entry.trigram == trigram)
+  filter_all(own[start..end], entry => entry.trigram == trigram)
+  filter_none(own[end..], entry => entry.trigram == trigram)
+  prove own == own[..start] + own[start..end] + own[end..]
+}
