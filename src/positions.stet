@@ -18,6 +18,10 @@ pub spec fn encoding(positions: [Size], previous: Size) -> [u8] {
   leb128.encoding(max(first - previous, 0)) + encoding(positions[1..], first)
 }
 
+pub spec fn is_list_of(bytes: [u8], positions: [Size]) -> Bool {
+  ascends(positions) and bytes == encoding(positions, 0)
+}
+
 proof fn one_more(positions: [Size], previous: Size, next: Size) {
   claim encoding(positions + [next], previous)
     == encoding(positions, previous)
@@ -76,6 +80,14 @@ pub proof fn reads_back(list: Compressed, limit: Size) {
   claim decompress(list.bytes, limit) == list.added
 
   decodes_rest([], list.added, limit)
+}
+
+// So does one that was made in any other way.
+pub proof fn any_list_reads_back(bytes: [u8], positions: [Size], limit: Size) {
+  require is_list_of(bytes, positions), every position in positions { position < limit }
+  claim decoding(bytes, [], limit) == positions
+
+  decodes_rest([], positions, limit)
 }
 
 // Returns none unless the bytes are a whole list of positions below `limit`.

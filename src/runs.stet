@@ -1,10 +1,10 @@
 // Makes a segment's position lists. Each window of its text is sorted by trigram into a *run*, on
 // any core, and each list is then joined from its pieces in the runs.
-part proofs/pieces, proofs/sorting
+part proofs/joining, proofs/pieces, proofs/sorting
 
 import leb128
 import sorted/numbers
-import ./positions { ascends, encoding }
+import ./positions { ascends, encoding, is_list_of }
 import ./trigrams { Trigram }
 
 // A trigram is sorted by one half and then the other. In between, 32 bits hold an offset in the
@@ -426,9 +426,17 @@ pub data Share { low: Int, end: Int }
 
 // Divides all the trigrams into shares whose lists should take about this many bytes.
 pub fn shares(runs: [Run], size: Size) -> List<Share> {
+  claim result.size > 0 and result[0].low == 0 and result[result.size - 1].end == 1 << 24
+  claim every i in 1..result.size { result[i].low == result[i - 1].end }
+  claim every share in result { share.low <= share.end }
+
   var found = List<Share>(), low = 0, reached = 0
   if runs.max_by(run => run.pieces.gaps.size) is some(sample) {
     for i, head in sample.pieces.heads {
+      invariant low == (found.last()?.end else 0) and (found.is_empty() or found[0].low == 0)
+      invariant low < 1 << 24
+        and every later in sample.pieces.heads[i..] { low <= trigram_of(later) }
+
       before = (Int(sample.pieces.starts[i]) + 8 * i) * runs.size
       if before - reached < size { continue }
       found.push(Share { low, end: trigram_of(head) })
@@ -440,6 +448,29 @@ pub fn shares(runs: [Run], size: Size) -> List<Share> {
   found
 }
 
+// The positions that the runs have for a trigram.
+pub spec fn listed(runs: [Run], trigram: Int) -> [Size] {
+  runs.flat_map(run => shifted(offsets_of(run.entries, trigram), run.base))
+}
+
+// So an offset that a run was given is in the list of the trigram that starts there.
+pub proof fn is_listed(runs: [Run], run: Size, bytes: [u8], stretches: [Stretch], offset: Offset) {
+  require run < runs.size, runs[run].entries == entries_of(bytes, stretches)
+  require any stretch in stretches { stretch.start <= offset < stretch.end }
+
+  spec trigram = trigrams.trigram_at(bytes, offset)
+  claim listed(runs, trigram).has(runs[run].base + offset)
+
+  if stretches.find_where(stretch => stretch.start <= offset < stretch.end) is some(i) {
+    next_stretch(bytes, stretches, i)
+    spec at = entries_of(bytes, stretches[..i]).size + offset - stretches[i].start
+    prove runs[run].entries[at] == Entry { trigram, offset }
+    prove offsets_of(runs[run].entries, trigram).has(offset)
+    prove shifted(offsets_of(runs[run].entries, trigram), runs[run].base)
+      .has(runs[run].base + offset)
+  }
+}
+
 // Adds the compressed list of each trigram in the share to `out`, in ascending order. After each,
 // it calls `finish` with the trigram and where its list starts. The runs have to be in order.
 pub fn join(
@@ -448,46 +479,155 @@ pub fn join(
   edit out: List<u8>,
   finish: fn(edit List<u8>, Trigram, Size),
 ) {
-  // A key has a piece's trigram, its run and its index there.
+  // Each list is exactly its trigram's positions, and no trigram comes twice.
+  claim before finish_list(bytes, trigram, start, _) {
+    start <= bytes.size
+      and is_list_of(bytes[start..], listed(runs, trigram))
+      and share.low <= trigram < share.end
+      and every finish_list(_, earlier, _, _) returned _ { earlier < trigram }
+  }
+
+  // No trigram that has a position is left out.
+  claim every trigram in share.low..share.end {
+    listed(runs, trigram).is_empty() or was_finished(trigram)
+  }
+
+  (keys, size) = keys_of(runs, share)
+  out.reserve(size + 8 * keys.size + copy_size)
+  spec var so_far = List<Size>()
+  var previous: Size = 0, list_start = out.size
+  for k, key in keys {
+    invariant list_start <= out.size
+      and is_list_of(out[list_start..], so_far)
+      and previous == (so_far.last() else 0)
+    invariant if is_first(keys, k) {
+      so_far.is_empty()
+    } else {
+      so_far == listed(runs[..run_number_of(keys[k - 1]) + 1], trigram_of(keys[k - 1]))
+    }
+
+    invariant k == keys.size
+      or every finish_list(_, earlier, _, _) returned _ { earlier < trigram_of(keys[k]) }
+    invariant every j in 0..k {
+      was_finished(trigram_of(keys[j]))
+        or (k < keys.size and trigram_of(keys[j]) == trigram_of(keys[k]))
+    }
+
+    (run, trigram) = (runs[run_number_of(key)], trigram_of(key))
+    proof around_key(keys, k, runs, share)
+    previous = run.put_piece(index_of(key), previous, edit out, list_start, proof_only(so_far))
+    spec so_far = so_far + shifted(offsets_of(run.entries, trigram), run.base)
+    if k + 1 == keys.size or trigram_of(keys[k + 1]) != trigram {
+      finish_list(edit out, trigram, list_start, finish)
+      (previous, list_start) = (0, out.size)
+      spec so_far = []
+    }
+  }
+
+  prove every trigram in share.low..share.end {
+    listed(runs, trigram).is_empty() or was_finished(trigram)
+  } by {
+    if not keys.any(key => trigram_of(key) == trigram) {
+      none_between(keys, runs, share, trigram, 0, runs.size)
+    }
+  }
+}
+
+// A claim can't name the calls of `finish`, so they all go through here.
+inline fn finish_list(
+  edit out: List<u8>,
+  trigram: Trigram,
+  start: Size,
+  finish: fn(edit List<u8>, Trigram, Size),
+) {
+  finish(edit out, trigram, start)
+}
+
+spec fn was_finished(wanted: Int) -> Bool {
+  any finish_list(_, trigram, _, _) returned _ { trigram == wanted }
+}
+
+// A key has a piece's trigram where a head does, and then its run's number and its index there.
+inline fn key_for(trigram: Trigram, number: Size, index: Size) -> u64 {
+  proved require number < 1 << offset_bits and index < 1 << offset_bits
+  claim trigram_of(result) == trigram
+    and run_number_of(result) == number
+    and index_of(result) == index
+
+  (u64(trigram) << 40) + (u64(number) << offset_bits) + u64(index)
+}
+
+inline fn run_number_of(key: u64) -> Size { first_of(key) }
+
+inline fn index_of(key: u64) -> Size { last_of(key) }
+
+// Returns the keys of the share's pieces in order, and the size of all their gaps.
+fn keys_of(runs: [Run], share: Share) -> (List<u64>, Int) {
+  require runs.size <= 1 << offset_bits  // No memory holds more.
+  claim are_keys(result.0, runs, share)
+
   var keys = List<u64>(), size = 0
   for number, run in runs {
-    first = run.pieces.heads.partition_point(head => trigram_of(head) < share.low)
-    end = run.pieces.heads.partition_point(head => trigram_of(head) < share.end)
+    invariant are_gathered(keys, runs, share, number, 0)
+
+    (heads, starts) = (run.pieces.heads[..], run.pieces.starts[..])
+    (first, end) = (count_heads_below(heads, share.low), count_heads_below(heads, share.end))
     for i in first..end {
-      keys.push(
-        (u64(trigram_of(run.pieces.heads[i])) << 40) + (u64(number) << offset_bits) + u64(i)
-      )
+      invariant are_gathered(keys, runs, share, number, i)
+
+      key = key_for(trigram_of(heads[i]), number, i)
+      proof one_more_key(keys, runs, share, key)
+      keys.push(key)
     }
 
-    for at in Int(run.pieces.starts[first])..Int(run.pieces.starts[end]) by 64 {
-      run.pieces.gaps.prefetch(at)
-    }
-
-    for i in first..end by 16 { run.pieces.starts.prefetch(i) }
-    size += Int(run.pieces.starts[end] - run.pieces.starts[first])
+    for at in Int(starts[first])..Int(starts[end]) by 64 { run.pieces.gaps.prefetch(at) }
+    for i in first..end by 16 { starts.prefetch(i) }
+    size += Int(starts[end] - starts[first])
   }
 
+  spec gathered = keys
   numbers.sort_u64s(edit keys)
-  out.reserve(size + 8 * keys.size + copy_size)
-  var previous = 0, list_start = out.size
-  for k, key in keys {
-    run = runs[Int((key >> offset_bits) & offset_mask)]
-    i = Int(key & offset_mask)
-    head = run.pieces.heads[i]
-    leb128.put(edit out, u64(run.base + first_of(head) - previous))
-    previous = run.base + last_of(head)
+  proof sorted_keys(gathered, keys, runs, share)
+  (keys, size)
+}
 
-    (start, end) = (Int(run.pieces.starts[i]), Int(run.pieces.starts[i + 1]))
-    if end - start <= copy_size {
-      out.extend(run.pieces.gaps[start..start + copy_size])
-      out.truncate(out.size - copy_size + end - start)
-    } else {
-      out.extend(run.pieces.gaps[start..end])
-    }
+inline fn count_heads_below(heads: [u64], trigram: Int) -> Size {
+  proved require heads_ascend(heads)
+  claim result <= heads.size
+    and every i, head in heads { (i < result) == (trigram_of(head) < trigram) }
 
-    if k + 1 == keys.size or trigram_of(keys[k + 1]) != trigram_of(key) {
-      finish(edit out, trigram_of(key), list_start)
-      (previous, list_start) = (0, out.size)
-    }
+  heads.partition_point(head => trigram_of(head) < trigram)
+}
+
+// Adds a piece to the list at `_list_start`, which has these positions. Returns its last one.
+inline fn Run.put_piece(
+  self,
+  i: Size,
+  previous: Size,
+  edit out: List<u8>,
+  _list_start: Size,
+  so_far: ProofOnly<List<Size>>,
+) -> Size {
+  proved require i < @pieces.heads.size and _list_start <= out.size
+  proved require is_list_of(out[_list_start..], so_far) and previous == (so_far.last() else 0)
+  spec offsets = offsets_of(@entries, trigram_of(@pieces.heads[i]))
+  spec all = so_far + shifted(offsets, @base)
+  claim _list_start <= out.size and is_list_of(out[_list_start..], all) and result == all.last()
+
+  head = @pieces.heads[i]
+  (start, end) = (Int(@pieces.starts[i]), Int(@pieces.starts[i + 1]))
+  distance = u64(@base + first_of(head) - previous)
+  leb128.put(edit out, distance)
+  if end - start <= copy_size {
+    out.extend(@pieces.gaps[start..start + copy_size])
+    out.truncate(out.size - copy_size + end - start)
+  } else {
+    out.extend(@pieces.gaps[start..end])
   }
+
+  prove has_piece(@pieces, i, @entries)
+  prove out[_list_start..]
+    == (old out)[_list_start..] + leb128.encoding(distance) + @pieces.gaps[start..end]
+  proof joins_piece(so_far, head, @pieces.gaps[start..end], @entries, @base)
+  @base + last_of(head)
 }
