@@ -136,8 +136,12 @@ pub fn FirstLayout.find(self, file: SealedFile, ids: [[u8]]) -> List<Found> {
 }
 
 pub fn FirstLayout.look_up(self, file: SealedFile, ranges: [(Trigram, Trigram)]) -> List<Entries> {
+  claim if succeeds { places.answers_enough(result, ranges.size) }
+
   var reader = @reader(file), found = List<Entries>()
-  for (low, high) in ranges {
+  for done, (low, high) in ranges {
+    invariant found.size == done
+
     first = first_reached(0, @trigram_count, i => reader.number(:dictionary, i) >= low)
     end = first_reached(first, @trigram_count, i => reader.number(:dictionary, i) > high)
     var lists = List<ListPlace>()

@@ -168,8 +168,12 @@ pub fn Layout.find(self, file: SealedFile, ids: [[u8]], keys: [u64]) -> List<Fou
 }
 
 pub fn Layout.look_up(self, file: SealedFile, ranges: [(Trigram, Trigram)]) -> List<Entries> {
+  claim if succeeds { places.answers_enough(result, ranges.size) }
+
   var rows = Cursor.new(file, @dictionary()), found = List<Entries>()
-  for (low, high) in ranges {
+  for i, (low, high) in ranges {
+    invariant found.size == i
+
     var row = rows.count_below(dictionary_key(low, 0)), lists = List<ListPlace>()
     before = rows.word(row) % count_limit
     while rows.word(row) < dictionary_key(high + 1, 0) {

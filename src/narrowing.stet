@@ -6,7 +6,7 @@ import ./places { Entries, Reach, Span }
 import ./rarest
 import ./segment { Segment }
 import ./sweep
-import ./trigrams
+import ./trigrams { Trigram }
 
 // Where a trigram has to be, counting from the start of a match.
 pub data Clue { offset: Size, entries: Entries }
@@ -16,28 +16,96 @@ pub type Plan =
   | intersect(clues: List<Clue>)  // the rarest comes first
 
 pub fn plan(sealed: Segment, query: [u8]) -> Plan {
-  if query.is_empty() { return :scan }
+  // The clues are the query's rarest pieces, by the counts that this same segment gave for them.
+  claim if succeeds and not query.is_empty() {
+    any Segment.look_up(asked, ranges) returned found {
+      identical(asked, sealed)
+        and are_pieces_of(ranges, query)
+        and is_rarest(result, found, ranges.size, longest_list(sealed.position_count, query.size))
+    }
+  }
 
-  // A longer list would take more time than it could save. That comes sooner if there's only one
-  // piece, since no other list thins it out.
-  most = 1000 + sealed.position_count / (if query.size <= 3 { 256 } else { 64 })
-  clues = rarest_clues(sealed, query).filter(clue => clue.entries.count <= most)
-  if clues.is_empty() { :scan } else { :intersect(clues) }
+  if query.is_empty() { return :scan }
+  found = sealed.look_up(pieces_of(query))
+  choose(found, longest_list(sealed.position_count, query.size))
 }
 
-// A query of one or two bytes has a single clue, which is all the trigrams that begin with it.
-fn rarest_clues(sealed: Segment, query: [u8]) -> List<Clue> {
-  entries = sealed.look_up(
-    List.filled_by(
-      max(query.size - 2, 1),
-      offset => trigrams.starting_with(query[offset..].first_items(3)),
-    )
-  )
+// A longer list would take more time than it could save. That comes sooner if there's only one
+// piece, since no other list thins it out.
+fn longest_list(position_count: Size, query_size: Size) -> Size {
+  1000 + position_count / (if query_size <= 3 { 256 } else { 64 })
+}
 
-  counts = entries.map(entry => entry.count)
+// A query of one or two bytes has a single piece, which is all the trigrams that begin with it.
+fn pieces_of(query: [u8]) -> List<(Trigram, Trigram)> {
+  require not query.is_empty()
+  claim are_pieces_of(result, query)
+
+  List.filled_by(
+    max(query.size - 2, 1),
+    offset => trigrams.starting_with(query[offset..].first_items(3)),
+  )
+}
+
+spec fn are_pieces_of(ranges: [(Trigram, Trigram)], query: [u8]) -> Bool {
+  ranges.size == max(query.size - 2, 1) and every offset, range in ranges {
+    range.0 == trigrams.trigram_at(query, offset)
+      and range.1
+        == range.0 + if query.size == 1 { 0xffff } else if query.size == 2 { 0xff } else { 0 }
+  }
+}
+
+// `found` is what a segment has of the first pieces, and no list may be longer than `most`.
+spec fn is_rarest(chosen: Plan, found: [Entries], piece_count: Int, most: Size) -> Bool {
+  :intersect(clues) = chosen
+    else return found.size == piece_count and every entries in found { entries.count > most }
+
+  clues.size > 0
+    and (every clue in clues {
+      clue.offset < found.size and clue.entries == found[clue.offset]
+    })
+    and (every j in 0..clues.size {
+      every i in 0..j {
+        clues[i].entries.count <= clues[j].entries.count and clues[i].offset != clues[j].offset
+      }
+    })
+    // A piece only goes uncounted if the segment lacks the rarest.
+    and (found.size == piece_count or clues[0].entries.count == 0)
+    // A piece that's left out is no rarer than the first four, and there's a reason.
+    and every offset, entries in found {
+      (any clue in clues { clue.offset == offset })
+        or ((every i in 0..min(clues.size, 4) { clues[i].entries.count <= entries.count })
+          and (clues.size >= 4
+            or entries.count > most
+            or entries.count >= 256 * clues[0].entries.count))
+    }
+}
+
+fn choose(found: [Entries], most: Size) -> Plan {
+  claim every piece_count: Size {
+    if places.answers_enough(found, piece_count) { is_rarest(result, found, piece_count, most) }
+  }
+
+  counts = found.map(entries => entries.count)
   var pieces = rarest.choose(counts)
+  spec first = pieces
   if pieces[0].count >= many_survivors { pieces.append(rarest.choose_more(counts, pieces)) }
-  pieces.map(piece => Clue { offset: piece.offset, entries: entries[piece.offset] })
+  prove first.is_prefix_of(pieces) and (first.size == 4 or pieces.size == first.size)
+  prove every j in 0..pieces.size {
+    every i in 0..j {
+      pieces[i].count <= pieces[j].count and pieces[i].offset != pieces[j].offset
+    }
+  }
+
+  usable = pieces.find_where(piece => piece.count > most) else pieces.size
+  if usable == 0 { return :scan }
+  clues =
+    List.filled_by(usable, i => Clue { offset: pieces[i].offset, entries: found[pieces[i].offset] })
+  prove every i in 0..usable {
+    clues[i].offset == pieces[i].offset and clues[i].entries.count == pieces[i].count
+  }
+
+  :intersect(clues)
 }
 
 // Fewer are checked too quickly for more pieces to help.

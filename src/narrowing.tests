@@ -1,5 +1,6 @@
 import io
 import system { FakeDisk }
+import ./model
 import ./piles { Pile }
 import ./sealed_file { Identity }
 
@@ -61,4 +62,20 @@ test "if the rarest pieces leave many survivors, others thin them out" {
   texts.push("rarest other")
   expect (try clues_for(texts, "rarest other")).map(clue => clue.0) == [0, 1, 2, 3, 5, 7, 9]
   expect survivors(texts, "rarest other") == [300]
+}
+
+test "the counts are true in a segment whose lists are joined from many runs and shares" {
+  set_time_limit(120s)
+  texts =
+    List.filled_by(3000, i => List.filled_by(40, j => "{(i * 40 + j) * 7919 % 100_003} ").join(""))
+  sealed = segment_of(texts)
+  for query in ["0 7919 1", "99999", " 100002 "] {
+    :intersect(clues) = plan(sealed, query) else panic("it's scanned")
+    counts = List.filled_by(query.size - 2, offset => {
+      texts.sum(text => model.occurrences(text, query[offset..offset + 3]).size)
+    })
+
+    expect clues.all(clue => clue.entries.count == counts[clue.offset])
+    expect clues.first_items(3).map(clue => Int(clue.entries.count)) == counts.sorted()[..3]
+  }
 }

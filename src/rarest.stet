@@ -30,8 +30,7 @@ pub fn choose(counts: [Size]) -> List<Piece> {
     }
   }
 
-  var pieces = List.filled_by(counts.size, offset => Piece { offset, count: counts[offset] })
-  pieces.sort_by(piece => piece.count)
+  var pieces = by_rarity(counts)
   var chosen = 1
   while chosen < min(pieces.size, max_pieces)
       and pieces[chosen].count / max_ratio < pieces[0].count {
@@ -45,10 +44,31 @@ pub fn choose(counts: [Size]) -> List<Piece> {
 // The rarest pieces often come from one word, which many documents have without the rest of the
 // query. This returns up to as many again from other parts of it, still with the rarest first.
 pub fn choose_more(counts: [Size], chosen: [Piece]) -> List<Piece> {
-  var pieces = List.filled_by(counts.size, offset => Piece { offset, count: counts[offset] })
-  pieces.sort_by(piece => piece.count)
+  require not chosen.is_empty()
+  claim result.size <= max_pieces
+  claim every piece in result {
+    piece.offset < counts.size
+      and piece.count == counts[piece.offset]
+      and piece.count < max_ratio * chosen[0].count
+      and is_apart(piece, chosen)
+  }
+
+  claim every i, a in result {
+    every b in result[i + 1..] { a.count <= b.count and not overlaps(a, b) }
+  }
+
+  // Whatever is left out is too common, or gave way to pieces that are at least as rare.
+  claim every offset, count in counts { is_settled(Piece { offset, count }, chosen, result) }
+
+  pieces = by_rarity(counts)
   var more = List<Piece>()
-  for piece in pieces {
+  for i, piece in pieces {
+    invariant more.size <= max_pieces
+    invariant every j in 0..i { is_settled(pieces[j], chosen, more) }
+    invariant every taken in more {
+      every j in i..pieces.size { taken.count <= pieces[j].count }
+    }
+
     if more.size == max_pieces or piece.count / max_ratio >= chosen[0].count { break }
     if is_apart(piece, chosen) and is_apart(piece, more) { more.push(piece) }
   }
@@ -56,9 +76,27 @@ pub fn choose_more(counts: [Size], chosen: [Piece]) -> List<Piece> {
   more
 }
 
-// Whether it shares at most one byte with each of the others.
+// `choose_more` has taken this piece, or has a reason not to.
+spec fn is_settled(piece: Piece, chosen: [Piece], more: [Piece]) -> Bool {
+  piece.count >= max_ratio * (chosen.first()?.count else 0)
+    or (any other in chosen { overlaps(piece, other) })
+    or (any other in more { overlaps(piece, other) and other.count <= piece.count })
+    or (more.size == max_pieces and every other in more { other.count <= piece.count })
+}
+
+// They share two or three bytes of the query.
+spec fn overlaps(a: Piece, b: Piece) -> Bool { a.offset - 1 <= b.offset <= a.offset + 1 }
+
 fn is_apart(piece: Piece, others: [Piece]) -> Bool {
+  claim result == every other in others { not overlaps(piece, other) }
+
   others.all(other => (other.offset - piece.offset).abs() >= 2)
+}
+
+fn by_rarity(counts: [Size]) -> List<Piece> {
+  var pieces = List.filled_by(counts.size, offset => Piece { offset, count: counts[offset] })
+  pieces.sort_by(piece => piece.count)
+  pieces
 }
 
 test "more pieces come from other parts of the query" {

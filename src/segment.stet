@@ -178,6 +178,8 @@ pub fn Segment.find(self, wanted: Wanted) -> List<Found> {
 // Looks up the trigrams in each range, without reading their lists. It stops after a range that has
 // none, since nothing is rarer.
 pub fn Segment.look_up(self, ranges: [(Trigram, Trigram)]) -> List<Entries> {
+  claim if succeeds { places.answers_enough(result, ranges.size) }
+
   match @sections {
     :first(sections) => sections.look_up(@file, ranges)
     :latest(sections) => sections.look_up(@file, ranges)

@@ -140,6 +140,36 @@ test "a segment has the count and the positions of each trigram" {
   expect nothing.count == 0 and segment.positions_of(nothing).is_empty()
 }
 
+// The proofs about narrowing take this as given.
+test "a lookup has the true count, lists and positions of any piece" (
+  letters: List<List<Letter>>,
+  query: List<Letter>,
+) {
+  texts = letters.first_items(40).map(text => spelled(text.first_items(60)))
+  segment = sealed(texts)
+  at = segment.text_positions(texts)
+  for source in texts.first_items(3).map(text => copy text.last_items(3))
+      + [spelled(query.first_items(3))] {
+    for size in 1..=source.size {
+      piece = source[..size]
+      var expected = List<Size>(), found_trigrams = Set<Trigram>(), start = 0
+      for text in texts {
+        padded = text + [0, 0]
+        for offset in model.occurrences(padded, piece).filter(offset => offset < text.size) {
+          expected.push(at[start + offset])
+          found_trigrams.add(trigrams.at(padded, offset))
+        }
+
+        start += text.size
+      }
+
+      entries = segment.look_up([trigrams.starting_with(piece)])[0]
+      expect entries.count == expected.size and segment.positions_of(entries) == expected
+      expect entries.lists.map(list => list.trigram) == found_trigrams.keys().sorted()
+    }
+  }
+}
+
 test "positions lead to their documents, and never to an empty one" (sizes: List<u8>, step: u8) {
   texts = sizes.first_items(500).map(size => List.filled(size % 4, u8('a')))
   segment = sealed(texts)

@@ -69,6 +69,13 @@ const job_cost = 256 << 10
 
 // Returns a sweep over every live document that has the query, and some that don't.
 pub fn Snapshot.narrow(self, query: [u8]) -> Sweep {
+  // Each segment is narrowed by the plan that was made for it, and not by another's.
+  claim before narrowing.spans(sealed, chosen, _, _) {
+    any narrowing.plan(planned, asked) returned made {
+      identical(planned, sealed) and asked == query and made == chosen
+    }
+  }
+
   plans = @parts.map(part => narrowing.plan(part.segment, query))
   indexes = List.filled_by(plans.size, i => Size(i))
   jobs = if plans.sum(plan => plan.cost()) < sweep.parallel_cost {
