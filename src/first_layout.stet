@@ -164,21 +164,18 @@ pub fn FirstLayout.read_list(self, file: SealedFile, list: ListPlace) -> List<u8
   reader.read(:lists, list.start, list.end)
 }
 
-pub fn FirstLayout.each_owner(
-  self,
-  file: SealedFile,
-  sought: [Size],
-  reach: Reach,
-  visit: fn(Span),
-) {
+pub fn FirstLayout.owners(self, file: SealedFile, sought: [Size], reach: Reach) -> List<Span> {
+  var spans = List<Span>()
   var reader = @reader(file), span = Span { first: 0, end: 0, start: 0, stop: 0 }
   for at, position in sought {
     if position < span.stop { continue }
     first = reader.owner(position, span.end, @document_count)
     last = sought[reach.last_from(sought, at, reader.number(:text_starts, first + 1))]
     span = reader.span(first, reader.owner(last, first, @document_count) + 1)
-    visit(span)
+    spans.push(span)
   }
+
+  spans
 }
 
 fn Reader.owner(edit self, position: Size, low: Size, high: Size) -> Size {

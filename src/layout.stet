@@ -126,7 +126,8 @@ pub fn Layout.all_spans(self, file: SealedFile, size: Size) -> List<Span> {
   spans
 }
 
-pub fn Layout.each_owner(self, file: SealedFile, sought: [Size], reach: Reach, visit: fn(Span)) {
+pub fn Layout.owners(self, file: SealedFile, sought: [Size], reach: Reach) -> List<Span> {
+  var spans = List<Span>()
   var starts = Cursor.new(file, @starts()), at = sought.partition_point(p => p < header_size)
   while at < sought.size {
     end = starts.count_below(u64(sought[at] + 1))
@@ -136,10 +137,12 @@ pub fn Layout.each_owner(self, file: SealedFile, sought: [Size], reach: Reach, v
       span = span_of(file, edit starts, span.first, starts.count_below(u64(sought[last] + 1)))
     }
 
-    visit(span)
+    spans.push(span)
     at = last + 1
     while at < sought.size and sought[at] < span.stop { at += 1 }
   }
+
+  spans
 }
 
 // `keys` has an `id_key` for each id, with its index as the ordinal, in ascending order.

@@ -1,12 +1,14 @@
 // Narrows a search to the documents of one segment that may match. It may keep some that don't, but
 // must never drop one that does.
 import bitset { BitSet }
+import ./indexed { Document, covers, has_list, is_in_dictionary, is_in_lists, is_indexed, reaches }
 import ./list_scan
 import ./places { Entries, Reach, Span }
+import ./positions { ascends }
 import ./rarest
 import ./segment { Segment }
 import ./sweep
-import ./trigrams { Trigram }
+import ./trigrams { Trigram, trigram_at }
 
 // Where a trigram has to be, counting from the start of a match.
 pub data Clue { offset: Size, entries: Entries }
@@ -25,9 +27,29 @@ pub fn plan(sealed: Segment, query: [u8]) -> Plan {
     }
   }
 
+  // They rule out no document that has the query.
+  claim every document: Document {
+    if succeeds and is_in_dictionary(sealed, document) and document.text.contains(query) {
+      may_match(result, document.text)
+    }
+  }
+
   if query.is_empty() { return :scan }
-  found = sealed.look_up(pieces_of(query))
-  choose(found, longest_list(sealed.position_count, query.size))
+  (ranges, most) = (pieces_of(query), longest_list(sealed.position_count, query.size))
+  found = sealed.look_up(ranges)
+  chosen = choose(found, most)
+  prove every document: Document {
+    if (every i in 0..found.size { covers(found[i], ranges[i], document.text) })
+        and document.text.contains(query) {
+      may_match(chosen, document.text)
+    }
+  } by {
+    if document.text.find_bytes(query) is some(at) {
+      allows_match(chosen, found, ranges, most, query, document.text, at)
+    }
+  }
+
+  chosen
 }
 
 // A longer list would take more time than it could save. That comes sooner if there's only one
@@ -49,7 +71,7 @@ fn pieces_of(query: [u8]) -> List<(Trigram, Trigram)> {
 
 spec fn are_pieces_of(ranges: [(Trigram, Trigram)], query: [u8]) -> Bool {
   ranges.size == max(query.size - 2, 1) and every offset, range in ranges {
-    range.0 == trigrams.trigram_at(query, offset)
+    range.0 == trigram_at(query, offset)
       and range.1
         == range.0 + if query.size == 1 { 0xffff } else if query.size == 2 { 0xff } else { 0 }
   }
@@ -111,13 +133,59 @@ fn choose(found: [Entries], most: Size) -> Plan {
 // Fewer are checked too quickly for more pieces to help.
 const many_survivors = 32
 
+// The plan allows a match at this offset of the text. Only the first clue can have several lists.
+pub spec fn allows(chosen: Plan, text: [u8], at: Int) -> Bool {
+  chosen is not :intersect(_) or (chosen is :intersect(clues) and fit(clues, text, at))
+}
+
+spec fn fit(clues: [Clue], text: [u8], at: Int) -> Bool {
+  clues.size > 0 and every i, clue in clues {
+    0 <= at
+      and at + clue.offset < text.size
+      and has_list(clue.entries, trigram_at(text, at + clue.offset))
+      and (i == 0 or clue.entries.lists[0].trigram == trigram_at(text, at + clue.offset))
+  }
+}
+
+proof fn allows_match(
+  chosen: Plan,
+  found: [Entries],
+  ranges: [(Trigram, Trigram)],
+  most: Size,
+  query: [u8],
+  text: [u8],
+  at: Int,
+) {
+  require query.size > 0,
+    are_pieces_of(ranges, query),
+    found.size <= ranges.size,
+    is_rarest(chosen, found, ranges.size, most)
+  require every i in 0..found.size { covers(found[i], ranges[i], text) }
+  require appears_at(text, query, at)
+  claim allows(chosen, text, at)
+
+  prove every i in 0..found.size {
+    at + i < text.size and ranges[i].0 <= trigram_at(text, at + i) <= ranges[i].1
+  }
+}
+
 // Returns where a match may start, in ascending order.
 fn starts_from(sealed: Segment, clues: [Clue]) -> List<Size> {
+  claim if succeeds { ascends(result) }
+  claim every document: Document {
+    if succeeds and is_in_lists(sealed, document) { has_fits(result, clues, document) }
+  }
+
   var starts = sealed.positions_of(clues[0].entries)
   list_scan.to_starts(edit starts, clues[0].offset)
 
   // A query that has several clues has one list for each, unless the first has none.
   for at in 1..clues.size {
+    invariant ascends(starts)
+    invariant every document: Document {
+      if is_in_lists(sealed, document) { has_fits(starts, clues, document) }
+    }
+
     (clue, before) = (clues[at], starts.size)
     if clue.entries.count / rarest.max_ratio >= before { break }
     starts = sealed.intersect(starts, clue.entries.lists[0], clue.offset)
@@ -129,28 +197,55 @@ fn starts_from(sealed: Segment, clues: [Clue]) -> List<Size> {
   starts
 }
 
+// The starts have each place in the document where the clues fit.
+spec fn has_fits(starts: [Size], clues: [Clue], document: Document) -> Bool {
+  every at in 0..document.text.size {
+    if fit(clues, document.text, at) { indexed.has(starts, document.start + at) }
+  }
+}
+
 // Returns the ordinals of the documents that survive, in ascending order.
 pub fn candidates(sealed: Segment, chosen: Plan) -> List<Size> {
   :intersect(clues) = chosen else return List.filled_by(sealed.document_count, i => i)
-  var ordinals = List<Size>()
-  sealed.each_owner(starts_from(sealed, clues), Reach {}, span => ordinals.push(span.first))
-  ordinals
+  sealed.owners(starts_from(sealed, clues), Reach {}).map(span => span.first)
 }
 
 // Returns spans of up to about this size, which have all of the live documents that survive. They
 // take in other documents wherever that's quicker than skipping them.
 pub fn spans(sealed: Segment, chosen: Plan, masked: BitSet, size: Size) -> List<Span> {
-  var found = List<Span>()
-  match chosen {
-    :scan => found = sealed.all_spans(size)
-    :intersect(clues) => {
-      reach = Reach { gap: sweep.read_cost, size }
-      sealed.each_owner(starts_from(sealed, clues), reach, span => found.push(span))
+  claim every document: Document {
+    if succeeds
+        and is_indexed(sealed, document)
+        and not masked.has(document.ordinal)
+        and may_match(chosen, document.text) {
+      reaches(result, document.ordinal)
     }
   }
 
-  found.retain(span => masked.count_in(span.first, span.end) < span.end - span.first)
+  var found = match chosen {
+    :scan => sealed.all_spans(size)
+    :intersect(clues) =>
+      sealed.owners(starts_from(sealed, clues), Reach { gap: sweep.read_cost, size })
+  }
+
+  found.retain(span => has_live(span, masked))
   found
+}
+
+pub spec fn may_match(chosen: Plan, text: [u8]) -> Bool {
+  opaque
+
+  any at in 0..text.size + 1 { allows(chosen, text, at) }
+}
+
+fn has_live(span: Span, masked: BitSet) -> Bool {
+  claim result == any ordinal in span.first..span.end { not masked.has(ordinal) }
+
+  for ordinal in span.first..span.end {
+    if not masked.has(ordinal) { return true }
+  }
+
+  false
 }
 
 // About how long `spans` takes, in the units of `sweep.read_cost`.

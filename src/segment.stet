@@ -6,6 +6,7 @@ import io
 import tasks
 import sorted/numbers
 import ./first_layout { FirstLayout }
+import ./indexed { Document, has_all, is_in_lists }
 import ./layout { Layout }
 import ./list_scan
 import ./live_documents { Live }
@@ -17,7 +18,7 @@ import ./records
 import ./sealed_file { Identity, SealedFile, no_stamp }
 import ./sealing
 import ./snapshot { Snapshot }
-import ./trigrams { Trigram }
+import ./trigrams { Trigram, trigram_at }
 
 const suffix = ".segment"
 
@@ -131,11 +132,11 @@ pub fn Segment.all_spans(self, size: Size) -> List<Span> {
   }
 }
 
-// Visits spans that have all of these ascending positions. With no reach, each is one document.
-pub fn Segment.each_owner(self, sought: [Size], reach: Reach, visit: fn(Span)) {
+// Returns spans that have all of these ascending positions. With no reach, each is one document.
+pub fn Segment.owners(self, sought: [Size], reach: Reach) -> List<Span> {
   match @sections {
-    :first(sections) => sections.each_owner(@file, sought, reach, visit)
-    :latest(sections) => sections.each_owner(@file, sought, reach, visit)
+    :first(sections) => sections.owners(@file, sought, reach)
+    :latest(sections) => sections.owners(@file, sought, reach)
   }
 }
 
@@ -206,6 +207,16 @@ pub fn Segment.intersect(
 ) -> List<Size> {
   proved require ascends(starts)
   claim if succeeds { ascends(result) }
+  claim every document: Document {
+    if succeeds and is_in_lists(self, document) {
+      every at in 0..document.text.size - offset {
+        if trigram_at(document.text, at + offset) == list.trigram
+            and indexed.has(starts, document.start + at) {
+          indexed.has(result, document.start + at)
+        }
+      }
+    }
+  }
 
   (bytes, limit) = @read_list(list)
   list_scan.intersect(starts, bytes, limit, offset) else fail @file.damaged()
@@ -214,12 +225,18 @@ pub fn Segment.intersect(
 // Returns the positions of those trigrams.
 pub fn Segment.positions_of(self, entries: Entries) -> List<Size> {
   claim if succeeds { ascends(result) }
+  claim every document: Document {
+    if succeeds and is_in_lists(self, document) { has_all(result, entries.lists, document) }
+  }
 
   var found = List<Size>()
   found.reserve(min(entries.count, @file.size))
   for i, list in entries.lists {
     invariant i > 0 or found.is_empty()
     invariant i > 1 or ascends(found)
+    invariant every document: Document {
+      if is_in_lists(self, document) { has_all(found, entries.lists[..i], document) }
+    }
 
     (bytes, limit) = @read_list(list)
     if not list_scan.read_into(edit found, bytes, limit) { fail @file.damaged() }

@@ -2,7 +2,6 @@ import system { FakeDisk }
 import ./model { Letter, spelled }
 import ./runs
 import ./sealed_file { Damaged }
-import ./first_layout { Document }
 import ./documents
 import ./pages
 
@@ -12,7 +11,11 @@ const unstamped = Identity { number: 1 }
 
 // Each test runs on both layouts. The documents' ids are 000, 002, 004 and so on.
 fn sealed(texts: [List<u8>]) -> Segment {
-  contents = List.filled_by(texts.size, i => Document { id: (2 * i).zero_pad(3), text: texts[i] })
+  contents = List.filled_by(texts.size, i => first_layout.Document {
+    id: (2 * i).zero_pad(3),
+    text: texts[i],
+  })
+
   if each(true, false) {
     first_layout.seal(path(".", 1), 1, contents)
   } else {
@@ -177,16 +180,15 @@ test "positions lead to their documents, and never to an empty one" (sizes: List
   for ordinal, text in texts { owners.grow_by(text.size, ordinal) }
 
   sought = List.filled_by(owners.size, i => Size(i)).filter(i => i % (step % 7 + 1) == 0)
-  var ordinals = List<Size>()
   at = segment.text_positions(texts)
-  segment.each_owner(sought.map(i => at[i]), Reach {}, span => ordinals.push(span.first))
+  ordinals = segment.owners(sought.map(i => at[i]), Reach {}).map(span => span.first)
   expect ordinals == Set.of(sought.map(i => owners[i])).keys()
 
   // Spans that reach further are in order, and leave none of them out.
   var reached = List<Size>()
-  segment.each_owner(sought.map(i => at[i]), Reach { gap: step, size: 100 }, span => {
+  for span in segment.owners(sought.map(i => at[i]), Reach { gap: step, size: 100 }) {
     for ordinal in span.first..span.end { reached.push(ordinal) }
-  })
+  }
 
   expect reached == Set.of(reached).keys().sorted() and Set.of(reached).has_all(Set.of(ordinals))
 }

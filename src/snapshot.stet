@@ -2,6 +2,7 @@
 import cores
 import io
 import ./documents { Id }
+import ./indexed { Document, is_indexed }
 import ./manifest { Listing }
 import ./narrowing { Plan }
 import ./segment { Segment }
@@ -63,12 +64,25 @@ pub fn Snapshot.get(self, id: Id) -> List<u8>? {
   none
 }
 
+spec fn Part.has_live(self, document: Document) -> Bool {
+  is_indexed(@segment, document) and not @listing.masked.ordinals.has(document.ordinal)
+}
+
 // A span of this size is still in the processor's cache when it's checked.
 const span_size = 64 << 10
 const job_cost = 256 << 10
 
 // Returns a sweep over every live document that has the query, and some that don't.
 pub fn Snapshot.narrow(self, query: [u8]) -> Sweep {
+  // Narrowing never drops a live document that has the query, if its segment's answers are true.
+  claim every at, part in @parts {
+    every document: Document {
+      if succeeds and part.has_live(document) and document.text.contains(query) {
+        sweep.reads(result.jobs, at, document.ordinal)
+      }
+    }
+  }
+
   // Each segment is narrowed by the plan that was made for it, and not by another's.
   claim before narrowing.spans(sealed, chosen, _, _) {
     any narrowing.plan(planned, asked) returned made {
@@ -77,17 +91,54 @@ pub fn Snapshot.narrow(self, query: [u8]) -> Sweep {
   }
 
   plans = @parts.map(part => narrowing.plan(part.segment, query))
-  indexes = List.filled_by(plans.size, i => Size(i))
-  jobs = if plans.sum(plan => plan.cost()) < sweep.parallel_cost {
-    indexes.map(at => @jobs_for(at, plans[at]))
-  } else {
-    cores.map(indexes, at => @jobs_for(at, plans[at]))
+  prove every at, part in @parts {
+    every document: Document {
+      if indexed.is_in_dictionary(part.segment, document) and document.text.contains(query) {
+        narrowing.may_match(plans[at], document.text)
+      }
+    }
   }
 
-  Sweep.new(jobs.flatten(), @parts.size)
+  is_slow = plans.sum(plan => plan.cost()) >= sweep.parallel_cost
+  jobs = @all_jobs(plans, is_slow)
+  prove every at, part in @parts {
+    every document: Document {
+      if part.has_live(document) and document.text.contains(query) {
+        narrowing.may_match(plans[at], document.text)
+          and sweep.reads(jobs[at], at, document.ordinal)
+      }
+    }
+  }
+
+  Sweep.new(jobs)
+}
+
+fn Snapshot.all_jobs(self, plans: [Plan], is_slow: Bool) -> List<List<sweep.Job>> {
+  require plans.size == @parts.size
+  claim if succeeds { result.size == plans.size }
+  claim every at, part in @parts {
+    every document: Document {
+      if succeeds and part.has_live(document) and narrowing.may_match(plans[at], document.text) {
+        sweep.reads(result[at], at, document.ordinal)
+      }
+    }
+  }
+
+  indexes = List.filled_by(plans.size, i => Size(i))
+  if is_slow {
+    cores.map(indexes, at => @jobs_for(at, plans[at]))
+  } else {
+    indexes.map(at => @jobs_for(at, plans[at]))
+  }
 }
 
 fn Snapshot.jobs_for(self, at: Size, plan: Plan) -> List<sweep.Job> {
+  claim every document: Document {
+    if succeeds and @parts[at].has_live(document) and narrowing.may_match(plan, document.text) {
+      sweep.reads(result, at, document.ordinal)
+    }
+  }
+
   // Each part has a job's results waiting, so with very many parts the jobs are smaller.
   cost = min(job_cost, (16 << 20) / @parts.size + 1)
   part = @parts[at]

@@ -127,14 +127,17 @@ test "segments whose ids interleave come out in order, however many jobs they ta
 
   index = open("index")
   (cost, allowance) = (each(1, 4 * sweep.read_cost), each(1, Int.max_value()))
-  var jobs = List<sweep.Job>(), found = List<(Text, List<u8>)>()
+  var jobs = List<List<sweep.Job>>(), found = List<(Text, List<u8>)>()
   for at, part in index.parts {
-    jobs.append(sweep.jobs_for(index.parts, at, part.segment.all_spans(1), cost))
+    jobs.push(sweep.jobs_for(index.parts, at, part.segment.all_spans(1), cost))
   }
 
   // They seem to be slow, so that they're run on several cores.
-  for edit job in jobs { job.cost = sweep.parallel_cost / 50 }
-  var everything = Sweep.new(jobs, index.parts.size)
+  for edit own in jobs {
+    for edit job in own { job.cost = sweep.parallel_cost / 50 }
+  }
+
+  var everything = Sweep.new(jobs)
   while not everything.is_done() {
     found = everything.advance(
       index.parts,

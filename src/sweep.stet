@@ -3,6 +3,7 @@
 import bitset { BitSet }
 import cores
 import ./gallop { first_reached }
+import ./indexed { reaches }
 import ./piles { Item, Pile }
 import ./places { Span, Stored }
 import ./snapshot { Part }
@@ -17,10 +18,26 @@ pub const parallel_cost = 1 << 20
 // below that.
 pub data Job { part: Size, floor: List<u8>, spans: List<Span>, cost: Size }
 
+// One of the jobs reads this document.
+pub spec fn reads(jobs: [Job], part: Size, ordinal: Size) -> Bool {
+  opaque
+
+  any job in jobs { job.part == part and reaches(job.spans, ordinal) }
+}
+
 // Deals a part's spans, which have to be in order, into jobs of about this cost.
 pub fn jobs_for(parts: [Part], part: Size, spans: [Span], job_cost: Size) -> List<Job> {
+  claim every ordinal: Size {
+    if succeeds and reaches(spans, ordinal) { reads(result, part, ordinal) }
+  }
+
   var jobs = List<Job>(), first = 0, cost = 0
   for i, span in spans {
+    invariant 0 <= first <= i and (i < spans.size or first == i)
+    invariant every ordinal: Size {
+      if reaches(spans[..first], ordinal) { reads(jobs, part, ordinal) }
+    }
+
     cost += read_cost + span.size()
     if cost < job_cost and i + 1 < spans.size { continue }
 
@@ -34,12 +51,19 @@ pub fn jobs_for(parts: [Part], part: Size, spans: [Span], job_cost: Size) -> Lis
 
 // The jobs are run in the order of their floors. So once one is done, no later one can have an id
 // that's below the next floor.
-pub type Sweep { jobs: List<Job>, done: Size = 0, waiting: Waiting }
+pub type Sweep { pub readonly jobs: List<Job>, pub readonly done: Size = 0, waiting: Waiting }
 
-pub fn Sweep.new(take jobs: List<Job>, part_count: Size) -> Sweep {
+// Takes a list of jobs for each part.
+pub fn Sweep.new(take jobs: List<List<Job>>) -> Sweep {
+  claim result.done == 0 and every part, own in jobs {
+    every ordinal: Size {
+      if reads(own, part, ordinal) { reads(result.jobs, part, ordinal) }
+    }
+  }
+
   Sweep {
-    jobs: jobs.sorted_by(job => job.floor[..]),
-    waiting: Waiting { piles: List.filled(part_count, Pile {}) },
+    jobs: jobs.flatten().sorted_by(job => job.floor[..]),
+    waiting: Waiting { piles: List.filled(jobs.size, Pile {}) },
   }
 }
 

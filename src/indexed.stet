@@ -1,0 +1,80 @@
+// What the proofs about narrowing take as given: that a segment's files tell the truth about one of
+// its documents. Each of these is about the answers that the segment has given so far.
+// src/segment.tests checks them on real segments.
+import ./places { Entries, ListPlace, Span }
+import ./positions { decoding }
+import ./segment { Segment }
+import ./trigrams { Trigram, trigram_at }
+
+// `start` is the position of the text's first byte.
+pub spec data Document { ordinal: Size, start: Size, text: List<u8> }
+
+pub spec fn is_indexed(sealed: Segment, document: Document) -> Bool {
+  is_in_dictionary(sealed, document)
+    and is_in_lists(sealed, document)
+    and is_in_spans(sealed, document)
+}
+
+// Each lookup gave lists in its range, and one for each such trigram of the document.
+pub spec fn is_in_dictionary(sealed: Segment, document: Document) -> Bool {
+  every Segment.look_up(asked, ranges) returned found {
+    if identical(asked, sealed) {
+      every i in 0..min(ranges.size, found.size) { covers(found[i], ranges[i], document.text) }
+    }
+  }
+}
+
+pub spec fn covers(entries: Entries, range: (Trigram, Trigram), text: [u8]) -> Bool {
+  (every list in entries.lists { range.0 <= list.trigram <= range.1 })
+    and every offset in 0..text.size {
+      if range.0 <= trigram_at(text, offset) <= range.1 {
+        has_list(entries, trigram_at(text, offset))
+      }
+    }
+}
+
+pub spec fn has_list(entries: Entries, trigram: Trigram) -> Bool {
+  any list in entries.lists { list.trigram == trigram }
+}
+
+// Each list that was read, and wasn't refused, has every position of its trigram in the document.
+pub spec fn is_in_lists(sealed: Segment, document: Document) -> Bool {
+  every Segment.read_list(asked, list) returned read {
+    if identical(asked, sealed) and decoding(read.0, [], read.1) is some(found) {
+      has_each(found, list.trigram, document)
+    }
+  }
+}
+
+pub spec fn has_each(found: [Size], trigram: Trigram, document: Document) -> Bool {
+  every offset in 0..document.text.size {
+    if trigram_at(document.text, offset) == trigram { has(found, document.start + offset) }
+  }
+}
+
+pub spec fn has(found: [Size], wanted: Int) -> Bool {
+  any position in found { position == wanted }
+}
+
+// The document is among all the spans, and among those that own one of its positions.
+pub spec fn is_in_spans(sealed: Segment, document: Document) -> Bool {
+  (every Segment.all_spans(asked, _) returned spans {
+    if identical(asked, sealed) { reaches(spans, document.ordinal) }
+  })
+    and every Segment.owners(asked, sought, _) returned spans {
+      if identical(asked, sealed) and any position in sought {
+        document.start <= position < document.start + document.text.size
+      } {
+        reaches(spans, document.ordinal)
+      }
+    }
+}
+
+pub spec fn reaches(spans: [Span], ordinal: Size) -> Bool {
+  any span in spans { span.first <= ordinal < span.end }
+}
+
+// `found` has every position of these lists' trigrams in the document.
+pub spec fn has_all(found: [Size], lists: [ListPlace], document: Document) -> Bool {
+  every list in lists { has_each(found, list.trigram, document) }
+}
