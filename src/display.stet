@@ -1,5 +1,6 @@
 // How `explain` and `status` describe a segment.
-import ./snapshot { Explanation, Part }
+import ./parts { Part }
+import ./snapshot { Explanation }
 
 pub fn explanation(how: Explanation, query: [u8]) -> Text {
   steps = match how.plan {

@@ -78,3 +78,12 @@ pub spec fn reaches(spans: [Span], ordinal: Size) -> Bool {
 pub spec fn has_all(found: [Size], lists: [ListPlace], document: Document) -> Bool {
   every list in lists { has_each(found, list.trigram, document) }
 }
+
+// Each time that the segment was asked for this id, it gave this document.
+pub spec fn is_found(sealed: Segment, id: [u8], ordinal: Size) -> Bool {
+  every Segment.find(asked, wanted) returned all_found {
+    if identical(asked, sealed) and wanted.ids.any(other => other == id) {
+      any found in all_found { found.span.first == ordinal }
+    }
+  }
+}

@@ -8,9 +8,12 @@ import unix { Terminal }
 import ./batch
 import ./display
 import ./documents { Id }
+import ./first_layout { FirstLayout }
 import ./manifest { SegmentSize }
+import ./parts { Part }
+import ./records
 import ./results
-import ./segment
+import ./segment { Segment }
 import ./snapshot
 import ./writer
 
@@ -66,6 +69,11 @@ claim never uses files except [
   segment.spill,
   segment.remove,
 ]
+
+// A search, a get and a merge have no way to read a document but the one that skips masked ones.
+claim never uses Segment.each_document except [Part.each_live]
+claim never uses records.each_document except [Segment.each_document]
+claim never uses FirstLayout.each_document except [Segment.each_document]
 
 fn main() -> u8 {
   options = cli.read<Options>("revgrep") catch e { return cli.report(e) }

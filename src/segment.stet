@@ -102,16 +102,24 @@ pub type Segment {
   pub readonly position_count: Size,
 }
 
+pub fn Segment.identity(self) -> Identity { @file.identity }
+
 pub fn open(folder: Path, identity: Identity) -> Segment {
+  claim if succeeds { result.identity() == identity }
+
   of(sealed_file.open(path(folder, identity.number), identity))
 }
 
 // Opens a segment that's in the manifest.
 pub fn in_manifest(folder: Path, identity: Identity, take contents: List<u8>) -> Segment {
+  claim if succeeds { result.identity() == identity }
+
   of(sealed_file.in_memory("{manifest.path(folder)}", contents, identity))
 }
 
 fn of(take file: SealedFile) -> Segment {
+  claim if succeeds { result.identity() == file.identity }
+
   if layout.read(file) is some(found) {
     (document_count, position_count) = (found.document_count, found.position_count)
     return Segment { file, sections: :latest(found), document_count, position_count }
@@ -155,10 +163,12 @@ pub fn Segment.each_document<E>(self, spans: [Span], visit: fn(Stored) fails E) 
 }
 
 // Ids that are ready to be looked for in any number of segments.
-pub type Wanted { ids: [[u8]], keys: List<u64> }
+pub type Wanted { pub readonly ids: [[u8]], keys: List<u64> }
 
 // The ids have to be in order.
 pub fn Wanted.new(ids: [[u8]]) -> Wanted {
+  claim result.ids == ids
+
   var keys = List.filled_by(ids.size, i => {
     if ids.get(i + 16) is some(later) { later.prefetch(0) }
     layout.id_key(ids[i], i)

@@ -2,23 +2,28 @@
 import cores
 import io
 import ./documents { Id }
-import ./indexed { Document, is_indexed }
+import ./indexed { Document, is_found, is_indexed }
 import ./manifest { Listing }
 import ./narrowing { Plan }
-import ./segment { Segment }
+import ./parts { Part }
+import ./segment
 import ./sweep { Sweep }
-
-pub data Part { listing: Listing, segment: Segment }
 
 // Later changes don't affect a snapshot. A sealed file never changes, and one that's open can still
 // be read after a merge has removed it.
 pub data Snapshot { parts: List<Part> }
 
 pub fn open(folder: Path) -> Snapshot {
+  // All of its segments and masks are from one manifest, so it sees each change whole or not at
+  // all.
+  claim if succeeds {
+    last manifest.load returned saved and are_parts_of(result.parts, saved.listings)
+  }
+
   loop {
     listings = manifest.load(folder).into_listings()
     numbers = listings.map(listing => listing.number)
-    parts = parts_of(folder, listings) catch io.Error(e) {
+    opened = parts_of(folder, listings) catch io.Error(e) {
       // A merge may have removed a segment since the manifest was read. If not, one has been lost.
       latest = manifest.load(folder)
       if e.reason is :missing and numbers.any(number => not latest.lists(number)) { continue }
@@ -26,46 +31,64 @@ pub fn open(folder: Path) -> Snapshot {
       fail e
     }
 
-    return Snapshot { parts }
+    return Snapshot { parts: opened }
   }
 }
 
 // Opens just these segments.
 pub fn parts_of(folder: Path, take listings: List<Listing>) -> List<Part> {
-  var parts = List<Part>()
-  for listing in take listings { parts.push(Part.open(folder, listing)) }
-  parts
-}
+  claim if succeeds { are_parts_of(result, listings) }
 
-pub fn Part.open(folder: Path, take listed: Listing) -> Part {
-  var listing = listed
-  sealed = if listing.contents.is_empty() {
-    segment.open(folder, listing.identity())
-  } else {
-    segment.in_manifest(folder, listing.identity(), listing.contents.take())
+  var opened = List<Part>()
+  for at, listing in take listings {
+    invariant are_parts_of(opened, (old listings)[..at])
+
+    opened.push(Part.open(folder, listing))
   }
 
-  Part { listing, segment: sealed }
+  opened
+}
+
+spec fn are_parts_of(opened: [Part], listings: [Listing]) -> Bool {
+  opened.size == listings.size and every at, part in opened {
+    part.listing.identity() == listings[at].identity()
+      and identical(part.listing.masked, listings[at].masked)
+  }
 }
 
 // Returns the text of the live document that has this id.
 pub fn Snapshot.get(self, id: Id) -> List<u8>? {
-  var text: List<u8>? = none
+  // It only says that there's none if no segment has a live one.
+  claim every part in @parts {
+    every ordinal: Size {
+      if succeeds and result is none and is_found(part.segment, id.bytes, ordinal) {
+        part.is_masked(ordinal)
+      }
+    }
+  }
+
   ids = [id.bytes]
   wanted = segment.Wanted.new(ids)
-  for part in @parts {
-    for found in part.segment.find(wanted) {
-      if part.listing.masked.ordinals.has(found.span.first) { continue }
-      part.segment.each_document([found.span], stored => { text = copy stored.text() })
-      return text
+  for at, part in @parts {
+    invariant every earlier in @parts[..at] {
+      every ordinal: Size {
+        if is_found(earlier.segment, id.bytes, ordinal) { earlier.is_masked(ordinal) }
+      }
     }
+
+    all_found = part.segment.find(wanted)
+    found =
+      all_found.first_where(each_found => not part.is_masked(each_found.span.first)) else continue
+    var text: List<u8>? = none
+    part.each_live([found.span], stored => { text = copy stored.text() })
+    return text else panic("a live document wasn't read")
   }
 
   none
 }
 
-spec fn Part.has_live(self, document: Document) -> Bool {
-  is_indexed(@segment, document) and not @listing.masked.ordinals.has(document.ordinal)
+spec fn has_live(part: Part, document: Document) -> Bool {
+  is_indexed(part.segment, document) and not part.is_masked(document.ordinal)
 }
 
 // A span of this size is still in the processor's cache when it's checked.
@@ -77,7 +100,7 @@ pub fn Snapshot.narrow(self, query: [u8]) -> Sweep {
   // Narrowing never drops a live document that has the query, if its segment's answers are true.
   claim every at, part in @parts {
     every document: Document {
-      if succeeds and part.has_live(document) and document.text.contains(query) {
+      if succeeds and has_live(part, document) and document.text.contains(query) {
         sweep.reads(result.jobs, at, document.ordinal)
       }
     }
@@ -103,7 +126,7 @@ pub fn Snapshot.narrow(self, query: [u8]) -> Sweep {
   jobs = @all_jobs(plans, is_slow)
   prove every at, part in @parts {
     every document: Document {
-      if part.has_live(document) and document.text.contains(query) {
+      if has_live(part, document) and document.text.contains(query) {
         narrowing.may_match(plans[at], document.text)
           and sweep.reads(jobs[at], at, document.ordinal)
       }
@@ -118,7 +141,7 @@ fn Snapshot.all_jobs(self, plans: [Plan], is_slow: Bool) -> List<List<sweep.Job>
   claim if succeeds { result.size == plans.size }
   claim every at, part in @parts {
     every document: Document {
-      if succeeds and part.has_live(document) and narrowing.may_match(plans[at], document.text) {
+      if succeeds and has_live(part, document) and narrowing.may_match(plans[at], document.text) {
         sweep.reads(result[at], at, document.ordinal)
       }
     }
@@ -134,7 +157,7 @@ fn Snapshot.all_jobs(self, plans: [Plan], is_slow: Bool) -> List<List<sweep.Job>
 
 fn Snapshot.jobs_for(self, at: Size, plan: Plan) -> List<sweep.Job> {
   claim every document: Document {
-    if succeeds and @parts[at].has_live(document) and narrowing.may_match(plan, document.text) {
+    if succeeds and has_live(@parts[at], document) and narrowing.may_match(plan, document.text) {
       sweep.reads(result, at, document.ordinal)
     }
   }
@@ -146,12 +169,12 @@ fn Snapshot.jobs_for(self, at: Size, plan: Plan) -> List<sweep.Job> {
   sweep.jobs_for(@parts, at, spans, cost)
 }
 
-fn Part.candidates(self, plan: Plan) -> List<Size> {
+fn candidates(part: Part, plan: Plan) -> List<Size> {
   claim if succeeds {
-    every ordinal in result { not @listing.masked.ordinals.has(ordinal) }
+    every ordinal in result { not part.is_masked(ordinal) }
   }
 
-  narrowing.candidates(@segment, plan).filter(ordinal => not @listing.masked.ordinals.has(ordinal))
+  narrowing.candidates(part.segment, plan).filter(ordinal => not part.is_masked(ordinal))
 }
 
 // How a search goes in one segment: its plan, and how many live documents it has to check.
@@ -161,7 +184,7 @@ pub fn Snapshot.explain(self, query: [u8]) -> List<Explanation> {
   var explanations = List<Explanation>()
   for part in @parts {
     plan = narrowing.plan(part.segment, query)
-    candidate_count = part.candidates(plan).size
+    candidate_count = candidates(part, plan).size
     explanations.push(Explanation { number: part.listing.number, plan, candidate_count })
   }
 

@@ -87,7 +87,7 @@ test "a survivor that has only the rarest pieces isn't a result" {
 
   index = open("index")
   plan = narrowing.plan(index.parts[0].segment, "abcdefg")
-  expect index.parts[0].candidates(plan) == [0]
+  expect candidates(index.parts[0], plan) == [0]
   expect index.results("abcdefg").is_empty()
 }
 

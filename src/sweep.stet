@@ -1,12 +1,11 @@
 // Reads some documents from each of several segments, on all cores, and passes on what's made of
 // them in the order of their ids. Only a few jobs' worth for each segment is in memory at a time.
-import bitset { BitSet }
 import cores
 import ./gallop { first_reached }
 import ./indexed { reaches }
+import ./parts { Part }
 import ./piles { Item, Pile }
 import ./places { Span, Stored }
-import ./snapshot { Part }
 
 // Costs are in the time that it takes to go through a byte. A call to read takes this long.
 pub const read_cost = 4500
@@ -113,24 +112,8 @@ pub fn Sweep.advance<S: Owned, E: Copy>(
 fn run(parts: [Part], job: Job, render: fn(Stored, edit Pile)) -> Pile {
   var pile = Pile {}
   pile.bytes.reserve(job.cost)
-  masked = parts[job.part].listing.masked.ordinals
-  parts[job.part].segment.each_document(job.spans, stored => {
-    if not masked.has(stored.ordinal) { render_live(stored, masked, edit pile, render) }
-  })
-
+  parts[job.part].each_live(job.spans, stored => render(stored, edit pile))
   pile
-}
-
-// Every document that a search or a merge is given comes through here.
-inline fn render_live(
-  stored: Stored,
-  masked: BitSet,
-  edit pile: Pile,
-  render: fn(Stored, edit Pile),
-) {
-  proved require not masked.has(stored.ordinal)
-
-  render(stored, edit pile)
 }
 
 fn accept<S, E>(

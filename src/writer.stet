@@ -7,13 +7,13 @@ import ./documents { Id }
 import ./layout
 import ./live_documents { Live }
 import ./manifest { Listing, Manifest, SegmentSize }
-import ./masking { Masks }
 import ./merge_policy
+import ./parts { Part }
 import ./piles { Item, Pile }
 import ./sealed_file { Identity }
 import ./sealing
 import ./segment
-import ./snapshot { Part, Snapshot }
+import ./snapshot { Snapshot }
 
 pub data ManifestLost { folder: Text }
 
@@ -167,7 +167,7 @@ fn Change.mask(edit self, pile: Pile, items: [Item]) -> List<Item> {
   }
 
   for at, all_found in each_of(@spills, is_many, part => part.segment.find(wanted)) {
-    for found in all_found { @spills[at].listing.masked.ordinals.add(found.span.first) }
+    for found in all_found { @spills[at].mask(found.span.first) }
   }
 
   latest.filter(item => not item.is_marked)
@@ -183,8 +183,7 @@ inline fn each_of<T, R: Copy + Owned, E: Copy>(
 }
 
 fn Change.spill(edit self, pile: Pile, items: [Item]) {
-  listing = Listing { number: 0, live_size: 0, masked: Masks {} }
-  @spills.push(Part { listing, segment: segment.spill(@folder, pile, items) })
+  @spills.push(Part.of_spill(segment.spill(@folder, pile, items)))
 }
 
 // Replaces these segments with new ones that hold their live documents.

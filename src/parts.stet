@@ -1,0 +1,65 @@
+// A part is an open segment together with its masks. Only a part gives out a document's text.
+import ./manifest { Listing }
+import ./masking { Masks }
+import ./places { Span, Stored }
+import ./segment { Segment }
+
+pub type Part { pub readonly listing: Listing, pub readonly segment: Segment }
+  // The masks are this segment's own. Its checksums start from the same identity.
+  claim @listing.identity() == @segment.identity()
+
+pub fn Part.open(folder: Path, take listed: Listing) -> Part {
+  claim if succeeds {
+    result.listing.identity() == listed.identity()
+      and identical(result.listing.masked, listed.masked)
+  }
+
+  var listing = listed
+  sealed = if listing.contents.is_empty() {
+    segment.open(folder, listing.identity())
+  } else {
+    segment.in_manifest(folder, listing.identity(), listing.contents.take())
+  }
+
+  Part { listing, segment: sealed }
+}
+
+// A spill isn't in the manifest, so its masks are only here.
+pub fn Part.of_spill(take spill: Segment) -> Part {
+  identity = spill.identity()
+  listing = Listing {
+    number: identity.number,
+    stamp: identity.stamp,
+    live_size: 0,
+    masked: Masks {},
+  }
+
+  Part { listing, segment: spill }
+}
+
+pub inline fn Part.is_masked(self, ordinal: Size) -> Bool { @listing.masked.ordinals.has(ordinal) }
+
+pub fn Part.mask(edit self, ordinal: Size) {
+  claim identical(@segment, old @segment)
+  claim every other: Size {
+    @is_masked(other) == ((old self).is_masked(other) or other == ordinal)
+  }
+
+  @listing.masked.ordinals.add(ordinal)
+}
+
+// Visits the documents in these spans that aren't masked.
+pub fn Part.each_live(self, spans: [Span], visit: fn(Stored)) {
+  claim before Segment.each_document(from, asked, _) {
+    identical(from, @segment) and asked == spans
+  }
+
+  claim before give_out(stored, _) { not @listing.masked.ordinals.has(stored.ordinal) }
+
+  @segment.each_document(spans, stored => if not @is_masked(stored.ordinal) {
+    give_out(stored, visit)
+  })
+}
+
+// A claim can't name the calls of `visit`, so they all go through here.
+inline fn give_out(stored: Stored, visit: fn(Stored)) { visit(stored) }
