@@ -38,6 +38,18 @@ pub type Manifest {
 }
   claim every listing in @listings { listing.number < @next_number }
   claim every method { @next_number >= old @next_number }
+  // A document that's masked stays so for as long as its segment is listed.
+  claim every method {
+    every listing in @listings {
+      listing.number >= old @next_number or any was in old @listings { keeps_masks(was, listing) }
+    }
+  }
+
+spec fn keeps_masks(was: Listing, now: Listing) -> Bool {
+  now.identity() == was.identity() and every ordinal: Size {
+    if was.masked.ordinals.has(ordinal) { now.masked.ordinals.has(ordinal) }
+  }
+}
 
 Manifest is Bytes { is_saved = true }
 
@@ -74,7 +86,7 @@ pub fn Manifest.mask(edit self, at: Size, ordinal: Size, size: Size) {
   // It masks that document and no other, and brings none back.
   claim @listings.size == old @listings.size
   claim every i, was in old @listings {
-    @listings[i].number == was.number and every other: Size {
+    @listings[i].identity() == was.identity() and every other: Size {
       @listings[i].masked.ordinals.has(other)
         == (was.masked.ordinals.has(other) or (i == at and other == ordinal))
     }

@@ -25,6 +25,27 @@ test "a manifest reads back" {
   expect bytes.encode(found) == bytes.encode(sample())
 }
 
+test "each segment's masks read back from the file, however few or many" (
+  masks: List<List<u16>>,
+  step: u8,
+) {
+  var manifest = Manifest.new(1000), expected = List<List<Size>>()
+  for at, numbers in masks.first_items(6) {
+    // Either side of a word's edge, of a short varint's, and of where the form changes.
+    ordinals =
+      numbers.map(n => Size(Int(n) % [65, 129, 32 * numbers.size, 1 << 16][(at + step) % 4]))
+    manifest.add_segment(u64.max_value() - u64(at), ordinals.size)
+    for ordinal in ordinals { manifest.mask(at, ordinal, 1) }
+    expected.push(Set.of(ordinals).keys().sorted())
+  }
+
+  save(".", manifest)
+  found = load(".").listings
+  expect found.map(listing => listing.masked.ordinals.list()) == expected
+  expect found.map(listing => listing.identity())
+    == manifest.listings.map(listing => listing.identity())
+}
+
 test "a change to any byte is noticed, and so is a cut" {
   save(".", sample())
   saved = io.read("manifest")
