@@ -1,8 +1,9 @@
 // What the proofs about narrowing take as given: that a segment's files tell the truth about one of
 // its documents. Each of these is about the answers that the segment has given so far.
 // src/segment.tests checks them on real segments.
-import ./places { Entries, ListPlace, Span }
+import ./places { Entries, Found, ListPlace, Span }
 import ./positions { decoding }
+import ./sealed_file { Identity }
 import ./segment { Segment }
 import ./trigrams { Trigram, trigram_at }
 
@@ -80,10 +81,14 @@ pub spec fn has_all(found: [Size], lists: [ListPlace], document: Document) -> Bo
 }
 
 // Each time that the segment was asked for this id, it gave this document.
-pub spec fn is_found(sealed: Segment, id: [u8], ordinal: Size) -> Bool {
+pub spec fn is_found(identity: Identity, id: [u8], ordinal: Size) -> Bool {
   every Segment.find(asked, wanted) returned all_found {
-    if identical(asked, sealed) and wanted.ids.any(other => other == id) {
-      any found in all_found { found.span.first == ordinal }
+    if asked.identity() == identity and wanted.ids.any(other => other == id) {
+      is_among(all_found, ordinal)
     }
   }
+}
+
+pub spec fn is_among(all_found: [Found], ordinal: Size) -> Bool {
+  any found in all_found { found.span.first == ordinal }
 }

@@ -4,7 +4,9 @@ import bitset { BitSet }
 import bytes { Bytes }
 import io
 import xxh
+import ./indexed
 import ./masking { Masks }
+import ./places { Found }
 import ./sealed_file { Damaged, Identity, no_stamp }
 
 pub type SegmentSize = Size where it >= 1
@@ -44,6 +46,14 @@ pub type Manifest {
       listing.number >= old @next_number or any was in old @listings { keeps_masks(was, listing) }
     }
   }
+
+// It's the same segment, with these documents masked as well and no others.
+pub spec fn adds_masks(was: Listing, now: Listing, found: [Found]) -> Bool {
+  now.identity() == was.identity() and every ordinal: Size {
+    now.masked.ordinals.has(ordinal)
+      == (was.masked.ordinals.has(ordinal) or indexed.is_among(found, ordinal))
+  }
+}
 
 spec fn keeps_masks(was: Listing, now: Listing) -> Bool {
   now.identity() == was.identity() and every ordinal: Size {

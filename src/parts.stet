@@ -1,7 +1,7 @@
 // A part is an open segment together with its masks. Only a part gives out a document's text.
 import ./manifest { Listing }
 import ./masking { Masks }
-import ./places { Span, Stored }
+import ./places { Found, Span, Stored }
 import ./segment { Segment }
 
 pub type Part { pub readonly listing: Listing, pub readonly segment: Segment }
@@ -39,13 +39,10 @@ pub fn Part.of_spill(take spill: Segment) -> Part {
 
 pub inline fn Part.is_masked(self, ordinal: Size) -> Bool { @listing.masked.ordinals.has(ordinal) }
 
-pub fn Part.mask(edit self, ordinal: Size) {
-  claim identical(@segment, old @segment)
-  claim every other: Size {
-    @is_masked(other) == ((old self).is_masked(other) or other == ordinal)
-  }
+pub fn Part.mask(edit self, found: [Found]) {
+  claim manifest.adds_masks(old @listing, @listing, found)
 
-  @listing.masked.ordinals.add(ordinal)
+  for form in found { @listing.masked.ordinals.add(form.span.first) }
 }
 
 // Visits the documents in these spans that aren't masked.

@@ -88,7 +88,7 @@ pub fn finish(folder: Path, take last: Unsynced) {
 // Its file has no name, and is gone once it's dropped.
 pub fn spill(folder: Path, pile: Pile, items: [Item]) -> Segment {
   file = file_changes.create_unnamed(folder)
-  identity = Identity { number: 0 }
+  identity = Identity.fresh(0)
   sealing.write(file, identity, pile, items, has_lists: false)
   of(sealed_file.of(file, identity))
 }

@@ -61,7 +61,7 @@ pub fn Snapshot.get(self, id: Id) -> List<u8>? {
   // It only says that there's none if no segment has a live one.
   claim every part in @parts {
     every ordinal: Size {
-      if succeeds and result is none and is_found(part.segment, id.bytes, ordinal) {
+      if succeeds and result is none and is_found(part.segment.identity(), id.bytes, ordinal) {
         part.is_masked(ordinal)
       }
     }
@@ -72,7 +72,7 @@ pub fn Snapshot.get(self, id: Id) -> List<u8>? {
   for at, part in @parts {
     invariant every earlier in @parts[..at] {
       every ordinal: Size {
-        if is_found(earlier.segment, id.bytes, ordinal) { earlier.is_masked(ordinal) }
+        if is_found(earlier.segment.identity(), id.bytes, ordinal) { earlier.is_masked(ordinal) }
       }
     }
 

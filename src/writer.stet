@@ -4,15 +4,16 @@ import cores
 import file_changes
 import io
 import ./documents { Id }
+import ./indexed { is_found }
 import ./layout
 import ./live_documents { Live }
-import ./manifest { Listing, Manifest, SegmentSize }
+import ./manifest { Listing, Manifest, SegmentSize, adds_masks }
 import ./merge_policy
 import ./parts { Part }
 import ./piles { Item, Pile }
 import ./sealed_file { Identity }
 import ./sealing
-import ./segment
+import ./segment { Segment, Wanted }
 import ./snapshot { Snapshot }
 
 pub data ManifestLost { folder: Text }
@@ -124,6 +125,11 @@ pub fn Change.remove(edit self, id: Id) { @add((edit pending, _) => pending.add_
 // Lets `fill` add any puts and removals to a pile. It's told the room that's left in the next
 // segment, and saves memory by stopping soon after that.
 pub fn Change.add<E>(edit self, fill: fn(edit Pile, Size) fails E) {
+  // New forms are only spilled once their old ones are masked.
+  claim before Change.spill(_, _, spilled) {
+    last Change.mask returned latest and spilled == latest
+  }
+
   fill(edit @pending, max(@manifest.segment_size - @pending.size(), 1))
   if @pending.size() <= min(@manifest.segment_size, layout.max_documents) { return }
 
@@ -144,6 +150,13 @@ pub fn Change.merge(edit self) {
 
 // Seals all that's pending or spilled.
 fn Change.flush(edit self) {
+  // Every pending put and removal gets to mask its old form.
+  claim if succeeds and not old @pending.items.is_empty() {
+    any Change.mask(_, pile, items) returned _ {
+      pile == old @pending and items == old @pending.items
+    }
+  }
+
   pending = replace(edit @pending, Pile {})
   if pending.items.is_empty() { return }
   latest = @mask(pending, pending.items)
@@ -156,21 +169,112 @@ fn Change.flush(edit self) {
 
 // Masks the earlier forms of these items' documents, and returns the new forms in order.
 fn Change.mask(edit self, pile: Pile, items: [Item]) -> List<Item> {
+  spec ids = pile.ids_of(items)
+
+  // No old form is left, in a listed segment or in a spill, if each finds the ids that it has.
+  claim every id in ids {
+    every ordinal: Size {
+      if succeeds and piles.have_no_zero(ids) {
+        (every listing in @manifest.listings {
+          if is_found(listing.identity(), id, ordinal) { listing.masked.ordinals.has(ordinal) }
+        })
+          and every part in @spills {
+            if is_found(part.segment.identity(), id, ordinal) { part.is_masked(ordinal) }
+          }
+      }
+    }
+  }
+
   latest = pile.latest(items)
-  ids = latest.map(item => pile.id(item))
-  wanted = segment.Wanted.new(ids)
-  (folder, is_many) = (@folder, ids.size > 2000)
-  listed =
-    each_of(@manifest.listings, is_many, listing => Part.open(folder, listing).segment.find(wanted))
-  for at, all_found in listed {
-    for found in all_found { @manifest.mask(at, found.span.first, found.size) }
+  latest_ids = latest.map(item => pile.id(item))
+  prove if piles.have_no_zero(ids) {
+    every id in ids { latest_ids.any(other => other == id) }
   }
 
-  for at, all_found in each_of(@spills, is_many, part => part.segment.find(wanted)) {
-    for found in all_found { @spills[at].mask(found.span.first) }
-  }
-
+  wanted = Wanted.new(latest_ids)
+  mask_listed(@folder, edit @manifest, wanted)
+  mask_spilled(edit @spills, wanted)
   latest.filter(item => not item.is_marked)
+}
+
+// It's worth looking for more ids than this on all cores.
+const many_ids = 2000
+
+fn mask_listed(folder: Path, edit listed: Manifest, wanted: Wanted) {
+  // In each segment it masks what that same segment found, and nothing else.
+  claim listed.listings.size == old listed.listings.size
+  claim if succeeds {
+    every at, was in old listed.listings {
+      any Segment.find(asked, sought) returned found {
+        asked.identity() == was.identity()
+          and sought.ids == wanted.ids
+          and adds_masks(was, listed.listings[at], found)
+      }
+    }
+  }
+
+  all_found = each_of(
+    listed.listings,
+    wanted.ids.size > many_ids,
+    listing => Part.open(folder, listing).segment.find(wanted),
+  )
+  prove every at, was in listed.listings {
+    any Segment.find(asked, sought) returned found {
+      asked.identity() == was.identity() and sought.ids == wanted.ids and found == all_found[at]
+    }
+  }
+
+  for at, found in all_found {
+    invariant listed.listings.size == old listed.listings.size
+    invariant every i, was in old listed.listings {
+      adds_masks(was, listed.listings[i], if i < at { all_found[i] } else { [] })
+    }
+
+    for j, form in found {
+      invariant listed.listings.size == old listed.listings.size
+      invariant every i, was in old listed.listings {
+        adds_masks(
+          was,
+          listed.listings[i],
+          if i < at { all_found[i] } else if i == at { found[..j] } else { [] },
+        )
+      }
+
+      listed.mask(at, form.span.first, form.size)
+    }
+  }
+}
+
+fn mask_spilled(edit spills: List<Part>, wanted: Wanted) {
+  // The same goes for spills.
+  claim spills.size == old spills.size
+  claim if succeeds {
+    every at, was in old spills {
+      any Segment.find(asked, sought) returned found {
+        asked.identity() == was.listing.identity()
+          and sought.ids == wanted.ids
+          and adds_masks(was.listing, spills[at].listing, found)
+      }
+    }
+  }
+
+  all_found = each_of(spills, wanted.ids.size > many_ids, part => part.segment.find(wanted))
+  prove every at, was in spills {
+    any Segment.find(asked, sought) returned found {
+      asked.identity() == was.listing.identity()
+        and sought.ids == wanted.ids
+        and found == all_found[at]
+    }
+  }
+
+  for at, found in all_found {
+    invariant spills.size == old spills.size
+    invariant every i, was in old spills {
+      adds_masks(was.listing, spills[i].listing, if i < at { all_found[i] } else { [] })
+    }
+
+    spills[at].mask(found)
+  }
 }
 
 // Starting the other cores takes about a millisecond, which only a lot of work is worth.
