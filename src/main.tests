@@ -296,6 +296,40 @@ test "a damaged segment gives an error or the right answer" with scenarios {
   })
 }
 
+test "damage never makes a read wrong, and no change builds on it" with scenarios {
+  set_time_limit(120s)
+  change = each("i put b edit", "i remove b", "i merge")
+  reads: List<Text> = ["i search form", "i search m", "i search ''", "i get a", "i get b"]
+  with_index("--segment-size 1000", () => {
+    expect output("i apply", ["a", "b", "c"].map(id => put_line(id, "form {id}")).join("")) == ""
+    expect output("i remove c") == ""
+    write_file("edit", "new form")
+    saved = read_file_bytes("i/1.segment") else panic("the segment is missing")
+    copy_file("i/manifest", "manifest")
+    before = reads.map(command => run_command(command))
+    expect output(change) == ""
+    after = reads.map(command => run_command(command))
+
+    refusal = failure("i/1.segment is damaged")
+    var refused_changes = 0
+    for at in 0..saved.size by 3 {
+      var damaged = copy saved
+      damaged[at] ^= 1
+      write_file("i/1.segment", damaged)
+      copy_file("manifest", "i/manifest")
+      changed = run_command(change)
+      expect changed == CommandResult {} or changed == refusal
+      refused_changes += Int(changed == refusal)
+      for i, command in reads {
+        ran = run_command(command)
+        expect ran == refusal or ran == if changed == refusal { before[i] } else { after[i] }
+      }
+    }
+
+    expect refused_changes > 0
+  })
+}
+
 fn copy_file(from: Str, to: Str) {
   write_file(to, read_file_bytes(from) else panic("the file is missing"))
 }

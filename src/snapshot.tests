@@ -1,4 +1,7 @@
+import sim
 import system { FakeDisk }
+import tasks
+import ./masking { Masks }
 import ./model { Letter, spelled }
 import ./piles { Item, Pile }
 import ./writer
@@ -102,6 +105,18 @@ test "a snapshot outlasts an edit and a merge" {
 
   expect not io.exists("index/1.segment")
   expect before.results("form") == [("a", "old form".repeat(2000).into_bytes())]
+}
+
+test "a search stops sooner than show two live forms of a document" {
+  writer.create("index", 1000)
+  for text in ["old form", "new form"] {
+    writer.change("index", (edit change) => change.put("a", text))
+  }
+
+  unmasked = manifest.load("index").listings.map(listing => Listing { ..listing, masked: Masks {} })
+  index = Snapshot { parts: parts_of("index", unmasked) }
+  sim.allow_panics(1)
+  expect tasks.isolated(() => index.results("form")) fails tasks.StopReport { .. }
 }
 
 test "a lost segment is an error" {
