@@ -139,9 +139,7 @@ pub fn FirstLayout.look_up(self, file: SealedFile, ranges: [(Trigram, Trigram)])
   claim if succeeds { places.answers_enough(result, ranges.size) }
 
   var reader = @reader(file), found = List<Entries>()
-  for done, (low, high) in ranges {
-    invariant found.size == done
-
+  for (low, high) in ranges {
     first = first_reached(0, @trigram_count, i => reader.number(:dictionary, i) >= low)
     end = first_reached(first, @trigram_count, i => reader.number(:dictionary, i) > high)
     var lists = List<ListPlace>()

@@ -174,9 +174,7 @@ pub fn Layout.look_up(self, file: SealedFile, ranges: [(Trigram, Trigram)]) -> L
   claim if succeeds { places.answers_enough(result, ranges.size) }
 
   var rows = Cursor.new(file, @dictionary()), found = List<Entries>()
-  for i, (low, high) in ranges {
-    invariant found.size == i
-
+  for (low, high) in ranges {
     var row = rows.count_below(dictionary_key(low, 0)), lists = List<ListPlace>()
     before = rows.word(row) % count_limit
     while rows.word(row) < dictionary_key(high + 1, 0) {

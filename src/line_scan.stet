@@ -78,7 +78,6 @@ pub simd fn Pattern.each_line<E>(self, bytes: [u8], size: Size, visit: fn(Line) 
     proof unmatched(bytes, size, @query, from.start, found?.start else size)
     line = found else return
     show(line, visit)
-    proof next_place(bytes, size, line)
     from = Place { start: line.end + 1, number: line.number + 1 }
   }
 }
@@ -102,9 +101,6 @@ inline fn Place.after(self, _bytes: [u8], at: Size, _count: Int, feeds: u64) -> 
   proof highest_bit(feeds)
   proof counts_feeds(feeds, _bytes, at, _count)
   proof no_feeds(_bytes, @start, at)
-  prove every i in max(start, at)..at + _count { _bytes[i] != '\n' } by {
-    prove not has_bit(feeds, i - at)
-  }
 
   proof no_feeds(_bytes, start, at + _count)
   Place { start, number: @number + feeds.count_ones() }
@@ -159,8 +155,8 @@ inline fn Pattern.first_line(self, bytes: [u8], size: Size, from: Place) -> Line
 
   var at = from.start, place = from
   while at + @query.size <= size {
-    invariant is_place(bytes, place, at) and from.start <= place.start
-    invariant has_none(bytes, @query, from.start, at)
+    // `place` is the line that this row starts in, and no match starts before the row.
+    invariant is_place(bytes, place, at) and has_none(bytes, @query, from.start, at)
 
     feeds = feeds_in(bytes, at)
     hits = @confirm(bytes, at, @hits_in(bytes, at))
@@ -171,7 +167,6 @@ inline fn Pattern.first_line(self, bytes: [u8], size: Size, from: Place) -> Line
     }
 
     hit = at + masks.first_set_bit(hits)
-    proof none_in_text(bytes, size, @query, from.start, hit)
     if hit + @query.size > size { return none }
     passed = feeds & (hits -% 1) & ~hits
     proof split_at_first(feeds, hits)
@@ -186,7 +181,6 @@ inline fn Pattern.first_line(self, bytes: [u8], size: Size, from: Place) -> Line
     return line
   }
 
-  proof none_in_text(bytes, size, @query, from.start, at)
   none
 }
 
@@ -198,18 +192,10 @@ inline fn line_end(bytes: [u8], size: Size, row: Size, _hit: Size, feeds: u64) -
 
   var at = row, later = feeds
   while later == 0 and at + row_size < size {
-    invariant row <= at < size and marks_feeds(later, bytes, at, max(_hit - at, 0), row_size)
-    invariant every i in _hit..at { bytes[i] != '\n' }
-
-    prove every i in max(_hit, at)..at + row_size { bytes[i] != '\n' } by {
-      prove not has_bit(later, i - at)
-    }
-
     at += row_size
     later = feeds_in(bytes, at)
   }
 
   end = at + masks.first_set_bit(later)
-  prove every i in max(_hit, at)..end { bytes[i] != '\n' } by { prove not has_bit(later, i - at) }
   min(end, size)
 }

@@ -47,11 +47,9 @@ pub simd fn intersect(
     return positions.intersect(starts, try positions.decompress(bytes, limit), offset)
   }
 
-  spec given = starts
   var reader = Reader { bytes }, intersection = Intersection.new(starts, offset)
   while reader.at < bytes.size {
     invariant reader.bytes == bytes and intersection.added == ended(bytes, reader.at)
-    invariant intersection.given == given and intersection.offset == offset
 
     count = reader.advance()
     intersection.add(reader.batch[..count])
@@ -85,10 +83,7 @@ inline fn Reader.advance(edit self) -> Size {
 
   size = min(@bytes.size - @at, batch_size)
   @window[3..3 + size].copy_from(@bytes[@at..@at + size])
-  prove every k in 0..size + 3 { @window[k] == byte_at(@bytes, @at - 3 + k) }
   for i in 0..size {
-    invariant every k in 0..i { @worths[k] == worth_at(@bytes, @at + k) }
-
     @worths[i] = worth(@window[i], @window[i + 1], @window[i + 2], @window[i + 3])
   }
 
@@ -197,7 +192,6 @@ inline fn Intersection.add(edit self, batch: [Size]) {
   var at: Size = 0
   while at < batch.size {
     invariant at <= batch.size and @added == old @added + batch[..at]
-    invariant @given == old @given and @offset == old @offset
 
     end = min(at + row_size, batch.size)
     @add_row(batch[at..end])
@@ -217,11 +211,7 @@ inline fn Intersection.add_row(edit self, part: [Size]) {
   }
 
   spec added = @added + part
-  prove every k in 0..row_size {
-    row[k] == if k < part.size { part[k] - @offset } else { -1 }
-  }
 
-  prove every k in 0..part.size { added[@added.size + k] == part[k] }
   proof same_verdicts(@given[..seen], @added, part, @offset)
   last = part[part.size - 1] - @offset
   edit starts = @starts[..]
@@ -229,11 +219,9 @@ inline fn Intersection.add_row(edit self, part: [Size]) {
     invariant @seen <= seen and kept <= seen <= starts.size == @given.size
     invariant starts[..kept] == confirmed(@given[..seen], added, @offset)
     invariant every i in seen..starts.size { starts[i] == @given[i] }
-    invariant every i in 0..seen { @given[i] <= last }
 
     start = starts[seen]
     is_kept = has(row, start)
-    prove is_kept == added.any(position => position == start + @offset)
     starts[kept] = start
     kept += Int(is_kept)
     seen += 1

@@ -113,19 +113,11 @@ fn choose(found: [Entries], most: Size) -> Plan {
   spec first = pieces
   if pieces[0].count >= many_survivors { pieces.append(rarest.choose_more(counts, pieces)) }
   prove first.is_prefix_of(pieces) and (first.size == 4 or pieces.size == first.size)
-  prove every j in 0..pieces.size {
-    every i in 0..j {
-      pieces[i].count <= pieces[j].count and pieces[i].offset != pieces[j].offset
-    }
-  }
 
   usable = pieces.find_where(piece => piece.count > most) else pieces.size
   if usable == 0 { return :scan }
   clues =
     List.filled_by(usable, i => Clue { offset: pieces[i].offset, entries: found[pieces[i].offset] })
-  prove every i in 0..usable {
-    clues[i].offset == pieces[i].offset and clues[i].entries.count == pieces[i].count
-  }
 
   :intersect(clues)
 }
@@ -163,10 +155,6 @@ proof fn allows_match(
   require every i in 0..found.size { covers(found[i], ranges[i], text) }
   require appears_at(text, query, at)
   claim allows(chosen, text, at)
-
-  prove every i in 0..found.size {
-    at + i < text.size and ranges[i].0 <= trigram_at(text, at + i) <= ranges[i].1
-  }
 }
 
 // Returns where a match may start, in ascending order.

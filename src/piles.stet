@@ -174,10 +174,6 @@ inline fn Pile.sort_keys(self, items: [Item], bits: IndexBits, depth: Size, edit
   claim keys.size == old keys.size and are_resorted(ids, bits, depth, old keys, keys)
 
   for at in 0..keys.size {
-    invariant keys.size == old keys.size
-    invariant every p in 0..keys.size { index_of(keys[p], bits) == index_of((old keys)[p], bits) }
-    invariant every p in 0..at { is_key(ids, bits, depth, keys[p]) }
-
     rest = @id(items[index_of(keys[at], bits)])[depth..]
     keys[at] = with_bytes(keys[at], bits, rest)
   }

@@ -63,7 +63,6 @@ pub fn choose_more(counts: [Size], chosen: [Piece]) -> List<Piece> {
   pieces = by_rarity(counts)
   var more = List<Piece>()
   for i, piece in pieces {
-    invariant more.size <= max_pieces
     invariant every j in 0..i { is_settled(pieces[j], chosen, more) }
     invariant every taken in more {
       every j in i..pieces.size { taken.count <= pieces[j].count }

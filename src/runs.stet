@@ -113,10 +113,8 @@ pub fn Sorter.run_of(edit self, bytes: [u8], stretches: [Stretch], base: Base) -
     start = end
   }
 
-  spec before = @draft
   @draft.starts.push(u32(@draft.gaps.size))
   @draft.gaps.grow_by(copy_size, 0)
-  proof closed(before, @draft, all)
   Run { base, pieces: copy @draft, entries: proof_only(all) }  // A copy has no spare room.
 }
 
@@ -127,9 +125,6 @@ fn Sorter.sort(edit self, bytes: [u8], stretches: [Stretch]) -> Counts {
   spec all = entries_of(bytes, stretches)
   var lows: Counts = [0; half_count], highs: Counts = [0; half_count]
   for i, stretch in stretches {
-    invariant is_counted(entries_of(bytes, stretches[..i]), :low, lows)
-    invariant is_counted(entries_of(bytes, stretches[..i]), :high, highs)
-
     spec done = entries_of(bytes, stretches[..i]).size
     proof next_stretch(bytes, stretches, i)
     count(bytes, stretch, edit lows, edit highs, proof_only(Step { all, done }))
@@ -145,8 +140,6 @@ fn Sorter.sort(edit self, bytes: [u8], stretches: [Stretch]) -> Counts {
   }
 
   for i, stretch in stretches {
-    invariant is_dealing(all, entries_of(bytes, stretches[..i]).size, :low, lows, @by_low)
-
     spec done = entries_of(bytes, stretches[..i]).size
     proof next_stretch(bytes, stretches, i)
     deal_by_low(bytes, stretch, edit lows, edit @by_low, proof_only(Step { all, done }))
@@ -178,7 +171,6 @@ fn Sorter.sort(edit self, bytes: [u8], stretches: [Stretch]) -> Counts {
   }
 
   proof size_in_low_order(all, half_count)
-  proof all_dealt(ordered, :high, highs, @sorted)
   highs
 }
 
@@ -202,9 +194,6 @@ fn count(
       and is_counted(all[..done + at], :high, highs)
 
     four = text.load_be32(at)
-    prove Int(four) / 256 == all[done + at].trigram
-    proof one_more_counted(all, done + at, :low)
-    proof one_more_counted(all, done + at, :high)
     lows[(four >> 8) % half_count] += 1
     highs[four >> offset_bits] += 1
   }
@@ -222,7 +211,6 @@ fn to_starts(edit counts: Counts, all: ProofOnly<List<Entry>>, half: ProofOnly<H
       counts[k] == if k < key { count_below(all, half, k) } else { bucket(all, half, k).size }
     }
 
-    proof next_bucket(all, half, key)
     (counts[key], total) = (total, total + counts[key])
   }
 
@@ -274,6 +262,7 @@ fn deal_by_high(items: [u32], low: u32, edit next: Counts, edit out: [u32], step
 
   low_half = low << offset_bits
   for i, item in items {
+    // Each bucket has its entries in the order that they came, which keeps the first pass's order.
     invariant is_dealing(all, done + i, :high, next, out)
 
     moved = with_offset(low_half, item & offset_mask)
@@ -336,8 +325,6 @@ simd fn Pieces.add_pieces(
 
   var size: u32 = 0
   for i in 1..items.size {
-    invariant every k in 1..i { is_code(codes[k], own[k - 1], own[k]) }
-
     codes[i] = code_between(items[i - 1], items[i])
     size += codes[i] >> 24
   }
@@ -347,10 +334,8 @@ simd fn Pieces.add_pieces(
   var at = @gaps.size, first = 0
   @gaps.grow_by(Int(size) + 3, 0)
   while first < items.size {
-    invariant 0 <= first <= items.size and 0 <= at <= @gaps.size
     invariant drafted.heads == @heads and drafted.starts == @starts and drafted.gaps == @gaps[..at]
     invariant is_draft(drafted, all, reached) and is_cut(own, first, reached)
-    invariant high * half_count <= reached <= (high + 1) * half_count
 
     @starts.push(u32(at))
     last = first + put_codes(codes[first + 1..], edit @gaps, edit at)
@@ -393,14 +378,9 @@ inline fn put_codes(codes: [u32], edit out: [u8], edit at: Int) -> Size {
     and out[..at] == (old out)[..old at] + codes[..result].flat_map(code => code_bytes(code))
 
   for i, code in codes {
-    invariant 0 <= at <= out.size
-      and out[..at] == (old out)[..old at] + codes[..i].flat_map(each_code => code_bytes(each_code))
-
     if code == 0 { return i }
-    spec before = out[..at]
     out.store_le32(at, code)
     at += Int(code >> 24)
-    prove out[..at] == before + code_bytes(code)
   }
 
   codes.size
@@ -433,7 +413,6 @@ pub fn shares(runs: [Run], size: Size) -> List<Share> {
   var found = List<Share>(), low = 0, reached = 0
   if runs.max_by(run => run.pieces.gaps.size) is some(sample) {
     for i, head in sample.pieces.heads {
-      invariant low == (found.last()?.end else 0) and (found.is_empty() or found[0].low == 0)
       invariant low < 1 << 24
         and every later in sample.pieces.heads[i..] { low <= trigram_of(later) }
 
@@ -463,8 +442,6 @@ pub proof fn is_listed(runs: [Run], run: Size, bytes: [u8], stretches: [Stretch]
 
   if stretches.find_where(stretch => stretch.start <= offset < stretch.end) is some(i) {
     next_stretch(bytes, stretches, i)
-    spec at = entries_of(bytes, stretches[..i]).size + offset - stretches[i].start
-    prove runs[run].entries[at] == Entry { trigram, offset }
     prove offsets_of(runs[run].entries, trigram).has(offset)
     prove shifted(offsets_of(runs[run].entries, trigram), runs[run].base)
       .has(runs[run].base + offset)
@@ -625,9 +602,6 @@ inline fn Run.put_piece(
     out.extend(@pieces.gaps[start..end])
   }
 
-  prove has_piece(@pieces, i, @entries)
-  prove out[_list_start..]
-    == (old out)[_list_start..] + leb128.encoding(distance) + @pieces.gaps[start..end]
   proof joins_piece(so_far, head, @pieces.gaps[start..end], @entries, @base)
   @base + last_of(head)
 }

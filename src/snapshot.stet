@@ -40,11 +40,7 @@ pub fn parts_of(folder: Path, take listings: List<Listing>) -> List<Part> {
   claim if succeeds { are_parts_of(result, listings) }
 
   var opened = List<Part>()
-  for at, listing in take listings {
-    invariant are_parts_of(opened, (old listings)[..at])
-
-    opened.push(Part.open(folder, listing))
-  }
+  for listing in take listings { opened.push(Part.open(folder, listing)) }
 
   opened
 }
@@ -69,13 +65,7 @@ pub fn Snapshot.get(self, id: Id) -> List<u8>? {
 
   ids = [id.bytes]
   wanted = segment.Wanted.new(ids)
-  for at, part in @parts {
-    invariant every earlier in @parts[..at] {
-      every ordinal: Size {
-        if is_found(earlier.segment.identity(), id.bytes, ordinal) { earlier.is_masked(ordinal) }
-      }
-    }
-
+  for part in @parts {
     all_found = part.segment.find(wanted)
     found =
       all_found.first_where(each_found => not part.is_masked(each_found.span.first)) else continue
@@ -124,14 +114,6 @@ pub fn Snapshot.narrow(self, query: [u8]) -> Sweep {
 
   is_slow = plans.sum(plan => plan.cost()) >= sweep.parallel_cost
   jobs = @all_jobs(plans, is_slow)
-  prove every at, part in @parts {
-    every document: Document {
-      if has_live(part, document) and document.text.contains(query) {
-        narrowing.may_match(plans[at], document.text)
-          and sweep.reads(jobs[at], at, document.ordinal)
-      }
-    }
-  }
 
   Sweep.new(jobs)
 }

@@ -32,7 +32,6 @@ pub fn jobs_for(parts: [Part], part: Size, spans: [Span], job_cost: Size) -> Lis
 
   var jobs = List<Job>(), first = 0, cost = 0
   for i, span in spans {
-    invariant 0 <= first <= i and (i < spans.size or first == i)
     invariant every ordinal: Size {
       if reaches(spans[..first], ordinal) { reads(jobs, part, ordinal) }
     }

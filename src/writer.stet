@@ -187,9 +187,6 @@ fn Change.mask(edit self, pile: Pile, items: [Item]) -> List<Item> {
 
   latest = pile.latest(items)
   latest_ids = latest.map(item => pile.id(item))
-  prove if piles.have_no_zero(ids) {
-    every id in ids { latest_ids.any(other => other == id) }
-  }
 
   wanted = Wanted.new(latest_ids)
   mask_listed(@folder, edit @manifest, wanted)
@@ -268,7 +265,6 @@ fn mask_spilled(edit spills: List<Part>, wanted: Wanted) {
   }
 
   for at, found in all_found {
-    invariant spills.size == old spills.size
     invariant every i, was in old spills {
       adds_masks(was.listing, spills[i].listing, if i < at { all_found[i] } else { [] })
     }

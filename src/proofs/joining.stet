@@ -10,10 +10,7 @@ proof fn shift_keeps_gaps(offsets: [Size], previous: Size, base: Base) {
   claim encoding(shifted(offsets, base), base + previous) == encoding(offsets, previous)
   decreases offsets.size
 
-  if offsets.first() is some(first) {
-    shift_keeps_gaps(offsets[1..], first, base)
-    prove shifted(offsets, base)[1..] == shifted(offsets[1..], base)
-  }
+  if offsets.first() is some(first) { shift_keeps_gaps(offsets[1..], first, base) }
 }
 
 proof fn encodings_join(a: [Size], b: [Size], previous: Size) {
@@ -33,8 +30,6 @@ proof fn joins_piece(so_far: [Size], head: u64, gaps: [u8], entries: [Entry], ba
   claim ascends(all) and all.last() == base + last_of(head)
   claim encoding(all, 0) == encoding(so_far, 0) + leb128.encoding(distance) + gaps
 
-  prove offsets.size > 0 and every offset in offsets { offset < window_size }
-  prove ascends(shifted(offsets, base))
   shift_keeps_gaps(offsets[1..], offsets[0], base)
   prove shifted(offsets, base)[1..] == shifted(offsets[1..], base)
   encodings_join(so_far, shifted(offsets, base), 0)
@@ -78,9 +73,6 @@ proof fn one_more_key(keys: [u64], runs: [Run], share: Share, key: u64) {
   require are_gathered(keys, runs, share, run_number_of(key), index_of(key)),
     is_key(key, runs, share)
   claim are_gathered(keys + [key], runs, share, run_number_of(key), index_of(key) + 1)
-
-  prove (keys + [key])[keys.size] == key
-    and has_key(keys + [key], trigram_of(key), run_number_of(key))
 }
 
 spec fn is_below(a: u64, b: u64) -> Bool {
@@ -101,35 +93,15 @@ spec fn are_keys(keys: [u64], runs: [Run], share: Share) -> Bool {
     }
 }
 
-proof fn key_order(a: u64, b: u64, runs: [Run], share: Share) {
-  require a < b, is_key(a, runs, share), is_key(b, runs, share)
-  claim is_below(a, b)
-
-  prove is_below(a, b)
-    or (trigram_of(a) == trigram_of(b)
-      and run_number_of(a) == run_number_of(b)
-      and index_of(a) < index_of(b))
-  prove heads_ascend(runs[run_number_of(a)].pieces.heads)
-}
-
 proof fn sorted_keys(gathered: [u64], keys: [u64], runs: [Run], share: Share) {
   require are_gathered(gathered, runs, share, runs.size, 0), is_permutation(keys, gathered)
   require every i in 1..keys.size { keys[i - 1] <= keys[i] }
   claim are_keys(keys, runs, share)
 
   prove every key in keys { is_key(key, runs, share) }
-  prove every j in 0..keys.size {
-    every i in 0..j { keys[i] != keys[j] }
-  }
 
   prove every j in 0..keys.size {
     every i in 0..j { keys[i] < keys[j] }
-  }
-
-  prove every j in 0..keys.size {
-    every i in 0..j { is_below(keys[i], keys[j]) }
-  } by {
-    key_order(keys[i], keys[j], runs, share)
   }
 }
 
@@ -148,17 +120,8 @@ proof fn none_between(keys: [u64], runs: [Run], share: Share, trigram: Int, from
   if from < to {
     none_between(keys, runs, share, trigram, from, to - 1)
     spec run = runs[to - 1]
-    prove not has_key(keys, trigram, to - 1)
     prove not has_head(run.pieces.heads, trigram)
-    filter_none(run.entries, entry => entry.trigram == trigram)
-    one_more_run(runs, to - 1, trigram)
   }
-}
-
-proof fn one_more_run(runs: [Run], n: Int, trigram: Int) {
-  require 0 <= n < runs.size
-  claim listed(runs[..n + 1], trigram)
-    == listed(runs[..n], trigram) + shifted(offsets_of(runs[n].entries, trigram), runs[n].base)
 }
 
 // Whether a list starts with `keys[k]`, or they've all ended.
@@ -179,6 +142,5 @@ proof fn around_key(keys: [u64], k: Int, runs: [Run], share: Share) {
   claim if is_first(keys, k + 1) { listed(runs, trigram) == listed(runs[..n + 1], trigram) }
 
   none_between(keys, runs, share, trigram, from, n)
-  one_more_run(runs, n, trigram)
   if is_first(keys, k + 1) { none_between(keys, runs, share, trigram, n + 1, runs.size) }
 }

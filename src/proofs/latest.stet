@@ -89,17 +89,12 @@ proof fn starts_sorting(ids: [List<u8>], bits: IndexBits, keys: [u64], ties: [Ti
   claim is_sorting(ids, bits, keys, ties) and is_picking(ids, bits, keys, done_below(ties, ids), [])
 
   prove every i in 0..keys.size { index_of(keys[i], bits) == i }
-  prove every i in 0..keys.size { has_index(keys, bits, 0, keys.size, i) }
 }
 
 proof fn ended_ids_are_equal(a: [u8], b: [u8], depth: Int) {
   require every byte in a { byte != 0 }, every byte in b { byte != 0 }
   require depth > 0, agree(a, b, depth), byte_at(a, depth - 1) == 0
   claim a == b
-
-  prove byte_at(b, depth - 1) == 0 and a.size < depth and b.size < depth
-  prove byte_at(a, a.size) == byte_at(b, a.size) and byte_at(a, b.size) == byte_at(b, b.size)
-  prove every at in 0..a.size { byte_at(a, at) == byte_at(b, at) }
 }
 
 proof fn settles(ids: [List<u8>], bits: IndexBits, keys: [u64], ties: [Tie], picked: [Size]) {
@@ -123,24 +118,6 @@ proof fn settles(ids: [List<u8>], bits: IndexBits, keys: [u64], ties: [Tie], pic
       ended_ids_are_equal(id_for(ids, bits, keys[tie.low]), id_for(ids, bits, keys[p]), tie.depth)
     }
   }
-
-  picks(ids, bits, keys, tie, picked)
-}
-
-proof fn picks(ids: [List<u8>], bits: IndexBits, keys: [u64], tie: Tie, picked: [Size]) {
-  require is_tie(ids, bits, keys, tie), is_picking(ids, bits, keys, tie.low, picked)
-  require every p in tie.low..tie.high {
-    id_for(ids, bits, keys[p]) == id_for(ids, bits, keys[tie.low])
-  }
-
-  spec last = index_of(keys[tie.high - 1], bits)
-  claim is_picking(ids, bits, keys, tie.high, picked + [last])
-
-  prove last < ids.size and ids[last] == id_for(ids, bits, keys[tie.high - 1])
-  prove every i in picked { ids[i] < ids[last] }
-  prove every later in last + 1..ids.size { ids[later] != ids[last] }
-  prove (picked + [last])[picked.size] == last
-  prove are_last(picked + [last], ids)
 }
 
 proof fn keeps_top_bytes(word: u64, key: u64, bits: IndexBits, made: u64) {
@@ -195,19 +172,6 @@ proof fn sorts_keys(
   }
 
   claim are_resorted(ids, bits, depth, before, keys)
-
-  prove every key in keys { loaded.has(key) }
-  prove every p in 0..before.size { keys.has(loaded[p]) }
-
-  if have_distinct_indexes(before, bits) {
-    prove every q in 0..loaded.size {
-      every p in 0..q { loaded[p] != loaded[q] }
-    }
-
-    prove every q in 0..keys.size {
-      every p in 0..q { keys[p] != keys[q] }
-    }
-  }
 }
 
 spec fn is_sorted_tie(ids: [List<u8>], bits: IndexBits, keys: [u64], tie: Tie) -> Bool {
@@ -236,13 +200,7 @@ proof fn resorted(
   claim is_sorting(ids, bits, keys, rest) and done_below(rest, ids) == tie.high
   claim is_sorted_tie(ids, bits, keys, tie) and is_picking(ids, bits, keys, tie.low, picked)
 
-  prove is_tie(ids, bits, before, tie)
-  prove every t, other in rest { is_tie(ids, bits, keys, other) } by {
-    prove is_tie(ids, bits, before, ties[t]) and tie.high <= other.low
-  }
-
   stays_group(ids, bits, before, keys, tie)
-  stays_picking(ids, bits, before, keys, tie, picked)
 }
 
 spec fn have_same_indexes(a: [u64], b: [u64], bits: IndexBits, tie: Tie) -> Bool {
@@ -266,27 +224,7 @@ proof fn stays_group(ids: [List<u8>], bits: IndexBits, before: [u64], keys: [u64
 
   claim is_sorted_tie(ids, bits, keys, tie) and have_same_indexes(before, keys, bits, tie)
 
-  prove have_distinct_indexes(own_before, bits)
-  prove every p in tie.low..tie.high {
-    keys[p] == own[p - tie.low] and before[p] == own_before[p - tie.low]
-  }
-
-  prove have_same_indexes(before, keys, bits, tie)
   prove is_group(ids, bits, keys, tie)
-}
-
-proof fn stays_picking(
-  ids: [List<u8>],
-  bits: IndexBits,
-  before: [u64],
-  keys: [u64],
-  tie: Tie,
-  picked: [Size],
-) {
-  require tie.low < tie.high,
-    have_same_indexes(before, keys, bits, tie),
-    is_picking(ids, bits, before, tie.low, picked)
-  claim is_picking(ids, bits, keys, tie.low, picked)
 }
 
 // The keys from `low` up to `end` have the same bytes, and the next one's differ.
@@ -319,9 +257,6 @@ proof fn is_lower(a: [u8], b: [u8], at: Int) {
   require at >= 0, every byte in a { byte != 0 }, agree(a, b, at), byte_at(a, at) < byte_at(b, at)
   require every byte in b { byte != 0 }
   claim a < b
-
-  prove at < b.size and (at == 0 or byte_at(a, at - 1) == byte_at(b, at - 1)) and at <= a.size
-  prove every k in 0..at { a[k] == b[k] } by { prove byte_at(a, k) == byte_at(b, k) }
 }
 
 proof fn compares_keys(ids: [List<u8>], bits: IndexBits, depth: Size, a: u64, b: u64) {
@@ -337,9 +272,6 @@ proof fn compares_keys(ids: [List<u8>], bits: IndexBits, depth: Size, a: u64, b:
   claim if a >> bits < b >> bits { x < y }
 
   compares_bytes(a, b, bits)
-  prove every at in depth..depth + 8 - bits / 8 {
-    byte_at(x, at) == top_byte(a, at - depth) and byte_at(y, at) == top_byte(b, at - depth)
-  }
 
   if a >> bits < b >> bits { is_lower(x, y, depth + first_difference(a, b)) }
 }
@@ -358,16 +290,11 @@ proof fn is_deeper_tie(ids: [List<u8>], bits: IndexBits, keys: [u64], tie: Tie, 
     }
   } by {
     compares_bytes(keys[p], keys[q], bits)
-    compares_keys(ids, bits, tie.depth, keys[p], keys[q])
   }
 
   prove every p in deeper.low..deeper.high {
     every q in deeper.high..tie.high { id_for(ids, bits, keys[p]) < id_for(ids, bits, keys[q]) }
   } by {
-    compares_bytes(keys[deeper.high - 1], keys[deeper.high], bits)
-    compares_bytes(keys[deeper.high], keys[q], bits)
     compares_keys(ids, bits, tie.depth, keys[p], keys[q])
   }
-
-  compares_bytes(keys[deeper.low], 0, bits)
 }

@@ -27,26 +27,11 @@ spec fn has_none(bytes: [u8], query: [u8], first: Int, end: Int) -> Bool {
   every at in first..end { not appears_at(bytes, query, at) }
 }
 
-proof fn none_in_text(bytes: [u8], size: Size, query: [u8], first: Int, end: Int) {
-  require size <= bytes.size, has_none(bytes, query, first, end)
-  claim has_none(bytes[..size], query, first, if end + query.size > size { size } else { end })
-
-  prove every at in first..size {
-    if appears_at(bytes[..size], query, at) { appears_at(bytes, query, at) }
-  }
-}
-
 // A match can't reach in from an earlier line, since it has no line feed.
 proof fn unmatched(bytes: [u8], size: Size, query: [u8], first: Size, end: Size) {
   require first < size <= bytes.size, query.size > 0, not query.has('\n')
   require first == 0 or bytes[first - 1] == '\n', has_none(bytes[..size], query, first, end)
   claim every i in first..end { not is_matched(bytes[..size], query, i) }
-
-  prove every at in 0..first {
-    if first < at + query.size { not appears_at(bytes[..size], query, at) }
-  } by {
-    prove query[first - 1 - at] != '\n'
-  }
 }
 
 proof fn no_feeds(bytes: [u8], first: Size, end: Int) {
@@ -54,21 +39,12 @@ proof fn no_feeds(bytes: [u8], first: Size, end: Int) {
   claim feeds_before(bytes, end) == feeds_before(bytes, first)
 }
 
-proof fn next_place(bytes: [u8], size: Size, line: Line) {
-  require size <= bytes.size, is_line(bytes[..size], line)
-  claim line.end == size or feeds_before(bytes, line.end + 1) == feeds_before(bytes, line.start) + 1
-
-  no_feeds(bytes, line.start, line.end)
-}
-
 proof fn counts_feeds(mask: u64, bytes: [u8], at: Size, count: Int) {
   require marks_feeds(mask, bytes, at, 0, count)
   claim feeds_before(bytes, at + count) == feeds_before(bytes, at) + mask.count_ones()
   decreases count
 
-  if count == 0 {
-    highest_bit(mask)
-  } else {
+  if count > 0 {
     without_bit(mask, count - 1)
     counts_feeds(mask & ~(u64(1) <<% (count - 1)), bytes, at, count - 1)
   }

@@ -77,10 +77,8 @@ proof fn rest_is_right(bytes: [u8], at: Int, limit: Size) {
   if at < bytes.size {
     next_gap(bytes, at)
     size = leb128.end(bytes[at..], 0)
-    prove (ended(bytes, at).last() else 0) == total(bytes, at)
     if size > 0 {
       total_grows(bytes, at + size, bytes.size)
-      prove bytes[at..][size..] == bytes[at + size..]
       if total(bytes, at + size) < limit { rest_is_right(bytes, at + size, limit) }
     }
   }
@@ -133,10 +131,4 @@ proof fn same_verdicts(starts: [Size], found: [Size], later: [Size], offset: Siz
   require ascends(found + later)
   require every start in starts { found.size > 0 and start + offset <= found[found.size - 1] }
   claim confirmed(starts, found + later, offset) == confirmed(starts, found, offset)
-
-  filter_same(
-    starts,
-    start => (found + later).any(position => position == start + offset),
-    start => found.any(position => position == start + offset),
-  )
 }

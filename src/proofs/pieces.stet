@@ -58,37 +58,6 @@ proof fn one_more_piece(pieces: Pieces, next: Pieces, all: [Entry], head: u64, g
   require next.starts.size == pieces.starts.size + 1, pieces.starts.is_prefix_of(next.starts)
   require next.starts[pieces.starts.size] == pieces.gaps.size
   claim is_draft(next, all, trigram_of(head) + 1)
-
-  prove every i in 0..pieces.heads.size { has_piece(next, i, all) } by {
-    same_piece(pieces, next, all, i)
-  }
-
-  prove next.gaps[pieces.gaps.size..next.gaps.size] == gaps
-  prove has_piece(next, pieces.heads.size, all)
-  prove next.heads[pieces.heads.size] == head and has_head(next.heads, trigram_of(head))
-}
-
-proof fn same_piece(pieces: Pieces, next: Pieces, all: [Entry], i: Int) {
-  require has_piece(pieces, i, all), pieces.starts.size < next.starts.size
-  require pieces.heads.is_prefix_of(next.heads), pieces.gaps.is_prefix_of(next.gaps)
-  require pieces.starts.is_prefix_of(next.starts),
-    next.starts[pieces.starts.size] == pieces.gaps.size
-  claim has_piece(next, i, all)
-
-  spec start = pieces.starts[i]
-  prove next.gaps[start..next.starts[i + 1]] == pieces.gaps[start..next.starts[i + 1]]
-}
-
-proof fn closed(pieces: Pieces, next: Pieces, all: [Entry]) {
-  require is_draft(pieces, all, 1 << 24), pieces.starts.size < next.starts.size
-  require pieces.heads == next.heads, pieces.gaps.is_prefix_of(next.gaps)
-  require pieces.starts.is_prefix_of(next.starts),
-    next.starts[pieces.starts.size] == pieces.gaps.size
-  claim has_pieces(next, all, 1 << 24)
-
-  prove every i in 0..pieces.heads.size { has_piece(next, i, all) } by {
-    same_piece(pieces, next, all, i)
-  }
 }
 
 spec fn offsets_ascend(entries: [Entry]) -> Bool {
@@ -109,7 +78,6 @@ proof fn entries_ascend(bytes: [u8], stretches: [Stretch]) {
   if stretches.last() is some(last) {
     spec earlier = stretches[..stretches.size - 1]
     entries_ascend(bytes, earlier)
-    prove entries_of(bytes, stretches) == entries_of(bytes, earlier) + entries_in(bytes, last)
   }
 }
 
@@ -139,11 +107,7 @@ proof fn low_buckets_are_ordered(all: [Entry], end: Int) {
   claim every entry in low_buckets(all, end) { key_of(entry, :low) < end }
   decreases end
 
-  if end > 0 {
-    low_buckets_are_ordered(all, end - 1)
-    prove offsets_ascend(bucket(all, :low, end - 1))
-    prove every entry in bucket(all, :low, end - 1) { key_of(entry, :low) == end - 1 }
-  }
+  if end > 0 { low_buckets_are_ordered(all, end - 1) }
 }
 
 proof fn in_one_bucket(all: [Entry], half: Half, key: Int, trigram: Trigram) {
@@ -204,10 +168,7 @@ proof fn skip_to(
   claim is_draft(pieces, all, to)
 
   prove every entry in all { not (from <= entry.trigram < to) } by {
-    if from <= entry.trigram < to {
-      filter_none(own, other => other.trigram == entry.trigram)
-      prove with_trigram(all, entry.trigram).size > 0
-    }
+    if from <= entry.trigram < to { prove with_trigram(all, entry.trigram).size > 0 }
   }
 }
 
@@ -230,7 +191,6 @@ spec fn code_bytes(code: u32) -> [u8] {
 proof fn spells_gap(code: u32, gap: Int) {
   require 0 <= gap < window_size, code == code_for(gap)
   claim code_bytes(code) == leb128.encoding(gap) by {
-    unfold leb128.encoding(gap) 3
     if gap < 0x80 {} else if gap < 0x4000 {} else {}
   }
 }
@@ -275,8 +235,6 @@ proof fn codes_make_piece(
   claim is_piece(head, codes[first + 1..last + 1].flat_map(code => code_bytes(code)), all)
 
   prove every k in first..last + 1 { own[k].trigram == trigram }
-  prove last + 1 == own.size or own[last + 1].trigram > trigram
-  prove is_cut(own, first, trigram) and is_cut(own, last + 1, trigram + 1)
   between_cuts(own, first, last + 1, trigram)
   spec offsets = offsets_of(all, trigram)
   prove offsets.size == last + 1 - first
@@ -290,6 +248,4 @@ proof fn between_cuts(own: [Entry], start: Int, end: Int, trigram: Int) {
 
   filter_none(own[..start], entry => entry.trigram == trigram)
   filter_all(own[start..end], entry => entry.trigram == trigram)
-  filter_none(own[end..], entry => entry.trigram == trigram)
-  prove own == own[..start] + own[start..end] + own[end..]
 }

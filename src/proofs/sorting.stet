@@ -41,21 +41,11 @@ proof fn next_stretch(bytes: [u8], stretches: [Stretch], i: Int) {
   claim has_stretch(all, before.size, bytes, stretches[i])
   claim before == all[..before.size] and entries_of(bytes, stretches[..i + 1]) == all[..end]
 
-  prove entries_of(bytes, stretches[..i + 1]) == before + entries_in(bytes, stretches[i])
   prove all == entries_of(bytes, stretches[..i + 1]) + entries_of(bytes, stretches[i + 1..])
 }
 
 spec fn is_counted(entries: [Entry], half: Half, counts: Counts) -> Bool {
   every key in 0..half_count { counts[key] == bucket(entries, half, key).size }
-}
-
-proof fn one_more_counted(all: [Entry], done: Int, half: Half) {
-  require 0 <= done < all.size
-  claim every key in 0..half_count {
-    bucket(all[..done + 1], half, key)
-      == bucket(all[..done], half, key)
-        + if key == key_of(all[done], half) { [all[done]] } else { [] }
-  }
 }
 
 proof fn next_bucket(all: [Entry], half: Half, key: Int) {
@@ -67,10 +57,6 @@ proof fn stays_in_bucket(all: [Entry], done: Int, half: Half, key: Int, later: I
   require 0 <= done <= all.size, key < later
   claim count_below(all, half, key) + bucket(all[..done], half, key).size
     <= count_below(all, half, later)
-
-  next_bucket(all, half, key)
-  prove bucket(all, half, key) == bucket(all[..done], half, key) + bucket(all[done..], half, key)
-  prove count_below(all, half, key + 1) <= count_below(all, half, later)
 }
 
 // `out` has these entries from `start` up to `end`.
@@ -113,7 +99,6 @@ proof fn one_more_dealt(
 
   claim is_dealing(all, done + 1, half, new_next, new_out)
 
-  one_more_counted(all, done, half)
   prove every key in 0..half_count {
     holds(
       new_out,
@@ -125,20 +110,12 @@ proof fn one_more_dealt(
   } by {
     if key < own { stays_in_bucket(all, done, half, key, own) }
     if own < key { stays_in_bucket(all, done + 1, half, own, key) }
-    prove holds(out, count_below(all, half, key), next[key], bucket(all[..done], half, key), half)
-    prove next[own] == count_below(all, half, own) + bucket(all[..done], half, own).size
-    cases key == own
   }
 }
 
 proof fn all_dealt(all: [Entry], half: Half, ends: Counts, out: [u32]) {
   require is_dealing(all, all.size, half, ends, out)
   claim is_dealt(all, half, ends, out)
-
-  prove all[..all.size] == all
-  prove every key in 0..half_count { ends[key] == count_below(all, half, key + 1) } by {
-    next_bucket(all, half, key)
-  }
 }
 
 // The buckets of the low halves below `end`, one after the other.
@@ -179,14 +156,5 @@ proof fn same_counts(all: [Entry], end: Int, high: Int) {
     == all.count(entry => key_of(entry, :low) < end and key_of(entry, :high) < high)
   decreases end
 
-  if end > 0 {
-    same_counts(all, end - 1, high)
-    counts_split(all, end - 1, high)
-  }
-}
-
-proof fn counts_split(all: [Entry], low: Int, high: Int) {
-  claim all.count(entry => key_of(entry, :low) < low + 1 and key_of(entry, :high) < high)
-    == all.count(entry => key_of(entry, :low) < low and key_of(entry, :high) < high)
-      + count_below(bucket(all, :low, low), :high, high)
+  if end > 0 { same_counts(all, end - 1, high) }
 }
