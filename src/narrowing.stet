@@ -55,6 +55,9 @@ pub fn plan(sealed: Segment, query: [u8]) -> Plan {
 // A longer list would take more time than it could save. That comes sooner if there's only one
 // piece, since no other list thins it out.
 fn longest_list(position_count: Size, query_size: Size) -> Size {
+  // A piece is never too common to use if it fills only this much of the segment.
+  claim result * 256 > position_count and (query_size <= 3 or result * 64 > position_count)
+
   1000 + position_count / (if query_size <= 3 { 256 } else { 64 })
 }
 

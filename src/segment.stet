@@ -13,7 +13,7 @@ import ./live_documents { Live }
 import ./manifest
 import ./piles { Item, Pile }
 import ./places { Entries, Found, ListPlace, Reach, Span, Stored }
-import ./positions { ascends }
+import ./positions { ascends, decoding }
 import ./records
 import ./sealed_file { Identity, SealedFile, no_stamp }
 import ./sealing
@@ -216,7 +216,15 @@ pub fn Segment.intersect(
   offset: Size,
 ) -> List<Size> {
   proved require ascends(starts)
-  claim if succeeds { ascends(result) }
+  claim if succeeds {
+    ascends(result)
+      and any Segment.read_list(_, asked) returned read {
+        asked == list
+          and decoding(read.0, [], read.1) is some(listed)
+          and result == list_scan.confirmed(starts, listed, offset)
+      }
+  }
+
   claim every document: Document {
     if succeeds and is_in_lists(self, document) {
       every at in 0..document.text.size - offset {

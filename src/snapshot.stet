@@ -6,7 +6,7 @@ import ./indexed { Document, is_found, is_indexed }
 import ./manifest { Listing }
 import ./narrowing { Plan }
 import ./parts { Part }
-import ./segment
+import ./segment { Segment }
 import ./sweep { Sweep }
 
 // Later changes don't affect a snapshot. A sealed file never changes, and one that's open can still
@@ -41,7 +41,6 @@ pub fn parts_of(folder: Path, take listings: List<Listing>) -> List<Part> {
 
   var opened = List<Part>()
   for listing in take listings { opened.push(Part.open(folder, listing)) }
-
   opened
 }
 
@@ -54,6 +53,15 @@ spec fn are_parts_of(opened: [Part], listings: [Listing]) -> Bool {
 
 // Returns the text of the live document that has this id.
 pub fn Snapshot.get(self, id: Id) -> List<u8>? {
+  // It only reads a document that its segment found under this id.
+  claim before Part.each_live(part, spans, _) {
+    any Segment.find(asked, wanted) returned all_found {
+      identical(asked, part.segment) and wanted.ids == [id.bytes] and every span in spans {
+        any found in all_found { found.span == span }
+      }
+    }
+  }
+
   // It only says that there's none if no segment has a live one.
   claim every part in @parts {
     every ordinal: Size {
@@ -113,9 +121,7 @@ pub fn Snapshot.narrow(self, query: [u8]) -> Sweep {
   }
 
   is_slow = plans.sum(plan => plan.cost()) >= sweep.parallel_cost
-  jobs = @all_jobs(plans, is_slow)
-
-  Sweep.new(jobs)
+  Sweep.new(@all_jobs(plans, is_slow))
 }
 
 fn Snapshot.all_jobs(self, plans: [Plan], is_slow: Bool) -> List<List<sweep.Job>> {
