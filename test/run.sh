@@ -28,3 +28,14 @@ printf 'a\t1\tcaf\351\000\nb\t1\tcaf\351\000\n' | cmp - out
 expect_exit 0 "$PROGRAM" index remove a
 expect_exit 1 "$PROGRAM" index get a
 expect_exit 2 "$PROGRAM" missing get a
+
+# Two indexes never give their segments the same stamp.
+for name in ours theirs; do
+  expect_exit 0 "$PROGRAM" $name init
+  yes "$name" | head -c 2048 | "$PROGRAM" $name put $name
+done
+
+cp theirs/1.segment ours/1.segment
+expect_exit 2 "$PROGRAM" ours search theirs
+expect_exit 2 "$PROGRAM" ours get ours
+grep -q 'ours/1.segment is damaged' err
