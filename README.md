@@ -28,7 +28,7 @@ run of punctuation. It's a segmented trigram index that keeps its data in a fold
 | `search [--ids] QUERY` | Prints each matching line after its id and number, with tabs between, in the order of the ids |
 | `explain QUERY` | Shows each segment's chosen pieces, with their offsets in the query and their counts |
 | `status` | Lists the segments, with their live and masked documents |
-| `merge` | Drops the masked documents, and joins the small segments |
+| `merge` | Drops the masked documents, joins the small segments, and seals an earlier release's again |
 
 With no FILE, it reads standard input. Put `--` before a query or an id that could be an option. The
 exit code is 1 if `search` or `get` found nothing, and 2 for an error.
@@ -48,9 +48,10 @@ if there's much of it (src/sweep.stet). A query of one or two bytes uses all the
 with it. A piece that fills more than about a 64th of a segment isn't used, or a 256th if it's the
 whole query, and a segment that's left with none is scanned.
 
-An index that the first release wrote still opens, and its segments take the new layout as they're
-merged. Until then its searches take two or three times as long. Once an index has been changed, the
-first release may no longer open it.
+An index that an earlier release wrote still opens. Run `merge` on it once, which seals all of its
+segments again. Until then they have no stamps, so one that's copied in from another old index can go
+unnoticed, and searching the first release's takes two or three times as long. Once an index has been
+changed, an earlier release may no longer open it.
 
 ## Speed
 On four cores, with 500,000 comments and 60,000 patches (303 MB, which make an index of 930 MB):
@@ -67,33 +68,60 @@ built in memory, and random bytes are the worst case: 32 MB of them took 820 MB.
 that finds a huge document holds two copies of it.
 
 ## What's proved
-- Of the counts that it's given, the chooser of the first four pieces takes the rarest. It leaves a
-  piece out only if it has four, or if that piece is at least 256 times as common as the rarest.
-- Wherever one to three bytes occur, even at a document's end, the trigram there is in the range
-  that's looked up for them.
-- Masking a document masks no other and brings none back. A search or a merge passes over each
-  document whose ordinal is masked.
-- A change saves the manifest at most once, and succeeds only if it has. A segment is removed only if
-  the manifest that was last read doesn't list it.
+These are about the code that the program runs, and about calls that finish. No one claim says that
+a whole search equals a scan. `stet prove --list-claims` lists them all.
 
-These are proved of plain versions. The program mostly runs faster ones, which are only tested
-against them:
+**Position lists** (src/runs.stet, src/list_scan.stet)
+- The runs that are made from some stretches of text join into one list for each trigram there, with
+  exactly its positions, in order. Cutting the documents into stretches, and writing the lists and
+  their dictionary to the file, are only tested.
+- A list reads back as those positions. An intersection keeps exactly the starts at the right
+  distance, and is only ever given ascending lists.
+
+**Searching** (src/snapshot.stet, src/narrowing.stet, src/lines.stet, src/line_scan.stet)
+- Narrowing never drops a live document that has the query, however short that is: one of the
+  search's jobs covers it. This takes as given that the segment's dictionary, lists and table of
+  documents tell the truth about it (src/indexed.stet), which is only tested. So is running the jobs.
+- Each segment is narrowed by a plan that was made from the counts that it gave itself. The first
+  four pieces are the rarest. Another is left out only if there are four, if it's at least 256 times
+  as common as the rarest, or if it fills more of the segment than the share given above. Further
+  pieces are the rarest that share at most a byte with the others. That the saved counts are true,
+  and when the later pieces are added or skipped, are only tested.
 - In a document, the lines that are picked are exactly those with a byte of a match. Each is whole,
-  comes once and has the right number. A query of 1 to 64 bytes with no line feed takes the faster
-  version (src/line_scan.stet).
-- A compressed list reads back as the positions that were added to it, and an intersection of
-  ascending lists keeps exactly the starts at the right distance. Lists are really made by
-  src/runs.stet, and read and intersected by src/list_scan.stet.
+  comes once and has the right number. That's proved of both the quick scan and the plain one.
+
+**Edits and removals** (src/writer.stet, src/piles.stet, src/parts.stet, src/manifest.stet)
+- Of the puts and removals that are handled together, the last about each id is kept. That relies on
+  an id having no zero byte, which is checked as it's read.
+- For each of those ids, every segment and every spill is asked, and what it finds is masked there.
+  Nothing else is. That a segment finds the ids that it has, and cutting a large batch into spills,
+  are only tested.
+- No change to a manifest unmasks a document of a listed segment. Masks come back the same from the
+  two forms that they're saved in. Writing those as bytes is only tested.
+- A reader takes all of its segments and masks from one manifest. A search, a `get` and a merge read
+  documents only through `Part.each_live`, which leaves out those that their own segment masks.
+- `get` reads only a document that was found under its id, and says that there's none only if all
+  that were found are masked.
+
+**Saving** (src/writer.stet, src/main.stet)
+- A change saves the manifest at most once, and succeeds only if it has. It never seals a segment
+  under a listed number. A segment is removed only if the manifest that was last read doesn't list it.
 
 ## What's only tested
-- That a whole search equals a scan. Collecting the positions, the segment's layout, the further
-  pieces, finding the old forms to mask, saving the masks, merging and printing aren't proved. They're
-  compared with a plain scan on generated changes, and on full-size segments by test/large.py.
-- That the quick reader of a batch's lines agrees with the general JSON decoder.
+- That a whole search equals a scan, and that a merge changes no answer. Besides the steps named
+  above, putting the results in order and printing them aren't proved. They're compared with a plain
+  scan on generated changes, and on full-size segments by test/large.py.
 - That a change is whole or absent after a kill, a power cut or a failing disk, and that commands can
-  run at the same time. These are simulated at each file operation, on small indexes.
-- That the first release's files are read rightly.
+  run at the same time. These are simulated at each file operation, on small indexes and on one that's
+  large enough for its merges and batches to be streamed. test/killed.py also kills the built program
+  during large changes, with searches beside it.
+- That damage gives an error or the right answer, for changed bytes, cut files and segments from
+  another index.
+- That the quick reader of a batch's lines agrees with the general JSON decoder.
+- That the files of both earlier releases are read rightly.
 
 ## What's checked as it runs
-- The manifest and each part that's read from a segment have to match their checksums.
-- A search or a merge stops if it meets two live forms of one document.
+- The manifest and each part that's read from a segment have to match their checksums. A segment's
+  have 32 bits, and start from its number and a random stamp that the manifest keeps.
+- A search or a merge stops if two segments give it live forms of one document.
+- Sealing stops if the stretches or the runs that it joins are out of order.

@@ -1,6 +1,6 @@
-// What the proofs about narrowing take as given: that a segment's files tell the truth about one of
-// its documents. Each of these is about the answers that the segment has given so far.
-// src/segment.tests checks them on real segments.
+// What the proofs about narrowing and masking take as given: that a segment's files tell the truth
+// about one of its documents. Each of these is about the answers that the segment has given so far.
+// src/segment.tests checks the same of real segments.
 import ./places { Entries, Found, ListPlace, Span }
 import ./positions { decoding }
 import ./sealed_file { Identity }

@@ -1,5 +1,6 @@
 // Lists of positions in a segment's text: how they're compressed, and how they're intersected.
-// These are the plain versions, which src/runs.stet and src/list_scan.stet are compared with.
+// These are the plain versions, and the terms that src/runs.stet and src/list_scan.stet are proved
+// in.
 import leb128
 
 // Positions in ascending order. Each is stored as a varint of its distance from the one before.
