@@ -112,9 +112,9 @@ a whole search equals a scan. `stet prove --list-claims` lists them all.
   above, putting the results in order and printing them aren't proved. They're compared with a plain
   scan on generated changes, and on full-size segments by test/large.py.
 - That a change is whole or absent after a kill, a power cut or a failing disk, and that commands can
-  run at the same time. These are simulated at each file operation, on small indexes and on one that's
-  large enough for its merges and batches to be streamed. test/killed.py also kills the built program
-  during large changes, with searches beside it.
+  run at the same time. These are simulated at each file operation on small indexes, with and without
+  the streamed merge, and at a sample of them on an index that's large enough to stream by itself.
+  test/killed.py also kills the built program during large changes, with searches beside it.
 - That damage gives an error or the right answer, for changed bytes, cut files and segments from
   another index.
 - That the quick reader of a batch's lines agrees with the general JSON decoder.

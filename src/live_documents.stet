@@ -20,8 +20,7 @@ pub fn Live.of(sources: Snapshot, segment_size: Size) -> Live {
 
 pub fn Live.empty() -> Live { Live.of(Snapshot { parts: [] }, 0) }
 
-// Whether they're too few to be worth starting the other cores for.
-pub fn Live.is_few(self) -> Bool { @unread.cost() < sweep.parallel_cost }
+pub fn Live.cost(self) -> Int { @unread.cost() }
 
 pub fn Live.take_all(edit self, sources: Snapshot) -> Pile {
   while not @unread.is_done() { @read_more(sources) }

@@ -15,6 +15,7 @@ import ./sealed_file { Identity }
 import ./sealing
 import ./segment { Segment, Wanted }
 import ./snapshot { Snapshot }
+import ./sweep
 
 pub data ManifestLost { folder: Text }
 
@@ -109,7 +110,8 @@ pub type Change {
   manifest: Manifest,
   pending: Pile = Pile {},  // the puts and removals that are only in memory, in order
   spills: List<Part> = [],
-  unsynced: segment.Unsynced? = none,  // the last segment that it has sealed
+  unsynced: segment.Unsynced? = none,              // the last segment that it has sealed
+  pub streaming_cost: Size = sweep.parallel_cost,  // fewer documents aren't worth the other cores
 }
 
 // Each is an open file.
@@ -296,7 +298,7 @@ fn Change.rewrite(edit self, listings: List<Listing>) {
 fn Change.seal_all(edit self, take parts: List<Part>) {
   sources = Snapshot { parts }
   var live = Live.of(sources, @manifest.segment_size)
-  if live.is_few() {
+  if live.cost() < @streaming_cost {
     var pile = live.take_all(sources)
     pile.take_full(@manifest.segment_size, (full, items) => @seal(full, items))
     return @seal(pile, pile.items)
