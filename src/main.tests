@@ -370,6 +370,32 @@ test "a segment whose end is from another index gives an error or the right answ
   })
 }
 
+test "a change removes no segment on the word of a manifest that doesn't fit the folder"
+    with scenarios {
+  change = each("i put c edit", "i remove a", "i apply", "i merge")
+  (wrong, refusal) = each(
+    ("before_merge", `"i/2.segment": no such file or folder`),
+    ("j/manifest", "i/1.segment is damaged"),
+  )
+
+  with_index("--segment-size 1000", () => {
+    write_file("edit", "new form")
+    expect output("j init --segment-size 1000") == "" and output("j put z edit") == ""
+    store("full", "x".repeat(1000))
+    store("a", "form a")
+    copy_file("i/manifest", "before_merge")
+    store("b", "form b")
+    expect output("i merge") == ""
+    copy_file("i/manifest", "right")
+
+    copy_file(wrong, "i/manifest")
+    changed = run_command(change)
+    copy_file("right", "i/manifest")
+    expect output("i search form") == "a\t1\tform a\nb\t1\tform b\n"
+    expect changed == failure(refusal)
+  })
+}
+
 // The first release wrote these files. It imported "comment N\non line 7N" as cNNN for N below 200,
 // with every fiftieth one empty, and then edited c007 and removed c077.
 const first_release = embed "samples/first_release/"
