@@ -51,11 +51,19 @@ Search is cli.Cli { ids as "-l --ids" }
 const found_nothing: u8 = 1
 const failed: u8 = 2
 
-// No command removes a segment that the index still lists, and none writes in any other way.
+// No command removes a segment that the index still lists.
 claim before segment.remove(_, number) {
   last manifest.load returned saved and every listing in saved.listings { listing.number != number }
 }
 
+// Nor does one remove any for a manifest whose own segments aren't all there to take its place.
+claim before segment.remove(_, _) {
+  last manifest.load returned saved and every listing in saved.listings {
+    any Part.open(_, opened) returned _ { opened.identity() == listing.identity() }
+  }
+}
+
+// None writes in any other way.
 claim never uses files except [
   files.read,
   io.make_folders,
