@@ -94,6 +94,9 @@ fn remove_leftovers(folder: Path) -> Manifest {
   unlisted = numbers.filter(number => not saved.lists(number))
   if unlisted.is_empty() { return saved }
 
+  // If the manifest is an old one or another index's, these may have the only copy of a document.
+  for listing in saved.listings { _ = Part.open(folder, listing) }
+
   // If its writer was killed, a power cut could still bring back a manifest that lists them.
   io.sync(folder)
   is_slow = unlisted.sum(number => segment.file_size(folder, number)) > 32 << 20
