@@ -4,6 +4,9 @@ import tasks
 import server/scenarios {
   CommandResult, check_all_or_nothing, check_concurrent, read_file_bytes, run_command, write_file,
 }
+import ./piles { Pile }
+import ./sealed_file { Identity }
+import ./sealing
 import ./sweep
 
 // Runs a test's commands on a machine that has an empty index in the folder `i`.
@@ -449,6 +452,19 @@ test "an earlier release's segment can't stand in for a stamped one" with scenar
     store("a", "our form".repeat(250))
     write_file("i/1.segment", contents)
     expect_refused("1.segment")
+  })
+}
+
+test "an earlier release's index refuses an unstamped segment of other documents" with scenarios {
+  var theirs = Pile {}
+  for i in 0..each(1, 200) { theirs.add("c{i.zero_pad(3)}", "their form") }
+
+  with_index(scene: () => {
+    for (name, contents) in each(first_release, second_release) { write_file("i/{name}", contents) }
+
+    write_file("i/1.segment", sealing.in_memory(Identity { number: 1 }, theirs, theirs.items))
+    expect_refused("1.segment")
+    expect run_command("i merge") == failure("i/1.segment is damaged")
   })
 }
 
