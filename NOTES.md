@@ -8,10 +8,14 @@
 - **Which lines match a query that has a line feed in it?** Every line that holds a byte of a match.
   A line feed belongs to the line that it ends.
 - **When does a merge happen?** On request, and also unasked once segments of a like size pile up.
-- **Can an earlier release's segment be told from another index's?** No: nothing in those files says
-  which index they belong to, and they must still open. So rule 7 misses one unstamped segment that's
-  copied over another with its number, until `merge` has stamped them. A manifest is the index, so
-  one that's copied in whole, with the segments that it lists, isn't damage either.
+- **Can an earlier release's segment be told from another index's?** Only by its size, since it has
+  no stamp and must still open. So rule 7 misses one unstamped segment that's copied over another
+  with its number, if their live documents add up to exactly the same size. `merge` stamps whatever
+  is there. The alternative is to refuse old indexes.
+- **Is an old manifest damage, or another index's?** Only if a segment that it lists is missing or
+  wrong. Otherwise it *is* the index, even if it lists none, and the next change removes the other
+  segments, which look like those of a change that was killed. The alternative is to set them aside,
+  which would keep masked text on the disk.
 
 ## Rules that must always hold
 1. A search shows exactly what a scan of every live document would, however short the query is.

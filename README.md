@@ -49,9 +49,10 @@ with it. A piece that fills more than about a 64th of a segment isn't used, or a
 whole query, and a segment that's left with none is scanned.
 
 An index that an earlier release wrote still opens. Run `merge` on it once, which seals all of its
-segments again. Until then they have no stamps, so one that's copied in from another old index can go
-unnoticed, and searching the first release's takes two or three times as long. Once an index has been
-changed, an earlier release may no longer open it.
+segments again. Until then they have no stamps, so one that's copied in from another old index is
+noticed only by its size. Checking that adds 3 ms to a command for every 50,000 masked documents, or
+13 ms in the first release's segments, which also take two or three times as long to search. Once an
+index has been changed, an earlier release may no longer open it.
 
 ## Speed
 On four cores, with 500,000 comments and 60,000 patches (303 MB, which make an index of 930 MB):
@@ -105,7 +106,9 @@ a whole search equals a scan. `stet prove --list-claims` lists them all.
 
 **Saving** (src/writer.stet, src/main.stet)
 - A change saves the manifest at most once, and succeeds only if it has. It never seals a segment
-  under a listed number. A segment is removed only if the manifest that was last read doesn't list it.
+  under a listed number.
+- A segment is removed only if the manifest that was last read doesn't list it, and every segment
+  that it does list has been opened.
 
 ## What's only tested
 - That a whole search equals a scan, and that a merge changes no answer. Besides the steps named
@@ -123,5 +126,6 @@ a whole search equals a scan. `stet prove --list-claims` lists them all.
 ## What's checked as it runs
 - The manifest and each part that's read from a segment have to match their checksums. A segment's
   have 32 bits, and start from its number and a random stamp that the manifest keeps.
+- A segment with no stamp has to have its masked documents, and the live size that the manifest gives.
 - A search or a merge stops if two segments give it live forms of one document.
 - Sealing stops if the stretches or the runs that it joins are out of order.

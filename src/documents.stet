@@ -15,6 +15,7 @@ pub inline fn is_valid_id(bytes: [u8]) -> Bool {
 }
 
 // About how much of a segment a document fills. Even an empty one has an entry in two tables.
+// Manifests keep totals of these, so it can't change.
 pub fn size_of(id_size: Size, text_size: Size) -> Size { id_size + text_size + 16 }
 
 expect Id.of("review 12/comment:3 é") is not none

@@ -4,6 +4,7 @@
 //
 // The file is in pages (src/pages.stet). It begins with the size of each section, and the sections
 // follow in the same order. Every number outside a position list takes 8 bytes, lowest first.
+import bitset { BitSet }
 import ./documents
 import ./gallop { first_reached }
 import ./pages
@@ -83,6 +84,19 @@ fn Reader.item(edit self, starts: Section, items: Section, index: Size) -> List<
 fn Reader.span(edit self, first: Size, end: Size) -> Span {
   (start, stop) = @range(:text_starts, first, end)
   Span { first, end, start, stop }
+}
+
+// The total `documents.size_of` of the documents from `first` up to `end`.
+fn Reader.size_of(edit self, first: Size, end: Size) -> Int {
+  (ids_start, ids_end) = @range(:id_starts, first, end)
+  ids_end - ids_start + @span(first, end).size() + (end - first) * documents.size_of(0, 0)
+}
+
+// The same for all those that aren't masked.
+pub fn FirstLayout.live_size(self, file: SealedFile, masked: BitSet) -> Int {
+  var reader = @reader(file), size = reader.size_of(0, @document_count)
+  for ordinal in masked.iter() { size -= reader.size_of(ordinal, ordinal + 1) }
+  size
 }
 
 pub fn FirstLayout.all_spans(self, file: SealedFile, size: Size) -> List<Span> {

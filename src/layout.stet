@@ -3,6 +3,7 @@
 // - each document's record (src/records.stet)
 // - a block for each trigram, with its compressed positions
 // - the three tables below (src/tables.stet)
+import bitset { BitSet }
 import xxh
 import ./documents
 import ./places { Entries, Found, ListPlace, Reach, Span }
@@ -110,6 +111,17 @@ fn span_of(file: SealedFile, edit starts: Cursor, first: Size, end: Size) -> Spa
   stop = offset_at(file, edit starts, end)
   if stop <= start or end <= first { fail file.damaged() }
   Span { first, end, start, stop }
+}
+
+// Returns the total `documents.size_of` of the documents that aren't masked.
+pub fn Layout.live_size(self, file: SealedFile, masked: BitSet) -> Int {
+  var starts = Cursor.new(file, @starts()), records_size = @lists_start - header_size
+  for ordinal in masked.iter() {
+    records_size -= span_of(file, edit starts, ordinal, ordinal + 1).size()
+  }
+
+  live_count = @document_count - masked.count()
+  records_size - live_count * (records.size_of(0, 0) - documents.size_of(0, 0))
 }
 
 // The rest does the work of the `Segment` methods that have the same names.

@@ -2,6 +2,7 @@
 import ./manifest { Listing }
 import ./masking { Masks }
 import ./places { Found, Span, Stored }
+import ./sealed_file { no_stamp }
 import ./segment { Segment }
 
 pub type Part { pub readonly listing: Listing, pub readonly segment: Segment }
@@ -19,6 +20,11 @@ pub fn Part.open(folder: Path, take listed: Listing) -> Part {
     segment.open(folder, listing.identity())
   } else {
     segment.in_manifest(folder, listing.identity(), listing.contents.take())
+  }
+
+  // With no stamp, only its size can show that it's another index's.
+  if listing.stamp == no_stamp {
+    sealed.check_live_size(listing.masked.ordinals, listing.live_size)
   }
 
   Part { listing, segment: sealed }

@@ -1,6 +1,7 @@
 // A segment is a sealed file of documents, with a list of positions for each of their trigrams.
 // It's sealed in one layout, and can also be read in the first release's. Reading changes nothing,
 // so several cores can share one.
+import bitset { BitSet }
 import file_changes
 import io
 import tasks
@@ -130,6 +131,16 @@ fn of(take file: SealedFile) -> Segment {
   found = first_layout.read(file)
   (document_count, position_count) = (found.document_count, found.position_count)
   Segment { file, sections: :first(found), document_count, position_count }
+}
+
+// Fails unless it has all of the masked documents, and the others' sizes add up to `expected`.
+pub fn Segment.check_live_size(self, masked: BitSet, expected: Size) {
+  live_size = match @sections {
+    :first(sections) => sections.live_size(@file, masked)
+    :latest(sections) => sections.live_size(@file, masked)
+  }
+
+  if live_size != expected { fail @file.damaged() }
 }
 
 // Returns all of the documents, in spans of about this size.
