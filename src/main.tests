@@ -137,6 +137,16 @@ test "a batch with a bad line changes nothing" with scenarios {
   })
 }
 
+test "an id with half a surrogate pair isn't taken for another" with scenarios {
+  line = each(`{"op":"put","id":"c\ud800","text":"theirs"}`, `{"op":"remove","id":"c\udce9"}`)
+  with_index(scene: () => {
+    store("c\u{fffd}", "ours")
+    ran = run_command("i apply", input: line)
+    expect output("i search ''") == "c\u{fffd}\t1\tours\n"
+    expect ran == failure(`line 1: "id": has half of a surrogate pair`)
+  })
+}
+
 // An index with a masked document, where one more small segment brings on a merge. The batch in it
 // fills more than one segment.
 fn with_busy_index(scene: fn()) {
