@@ -36,6 +36,7 @@
 - `init` leaves an existing index as it is, segment size included. It refuses a folder that has
   segments and no manifest. No other command makes an index.
 - In a batch, the last line about an id wins, and blank lines and unknown fields are ignored.
+- Half of a surrogate pair in a batch is stored as U+FFFD in a text, and is refused in an id.
 - A masked document's text stays on the disk until its segment is merged. `merge` drops all of it.
 - `merge` also seals again every segment that has no stamp, which is any from an earlier release.
 - A batch that fills several segments is divided among them in the order of its ids, not its lines.

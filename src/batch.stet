@@ -114,8 +114,25 @@ fn parse(take piece: List<u8>) -> Parsed {
 
 fn decode(edit pile: Pile, line: [u8]) {
   if line.trim().is_empty() { return }
-  match json.decode<Operation>(line) {
+  operation = json.decode<Operation>(line)
+  if has_half_pair_in_id(line) { fail HalfPairInId {} }
+  match operation {
     :put(put) => pile.add(put.id, put.text)
     :remove(removal) => pile.add_marked(removal.id)
   }
+}
+
+data HalfPairInId {}
+
+HalfPairInId is Shown {
+  fn text(self) -> LogLine { `"id": has half of a surrogate pair` }
+}
+
+data AsWritten { id: json.RawJson }
+AsWritten is Json
+
+// The decoder reads every half as U+FFFD. That suits a comment that was cut inside an emoji, but
+// would make different ids the same.
+fn has_half_pair_in_id(line: [u8]) -> Bool {
+  json.has_lone_surrogate(line) and json.has_lone_surrogate(json.decode<AsWritten>(line).id.text())
 }

@@ -147,6 +147,14 @@ test "an id with half a surrogate pair isn't taken for another" with scenarios {
   })
 }
 
+test "a comment that was cut inside an emoji is kept, and an id may have a whole one"
+    with scenarios {
+  with_index(scene: () => {
+    expect output("i apply", `{"op":"put","id":"c\ud83d\ude00\ufffd","text":"cut \ud83d"}`) == ""
+    expect output("i search cut") == "c\u{1f600}\u{fffd}\t1\tcut \u{fffd}\n"
+  })
+}
+
 // An index with a masked document, where one more small segment brings on a merge. The batch in it
 // fills more than one segment.
 fn with_busy_index(scene: fn()) {
