@@ -39,3 +39,9 @@ cp theirs/1.segment ours/1.segment
 expect_exit 2 "$PROGRAM" ours search theirs
 expect_exit 2 "$PROGRAM" ours get ours
 grep -q 'ours/1.segment is damaged' err
+
+# Output that's lost is an error like any other.
+without_output() { "$@" >&-; }
+for command in "get b" "search line" "explain line" status; do
+  expect_exit 2 without_output "$PROGRAM" index $command
+done
