@@ -89,6 +89,9 @@ fn main() -> u8 {
 }
 
 fn run(folder: Path, command: Command) -> u8 {
+  // Every answer is printed in a way that fails if it's lost.
+  claim never uses Console except [io.with_stdout]
+
   match command {
     :init(init) => writer.create(folder, init.segment_size)
     :put(id, file) => put(folder, id, file?.path())
