@@ -101,7 +101,7 @@ fn run(folder: Path, command: Command) -> u8 {
     :get(id) => return get(folder, id)
     :search(query, options) => return search(folder, bytes_of(query), options)
     :explain(query) => explain(folder, bytes_of(query))
-    :status => for part in snapshot.open(folder).parts { Console.print(display.status(part)) }
+    :status => print_lines(snapshot.open(folder).parts.map(part => display.status(part)))
   }
 
   0
@@ -142,5 +142,9 @@ fn search(folder: Path, query: [u8], options: Search) -> u8 {
 
 fn explain(folder: Path, query: [u8]) {
   index = snapshot.open(folder)
-  for how in index.explain(query) { Console.print(display.explanation(how, query)) }
+  print_lines(index.explain(query).map(how => display.explanation(how, query)))
+}
+
+fn print_lines(lines: [Text]) {
+  io.with_stdout(print => for line in lines { print("{line}\n") })
 }
