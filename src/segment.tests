@@ -95,6 +95,33 @@ test "ids that have the same hash aren't taken for each other" {
   expect open(".", unstamped).find(Wanted.new([twin.bytes])).is_empty()
 }
 
+// These have one hash, and are in order. Undoing the hash function gives any number of them.
+const alike_ids = """
+  1CVqxMgU 4Gm653Dk 5qgaaG1J 6EZhcYCt 9T5JTMGf AspXhCxk BnChL7QP DllMSxMq IT0KbeCR KuALvLYB
+  LBDNBYWJ LJofBE5S OufhIsaT QiBfBbGI SRCmUKfN T7iZ3zbQ TUpdepwc YgdlsIPM akGjKn0m btkr3ZVO
+  djLDrkBW e3F3X27I e5bfc1XG k7MlB1gZ kuyDbHEB lmJ0l5k9 noYZHAvq raSO1gyV yz3guhqN zGdVrbYQ
+  """
+
+// Returns the ordinals that a segment of the stored ids finds, and how many reads that takes.
+fn find_among(stored: [[u8]], sought: [[u8]]) -> (List<Size>, Int) {
+  var pile = Pile {}
+  for id in stored { pile.add(id, "text") }
+  _ = seal(".", unstamped, pile, pile.items)
+  segment = open(".", unstamped)
+  reads_before = Disk.read_at_yielding.calls.size
+  found = segment.find(Wanted.new(sought))
+  (found.map(each_found => each_found.span.first), Disk.read_at_yielding.calls.size - reads_before)
+}
+
+test "many ids that have the same hash are each read once" {
+  ids = alike_ids.bytes.words().list()
+  expect Set.of(ids.map(id => layout.id_key(id, 0))).size == 1
+
+  (found, reads) = find_among(ids, ids)
+  expect found == List.filled_by(ids.size, i => Size(i))
+  expect reads == ids.size + 2  // Each of two tables has one block.
+}
+
 test "a long id and a document of several windows read back, with all of their positions" {
   set_time_limit(120s)
   id = "i".repeat(300)
