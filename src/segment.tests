@@ -1,3 +1,4 @@
+import sim
 import system { FakeDisk }
 import ./model { Letter, spelled }
 import ./runs
@@ -120,6 +121,25 @@ test "many ids that have the same hash are each read once" {
   (found, reads) = find_among(ids, ids)
   expect found == List.filled_by(ids.size, i => Size(i))
   expect reads == ids.size + 2  // Each of two tables has one block.
+}
+
+fn some_of(ids: [Text]) -> List<[u8]> {
+  var chosen = List<[u8]>()
+  for id in ids {
+    if Sim.below(3) > 0 { chosen.push(id.bytes) }
+  }
+
+  chosen
+}
+
+test "whatever their hashes, ids are found with no more reads than documents" (count: u8) {
+  var ids = List<Text>()
+  for id in alike_ids.words().list().first_items(count) { ids.extend([copy id, "{id} unlike"]) }
+
+  (stored, sought) = (some_of(ids), some_of(ids))
+  (found, reads) = find_among(stored, sought)
+  expect found == List.filled_by(stored.size, i => Size(i)).filter(i => sought.has(stored[i]))
+  expect reads <= stored.size + 2
 }
 
 test "a long id and a document of several windows read back, with all of their positions" {
