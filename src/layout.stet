@@ -6,6 +6,7 @@
 import bitset { BitSet }
 import xxh
 import ./documents
+import ./gallop { first_reached }
 import ./places { Entries, Found, ListPlace, Reach, Span }
 import ./records
 import ./sealed_file { Identity, SealedFile, checksum_size }
@@ -38,10 +39,12 @@ pub fn Layout.dictionary(self) -> Table {
 // So many ordinals fit in an `id_key`.
 pub const max_documents = 1 << 32
 
+pub fn id_hash(id: [u8]) -> u64 { xxh.xxh64(id).round_down(max_documents) }
+
 pub fn id_key(id: [u8], ordinal: Size) -> u64 {
   require ordinal < max_documents
 
-  xxh.xxh64(id).round_down(max_documents) + u64(ordinal)
+  id_hash(id) + u64(ordinal)
 }
 
 // No memory holds a segment with so many positions.
@@ -157,24 +160,24 @@ pub fn Layout.owners(self, file: SealedFile, sought: [Size], reach: Reach) -> Li
   spans
 }
 
-// `keys` has an `id_key` for each id, with its index as the ordinal, in ascending order.
-pub fn Layout.find(self, file: SealedFile, ids: [[u8]], keys: [u64]) -> List<Found> {
-  var rows = Cursor.new(file, @ids()), alike = List<(Size, Size)>()
-  for key in keys {
-    hash = key.round_down(max_documents)
+// `hashes` has each `id_hash` of the ids once. Both are in ascending order.
+pub fn Layout.find(self, file: SealedFile, ids: [[u8]], hashes: [u64]) -> List<Found> {
+  var rows = Cursor.new(file, @ids()), alike = List<Size>()
+  for hash in hashes {
     var row = rows.count_below(hash)
     while row < @document_count and rows.word(row).round_down(max_documents) == hash {
-      alike.push((Size(rows.word(row) - hash), Size(key - hash)))
+      alike.push(Size(rows.word(row) - hash))
       row += 1
     }
   }
 
   alike.sort()
-  var starts = Cursor.new(file, @starts()), found = List<Found>()
-  for (ordinal, index) in alike {
+  var starts = Cursor.new(file, @starts()), found = List<Found>(), at: Size = 0
+  for ordinal in alike {
     span = span_of(file, edit starts, ordinal, ordinal + 1)
     (id, text_size) = records.read_id(file, span)
-    if id == ids[index] {
+    at = first_reached(at, ids.size, i => ids[i] >= id[..])
+    if at < ids.size and ids[at] == id {
       found.push(Found { span, size: documents.size_of(id.size, text_size) })
     }
   }

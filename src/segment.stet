@@ -174,26 +174,27 @@ pub fn Segment.each_document<E>(self, spans: [Span], visit: fn(Stored) fails E) 
 }
 
 // Ids that are ready to be looked for in any number of segments.
-pub type Wanted { pub readonly ids: [[u8]], keys: List<u64> }
+pub type Wanted { pub readonly ids: [[u8]], hashes: List<u64> }
 
 // The ids have to be in order.
 pub fn Wanted.new(ids: [[u8]]) -> Wanted {
   claim result.ids == ids
 
-  var keys = List.filled_by(ids.size, i => {
+  var hashes = List.filled_by(ids.size, i => {
     if ids.get(i + 16) is some(later) { later.prefetch(0) }
-    layout.id_key(ids[i], i)
+    layout.id_hash(ids[i])
   })
 
-  numbers.sort_u64s(edit keys)
-  Wanted { ids, keys }
+  numbers.sort_u64s(edit hashes)
+  hashes.dedup()
+  Wanted { ids, hashes }
 }
 
 // Returns the documents that have one of these ids, in order.
 pub fn Segment.find(self, wanted: Wanted) -> List<Found> {
   match @sections {
     :first(sections) => sections.find(@file, wanted.ids)
-    :latest(sections) => sections.find(@file, wanted.ids, wanted.keys)
+    :latest(sections) => sections.find(@file, wanted.ids, wanted.hashes)
   }
 }
 

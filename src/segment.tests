@@ -116,7 +116,7 @@ fn find_among(stored: [[u8]], sought: [[u8]]) -> (List<Size>, Int) {
 
 test "many ids that have the same hash are each read once" {
   ids = alike_ids.bytes.words().list()
-  expect Set.of(ids.map(id => layout.id_key(id, 0))).size == 1
+  expect Set.of(ids.map(id => layout.id_hash(id))).size == 1
 
   (found, reads) = find_among(ids, ids)
   expect found == List.filled_by(ids.size, i => Size(i))
