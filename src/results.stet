@@ -25,11 +25,7 @@ pub fn print(index: Snapshot, query: [u8], style: Style) -> Bool {
     index.parts,
     Int.max_value(),
     Output {},
-    (stored, edit pile) => if pattern is some(quick) and is_short(stored) {
-      render_quickly(stored, quick, edit pile)
-    } else {
-      render(stored, query, style, edit pile)
-    },
+    (stored, edit pile) => render_either_way(stored, query, pattern, style, edit pile),
     (edit so_far, pile, items) => so_far.add_items(pile, items, query, style),
   )
 
@@ -43,6 +39,21 @@ const max_rendered_size = 16 << 20
 
 inline fn is_short(stored: Stored) -> Bool {
   i128(stored.text_size) * (stored.id_size + 12) <= max_rendered_size
+}
+
+// Only the style `lines` may have a pattern.
+inline fn render_either_way(
+  stored: Stored,
+  query: [u8],
+  pattern: Pattern?,
+  style: Style,
+  edit pile: Pile,
+) {
+  if pattern is some(quick) and is_short(stored) {
+    render_quickly(stored, quick, edit pile)
+  } else {
+    render(stored, query, style, edit pile)
+  }
 }
 
 // Adds an item for the document, if it matches. The item's id and text together are its output, so

@@ -10,3 +10,21 @@ test "a job holds little output, though its small documents each have a lot" {
   for _ in 0..5 { render(stored, "a", :lines, edit pile) }
   expect pile.bytes.size <= max_rendered_size + 5 * bytes.size
 }
+
+type Few<T> = List<T> where it.size <= 8
+
+test "a job holds no more than its documents and the limit" (sizes: Few<(u8, u8)>) {
+  (query, style) = each(("a", Style.lines), ("", :lines), ("a\n", :terminal), ("a", :ids))
+  pattern = if style is :lines { Pattern.of(query) } else { none }
+  var pile = Pile {}, stored_size = 0
+  for (width, height) in sizes {
+    (id_size, line_count) = (1 + 200 * Int(width), 1 + Int(height))
+    bytes = document_bytes(id_size, line_count)
+    stored = Stored { ordinal: 0, bytes, id_size, text_size: 2 * line_count }
+    render_either_way(stored, query, pattern, style, edit pile)
+    stored_size += bytes.size
+    expect pile.bytes.size <= max_rendered_size + stored_size
+  }
+
+  expect pile.items.size == sizes.size
+}
