@@ -495,3 +495,13 @@ test "long ids, long lines, high numbers and large documents are all printed who
     expect output("i search x") == expected and output("i search ''") == expected
   })
 }
+
+test "a job's lines stay whole and in order once it has no room for them" with scenarios {
+  query = each("a", "''")
+  ids = List.filled_by(5, i => "{i}" + ".".repeat(if i == 3 { 0 } else { 4000 }))
+  with_index(scene: () => {
+    expect output("i apply", ids.map(id => put_line(id, "a\n".repeat(1500))).join("")) == ""
+    expected = ids.flat_map(id => List.filled_by(1500, i => "{id}\t{i + 1}\ta\n"))
+    expect output("i search {query}") == expected.join("")
+  })
+}

@@ -33,12 +33,12 @@ pub fn print(index: Snapshot, query: [u8], style: Style) -> Bool {
   output.has_match
 }
 
-// Output can be many times the size of its document. If it could pass this, it's made as it's
-// printed.
+// Output can be many times the size of its document. If it could take a job's pile past this, it's
+// made as it's printed.
 const max_rendered_size = 16 << 20
 
-inline fn is_short(stored: Stored) -> Bool {
-  i128(stored.text_size) * (stored.id_size + 12) <= max_rendered_size
+inline fn has_room_for(stored: Stored, pile: Pile) -> Bool {
+  i128(stored.text_size) * (stored.id_size + 12) <= max_rendered_size - pile.bytes.size
 }
 
 // Only the style `lines` may have a pattern.
@@ -49,7 +49,7 @@ inline fn render_either_way(
   style: Style,
   edit pile: Pile,
 ) {
-  if pattern is some(quick) and is_short(stored) {
+  if pattern is some(quick) and has_room_for(stored, pile) {
     render_quickly(stored, quick, edit pile)
   } else {
     render(stored, query, style, edit pile)
@@ -58,7 +58,7 @@ inline fn render_either_way(
 
 // Adds an item for the document, if it matches. The item's id and text together are its output, so
 // that of several can be written at once. A marked item has the document's own text and padding,
-// which is for one that's long, or has no line to start with its id.
+// which is for one that there's no room for, or that has no line to start with its id.
 fn render(stored: Stored, query: [u8], style: Style, edit pile: Pile) {
   (id, text) = (stored.id(), stored.text())
   if not text.contains(query) { return }
@@ -67,7 +67,7 @@ fn render(stored: Stored, query: [u8], style: Style, edit pile: Pile) {
   if style is :ids {
     pile.bytes.extend(id)
     pile.bytes.push('\n')
-  } else if is_short(stored) and not text.is_empty() {
+  } else if has_room_for(stored, pile) and not text.is_empty() {
     for line in lines.matching(text, query) { add_line(edit pile.bytes, id, text, line, style) }
   } else {
     return pile.add_marked(id, stored.bytes[id.size..id.size + text.size + padding])
