@@ -92,8 +92,9 @@ a whole search equals a scan. `stet prove --list-claims` lists them all.
   comes once and has the right number. That's proved of both the quick scan and the plain one.
 
 **Edits and removals** (src/writer.stet, src/piles.stet, src/parts.stet, src/manifest.stet)
-- Of the puts and removals that are handled together, the last about each id is kept. That relies on
-  an id having no zero byte, which is checked as it's read.
+- Of the puts and removals that are handled together, the last about each id is kept, and just
+  those puts are passed on to be sealed or spilled. That relies on an id having no zero byte, which
+  is checked as it's read.
 - For each of those ids, every segment and every spill is asked, and what it finds is masked there.
   Nothing else is. That a segment finds the ids that it has, and cutting a large batch into spills,
   are only tested.

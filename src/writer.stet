@@ -155,15 +155,23 @@ pub fn Change.merge(edit self) {
 
 // Seals all that's pending or spilled.
 fn Change.flush(edit self) {
-  // Every pending put and removal gets to mask its old form.
+  // Every pending put and removal gets to mask its old form, and just the new forms are written.
   claim if succeeds and not old @pending.items.is_empty() {
-    any Change.mask(_, pile, items) returned _ {
-      pile == old @pending and items == old @pending.items
+    any Change.mask(_, pile, items) returned latest {
+      pile == old @pending
+        and items == old @pending.items
+        and ((any Change.seal(_, from, sealed) returned _ { from == pile and sealed == latest })
+          or any Change.spill(_, from, spilled) returned _ { from == pile and spilled == latest })
     }
   }
 
+  // No spill is dropped, whether it was there already or is made here.
+  claim if succeeds and not old @spills.is_empty() {
+    any Change.seal_all(_, sealed) returned _ { sealed.size == old @spills.size + 1 }
+  }
+
   pending = replace(edit @pending, Pile {})
-  if pending.items.is_empty() { return }
+  if pending.items.is_empty() and @spills.is_empty() { return }
   latest = @mask(pending, pending.items)
   if @spills.is_empty() { return @seal(pending, latest) }
 
@@ -189,6 +197,22 @@ fn Change.mask(edit self, pile: Pile, items: [Item]) -> List<Item> {
       }
     }
   }
+
+  // The new forms are the puts that are the last word on their ids.
+  claim if succeeds {
+    any Pile.latest(from, asked) returned latest {
+      from == pile and asked == items and result == latest.filter(item => not item.is_marked)
+    }
+  }
+
+  // No segment or spill is asked for any other id, so no other document is masked.
+  claim before Segment.find(_, sought) {
+    any Pile.latest(from, asked) returned latest {
+      from == pile and asked == items and sought.ids == latest.map(item => pile.id(item))
+    }
+  }
+
+  claim @spills.size == old @spills.size
 
   latest = pile.latest(items)
   latest_ids = latest.map(item => pile.id(item))
@@ -288,6 +312,8 @@ inline fn each_of<T, R: Copy + Owned, E: Copy>(
 }
 
 fn Change.spill(edit self, pile: Pile, items: [Item]) {
+  claim if succeeds { @spills.size == old @spills.size + 1 }
+
   @spills.push(Part.of_spill(segment.spill(@folder, pile, items)))
 }
 
