@@ -8,6 +8,12 @@
 - **Which lines match a query that has a line feed in it?** Every line that holds a byte of a match.
   A line feed belongs to the line that it ends.
 - **When does a merge happen?** On request, and also unasked once segments of a like size pile up.
+- **How is a zero byte searched for?** A query is an argument, so it can't have one, though a
+  document can. The alternative is an option that reads the query from a file.
+- **May a slow batch hold up other changes?** `apply` keeps its turn while it waits for input, so
+  they wait too, without limit. The alternative is to copy the batch to the disk first.
+- **How is a damaged segment got rid of?** Only by restoring it or building a new index. Commands
+  that need it fail. The alternative is a command that drops it, along with its documents.
 - **Can an earlier release's segment be told from another index's?** Only by its size, since it has
   no stamp and must still open. So rule 7 misses one unstamped segment that's copied over another
   with its number, if their live documents add up to exactly the same size. `merge` stamps whatever
@@ -29,6 +35,7 @@
 ## Other rules
 - Matching is byte for byte. Case, accents and line endings aren't folded, and no match spans two
   documents.
+- An id can't have a line or paragraph separator, or a mark that changes the direction of text.
 - Ids are compared and ordered by their bytes, so `c10` comes before `c2`.
 - Removing an id that isn't there succeeds, so that any change can be sent again.
 - A change that reports an error was made whole or not at all. It may have been made if the disk
@@ -40,6 +47,7 @@
 - A masked document's text stays on the disk until its segment is merged. `merge` drops all of it.
 - `merge` also seals again every segment that has no stamp, which is any from an earlier release.
 - A batch that fills several segments is divided among them in the order of its ids, not its lines.
+  That starts again after every 64 segments' worth.
 - A document is never split, so a segment can pass the segment size by one document.
 - An empty document matches only the empty query, and has no line to show.
 - On a terminal, `search` shows control characters other than tabs as U+FFFD, and drops a line's

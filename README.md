@@ -31,7 +31,7 @@ run of punctuation. It's a segmented trigram index that keeps its data in a fold
 | `merge` | Drops the masked documents, joins the small segments, and seals an earlier release's again |
 
 With no FILE, it reads standard input. Put `--` before a query or an id that could be an option. The
-exit code is 1 if `search` or `get` found nothing, and 2 for an error.
+exit code is 1 if `search` or `get` found nothing, and 2 for an error. A closed pipe gives 141.
 
 ## How it works
 A change seals its documents into new segments (src/layout.stet), each with a compressed list of
@@ -66,7 +66,12 @@ On four cores, with 500,000 comments and 60,000 patches (303 MB, which make an i
 
 A rare fragment takes 2 to 3 ms, about half of which is starting the program. A segment's lists are
 built in memory, and random bytes are the worst case: 32 MB of them took 820 MB. A search or a `get`
-that finds a huge document holds two copies of it.
+that finds a huge document holds two copies of it. If the query is empty, has a line feed or is over
+64 bytes, a search also takes 24 bytes for each of that document's matching lines.
+
+The segment size should suit the index. A search opens every segment at once, so they can't
+outnumber the files that a process may open. A batch's time grows with the square of the segments
+that it fills, which takes 22 s for 3,000 tiny ones.
 
 ## What's proved
 These are about the code that the program runs, and about calls that finish. No one claim says that
@@ -87,7 +92,7 @@ a whole search equals a scan. `stet prove --list-claims` lists them all.
   four pieces are the rarest. Another is left out only if there are four, if it's at least 256 times
   as common as the rarest, or if it fills more of the segment than the share given above. Further
   pieces are the rarest that share at most a byte with the others. That the saved counts are true,
-  and when the later pieces are added or skipped, are only tested.
+  and which of the further pieces are used, are only tested.
 - In a document, the lines that are picked are exactly those with a byte of a match. Each is whole,
   comes once and has the right number. That's proved of both the quick scan and the plain one.
 
@@ -102,8 +107,9 @@ a whole search equals a scan. `stet prove --list-claims` lists them all.
   two forms that they're saved in. Writing those as bytes is only tested.
 - A reader takes all of its segments and masks from one manifest. A search, a `get` and a merge read
   documents only through `Part.each_live`, which leaves out those that their own segment masks.
+  That it gives out all the others is only tested.
 - `get` reads only a document that was found under its id, and says that there's none only if all
-  that were found are masked.
+  that were found are masked. That it returns that document's text is only tested.
 
 **Saving** (src/writer.stet, src/main.stet)
 - A change saves the manifest at most once, and succeeds only if it has. It never seals a segment
@@ -127,6 +133,7 @@ a whole search equals a scan. `stet prove --list-claims` lists them all.
 ## What's checked as it runs
 - The manifest and each part that's read from a segment have to match their checksums. A segment's
   have 32 bits, and start from its number and a random stamp that the manifest keeps.
-- A segment with no stamp has to have its masked documents, and the live size that the manifest gives.
+- A segment with no stamp has to have its masked documents, and the live size that the manifest
+  gives.
 - A search or a merge stops if two segments give it live forms of one document.
 - Sealing stops if the stretches or the runs that it joins are out of order.
