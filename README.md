@@ -33,6 +33,10 @@ run of punctuation. It's a segmented trigram index that keeps its data in a fold
 With no FILE, it reads standard input. Put `--` before a query or an id that could be an option. The
 exit code is 1 if `search` or `get` found nothing, and 2 for an error. A closed pipe gives 141.
 
+`apply` keeps its turn while it waits for input, so an edit that's sent during an import lands after
+it. Other changes wait for as long as that takes, so save a slow export to a file first, and apply
+the file.
+
 ## How it works
 A change seals its documents into new segments (src/layout.stet), each with a compressed list of
 positions for every trigram. It then replaces the manifest, which lists the new segments and masks
