@@ -2,6 +2,7 @@
 import io
 import server/scenarios { check_all_or_nothing, check_concurrent, run_command }
 import ./results
+import ./scopes { Scope }
 import ./snapshot
 import ./writer
 
@@ -14,7 +15,7 @@ fn streaming_main() -> u8 {
 
 fn run_streaming(command: Str) {
   if command == "search" {
-    _ = results.print(snapshot.open("index"), "form", :lines)
+    _ = results.print(snapshot.open("index"), "form", Scope.everything(), :lines)
     return
   }
 

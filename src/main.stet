@@ -13,6 +13,7 @@ import ./manifest { SegmentSize }
 import ./parts { Part }
 import ./records
 import ./results
+import ./scopes { Scope }
 import ./segment { Segment }
 import ./snapshot
 import ./writer
@@ -38,15 +39,28 @@ data Init {
   segment_size: SegmentSize = 32 << 20,  // seal a segment once its documents reach this size
 }
 
+// An id may begin with a dash, so `--in` and `--after` take the next argument, whatever that is.
 data Search {
-  ids: Bool,  // print only the ids of the documents that match
+  ids: Bool,                    // print only the ids of the documents that match
+  prefixes: List<cli.AnyText>,  // search only the ids that begin with PREFIX
+  after: cli.AnyText?,          // search only the ids that sort after ID
 }
+  where are_ids(prefixes), "--in must be text with no control characters, and not empty",
+    after.map(id => is_id(id)) else true,
+    "--after must be text with no control characters, and not empty"
+
+fn is_id(argument: cli.AnyText) -> Bool { Id.of(argument.text()) is not none }
+
+fn are_ids(arguments: [cli.AnyText]) -> Bool { arguments.all(argument => is_id(argument)) }
 
 type Ids = List<Id> where it.size > 0
 
 Options is cli.Cli { index as "INDEX", command as "COMMAND" }
 Init is cli.Cli { segment_size as "--segment-size BYTES" }
-Search is cli.Cli { ids as "-l --ids" }
+
+Search is cli.Cli {
+  ids as "-l --ids", prefixes as "--in PREFIX", after as "--after ID"
+}
 
 const found_nothing: u8 = 1
 const failed: u8 = 2
@@ -107,8 +121,12 @@ fn run(folder: Path, command: Command) -> u8 {
   0
 }
 
-// A query is exactly what was typed, even if that isn't UTF-8.
+// An argument is exactly what was typed, even if that isn't UTF-8.
 fn bytes_of(query: cli.AnyText) -> List<u8> { system.raw_name_bytes(query.text()) }
+
+fn scope_of(prefixes: [cli.AnyText], after: cli.AnyText?) -> Scope {
+  Scope.new(prefixes.map(prefix => bytes_of(prefix)), after.map(id => bytes_of(id)) else [])
+}
 
 fn put(folder: Path, id: Id, file: Path?) {
   var text = io.reader_or_stdin(file).read_all()
@@ -137,7 +155,8 @@ fn search(folder: Path, query: [u8], options: Search) -> u8 {
     :lines
   }
 
-  if results.print(snapshot.open(folder), query, style) { 0 } else { found_nothing }
+  scope = scope_of(options.prefixes, options.after)
+  if results.print(snapshot.open(folder), query, scope, style) { 0 } else { found_nothing }
 }
 
 fn explain(folder: Path, query: [u8]) {

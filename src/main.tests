@@ -505,3 +505,61 @@ test "a job's lines stay whole and in order once it has no room for them" with s
     expect output("i search {query}") == expected.join("")
   })
 }
+
+// Three repositories, in one segment or in several. One comment has been edited.
+fn with_repositories(scene: fn()) {
+  with_index("--segment-size {each(1, 1 << 20)}", () => {
+    puts = [
+      put_line("web/pr/2/c1", "TODO old form"),
+      put_line("api/pr/1/c1", "TODO: retry\nfine\ntodo later\n"),
+      put_line("api/pr/1/p1", "-parse_hdr(b)\n+parseHeader(b) // ToDo\n"),
+      put_line("api2/pr/1/c1", "Todo in api2"),
+      put_line("web/pr/10/c1", "todo: É \{x}\nnot: é [x]\n"),
+      put_line("web/pr/2/c2", "toDO twice, TODO\n"),
+      put_line("web/pr/2/c3", "last todo"),
+      put_line("web/pr/2/c1", "Fine: é \{x}"),
+    ]
+
+    expect output("i apply", puts.join("")) == ""
+    scene()
+  })
+}
+
+fn found_ids(arguments: Str) -> Text { output("i search --ids {arguments}").lines().join(" ") }
+
+const nothing_found = CommandResult { exit_code: 1 }
+
+test "a search takes in just the ids under its prefixes, each once" with scenarios {
+  with_repositories(() => {
+    expect found_ids("--in api ''") == "api/pr/1/c1 api/pr/1/p1 api2/pr/1/c1"
+    expect found_ids("--in api/ ''") == "api/pr/1/c1 api/pr/1/p1"
+    expect output("i search --in web/pr/2/c3 --in api/pr/1/c --in api/ --in api/ todo")
+      == "api/pr/1/c1\t3\ttodo later\nweb/pr/2/c3\t1\tlast todo\n"
+    expect run_command("i search --in WEB/ --in pr/ --in web/pr/2/c33 ''") == nothing_found
+  })
+}
+
+test "a search goes on after any id, even one that isn't there or under a prefix" with scenarios {
+  with_repositories(() => {
+    expect found_ids("--after web/pr/10/c1 todo") == "web/pr/2/c3"
+    expect found_ids("--after api/pr/1/d --in api ''") == "api/pr/1/p1 api2/pr/1/c1"
+    expect found_ids("--after b --in api --in web/pr/1 ''") == "web/pr/10/c1"
+    expect run_command("i search --in web/ --after web/pr/2/c2 TODO") == nothing_found
+  })
+}
+
+test "a prefix or an id to go on from may begin with a dash" with scenarios {
+  with_index(scene: () => {
+    for id in ["--ids", "-l", "a"] { store("-- {id}", "text") }
+    expect output("i search --after --ids --in -l text") == "-l\t1\ttext\n"
+  })
+}
+
+test "a prefix or an id to go on from has to be a valid id" with scenarios {
+  with_repositories(() => {
+    for wrong in ["--in ''", "--in=", "--in 'a\tb'", "--after ''", "--after 'a\u{2028}'", "--in"] {
+      ran = run_command("i search todo --in api/ {wrong}")
+      expect (ran.exit_code, ran.stdout) == (2, "")
+    }
+  })
+}

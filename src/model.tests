@@ -44,3 +44,8 @@ pub fn search(live: Map<Text, List<u8>>, query: [u8]) -> List<(Text, List<u8>)> 
   ids = live.keys().sorted().filter(id => not occurrences(live[id], query).is_empty())
   ids.map(id => (copy id, copy live[id]))
 }
+
+// Says whether a search with these `--in` prefixes and this `--after` looks at the document.
+pub fn is_searched(id: [u8], prefixes: [List<u8>], after: [u8]) -> Bool {
+  id > after and (prefixes.is_empty() or prefixes.any(prefix => id.starts_with(prefix)))
+}

@@ -6,6 +6,7 @@ import ./line_scan { Pattern }
 import ./lines { Line }
 import ./piles { Item, Pile }
 import ./places { Stored, padding }
+import ./scopes { Scope }
 import ./snapshot { Snapshot }
 
 pub type Style =
@@ -17,15 +18,18 @@ pub type Style =
 const crowded_cost = 200 << 20
 
 // Returns whether any document matched.
-pub fn print(index: Snapshot, query: [u8], style: Style) -> Bool {
+pub fn print(index: Snapshot, query: [u8], scope: Scope, style: Style) -> Bool {
   var narrowed = index.narrow(query)
   if narrowed.cost() > crowded_cost { cores.at_most(max(cores.count() - 1, 2)) }
   pattern = if style is :lines { Pattern.of(query) } else { none }
+  is_everything = scope.is_everything()
   var output = narrowed.advance(
     index.parts,
     Int.max_value(),
     Output {},
-    (stored, edit pile) => render_either_way(stored, query, pattern, style, edit pile),
+    (stored, edit pile) => if is_everything or scope.has(stored.id()) {
+      render_either_way(stored, query, pattern, style, edit pile)
+    },
     (edit so_far, pile, items) => so_far.add_items(pile, items, query, style),
   )
 
