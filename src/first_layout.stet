@@ -112,9 +112,9 @@ pub fn FirstLayout.all_spans(self, file: SealedFile, size: Size) -> List<Span> {
   spans
 }
 
-pub fn FirstLayout.first_id(self, file: SealedFile, span: Span) -> List<u8> {
+pub fn FirstLayout.id_at(self, file: SealedFile, ordinal: Size) -> List<u8> {
   var reader = @reader(file)
-  reader.item(:id_starts, :ids, span.first)
+  reader.item(:id_starts, :ids, ordinal)
 }
 
 pub fn FirstLayout.each_document<E>(

@@ -160,6 +160,11 @@ pub fn Layout.owners(self, file: SealedFile, sought: [Size], reach: Reach) -> Li
   spans
 }
 
+pub fn Layout.id_at(self, file: SealedFile, ordinal: Size) -> List<u8> {
+  var starts = Cursor.new(file, @starts())
+  take records.read_id(file, span_of(file, edit starts, ordinal, ordinal + 1)).0
+}
+
 // `hashes` has each `id_hash` of the ids once. Both are in ascending order.
 pub fn Layout.find(self, file: SealedFile, ids: [[u8]], hashes: [u64]) -> List<Found> {
   var rows = Cursor.new(file, @ids()), alike = List<Size>()

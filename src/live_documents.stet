@@ -1,6 +1,7 @@
 // Gives out the live documents of some segments in the order of their ids, to be sealed again.
 import ./layout
 import ./piles { Pile }
+import ./scopes { Scope }
 import ./sealing { Group }
 import ./snapshot { Snapshot }
 import ./sweep { Sweep }
@@ -15,7 +16,7 @@ pub type Live {
 }
 
 pub fn Live.of(sources: Snapshot, segment_size: Size) -> Live {
-  Live { unread: sources.narrow(""), segment_size }
+  Live { unread: sources.narrow("", Scope.everything()), segment_size }
 }
 
 pub fn Live.empty() -> Live { Live.of(Snapshot { parts: [] }, 0) }

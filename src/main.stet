@@ -25,15 +25,15 @@ data Options {
 }
 
 type Command =
-  | init(Init)                          // make an empty index
+  | init(Init)  // make an empty index
   | put(id: Id, file: cli.FileOrDash?)  // add or replace a document, from a file or standard input
-  | remove(ids: Ids)                    // remove documents
-  | apply(file: cli.FileOrDash?)        // make a batch of puts and removals, all or none
-  | get(id: Id)                         // print a document
+  | remove(ids: Ids)  // remove documents
+  | apply(file: cli.FileOrDash?)  // make a batch of puts and removals, all or none
+  | get(id: Id)  // print a document
   | search(query: cli.AnyText, Search)  // print the id, number and text of each matching line
-  | explain(query: cli.AnyText)         // show how each segment narrows a search
-  | status                              // list the segments
-  | merge                               // drop the masked documents, and join the small segments
+  | explain(query: cli.AnyText, Explain)  // show how each segment narrows a search
+  | status  // list the segments
+  | merge  // drop the masked documents, and join the small segments
 
 data Init {
   segment_size: SegmentSize = 32 << 20,  // seal a segment once its documents reach this size
@@ -49,6 +49,10 @@ data Search {
     after.map(id => is_id(id)) else true,
     "--after must be text with no control characters, and not empty"
 
+data Explain {
+  prefixes: List<cli.AnyText>,  // count only the documents whose ids begin with PREFIX
+} where are_ids(prefixes), "--in must be text with no control characters, and not empty"
+
 fn is_id(argument: cli.AnyText) -> Bool { Id.of(argument.text()) is not none }
 
 fn are_ids(arguments: [cli.AnyText]) -> Bool { arguments.all(argument => is_id(argument)) }
@@ -61,6 +65,8 @@ Init is cli.Cli { segment_size as "--segment-size BYTES" }
 Search is cli.Cli {
   ids as "-l --ids", prefixes as "--in PREFIX", after as "--after ID"
 }
+
+Explain is cli.Cli { prefixes as "--in PREFIX" }
 
 const found_nothing: u8 = 1
 const failed: u8 = 2
@@ -114,7 +120,7 @@ fn run(folder: Path, command: Command) -> u8 {
     :merge => writer.change(folder, (edit change) => change.merge())
     :get(id) => return get(folder, id)
     :search(query, options) => return search(folder, bytes_of(query), options)
-    :explain(query) => explain(folder, bytes_of(query))
+    :explain(query, options) => explain(folder, bytes_of(query), options)
     :status => print_lines(snapshot.open(folder).parts.map(part => display.status(part)))
   }
 
@@ -159,9 +165,9 @@ fn search(folder: Path, query: [u8], options: Search) -> u8 {
   if results.print(snapshot.open(folder), query, scope, style) { 0 } else { found_nothing }
 }
 
-fn explain(folder: Path, query: [u8]) {
-  index = snapshot.open(folder)
-  print_lines(index.explain(query).map(how => display.explanation(how, query)))
+fn explain(folder: Path, query: [u8], options: Explain) {
+  explanations = snapshot.open(folder).explain(query, scope_of(options.prefixes, none))
+  print_lines(explanations.map(how => display.explanation(how, query)))
 }
 
 fn print_lines(lines: [Text]) {

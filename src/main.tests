@@ -563,3 +563,15 @@ test "a prefix or an id to go on from has to be a valid id" with scenarios {
     }
   })
 }
+
+test "explain counts the documents under its prefixes, and all of each piece" with scenarios {
+  with_index(scene: () => {
+    expect output("i apply", ["a/1", "a/2", "a/3", "b/1"].map(id => put_line(id, "abc")).join(""))
+      == ""
+    expect output("i remove a/2") == ""
+    expect output("i explain --in a/ abc") == "segment 1: \"abc\" at 0 (4); 2 documents to check\n"
+    expect output("i explain --in c abc") == "segment 1: \"abc\" at 0 (4); 0 documents to check\n"
+    expect output("i explain --in a/2 --in b ''") == "segment 1: scan; 1 document to check\n"
+    expect run_command("i explain --in '' abc").exit_code == 2
+  })
+}

@@ -6,6 +6,7 @@ import ./list_scan
 import ./places { Entries, Reach, Span }
 import ./positions { ascends }
 import ./rarest
+import ./scopes { Scope }
 import ./segment { Segment }
 import ./sweep
 import ./trigrams { Trigram, trigram_at }
@@ -196,14 +197,23 @@ spec fn has_fits(starts: [Size], clues: [Clue], document: Document) -> Bool {
 }
 
 // Returns the ordinals of the documents that survive, in ascending order.
-pub fn candidates(sealed: Segment, chosen: Plan) -> List<Size> {
-  :intersect(clues) = chosen else return List.filled_by(sealed.document_count, i => i)
-  sealed.owners(starts_from(sealed, clues), Reach {}).map(span => span.first)
+pub fn candidates(sealed: Segment, chosen: Plan, scope: Scope) -> List<Size> {
+  if chosen is :scan and scope.is_everything() {
+    return List.filled_by(sealed.document_count, i => i)
+  }
+
+  survivors_in(sealed, chosen, scope, Reach {}).map(span => span.first)
 }
 
 // Returns spans of up to about this size, which have all of the live documents that survive. They
 // take in other documents wherever that's quicker than skipping them.
-pub fn spans(sealed: Segment, chosen: Plan, masked: BitSet, size: Size) -> List<Span> {
+pub fn spans(
+  sealed: Segment,
+  chosen: Plan,
+  scope: Scope,
+  masked: BitSet,
+  size: Size,
+) -> List<Span> {
   claim every document: Document {
     if succeeds
         and is_indexed(sealed, document)
@@ -213,14 +223,45 @@ pub fn spans(sealed: Segment, chosen: Plan, masked: BitSet, size: Size) -> List<
     }
   }
 
-  var found = match chosen {
-    :scan => sealed.all_spans(size)
-    :intersect(clues) =>
-      sealed.owners(starts_from(sealed, clues), Reach { gap: sweep.read_cost, size })
-  }
-
+  var found = survivors_in(sealed, chosen, scope, Reach { gap: sweep.read_cost, size })
   found.retain(span => has_live(span, masked))
   found
+}
+
+// With no reach, each span is one document, and is in the scope.
+fn survivors_in(sealed: Segment, chosen: Plan, scope: Scope, reach: Reach) -> List<Span> {
+  if scope.is_everything() { return all_survivors(sealed, chosen, reach) }
+  if sealed.document_count == 0 { return [] }
+
+  // A segment that's outside the scope has none of its lists read.
+  last_id = sealed.id_at(sealed.document_count - 1)
+  if not scope.may_have_any(sealed.id_at(0), last_id) { return [] }
+
+  found = all_survivors(sealed, chosen, reach)
+  if found.is_empty() { return [] }
+  trim(sealed, scope, found, sealed.first_id(found[0]), last_id)
+}
+
+fn all_survivors(sealed: Segment, chosen: Plan, reach: Reach) -> List<Span> {
+  match chosen {
+    :scan => sealed.all_spans(reach.size)
+    :intersect(clues) => sealed.owners(starts_from(sealed, clues), reach)
+  }
+}
+
+// Leaves out the spans that are outside the scope. Their ids begin with `first_id`, and don't pass
+// `limit`. It only reads ids near the scope's edges, and at most one for each span.
+fn trim(sealed: Segment, scope: Scope, found: [Span], first_id: [u8], limit: [u8]) -> List<Span> {
+  require not found.is_empty()
+
+  high = if found is [only] and only.end == only.first + 1 { first_id } else { limit }
+  if not scope.may_have_any(first_id, high) { return [] }
+  if found.size == 1 or scope.has_all(first_id, high) { return copy found }
+
+  half = found.size / 2
+  middle_id = sealed.first_id(found[half])
+  trim(sealed, scope, found[..half], first_id, middle_id)
+    + trim(sealed, scope, found[half..], middle_id, limit)
 }
 
 pub spec fn may_match(chosen: Plan, text: [u8]) -> Bool {

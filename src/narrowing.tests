@@ -24,7 +24,7 @@ fn clues_for(texts: [Text], query: Str) -> List<(Size, Size)>? {
 fn survivors(texts: [Text], query: Str) -> List<Size> {
   sealed = segment_of(texts)
   chosen = plan(sealed, query)
-  candidates(sealed, chosen)
+  candidates(sealed, chosen, Scope.everything())
 }
 
 test "each segment chooses from its own counts" {
@@ -78,4 +78,48 @@ test "the counts are true in a segment whose lists are joined from many runs and
     expect clues.all(clue => clue.entries.count == counts[clue.offset])
     expect clues.first_items(3).map(clue => Int(clue.entries.count)) == counts.sorted()[..3]
   }
+}
+
+// Ids of four digits, of which a prefix of three has ten.
+type Number = Int where 0 <= it < 320
+
+test "the candidates are just those in the scope, and the spans have them all" (
+  numbers: List<(Number, Bool)>,
+  last: Number?,
+  size: u16,
+) {
+  sealed = segment_of(List.filled_by(300, i => if i % 3 == 0 { "rare" } else { "other" }))
+  prefixes = numbers.map(((n, is_wide)) => copy n.zero_pad(4).bytes[..4 - Int(is_wide)])
+  after = last.map(n => n.zero_pad(4).into_bytes()) else []
+  scope = Scope.new(prefixes, after)
+  for query in ["", "rare"] {
+    expected = List.filled_by(300, i => Size(i)).filter(i => {
+      (query == "" or i % 3 == 0) and model.is_searched(i.zero_pad(4), prefixes, after)
+    })
+
+    chosen = plan(sealed, query)
+    expect candidates(sealed, chosen, scope) == expected
+    found = spans(sealed, chosen, scope, BitSet.new(), size % 2000)
+    expect expected.all(i => found.any(span => span.first <= i < span.end))
+  }
+}
+
+fn reads_for(sealed: Segment, chosen: Plan, prefixes: [Text]) -> (List<Size>, Int) {
+  scope = Scope.new(prefixes.map(prefix => copy prefix.bytes), [])
+  before = Disk.read_at_yielding.calls.size
+  found = spans(sealed, chosen, scope, BitSet.new(), 1)
+  (found.map(span => span.first), Disk.read_at_yielding.calls.size - before)
+}
+
+test "a scope takes few reads to narrow by, however many prefixes it has" {
+  sealed = segment_of(List.filled_by(2000, i => if i % 500 == 7 { "rare" } else { "other" }))
+  (found, reads) = reads_for(sealed, :scan, ["12"])
+  expect found == List.filled_by(100, i => Size(1200 + i)) and reads < 40
+
+  rare = plan(sealed, "rare")
+  (few, rare_reads) = reads_for(sealed, rare, List.filled_by(1000, i => i.zero_pad(4)))
+  expect few == [7, 507] and rare_reads < 20
+
+  // Only the first id and the last are read, each by way of a table.
+  expect reads_for(sealed, rare, ["3"]) == ([], 4)
 }

@@ -19,9 +19,11 @@ const crowded_cost = 200 << 20
 
 // Returns whether any document matched.
 pub fn print(index: Snapshot, query: [u8], scope: Scope, style: Style) -> Bool {
-  var narrowed = index.narrow(query)
+  var narrowed = index.narrow(query, scope)
   if narrowed.cost() > crowded_cost { cores.at_most(max(cores.count() - 1, 2)) }
   pattern = if style is :lines { Pattern.of(query) } else { none }
+
+  // Narrowing may keep some documents from outside the scope, if they're next to ones inside it.
   is_everything = scope.is_everything()
   var output = narrowed.advance(
     index.parts,

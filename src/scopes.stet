@@ -24,8 +24,23 @@ pub fn Scope.is_everything(self) -> Bool {
   @after.is_empty() and @prefixes is [only] and only.is_empty()
 }
 
+// Returns the last prefix that doesn't come after the id. No other can begin it.
+fn Scope.prefix_for(self, id: [u8]) -> read List<u8>? {
+  @prefixes.get(@prefixes.partition_point(prefix => prefix[..] <= id) - 1)
+}
+
 pub fn Scope.has(self, id: [u8]) -> Bool {
-  // Only the last prefix that isn't above the id can begin it.
-  count = @prefixes.partition_point(prefix => prefix[..] <= id)
-  id > @after[..] and count > 0 and id.starts_with(@prefixes[count - 1])
+  id > @after[..] and @prefix_for(id) is some(prefix) and id.starts_with(prefix)
+}
+
+// Says whether it has every id from `low` to `high`, by one prefix.
+pub fn Scope.has_all(self, low: [u8], high: [u8]) -> Bool {
+  @has(low) and @prefix_for(low) is some(prefix) and high.starts_with(prefix)
+}
+
+// Returns false only if it has no id from `low` to `high`.
+pub fn Scope.may_have_any(self, low: [u8], high: [u8]) -> Bool {
+  prefix = @prefix_for(high) else return false
+  from = if low > @after[..] { low } else { @after[..] }
+  high > @after[..] and (from < prefix[..] or from.starts_with(prefix))
 }

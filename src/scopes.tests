@@ -25,3 +25,16 @@ test "a prefix that's inside another doesn't hide the rest of it" {
   expect scope.has(each("api/", "api/a", "api/pr/1", "api/pr/2"))
   expect not scope.has(each("api", "api2/pr/1", "API/pr/1"))
 }
+
+test "what it says of a range of ids is true of those in it" (letters: List<Short>, last: Short) {
+  scope = Scope.new(letters.first_items(6).map(prefix => spelled(prefix)), spelled(last))
+  ids = all_ids()
+  for first, low in ids {
+    var has_any = false, has_all = true
+    for high in ids[first..] {
+      (has_any, has_all) = (has_any or scope.has(high), has_all and scope.has(high))
+      expect scope.may_have_any(low, high) or not has_any
+      expect has_all or not scope.has_all(low, high)
+    }
+  }
+}

@@ -161,8 +161,15 @@ pub fn Segment.owners(self, sought: [Size], reach: Reach) -> List<Span> {
 
 pub fn Segment.first_id(self, span: Span) -> List<u8> {
   match @sections {
-    :first(sections) => sections.first_id(@file, span)
+    :first(sections) => sections.id_at(@file, span.first)
     :latest(_) => take records.read_id(@file, span).0
+  }
+}
+
+pub fn Segment.id_at(self, ordinal: Size) -> List<u8> {
+  match @sections {
+    :first(sections) => sections.id_at(@file, ordinal)
+    :latest(sections) => sections.id_at(@file, ordinal)
   }
 }
 

@@ -55,6 +55,7 @@ test "documents read back" (letters: List<List<Letter>>, size: u8) {
     [found] = segment.find(Wanted.new([id.bytes])) else panic("it isn't found")
     expect found.size == documents.size_of(3, text.size)
       and segment.first_id(found.span) == id.bytes
+      and segment.id_at(i) == id.bytes
   }
 }
 

@@ -6,6 +6,7 @@ import ./indexed { Document, is_found, is_indexed }
 import ./manifest { Listing }
 import ./narrowing { Plan }
 import ./parts { Part }
+import ./scopes { Scope }
 import ./segment { Segment }
 import ./sweep { Sweep }
 
@@ -93,8 +94,8 @@ spec fn has_live(part: Part, document: Document) -> Bool {
 const span_size = 64 << 10
 const job_cost = 256 << 10
 
-// Returns a sweep over every live document that has the query, and some that don't.
-pub fn Snapshot.narrow(self, query: [u8]) -> Sweep {
+// Returns a sweep over every live document in the scope that has the query, and some that don't.
+pub fn Snapshot.narrow(self, query: [u8], scope: Scope) -> Sweep {
   // Narrowing never drops a live document that has the query, if its segment's answers are true.
   claim every at, part in @parts {
     every document: Document {
@@ -105,7 +106,7 @@ pub fn Snapshot.narrow(self, query: [u8]) -> Sweep {
   }
 
   // Each segment is narrowed by the plan that was made for it, and not by another's.
-  claim before narrowing.spans(sealed, chosen, _, _) {
+  claim before narrowing.spans(sealed, chosen, _, _, _) {
     any narrowing.plan(planned, asked) returned made {
       identical(planned, sealed) and asked == query and made == chosen
     }
@@ -121,10 +122,10 @@ pub fn Snapshot.narrow(self, query: [u8]) -> Sweep {
   }
 
   is_slow = plans.sum(plan => plan.cost()) >= sweep.parallel_cost
-  Sweep.new(@all_jobs(plans, is_slow))
+  Sweep.new(@all_jobs(plans, scope, is_slow))
 }
 
-fn Snapshot.all_jobs(self, plans: [Plan], is_slow: Bool) -> List<List<sweep.Job>> {
+fn Snapshot.all_jobs(self, plans: [Plan], scope: Scope, is_slow: Bool) -> List<List<sweep.Job>> {
   require plans.size == @parts.size
   claim if succeeds { result.size == plans.size }
   claim every at, part in @parts {
@@ -137,13 +138,13 @@ fn Snapshot.all_jobs(self, plans: [Plan], is_slow: Bool) -> List<List<sweep.Job>
 
   indexes = List.filled_by(plans.size, i => Size(i))
   if is_slow {
-    cores.map(indexes, at => @jobs_for(at, plans[at]))
+    cores.map(indexes, at => @jobs_for(at, plans[at], scope))
   } else {
-    indexes.map(at => @jobs_for(at, plans[at]))
+    indexes.map(at => @jobs_for(at, plans[at], scope))
   }
 }
 
-fn Snapshot.jobs_for(self, at: Size, plan: Plan) -> List<sweep.Job> {
+fn Snapshot.jobs_for(self, at: Size, plan: Plan, scope: Scope) -> List<sweep.Job> {
   claim every document: Document {
     if succeeds and has_live(@parts[at], document) and narrowing.may_match(plan, document.text) {
       sweep.reads(result, at, document.ordinal)
@@ -153,26 +154,27 @@ fn Snapshot.jobs_for(self, at: Size, plan: Plan) -> List<sweep.Job> {
   // Each part has a job's results waiting, so with very many parts the jobs are smaller.
   cost = min(job_cost, (16 << 20) / @parts.size + 1)
   part = @parts[at]
-  spans = narrowing.spans(part.segment, plan, part.listing.masked.ordinals, min(span_size, cost))
+  spans =
+    narrowing.spans(part.segment, plan, scope, part.listing.masked.ordinals, min(span_size, cost))
   sweep.jobs_for(@parts, at, spans, cost)
 }
 
-fn candidates(part: Part, plan: Plan) -> List<Size> {
+fn candidates(part: Part, plan: Plan, scope: Scope) -> List<Size> {
   claim if succeeds {
     every ordinal in result { not part.is_masked(ordinal) }
   }
 
-  narrowing.candidates(part.segment, plan).filter(ordinal => not part.is_masked(ordinal))
+  narrowing.candidates(part.segment, plan, scope).filter(ordinal => not part.is_masked(ordinal))
 }
 
 // How a search goes in one segment: its plan, and how many live documents it has to check.
 pub data Explanation { number: Size, plan: Plan, candidate_count: Size }
 
-pub fn Snapshot.explain(self, query: [u8]) -> List<Explanation> {
+pub fn Snapshot.explain(self, query: [u8], scope: Scope) -> List<Explanation> {
   var explanations = List<Explanation>()
   for part in @parts {
     plan = narrowing.plan(part.segment, query)
-    candidate_count = candidates(part, plan).size
+    candidate_count = candidates(part, plan, scope).size
     explanations.push(Explanation { number: part.listing.number, plan, candidate_count })
   }
 

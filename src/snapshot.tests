@@ -15,7 +15,7 @@ fn collect(edit found: List<(Text, List<u8>)>, pile: Pile, items: [Item]) {
 }
 
 fn Snapshot.results(self, query: [u8]) -> List<(Text, List<u8>)> {
-  var narrowed = @narrow(query)
+  var narrowed = @narrow(query, Scope.everything())
   narrowed.advance(
     @parts,
     Int.max_value(),
@@ -90,7 +90,7 @@ test "a survivor that has only the rarest pieces isn't a result" {
 
   index = open("index")
   plan = narrowing.plan(index.parts[0].segment, "abcdefg")
-  expect candidates(index.parts[0], plan) == [0]
+  expect candidates(index.parts[0], plan, Scope.everything()) == [0]
   expect index.results("abcdefg").is_empty()
 }
 
