@@ -15,7 +15,7 @@ fn streaming_main() -> u8 {
 
 fn run_streaming(command: Str) {
   if command == "search" {
-    _ = results.print(snapshot.open("index"), "form", Scope.everything(), :lines)
+    _ = results.print(snapshot.open("index"), "form", Scope.everything(), :lines, none)
     return
   }
 

@@ -44,6 +44,7 @@ data Search {
   ids: Bool,                    // print only the ids of the documents that match
   prefixes: List<cli.AnyText>,  // search only the ids that begin with PREFIX
   after: cli.AnyText?,          // search only the ids that sort after ID
+  limit: results.Limit?,        // show only the first N documents that match
 }
   where are_ids(prefixes), "--in must be text with no control characters, and not empty",
     after.map(id => is_id(id)) else true,
@@ -63,7 +64,7 @@ Options is cli.Cli { index as "INDEX", command as "COMMAND" }
 Init is cli.Cli { segment_size as "--segment-size BYTES" }
 
 Search is cli.Cli {
-  ids as "-l --ids", prefixes as "--in PREFIX", after as "--after ID"
+  ids as "-l --ids", prefixes as "--in PREFIX", after as "--after ID", limit as "--limit N"
 }
 
 Explain is cli.Cli { prefixes as "--in PREFIX" }
@@ -162,7 +163,8 @@ fn search(folder: Path, query: [u8], options: Search) -> u8 {
   }
 
   scope = scope_of(options.prefixes, options.after)
-  if results.print(snapshot.open(folder), query, scope, style) { 0 } else { found_nothing }
+  has_match = results.print(snapshot.open(folder), query, scope, style, options.limit)
+  if has_match { 0 } else { found_nothing }
 }
 
 fn explain(folder: Path, query: [u8], options: Explain) {

@@ -575,3 +575,87 @@ test "explain counts the documents under its prefixes, and all of each piece" wi
     expect run_command("i explain --in '' abc").exit_code == 2
   })
 }
+
+test "a page has its first documents, each with all of its lines" with scenarios {
+  with_repositories(() => {
+    expect output("i search --limit 1 e")
+      == "api/pr/1/c1\t1\tTODO: retry\napi/pr/1/c1\t2\tfine\n" + "api/pr/1/c1\t3\ttodo later\n"
+    expect found_ids("--limit 2 --after api/pr/1/c1 o") == "api/pr/1/p1 api2/pr/1/c1"
+    expect found_ids("--limit {"9".repeat(30)} todo") == found_ids("todo")
+    expect run_command("i search --in web/ --after web/pr/2/c2 --limit 20 TODO") == nothing_found
+  })
+}
+
+test "a limit has to be a whole number of at least 1" with scenarios {
+  with_repositories(() => {
+    for wrong in ["0", "00", "-1", "1.5", "1e3", "' 1'", "''", "two", "-{"9".repeat(30)}"] {
+      ran = run_command("i search --limit {wrong} todo")
+      expect (ran.exit_code, ran.stdout) == (2, "")
+    }
+  })
+}
+
+test "an empty document is only on a page of ids" with scenarios {
+  with_index(scene: () => {
+    for (id, text) in [("a", ""), ("b", "\n"), ("c", "")] { store(id, text) }
+    expect output("i search --limit 1 ''") == "b\t1\t\n"
+    expect run_command("i search --limit 1 ''", has_terminal: true).stdout == "b\t1\t\n"
+    expect run_command("i search --limit 1 --after b ''") == nothing_found
+    expect output("i search --after b ''") == "" and found_ids("--limit 2 ''") == "a b"
+  })
+}
+
+// Returns the next page, and moves `after` on to its last id. Returns none after the last page.
+fn next_page(arguments: Str, edit after: Text?) -> Text? {
+  ran = run_command("i search {arguments}{after.map(id => " --after {id}") else ""}")
+  if ran == nothing_found { return none }
+  expect (ran.exit_code, ran.stderr) == (0, "")
+  last_line = ran.stdout.lines().last() else panic("the page has no id to go on from")
+  after = copy last_line.cut('\t').0
+  ran.stdout
+}
+
+type Number = Int where 0 <= it < 12
+type Change = put(Number, has_query: Bool) | remove(Number) | merge
+type Few<T> = List<T> where it.size <= 6
+
+test "whatever changes between pages, none repeats a document or skips an untouched one" (
+  between_pages: Few<Few<Change>>,
+  limit: Number,
+) with scenarios {
+  with_index("--segment-size 100", () => {
+    all_ids = List.filled_by(12, n => "c{n}")
+    expect output("i apply", all_ids.map(id => put_line(id, "one form")).join("")) == ""
+    var untouched = Set.of(all_ids), shown = List<Text>(), after: Text? = none, page_count = 0
+    while next_page("--limit {limit % 3 + 1} form", edit after) is some(page) {
+      shown.append(page.lines().map(line => copy line.cut('\t').0))
+      for change in between_pages.get(page_count) else [] {
+        match change {
+          :put(n, has_query) => store("c{n}", if has_query { "new form" } else { "other" })
+          :remove(n) => expect output("i remove c{n}") == ""
+          :merge => expect output("i merge") == ""
+        }
+
+        if change is :put(n, _) | :remove(n) { _ = untouched.swap_remove("c{n}") }
+      }
+
+      page_count += 1
+    }
+
+    expect Set.of(shown).size == shown.size and Set.of(shown).has_all(untouched)
+  })
+}
+
+test "a page reads no further than it needs to, nor anything long before it" with scenarios {
+  with_index(scene: () => {
+    puts = List.filled_by(40, i => put_line(i.zero_pad(2), "form\n" + ".".repeat(200_000)))
+    expect output("i apply", puts.join("")) == ""
+    var damaged = read_file_bytes("i/1.segment") else panic("the segment is missing")
+    for ordinal in [1, 38] { damaged[ordinal * 200_000 + 100_000] ^= 1 }
+    write_file("i/1.segment", damaged)
+
+    expect run_command("i search --after 10 form").exit_code == 2
+    expect run_command("i search --limit 12 form").exit_code == 2
+    expect output("i search --after 10 --limit 2 form") == "11\t1\tform\n12\t1\tform\n"
+  })
+}

@@ -17,23 +17,53 @@ pub type Style =
 // A search of this cost is likely to print so much that whatever reads it needs a core of its own.
 const crowded_cost = 200 << 20
 
+// How many documents a page may show.
+pub type Limit { count: Int } where count >= 1
+
+pub Limit is Shown {
+  fn text(self) -> Text { "{@count}" }
+}
+
+pub Limit is FromText {
+  misfit = "must be a whole number of at least 1"
+
+  fn read(text: Str) -> Limit? {
+    if text.is_empty() or not text.bytes.all(byte => byte.is_digit()) { return none }
+
+    // No index has so many documents that a number which is too large for an Int could matter.
+    count = text.to_int() else Int.max_value()
+    if count >= 1 { Limit { count } } else { none }
+  }
+}
+
+// Stops a search once it has printed all that it may.
+type PageIsFull {}
+
 // Returns whether any document matched.
-pub fn print(index: Snapshot, query: [u8], scope: Scope, style: Style) -> Bool {
+pub fn print(index: Snapshot, query: [u8], scope: Scope, style: Style, limit: Limit?) -> Bool {
   var narrowed = index.narrow(query, scope)
   if narrowed.cost() > crowded_cost { cores.at_most(max(cores.count() - 1, 2)) }
   pattern = if style is :lines { Pattern.of(query) } else { none }
 
   // Narrowing may keep some documents from outside the scope, if they're next to ones inside it.
   is_everything = scope.is_everything()
+
+  // An empty document has no line, and so no id for the next page to go on from.
+  skips_empty = limit is not none and style is not :ids
   var output = narrowed.advance(
     index.parts,
     Int.max_value(),
-    Output {},
-    (stored, edit pile) => if is_everything or scope.has(stored.id()) {
-      render_either_way(stored, query, pattern, style, edit pile)
+    Output { room: limit?.count else Int.max_value() },
+    (stored, edit pile) => {
+      if skips_empty and stored.text_size == 0 { return }
+      if is_everything or scope.has(stored.id()) {
+        render_either_way(stored, query, pattern, style, edit pile)
+      }
     },
     (edit so_far, pile, items) => so_far.add_items(pile, items, query, style),
-  )
+  ) catch PageIsFull(_) {
+    return true
+  }
 
   output.flush()
   output.has_match
@@ -139,11 +169,13 @@ fn harmless(line: [u8]) -> Text {
 // A pipe holds 64 KB. With smaller writes, its reader works while the next one is being made.
 const write_size = 24 << 10
 
-type Output { buffer: List<u8> = [], has_match: Bool = false }
+// `room` is for so many more documents.
+type Output { room: Int, buffer: List<u8> = [], has_match: Bool = false }
 
 inline fn Output.add_items(edit self, pile: Pile, items: [Item], query: [u8], style: Style) {
   @has_match = true
-  var rest = items
+  var rest = items.first_items(@room)
+  @room -= rest.size
   while rest.find_where(item => item.is_marked) is some(at) {
     @add(pile.bytes_of(rest[..at]))
     @add_document(pile.id(rest[at]), pile.text(rest[at]), query, style)
@@ -151,6 +183,10 @@ inline fn Output.add_items(edit self, pile: Pile, items: [Item], query: [u8], st
   }
 
   @add(pile.bytes_of(rest))
+  if @room == 0 {
+    @flush()
+    fail PageIsFull {}
+  }
 }
 
 fn Output.add_document(edit self, id: [u8], padded: [u8], query: [u8], style: Style) {
