@@ -110,7 +110,10 @@ fn offset_at(file: SealedFile, edit rows: Cursor, row: Int, column: Size = 0) ->
 }
 
 fn span_of(file: SealedFile, edit starts: Cursor, first: Size, end: Size) -> Span {
-  start = offset_at(file, edit starts, first)
+  span_from(file, edit starts, first, offset_at(file, edit starts, first), end)
+}
+
+fn span_from(file: SealedFile, edit starts: Cursor, first: Size, start: Size, end: Size) -> Span {
   stop = offset_at(file, edit starts, end)
   if stop <= start or end <= first { fail file.damaged() }
   Span { first, end, start, stop }
@@ -132,9 +135,10 @@ pub fn Layout.live_size(self, file: SealedFile, masked: BitSet) -> Int {
 pub fn Layout.all_spans(self, file: SealedFile, size: Size) -> List<Span> {
   var starts = Cursor.new(file, @starts()), spans = List<Span>(), first: Size = 0
   while first < @document_count {
-    goal = offset_at(file, edit starts, first) + max(size, 1)
-    end = min(starts.count_below(u64(goal)), @document_count)
-    spans.push(span_of(file, edit starts, first, end))
+    // Going back for a span's start would read the table's blocks again.
+    start = offset_at(file, edit starts, first)
+    end = min(starts.count_below(u64(start + max(size, 1))), @document_count)
+    spans.push(span_from(file, edit starts, first, start, end))
     first = end
   }
 

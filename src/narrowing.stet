@@ -281,9 +281,9 @@ fn has_live(span: Span, masked: BitSet) -> Bool {
 }
 
 // About how long `spans` takes, in the units of `sweep.read_cost`.
-pub fn Plan.cost(self) -> Int {
+pub fn Plan.cost(self, sealed: Segment) -> Int {
   match self {
-    :scan => 0
+    :scan => sealed.position_count / 20
     :intersect(clues) => clues.first_items(rarest.max_pieces).sum(clue => clue.entries.count) * 10
   }
 }

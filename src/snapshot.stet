@@ -121,7 +121,8 @@ pub fn Snapshot.narrow(self, query: [u8], scope: Scope) -> Sweep {
     }
   }
 
-  is_slow = plans.sum(plan => plan.cost()) >= sweep.parallel_cost
+  is_slow = List.filled_by(plans.size, at => plans[at].cost(@parts[at].segment)).sum()
+    >= sweep.parallel_cost
   Sweep.new(@all_jobs(plans, scope, is_slow))
 }
 
