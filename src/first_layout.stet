@@ -10,7 +10,7 @@ import ./gallop { first_reached }
 import ./pages
 import ./places { Entries, Found, ListPlace, Reach, Span, Stored }
 import ./sealed_file { SealedFile }
-import ./trigrams { Trigram }
+import ./trigrams { Range, Trigram }
 
 // A section of starts has one more number than there are items, which is where the last one ends.
 type Section =
@@ -149,23 +149,27 @@ pub fn FirstLayout.find(self, file: SealedFile, ids: [[u8]]) -> List<Found> {
   found
 }
 
-pub fn FirstLayout.look_up(self, file: SealedFile, ranges: [(Trigram, Trigram)]) -> List<Entries> {
-  claim if succeeds { places.answers_enough(result, ranges.size) }
+pub fn FirstLayout.look_up(self, file: SealedFile, pieces: [List<Range>]) -> List<Entries> {
+  claim if succeeds { places.answers_enough(result, pieces.size) }
 
   var reader = @reader(file), found = List<Entries>()
-  for (low, high) in ranges {
-    first = first_reached(0, @trigram_count, i => reader.number(:dictionary, i) >= low)
-    end = first_reached(first, @trigram_count, i => reader.number(:dictionary, i) > high)
-    var lists = List<ListPlace>()
-    for entry in first..end {
-      trigram = Trigram.of(reader.number(:dictionary, entry)) else fail file.damaged()
-      (list_start, list_end) = reader.range(:list_starts, entry, entry + 1)
-      lists.push(ListPlace { trigram, start: list_start, end: list_end })
+  for ranges in pieces {
+    var lists = List<ListPlace>(), count: Size = 0
+    for (low, high) in ranges {
+      first = first_reached(0, @trigram_count, i => reader.number(:dictionary, i) >= low)
+      end = first_reached(first, @trigram_count, i => reader.number(:dictionary, i) > high)
+      for entry in first..end {
+        trigram = Trigram.of(reader.number(:dictionary, entry)) else fail file.damaged()
+        (list_start, list_end) = reader.range(:list_starts, entry, entry + 1)
+        lists.push(ListPlace { trigram, start: list_start, end: list_end })
+      }
+
+      (before, after) = reader.range(:count_starts, first, end)
+      count += after - before
     }
 
-    (before, after) = reader.range(:count_starts, first, end)
-    found.push(Entries { lists, count: after - before })
-    if after == before { break }
+    found.push(Entries { lists, count })
+    if count == 0 { break }
   }
 
   found

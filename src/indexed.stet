@@ -5,7 +5,7 @@ import ./places { Entries, Found, ListPlace, Span }
 import ./positions { decoding }
 import ./sealed_file { Identity }
 import ./segment { Segment }
-import ./trigrams { Trigram, trigram_at }
+import ./trigrams { Range, Trigram, is_within, trigram_at }
 
 // `start` is the position of the text's first byte.
 pub spec data Document { ordinal: Size, start: Size, text: List<u8> }
@@ -16,21 +16,19 @@ pub spec fn is_indexed(sealed: Segment, document: Document) -> Bool {
     and is_in_spans(sealed, document)
 }
 
-// Each lookup gave lists in its range, and one for each such trigram of the document.
+// Each lookup gave lists in its ranges, and one for each such trigram of the document.
 pub spec fn is_in_dictionary(sealed: Segment, document: Document) -> Bool {
-  every Segment.look_up(asked, ranges) returned found {
+  every Segment.look_up(asked, pieces) returned found {
     if identical(asked, sealed) {
-      every i in 0..min(ranges.size, found.size) { covers(found[i], ranges[i], document.text) }
+      every i in 0..min(pieces.size, found.size) { covers(found[i], pieces[i], document.text) }
     }
   }
 }
 
-pub spec fn covers(entries: Entries, range: (Trigram, Trigram), text: [u8]) -> Bool {
-  (every list in entries.lists { range.0 <= list.trigram <= range.1 })
+pub spec fn covers(entries: Entries, ranges: [Range], text: [u8]) -> Bool {
+  (every list in entries.lists { is_within(ranges, list.trigram) })
     and every offset in 0..text.size {
-      if range.0 <= trigram_at(text, offset) <= range.1 {
-        has_list(entries, trigram_at(text, offset))
-      }
+      if is_within(ranges, trigram_at(text, offset)) { has_list(entries, trigram_at(text, offset)) }
     }
 }
 

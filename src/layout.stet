@@ -11,7 +11,7 @@ import ./places { Entries, Found, ListPlace, Reach, Span }
 import ./records
 import ./sealed_file { Identity, SealedFile, checksum_size }
 import ./tables { Cursor, Table }
-import ./trigrams { Trigram }
+import ./trigrams { Range, Trigram }
 
 pub data Layout {
   document_count: Size,
@@ -194,21 +194,25 @@ pub fn Layout.find(self, file: SealedFile, ids: [[u8]], hashes: [u64]) -> List<F
   found
 }
 
-pub fn Layout.look_up(self, file: SealedFile, ranges: [(Trigram, Trigram)]) -> List<Entries> {
-  claim if succeeds { places.answers_enough(result, ranges.size) }
+pub fn Layout.look_up(self, file: SealedFile, pieces: [List<Range>]) -> List<Entries> {
+  claim if succeeds { places.answers_enough(result, pieces.size) }
 
   var rows = Cursor.new(file, @dictionary()), found = List<Entries>()
-  for (low, high) in ranges {
-    var row = rows.count_below(dictionary_key(low, 0)), lists = List<ListPlace>()
-    before = rows.word(row) % count_limit
-    while rows.word(row) < dictionary_key(high + 1, 0) {
-      trigram = Int(rows.word(row) / count_limit)
-      start = offset_at(file, edit rows, row, 1)
-      row += 1
-      lists.push(ListPlace { trigram, start, end: offset_at(file, edit rows, row, 1) })
+  for ranges in pieces {
+    var lists = List<ListPlace>(), count: Size = 0
+    for (low, high) in ranges {
+      var row = rows.count_below(dictionary_key(low, 0))
+      before = rows.word(row) % count_limit
+      while rows.word(row) < dictionary_key(high + 1, 0) {
+        trigram = Int(rows.word(row) / count_limit)
+        start = offset_at(file, edit rows, row, 1)
+        row += 1
+        lists.push(ListPlace { trigram, start, end: offset_at(file, edit rows, row, 1) })
+      }
+
+      count += Size.of(Int(rows.word(row) % count_limit) - Int(before)) else fail file.damaged()
     }
 
-    count = Size.of(Int(rows.word(row) % count_limit) - Int(before)) else fail file.damaged()
     found.push(Entries { lists, count })
     if count == 0 { break }
   }

@@ -1,6 +1,7 @@
 // Gives out the live documents of some segments in the order of their ids, to be sealed again.
 import ./layout
 import ./piles { Pile }
+import ./queries { Query }
 import ./scopes { Scope }
 import ./sealing { Group }
 import ./snapshot { Snapshot }
@@ -16,7 +17,7 @@ pub type Live {
 }
 
 pub fn Live.of(sources: Snapshot, segment_size: Size) -> Live {
-  Live { unread: sources.narrow("", Scope.everything()), segment_size }
+  Live { unread: sources.narrow(Query { bytes: "" }, Scope.everything()), segment_size }
 }
 
 pub fn Live.empty() -> Live { Live.of(Snapshot { parts: [] }, 0) }

@@ -11,6 +11,7 @@ import ./documents { Id }
 import ./first_layout { FirstLayout }
 import ./manifest { SegmentSize }
 import ./parts { Part }
+import ./queries { Query }
 import ./records
 import ./results
 import ./scopes { Scope }
@@ -51,6 +52,7 @@ data Search {
     "--after must be text with no control characters, and not empty"
 
 data Explain {
+  ignore_case: Bool,            // let the letters A to Z match a to z
   prefixes: List<cli.AnyText>,  // count only the documents whose ids begin with PREFIX
 } where are_ids(prefixes), "--in must be text with no control characters, and not empty"
 
@@ -67,7 +69,7 @@ Search is cli.Cli {
   ids as "-l --ids", prefixes as "--in PREFIX", after as "--after ID", limit as "--limit N"
 }
 
-Explain is cli.Cli { prefixes as "--in PREFIX" }
+Explain is cli.Cli { ignore_case as "-i --ignore-case", prefixes as "--in PREFIX" }
 
 const found_nothing: u8 = 1
 const failed: u8 = 2
@@ -167,9 +169,10 @@ fn search(folder: Path, query: [u8], options: Search) -> u8 {
   if has_match { 0 } else { found_nothing }
 }
 
-fn explain(folder: Path, query: [u8], options: Explain) {
+fn explain(folder: Path, typed: [u8], options: Explain) {
+  query = Query { bytes: typed, ignores_case: options.ignore_case }
   explanations = snapshot.open(folder).explain(query, scope_of(options.prefixes, none))
-  print_lines(explanations.map(how => display.explanation(how, query)))
+  print_lines(explanations.map(how => display.explanation(how, typed)))
 }
 
 fn print_lines(lines: [Text]) {

@@ -506,9 +506,9 @@ test "a job's lines stay whole and in order once it has no room for them" with s
   })
 }
 
-// Three repositories, in one segment or in several. One comment has been edited.
-fn with_repositories(scene: fn()) {
-  with_index("--segment-size {each(1, 1 << 20)}", () => {
+// Three repositories. One comment has been edited.
+fn with_repositories(segment_size: Int, scene: fn()) {
+  with_index("--segment-size {segment_size}", () => {
     puts = [
       put_line("web/pr/2/c1", "TODO old form"),
       put_line("api/pr/1/c1", "TODO: retry\nfine\ntodo later\n"),
@@ -530,7 +530,7 @@ fn found_ids(arguments: Str) -> Text { output("i search --ids {arguments}").line
 const nothing_found = CommandResult { exit_code: 1 }
 
 test "a search takes in just the ids under its prefixes, each once" with scenarios {
-  with_repositories(() => {
+  with_repositories(each(1, 1 << 20), () => {
     expect found_ids("--in api ''") == "api/pr/1/c1 api/pr/1/p1 api2/pr/1/c1"
     expect found_ids("--in api/ ''") == "api/pr/1/c1 api/pr/1/p1"
     expect output("i search --in web/pr/2/c3 --in api/pr/1/c --in api/ --in api/ todo")
@@ -540,7 +540,7 @@ test "a search takes in just the ids under its prefixes, each once" with scenari
 }
 
 test "a search goes on after any id, even one that isn't there or under a prefix" with scenarios {
-  with_repositories(() => {
+  with_repositories(each(1, 1 << 20), () => {
     expect found_ids("--after web/pr/10/c1 todo") == "web/pr/2/c3"
     expect found_ids("--after api/pr/1/d --in api ''") == "api/pr/1/p1 api2/pr/1/c1"
     expect found_ids("--after b --in api --in web/pr/1 ''") == "web/pr/10/c1"
@@ -556,7 +556,7 @@ test "a prefix or an id to go on from may begin with a dash" with scenarios {
 }
 
 test "a prefix or an id to go on from has to be a valid id" with scenarios {
-  with_repositories(() => {
+  with_repositories(each(1, 1 << 20), () => {
     for wrong in ["--in ''", "--in=", "--in 'a\tb'", "--after ''", "--after 'a\u{2028}'", "--in"] {
       ran = run_command("i search todo --in api/ {wrong}")
       expect (ran.exit_code, ran.stdout) == (2, "")
@@ -577,7 +577,7 @@ test "explain counts the documents under its prefixes, and all of each piece" wi
 }
 
 test "a page has its first documents, each with all of its lines" with scenarios {
-  with_repositories(() => {
+  with_repositories(each(1, 1 << 20), () => {
     expect output("i search --limit 1 e")
       == "api/pr/1/c1\t1\tTODO: retry\napi/pr/1/c1\t2\tfine\n" + "api/pr/1/c1\t3\ttodo later\n"
     expect found_ids("--limit 2 --after api/pr/1/c1 o") == "api/pr/1/p1 api2/pr/1/c1"
@@ -587,7 +587,7 @@ test "a page has its first documents, each with all of its lines" with scenarios
 }
 
 test "a limit has to be a whole number of at least 1" with scenarios {
-  with_repositories(() => {
+  with_repositories(each(1, 1 << 20), () => {
     for wrong in ["0", "00", "-1", "1.5", "1e3", "' 1'", "''", "two", "-{"9".repeat(30)}"] {
       ran = run_command("i search --limit {wrong} todo")
       expect (ran.exit_code, ran.stdout) == (2, "")
@@ -657,5 +657,13 @@ test "a page reads no further than it needs to, nor anything long before it" wit
     expect run_command("i search --after 10 form").exit_code == 2
     expect run_command("i search --limit 12 form").exit_code == 2
     expect output("i search --after 10 --limit 2 form") == "11\t1\tform\n12\t1\tform\n"
+  })
+}
+
+test "explain in any case shows a piece as it was typed, with all of its spellings' counts"
+    with scenarios {
+  with_repositories(1 << 20, () => {
+    expect output("i explain -i --in api/ Tod")
+      == "segment 1: \"Tod\" at 0 (8); 2 documents to check\n"
   })
 }

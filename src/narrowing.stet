@@ -5,48 +5,55 @@ import ./indexed { Document, covers, has_list, is_in_dictionary, is_in_lists, is
 import ./list_scan
 import ./places { Entries, Reach, Span }
 import ./positions { ascends }
+import ./queries { Query }
 import ./rarest
 import ./scopes { Scope }
 import ./segment { Segment }
 import ./sweep
-import ./trigrams { Trigram, trigram_at }
+import ./trigrams { Range, trigram_at }
 
-// Where a trigram has to be, counting from the start of a match.
+// Where one of some trigrams has to be, counting from the start of a match.
 pub data Clue { offset: Size, entries: Entries }
 
 pub type Plan =
   | scan                          // every document is a candidate
   | intersect(clues: List<Clue>)  // the rarest comes first
 
-pub fn plan(sealed: Segment, query: [u8]) -> Plan {
+pub fn plan(sealed: Segment, query: Query) -> Plan {
   // The clues are the query's rarest pieces, by the counts that this same segment gave for them.
-  claim if succeeds and not query.is_empty() {
-    any Segment.look_up(asked, ranges) returned found {
+  claim if succeeds and not query.bytes.is_empty() {
+    any Segment.look_up(asked, pieces) returned found {
       identical(asked, sealed)
-        and are_pieces_of(ranges, query)
-        and is_rarest(result, found, ranges.size, longest_list(sealed.position_count, query.size))
+        and are_pieces_of(pieces, query)
+        and is_rarest(
+          result,
+          found,
+          pieces.size,
+          longest_list(sealed.position_count, query.bytes.size),
+        )
     }
   }
 
   // They rule out no document that has the query.
   claim every document: Document {
-    if succeeds and is_in_dictionary(sealed, document) and document.text.contains(query) {
+    if succeeds and is_in_dictionary(sealed, document) and query.is_in(document.text) {
       may_match(result, document.text)
     }
   }
 
-  if query.is_empty() { return :scan }
-  (ranges, most) = (pieces_of(query), longest_list(sealed.position_count, query.size))
-  found = sealed.look_up(ranges)
+  if query.bytes.is_empty() { return :scan }
+  (pieces, most) = (pieces_of(query), longest_list(sealed.position_count, query.bytes.size))
+  found = sealed.look_up(pieces)
   chosen = choose(found, most)
   prove every document: Document {
-    if (every i in 0..found.size { covers(found[i], ranges[i], document.text) })
-        and document.text.contains(query) {
+    if (every i in 0..found.size { covers(found[i], pieces[i], document.text) })
+        and query.is_in(document.text) {
       may_match(chosen, document.text)
     }
   } by {
-    if document.text.find_bytes(query) is some(at) {
-      allows_match(chosen, found, ranges, most, query, document.text, at)
+    if range_list(0, document.text.size + 1).first_where(at => query.is_at(document.text, at))
+        is some(at) {
+      allows_match(chosen, found, pieces, most, query, document.text, at)
     }
   }
 
@@ -63,22 +70,16 @@ fn longest_list(position_count: Size, query_size: Size) -> Size {
 }
 
 // A query of one or two bytes has a single piece, which is all the trigrams that begin with it.
-fn pieces_of(query: [u8]) -> List<(Trigram, Trigram)> {
-  require not query.is_empty()
+fn pieces_of(query: Query) -> List<List<Range>> {
+  require not query.bytes.is_empty()
   claim are_pieces_of(result, query)
 
-  List.filled_by(
-    max(query.size - 2, 1),
-    offset => trigrams.starting_with(query[offset..].first_items(3)),
-  )
+  List.filled_by(max(query.bytes.size - 2, 1), offset => query.spellings(offset))
 }
 
-spec fn are_pieces_of(ranges: [(Trigram, Trigram)], query: [u8]) -> Bool {
-  ranges.size == max(query.size - 2, 1) and every offset, range in ranges {
-    range.0 == trigram_at(query, offset)
-      and range.1
-        == range.0 + if query.size == 1 { 0xffff } else if query.size == 2 { 0xff } else { 0 }
-  }
+spec fn are_pieces_of(pieces: [List<Range>], query: Query) -> Bool {
+  pieces.size == max(query.bytes.size - 2, 1)
+    and every offset, ranges in pieces { query.is_spelled_by(offset, ranges) }
 }
 
 // `found` is what a segment has of the first pieces, and no list may be longer than `most`.
@@ -129,35 +130,34 @@ fn choose(found: [Entries], most: Size) -> Plan {
 // Fewer are checked too quickly for more pieces to help.
 const many_survivors = 32
 
-// The plan allows a match at this offset of the text. Only the first clue can have several lists.
+// The plan allows a match at this offset of the text.
 pub spec fn allows(chosen: Plan, text: [u8], at: Int) -> Bool {
   chosen is not :intersect(_) or (chosen is :intersect(clues) and fit(clues, text, at))
 }
 
 spec fn fit(clues: [Clue], text: [u8], at: Int) -> Bool {
-  clues.size > 0 and every i, clue in clues {
+  clues.size > 0 and every clue in clues {
     0 <= at
       and at + clue.offset < text.size
       and has_list(clue.entries, trigram_at(text, at + clue.offset))
-      and (i == 0 or clue.entries.lists[0].trigram == trigram_at(text, at + clue.offset))
   }
 }
 
 proof fn allows_match(
   chosen: Plan,
   found: [Entries],
-  ranges: [(Trigram, Trigram)],
+  pieces: [List<Range>],
   most: Size,
-  query: [u8],
+  query: Query,
   text: [u8],
   at: Int,
 ) {
-  require query.size > 0,
-    are_pieces_of(ranges, query),
-    found.size <= ranges.size,
-    is_rarest(chosen, found, ranges.size, most)
-  require every i in 0..found.size { covers(found[i], ranges[i], text) }
-  require appears_at(text, query, at)
+  require query.bytes.size > 0,
+    are_pieces_of(pieces, query),
+    found.size <= pieces.size,
+    is_rarest(chosen, found, pieces.size, most)
+  require every i in 0..found.size { covers(found[i], pieces[i], text) }
+  require query.is_at(text, at)
   claim allows(chosen, text, at)
 }
 
@@ -171,7 +171,6 @@ fn starts_from(sealed: Segment, clues: [Clue]) -> List<Size> {
   var starts = sealed.positions_of(clues[0].entries)
   list_scan.to_starts(edit starts, clues[0].offset)
 
-  // A query that has several clues has one list for each, unless the first has none.
   for at in 1..clues.size {
     invariant ascends(starts)
     invariant every document: Document {
@@ -180,7 +179,7 @@ fn starts_from(sealed: Segment, clues: [Clue]) -> List<Size> {
 
     (clue, before) = (clues[at], starts.size)
     if clue.entries.count / rarest.max_ratio >= before { break }
-    starts = sealed.intersect(starts, clue.entries.lists[0], clue.offset)
+    starts = sealed.intersect_any(starts, clue.entries, clue.offset)
 
     // If a piece from elsewhere in the query rules few out, most of the survivors are matches.
     if at >= rarest.max_pieces and starts.size > before - before / 8 { break }

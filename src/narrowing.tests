@@ -15,15 +15,15 @@ fn segment_of(texts: [Text]) -> Segment {
 }
 
 // Returns the offset and count of each clue, or none for a scan.
-fn clues_for(texts: [Text], query: Str) -> List<(Size, Size)>? {
+fn clues_for(texts: [Text], query: Str, ignores_case: Bool = false) -> List<(Size, Size)>? {
   sealed = segment_of(texts)
-  :intersect(clues) = plan(sealed, query) else return none
+  :intersect(clues) = plan(sealed, Query { bytes: query, ignores_case }) else return none
   clues.map(clue => (clue.offset, clue.entries.count))
 }
 
-fn survivors(texts: [Text], query: Str) -> List<Size> {
+fn survivors(texts: [Text], query: Str, ignores_case: Bool = false) -> List<Size> {
   sealed = segment_of(texts)
-  chosen = plan(sealed, query)
+  chosen = plan(sealed, Query { bytes: query, ignores_case })
   candidates(sealed, chosen, Scope.everything())
 }
 
@@ -70,7 +70,7 @@ test "the counts are true in a segment whose lists are joined from many runs and
     List.filled_by(3000, i => List.filled_by(40, j => "{(i * 40 + j) * 7919 % 100_003} ").join(""))
   sealed = segment_of(texts)
   for query in ["0 7919 1", "99999", " 100002 "] {
-    :intersect(clues) = plan(sealed, query) else panic("it's scanned")
+    :intersect(clues) = plan(sealed, Query { bytes: query }) else panic("it's scanned")
     counts = List.filled_by(query.size - 2, offset => {
       texts.sum(text => model.occurrences(text, query[offset..offset + 3]).size)
     })
@@ -97,7 +97,7 @@ test "the candidates are just those in the scope, and the spans have them all" (
       (query == "" or i % 3 == 0) and model.is_searched(i.zero_pad(4), prefixes, after)
     })
 
-    chosen = plan(sealed, query)
+    chosen = plan(sealed, Query { bytes: query })
     expect candidates(sealed, chosen, scope) == expected
     found = spans(sealed, chosen, scope, BitSet.new(), size % 2000)
     expect expected.all(i => found.any(span => span.first <= i < span.end))
@@ -116,10 +116,23 @@ test "a scope takes few reads to narrow by, however many prefixes it has" {
   (found, reads) = reads_for(sealed, :scan, ["12"])
   expect found == List.filled_by(100, i => Size(1200 + i)) and reads < 40
 
-  rare = plan(sealed, "rare")
+  rare = plan(sealed, Query { bytes: "rare" })
   (few, rare_reads) = reads_for(sealed, rare, List.filled_by(1000, i => i.zero_pad(4)))
   expect few == [7, 507] and rare_reads < 20
 
   // Only the first id and the last are read, each by way of a table.
   expect reads_for(sealed, rare, ["3"]) == ([], 4)
+}
+
+test "in any case, the rarest pieces are chosen by the sums of their spellings" {
+  texts: List<Text> = ["abcd bcd", "ABC aBc Abcd"]
+  expect clues_for(texts, "abcd") == [(0, 1), (1, 3)]
+  expect clues_for(texts, each("abcd", "ABcD"), ignores_case: true) == [(1, 3), (0, 4)]
+  expect clues_for(texts, "B", ignores_case: true) == [(0, 5)]
+}
+
+test "in any case, each piece may be spelled differently, at the right distances" {
+  texts: List<Text> = ["ToDo", "TOD odo", "tODO", "todx", "..todo", "to\u{4}o", "xT"]
+  expect survivors(texts, "todo", ignores_case: true) == [0, 2, 4]
+  expect survivors(texts, "Xt", ignores_case: true) == [6]
 }

@@ -30,9 +30,9 @@ pub data ListPlace { trigram: Trigram, start: Size, end: Size }
 // Some entries of the dictionary, and how many positions they have in all.
 pub data Entries { lists: List<ListPlace>, count: Size }
 
-// A lookup of so many ranges has an answer for each, unless it stopped at one that has no position.
-pub spec fn answers_enough(found: [Entries], range_count: Int) -> Bool {
-  found.size == range_count or (0 < found.size < range_count and found[found.size - 1].count == 0)
+// A lookup of so many pieces has an answer for each, unless it stopped at one that has no position.
+pub spec fn answers_enough(found: [Entries], piece_count: Int) -> Bool {
+  found.size == piece_count or (0 < found.size < piece_count and found[found.size - 1].count == 0)
 }
 
 // A document that was looked up by its id. `size` is its `documents.size_of`.

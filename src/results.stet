@@ -6,6 +6,7 @@ import ./line_scan { Pattern }
 import ./lines { Line }
 import ./piles { Item, Pile }
 import ./places { Stored, padding }
+import ./queries { Query }
 import ./scopes { Scope }
 import ./snapshot { Snapshot }
 
@@ -41,7 +42,7 @@ type PageIsFull {}
 
 // Returns whether any document matched.
 pub fn print(index: Snapshot, query: [u8], scope: Scope, style: Style, limit: Limit?) -> Bool {
-  var narrowed = index.narrow(query, scope)
+  var narrowed = index.narrow(Query { bytes: query }, scope)
   if narrowed.cost() > crowded_cost { cores.at_most(max(cores.count() - 1, 2)) }
   pattern = if style is :lines { Pattern.of(query) } else { none }
 

@@ -19,7 +19,7 @@ import ./records
 import ./sealed_file { Identity, SealedFile, no_stamp }
 import ./sealing
 import ./snapshot { Snapshot }
-import ./trigrams { Trigram, trigram_at }
+import ./trigrams { Range, trigram_at }
 
 const suffix = ".segment"
 
@@ -205,14 +205,14 @@ pub fn Segment.find(self, wanted: Wanted) -> List<Found> {
   }
 }
 
-// Looks up the trigrams in each range, without reading their lists. It stops after a range that has
-// none, since nothing is rarer.
-pub fn Segment.look_up(self, ranges: [(Trigram, Trigram)]) -> List<Entries> {
-  claim if succeeds { places.answers_enough(result, ranges.size) }
+// Looks up the trigrams in each piece's ranges, without reading their lists. It stops after a piece
+// that has none, since nothing is rarer.
+pub fn Segment.look_up(self, pieces: [List<Range>]) -> List<Entries> {
+  claim if succeeds { places.answers_enough(result, pieces.size) }
 
   match @sections {
-    :first(sections) => sections.look_up(@file, ranges)
-    :latest(sections) => sections.look_up(@file, ranges)
+    :first(sections) => sections.look_up(@file, pieces)
+    :latest(sections) => sections.look_up(@file, pieces)
   }
 }
 
@@ -227,13 +227,58 @@ fn Segment.read_list(self, list: ListPlace) -> (List<u8>, Size) {
   }
 }
 
-// Returns the starts that have one of a list's positions `offset` bytes on.
-pub fn Segment.intersect(
+// Returns the starts that have a position of one of those trigrams `offset` bytes on.
+pub fn Segment.intersect_any(
   self,
   take starts: List<Size>,
-  list: ListPlace,
+  entries: Entries,
   offset: Size,
 ) -> List<Size> {
+  proved require ascends(starts)
+  claim if succeeds { ascends(result) }
+  claim every document: Document {
+    if succeeds and is_in_lists(self, document) {
+      keeps_all(starts, result, entries.lists, offset, document)
+    }
+  }
+
+  if entries.lists is [only] { return @intersect(starts, only, offset) }
+
+  var kept = List<Size>()
+  for i, list in entries.lists {
+    invariant every document: Document {
+      if is_in_lists(self, document) {
+        keeps_all(starts, kept, entries.lists[..i], offset, document)
+      }
+    }
+
+    kept.append(@intersect(starts, list, offset))
+  }
+
+  kept.sort_by_int(start => start)
+  kept
+}
+
+// Each start in the document is kept if one of these lists' trigrams is `offset` bytes on.
+spec fn keeps_all(
+  starts: [Size],
+  kept: [Size],
+  lists: [ListPlace],
+  offset: Size,
+  document: Document,
+) -> Bool {
+  every list in lists {
+    every at in 0..document.text.size - offset {
+      if trigram_at(document.text, at + offset) == list.trigram
+          and indexed.has(starts, document.start + at) {
+        indexed.has(kept, document.start + at)
+      }
+    }
+  }
+}
+
+// Does the same for one list.
+fn Segment.intersect(self, take starts: List<Size>, list: ListPlace, offset: Size) -> List<Size> {
   proved require ascends(starts)
   claim if succeeds {
     ascends(result)

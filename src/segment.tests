@@ -156,10 +156,10 @@ test "a long id and a document of several windows read back, with all of their p
   _ = seal(".", unstamped, pile, pile.items)
 
   segment = open(".", unstamped)
-  found = segment.positions_of(segment.look_up([(trigram("abc"), trigram("abc"))])[0])
+  found = segment.positions_of(segment.look_up([[(trigram("abc"), trigram("abc"))]])[0])
   expect found.size == 5 and found[..4] == offsets.map(at => Size(start + at))
   expect segment.first_id(segment.all_spans(1)[0]) == id.bytes
-  expect segment.look_up([(0, 0xff_ffff)])[0].count == text.size + 3
+  expect segment.look_up([[(0, 0xff_ffff)]])[0].count == text.size + 3
 }
 
 test "a small segment is the same in memory as in a file" (letters: List<List<Letter>>) {
@@ -174,20 +174,23 @@ test "only the names that `path` makes are segments'" {
   expect number_in(each("012.segment", ".segment", "-1.segment", "12", "manifest")) is none
 }
 
-fn trigram(text: Str) -> Trigram { trigrams.at(text, 0) }
+fn trigram(text: Str) -> trigrams.Trigram { trigrams.at(text, 0) }
 
 test "a segment has the count and the positions of each trigram" {
   texts: List<List<u8>> = [copy "abcabc".bytes, [], copy "abd".bytes, copy "abc".bytes]
   segment = sealed(texts)
   at = segment.text_positions(texts)
-  abc = segment.look_up([(trigram("abc"), trigram("abc"))])[0]
+  abc = segment.look_up([[(trigram("abc"), trigram("abc"))]])[0]
   expect abc.count == 3 and segment.positions_of(abc) == [at[0], at[3], at[9]]
 
-  both = segment.look_up([(trigram("aba"), trigram("abz"))])[0]
+  both = segment.look_up([[(trigram("aba"), trigram("abz"))]])[0]
   expect both.count == 4 and segment.positions_of(both) == [at[0], at[3], at[6], at[9]]
 
+  apart = segment.look_up([["aaa", "abd", "cab"].map(piece => trigrams.starting_with(piece))])[0]
+  expect apart.count == 2 and segment.positions_of(apart) == [at[2], at[6]]
+
   absent = trigram(each("aaa", "abe", "zzz"))
-  nothing = segment.look_up([(absent, absent)])[0]
+  nothing = segment.look_up([[(absent, absent)]])[0]
   expect nothing.count == 0 and segment.positions_of(nothing).is_empty()
 }
 
@@ -203,7 +206,7 @@ test "a lookup has the true count, lists and positions of any piece" (
       + [spelled(query.first_items(3))] {
     for size in 1..=source.size {
       piece = source[..size]
-      var expected = List<Size>(), found_trigrams = Set<Trigram>(), start = 0
+      var expected = List<Size>(), found_trigrams = Set<trigrams.Trigram>(), start = 0
       for text in texts {
         padded = text + [0, 0]
         for offset in model.occurrences(padded, piece).filter(offset => offset < text.size) {
@@ -214,7 +217,7 @@ test "a lookup has the true count, lists and positions of any piece" (
         start += text.size
       }
 
-      entries = segment.look_up([trigrams.starting_with(piece)])[0]
+      entries = segment.look_up([[trigrams.starting_with(piece)]])[0]
       expect entries.count == expected.size and segment.positions_of(entries) == expected
       expect entries.lists.map(list => list.trigram) == found_trigrams.keys().sorted()
     }

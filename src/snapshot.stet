@@ -6,6 +6,7 @@ import ./indexed { Document, is_found, is_indexed }
 import ./manifest { Listing }
 import ./narrowing { Plan }
 import ./parts { Part }
+import ./queries { Query }
 import ./scopes { Scope }
 import ./segment { Segment }
 import ./sweep { Sweep }
@@ -95,11 +96,11 @@ const span_size = 64 << 10
 const job_cost = 256 << 10
 
 // Returns a sweep over every live document in the scope that has the query, and some that don't.
-pub fn Snapshot.narrow(self, query: [u8], scope: Scope) -> Sweep {
+pub fn Snapshot.narrow(self, query: Query, scope: Scope) -> Sweep {
   // Narrowing never drops a live document that has the query, if its segment's answers are true.
   claim every at, part in @parts {
     every document: Document {
-      if succeeds and has_live(part, document) and document.text.contains(query) {
+      if succeeds and has_live(part, document) and query.is_in(document.text) {
         sweep.reads(result.jobs, at, document.ordinal)
       }
     }
@@ -115,7 +116,7 @@ pub fn Snapshot.narrow(self, query: [u8], scope: Scope) -> Sweep {
   plans = @parts.map(part => narrowing.plan(part.segment, query))
   prove every at, part in @parts {
     every document: Document {
-      if indexed.is_in_dictionary(part.segment, document) and document.text.contains(query) {
+      if indexed.is_in_dictionary(part.segment, document) and query.is_in(document.text) {
         narrowing.may_match(plans[at], document.text)
       }
     }
@@ -171,7 +172,7 @@ fn candidates(part: Part, plan: Plan, scope: Scope) -> List<Size> {
 // How a search goes in one segment: its plan, and how many live documents it has to check.
 pub data Explanation { number: Size, plan: Plan, candidate_count: Size }
 
-pub fn Snapshot.explain(self, query: [u8], scope: Scope) -> List<Explanation> {
+pub fn Snapshot.explain(self, query: Query, scope: Scope) -> List<Explanation> {
   var explanations = List<Explanation>()
   for part in @parts {
     plan = narrowing.plan(part.segment, query)

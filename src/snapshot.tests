@@ -15,7 +15,7 @@ fn collect(edit found: List<(Text, List<u8>)>, pile: Pile, items: [Item]) {
 }
 
 fn Snapshot.results(self, query: [u8]) -> List<(Text, List<u8>)> {
-  var narrowed = @narrow(query, Scope.everything())
+  var narrowed = @narrow(Query { bytes: query }, Scope.everything())
   narrowed.advance(
     @parts,
     Int.max_value(),
@@ -89,7 +89,7 @@ test "a survivor that has only the rarest pieces isn't a result" {
   })
 
   index = open("index")
-  plan = narrowing.plan(index.parts[0].segment, "abcdefg")
+  plan = narrowing.plan(index.parts[0].segment, Query { bytes: "abcdefg" })
   expect candidates(index.parts[0], plan, Scope.everything()) == [0]
   expect index.results("abcdefg").is_empty()
 }

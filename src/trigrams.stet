@@ -3,6 +3,13 @@
 // The first byte is the highest, so trigrams sort as their bytes do.
 pub type Trigram = Int where 0 <= it < 1 << 24
 
+// The lowest and the highest of some trigrams.
+pub type Range = (Trigram, Trigram)
+
+pub spec fn is_within(ranges: [Range], trigram: Trigram) -> Bool {
+  any range in ranges { range.0 <= trigram <= range.1 }
+}
+
 pub spec fn trigram_at(text: [u8], offset: Int) -> Trigram {
   Int(text.get(offset) else 0) * 65536
     + Int(text.get(offset + 1) else 0) * 256
@@ -21,7 +28,7 @@ pub fn at(text: [u8], offset: Int) -> Trigram {
 }
 
 // Returns the lowest and the highest trigram that begin with these bytes.
-pub fn starting_with(prefix: [u8]) -> (Trigram, Trigram) {
+pub fn starting_with(prefix: [u8]) -> Range {
   require 1 <= prefix.size <= 3
 
   low = at(prefix, 0)
