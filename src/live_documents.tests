@@ -1,6 +1,7 @@
 // Faults and races in the streamed merge. src/main.tests has some at its real size.
 import io
 import server/scenarios { check_all_or_nothing, check_concurrent, run_command }
+import ./queries { Query }
 import ./results
 import ./scopes { Scope }
 import ./snapshot
@@ -15,7 +16,13 @@ fn streaming_main() -> u8 {
 
 fn run_streaming(command: Str) {
   if command == "search" {
-    _ = results.print(snapshot.open("index"), "form", Scope.everything(), :lines, none)
+    _ = results.print(
+      snapshot.open("index"),
+      Query { bytes: "form" },
+      Scope.everything(),
+      :lines,
+      none,
+    )
     return
   }
 

@@ -43,6 +43,7 @@ data Init {
 // An id may begin with a dash, so `--in` and `--after` take the next argument, whatever that is.
 data Search {
   ids: Bool,                    // print only the ids of the documents that match
+  ignore_case: Bool,            // let the letters A to Z match a to z
   prefixes: List<cli.AnyText>,  // search only the ids that begin with PREFIX
   after: cli.AnyText?,          // search only the ids that sort after ID
   limit: results.Limit?,        // show only the first N documents that match
@@ -66,7 +67,11 @@ Options is cli.Cli { index as "INDEX", command as "COMMAND" }
 Init is cli.Cli { segment_size as "--segment-size BYTES" }
 
 Search is cli.Cli {
-  ids as "-l --ids", prefixes as "--in PREFIX", after as "--after ID", limit as "--limit N"
+  ids as "-l --ids",
+  ignore_case as "-i --ignore-case",
+  prefixes as "--in PREFIX",
+  after as "--after ID",
+  limit as "--limit N"
 }
 
 Explain is cli.Cli { ignore_case as "-i --ignore-case", prefixes as "--in PREFIX" }
@@ -155,7 +160,7 @@ fn get(folder: Path, id: Id) -> u8 {
   0
 }
 
-fn search(folder: Path, query: [u8], options: Search) -> u8 {
+fn search(folder: Path, typed: [u8], options: Search) -> u8 {
   style: results.Style = if options.ids {
     :ids
   } else if Terminal.is_terminal(:output) {
@@ -164,6 +169,7 @@ fn search(folder: Path, query: [u8], options: Search) -> u8 {
     :lines
   }
 
+  query = Query { bytes: typed, ignores_case: options.ignore_case }
   scope = scope_of(options.prefixes, options.after)
   has_match = results.print(snapshot.open(folder), query, scope, style, options.limit)
   if has_match { 0 } else { found_nothing }

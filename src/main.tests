@@ -4,6 +4,7 @@ import tasks
 import server/scenarios {
   CommandResult, check_all_or_nothing, check_concurrent, read_file_bytes, run_command, write_file,
 }
+import ./model
 import ./piles { Pile }
 import ./sealed_file { Identity }
 import ./sealing
@@ -605,9 +606,11 @@ test "an empty document is only on a page of ids" with scenarios {
   })
 }
 
+fn after_option(after: Text?) -> Text { after.map(id => " --after {id}") else "" }
+
 // Returns the next page, and moves `after` on to its last id. Returns none after the last page.
 fn next_page(arguments: Str, edit after: Text?) -> Text? {
-  ran = run_command("i search {arguments}{after.map(id => " --after {id}") else ""}")
+  ran = run_command("i search {arguments}{after_option(after)}")
   if ran == nothing_found { return none }
   expect (ran.exit_code, ran.stderr) == (0, "")
   last_line = ran.stdout.lines().last() else panic("the page has no id to go on from")
@@ -666,4 +669,131 @@ test "explain in any case shows a piece as it was typed, with all of its spellin
     expect output("i explain -i --in api/ Tod")
       == "segment 1: \"Tod\" at 0 (8); 2 documents to check\n"
   })
+}
+
+test "only the letters A to Z match in any case, and lines are printed as they were stored"
+    with scenarios {
+  with_repositories(each(1, 1 << 20), () => {
+    expect output("i search --ignore-case 'é \{X}'") == "web/pr/2/c1\t1\tFine: é \{x}\n"
+    expect output("i search -i --in web/pr/2/ --in api/ --in api/pr/1/c --in WEB/ --limit 3 todo")
+        .lines()
+      == [
+        "api/pr/1/c1\t1\tTODO: retry",
+        "api/pr/1/c1\t3\ttodo later",
+        "api/pr/1/p1\t2\t+parseHeader(b) // ToDo",
+        "web/pr/2/c2\t1\ttoDO twice, TODO",
+      ]
+
+    expect found_ids("-i --after api/pr/1/d --limit 3 dO")
+      == "api/pr/1/p1 api2/pr/1/c1 web/pr/10/c1"
+    expect run_command("i search -i --in api2 W", has_terminal: true) == nothing_found
+    expect run_command("i search -i --in api2 t", has_terminal: true).stdout
+      == "api2/pr/1/c1\t1\tTodo in api2\n"
+  })
+}
+
+test "a long query matches in any case, in a document that's too large to make lines for at once"
+    with scenarios {
+  (id, line) = ("i".repeat(5000), "Long".repeat(20))
+  query = each("lONG", "lONG".repeat(20)[..])
+  with_index(scene: () => {
+    store(id, "{line}\nshort\n".repeat(50))
+    expect output("i search -i {query}")
+      == List.filled_by(50, i => "{id}\t{2 * i + 1}\t{line}\n").join("")
+  })
+}
+
+test "an earlier release's index takes every option" with scenarios {
+  with_index(scene: () => {
+    for (name, contents) in each(first_release, second_release) { write_file("i/{name}", contents) }
+    expect output("i search -i --in c07 --in c00 --after c006 --limit 2 'NE 49'")
+      == "c070\t2\ton line 490\nc071\t2\ton line 497\n"
+    expect found_ids("-i --in c00 --in c07 --after c005 --limit 5 C") == "c006 c007 c008 c009 c070"
+    expect found_ids("--in c07 --after c075 ''") == "c076 c078 c079"
+    expect output("i explain -i --in c07 COM")
+      .starts_with("segment 1: \"COM\" at 0 (196); 9 documents to check\n")
+  })
+}
+
+// Each pair after the line feed differs as a capital letter does from a small one.
+table Character | text: Str {
+  capital_a     | "A"
+  small_a       | "a"
+  capital_z     | "Z"
+  small_z       | "z"
+  line_feed     | "\n"
+  bracket       | "["
+  brace         | "\{"
+  capital_e     | "É"
+  small_e       | "é"
+}
+
+fn text_of(characters: [Character]) -> Text { characters.map(character => character.text).join("") }
+
+// With so few, ids and prefixes often begin with each other.
+type Name = List<Bool> where 1 <= it.size <= 3
+
+fn id_of(name: Name) -> Text {
+  name.map(is_capital => if is_capital { "R" } else { "r" }).join("")
+}
+
+data Asked {
+  ids: Bool,
+  ignores_case: Bool,
+  prefixes: Few<Name>,
+  after: Name?,
+  limit: Number,
+  source: Number,
+}
+
+test "with any options, a search is the model's, and so are its pages laid end to end" (
+  batches: Few<Few<(Name, List<Character>?)>>,
+  searches: Few<Asked>,
+) with scenarios {
+  with_index("--segment-size {each(40, 1 << 20)}", () => {
+    var live = Map<Text, Text>(), texts: List<Text> = [""]
+    for edits in batches {
+      var input = ""
+      for (name, characters) in edits {
+        if characters is some(given) {
+          live[id_of(name)] = text_of(given)
+          texts.push(text_of(given.last_items(1 + texts.size % 5)))
+          input.add(put_line(id_of(name), text_of(given)))
+        } else {
+          _ = live.swap_remove(id_of(name))
+          input.add(remove_line(id_of(name)))
+        }
+      }
+
+      expect output("i apply", input) == ""
+    }
+
+    for asked in searches {
+      expect_as_model(live, texts[asked.source % texts.size], asked)
+    }
+  })
+}
+
+fn expect_as_model(live: Map<Text, Text>, query: Str, asked: Asked) {
+  var after = asked.after.map(name => id_of(name)), arguments = "'{query}'"
+  prefixes = asked.prefixes.first_items(3).map(name => id_of(name))
+  for prefix in prefixes { arguments.add(" --in {prefix}") }
+  if asked.ids { arguments.add(" --ids") }
+  if asked.ignores_case { arguments.add(" -i") }
+  expected = model.printed(live, query, model.Options {
+    ids: asked.ids,
+    ignores_case: asked.ignores_case,
+    prefixes: prefixes.map(prefix => copy prefix.bytes),
+    after: after.map(id => copy id.bytes) else [],
+  })
+
+  expect run_command("i search {arguments}{after_option(after)}")
+    == CommandResult { exit_code: u8(expected.is_empty()), stdout: expected.join("") }
+
+  limit = asked.limit % 3 + 1
+  for page in expected.filter(shown => not shown.is_empty()).chunks(limit) {
+    expect next_page("{arguments} --limit {limit}", edit after) == page.join("")
+  }
+
+  expect next_page("{arguments} --limit {limit}", edit after) is none
 }

@@ -49,3 +49,25 @@ pub fn search(live: Map<Text, List<u8>>, query: [u8]) -> List<(Text, List<u8>)> 
 pub fn is_searched(id: [u8], prefixes: [List<u8>], after: [u8]) -> Bool {
   id > after and (prefixes.is_empty() or prefixes.any(prefix => id.starts_with(prefix)))
 }
+
+pub data Options { ids: Bool, ignores_case: Bool, prefixes: List<List<u8>>, after: List<u8> }
+
+fn folded(bytes: [u8], options: Options) -> List<u8> {
+  bytes.map(byte => if options.ignores_case and 'A' <= byte <= 'Z' { byte + 32 } else { byte })
+}
+
+// Returns what a search with no limit prints for each document that matches.
+pub fn printed(live: Map<Text, Text>, query: [u8], options: Options) -> List<Text> {
+  var outputs = List<Text>()
+  for id in live.keys().sorted() {
+    (text, sought) = (folded(live[id], options), folded(query, options))
+    if not is_searched(id, options.prefixes, options.after) { continue }
+    if occurrences(text, sought).is_empty() { continue }
+
+    stored_lines = live[id].split('\n').list()
+    shown = matching_lines(text, sought).map(((n, _)) => "{id}\t{n}\t{stored_lines[n - 1]}\n")
+    outputs.push(if options.ids { "{id}\n" } else { shown.join("") })
+  }
+
+  outputs
+}

@@ -47,3 +47,5 @@ pub data Stored { ordinal: Size, bytes: [u8], id_size: Size, text_size: Size }
 pub inline fn Stored.id(self) -> [u8] { @bytes[..@id_size] }
 
 pub inline fn Stored.text(self) -> [u8] { @bytes[@id_size..@id_size + @text_size] }
+
+pub inline fn Stored.padded_text(self) -> [u8] { @bytes[@id_size..@id_size + @text_size + padding] }

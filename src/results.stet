@@ -41,10 +41,14 @@ pub Limit is FromText {
 type PageIsFull {}
 
 // Returns whether any document matched.
-pub fn print(index: Snapshot, query: [u8], scope: Scope, style: Style, limit: Limit?) -> Bool {
-  var narrowed = index.narrow(Query { bytes: query }, scope)
+pub fn print(index: Snapshot, typed: Query, scope: Scope, style: Style, limit: Limit?) -> Bool {
+  var narrowed = index.narrow(typed, scope)
   if narrowed.cost() > crowded_cost { cores.at_most(max(cores.count() - 1, 2)) }
-  pattern = if style is :lines { Pattern.of(query) } else { none }
+
+  // To ignore case, the query is looked for in lowercase, in a lowercase copy of each text.
+  lowered = typed.bytes.lower_ascii()
+  query = if typed.ignores_case { Query { ..typed, bytes: lowered } } else { typed }
+  pattern = if style is :lines { Pattern.of(query.bytes) } else { none }
 
   // Narrowing may keep some documents from outside the scope, if they're next to ones inside it.
   is_everything = scope.is_everything()
@@ -81,44 +85,48 @@ inline fn has_room_for(stored: Stored, pile: Pile) -> Bool {
 // Only the style `lines` may have a pattern.
 inline fn render_either_way(
   stored: Stored,
-  query: [u8],
+  query: Query,
   pattern: Pattern?,
   style: Style,
   edit pile: Pile,
 ) {
+  padded = stored.padded_text()
+  lowered = if query.ignores_case { padded.lower_ascii() } else { [] }
+  searched = if query.ignores_case { lowered[..] } else { padded }
   if pattern is some(quick) and has_room_for(stored, pile) {
-    render_quickly(stored, quick, edit pile)
+    render_quickly(stored, searched, quick, edit pile)
   } else {
-    render(stored, query, style, edit pile)
+    render(stored, searched[..stored.text_size], query.bytes, style, edit pile)
   }
 }
 
-// Adds an item for the document, if it matches. The item's id and text together are its output, so
-// that of several can be written at once. A marked item has the document's own text and padding,
-// which is for one that there's no room for, or that has no line to start with its id.
-fn render(stored: Stored, query: [u8], style: Style, edit pile: Pile) {
+// Adds an item for the document if `searched` matches, which is its text or a lowercase copy. The
+// item's id and text together are its output, so that of several can be written at once. A marked
+// item has the document's own text and padding, which is for one that there's no room for, or that
+// has no line to start with its id.
+fn render(stored: Stored, searched: [u8], query: [u8], style: Style, edit pile: Pile) {
   (id, text) = (stored.id(), stored.text())
-  if not text.contains(query) { return }
+  if not searched.contains(query) { return }
 
   start = pile.bytes.size
   if style is :ids {
     pile.bytes.extend(id)
     pile.bytes.push('\n')
   } else if has_room_for(stored, pile) and not text.is_empty() {
-    for line in lines.matching(text, query) { add_line(edit pile.bytes, id, text, line, style) }
+    for line in lines.matching(searched, query) { add_line(edit pile.bytes, id, text, line, style) }
   } else {
-    return pile.add_marked(id, stored.bytes[id.size..id.size + text.size + padding])
+    return pile.add_marked(id, stored.padded_text())
   }
 
   pile.items.push(Item { start, id_size: id.size, text_size: pile.bytes.size - start - id.size })
 }
 
-// Does what `render` does with the style `lines`.
-inline fn render_quickly(stored: Stored, pattern: Pattern, edit pile: Pile) {
+// Does what `render` does with the style `lines`. Here `searched` has padding.
+inline fn render_quickly(stored: Stored, searched: [u8], pattern: Pattern, edit pile: Pile) {
   (start, id_size) = (pile.bytes.size, stored.id_size)
   text = stored.bytes[id_size..]
   edit out = pile.bytes
-  pattern.each_line(text, stored.text_size, line => {
+  pattern.each_line(searched, stored.text_size, line => {
     add_padded(edit out, stored.bytes, id_size, 32)
     if line.number < labels.size {
       label = labels[line.number]
@@ -173,7 +181,7 @@ const write_size = 24 << 10
 // `room` is for so many more documents.
 type Output { room: Int, buffer: List<u8> = [], has_match: Bool = false }
 
-inline fn Output.add_items(edit self, pile: Pile, items: [Item], query: [u8], style: Style) {
+inline fn Output.add_items(edit self, pile: Pile, items: [Item], query: Query, style: Style) {
   @has_match = true
   var rest = items.first_items(@room)
   @room -= rest.size
@@ -190,12 +198,16 @@ inline fn Output.add_items(edit self, pile: Pile, items: [Item], query: [u8], st
   }
 }
 
-fn Output.add_document(edit self, id: [u8], padded: [u8], query: [u8], style: Style) {
+fn Output.add_document(edit self, id: [u8], padded: [u8], query: Query, style: Style) {
   text = padded[..padded.size - padding]
-  if Pattern.of(query) is some(pattern) {
-    pattern.each_line(padded, text.size, line => @add_line(id, text, line, style))
+  lowered = if query.ignores_case { padded.lower_ascii() } else { [] }
+  searched = if query.ignores_case { lowered[..] } else { padded }
+  if Pattern.of(query.bytes) is some(pattern) {
+    pattern.each_line(searched, text.size, line => @add_line(id, text, line, style))
   } else {
-    for line in lines.matching(text, query) { @add_line(id, text, line, style) }
+    for line in lines.matching(searched[..text.size], query.bytes) {
+      @add_line(id, text, line, style)
+    }
   }
 }
 

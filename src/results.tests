@@ -7,7 +7,7 @@ test "a job holds little output, though its small documents each have a lot" {
   bytes = document_bytes(3000, 2700)
   stored = Stored { ordinal: 0, bytes, id_size: 3000, text_size: 2 * 2700 }
   var pile = Pile {}
-  for _ in 0..5 { render(stored, "a", :lines, edit pile) }
+  for _ in 0..5 { render(stored, stored.text(), "a", :lines, edit pile) }
   expect pile.bytes.size <= max_rendered_size + 5 * bytes.size
 }
 
@@ -21,7 +21,7 @@ test "a job holds no more than its documents and the limit" (sizes: Few<(u8, u8)
     (id_size, line_count) = (1 + 200 * Int(width), 1 + Int(height))
     bytes = document_bytes(id_size, line_count)
     stored = Stored { ordinal: 0, bytes, id_size, text_size: 2 * line_count }
-    render_either_way(stored, query, pattern, style, edit pile)
+    render_either_way(stored, Query { bytes: query }, pattern, style, edit pile)
     stored_size += bytes.size
     expect pile.bytes.size <= max_rendered_size + stored_size
   }
