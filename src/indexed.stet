@@ -3,12 +3,13 @@
 // src/segment.tests checks the same of real segments.
 import ./places { Entries, Found, ListPlace, Span }
 import ./positions { decoding }
+import ./scopes { Scope }
 import ./sealed_file { Identity }
 import ./segment { Segment }
 import ./trigrams { Range, Trigram, is_within, trigram_at }
 
 // `start` is the position of the text's first byte.
-pub spec data Document { ordinal: Size, start: Size, text: List<u8> }
+pub spec data Document { ordinal: Size, id: List<u8>, start: Size, text: List<u8> }
 
 pub spec fn is_indexed(sealed: Segment, document: Document) -> Bool {
   is_in_dictionary(sealed, document)
@@ -67,6 +68,40 @@ pub spec fn is_in_spans(sealed: Segment, document: Document) -> Bool {
         reaches(spans, document.ordinal)
       }
     }
+}
+
+// A search in this scope has to find the document. Only one that leaves some out relies on the
+// order.
+pub spec fn is_wanted(sealed: Segment, scope: Scope, document: Document) -> Bool {
+  scope.is_everything() or (scope.takes_in(document.id) and is_in_order(sealed, document))
+}
+
+// The ids that were read are on the right side of the document's, and the spans came in order.
+pub spec fn is_in_order(sealed: Segment, document: Document) -> Bool {
+  document.ordinal < sealed.document_count
+    and (every Segment.id_at(asked, ordinal) returned id {
+      if identical(asked, sealed) { is_placed(id, ordinal, document) }
+    })
+    and (every Segment.first_id(asked, span) returned id {
+      if identical(asked, sealed) { is_placed(id, span.first, document) }
+    })
+    and (every Segment.all_spans(asked, _) returned spans {
+      if identical(asked, sealed) { are_in_order(spans) }
+    })
+    and every Segment.owners(asked, _, _) returned spans {
+      if identical(asked, sealed) { are_in_order(spans) }
+    }
+}
+
+pub spec fn is_placed(id: [u8], ordinal: Size, document: Document) -> Bool {
+  (ordinal > document.ordinal or id <= document.id[..])
+    and (ordinal < document.ordinal or id >= document.id[..])
+}
+
+pub spec fn are_in_order(spans: [Span]) -> Bool {
+  every j in 0..spans.size {
+    every i in 0..j { spans[i].first < spans[i].end <= spans[j].first }
+  }
 }
 
 pub spec fn reaches(spans: [Span], ordinal: Size) -> Bool {

@@ -139,6 +139,13 @@ fn run(folder: Path, command: Command) -> u8 {
 fn bytes_of(query: cli.AnyText) -> List<u8> { system.raw_name_bytes(query.text()) }
 
 fn scope_of(prefixes: [cli.AnyText], after: cli.AnyText?) -> Scope {
+  // Once a prefix has been given, nothing opens up an id that's outside all of them.
+  claim every id: List<u8> {
+    if result.takes_in(id) and not prefixes.is_empty() {
+      any prefix in prefixes { id.starts_with(bytes_of(prefix)) }
+    }
+  }
+
   Scope.new(prefixes.map(prefix => bytes_of(prefix)), after.map(id => bytes_of(id)) else [])
 }
 

@@ -710,6 +710,7 @@ test "an earlier release's index takes every option" with scenarios {
       == "c070\t2\ton line 490\nc071\t2\ton line 497\n"
     expect found_ids("-i --in c00 --in c07 --after c005 --limit 5 C") == "c006 c007 c008 c009 c070"
     expect found_ids("--in c07 --after c075 ''") == "c076 c078 c079"
+    expect output("i explain --in c05 --in c07 ''").starts_with("segment 1: scan; 19 documents to")
     expect output("i explain -i --in c07 COM")
       .starts_with("segment 1: \"COM\" at 0 (196); 9 documents to check\n")
   })

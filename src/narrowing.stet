@@ -1,7 +1,9 @@
 // Narrows a search to the documents of one segment that may match. It may keep some that don't, but
 // must never drop one that does.
 import bitset { BitSet }
-import ./indexed { Document, covers, has_list, is_in_dictionary, is_in_lists, is_indexed, reaches }
+import ./indexed {
+  Document, covers, has_list, is_in_dictionary, is_in_lists, is_indexed, is_wanted, reaches,
+}
 import ./list_scan
 import ./places { Entries, Reach, Span }
 import ./positions { ascends }
@@ -216,6 +218,7 @@ pub fn spans(
   claim every document: Document {
     if succeeds
         and is_indexed(sealed, document)
+        and is_wanted(sealed, scope, document)
         and not masked.has(document.ordinal)
         and may_match(chosen, document.text) {
       reaches(result, document.ordinal)
@@ -229,6 +232,15 @@ pub fn spans(
 
 // With no reach, each span is one document, and is in the scope.
 fn survivors_in(sealed: Segment, chosen: Plan, scope: Scope, reach: Reach) -> List<Span> {
+  claim every document: Document {
+    if succeeds
+        and is_indexed(sealed, document)
+        and is_wanted(sealed, scope, document)
+        and may_match(chosen, document.text) {
+      reaches(result, document.ordinal)
+    }
+  }
+
   if scope.is_everything() { return all_survivors(sealed, chosen, reach) }
   if sealed.document_count == 0 { return [] }
 
@@ -242,6 +254,16 @@ fn survivors_in(sealed: Segment, chosen: Plan, scope: Scope, reach: Reach) -> Li
 }
 
 fn all_survivors(sealed: Segment, chosen: Plan, reach: Reach) -> List<Span> {
+  claim every document: Document {
+    if succeeds and is_indexed(sealed, document) and may_match(chosen, document.text) {
+      reaches(result, document.ordinal)
+    }
+  }
+
+  claim every document: Document {
+    if succeeds and indexed.is_in_order(sealed, document) { indexed.are_in_order(result) }
+  }
+
   match chosen {
     :scan => sealed.all_spans(reach.size)
     :intersect(clues) => sealed.owners(starts_from(sealed, clues), reach)
@@ -252,6 +274,17 @@ fn all_survivors(sealed: Segment, chosen: Plan, reach: Reach) -> List<Span> {
 // `limit`. It only reads ids near the scope's edges, and at most one for each span.
 fn trim(sealed: Segment, scope: Scope, found: [Span], first_id: [u8], limit: [u8]) -> List<Span> {
   require not found.is_empty()
+  claim every document: Document {
+    if succeeds
+        and scope.takes_in(document.id)
+        and indexed.is_in_order(sealed, document)
+        and indexed.are_in_order(found)
+        and indexed.is_placed(first_id, found[0].first, document)
+        and document.id[..] <= limit
+        and reaches(found, document.ordinal) {
+      reaches(result, document.ordinal)
+    }
+  }
 
   high = if found is [only] and only.end == only.first + 1 { first_id } else { limit }
   if not scope.may_have_any(first_id, high) { return [] }

@@ -23,6 +23,17 @@ pub spec fn Query.accepts(self, offset: Int, byte: Int) -> Bool {
         or ('a' <= own <= 'z' and byte == Int(own) - 32)))
 }
 
+// Comparing the bytes finds just the query's matches, if both are in lowercase when it ignores
+// case.
+pub proof fn is_found_by_comparing(query: Query, text: [u8], at: Int) {
+  claim query.is_at(text, at)
+    == if query.ignores_case {
+      appears_at(text.lower_ascii(), query.bytes.lower_ascii(), at)
+    } else {
+      appears_at(text, query.bytes, at)
+    }
+}
+
 // The ranges have just the trigrams that match the query at this offset, and none twice.
 pub spec fn Query.is_spelled_by(self, offset: Int, ranges: [Range]) -> Bool {
   (every trigram: Trigram {

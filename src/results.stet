@@ -42,6 +42,11 @@ type PageIsFull {}
 
 // Returns whether any document matched.
 pub fn print(index: Snapshot, typed: Query, scope: Scope, style: Style, limit: Limit?) -> Bool {
+  // No document from outside the scope is made into output, whatever narrowing keeps.
+  claim before render_either_way(stored, _, _, _, _) {
+    scope.is_everything() or scope.takes_in(stored.id())
+  }
+
   var narrowed = index.narrow(typed, scope)
   if narrowed.cost() > crowded_cost { cores.at_most(max(cores.count() - 1, 2)) }
 

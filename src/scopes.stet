@@ -1,36 +1,118 @@
 // A scope says which documents a search takes in, by their ids.
 
-pub type Scope {
-  prefixes: List<List<u8>>,  // in order, and none begins with another
-  after: List<u8>,
+pub type Scope { prefixes: List<List<u8>>, after: List<u8> }
+  claim are_apart(@prefixes)
+
+// They're in order, and none begins with another.
+spec fn are_apart(prefixes: [List<u8>]) -> Bool {
+  every j in 0..prefixes.size {
+    every i in 0..j {
+      prefixes[i] < prefixes[j] and not prefixes[j].starts_with(prefixes[i])
+    }
+  }
+}
+
+pub spec fn is_under(id: [u8], prefixes: [List<u8>]) -> Bool {
+  any prefix in prefixes { id.starts_with(prefix) }
+}
+
+pub spec fn Scope.takes_in(self, id: [u8]) -> Bool { id > @after[..] and is_under(id, @prefixes) }
+
+// The ids that begin with a prefix come together in the order.
+proof fn begins_between(prefix: [u8], middle: [u8], id: [u8]) {
+  claim if id.starts_with(prefix) { prefix <= id }
+  claim if id.starts_with(prefix) and prefix <= middle <= id { middle.starts_with(prefix) }
+  decreases prefix.size
+
+  if prefix.size > 0 and id.size > 0 {
+    begins_between(prefix[1..], middle[min(1, middle.size)..], id[1..])
+  }
 }
 
 // Every id begins with the empty prefix, and comes after the empty `after`.
-pub fn Scope.everything() -> Scope { Scope { prefixes: [[]], after: [] } }
+pub fn Scope.everything() -> Scope {
+  claim result.is_everything()
+
+  Scope { prefixes: [[]], after: [] }
+}
 
 // Takes in the ids that come after `after` and begin with one of the prefixes, if there are any.
 pub fn Scope.new(prefixes: [List<u8>], take after: List<u8>) -> Scope {
+  claim every id: List<u8> {
+    result.takes_in(id) == (id > after and (prefixes.is_empty() or is_under(id, prefixes)))
+  }
+
+  claim if prefixes.is_empty() and after.is_empty() { result.is_everything() }
+
   if prefixes.is_empty() { return Scope { prefixes: [[]], after } }
 
+  sorted = prefixes.sorted()
   var outermost = List<List<u8>>()
-  for prefix in prefixes.sorted() {
-    if not (outermost.last() is some(last) and prefix.starts_with(last)) { outermost.push(prefix) }
+  for at, prefix in sorted {
+    invariant are_apart(outermost)
+    invariant every kept in outermost {
+      any i in 0..at { sorted[i] == kept }
+    }
+
+    invariant every i in 0..at { is_under(sorted[i], outermost) }
+
+    if outermost.last() is some(last) {
+      if prefix.starts_with(last) { continue }
+      prove last < prefix
+      prove every kept in outermost { not prefix.starts_with(kept) } by {
+        begins_between(kept, last, prefix)
+      }
+    }
+
+    outermost.push(prefix)
   }
 
   Scope { prefixes: outermost, after }
 }
 
 pub fn Scope.is_everything(self) -> Bool {
+  claim every id: List<u8> {
+    if result and not id.is_empty() { @takes_in(id) }
+  }
+
   @after.is_empty() and @prefixes is [only] and only.is_empty()
 }
 
 // Returns the last prefix that doesn't come after the id. No other can begin it.
 fn Scope.prefix_for(self, id: [u8]) -> read List<u8>? {
+  claim if result is some(found) { @prefixes.has(found) and found[..] <= id }
+  claim every prefix in @prefixes {
+    if prefix[..] <= id { result is some(found) and prefix <= found }
+  }
+
   @prefixes.get(@prefixes.partition_point(prefix => prefix[..] <= id) - 1)
 }
 
+// If a prefix begins an id, no later one comes before that id.
+proof fn is_under_last(prefixes: [List<u8>], last: List<u8>, id: [u8]) {
+  require are_apart(prefixes), prefixes.has(last), last[..] <= id
+  require any prefix in prefixes { id.starts_with(prefix) and prefix <= last }
+  claim id.starts_with(last)
+
+  prove every prefix in prefixes {
+    if id.starts_with(prefix) and prefix <= last { last.starts_with(prefix) }
+  } by {
+    begins_between(prefix, last, id)
+  }
+}
+
 pub fn Scope.has(self, id: [u8]) -> Bool {
-  id > @after[..] and @prefix_for(id) is some(prefix) and id.starts_with(prefix)
+  claim result == @takes_in(id)
+
+  prove every own in @prefixes {
+    if id.starts_with(own) { own[..] <= id }
+  } by {
+    begins_between(own, id, id)
+  }
+
+  prefix = @prefix_for(id) else return false
+  proof if is_under(id, @prefixes) { is_under_last(@prefixes, prefix, id) }
+  id > @after[..] and id.starts_with(prefix)
 }
 
 // Says whether it has every id from `low` to `high`, by one prefix.
@@ -40,7 +122,26 @@ pub fn Scope.has_all(self, low: [u8], high: [u8]) -> Bool {
 
 // Returns false only if it has no id from `low` to `high`.
 pub fn Scope.may_have_any(self, low: [u8], high: [u8]) -> Bool {
+  claim every id: List<u8> {
+    if low <= id[..] <= high and @takes_in(id) { result }
+  }
+
+  prove every id: List<u8> {
+    every own in @prefixes {
+      if id.starts_with(own) { own <= id }
+    }
+  } by {
+    begins_between(own, id, id)
+  }
+
   prefix = @prefix_for(high) else return false
   from = if low > @after[..] { low } else { @after[..] }
+  prove every id: List<u8> {
+    if prefix[..] <= from <= id[..] <= high and is_under(id, @prefixes) { from.starts_with(prefix) }
+  } by {
+    is_under_last(@prefixes, prefix, id)
+    begins_between(prefix, from, id)
+  }
+
   high > @after[..] and (from < prefix[..] or from.starts_with(prefix))
 }

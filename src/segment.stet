@@ -242,6 +242,15 @@ pub fn Segment.intersect_any(
     }
   }
 
+  // It keeps no start that each list's own intersection dropped.
+  claim if succeeds {
+    every start in result {
+      any Segment.intersect(_, given, list, distance) returned own {
+        given == starts and entries.lists.has(list) and distance == offset and own.has(start)
+      }
+    }
+  }
+
   if entries.lists is [only] { return @intersect(starts, only, offset) }
 
   var kept = List<Size>()

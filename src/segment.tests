@@ -59,6 +59,19 @@ test "documents read back" (letters: List<List<Letter>>, size: u8) {
   }
 }
 
+// The proofs about scopes take this as given.
+test "spans come in order, and each has its first document's id" (sizes: List<u8>, size: u8) {
+  texts = sizes.first_items(500).map(text_size => List.filled(text_size % 40, u8('a')))
+  segment = sealed(texts)
+  owners = segment.owners(segment.text_positions(texts), Reach { gap: size % 50, size })
+  for spans in [segment.all_spans(size), owners] {
+    for i, span in spans {
+      expect span.first < span.end <= (spans.get(i + 1)?.first else texts.size)
+      expect segment.first_id(span) == (2 * span.first).zero_pad(3).bytes
+    }
+  }
+}
+
 test "only the ids that are there are found" {
   segment = sealed(List.filled(400, []))
   ids = "0 000 001 002 0020 500 798 799".bytes.words().list()

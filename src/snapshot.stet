@@ -2,7 +2,7 @@
 import cores
 import io
 import ./documents { Id }
-import ./indexed { Document, is_found, is_indexed }
+import ./indexed { Document, is_found, is_indexed, is_wanted }
 import ./manifest { Listing }
 import ./narrowing { Plan }
 import ./parts { Part }
@@ -87,8 +87,10 @@ pub fn Snapshot.get(self, id: Id) -> List<u8>? {
   none
 }
 
-spec fn has_live(part: Part, document: Document) -> Bool {
-  is_indexed(part.segment, document) and not part.is_masked(document.ordinal)
+spec fn has_live(part: Part, scope: Scope, document: Document) -> Bool {
+  is_indexed(part.segment, document)
+    and is_wanted(part.segment, scope, document)
+    and not part.is_masked(document.ordinal)
 }
 
 // A span of this size is still in the processor's cache when it's checked.
@@ -97,10 +99,10 @@ const job_cost = 256 << 10
 
 // Returns a sweep over every live document in the scope that has the query, and some that don't.
 pub fn Snapshot.narrow(self, query: Query, scope: Scope) -> Sweep {
-  // Narrowing never drops a live document that has the query, if its segment's answers are true.
+  // Narrowing never drops one of those, if its segment's answers are true.
   claim every at, part in @parts {
     every document: Document {
-      if succeeds and has_live(part, document) and query.is_in(document.text) {
+      if succeeds and has_live(part, scope, document) and query.is_in(document.text) {
         sweep.reads(result.jobs, at, document.ordinal)
       }
     }
@@ -132,7 +134,9 @@ fn Snapshot.all_jobs(self, plans: [Plan], scope: Scope, is_slow: Bool) -> List<L
   claim if succeeds { result.size == plans.size }
   claim every at, part in @parts {
     every document: Document {
-      if succeeds and has_live(part, document) and narrowing.may_match(plans[at], document.text) {
+      if succeeds
+          and has_live(part, scope, document)
+          and narrowing.may_match(plans[at], document.text) {
         sweep.reads(result[at], at, document.ordinal)
       }
     }
@@ -148,7 +152,9 @@ fn Snapshot.all_jobs(self, plans: [Plan], scope: Scope, is_slow: Bool) -> List<L
 
 fn Snapshot.jobs_for(self, at: Size, plan: Plan, scope: Scope) -> List<sweep.Job> {
   claim every document: Document {
-    if succeeds and has_live(@parts[at], document) and narrowing.may_match(plan, document.text) {
+    if succeeds
+        and has_live(@parts[at], scope, document)
+        and narrowing.may_match(plan, document.text) {
       sweep.reads(result, at, document.ordinal)
     }
   }
