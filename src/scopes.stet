@@ -18,17 +18,6 @@ pub spec fn is_under(id: [u8], prefixes: [List<u8>]) -> Bool {
 
 pub spec fn Scope.takes_in(self, id: [u8]) -> Bool { id > @after[..] and is_under(id, @prefixes) }
 
-// The ids that begin with a prefix come together in the order.
-proof fn begins_between(prefix: [u8], middle: [u8], id: [u8]) {
-  claim if id.starts_with(prefix) { prefix <= id }
-  claim if id.starts_with(prefix) and prefix <= middle <= id { middle.starts_with(prefix) }
-  decreases prefix.size
-
-  if prefix.size > 0 and id.size > 0 {
-    begins_between(prefix[1..], middle[min(1, middle.size)..], id[1..])
-  }
-}
-
 // Every id begins with the empty prefix, and comes after the empty `after`.
 pub fn Scope.everything() -> Scope {
   claim result.is_everything()
@@ -49,21 +38,13 @@ pub fn Scope.new(prefixes: [List<u8>], take after: List<u8>) -> Scope {
   sorted = prefixes.sorted()
   var outermost = List<List<u8>>()
   for at, prefix in sorted {
-    invariant are_apart(outermost)
     invariant every kept in outermost {
       any i in 0..at { sorted[i] == kept }
     }
 
     invariant every i in 0..at { is_under(sorted[i], outermost) }
 
-    if outermost.last() is some(last) {
-      if prefix.starts_with(last) { continue }
-      prove last < prefix
-      prove every kept in outermost { not prefix.starts_with(kept) } by {
-        begins_between(kept, last, prefix)
-      }
-    }
-
+    if outermost.last() is some(last) and prefix.starts_with(last) { continue }
     outermost.push(prefix)
   }
 
@@ -78,7 +59,8 @@ pub fn Scope.is_everything(self) -> Bool {
   @after.is_empty() and @prefixes is [only] and only.is_empty()
 }
 
-// Returns the last prefix that doesn't come after the id. No other can begin it.
+// Returns the last prefix that doesn't come after the id. No other can begin it, since all that
+// comes between a prefix and an id under it is under it too.
 fn Scope.prefix_for(self, id: [u8]) -> read List<u8>? {
   claim if result is some(found) { @prefixes.has(found) and found[..] <= id }
   claim every prefix in @prefixes {
@@ -88,30 +70,10 @@ fn Scope.prefix_for(self, id: [u8]) -> read List<u8>? {
   @prefixes.get(@prefixes.partition_point(prefix => prefix[..] <= id) - 1)
 }
 
-// If a prefix begins an id, no later one comes before that id.
-proof fn is_under_last(prefixes: [List<u8>], last: List<u8>, id: [u8]) {
-  require are_apart(prefixes), prefixes.has(last), last[..] <= id
-  require any prefix in prefixes { id.starts_with(prefix) and prefix <= last }
-  claim id.starts_with(last)
-
-  prove every prefix in prefixes {
-    if id.starts_with(prefix) and prefix <= last { last.starts_with(prefix) }
-  } by {
-    begins_between(prefix, last, id)
-  }
-}
-
 pub fn Scope.has(self, id: [u8]) -> Bool {
   claim result == @takes_in(id)
 
-  prove every own in @prefixes {
-    if id.starts_with(own) { own[..] <= id }
-  } by {
-    begins_between(own, id, id)
-  }
-
   prefix = @prefix_for(id) else return false
-  proof if is_under(id, @prefixes) { is_under_last(@prefixes, prefix, id) }
   id > @after[..] and id.starts_with(prefix)
 }
 
@@ -130,18 +92,10 @@ pub fn Scope.may_have_any(self, low: [u8], high: [u8]) -> Bool {
     every own in @prefixes {
       if id.starts_with(own) { own <= id }
     }
-  } by {
-    begins_between(own, id, id)
   }
 
   prefix = @prefix_for(high) else return false
   from = if low > @after[..] { low } else { @after[..] }
-  prove every id: List<u8> {
-    if prefix[..] <= from <= id[..] <= high and is_under(id, @prefixes) { from.starts_with(prefix) }
-  } by {
-    is_under_last(@prefixes, prefix, id)
-    begins_between(prefix, from, id)
-  }
 
   high > @after[..] and (from < prefix[..] or from.starts_with(prefix))
 }

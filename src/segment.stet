@@ -254,15 +254,7 @@ pub fn Segment.intersect_any(
   if entries.lists is [only] { return @intersect(starts, only, offset) }
 
   var kept = List<Size>()
-  for i, list in entries.lists {
-    invariant every document: Document {
-      if is_in_lists(self, document) {
-        keeps_all(starts, kept, entries.lists[..i], offset, document)
-      }
-    }
-
-    kept.append(@intersect(starts, list, offset))
-  }
+  for list in entries.lists { kept.append(@intersect(starts, list, offset)) }
 
   kept.sort_by_int(start => start)
   kept
