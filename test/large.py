@@ -8,6 +8,7 @@ import subprocess
 random.seed(1)
 COMMAND = [os.environ["PROGRAM"], "index"]
 WORDS = ["".join(random.choices("abcdefghiklmnoprstu_é", k=random.randint(2, 12))) for _ in range(5000)]
+WORDS += [word.title() for word in WORDS[:500]] + [word.upper() for word in WORDS[:500]]
 MARKS = [" ", " ", "(", ");", "->", "::", "[0]", " != ", "?.", "\t"]
 LINES = [
     "".join(random.choice(WORDS) + random.choice(MARKS) for _ in range(random.randint(0, 8)))
@@ -37,23 +38,39 @@ def apply(operations):
     run("apply", input="\n".join(map(json.dumps, operations)).encode())
 
 
-def scan(query):
-    shown = []
-    for id in sorted(id for id, text in live.items() if query in text):
-        text, numbers, number, counted = live[id], set(), 1, 0
+def scan(query, fold=bytes, prefixes=("",), after=""):
+    shown, query = [], fold(query)
+    searched = [id for id in live if id > after and id.startswith(prefixes)]
+    for id in sorted(id for id in searched if query in fold(live[id])):
+        text, numbers, number, counted = fold(live[id]), set(), 1, 0
         at = text.find(query)
         while at >= 0:
             number, counted = number + text.count(b"\n", counted, at), at
             numbers.update(range(number, number + query[:-1].count(b"\n") + 1))
             at = text.find(query, at + 1)
-        lines = text.split(b"\n")
+        lines = live[id].split(b"\n")
         shown += [b"%s\t%d\t%s\n" % (id.encode(), n, lines[n - 1]) for n in sorted(numbers)]
     return b"".join(shown)
+
+
+def expect_pages(limit, options, query, expected):
+    """Of two uses of --after, the last wins."""
+    after, at = [], 0
+    while page := run("search", *options, "--limit", str(limit), *after, "--", query):
+        assert expected.startswith(page, at), after
+        ids = {line.split(b"\t")[0] for line in page.splitlines()}
+        after, at = ["--after", max(ids)], at + len(page)
+        assert len(ids) == limit or (len(ids) < limit and at == len(expected)), after
+    assert at == len(expected) > 0
 
 
 def compare():
     for query, expected in answers.items():
         assert run("search", "--", query) == expected, query
+    for options, query, expected in scoped_answers:
+        assert run("search", *options, "--", query) == expected, query
+    expect_pages(5000, [], b"?", answers[b"?"])
+    expect_pages(20, *scoped_answers[0])
     assert run("search", "--ids", "").decode().splitlines() == sorted(live)
 
 
@@ -72,6 +89,18 @@ for _ in range(10):
     apply([remove(id) if random.random() < 0.3 else put(id, 3) for id in ids])
 
 answers = {query: scan(query) for query in queries}
+
+# Only A to Z are changed by the methods of bytes.
+scoped_answers = []
+many_prefixes = tuple(f"comment/{i}" for i in random.sample(range(1000, 20_000), 3000))
+for query, prefixes, after in [
+    (b"E", ("comment/199", "comment/7777", "patch/29"), "comment/1995"),
+    (WORDS[0].encode(), many_prefixes, "c"),
+    *((query.swapcase(), ("comment/", "patch/"), "comment/15") for query in queries[5:11]),
+]:
+    options = ["-i", "--after", after, *(f"--in={prefix}" for prefix in prefixes)]
+    scoped_answers.append((options, query, scan(query, bytes.lower, prefixes, after)))
+
 compare()
 run("merge")
 assert all(line.endswith(b" 0 masked") for line in run("status").splitlines())

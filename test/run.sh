@@ -25,6 +25,14 @@ cmp document out
 expect_exit 0 "$PROGRAM" index search "$(printf 'af\351')"
 printf 'a\t1\tcaf\351\000\nb\t1\tcaf\351\000\n' | cmp - out
 
+# A prefix has to be, and an unset variable doesn't open up every repository.
+for wrong in "$(printf 'a\303')" ""; do
+  expect_exit 2 "$PROGRAM" index search --in a --in "$wrong" line
+  test ! -s out
+  expect_exit 2 "$PROGRAM" index search --after "$wrong" line
+  test ! -s out
+done
+
 expect_exit 0 "$PROGRAM" index remove a
 expect_exit 1 "$PROGRAM" index get a
 expect_exit 2 "$PROGRAM" missing get a
@@ -42,6 +50,6 @@ grep -q 'ours/1.segment is damaged' err
 
 # Output that's lost is an error like any other.
 without_output() { "$@" >&-; }
-for command in "get b" "search line" "explain line" status; do
+for command in "get b" "search line" "search --limit 1 line" "explain line" status; do
   expect_exit 2 without_output "$PROGRAM" index $command
 done
