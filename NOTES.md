@@ -27,7 +27,7 @@ None.
 - A query is an argument, so it can't have a zero byte, though a document can.
 - The argument after `--in` or `--after` is its value even if it begins with a dash, as an id may.
   It has to be a valid id, so it can't be empty or end inside a character.
-- `--limit` takes a whole number of any size from 1 up. If it or `--after` is repeated, the last wins.
+- `--limit` takes digits with no sign, however many. If it or `--after` is repeated, the last wins.
 - With `-i`, a segment counts a piece as the sum of all its spellings, and chooses by those sums.
 - `explain --in` still has a line for every segment, with the same pieces and counts.
 - A merge happens on request, and also unasked once segments of a like size pile up.

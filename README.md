@@ -25,13 +25,33 @@ run of punctuation. It's a segmented trigram index that keeps its data in a fold
 | `remove ID...` | Removes documents |
 | `apply [FILE]` | Makes a batch of changes, all or none. Each line is `{"op":"put","id":…,"text":…}` or `{"op":"remove","id":…}` |
 | `get ID` | Prints a document |
-| `search [--ids] QUERY` | Prints each matching line after its id and number, with tabs between, in the order of the ids |
-| `explain QUERY` | Shows each segment's chosen pieces, with their offsets in the query and their counts |
+| `search [OPTIONS] QUERY` | Prints each matching line after its id and number, with tabs between, in the order of the ids |
+| `explain [-i] [--in PREFIX]... QUERY` | Shows each segment's chosen pieces, with their offsets in the query and their counts |
 | `status` | Lists the segments, with their live and masked documents |
 | `merge` | Drops the masked documents, joins the small segments, and seals an earlier release's again |
 
 With no FILE, it reads standard input. Put `--` before a query or an id that could be an option. The
 exit code is 1 if `search` or `get` found nothing, and 2 for an error. A closed pipe gives 141.
+
+| Options of `search` | What it does |
+|-|-|
+| `-l`, `--ids` | Prints only the ids |
+| `-i`, `--ignore-case` | Lets the letters A to Z match a to z. Every other byte matches only itself, so `É` isn't `é` |
+| `--in PREFIX` | Searches only the ids that begin with PREFIX, or with any of them if it's repeated. `api` takes in `api2/…`, and `api/` doesn't |
+| `--limit N` | Shows only the first N matching documents, each with all of its matching lines |
+| `--after ID` | Searches only the ids that sort after ID, which needn't exist |
+
+Ids are compared byte for byte, even with `-i`. A PREFIX or an ID has to be a valid id, so an empty
+one is an error, but a search with no `--in` at all covers everything. To get the next page, pass the
+last id of this one to `--after`, until the exit code is 1. Each page searches the index as it is
+then. With `-i`, `explain` counts all of a piece's spellings, and with `--in`, it counts only the
+documents under a PREFIX as ones to check.
+
+    $ ./revgrep reviews search -i --in comment/ --in patch/ --limit 1 -- N
+    comment/1	1	Fine now.
+    $ ./revgrep reviews search -i --in comment/ --in patch/ --limit 1 --after comment/1 -- N
+    patch/1	1	-n = parse_hdr(b)?;
+    patch/1	2	+n = parse_header(b)?;
 
 `apply` keeps its turn while it waits for input, so an edit that's sent during an import lands after
 it. Other changes wait for as long as that takes, so save a slow export to a file first, and apply
@@ -52,6 +72,12 @@ if there's much of it (src/sweep.stet). A query of one or two bytes uses all the
 with it. A piece that fills more than about a 64th of a segment isn't used, or a 256th if it's the
 whole query, and a segment that's left with none is scanned.
 
+With `-i`, a piece stands for up to eight spellings (src/queries.stet), whose lists are used together,
+and the check is made on a lowercase copy of the text. A segment's documents are in the order of their
+ids, so `--in` and `--after` (src/scopes.stet) skip whole segments, and the parts of others that are
+outside them. A page stops reading documents once it's full, but first narrows every segment that
+isn't skipped.
+
 An index that an earlier release wrote still opens. Run `merge` on it once, which seals all of its
 segments again. Until then they have no stamps, so one that's copied in from another old index is
 noticed only by its size. Checking that adds 3 ms to a command for every 50,000 masked documents, or
@@ -70,8 +96,26 @@ On four cores, with 500,000 comments and 60,000 patches (303 MB, which make an i
 
 A rare fragment takes 2 to 3 ms, about half of which is starting the program. A segment's lists are
 built in memory, and random bytes are the worst case: 32 MB of them took 820 MB. A search or a `get`
-that finds a huge document holds two copies of it. If the query is empty, has a line feed or is over
-64 bytes, a search also takes 24 bytes for each of that document's matching lines.
+that finds a huge document holds two copies of it, or three with `-i`. If the query is empty, has a
+line feed or is over 64 bytes, a search also takes 24 bytes for each of that document's matching
+lines.
+
+These searches are of another 300 MB, which is 610,000 excerpts of source code in 50 repositories.
+Each is the median of 21 runs on four cores, with the files cached and the output sent to /dev/null.
+After ten batches, every segment has some of every repository.
+
+| `search …` | Lines | One batch | Ten batches | First release's index |
+|-|-|-|-|-|
+| `e` | 5,516,618 | 117 ms | 129 ms | 275 ms |
+| `--limit 20 e` | 253 | 9 ms | 9 ms | 18 ms |
+| `--limit 20 --after repo47/pr/3 e` | 180 | 5 ms | 7 ms | 16 ms |
+| `--in repo25/ e` | 107,857 | 7 ms | 8 ms | 19 ms |
+| `e`, with 5,000 prefixes | 508,922 | 37 ms | 39 ms | 61 ms |
+| `-i e` | 5,681,240 | 128 ms | 138 ms | 299 ms |
+| `-i return` | 349,098 | 75 ms | 80 ms | 223 ms |
+| `-i --limit 20 return` | 53 | 22 ms | 21 ms | 30 ms |
+| `-i todo` | 11,900 | 16 ms | 16 ms | 36 ms |
+| `-i parse_hdr` | 15 | 3 ms | 2 ms | 9 ms |
 
 The segment size should suit the index. A search opens every segment at once, so they can't
 outnumber the files that a process may open. A batch's time grows with the square of the segments
@@ -89,16 +133,26 @@ a whole search equals a scan. `stet prove --list-claims` lists them all.
   distance, and is only ever given ascending lists.
 
 **Searching** (src/snapshot.stet, src/narrowing.stet, src/lines.stet, src/line_scan.stet)
-- Narrowing never drops a live document that has the query, however short that is: one of the
-  search's jobs covers it. This takes as given that the segment's dictionary, lists and table of
-  documents tell the truth about it (src/indexed.stet), which is only tested. So is running the jobs.
+- Narrowing never drops a live document that has the query, however short that is, and in any case
+  with `-i`, unless `--in` or `--after` leaves it out: one of the search's jobs covers it. This takes
+  as given that the segment's dictionary, lists and table of documents tell the truth about it, and
+  for those two options that its ids are in order (src/indexed.stet). That's only tested, and so is
+  running the jobs.
+- A piece is looked up under exactly the trigrams that can spell it, each once.
 - Each segment is narrowed by a plan that was made from the counts that it gave itself. The first
   four pieces are the rarest. Another is left out only if there are four, if it's at least 256 times
   as common as the rarest, or if it fills more of the segment than the share given above. Further
   pieces are the rarest that share at most a byte with the others. That the saved counts are true,
-  and which of the further pieces are used, are only tested.
+  adding up those of a piece's spellings, and which of the further pieces are used, are only tested.
 - In a document, the lines that are picked are exactly those with a byte of a match. Each is whole,
   comes once and has the right number. That's proved of both the quick scan and the plain one.
+  Comparing in lowercase finds exactly the matches of `-i`. That the scans are given the lowercase
+  forms, and that the stored lines are printed, is only tested.
+
+**Prefixes and `--after`** (src/scopes.stet, src/results.stet)
+- The scope that's made from these options has exactly the ids that come after ID and are under a
+  PREFIX, however the prefixes overlap. No document from outside a search's scope is passed on to be
+  made into output. Reading the command line, and handing its scope to the search, are only tested.
 
 **Edits and removals** (src/writer.stet, src/piles.stet, src/parts.stet, src/manifest.stet)
 - Of the puts and removals that are handled together, the last about each id is kept, and just
@@ -125,6 +179,9 @@ a whole search equals a scan. `stet prove --list-claims` lists them all.
 - That a whole search equals a scan, and that a merge changes no answer. Besides the steps named
   above, putting the results in order and printing them aren't proved. They're compared with a plain
   scan on generated changes, and on full-size segments by test/large.py.
+- That a page has the first N documents, that pages laid end to end are the whole search, and that
+  changes between them repeat no document and skip no untouched one. So is the count that
+  `explain --in` gives, and that the options save work.
 - That a change is whole or absent after a kill, a power cut or a failing disk, and that commands can
   run at the same time. These are simulated at each file operation on small indexes, with and without
   the streamed merge, and at a sample of them on an index that's large enough to stream by itself.
