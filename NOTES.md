@@ -1,7 +1,12 @@
 # Notes
 
 ## Open questions about the spec
-None.
+- **Should `--max-lines N` ever cut a document?** Its ticket fills a page up to N lines, and goes on
+  by `--after` the last id. Where line N falls inside a document, that would skip the rest of the
+  document's lines, which breaks rule 9. So a page has only whole documents: it can be shorter than N
+  with more to come, and it's longer if its first document alone is. A panel has to scroll or clip
+  that one. Pages of exactly N lines would need a way to go on from a line, and a rule for a document
+  that's edited between its pages.
 
 ## Rules that must always hold
 1. A search shows exactly what a scan of every live document would, however short the query is.
@@ -13,8 +18,10 @@ None.
 7. A damaged file gives an error, and never a wrong answer. A segment from another index is damage.
 8. With any of its options, a search shows exactly what a scan of the live documents would by their
    rules, and never a document from outside the prefixes that were given.
-9. Pages laid end to end are exactly the search without `--limit`. Whatever is changed or merged
-   between pages, no document shows twice, and no match in an untouched document is skipped.
+9. Pages laid end to end are exactly the search without `--limit` and `--max-lines`. Whatever is
+   changed or merged between pages, no document shows twice, and no match in an untouched document is
+   skipped.
+10. A page is always the start of what the same search prints without `--max-lines`.
 
 ## Other rules
 - Comments and patches are both *documents*: any bytes, under an id that the caller chooses. A
@@ -27,7 +34,10 @@ None.
 - A query is an argument, so it can't have a zero byte, though a document can.
 - The argument after `--in` or `--after` is its value even if it begins with a dash, as an id may.
   It has to be a valid id, so it can't be empty or end inside a character.
-- `--limit` takes digits with no sign, however many. If it or `--after` is repeated, the last wins.
+- `--limit` and `--max-lines` take digits with no sign, however many. If one of them or `--after` is
+  repeated, the last wins.
+- With `--max-lines`, a page ends before the first document that doesn't fit, even if a later one
+  would. But it always has its first document, whole.
 - With `-i`, a segment counts a piece as the sum of all its spellings, and chooses by those sums.
 - `explain --in` still has a line for every segment, with the same pieces and counts.
 - A merge happens on request, and also unasked once segments of a like size pile up.
@@ -46,8 +56,8 @@ None.
 - A batch that fills several segments is divided among them in the order of its ids, not its lines.
   That starts again after every 64 segments' worth.
 - A document is never split, so a segment can pass the segment size by one document.
-- An empty document matches only the empty query, and has no line to show. So with `--limit` and
-  without `--ids`, it counts as no match.
+- An empty document matches only the empty query, and has no line to show. So with `--limit` or
+  `--max-lines`, and without `--ids`, it counts as no match.
 - On a terminal, `search` shows control characters other than tabs as U+FFFD, and drops a line's
   final CR. In a pipe it prints the exact bytes, as `get` does everywhere.
 - A search that meets damage stops with an error, and what it has printed by then is incomplete.
