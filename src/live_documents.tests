@@ -21,7 +21,7 @@ fn run_streaming(command: Str) {
       Query { bytes: "form" },
       Scope.everything(),
       :lines,
-      none,
+      results.PageSize { documents: none, lines: none },
     )
     return
   }

@@ -47,6 +47,7 @@ data Search {
   prefixes: List<cli.AnyText>,  // search only the ids that begin with PREFIX
   after: cli.AnyText?,          // search only the ids that sort after ID
   limit: results.Limit?,        // show only the first N documents that match
+  max_lines: results.Limit?,    // show the whole documents that fit in N lines, and at least one
 }
   where are_ids(prefixes), "--in must be text with no control characters, and not empty",
     after.map(id => is_id(id)) else true,
@@ -71,7 +72,8 @@ Search is cli.Cli {
   ignore_case as "-i --ignore-case",
   prefixes as "--in PREFIX",
   after as "--after ID",
-  limit as "--limit N"
+  limit as "--limit N",
+  max_lines as "--max-lines N"
 }
 
 Explain is cli.Cli { ignore_case as "-i --ignore-case", prefixes as "--in PREFIX" }
@@ -178,7 +180,8 @@ fn search(folder: Path, typed: [u8], options: Search) -> u8 {
 
   query = Query { bytes: typed, ignores_case: options.ignore_case }
   scope = scope_of(options.prefixes, options.after)
-  has_match = results.print(snapshot.open(folder), query, scope, style, options.limit)
+  page_size = results.PageSize { documents: options.limit, lines: options.max_lines }
+  has_match = results.print(snapshot.open(folder), query, scope, style, page_size)
   if has_match { 0 } else { found_nothing }
 }
 

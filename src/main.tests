@@ -606,6 +606,74 @@ test "an empty document is only on a page of ids" with scenarios {
   })
 }
 
+test "a page is filled by its lines, with any other options" with scenarios {
+  with_index("--segment-size {each(1, 1 << 20)}", () => {
+    puts = [
+      put_line("web/pr/1/c1", "TODO old form\nTODO too\n"),
+      put_line("api/pr/1/c1", "TODO: retry\nfine\nTODO: log it\n"),
+      put_line("api/pr/1/c2", "todo later\nsee the TODO"),
+      put_line("api/pr/2/p1", "+// TODO one\n+// TODO two, TODO three\n"),
+      put_line("web/pr/1/c0", ""),
+      put_line("web/pr/2/c1", "last TODO"),
+      put_line("web/pr/1/c1", "One TODO is left"),
+    ]
+
+    expect output("i apply", puts.join("")) == ""
+    first = "api/pr/1/c1\t1\tTODO: retry\napi/pr/1/c1\t3\tTODO: log it\n"
+    expect output("i search --max-lines 3 TODO") == first + "api/pr/1/c2\t2\tsee the TODO\n"
+    expect output("i search --max-lines 3 --limit 20 --after api/pr/1/c2 TODO")
+      == "api/pr/2/p1\t1\t+// TODO one\napi/pr/2/p1\t2\t+// TODO two, TODO three\n"
+        + "web/pr/1/c1\t1\tOne TODO is left\n"
+    expect output("i search -i --in api/ --limit 2 --max-lines 50 todo")
+      == first + "api/pr/1/c2\t1\ttodo later\napi/pr/1/c2\t2\tsee the TODO\n"
+    expect output("i search --ids --max-lines 1 --max-lines 4 ''")
+      == "api/pr/1/c1\napi/pr/1/c2\napi/pr/2/p1\nweb/pr/1/c0\n"
+    expect run_command("i search --in web/pr/1/c0 --max-lines 5 ''") == nothing_found
+    expect output("i search --max-lines {"9".repeat(30)} TODO") == output("i search TODO")
+  })
+}
+
+test "a page of lines cuts no document, and leaps over none" with scenarios {
+  (query, has_terminal) = (each("x", "''", "'x\n'"), each(false, true))
+
+  // With the long ids, the lines of b and d are made only as they're printed.
+  tail = ".".repeat(each(0, 5000))
+  with_index("--segment-size {each(1, 1 << 20)}", () => {
+    var shown = Map<Text, Text>()
+    for (id, line_count, width) in [("a", 2, 1), ("b", 3, 2000), ("c", 1, 1), ("d", 2, 2000)] {
+      line = "x".repeat(width)
+      store("{id}{tail}", "{line}\n".repeat(line_count))
+      shown[id] = List.filled_by(line_count, i => "{id}{tail}\t{i + 1}\t{line}\n").join("")
+    }
+
+    for (options, ids) in [
+      ("1", "a"),
+      ("2", "a"),
+      ("4", "a"),
+      ("5", "a b"),
+      ("7", "a b c"),
+      ("8", "a b c d"),
+      ("2 --after a{tail}", "b"),
+      ("4 --after a{tail}", "b c"),
+    ] {
+      expect run_command("i search --max-lines {options} {query}", has_terminal: has_terminal)
+        == CommandResult { stdout: ids.words().map(id => copy shown[id]).join("") }
+    }
+  })
+}
+
+test "only search takes a number of lines, which is a whole number of at least 1" with scenarios {
+  with_repositories(1 << 20, () => {
+    for wrong in ["0", "00", "-1", "+1", "1.5", "1e3", "' 1'", "''", "two", ""] {
+      ran = run_command("i search todo --max-lines {wrong}")
+      expect (ran.exit_code, ran.stdout) == (2, "") and ran.stderr.contains("--max-lines")
+    }
+
+    expect run_command("i explain --max-lines 1 todo").exit_code == 2
+    expect output("i search --help").contains("--max-lines N")
+  })
+}
+
 fn after_option(after: Text?) -> Text { after.map(id => " --after {id}") else "" }
 
 // Returns the next page, and moves `after` on to its last id. Returns none after the last page.
@@ -660,6 +728,11 @@ test "a page reads no further than it needs to, nor anything long before it" wit
     expect run_command("i search --after 10 form").exit_code == 2
     expect run_command("i search --limit 12 form").exit_code == 2
     expect output("i search --after 10 --limit 2 form") == "11\t1\tform\n12\t1\tform\n"
+    expect output("i search --after 10 --max-lines 2 form") == "11\t1\tform\n12\t1\tform\n"
+
+    // Here each document has two lines, so the page ends with room to spare.
+    expect output("i search --after 10 --max-lines 3 'm\n.'")
+      == "11\t1\tform\n11\t2\t{".".repeat(200_000)}\n"
   })
 }
 

@@ -2,6 +2,7 @@
 import cores
 import io
 import printf
+import ./line_budget { LineBudget }
 import ./line_scan { Pattern }
 import ./lines { Line }
 import ./piles { Item, Pile }
@@ -18,7 +19,7 @@ pub type Style =
 // A search of this cost is likely to print so much that whatever reads it needs a core of its own.
 const crowded_cost = 200 << 20
 
-// How many documents a page may show.
+// How many documents or lines a page may show.
 pub type Limit { count: Int } where count >= 1
 
 pub Limit is Shown {
@@ -31,17 +32,20 @@ pub Limit is FromText {
   fn read(text: Str) -> Limit? {
     if text.is_empty() or not text.bytes.all(byte => byte.is_digit()) { return none }
 
-    // No index has so many documents that a number which is too large for an Int could matter.
+    // No index has so many of either that a number which is too large for an Int could matter.
     count = text.to_int() else Int.max_value()
     if count >= 1 { Limit { count } } else { none }
   }
 }
 
+// A page ends at whichever limit it reaches first. With neither, it's the whole search.
+pub data PageSize { documents: Limit?, lines: Limit? }
+
 // Stops a search once it has printed all that it may.
 type PageIsFull {}
 
 // Returns whether any document matched.
-pub fn print(index: Snapshot, typed: Query, scope: Scope, style: Style, limit: Limit?) -> Bool {
+pub fn print(index: Snapshot, typed: Query, scope: Scope, style: Style, size: PageSize) -> Bool {
   // No document from outside the scope is made into output, whatever narrowing keeps.
   claim before render_either_way(stored, _, _, _, _) {
     scope.is_everything() or scope.takes_in(stored.id())
@@ -59,11 +63,14 @@ pub fn print(index: Snapshot, typed: Query, scope: Scope, style: Style, limit: L
   is_everything = scope.is_everything()
 
   // An empty document has no line, and so no id for the next page to go on from.
-  skips_empty = limit is not none and style is not :ids
+  skips_empty = (size.documents is not none or size.lines is not none) and style is not :ids
   var output = narrowed.advance(
     index.parts,
     Int.max_value(),
-    Output { room: limit?.count else Int.max_value() },
+    Output {
+      room: size.documents?.count else Int.max_value(),
+      line_budget: size.lines.map(limit => LineBudget.new(limit.count)),
+    },
     (stored, edit pile) => {
       if skips_empty and stored.text_size == 0 { return }
       if is_everything or scope.has(stored.id()) {
@@ -184,11 +191,12 @@ fn harmless(line: [u8]) -> Text {
 const write_size = 24 << 10
 
 // `room` is for so many more documents.
-type Output { room: Int, buffer: List<u8> = [], has_match: Bool = false }
+type Output { room: Int, line_budget: LineBudget?, buffer: List<u8> = [], has_match: Bool = false }
 
 inline fn Output.add_items(edit self, pile: Pile, items: [Item], query: Query, style: Style) {
   @has_match = true
   var rest = items.first_items(@room)
+  if edit @line_budget is some(budget) { rest = rest[..admitted(edit budget, pile, rest, query)] }
   @room -= rest.size
   while rest.find_where(item => item.is_marked) is some(at) {
     @add(pile.bytes_of(rest[..at]))
@@ -197,22 +205,42 @@ inline fn Output.add_items(edit self, pile: Pile, items: [Item], query: Query, s
   }
 
   @add(pile.bytes_of(rest))
-  if @room == 0 {
+  if @room == 0 or (@line_budget?.is_full else false) {
     @flush()
     fail PageIsFull {}
   }
 }
 
+// Returns how many of the items go on the page.
+fn admitted(edit budget: LineBudget, pile: Pile, items: [Item], query: Query) -> Size {
+  for at, item in items {
+    if budget.is_full or not budget.admit(line_count_of(pile, item, query)) { return at }
+  }
+
+  items.size
+}
+
+// How many lines are printed for an item.
+fn line_count_of(pile: Pile, item: Item, query: Query) -> Size {
+  if not item.is_marked { return pile.text(item).count(byte => byte == '\n') }
+
+  var count = 0
+  each_matching_line(pile.text(item), query, _ => { count += 1 })
+  count
+}
+
 fn Output.add_document(edit self, id: [u8], padded: [u8], query: Query, style: Style) {
-  text = padded[..padded.size - padding]
+  each_matching_line(padded, query, line => @add_line(id, padded, line, style))
+}
+
+fn each_matching_line<E>(padded: [u8], query: Query, visit: fn(Line) fails E) {
+  size = padded.size - padding
   lowered = if query.ignores_case { padded.lower_ascii() } else { [] }
   searched = if query.ignores_case { lowered[..] } else { padded }
   if Pattern.of(query.bytes) is some(pattern) {
-    pattern.each_line(searched, text.size, line => @add_line(id, text, line, style))
+    pattern.each_line(searched, size, visit)
   } else {
-    for line in lines.matching(searched[..text.size], query.bytes) {
-      @add_line(id, text, line, style)
-    }
+    for line in lines.matching(searched[..size], query.bytes) { visit(line) }
   }
 }
 
