@@ -690,6 +690,37 @@ type Number = Int where 0 <= it < 12
 type Change = put(Number, has_query: Bool) | remove(Number) | merge
 type Few<T> = List<T> where it.size <= 6
 
+test "whatever changes between pages of lines, each document comes once and whole" (
+  between_pages: Few<Few<(Number, Number)>>,
+  max_lines: Number,
+) with scenarios {
+  with_index("--segment-size 100", () => {
+    var line_counts = Map.of(List.filled_by(12, n => n), n => ("c{n}", n % 4 + 1))
+    puts = line_counts.map((id, count) => put_line(id, "form\n".repeat(count)))
+    expect output("i apply", puts.join("")) == ""
+    var untouched = Set.of(line_counts.keys()), shown = Set<Text>()
+    var after: Text? = none, page_count = 0
+    while next_page("--max-lines {max_lines + 1} form", edit after) is some(page) {
+      ids = page.lines().map(line => copy line.cut('\t').0)
+      for id in Set.of(ids) {
+        expect not shown.has(id) and ids.count(other => other == id) == line_counts[id]
+        shown.add(id)
+      }
+
+      for (n, count) in between_pages.get(page_count) else [] {
+        store("c{n}", "form\n".repeat(count))
+        line_counts["c{n}"] = count
+        _ = untouched.swap_remove("c{n}")
+      }
+
+      if page_count == 2 { expect output("i merge") == "" }
+      page_count += 1
+    }
+
+    expect shown.has_all(untouched)
+  })
+}
+
 test "whatever changes between pages, none repeats a document or skips an untouched one" (
   between_pages: Few<Few<Change>>,
   limit: Number,
@@ -817,6 +848,8 @@ data Asked {
   prefixes: Few<Name>,
   after: Name?,
   limit: Number,
+  max_lines: Number,
+  has_both_limits: Bool,
   source: Number,
 }
 
@@ -865,9 +898,25 @@ fn expect_as_model(live: Map<Text, Text>, query: Str, asked: Asked) {
     == CommandResult { exit_code: u8(expected.is_empty()), stdout: expected.join("") }
 
   limit = asked.limit % 3 + 1
-  for page in expected.filter(shown => not shown.is_empty()).chunks(limit) {
+  outputs = expected.filter(shown => not shown.is_empty())
+  expect_pages_of_lines(arguments, after, outputs, asked)
+  for page in outputs.chunks(limit) {
     expect next_page("{arguments} --limit {limit}", edit after) == page.join("")
   }
 
   expect next_page("{arguments} --limit {limit}", edit after) is none
+}
+
+fn expect_pages_of_lines(arguments: Str, start: Text?, outputs: [Text], asked: Asked) {
+  max_lines = asked.max_lines + 1
+  limit: Int? = if asked.has_both_limits { asked.limit % 3 + 1 } else { none }
+  paged = "{arguments} --max-lines {max_lines}{limit.map(n => " --limit {n}") else ""}"
+  var after = copy start, rest = outputs
+  while not rest.is_empty() {
+    count = model.page_size(rest, limit, max_lines)
+    expect next_page(paged, edit after) == rest[..count].join("")
+    rest = rest[count..]
+  }
+
+  expect next_page(paged, edit after) is none
 }

@@ -71,3 +71,13 @@ pub fn printed(live: Map<Text, Text>, query: [u8], options: Options) -> List<Tex
 
   outputs
 }
+
+// Returns how many of these outputs are on the first page: as many as keep within both limits, but
+// at least one, since paging mustn't skip a line.
+pub fn page_size(outputs: [Text], limit: Int?, max_lines: Int) -> Int {
+  for count in reverse 2..=min(outputs.size, limit else outputs.size) {
+    if outputs[..count].join("").count("\n") <= max_lines { return count }
+  }
+
+  1
+}

@@ -64,6 +64,18 @@ def expect_pages(limit, options, query, expected):
     assert at == len(expected) > 0
 
 
+def expect_pages_of_lines(max_lines, options, query, expected):
+    """A page is too long only for one document, and is short only if the next wouldn't fit."""
+    after, at, spare = [], 0, 0
+    while page := run("search", *options, "--max-lines", str(max_lines), *after, "--", query):
+        assert expected.startswith(page, at), after
+        ids = [line.split(b"\t")[0] for line in page.splitlines()]
+        assert len(ids) <= max_lines or ids[0] == ids[-1], after
+        assert ids.count(ids[0]) > spare, after
+        after, at, spare = ["--after", ids[-1]], at + len(page), max_lines - len(ids)
+    assert at == len(expected) > 0
+
+
 def compare():
     for query, expected in answers.items():
         assert run("search", "--", query) == expected, query
@@ -71,6 +83,8 @@ def compare():
         assert run("search", *options, "--", query) == expected, query
     expect_pages(5000, [], b"?", answers[b"?"])
     expect_pages(20, *scoped_answers[0])
+    expect_pages_of_lines(10_000, [], b"?", answers[b"?"])
+    expect_pages_of_lines(50, *scoped_answers[0])
     assert run("search", "--ids", "").decode().splitlines() == sorted(live)
 
 

@@ -50,6 +50,7 @@ grep -q 'ours/1.segment is damaged' err
 
 # Output that's lost is an error like any other.
 without_output() { "$@" >&-; }
-for command in "get b" "search line" "search --limit 1 line" "explain line" status; do
+for command in "get b" "search line" "search --limit 1 line" "search --max-lines 1 line" \
+  "explain line" status; do
   expect_exit 2 without_output "$PROGRAM" index $command
 done
