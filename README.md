@@ -39,6 +39,7 @@ exit code is 1 if `search` or `get` found nothing, and 2 for an error. A closed 
 | `-i`, `--ignore-case` | Lets the letters A to Z match a to z. Every other byte matches only itself, so `É` isn't `é` |
 | `--in PREFIX` | Searches only the ids that begin with PREFIX, or with any of them if it's repeated. `api` takes in `api2/…`, and `api/` doesn't |
 | `--limit N` | Shows only the first N matching documents, each with all of its matching lines |
+| `--max-lines N` | Shows only the first matching documents whose lines fit in N, and always at least one. With `--ids`, each id is a line |
 | `--after ID` | Searches only the ids that sort after ID, which needn't exist |
 
 Ids are compared byte for byte, even with `-i`. A PREFIX or an ID has to be a valid id, so an empty
@@ -52,6 +53,13 @@ documents under a PREFIX as ones to check.
     $ ./revgrep reviews search -i --in comment/ --in patch/ --limit 1 --after comment/1 -- N
     patch/1	1	-n = parse_hdr(b)?;
     patch/1	2	+n = parse_header(b)?;
+
+`--max-lines` never cuts a document, since `--after` would then skip the rest of its lines. So a page
+can be shorter than N with more to come, and **it's longer than N if its first document alone is.**
+With `--limit` as well, a page ends at whichever is reached first.
+
+    $ ./revgrep reviews search -i --max-lines 2 -- N
+    comment/1	1	Fine now.
 
 `apply` keeps its turn while it waits for input, so an edit that's sent during an import lands after
 it. Other changes wait for as long as that takes, so save a slow export to a file first, and apply
@@ -76,7 +84,7 @@ With `-i`, a piece stands for up to eight spellings (src/queries.stet), whose li
 and the check is made on a lowercase copy of the text. A segment's documents are in the order of their
 ids, so `--in` and `--after` (src/scopes.stet) skip whole segments, and the parts of others that are
 outside them. A page stops reading documents once it's full, but first narrows every segment that
-isn't skipped.
+isn't skipped. With `--max-lines`, it's also full once it finds a document that doesn't fit.
 
 An index that an earlier release wrote still opens. Run `merge` on it once, which seals all of its
 segments again. Until then they have no stamps, so one that's copied in from another old index is
@@ -117,6 +125,9 @@ After ten batches, every segment has some of every repository.
 | `-i todo` | 11,900 | 16 ms | 16 ms | 36 ms |
 | `-i parse_hdr` | 15 | 3 ms | 2 ms | 9 ms |
 
+On a like index, `--max-lines 50 e` took 7 ms and `--limit 20 e` took 8 ms. All of a document's
+matching lines are counted to see whether it fits, which adds 0.2 to 0.4 s for one of 300 MB.
+
 The segment size should suit the index. A search opens every segment at once, so they can't
 outnumber the files that a process may open. A batch's time grows with the square of the segments
 that it fills, which takes 22 s for 3,000 tiny ones.
@@ -154,6 +165,11 @@ a whole search equals a scan. `stet prove --list-claims` lists them all.
   PREFIX, however the prefixes overlap. No document from outside a search's scope is passed on to be
   made into output. Reading the command line, and handing its scope to the search, are only tested.
 
+**`--max-lines`** (src/line_budget.stet)
+- Given each document's number of lines, a page accepts its first document, and then each that fits
+  until one doesn't, and none after that. So it's over N lines only if it has just one document.
+  Counting the lines, and printing just the documents that were accepted, are only tested.
+
 **Edits and removals** (src/writer.stet, src/piles.stet, src/parts.stet, src/manifest.stet)
 - Of the puts and removals that are handled together, the last about each id is kept, and just
   those puts are passed on to be sealed or spilled. That relies on an id having no zero byte, which
@@ -179,9 +195,9 @@ a whole search equals a scan. `stet prove --list-claims` lists them all.
 - That a whole search equals a scan, and that a merge changes no answer. Besides the steps named
   above, putting the results in order and printing them aren't proved. They're compared with a plain
   scan on generated changes, and on full-size segments by test/large.py.
-- That a page has the first N documents, that pages laid end to end are the whole search, and that
-  changes between them repeat no document and skip no untouched one. So is the count that
-  `explain --in` gives, and that the options save work.
+- That a page has the first N documents, or the first that fit in N lines, that pages laid end to end
+  are the whole search, and that changes between them repeat no document and skip no untouched one.
+  So is the count that `explain --in` gives, and that the options save work.
 - That a change is whole or absent after a kill, a power cut or a failing disk, and that commands can
   run at the same time. These are simulated at each file operation on small indexes, with and without
   the streamed merge, and at a sample of them on an index that's large enough to stream by itself.
