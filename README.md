@@ -133,63 +133,67 @@ outnumber the files that a process may open. A batch's time grows with the squar
 that it fills, which takes 22 s for 3,000 tiny ones.
 
 ## What's proved
-These are about the code that the program runs, and about calls that finish. No one claim says that
-a whole search equals a scan. `stet prove --list-claims` lists them all.
+These rules are about single steps of the program, when they finish. That the steps add up to a
+right search, or to a change that keeps its documents, is only tested. `stet prove --list-claims`
+lists the claims.
 
 **Position lists** (src/runs.stet, src/list_scan.stet)
-- The runs that are made from some stretches of text join into one list for each trigram there, with
-  exactly its positions, in order. Cutting the documents into stretches, and writing the lists and
-  their dictionary to the file, are only tested.
-- A list reads back as those positions. An intersection keeps exactly the starts at the right
-  distance, and is only ever given ascending lists.
+- Each trigram in the text that's handed over for indexing gets one list, with exactly its positions,
+  in order. Handing over all of the documents' text, and writing the lists to the file, are only
+  tested.
+- A compressed list reads back as those positions. Intersecting keeps exactly the places where the
+  trigrams are the right distance apart.
 
 **Searching** (src/snapshot.stet, src/narrowing.stet, src/lines.stet, src/line_scan.stet)
-- Narrowing never drops a live document that has the query, however short that is, and in any case
-  with `-i`, unless `--in` or `--after` leaves it out: one of the search's jobs covers it. This takes
-  as given that the segment's dictionary, lists and table of documents tell the truth about it, and
-  for those two options that its ids are in order (src/indexed.stet). That's only tested, and so is
-  running the jobs.
-- A piece is looked up under exactly the trigrams that can spell it, each once.
-- Each segment is narrowed by a plan that was made from the counts that it gave itself. The first
-  four pieces are the rarest. Another is left out only if there are four, if it's at least 256 times
-  as common as the rarest, or if it fills more of the segment than the share given above. Further
-  pieces are the rarest that share at most a byte with the others. That the saved counts are true,
-  adding up those of a piece's spellings, and which of the further pieces are used, are only tested.
+- Narrowing never rules out a live document that the search should show, however short the query is,
+  and with `-i`, `--in` and `--after` too. This assumes that a segment's file describes its documents
+  truly, and has them in the order of their ids (src/indexed.stet). That's only tested, and so is
+  reading the documents that are left.
+- Each piece of the query is looked up under all of its spellings, once each, and under no others.
+- Each segment chooses the query's four rarest pieces, by its own counts. It leaves one of those out
+  only if that's at least 256 times as common as the rarest, or fills too much of the segment (see
+  "How it works"). That the counts are true, and that the chosen pieces are then used to rule
+  documents out, is only tested.
+- Any further pieces are picked as the rarest that share at most a byte with the others.
 - In a document, the lines that are picked are exactly those with a byte of a match. Each is whole,
-  comes once and has the right number. That's proved of both the quick scan and the plain one.
-  Comparing in lowercase finds exactly the matches of `-i`. That the scans are given the lowercase
-  forms, and that the stored lines are printed, is only tested.
+  comes once and has the right number. Comparing in lowercase finds exactly the matches of `-i`.
+  That `-i` does compare in lowercase, and which documents `--ids` lists, is only tested.
 
 **Prefixes and `--after`** (src/scopes.stet, src/results.stet)
-- The scope that's made from these options has exactly the ids that come after ID and are under a
-  PREFIX, however the prefixes overlap. No document from outside a search's scope is passed on to be
-  made into output. Reading the command line, and handing its scope to the search, are only tested.
+- A search passes a document on to be printed only if its id comes after ID and is under a PREFIX.
+  That check accepts every such id, however the prefixes overlap. Getting ID and the prefixes from
+  the command line to the search is only tested.
 
 **`--max-lines`** (src/line_budget.stet)
 - Given each document's number of lines, a page accepts its first document, and then each that fits
   until one doesn't, and none after that. So it's over N lines only if it has just one document.
-  Counting the lines, and printing just the documents that were accepted, are only tested.
+  That a search follows this rule, with the N that was given and the true numbers of lines, is only
+  tested.
 
 **Edits and removals** (src/writer.stet, src/piles.stet, src/parts.stet, src/manifest.stet)
-- Of the puts and removals that are handled together, the last about each id is kept, and just
-  those puts are passed on to be sealed or spilled. That relies on an id having no zero byte, which
-  is checked as it's read.
-- For each of those ids, every segment and every spill is asked, and what it finds is masked there.
-  Nothing else is. That a segment finds the ids that it has, and cutting a large batch into spills,
-  are only tested.
-- No change to a manifest unmasks a document of a listed segment. Masks come back the same from the
-  two forms that they're saved in. Writing those as bytes is only tested.
-- A reader takes all of its segments and masks from one manifest. A search, a `get` and a merge read
-  documents only through `Part.each_live`, which leaves out those that their own segment masks.
-  That it gives out all the others is only tested.
+- Of the puts and removals in a batch, the last about each id wins, and only the winning puts are
+  passed on to be stored. A batch that's larger than a segment is handled in parts, and this is
+  proved of each part. Reading the batch, refusing an id that has a zero byte, and dividing and
+  rejoining the parts are only tested.
+- Each of those ids is looked up in every segment, and in the batch's earlier parts. Whatever is
+  found is masked, and nothing else is.
+- A masked document stays masked for as long as its segment is in the index. Writing the masks to
+  the disk and reading them back is only tested.
+- A search or a `get` takes all of its segments and masks from one manifest. Neither they nor a merge
+  are given a document that its segment masks. That they're given all the others is only tested.
 - `get` reads only a document that was found under its id, and says that there's none only if all
   that were found are masked. That it returns that document's text is only tested.
 
+These rely on a segment finding exactly the documents that have the ids it's asked for, and on its
+never taking one document for another as it reads them. Both are only tested.
+
 **Saving** (src/writer.stet, src/main.stet)
-- A change saves the manifest at most once, and succeeds only if it has. It never seals a segment
-  under a listed number.
-- A segment is removed only if the manifest that was last read doesn't list it, and every segment
-  that it does list has been opened.
+- A change saves the manifest at most once, and succeeds only if it has. That this manifest has all
+  of the change's new documents and masks is only tested.
+- A change never writes over a segment that the manifest lists.
+- A segment's file is removed only if the manifest that was last read doesn't list it, and every
+  segment that it does list could be opened. So if an old manifest is put back, the next change can
+  remove the newer segments.
 
 ## What's only tested
 - That a whole search equals a scan, and that a merge changes no answer. Besides the steps named
