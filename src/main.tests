@@ -920,3 +920,18 @@ fn expect_pages_of_lines(arguments: Str, start: Text?, outputs: [Text], asked: A
 
   expect next_page(paged, edit after) is none
 }
+
+test "every command takes any spelling of the index's folder" with scenarios {
+  index = each("site/i/.", "site/i/", "./site/i/./", "site/./i/./.", "site//i//.")
+  with_index(scene: () => {
+    expect output("{index} init --segment-size 1") == ""
+    expect output("{index} put a", "old form") == ""
+    expect output("{index} apply", put_line("b", "form b") + put_line("c", "form c")) == ""
+    expect output("{index} remove a") == "" and output("{index} merge") == ""
+    expect output("{index} init") == ""
+    expect output("site/i search form") == "b\t1\tform b\nc\t1\tform c\n"
+    for command in ["search form", "get b", "explain form", "status"] {
+      expect output("{index} {command}") == output("site/i {command}")
+    }
+  })
+}
