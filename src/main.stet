@@ -97,7 +97,8 @@ claim before segment.remove(_, _) {
 claim never uses files except [
   files.read,
   io.make_folders,
-  io.lock,
+  io.Folder.open_to_edit,
+  io.Folder.lock,
   io.sync,
   file_changes.remove_temps,
   manifest.save,

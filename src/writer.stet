@@ -26,7 +26,7 @@ pub ManifestLost is Shown {
 // Makes an empty index, unless the folder has an index already.
 pub fn create(folder: Path, segment_size: SegmentSize) {
   io.make_folders(folder)
-  _lock = io.lock("{folder}/")
+  _lock = io.Folder.open_to_edit(folder).lock()
   if manifest.find(folder) is not none {
     return io.sync(folder)  // Whoever made it may have been killed before it was durable.
   }
@@ -49,7 +49,7 @@ pub fn change<E>(folder: Path, fill: fn(edit Change) fails E) {
 
   claim if succeeds { manifest.save returned _ }
 
-  _lock = io.lock("{folder}/") catch e {
+  _lock = io.Folder.open_to_edit(folder).lock() catch e {
     _ = manifest.load(folder)  // This says that there's no index more clearly than the lock would.
     fail e
   }
