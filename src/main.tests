@@ -2,7 +2,8 @@
 import json
 import tasks
 import server/scenarios {
-  CommandResult, check_all_or_nothing, check_concurrent, read_file_bytes, run_command, write_file,
+  CommandResult, check_all_or_nothing, check_concurrent, main_host, read_file_bytes, run_command,
+  start_command, write_file,
 }
 import ./model
 import ./piles { Pile }
@@ -933,5 +934,41 @@ test "every command takes any spelling of the index's folder" with scenarios {
     for command in ["search form", "get b", "explain form", "status"] {
       expect output("{index} {command}") == output("site/i {command}")
     }
+  })
+}
+
+fn names_in(folder: Str) -> List<Text> {
+  main_host().run_function(() => io.list_names("./{folder}"))
+}
+
+fn copy_folder(from: Str, to: Str) {
+  for name in names_in(from) { copy_file("{from}/{name}", "{to}/{name}") }
+}
+
+fn rename(from: Str, to: Str) {
+  main_host().run_function(() => io.rename("./{from}", "./{to}"))
+}
+
+fn no_longer_at(index: Str) -> CommandResult {
+  failure("the index is no longer at {index}: it was moved, replaced or deleted during this change")
+}
+
+test "a change doesn't undo those that were made to an index that has taken its place"
+    with scenarios {
+  with_index(scene: () => {
+    store("pw", "secret")
+    late = start_command("i apply")
+    expect late.wait_for_exit(1s) is none
+    copy_folder("i", "new")
+    rename("i", "old")
+    rename("new", "i")
+    store("kept", "text ".repeat(1000))
+    expect output("i remove pw") == ""
+
+    late.type_text(put_line("late", "x"))
+    late.close_input()
+    exit_code = late.wait_for_exit(1m) else panic("it didn't end")
+    expect found_ids("''") == "kept" and output("old search -l ''") == "pw\n"
+    expect CommandResult { exit_code, stderr: late.stderr() } == no_longer_at("i")
   })
 }
