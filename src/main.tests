@@ -1,5 +1,7 @@
 // These tests run the real main on a simulated machine.
+import file_details
 import json
+import sim
 import tasks
 import server/scenarios {
   CommandResult, check_all_or_nothing, check_concurrent, main_host, read_file_bytes, run_command,
@@ -970,5 +972,116 @@ test "a change doesn't undo those that were made to an index that has taken its 
     exit_code = late.wait_for_exit(1m) else panic("it didn't end")
     expect found_ids("''") == "kept" and output("old search -l ''") == "pw\n"
     expect CommandResult { exit_code, stderr: late.stderr() } == no_longer_at("i")
+  })
+}
+
+fn files_in(folder: Str) -> List<(Text, List<u8>?)> {
+  names_in(folder).map(name => (copy name, read_file_bytes("{folder}/{name}")))
+}
+
+fn state_of(index: Str) -> Text { output("{index} search form") + output("{index} status") }
+
+// The indexes `ours` and `theirs` use the same numbers. The batch has to be spilled.
+fn with_two_indexes(scene: fn()) {
+  with_index(scene: () => {
+    for index in ["ours", "theirs"] {
+      expect output("{index} init --segment-size 100") == ""
+      for id in ["a", "b"] {
+        expect output("{index} put {id}", "form {id} of {index}") == ""
+      }
+    }
+
+    write_file("edit", "the second form")
+    write_file("batch", put_line("a", "a long form ".repeat(9)) + put_line("z", "form"))
+    scene()
+  })
+}
+
+// What becomes of the index at a place when another takes its place.
+type Replacement = moved_away | link_switched | deleted
+
+// Puts a copy of `ours` at `place`, and one of `theirs` beside it.
+fn set_up(place: Str, how: Replacement) {
+  copy_folder("theirs", "{place}.new")
+  if how is not :link_switched { return copy_folder("ours", place) }
+
+  copy_folder("ours", "{place}.old")
+  for (target, link) in [("{place}.old", "{place}"), ("{place}.new", "{place}.link")] {
+    make_link(target, link)
+  }
+}
+
+fn make_link(target: Str, at: Str) {
+  main_host().run_function(() => {
+    file_details.make_symlink(system.any_path(target), system.any_path(at))
+  })
+}
+
+fn replace_index(place: Str, how: Replacement) {
+  match how {
+    :link_switched => return rename("{place}.link", place)
+    :moved_away => rename(place, "{place}.old")
+    :deleted => main_host().run_function(() => io.remove_tree("./{place}"))
+  }
+
+  rename("{place}.new", place)
+}
+
+test "wherever its index is replaced, a change is kept or says that it wasn't, and harms neither"
+    with scenarios {
+  set_time_limit(120s)
+  (command, how) = (each("put a edit", "remove b", "apply batch", "merge"), each(Replacement.all))
+  with_two_indexes(() => {
+    for index in ["ours", "theirs"] {
+      copy_folder(index, "{index}.changed")
+      expect output("{index}.changed {command}") == ""
+    }
+
+    (before, after) = (state_of("ours"), state_of("ours.changed"))
+    for operation in 1..Int.max_value() {
+      place = "at{operation}"
+      set_up(place, how)
+      (ran, paused) = sim.pause_at_file_operation(
+        operation,
+        1m,
+        () => run_command("{place} {command}"),
+        _ => {
+          was_finished = state_of(place) == after and names_in(place) == names_in("ours.changed")
+          replace_index(place, how)
+          was_finished
+        },
+      )
+
+      was_finished = paused else break
+      if files_in(place) == files_in("theirs") {
+        expect ran == no_longer_at(place) or (ran == CommandResult {} and was_finished)
+      } else {
+        // It hadn't begun, and took its turn on the new index.
+        expect ran == CommandResult {} and state_of(place) == state_of("theirs.changed")
+      }
+
+      if how is not :deleted { expect [before[..], after].has(state_of("{place}.old")) }
+    }
+  })
+}
+
+test "wherever its index is replaced, a command that reads answers from one of the two"
+    with scenarios {
+  (command, how) = (each("search form", "get b", "explain ours", "status"), each(Replacement.all))
+  with_two_indexes(() => {
+    answers = ["ours", "theirs"].map(index => run_command("{index} {command}"))
+    for operation in 1..Int.max_value() {
+      place = "at{operation}"
+      set_up(place, how)
+      (ran, paused) = sim.pause_at_file_operation(
+        operation,
+        1m,
+        () => run_command("{place} {command}"),
+        _ => replace_index(place, how),
+      )
+
+      expect answers.has(ran)
+      if paused is none { break }
+    }
   })
 }
