@@ -22,6 +22,8 @@
    changed or merged between pages, no document shows twice, and no match in an untouched document is
    skipped.
 10. A page is always the start of what the same search prints without `--max-lines`.
+11. No command harms an index that takes its own index's place. A change exits with 0 only if its
+    index is still at INDEX when it finishes, and a command that reads answers from one of the two.
 
 ## Other rules
 - Comments and patches are both *documents*: any bytes, under an id that the caller chooses. A
@@ -46,7 +48,11 @@
 - Ids are compared and ordered by their bytes, so `c10` comes before `c2`.
 - Removing an id that isn't there succeeds, so that any change can be sent again.
 - A change that reports an error was made whole or not at all. It may have been made if the disk
-  failed during the last save, or while old files were being removed.
+  failed during the last save, or while old files were being removed. If its index was moved just
+  then, it may have been made in that index, wherever that is now.
+- A change that's waiting for its turn when its index is replaced fails too, once that turn comes.
+  So does a change that finds, before it saves, that someone has replaced or touched the manifest.
+- INDEX may be a link. So may the manifest or a segment, but only to a place inside the folder.
 - `init` leaves an existing index as it is, segment size included. It refuses a folder that has
   segments and no manifest. No other command makes an index.
 - In a batch, the last line about an id wins, and blank lines and unknown fields are ignored.

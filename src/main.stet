@@ -1,7 +1,6 @@
 // The command that drives the engine. As with grep, the exit code is 1 if nothing was found, and 2
 // if something went wrong.
 import cli
-import file_changes
 import io
 import system
 import unix { Terminal }
@@ -9,6 +8,7 @@ import ./batch
 import ./display
 import ./documents { Id }
 import ./first_layout { FirstLayout }
+import ./index_folder { IndexFolder }
 import ./manifest { SegmentSize }
 import ./parts { Part }
 import ./queries { Query }
@@ -97,10 +97,8 @@ claim before segment.remove(_, _) {
 claim never uses files except [
   files.read,
   io.make_folders,
-  io.Folder.open_to_edit,
-  io.Folder.lock,
-  io.sync,
-  file_changes.remove_temps,
+  index_folder.open_to_change,
+  IndexFolder.sync,
   manifest.save,
   segment.seal,
   segment.seal_next,

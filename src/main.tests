@@ -4,8 +4,8 @@ import json
 import sim
 import tasks
 import server/scenarios {
-  CommandResult, check_all_or_nothing, check_concurrent, main_host, read_file_bytes, run_command,
-  start_command, write_file,
+  CommandResult, HostProcess, check_all_or_nothing, check_concurrent, main_host, read_file_bytes,
+  run_command, start_command, write_file,
 }
 import ./model
 import ./piles { Pile }
@@ -948,35 +948,48 @@ fn copy_folder(from: Str, to: Str) {
 }
 
 fn rename(from: Str, to: Str) {
-  main_host().run_function(() => io.rename("./{from}", "./{to}"))
+  main_host().run_function(() => io.rename(system.any_path(from), system.any_path(to)))
 }
 
 fn no_longer_at(index: Str) -> CommandResult {
   failure("the index is no longer at {index}: it was moved, replaced or deleted during this change")
 }
 
+fn start_waiting(command: Str) -> HostProcess {
+  process = start_command(command)
+  expect process.wait_for_exit(1s) is none
+  process
+}
+
+fn finish(process: HostProcess, input: Str) -> CommandResult {
+  process.type_text(input)
+  process.close_input()
+  exit_code = process.wait_for_exit(1m) else panic("it didn't end")
+  CommandResult { exit_code, stdout: process.stdout(), stderr: process.stderr() }
+}
+
 test "a change doesn't undo those that were made to an index that has taken its place"
     with scenarios {
   with_index(scene: () => {
     store("pw", "secret")
-    late = start_command("i apply")
-    expect late.wait_for_exit(1s) is none
+    late = start_waiting("i apply")
     copy_folder("i", "new")
     rename("i", "old")
     rename("new", "i")
     store("kept", "text ".repeat(1000))
     expect output("i remove pw") == ""
 
-    late.type_text(put_line("late", "x"))
-    late.close_input()
-    exit_code = late.wait_for_exit(1m) else panic("it didn't end")
+    ran = finish(late, put_line("late", "x"))
     expect found_ids("''") == "kept" and output("old search -l ''") == "pw\n"
-    expect CommandResult { exit_code, stderr: late.stderr() } == no_longer_at("i")
+    expect ran == no_longer_at("i")
   })
 }
 
-fn files_in(folder: Str) -> List<(Text, List<u8>?)> {
-  names_in(folder).map(name => (copy name, read_file_bytes("{folder}/{name}")))
+// Unlike `read_file_bytes`, this follows a link to the folder.
+fn files_in(folder: Str) -> List<(Text, List<u8>)> {
+  path = system.any_path(folder)
+  names_in(folder)
+    .map(name => (copy name, main_host().run_function(() => io.read("{path}/{name}"))))
 }
 
 fn state_of(index: Str) -> Text { output("{index} search form") + output("{index} status") }
@@ -1083,5 +1096,96 @@ test "wherever its index is replaced, a command that reads answers from one of t
       expect answers.has(ran)
       if paused is none { break }
     }
+  })
+}
+
+test "a change notices a restore into its own folder" with scenarios {
+  with_two_indexes(() => {
+    late = start_waiting("ours apply")
+    copy_folder("theirs", "ours")
+    expect finish(late, put_line("z", each("form", "a long form ".repeat(9)[..])))
+      == no_longer_at("ours")
+    expect files_in("ours") == files_in("theirs")
+  })
+}
+
+test "the changes that were waiting for a deleted index leave the next one alone" with scenarios {
+  with_two_indexes(() => {
+    (late, waiting) = (start_waiting("ours apply"), start_waiting("ours remove b"))
+    main_host().run_function(() => io.remove_tree("ours"))
+    expect output("ours init") == ""
+    files = files_in("ours")
+    expect finish(late, put_line("z", "form")) == no_longer_at("ours")
+    expect finish(waiting, "") == no_longer_at("ours") and files_in("ours") == files
+  })
+}
+
+test "wherever its folder is replaced, init leaves the new index alone" with scenarios {
+  with_two_indexes(() => {
+    for operation in 1..Int.max_value() {
+      place = "at{operation}"
+      copy_folder("theirs", "{place}.new")
+      write_file("{place}/notes", "not an index yet")
+      (ran, paused) = sim.pause_at_file_operation(
+        operation,
+        1m,
+        () => run_command("{place} init"),
+        _ => replace_index(place, :moved_away),
+      )
+
+      if paused is none { break }
+      expect ran == CommandResult {} or ran == no_longer_at(place)
+      expect files_in(place) == files_in("theirs")
+    }
+  })
+}
+
+test "the manifest or a segment may be a link to another place in the folder" with scenarios {
+  (name, target) = each(
+    ("1.segment", "store/file"),
+    ("1.segment", "./alias/../store//again"),
+    ("1.segment", "/here/ours/alias/file"),
+    ("manifest", "./alias/again"),
+    ("manifest", "/here/ours/store/file"),
+    ("manifest", "../ours/store/file"),
+    ("manifest", "/here/current/store/file"),
+  )
+
+  index = each("ours", "current")
+  with_two_indexes(() => {
+    main_host().run_function(() => io.make_folders("ours/store"))
+    rename("ours/{name}", "ours/store/file")
+    for (to, at) in [("ours", "current"), ("store", "ours/alias"), ("file", "ours/store/again")] {
+      make_link(to, at)
+    }
+
+    make_link(target, "ours/{name}")
+    expect output("{index} put b edit") == ""
+    expect output("{index} search form") == "a\t1\tform a of ours\nb\t1\tthe second form\n"
+    expect main_host().run_function(() => file_details.link_target("ours/{name}")) == target.bytes
+  })
+}
+
+test "a link in the folder can't lead out of it, or around in a loop" with scenarios {
+  (target, problem) = each(
+    ("../theirs/manifest", "access is denied"),
+    ("/here/theirs/manifest", "access is denied"),
+    ("manifest", "the path or the operation is invalid"),
+  )
+
+  with_two_indexes(() => {
+    rename("ours/manifest", "ours/aside")
+    make_link(target, "ours/manifest")
+    for command in ["status", "remove a"] {
+      ran = run_command("ours {command}")
+      expect ran.exit_code == 2 and ran.stderr.ends_with("\"ours/manifest\": {problem}\n")
+    }
+  })
+}
+
+test "an index can be searched by someone who may not list its folder" with scenarios {
+  with_two_indexes(() => {
+    main_host().run_function(() => file_details.chmod("ours", 0o111))
+    expect output("ours search 'm b'") == "b\t1\tform b of ours\n"
   })
 }

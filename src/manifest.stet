@@ -2,8 +2,8 @@
 // the only file that is ever replaced, so saving it is what makes a change happen.
 import bitset { BitSet }
 import bytes { Bytes }
-import io
 import xxh
+import ./index_folder { IndexFolder, NoIndex }
 import ./indexed
 import ./masking { Masks }
 import ./places { Found }
@@ -112,26 +112,20 @@ pub fn Manifest.remove_segment(edit self, number: Size) {
 
 const checksum_size = 8
 
-pub fn path(folder: Path) -> Path { "{folder}/manifest" }
-
-pub fn save(folder: Path, manifest: Manifest) {
+pub fn save(folder: IndexFolder, manifest: Manifest) {
   var contents = bytes.encode(manifest)
   contents.put_le64(xxh.xxh64(contents))
-  io.save(path(folder), contents)
+  folder.save_manifest(contents)
 }
 
-pub data NoIndex { folder: Text }
-
-pub NoIndex is Shown {
-  fn text(self) -> LogLine { "there's no index in {@folder}" }
+pub fn load(folder: IndexFolder) -> Manifest {
+  find(folder) else fail NoIndex { folder: folder.name() }
 }
-
-pub fn load(folder: Path) -> Manifest { find(folder) else fail NoIndex { folder: "{folder}" } }
 
 // Returns none if the folder has no manifest.
-pub fn find(folder: Path) -> Manifest? {
-  contents = io.read(path(folder)) catch io.Error { reason: :missing, .. } { return none }
-  decode(contents) else fail Damaged { file: "{path(folder)}" }
+pub fn find(folder: IndexFolder) -> Manifest? {
+  file = try folder.open_manifest()
+  decode(file.read_all()) else fail Damaged { file: folder.manifest_name() }
 }
 
 fn decode(contents: [u8]) -> Manifest? {

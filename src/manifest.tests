@@ -1,6 +1,9 @@
+import io
 import system { FakeDisk }
 
 with Fs, Disk, FileInfo, FileControl = FakeDisk.new()
+
+fn here() -> IndexFolder { index_folder.open_to_change(".") }
 
 fn sample() -> Manifest {
   var manifest = Manifest.new(1000)
@@ -19,9 +22,9 @@ test "masking a document twice counts once" {
 }
 
 test "a manifest reads back" {
-  expect find(".") is none
-  save(".", sample())
-  found = try find(".")
+  expect find(here()) is none
+  save(here(), sample())
+  found = try find(here())
   expect bytes.encode(found) == bytes.encode(sample())
 }
 
@@ -39,22 +42,22 @@ test "each segment's masks read back from the file, however few or many" (
     expected.push(Set.of(ordinals).keys().sorted())
   }
 
-  save(".", manifest)
-  found = load(".").listings
+  save(here(), manifest)
+  found = load(here()).listings
   expect found.map(listing => listing.masked.ordinals.list()) == expected
   expect found.map(listing => listing.identity())
     == manifest.listings.map(listing => listing.identity())
 }
 
 test "a change to any byte is noticed, and so is a cut" {
-  save(".", sample())
+  save(here(), sample())
   saved = io.read("manifest")
   for at in 0..saved.size {
     var changed = copy saved
     changed[at] ^= 1
     for contents in [changed, copy saved[..at]] {
       io.save("manifest", contents)
-      expect find(".") fails Damaged { .. }
+      expect find(here()) fails Damaged { .. }
     }
   }
 }

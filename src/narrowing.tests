@@ -1,5 +1,6 @@
 import io
 import system { FakeDisk }
+import ./index_folder
 import ./model
 import ./piles { Pile }
 import ./sealed_file { Identity }
@@ -10,8 +11,9 @@ fn segment_of(texts: [Text]) -> Segment {
   var pile = Pile {}
   for i, text in texts { pile.add(i.zero_pad(4), text) }
   io.remove("1.segment")
-  _ = segment.seal(".", Identity { number: 1 }, pile, pile.items)
-  segment.open(".", Identity { number: 1 })
+  folder = index_folder.open_to_change(".")
+  _ = segment.seal(folder, Identity { number: 1 }, pile, pile.items)
+  segment.open(folder, Identity { number: 1 })
 }
 
 // Returns the offset and count of each clue, or none for a scan.

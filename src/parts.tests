@@ -8,6 +8,8 @@ import ./sealing
 
 with Fs, Disk, FileInfo, FileControl = FakeDisk.new()
 
+fn here() -> IndexFolder { index_folder.open_to_change(".") }
+
 // Writes an unstamped segment in either layout. Its ids differ in size too.
 fn seal_unstamped(text_sizes: [u8]) -> List<Size> {
   contents = List.filled_by(text_sizes.size, i => first_layout.Document {
@@ -37,13 +39,13 @@ test "an unstamped segment opens just if it has the masked documents and the liv
     if is_masked { right.masked.ordinals.add(ordinal) } else { right.live_size += sizes[ordinal] }
   }
 
-  expect Part.open(".", right).segment.document_count == drawn.size
+  expect Part.open(here(), right).segment.document_count == drawn.size
 
   if error != 0 and Size.of(right.live_size + error) is some(live_size) {
-    expect Part.open(".", Listing { ..right, live_size }) fails Damaged { .. }
+    expect Part.open(here(), Listing { ..right, live_size }) fails Damaged { .. }
   }
 
   var overmasked = right
   overmasked.masked.ordinals.add(drawn.size + Int(error).abs())
-  expect Part.open(".", overmasked) fails Damaged { .. }
+  expect Part.open(here(), overmasked) fails Damaged { .. }
 }

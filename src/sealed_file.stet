@@ -42,8 +42,6 @@ type Source = file(io.File) | memory(name: Text, contents: List<u8>)
 
 pub type SealedFile { source: Source, pub readonly identity: Identity, pub readonly size: Size }
 
-pub fn open(path: Path, identity: Identity) -> SealedFile { of(io.open(path), identity) }
-
 pub fn of(take file: io.File, identity: Identity) -> SealedFile {
   size = file.size()
   SealedFile { source: :file(file), identity, size }

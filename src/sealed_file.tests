@@ -2,6 +2,8 @@ import system { FakeDisk }
 
 with Fs, Disk, FileInfo, FileControl = FakeDisk.new()
 
+pub fn open(path: Path, identity: Identity) -> SealedFile { of(io.open(path), identity) }
+
 const ours = Identity { number: 7, stamp: 1234 }
 
 // Saves two bytes, and then a block that ends at 11.

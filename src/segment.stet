@@ -2,16 +2,15 @@
 // It's sealed in one layout, and can also be read in the first release's. Reading changes nothing,
 // so several cores can share one.
 import bitset { BitSet }
-import file_changes
 import io
 import tasks
 import sorted/numbers
 import ./first_layout { FirstLayout }
+import ./index_folder { IndexFolder }
 import ./indexed { Document, has_all, is_in_lists }
 import ./layout { Layout }
 import ./list_scan
 import ./live_documents { Live }
-import ./manifest
 import ./piles { Item, Pile }
 import ./places { Entries, Found, ListPlace, Reach, Span, Stored }
 import ./positions { ascends, decoding }
@@ -23,18 +22,18 @@ import ./trigrams { Range, trigram_at }
 
 const suffix = ".segment"
 
-fn path(folder: Path, number: Size) -> Path { "{folder}/{number}{suffix}" }
+fn name_of(number: Size) -> Text { "{number}{suffix}" }
 
 // Returns the number of the segment that has this file name, or none if it isn't a segment's.
 pub fn number_in(name: Str) -> Size? {
   number = try Size.of(try (try name.strip_suffix(suffix)).parse_digits(10))
-  if name == "{number}{suffix}" { number } else { none }
+  if name == name_of(number) { number } else { none }
 }
 
-pub fn file_size(folder: Path, number: Size) -> Int { io.stat(path(folder, number))?.size else 0 }
+pub fn file_size(folder: IndexFolder, number: Size) -> Int { folder.size_of(name_of(number)) }
 
 // It's gone for good once the folder is synced.
-pub fn remove(folder: Path, number: Size) { io.remove(path(folder, number), durable: false) }
+pub fn remove(folder: IndexFolder, number: Size) { folder.remove(name_of(number)) }
 
 // A segment's file, which isn't durable yet. A crash may leave part of it, which does no harm,
 // since it's listed only after `finish`.
@@ -43,26 +42,26 @@ pub type Unsynced { file: io.File }
 // Seals the items, which have to be in the order of their ids. Meanwhile, it syncs the segment that
 // was sealed before.
 pub fn seal(
-  folder: Path,
+  folder: IndexFolder,
   identity: Identity,
   pile: Pile,
   items: [Item],
   take before: Unsynced? = none,
 ) -> Unsynced {
-  file = io.create_new(path(folder, identity.number), none)
+  file = folder.create(name_of(identity.number))
   while_syncing(before, () => sealing.write(file, identity, pile, items, has_lists: true))
   Unsynced { file }
 }
 
 // Does the same for the next segment's worth of these documents.
 pub fn seal_next(
-  folder: Path,
+  folder: IndexFolder,
   identity: Identity,
   edit live: Live,
   sources: Snapshot,
   take before: Unsynced?,
 ) -> Unsynced {
-  file = io.create_new(path(folder, identity.number), none)
+  file = folder.create(name_of(identity.number))
   while_syncing(before, () => {
     source = replace(edit live, Live.empty())
     live = sealing.write_stream(file, identity, source, (edit rest) => rest.next(sources))
@@ -80,16 +79,17 @@ fn while_syncing<E: Copy>(take before: Unsynced?, work: fn() fails E) {
 }
 
 // Makes the last segment of a change durable, and the names of all of them.
-pub fn finish(folder: Path, take last: Unsynced) {
+pub fn finish(folder: IndexFolder, take last: Unsynced) {
   last.file.sync()
-  io.sync(folder)
+  folder.sync()
 }
 
 // Returns a temporary segment of the items. It has no position lists, so it can only be scanned.
 // Its file has no name, and is gone once it's dropped.
-pub fn spill(folder: Path, pile: Pile, items: [Item]) -> Segment {
-  file = file_changes.create_unnamed(folder)
+pub fn spill(folder: IndexFolder, pile: Pile, items: [Item]) -> Segment {
+  // No manifest lists this number, so if a kill leaves the name, the next change removes it.
   identity = Identity.fresh(0)
+  file = folder.create_unnamed(name_of(identity.number))
   sealing.write(file, identity, pile, items, has_lists: false)
   of(sealed_file.of(file, identity))
 }
@@ -105,17 +105,17 @@ pub type Segment {
 
 pub fn Segment.identity(self) -> Identity { @file.identity }
 
-pub fn open(folder: Path, identity: Identity) -> Segment {
+pub fn open(folder: IndexFolder, identity: Identity) -> Segment {
   claim if succeeds { result.identity() == identity }
 
-  of(sealed_file.open(path(folder, identity.number), identity))
+  of(sealed_file.of(folder.open(name_of(identity.number)), identity))
 }
 
 // Opens a segment that's in the manifest.
-pub fn in_manifest(folder: Path, identity: Identity, take contents: List<u8>) -> Segment {
+pub fn in_manifest(folder: IndexFolder, identity: Identity, take contents: List<u8>) -> Segment {
   claim if succeeds { result.identity() == identity }
 
-  of(sealed_file.in_memory("{manifest.path(folder)}", contents, identity))
+  of(sealed_file.in_memory(folder.manifest_name(), contents, identity))
 }
 
 fn of(take file: SealedFile) -> Segment {

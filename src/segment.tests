@@ -8,6 +8,8 @@ import ./pages
 
 with Fs, Disk, FileInfo, FileControl = FakeDisk.new()
 
+fn here() -> IndexFolder { index_folder.open_to_change(".") }
+
 const unstamped = Identity { number: 1 }
 
 // Each test runs on both layouts. The documents' ids are 000, 002, 004 and so on.
@@ -18,14 +20,14 @@ fn sealed(texts: [List<u8>]) -> Segment {
   })
 
   if each(true, false) {
-    first_layout.seal(path(".", 1), 1, contents)
+    first_layout.seal("1.segment", 1, contents)
   } else {
     var pile = Pile {}
     for document in contents { pile.add(document.id, document.text) }
-    _ = seal(".", unstamped, pile, pile.items)
+    _ = seal(here(), unstamped, pile, pile.items)
   }
 
-  open(".", unstamped)
+  open(here(), unstamped)
 }
 
 // Returns the position of each byte of the texts, laid end to end.
@@ -81,19 +83,19 @@ test "only the ids that are there are found" {
 
 test "a file with good checksums and a wrong layout is damaged" {
   size = each(u64(0), 16, 1 << 50, 1 << 63)
-  pages.save(path(".", 1), 1, add => for _ in 0..8 { add(size.le_bytes()) })
-  segment = open(".", unstamped) catch Damaged(_) { return }
+  pages.save("1.segment", 1, add => for _ in 0..8 { add(size.le_bytes()) })
+  segment = open(here(), unstamped) catch Damaged(_) { return }
   expect segment.first_id(Span { first: 0, end: 1, start: 0, stop: 0 }) fails Damaged { .. }
 }
 
 test "a header with a good checksum and wrong numbers is damaged" {
   var pile = Pile {}
   pile.add("a", "text")
-  _ = seal(".", unstamped, pile, pile.items)
-  right = try layout.read(sealed_file.open(path(".", 1), unstamped))
+  _ = seal(here(), unstamped, pile, pile.items)
+  right = try layout.read(sealed_file.open("1.segment", unstamped))
   wrong = each(Layout { ..right, document_count: 2 }, Layout { ..right, trigram_count: 1 << 50 })
   Fs.files["1.segment"][..layout.header_size].copy_from(wrong.header(unstamped))
-  expect open(".", unstamped) fails Damaged { .. }
+  expect open(here(), unstamped) fails Damaged { .. }
 }
 
 test "ids that have the same hash aren't taken for each other" {
@@ -105,9 +107,9 @@ test "ids that have the same hash aren't taken for each other" {
 
   var pile = Pile {}
   pile.add("{i}", "text")
-  _ = seal(".", unstamped, pile, pile.items)
+  _ = seal(here(), unstamped, pile, pile.items)
   twin = seen[layout.id_key("{i}", 0)]
-  expect open(".", unstamped).find(Wanted.new([twin.bytes])).is_empty()
+  expect open(here(), unstamped).find(Wanted.new([twin.bytes])).is_empty()
 }
 
 // These have one hash, and are in order. Undoing the hash function gives any number of them.
@@ -121,8 +123,8 @@ const alike_ids = """
 fn find_among(stored: [[u8]], sought: [[u8]]) -> (List<Size>, Int) {
   var pile = Pile {}
   for id in stored { pile.add(id, "text") }
-  _ = seal(".", unstamped, pile, pile.items)
-  segment = open(".", unstamped)
+  _ = seal(here(), unstamped, pile, pile.items)
+  segment = open(here(), unstamped)
   reads_before = Disk.read_at_yielding.calls.size
   found = segment.find(Wanted.new(sought))
   (found.map(each_found => each_found.span.first), Disk.read_at_yielding.calls.size - reads_before)
@@ -166,9 +168,9 @@ test "a long id and a document of several windows read back, with all of their p
   for at in offsets { text[at..at + 3].copy_from("abc") }
   pile.add(id, text)
   pile.add("j", "abc")
-  _ = seal(".", unstamped, pile, pile.items)
+  _ = seal(here(), unstamped, pile, pile.items)
 
-  segment = open(".", unstamped)
+  segment = open(here(), unstamped)
   found = segment.positions_of(segment.look_up([[(trigram("abc"), trigram("abc"))]])[0])
   expect found.size == 5 and found[..4] == offsets.map(at => Size(start + at))
   expect segment.first_id(segment.all_spans(1)[0]) == id.bytes
@@ -178,11 +180,11 @@ test "a long id and a document of several windows read back, with all of their p
 test "a small segment is the same in memory as in a file" (letters: List<List<Letter>>) {
   var pile = Pile {}
   for i, text in letters.first_items(20) { pile.add(i.zero_pad(2), spelled(text)) }
-  _ = seal(".", unstamped, pile, pile.items)
+  _ = seal(here(), unstamped, pile, pile.items)
   expect sealing.in_memory(unstamped, pile, pile.items) == io.read("1.segment")
 }
 
-test "only the names that `path` makes are segments'" {
+test "only the names that `name_of` makes are segments'" {
   expect number_in("12.segment") == 12
   expect number_in(each("012.segment", ".segment", "-1.segment", "12", "manifest")) is none
 }

@@ -1,13 +1,14 @@
 // Reads an index as it was at one moment. Readers take no lock, so they never hold up a change.
 import cores
-import io
 import ./documents { Id }
+import ./index_folder { IndexFolder }
 import ./indexed { Document, is_found, is_indexed, is_wanted }
 import ./manifest { Listing }
 import ./narrowing { Plan }
 import ./parts { Part }
 import ./queries { Query }
 import ./scopes { Scope }
+import ./sealed_file { Identity }
 import ./segment { Segment }
 import ./sweep { Sweep }
 
@@ -15,7 +16,7 @@ import ./sweep { Sweep }
 // be read after a merge has removed it.
 pub data Snapshot { parts: List<Part> }
 
-pub fn open(folder: Path) -> Snapshot {
+pub fn open(path: Path) -> Snapshot {
   // All of its segments and masks are from one manifest, so it sees each change whole or not at
   // all.
   claim if succeeds {
@@ -23,13 +24,17 @@ pub fn open(folder: Path) -> Snapshot {
   }
 
   loop {
-    listings = manifest.load(folder).into_listings()
-    numbers = listings.map(listing => listing.number)
-    opened = parts_of(folder, listings) catch io.Error(e) {
-      // A merge may have removed a segment since the manifest was read. If not, one has been lost.
-      latest = manifest.load(folder)
-      if e.reason is :missing and numbers.any(number => not latest.lists(number)) { continue }
+    folder = index_folder.open_to_read(path)
+    listings = manifest.load(folder).into_listings() catch e {
+      if not folder.is_in_place() { continue }
+      fail e
+    }
 
+    identities = listings.map(listing => listing.identity())
+    opened = parts_of(folder, listings) catch e {
+      // Since the manifest was read, a merge may have removed a segment, or someone the whole
+      // index.
+      if not folder.is_in_place() or not are_listed(folder, identities) { continue }
       fail e
     }
 
@@ -37,8 +42,13 @@ pub fn open(folder: Path) -> Snapshot {
   }
 }
 
+fn are_listed(folder: IndexFolder, identities: [Identity]) -> Bool {
+  latest = manifest.load(folder).listings.map(listing => listing.identity())
+  identities.all(identity => latest.has(identity))
+}
+
 // Opens just these segments.
-pub fn parts_of(folder: Path, take listings: List<Listing>) -> List<Part> {
+pub fn parts_of(folder: IndexFolder, take listings: List<Listing>) -> List<Part> {
   claim if succeeds { are_parts_of(result, listings) }
 
   var opened = List<Part>()

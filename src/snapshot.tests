@@ -1,3 +1,4 @@
+import io
 import sim
 import system { FakeDisk }
 import tasks
@@ -113,8 +114,9 @@ test "a search stops sooner than show two live forms of a document" {
     writer.change("index", (edit change) => change.put("a", text))
   }
 
-  unmasked = manifest.load("index").listings.map(listing => Listing { ..listing, masked: Masks {} })
-  index = Snapshot { parts: parts_of("index", unmasked) }
+  folder = index_folder.open_to_read("index")
+  unmasked = manifest.load(folder).listings.map(listing => Listing { ..listing, masked: Masks {} })
+  index = Snapshot { parts: parts_of(folder, unmasked) }
   sim.allow_panics(1)
   expect tasks.isolated(() => index.results("form")) fails tasks.StopReport { .. }
 }

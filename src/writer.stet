@@ -1,9 +1,9 @@
 // Changes an index. A change seals new segments, which nobody can see yet, and then saves one
 // manifest that both lists them and masks the documents that they replace.
 import cores
-import file_changes
 import io
 import ./documents { Id }
+import ./index_folder { IndexFolder }
 import ./indexed { is_found }
 import ./layout
 import ./live_documents { Live }
@@ -24,23 +24,38 @@ pub ManifestLost is Shown {
 }
 
 // Makes an empty index, unless the folder has an index already.
-pub fn create(folder: Path, segment_size: SegmentSize) {
-  io.make_folders(folder)
-  _lock = io.Folder.open_to_edit(folder).lock()
+pub fn create(path: Path, segment_size: SegmentSize) {
+  io.make_folders(path)
+  folder = index_folder.open_to_change(path)
+  create_in(folder, segment_size) catch e {
+    check_in_place(folder)
+    fail e
+  }
+
+  check_in_place(folder)
+}
+
+fn create_in(folder: IndexFolder, segment_size: SegmentSize) {
   if manifest.find(folder) is not none {
-    return io.sync(folder)  // Whoever made it may have been killed before it was durable.
+    return folder.sync()  // Whoever made it may have been killed before it was durable.
   }
 
   // A new index would write over them.
-  if io.list_names(folder).any(name => segment.number_in(name) is not none) {
-    fail ManifestLost { folder: "{folder}" }
+  if folder.list_names().any(name => segment.number_in(name) is not none) {
+    fail ManifestLost { folder: folder.name() }
   }
 
   manifest.save(folder, Manifest.new(segment_size))
 }
 
+fn check_in_place(folder: IndexFolder) {
+  claim if succeeds { last IndexFolder.is_in_place returned true }
+
+  if not folder.is_in_place() { fail folder.replaced() }
+}
+
 // Makes all of the puts and removals that `fill` asks for, or none. Other changes wait their turn.
-pub fn change<E>(folder: Path, fill: fn(edit Change) fails E) {
+pub fn change<E>(path: Path, fill: fn(edit Change) fails E) {
   // The masks and the new forms are saved together, and success means that they were saved.
   claim manifest.save.calls.size <= 1
   claim before manifest.save(_, saved) {
@@ -49,17 +64,36 @@ pub fn change<E>(folder: Path, fill: fn(edit Change) fails E) {
 
   claim if succeeds { manifest.save returned _ }
 
-  _lock = io.Folder.open_to_edit(folder).lock() catch e {
-    _ = manifest.load(folder)  // This says that there's no index more clearly than the lock would.
+  // It also means that the folder was still at its path after that.
+  claim if succeeds {
+    after manifest.save(_, _) returned _ { IndexFolder.is_in_place returned true }
+  }
+
+  folder = index_folder.open_to_change(path)
+  check_in_place(folder)
+  change_in(folder, fill) catch e {
+    check_in_place(folder)  // If it isn't, that's the likely cause.
     fail e
   }
+
+  check_in_place(folder)
+}
+
+fn change_in<E>(folder: IndexFolder, fill: fn(edit Change) fails E) {
+  watch = folder.watch_manifest()
 
   // A change that was killed may have left files, and this one may need their space.
   before = remove_leftovers(folder)
   merged_before = before.merged_count()
-  changed = prepare(folder, before, fill) catch e {
+  changed = {
+    prepared = prepare(folder, before, fill)
+    check_in_place(folder)
+    watch.check(folder)
+    prepared
+  } catch e {
     // The first failure matters more, and the next change retries.
-    _ = remove_leftovers(folder) catch _ { fail e }
+    _ = remove_leftovers(folder) catch _ {}
+    watch.check(folder)
     fail e
   }
 
@@ -68,7 +102,11 @@ pub fn change<E>(folder: Path, fill: fn(edit Change) fails E) {
 }
 
 // Seals the change's segments, and returns the manifest that would make it happen.
-fn prepare<E>(folder: Path, take before: Manifest, fill: fn(edit Change) fails E) -> Manifest {
+fn prepare<E>(
+  folder: IndexFolder,
+  take before: Manifest,
+  fill: fn(edit Change) fails E,
+) -> Manifest {
   var draft = Change { folder, manifest: before }
   fill(edit draft)
   draft.flush()
@@ -86,11 +124,9 @@ fn prepare<E>(folder: Path, take before: Manifest, fill: fn(edit Change) fails E
 
 // Removes the segments that were merged, and the files of changes that didn't happen. Returns the
 // manifest.
-fn remove_leftovers(folder: Path) -> Manifest {
+fn remove_leftovers(folder: IndexFolder) -> Manifest {
   saved = manifest.load(folder)
-  names = io.list_names(folder)
-  numbers = names.filter_map(name => segment.number_in(name))
-  if names.size > numbers.size + 1 { _ = file_changes.remove_temps(folder) }
+  numbers = folder.list_names().filter_map(name => segment.number_in(name))
   unlisted = numbers.filter(number => not saved.lists(number))
   if unlisted.is_empty() { return saved }
 
@@ -98,10 +134,10 @@ fn remove_leftovers(folder: Path) -> Manifest {
   for listing in saved.listings { _ = Part.open(folder, listing) }
 
   // If its writer was killed, a power cut could still bring back a manifest that lists them.
-  io.sync(folder)
+  folder.sync()
   is_slow = unlisted.sum(number => segment.file_size(folder, number)) > 32 << 20
   _ = each_of(unlisted, is_slow, number => segment.remove(folder, number))
-  io.sync(folder)
+  folder.sync()
   saved
 }
 
@@ -109,7 +145,7 @@ fn remove_leftovers(folder: Path) -> Manifest {
 // those at the end. That way its segments have no ids in between each other's, which makes searches
 // quicker.
 pub type Change {
-  folder: Path,
+  folder: read IndexFolder,
   manifest: Manifest,
   pending: Pile = Pile {},  // the puts and removals that are only in memory, in order
   spills: List<Part> = [],
@@ -226,7 +262,7 @@ fn Change.mask(edit self, pile: Pile, items: [Item]) -> List<Item> {
 // It's worth looking for more ids than this on all cores.
 const many_ids = 2000
 
-fn mask_listed(folder: Path, edit listed: Manifest, wanted: Wanted) {
+fn mask_listed(folder: IndexFolder, edit listed: Manifest, wanted: Wanted) {
   // In each segment it masks what that same segment found, and nothing else.
   claim listed.listings.size == old listed.listings.size
   claim if succeeds {

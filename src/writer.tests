@@ -12,8 +12,10 @@ fn get(id: Id) -> Text? {
   index.get(id).map(text => text.utf8_lossy())
 }
 
+fn saved() -> Manifest { manifest.load(index_folder.open_to_read("index")) }
+
 fn masks() -> List<List<Size>> {
-  manifest.load("index").listings.map(listing => listing.masked.ordinals.list())
+  saved().listings.map(listing => listing.masked.ordinals.list())
 }
 
 test "an edit or a removal masks the old form, and leaves its segment as it was" {
@@ -72,7 +74,7 @@ test "a merge of more than fits in a window keeps every document, and the segmen
   change("index", (edit draft) => for id in ["00", "23"] { draft.remove(id) })
   merge()
 
-  sizes = manifest.load("index").listings.map(listing => listing.live_size)
+  sizes = saved().listings.map(listing => listing.live_size)
   expect sizes.size == 2 and 800_000 <= sizes[0] < 840_000 and masks() == [[], []]
   for i, text in texts {
     id = (i * 5 % 24).zero_pad(2)
@@ -126,11 +128,11 @@ test "a merge keeps to the segment size" {
   create("index", 100)
   for id in ["a", "b", "c", "d", "e"] { put(id, "x".repeat(23)) }
   merge()
-  expect manifest.load("index").listings.map(listing => listing.live_size) == [120, 80]
+  expect saved().listings.map(listing => listing.live_size) == [120, 80]
 }
 
 test "creating an index never loses one" {
-  expect put("a", "text") fails manifest.NoIndex { .. }
+  expect put("a", "text") fails index_folder.NoIndex { .. }
   create("index", 1000)
   put("a", "text")
   create("index", 1000)

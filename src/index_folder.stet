@@ -1,0 +1,185 @@
+// The folder that holds an index. A command opens it once and reaches every file through that, so
+// it keeps to one index even if another is put at the same path meanwhile.
+import file_details
+import io
+import system
+import unix { FileInfo }
+
+pub type IndexFolder {
+  path: Path,
+  opened: io.Folder? = none,  // none for a reader that may open its files, but not list them
+  turn: io.Lock? = none,
+}
+
+pub data NoIndex { folder: Text }
+
+pub NoIndex is Shown {
+  fn text(self) -> LogLine { "there's no index in {@folder}" }
+}
+
+pub data Replaced { folder: Text }
+
+pub Replaced is Shown {
+  fn text(self) -> LogLine {
+    "the index is no longer at {@folder}: it was moved, replaced or deleted during this change"
+  }
+}
+
+const manifest_name = "manifest"
+
+pub fn open_to_read(path: Path) -> IndexFolder {
+  opened = try_to_open(
+    path,
+    () => io.Folder.open_to_read(path),
+  ) catch io.Error { reason: :denied, .. } {
+    return IndexFolder { path }
+  }
+
+  IndexFolder { path, opened }
+}
+
+// Waits until no other change has the folder. This one's turn lasts until the result is dropped.
+pub fn open_to_change(path: Path) -> IndexFolder {
+  try_to_open(path, () => {
+    opened = io.Folder.open_to_edit(path)
+    turn = opened.lock()
+    IndexFolder { path, opened, turn }
+  })
+}
+
+// Even a link that's switched back and forth without a pause lets most tries through.
+const max_tries = 100
+
+// The limits in package.stet follow a link once to see what's allowed, and again to see what's
+// asked for. So if it's switched in between, they deny what the system wouldn't.
+fn try_to_open<T: Owned>(path: Path, open: fn() -> T fails io.Error) -> T {
+  var tries = 0
+  loop {
+    tries += 1
+    FileInfo.forget_causes()
+    return open() catch e {
+      if e.reason is :missing { fail NoIndex { folder: "{path}" } }
+      is_from_limits = e.reason is :denied and FileInfo.take_cause(:denied) is none
+      if is_from_limits and tries < max_tries { continue }
+      fail e
+    }
+  }
+}
+
+fn IndexFolder.held(self) -> read io.Folder { @opened else fail io.error(@path, :denied) }
+
+pub fn IndexFolder.name(self) -> Text { "{@path}" }
+
+pub fn IndexFolder.manifest_name(self) -> Text { "{@manifest_path()}" }
+
+fn IndexFolder.manifest_path(self) -> Path { "{@path}/manifest" }
+
+// Says whether the path that it was opened by still leads to it.
+pub fn IndexFolder.is_in_place(self) -> Bool {
+  if @opened is none { return true }
+  there = io.stat(@path) catch io.Error { reason: :denied, .. } { none }  // See `try_to_open`.
+  (some(ours), some(theirs)) = (@held().stat(), there) else return false
+  ours.is_same_file(theirs)
+}
+
+pub fn IndexFolder.replaced(self) -> Replaced { Replaced { folder: @name() } }
+
+pub fn IndexFolder.list_names(self) -> List<Text> { @held().list_names() }
+
+pub fn IndexFolder.size_of(self, name: Str) -> Int { @held().stat(name)?.size else 0 }
+
+pub fn IndexFolder.sync(self) { @held().sync() }
+
+// It's gone for good once the folder is synced.
+pub fn IndexFolder.remove(self, name: Str) { @held().remove(name, durable: false) }
+
+pub fn IndexFolder.create(self, name: Str) -> io.File { @held().create_new(name, none) }
+
+// Returns a private file that has the name only for a moment, and is gone once it's dropped.
+pub fn IndexFolder.create_unnamed(self, name: Str) -> io.File {
+  file = @held().create_new(name, none, mode: 0o600)
+  @remove(name)
+  file
+}
+
+pub fn IndexFolder.open(self, name: Str) -> io.File { @open_as(name, "{@path}/{name}") }
+
+// Returns none if there's no manifest.
+pub fn IndexFolder.open_manifest(self) -> io.File? {
+  @open_as(manifest_name, @manifest_path()) catch io.Error { reason: :missing, .. } { none }
+}
+
+// This also removes what a save that was killed left behind.
+pub fn IndexFolder.save_manifest(self, contents: [u8]) {
+  @held().save(@follow(manifest_name, @manifest_path()), contents)
+}
+
+// Notices if a restore into the folder itself, which takes no turn, brings another manifest. The
+// file is kept open so that it keeps its inode.
+pub type ManifestWatch { file: io.File, stat: io.Stat }
+
+pub fn IndexFolder.watch_manifest(self) -> ManifestWatch {
+  file = @open_manifest() else fail NoIndex { folder: @name() }
+  stat = file.stat()
+  ManifestWatch { file, stat }
+}
+
+pub fn ManifestWatch.check(self, folder: IndexFolder) {
+  file = folder.open_manifest() else fail folder.replaced()
+  if file.stat() != @stat { fail folder.replaced() }
+}
+
+// `path` is the name's whole path.
+fn IndexFolder.open_as(self, name: Str, path: Path) -> io.File {
+  if @opened is none { return io.open(path) }
+  @held().open(name) catch io.Error { reason: :link, .. } {
+    target = @held().open(@follow(name, path)) catch io.Error(e) { fail io.error(path, e.reason) }
+    io.File.of(target.into_handle(), "{path}")
+  }
+}
+
+// As on Linux, more than this are taken for a loop.
+const max_links = 40
+
+// An open folder follows no links, so this returns the place in it that a name leads to. Only a
+// link that goes out of the folder, and may come back, has to be looked up by the whole `path`.
+fn IndexFolder.follow(self, name: Str, path: Path) -> Text {
+  var steps: List<Text> = [name], reached = List<Text>(), link_count = 0
+  while steps.pop() is some(step) {
+    if step is "" | "." { continue }
+    if step == ".." {
+      if reached.pop() is none { return @place_of(path) }
+      continue
+    }
+
+    reached.push(step)
+    place = reached.join("/")
+    if @held().stat(place)?.kind != :link { continue }
+
+    _ = reached.pop()
+    link_count += 1
+    if link_count > max_links { fail io.error(path, :invalid) }
+    var target = system.decode_file_name(file_details.link_target_in(@held(), place))
+    if target.starts_with("/") {
+      target = copy (target.strip_prefix(@real_prefix()) else return @place_of(path))
+      reached.clear()
+    }
+
+    steps.append(target.split('/').map(part => copy part).reversed())
+  }
+
+  reached.join("/")
+}
+
+// Returns where in the folder a path ends, and refuses one that ends elsewhere.
+fn IndexFolder.place_of(self, path: Path) -> Text {
+  copy (io.real_path(path).strip_prefix(@real_prefix()) else fail io.error(path, :denied))
+}
+
+// Returns where the folder is now, with no links and with a slash at the end.
+fn IndexFolder.real_prefix(self) -> Text {
+  match FileInfo.real_path_of(@held().handle) {
+    :ok(real) => "{real.trim_suffix("/")}/"
+    :failed(reason) => fail io.error(@path, reason)
+  }
+}

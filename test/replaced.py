@@ -1,0 +1,82 @@
+#!/usr/bin/env python3
+"""Puts one index in another's place while $PROGRAM uses it, on real cores and files."""
+import json
+import os
+import pathlib
+import random
+import shutil
+import subprocess
+import time
+from concurrent.futures import ThreadPoolExecutor
+
+random.seed(1)
+PROGRAM = os.environ["PROGRAM"]
+
+
+def run(*arguments, input=b""):
+    done = subprocess.run([PROGRAM, *arguments], input=input, capture_output=True, timeout=100)
+    # Stet's runtime says so if the link is switched just as it checks the path. That's tried again.
+    errors = [line for line in done.stderr.splitlines() if not line.startswith(b'Limits: denied a read of "live')]
+    assert (done.returncode, errors) == (0, []), (arguments, done.returncode, done.stderr)
+    return done.stdout
+
+
+def make(index):
+    run(index, "init", "--segment-size", "1000000")
+    for id in "abc":
+        run(index, "put", id, input=f"form of {index}\n{'.' * 2000}".encode())
+    return run(index, "search", "form")
+
+
+def files_in(folder):
+    return {path.name: path.read_bytes() for path in pathlib.Path(folder).iterdir()}
+
+
+def switch(link, target):
+    os.symlink(target, "next")
+    os.rename("next", link)
+
+
+def search_while_a_link_is_switched():
+    """The link may go there and back between any two steps of a search."""
+    answers = {make("one"), make("two")}
+    switch("live", "one")
+    with ThreadPoolExecutor() as pool:
+        searches = pool.submit(lambda: {run("live", "search", "form") for _ in range(1000)})
+        while not searches.done():
+            switch("live", "two")
+            switch("live", "one")
+    assert searches.result() <= answers
+
+
+def move_into_place_during_imports():
+    with open("batch", "w") as batch:
+        for i in range(20_000):
+            print(json.dumps({"op": "put", "id": f"c{i}", "text": random.randbytes(200).hex()}), file=batch)
+
+    make("timed")
+    started = time.monotonic()
+    run("timed", "apply", "batch")
+    usual_time = time.monotonic() - started
+    for _ in range(10):
+        make("index")
+        answer, files = make("new"), files_in("new")
+        process = subprocess.Popen([PROGRAM, "index", "apply", "batch"], stderr=subprocess.PIPE)
+        time.sleep(random.uniform(0, usual_time))
+        os.rename("index", "old")
+        os.rename("new", "index")
+        error = process.communicate(timeout=100)[1]
+        counts = [run(index, "search", "--ids", "").count(b"\n") for index in ("old", "index")]
+        if process.returncode == 0:
+            assert sorted(counts) == [3, 20_003], counts  # It ended before the move, or began after.
+        else:
+            assert process.returncode == 2 and (b"no longer at" in error or b"no index in" in error), error
+            assert counts[0] in (3, 20_003)
+        assert counts[1] > 3 or files_in("index") == files
+        assert run("index", "search", "form") == answer
+        shutil.rmtree("index")
+        shutil.rmtree("old")
+
+
+search_while_a_link_is_switched()
+move_into_place_during_imports()
