@@ -1185,7 +1185,24 @@ test "a link in the folder can't lead out of it, or around in a loop" with scena
 
 test "an index can be searched by someone who may not list its folder" with scenarios {
   with_two_indexes(() => {
-    main_host().run_function(() => file_details.chmod("ours", 0o111))
+    set_mode("ours", 0o111)
     expect output("ours search 'm b'") == "b\t1\tform b of ours\n"
+  })
+}
+
+fn mode_of(path: Str) -> Int? {
+  main_host().run_function(() => file_details.metadata(system.any_path(path), false)?.mode)
+}
+
+fn set_mode(path: Str, mode: Int) {
+  main_host().run_function(() => file_details.chmod(system.any_path(path), mode))
+}
+
+test "a merge keeps private text private" with scenarios {
+  with_index(scene: () => {
+    for id in ["a", "b"] { store(id, "secret ".repeat(200)) }
+    for name in names_in("i") { set_mode("i/{name}", 0o600) }
+    expect output("i merge") == ""
+    expect names_in("i") == ["3.segment", "manifest"] and mode_of("i/3.segment") == 0o600
   })
 }
