@@ -24,6 +24,7 @@
 10. A page is always the start of what the same search prints without `--max-lines`.
 11. No command harms an index that takes its own index's place. A change exits with 0 only if its
     index is still at INDEX when it finishes, and a command that reads answers from one of the two.
+12. No change writes text where the permissions are more open than the manifest's.
 
 ## Other rules
 - Comments and patches are both *documents*: any bytes, under an id that the caller chooses. A
@@ -52,6 +53,7 @@
   then, it may have been made in that index, wherever that is now.
 - A change that's waiting for its turn when its index is replaced fails too, once that turn comes.
   So does a change that finds, before it saves, that someone has replaced or touched the manifest.
+- A new segment gets the manifest's group and ACL as well as its mode, and its owner if root makes it.
 - INDEX may be a link. So may the manifest or a segment, but only to a place inside the folder.
 - `init` leaves an existing index as it is, segment size included. It refuses a folder that has
   segments and no manifest. No other command makes an index.

@@ -93,11 +93,17 @@ pub fn IndexFolder.sync(self) { @held().sync() }
 // It's gone for good once the folder is synced.
 pub fn IndexFolder.remove(self, name: Str) { @held().remove(name, durable: false) }
 
-pub fn IndexFolder.create(self, name: Str) -> io.File { @held().create_new(name, none) }
+// The mode of a file that would have the manifest's, if someone has just deleted that.
+const private = 0o600
+
+// The file has the manifest's permissions before anything is written to it, whatever the umask.
+pub fn IndexFolder.create(self, name: Str) -> io.File {
+  @held().create_new(name, replacing: @manifest_place(), mode: private)
+}
 
 // Returns a private file that has the name only for a moment, and is gone once it's dropped.
 pub fn IndexFolder.create_unnamed(self, name: Str) -> io.File {
-  file = @held().create_new(name, none, mode: 0o600)
+  file = @held().create_new(name, none, mode: 0o400)
   @remove(name)
   file
 }
@@ -109,10 +115,13 @@ pub fn IndexFolder.open_manifest(self) -> io.File? {
   @open_as(manifest_name, @manifest_path()) catch io.Error { reason: :missing, .. } { none }
 }
 
-// This also removes what a save that was killed left behind.
-pub fn IndexFolder.save_manifest(self, contents: [u8]) {
-  @held().save(@follow(manifest_name, @manifest_path()), contents)
+// The first manifest's permissions come from the umask, and each later one keeps them. This also
+// removes what a save that was killed left behind.
+pub fn IndexFolder.save_manifest(self, contents: [u8], is_first: Bool) {
+  @held().save(@manifest_place(), contents, mode: if is_first { none } else { private })
 }
+
+fn IndexFolder.manifest_place(self) -> Text { @follow(manifest_name, @manifest_path()) }
 
 // Notices if a restore into the folder itself, which takes no turn, brings another manifest. The
 // file is kept open so that it keeps its inode.

@@ -112,10 +112,10 @@ pub fn Manifest.remove_segment(edit self, number: Size) {
 
 const checksum_size = 8
 
-pub fn save(folder: IndexFolder, manifest: Manifest) {
+pub fn save(folder: IndexFolder, manifest: Manifest, is_first: Bool = false) {
   var contents = bytes.encode(manifest)
   contents.put_le64(xxh.xxh64(contents))
-  folder.save_manifest(contents)
+  folder.save_manifest(contents, is_first)
 }
 
 pub fn load(folder: IndexFolder) -> Manifest {

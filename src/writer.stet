@@ -45,7 +45,7 @@ fn create_in(folder: IndexFolder, segment_size: SegmentSize) {
     fail ManifestLost { folder: folder.name() }
   }
 
-  manifest.save(folder, Manifest.new(segment_size))
+  manifest.save(folder, Manifest.new(segment_size), is_first: true)
 }
 
 fn check_in_place(folder: IndexFolder) {
