@@ -1,0 +1,63 @@
+#!/usr/bin/env python3
+"""Checks that $PROGRAM takes about the same memory for twice as many large patches.
+
+Each patch is a little larger than a segment. `memory.py 38` uses the full size, and prints figures.
+"""
+import json
+import os
+import shutil
+import subprocess
+import sys
+
+PATCH_SIZE = int(sys.argv[1] if len(sys.argv) > 1 else 6) * 10**6
+SEGMENT_SIZE = PATCH_SIZE * (32 << 20) // (38 * 10**6)
+LINE = "+    let version = read_header(&mut input)?;\n"
+LINE_COUNT = PATCH_SIZE // len(LINE)
+
+
+def run(*arguments, expected=None):
+    """Returns the most memory that the command took. One that this process started would begin
+    with this one's peak, so nothing large is ever held here."""
+    command = [os.environ["PROGRAM"], "index", *arguments]
+    output = subprocess.DEVNULL if expected is None else subprocess.PIPE
+    process = subprocess.Popen(command, stdout=output, env=os.environ | {"STET_CORES": "4"})
+    assert expected is None or process.stdout.read().decode() == expected, arguments
+    _, status, usage = os.wait4(process.pid, 0)
+    assert status == 0, (arguments, status)
+    return usage.ru_maxrss * 1024
+
+
+def apply(comments, patches):
+    with open("batch", "w") as batch:
+        for id in comments:
+            print(json.dumps({"op": "put", "id": id, "text": "bump the version"}), file=batch)
+        for id in patches:
+            batch.write(f'{{"op":"put","id":"{id}","text":"')
+            batch.writelines(LINE.replace("\n", "\\n") for _ in range(LINE_COUNT))
+            batch.write('"}\n')
+    return run("apply", "batch")
+
+
+def start():
+    shutil.rmtree("index", ignore_errors=True)
+    run("init", "--segment-size", str(SEGMENT_SIZE))
+
+
+def in_one_batch(count):
+    start()
+    return {
+        "apply": apply(["a"], [f"patch/{i:02}" for i in range(count)]),
+        "first page": run("search", "--limit", "1", "version", expected="a\t1\tbump the version\n"),
+    }
+
+
+def assert_level(measure):
+    few, many = measure(20), measure(40)
+    for name in few:
+        print(f"{measure.__name__}, {name}: {few[name] >> 20} MiB, then {many[name] >> 20} MiB")
+
+    # Timing decides how many cores hold a patch at once, but nothing comes near 20 more of them.
+    assert all(many[name] - few[name] < 10 * PATCH_SIZE for name in few)
+
+
+assert_level(in_one_batch)
