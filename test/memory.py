@@ -51,6 +51,21 @@ def in_one_batch(count):
     }
 
 
+def among_comments(count):
+    """Every segment has a patch, and comments that sort before all of the patches."""
+    start()
+    for i in range(count):
+        apply([f"a/{i:02}", f"gone/{i:02}"], [f"patch/{i:02}"])
+    run("remove", *(f"gone/{i:02}" for i in range(count)))
+    ids = "".join(f"{kind}/{i:02}\n" for kind in ("a", "patch") for i in range(count))
+    return {
+        "first page": run("search", "--limit", "1", "version", expected="a/00\t1\tbump the version\n"),
+        "ids": run("search", "--ids", "-i", "VERSION", expected=ids),
+        "all lines": run("search", "version"),
+        "merge": run("merge"),
+    }
+
+
 def assert_level(measure):
     few, many = measure(20), measure(40)
     for name in few:
@@ -61,3 +76,4 @@ def assert_level(measure):
 
 
 assert_level(in_one_batch)
+assert_level(among_comments)
