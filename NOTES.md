@@ -25,6 +25,8 @@
 11. No command harms an index that takes its own index's place. A change exits with 0 only if its
     index is still at INDEX when it finishes, and a command that reads answers from one of the two.
 12. No change writes text where the permissions are more open than the manifest's.
+13. The text that `apply`, `merge` or `search` holds at once depends on the largest document, the
+    segment size and the cores, and not on how many documents are large. None is refused for its size.
 
 ## Other rules
 - Comments and patches are both *documents*: any bytes, under an id that the caller chooses. A

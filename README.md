@@ -108,6 +108,17 @@ that finds a huge document holds two copies of it, or three with `-i`. If the qu
 line feed or is over 64 bytes, a search also takes 24 bytes for each of that document's matching
 lines.
 
+A document of 4 MiB or more is read only when its turn comes, at most one for each core, so having
+more of them takes little more memory. This is the peak on four cores, with patches of 38 MB that
+have `version` on every line, and one small match that sorts first:
+
+| Patches | `apply` | `search --limit 1 version` | `search version` | `search -i version` | `merge` |
+|-|-|-|-|-|-|
+| 1 | 127 MiB | 3 MiB | 75 MiB | 112 MiB | 128 MiB |
+| 20 | 150 MiB | 3 MiB | 221 MiB | 317 MiB | 144 MiB |
+| 40 | 149 MiB | 3 MiB | 220 MiB | 317 MiB | 145 MiB |
+| 70 | 191 MiB | 3 MiB | 220 MiB | 327 MiB | 150 MiB |
+
 These searches are of another 300 MB, which is 610,000 excerpts of source code in 50 repositories.
 Each is the median of 21 runs on four cores, with the files cached and the output sent to /dev/null.
 After ten batches, every segment has some of every repository.

@@ -105,8 +105,9 @@ pub fn FirstLayout.all_spans(self, file: SealedFile, size: Size) -> List<Span> {
     goal = reader.number(:text_starts, first) + size
     limit = min(first + 1 + size / 16, @document_count)
     end = first_reached(first + 1, limit, i => reader.number(:text_starts, i) >= goal)
-    spans.push(reader.span(first, end))
-    first = end
+    span = reader.span(first, end).cut_at_large(size, (low, high) => reader.span(low, high))
+    spans.push(span)
+    first = span.end
   }
 
   spans
@@ -188,6 +189,7 @@ pub fn FirstLayout.owners(self, file: SealedFile, sought: [Size], reach: Reach) 
     first = reader.owner(position, span.end, @document_count)
     last = sought[reach.last_from(sought, at, reader.number(:text_starts, first + 1))]
     span = reader.span(first, reader.owner(last, first, @document_count) + 1)
+      .cut_at_large(reach.size, (low, high) => reader.span(low, high))
     spans.push(span)
   }
 

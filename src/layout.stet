@@ -138,8 +138,10 @@ pub fn Layout.all_spans(self, file: SealedFile, size: Size) -> List<Span> {
     // Going back for a span's start would read the table's blocks again.
     start = offset_at(file, edit starts, first)
     end = min(starts.count_below(u64(start + max(size, 1))), @document_count)
-    spans.push(span_from(file, edit starts, first, start, end))
-    first = end
+    span = span_from(file, edit starts, first, start, end)
+      .cut_at_large(size, (low, high) => span_of(file, edit starts, low, high))
+    spans.push(span)
+    first = span.end
   }
 
   spans
@@ -154,10 +156,11 @@ pub fn Layout.owners(self, file: SealedFile, sought: [Size], reach: Reach) -> Li
     last = reach.last_from(sought, at, span.stop)
     if sought[last] >= span.stop {
       span = span_of(file, edit starts, span.first, starts.count_below(u64(sought[last] + 1)))
+        .cut_at_large(reach.size, (low, high) => span_of(file, edit starts, low, high))
     }
 
     spans.push(span)
-    at = last + 1
+    if sought[last] < span.stop { at = last + 1 }
     while at < sought.size and sought[at] < span.stop { at += 1 }
   }
 

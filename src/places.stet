@@ -9,6 +9,18 @@ pub data Span { first: Size, end: Size, start: Size, stop: Size }
 
 pub fn Span.size(self) -> Size { @stop - @start }
 
+// Cuts short a span whose first or last document takes it far past this size, so that the document
+// gets a span of its own. It then needn't be in memory for as long as its neighbors are.
+pub inline fn Span.cut_at_large<E>(
+  self,
+  size: Size,
+  span_of: fn(Size, Size) -> Span fails E,
+) -> Span {
+  if @end == @first + 1 or @size() <= 2 * size { return self }
+  head = span_of(@first, @first + 1)
+  if head.size() > size { head } else { span_of(@first, @end - 1) }
+}
+
 // How far a span may go to take in more documents: over a gap of less than `gap` between positions
 // that are sought, until it has about this size.
 pub data Reach { gap: Size = 0, size: Size = 0 }

@@ -1,5 +1,6 @@
 // Reads some documents from each of several segments, on all cores, and passes on what's made of
-// them in the order of their ids. Only a few jobs' worth for each segment is in memory at a time.
+// them in the order of their ids. Only a job's worth for each segment, and a few for each core, is
+// in memory at a time. A large document is a job of its own, which isn't run until its turn comes.
 import cores
 import ./gallop { first_reached }
 import ./indexed { reaches }
@@ -24,7 +25,8 @@ pub spec fn reads(jobs: [Job], part: Size, ordinal: Size) -> Bool {
   any job in jobs { job.part == part and reaches(job.spans, ordinal) }
 }
 
-// Deals a part's spans, which have to be in order, into jobs of about this cost.
+// Deals a part's spans, which have to be in order, into jobs of about this cost. A span that's
+// larger than that gets a job to itself.
 pub fn jobs_for(parts: [Part], part: Size, spans: [Span], job_cost: Size) -> List<Job> {
   claim every ordinal: Size {
     if succeeds and reaches(spans, ordinal) { reads(result, part, ordinal) }
@@ -37,9 +39,9 @@ pub fn jobs_for(parts: [Part], part: Size, spans: [Span], job_cost: Size) -> Lis
     }
 
     cost += read_cost + span.size()
-    if cost < job_cost and i + 1 < spans.size { continue }
+    if cost < job_cost and i + 1 < spans.size and spans[i + 1].size() < job_cost { continue }
 
-    floor: List<u8> = if first == 0 { [] } else { parts[part].segment.first_id(spans[first]) }
+    floor = parts[part].segment.first_id(spans[first])
     jobs.push(Job { part, floor, spans: copy spans[first..i + 1], cost })
     (first, cost) = (i + 1, 0)
   }
@@ -80,32 +82,52 @@ pub fn Sweep.advance<S: Owned, E: Copy>(
   render: concurrent fn(Stored, edit Pile),
   add: concurrent fn(edit S, Pile, [Item]) fails E,
 ) -> S {
-  var chosen = List<Size>(), cost = 0
-  while not @is_done() and cost < allowance {
-    chosen.push(@done)
-    cost += @jobs[@done].cost
-    @done += 1
-  }
-
-  var total = (replace(edit @waiting, Waiting { piles: [] }), state)
-  jobs = @jobs[..]
-  if cost < parallel_cost {
-    for at in chosen {
-      accept(edit total, jobs, at, run(parts, jobs[at], render), add)
+  var total = (replace(edit @waiting, Waiting { piles: [] }), state), left = allowance
+  while not @is_done() and left > 0 {
+    (chosen, cost) = @next_round(left)
+    left -= cost
+    jobs = @jobs[..]
+    if cost < parallel_cost {
+      for at in chosen {
+        accept(edit total, jobs, at, run(parts, jobs[at], render), add)
+      }
+    } else {
+      total = cores.fold(
+        chosen,
+        :in_order,
+        total,
+        at => (at, run(parts, jobs[at], render)),
+        (edit so_far, take made) => accept(edit so_far, jobs, made.0, take made.1, add),
+      )
     }
-  } else {
-    total = cores.fold(
-      chosen,
-      :in_order,
-      total,
-      at => (at, run(parts, jobs[at], render)),
-      (edit so_far, take made) => accept(edit so_far, jobs, made.0, take made.1, add),
-    )
   }
 
   (waiting, last_state) = take total
   @waiting = waiting
   last_state
+}
+
+// Each core runs several jobs ahead, which would take too much memory with jobs of this cost.
+const large_cost = 4 << 20
+
+// Takes the next jobs that may be run together, and returns them and their cost. A round has at
+// most one large job for each core, and none unless it begins with one, since a page may be full by
+// then.
+fn Sweep.next_round(edit self, allowance: Int) -> (List<Size>, Int) {
+  var chosen = List<Size>(), cost = 0
+  var room = if @jobs[@done].cost >= large_cost { cores.count() } else { 0 }
+  while not @is_done() and cost < allowance {
+    if @jobs[@done].cost >= large_cost {
+      if room == 0 { break }
+      room -= 1
+    }
+
+    chosen.push(@done)
+    cost += @jobs[@done].cost
+    @done += 1
+  }
+
+  (chosen, cost)
 }
 
 fn run(parts: [Part], job: Job, render: fn(Stored, edit Pile)) -> Pile {
@@ -165,8 +187,9 @@ fn Waiting.pass_on<S, E>(
   edit state: S,
   add: fn(edit S, Pile, [Item]) fails E,
 ) {
-  piles = @piles[..]
-  while @heads.pop((a, b) => is_before(piles, a, b)) is some(head) {
+  loop {
+    piles = @piles[..]
+    head = @heads.pop((a, b) => is_before(piles, a, b)) else return
     (pile, second) = (piles[head.part], @heads.peek().map(other => copy other))
     if second is some(other) and not is_before(piles, head, other) {
       panic("a document has two live forms")
@@ -184,5 +207,8 @@ fn Waiting.pass_on<S, E>(
 
     if end == head.at { return }
     add(edit state, pile, pile.items[head.at..end])
+
+    // Its part's next job may be a long way off.
+    if end == pile.items.size { @piles[head.part] = Pile {} }
   }
 }
