@@ -939,6 +939,29 @@ test "every command takes any spelling of the index's folder" with scenarios {
   })
 }
 
+test "an index is the same by any path, and a change to one that isn't there fails" with scenarios {
+  with_index(scene: () => {
+    expect output("site/live init") == ""
+    puts = [
+      put_line("a", "bump the version\n"),
+      put_line("b", "version 1\nversion 2\nfine\nversion 3\n"),
+      put_line("kept", List.filled_by(300, i => "{i + 1}\n").join("")),
+      put_line("pw", "version secret\n"),
+    ]
+
+    expect output("./site/live/ apply", puts.join("")) == ""
+    expect output("site/../site/live remove pw") == ""
+    expect output("site/live/. merge") == ""
+    expect output("site/live search --max-lines 3 version") == "a\t1\tbump the version\n"
+    expect output("site/live search --max-lines 2 --after a version")
+      == "b\t1\tversion 1\nb\t2\tversion 2\nb\t4\tversion 3\n"
+    expect run_command("site/live get pw")
+      == CommandResult { exit_code: 1, stderr: "revgrep: there's no document pw\n" }
+    expect run_command("site/moved put late", input: "x")
+      == failure("there's no index in site/moved")
+  })
+}
+
 fn names_in(folder: Str) -> List<Text> {
   main_host().run_function(() => io.list_names("./{folder}"))
 }
