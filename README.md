@@ -33,6 +33,8 @@ run of punctuation. It's a segmented trigram index that keeps its data in a fold
 With no FILE, it reads standard input. Put `--` before a query or an id that could be an option. The
 exit code is 1 if `search` or `get` found nothing, and 2 for an error. A closed pipe gives 141.
 
+**Restoring only an index's manifest loses documents.** See "Backing up and restoring" below.
+
 | Options of `search` | What it does |
 |-|-|
 | `-l`, `--ids` | Prints only the ids |
@@ -64,6 +66,35 @@ With `--limit` as well, a page ends at whichever is reached first.
 `apply` keeps its turn while it waits for input, so an edit that's sent during an import lands after
 it. Other changes wait for as long as that takes, so save a slow export to a file first, and apply
 the file.
+
+## Backing up and restoring
+**The manifest is the index, so never restore it alone.** If an old `manifest` is put back, the
+documents that were added since then silently vanish, removed ones come back, and the next change
+deletes the newer segments, which may have the only copy. It's reported as damage only if a segment
+that it lists has gone. So always copy the whole folder, and never copy into one that's in use.
+
+Changes take turns by locking the folder, and a backup can take a turn too. Changes then wait for it,
+and searches carry on. Copy to a folder that doesn't exist yet:
+
+    (cd reviews && flock . cp -aL . ../backup) && sync
+
+To restore, copy the backup to a new folder, and then put that in the index's place:
+
+    cp -a backup restored && sync
+    mv -T reviews old && mv -T restored reviews
+
+A command that starts between those two moves finds no index, and exits with 2. There's no such gap
+if `reviews` is a link:
+
+    ln -s restored next && mv -T next reviews
+
+A rebuilt index is put in place the same way. A change that's running or waiting just then exits with
+2, says that the index is no longer there, and leaves the new one alone, so send it again. A command
+that only reads answers from one of the two. It may also print a line that begins with `Limits:
+denied a read` on standard error if the link is switched just as it starts, which does no harm.
+
+To keep an index private, run `chmod 600 reviews/*` while no change is running. Every new segment gets
+the manifest's permissions, whatever the umask, and no temporary file is more open than that.
 
 ## How it works
 A change seals its documents into new segments (src/layout.stet), each with a compressed list of

@@ -78,5 +78,40 @@ def move_into_place_during_imports():
         shutil.rmtree("old")
 
 
+def back_up_and_restore_while_in_use():
+    """Follows README.md, beside changes that keep replacing the manifest and deleting segments."""
+    def shell(commands):
+        subprocess.run(commands, shell=True, check=True, timeout=100)
+
+    def edit():
+        for i in range(150):
+            run("reviews", "put", f"{i:03}", input=random.randbytes(1000).hex().encode())
+            saved.append(f"{i:03}".encode())
+            run("reviews", "merge")
+
+    run("reviews", "init")
+    run("reviews", "put", "000", input=b"first")
+    saved = []
+    with ThreadPoolExecutor() as pool:
+        edits = pool.submit(edit)
+        while True:
+            least = len(saved)
+            shell("cd reviews && flock . cp -aL . ../backup")
+            ids = run("backup", "search", "--ids", "").split()
+            assert len(ids) >= least and ids == [b"%03d" % i for i in range(len(ids))], ids
+            if edits.done():
+                break
+            shutil.rmtree("backup")
+    edits.result()
+
+    answer = run("backup", "search", "")
+    run("reviews", "put", "later", input=b"lost")
+    shell("cp -a backup restored && mv -T reviews old && mv -T restored reviews")
+    assert run("reviews", "search", "") == answer
+    run("reviews", "merge")
+    assert run("reviews", "search", "") == answer
+
+
 search_while_a_link_is_switched()
 move_into_place_during_imports()
+back_up_and_restore_while_in_use()
