@@ -1,12 +1,7 @@
 # Notes
 
 ## Open questions about the spec
-- **Should `--max-lines N` ever cut a document?** Its ticket fills a page up to N lines, and goes on
-  by `--after` the last id. Where line N falls inside a document, that would skip the rest of the
-  document's lines, which breaks rule 9. So a page has only whole documents: it can be shorter than N
-  with more to come, and it's longer if its first document alone is. A panel has to scroll or clip
-  that one. Pages of exactly N lines would need a way to go on from a line, and a rule for a document
-  that's edited between its pages.
+None.
 
 ## Rules that must always hold
 1. A search shows exactly what a scan of every live document would, however short the query is.
@@ -56,7 +51,10 @@
 - A change that's waiting for its turn when its index is replaced fails too, once that turn comes.
   So does a change that finds, before it saves, that someone has replaced or touched the manifest.
 - A new segment gets the manifest's group and ACL as well as its mode, and its owner if root makes it.
-- INDEX may be a link. So may the manifest or a segment, but only to a place inside the folder.
+- Someone who may open an index's files, but not list its folder, can still read it. But each file is
+  then found by its path, so such a command may report damage if the index is replaced just then.
+- INDEX may be a link, or end in `/.`. The manifest or a segment may be a link too, but only to a
+  place inside the folder.
 - `init` leaves an existing index as it is, segment size included. It refuses a folder that has
   segments and no manifest. No other command makes an index.
 - In a batch, the last line about an id wins, and blank lines and unknown fields are ignored.

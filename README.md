@@ -232,7 +232,9 @@ never taking one document for another as it reads them. Both are only tested.
 **Saving** (src/writer.stet, src/main.stet)
 - A change saves the manifest at most once, and succeeds only if it has. That this manifest has all
   of the change's new documents and masks is only tested.
-- A change never writes over a segment that the manifest lists.
+- A change succeeds only if, after saving, it asked whether its folder was still at INDEX and was
+  told yes. That the answer is true, and that it touches no other folder, is only tested.
+- A change never writes over a segment that its own manifest lists.
 - A segment's file is removed only if the manifest that was last read doesn't list it, and every
   segment that it does list could be opened. So if an old manifest is put back, the next change can
   remove the newer segments.
@@ -248,6 +250,11 @@ never taking one document for another as it reads them. Both are only tested.
   run at the same time. These are simulated at each file operation on small indexes, with and without
   the streamed merge, and at a sample of them on an index that's large enough to stream by itself.
   test/killed.py also kills the built program during large changes, with searches beside it.
+- That no command harms an index that takes its own one's place, and that a command which reads
+  answers from one of the two. Moving, deleting and switching a link are simulated at each file
+  operation. test/replaced.py also does it to the built program, and follows the backup recipe.
+- That no new file is ever more open than the manifest, which is looked at before each file operation.
+- That memory doesn't grow with the number of large documents (src/sweep.tests, test/memory.py).
 - That damage gives an error or the right answer, for changed bytes, cut files and segments from
   another index.
 - That the quick reader of a batch's lines agrees with the general JSON decoder.
@@ -258,5 +265,7 @@ never taking one document for another as it reads them. Both are only tested.
   have 32 bits, and start from its number and a random stamp that the manifest keeps.
 - A segment with no stamp has to have its masked documents, and the live size that the manifest
   gives.
+- Before it saves, a change checks that its folder is still at INDEX, and that nobody has replaced or
+  touched the manifest.
 - A search or a merge stops if two segments give it live forms of one document.
 - Sealing stops if the stretches or the runs that it joins are out of order.
