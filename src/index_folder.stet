@@ -47,8 +47,9 @@ pub fn open_to_change(path: Path) -> IndexFolder {
   })
 }
 
-// Even a link that's switched back and forth without a pause lets most tries through.
-const max_tries = 100
+// A link that's switched back and forth without a pause can spoil several hundred tries in a row. A
+// path that the limits always deny, such as /proc/self, uses them all up in well under a second.
+const max_tries = 10_000
 
 // The limits in package.stet follow a link once to see what's allowed, and again to see what's
 // asked for. So if it's switched in between, they deny what the system wouldn't.
