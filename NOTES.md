@@ -1,26 +1,21 @@
 # Notes
 
-## Open questions about the spec
-None.
-
 ## Rules that must always hold
-1. A search shows exactly what a scan of every live document would, however short the query is.
+1. A search shows exactly what a scan of the live documents would by the rules of its options, however
+   short the query is. It never shows a document from outside the prefixes that were given.
 2. An edited comment never appears in both its old and new forms, and a removed one never comes back.
 3. Each segment narrows a search by the sequences of the query that are rarest in that segment.
 4. A merge changes no answer, and a sealed segment is never changed.
 5. A change is saved whole or not at all, whatever crashes, and one that was acknowledged is kept.
 6. Commands that run at the same time act as if they had run one after the other.
 7. A damaged file gives an error, and never a wrong answer. A segment from another index is damage.
-8. With any of its options, a search shows exactly what a scan of the live documents would by their
-   rules, and never a document from outside the prefixes that were given.
-9. Pages laid end to end are exactly the search without `--limit` and `--max-lines`. Whatever is
-   changed or merged between pages, no document shows twice, and no match in an untouched document is
-   skipped.
-10. A page is always the start of what the same search prints without `--max-lines`.
-11. No command harms an index that takes its own index's place. A change exits with 0 only if its
-    index is still at INDEX when it finishes, and a command that reads answers from one of the two.
-12. No change writes text where the permissions are more open than the manifest's.
-13. The text that `apply`, `merge` or `search` holds at once depends on the largest document, the
+8. A page is the start of what the same search prints with no limit, and pages laid end to end are all
+   of that. Whatever is changed or merged between pages, no document shows twice, and no match in an
+   untouched document is skipped.
+9. No command harms an index that takes its own index's place. A change exits with 0 only if its
+   index is still at INDEX when it finishes, and a command that reads answers from one of the two.
+10. No change writes text where the permissions are more open than the manifest's.
+11. The text that `apply`, `merge` or `search` holds at once depends on the largest document, the
     segment size and the cores, and not on how many documents are large. None is refused for its size.
 
 ## Other rules
@@ -39,7 +34,7 @@ None.
 - With `--max-lines`, a page ends before the first document that doesn't fit, even if a later one
   would. But it always has its first document, whole.
 - With `-i`, a segment counts a piece as the sum of all its spellings, and chooses by those sums.
-- `explain --in` still has a line for every segment, with the same pieces and counts.
+- `explain --in` has a line for every segment, with the same pieces and counts as without it.
 - A merge happens on request, and also unasked once segments of a like size pile up.
 - `apply` keeps its turn while it waits for input, so other changes wait too, without limit.
 - An id can't have a line or paragraph separator, or a mark that changes the direction of text.
