@@ -118,7 +118,7 @@ fn decode(edit pile: Pile, line: [u8]) {
   if has_half_pair_in_id(line) { fail HalfPairInId {} }
   match operation {
     :put(put) => pile.add(put.id, put.text)
-    :remove(removal) => pile.add_marked(removal.id)
+    :remove(removal) => pile.add_removal(removal.id)
   }
 }
 

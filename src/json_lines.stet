@@ -65,7 +65,7 @@ inline fn read_object(edit out: List<u8>, bytes: [u8], start: Size) -> (Item, Si
     start: out_start,
     id_size: try id_size,
     text_size: text_size else 0,
-    is_marked: text_size is none,
+    kind: if text_size is none { :removal } else { :document },
   }
 
   (item, at)

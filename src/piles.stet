@@ -5,9 +5,14 @@ import sorted/numbers
 import ./documents
 import ./layout
 
-// An id is at `start` in the pile's bytes, and its text follows it. In a change, a marked item is a
-// removal.
-pub data Item { start: Size, id_size: Size, text_size: Size, is_marked: Bool = false }
+// What an item's text is.
+pub type Kind =
+  | document  // the text of the document that has its id
+  | removal   // nothing, since a change is to remove that document
+  | output    // the rest of what a search prints for that document, which begins with its id
+
+// An id is at `start` in the pile's bytes, and its text follows it.
+pub data Item { start: Size, id_size: Size, text_size: Size, kind: Kind = :document }
 
 pub fn Item.size(self) -> Size { documents.size_of(@id_size, @text_size) }
 
@@ -29,9 +34,9 @@ pub fn Pile.add(edit self, id: [u8], text: [u8]) {
   @bytes.extend(text)
 }
 
-pub fn Pile.add_marked(edit self, id: [u8], text: [u8] = []) {
-  @add(id, text)
-  @items[@items.size - 1].is_marked = true
+pub fn Pile.add_removal(edit self, id: [u8]) {
+  @items.push(Item { start: @bytes.size, id_size: id.size, text_size: 0, kind: :removal })
+  @bytes.extend(id)
 }
 
 // Adds some items that are next to each other in another pile.

@@ -29,7 +29,7 @@ test "the latest items are those that a map would keep" (ids: List<List<Part>>, 
 test "items keep their ids and texts as piles are joined and cut" {
   var pile = Pile {}, other = Pile {}
   pile.add("a", "one")
-  other.add_marked("b")
+  other.add_removal("b")
   other.add("c", "two")
   pile.add_from(other, other.items)
   expect pile.size() == pile.items.sum(item => item.size())

@@ -113,9 +113,8 @@ inline fn render_either_way(
 }
 
 // Adds an item for the document if `searched` matches, which is its text or a lowercase copy. The
-// item's id and text together are its output, so that of several can be written at once. A marked
-// item has the document's own text and padding, which is for one that there's no room for, or that
-// has no line to start with its id.
+// item is its output, so that of several can be written at once. But it's the document itself, with
+// padding, if there's no room for that, or if it has no line to start with its id.
 fn render(stored: Stored, searched: [u8], query: [u8], style: Style, edit pile: Pile) {
   (id, text) = (stored.id(), stored.text())
   if not searched.contains(query) { return }
@@ -127,10 +126,15 @@ fn render(stored: Stored, searched: [u8], query: [u8], style: Style, edit pile: 
   } else if has_room_for(stored, pile) and not text.is_empty() {
     for line in lines.matching(searched, query) { add_line(edit pile.bytes, id, text, line, style) }
   } else {
-    return pile.add_marked(id, stored.padded_text())
+    return pile.add(id, stored.padded_text())
   }
 
-  pile.items.push(Item { start, id_size: id.size, text_size: pile.bytes.size - start - id.size })
+  pile.items.push(Item {
+    start,
+    id_size: id.size,
+    text_size: pile.bytes.size - start - id.size,
+    kind: :output,
+  })
 }
 
 // Does what `render` does with the style `lines`. Here `searched` has padding.
@@ -153,7 +157,7 @@ inline fn render_quickly(stored: Stored, searched: [u8], pattern: Pattern, edit 
 
   size = out.size - start
   if size > 0 {
-    pile.items.push(Item { start, id_size, text_size: size - id_size })
+    pile.items.push(Item { start, id_size, text_size: size - id_size, kind: :output })
   }
 }
 
@@ -198,7 +202,7 @@ inline fn Output.add_items(edit self, pile: Pile, items: [Item], query: Query, s
   var rest = items.first_items(@room)
   if edit @line_budget is some(budget) { rest = rest[..admitted(edit budget, pile, rest, query)] }
   @room -= rest.size
-  while rest.find_where(item => item.is_marked) is some(at) {
+  while rest.find_where(item => item.kind is :document) is some(at) {
     @add(pile.bytes_of(rest[..at]))
     @add_document(pile.id(rest[at]), pile.text(rest[at]), query, style)
     rest = rest[at + 1..]
@@ -222,7 +226,7 @@ fn admitted(edit budget: LineBudget, pile: Pile, items: [Item], query: Query) ->
 
 // How many lines are printed for an item.
 fn line_count_of(pile: Pile, item: Item, query: Query) -> Size {
-  if not item.is_marked { return pile.text(item).count(byte => byte == '\n') }
+  if item.kind is :output { return pile.text(item).count(byte => byte == '\n') }
 
   var count = 0
   each_matching_line(pile.text(item), query, _ => { count += 1 })

@@ -161,7 +161,7 @@ pub fn Change.put(edit self, id: Id, text: [u8]) {
   @add((edit pending, _) => pending.add(id, text))
 }
 
-pub fn Change.remove(edit self, id: Id) { @add((edit pending, _) => pending.add_marked(id)) }
+pub fn Change.remove(edit self, id: Id) { @add((edit pending, _) => pending.add_removal(id)) }
 
 // Lets `fill` add any puts and removals to a pile. It's told the room that's left in the next
 // segment, and saves memory by stopping soon after that.
@@ -237,7 +237,7 @@ fn Change.mask(edit self, pile: Pile, items: [Item]) -> List<Item> {
   // The new forms are the puts that are the last word on their ids.
   claim if succeeds {
     any Pile.latest(from, asked) returned latest {
-      from == pile and asked == items and result == latest.filter(item => not item.is_marked)
+      from == pile and asked == items and result == latest.filter(item => item.kind is not :removal)
     }
   }
 
@@ -256,7 +256,7 @@ fn Change.mask(edit self, pile: Pile, items: [Item]) -> List<Item> {
   wanted = Wanted.new(latest_ids)
   mask_listed(@folder, edit @manifest, wanted)
   mask_spilled(edit @spills, wanted)
-  latest.filter(item => not item.is_marked)
+  latest.filter(item => item.kind is not :removal)
 }
 
 // It's worth looking for more ids than this on all cores.
