@@ -206,7 +206,7 @@ lists the claims.
   That check accepts every such id, however the prefixes overlap. Getting ID and the prefixes from
   the command line to the search is only tested.
 
-**`--max-lines`** (src/line_budget.stet)
+**`--max-lines`** (src/result_page.stet)
 - Given each document's number of lines, a page accepts its first document, and then each that fits
   until one doesn't, and none after that. So it's over N lines only if it has just one document.
   That a search follows this rule, with the N that was given and the true numbers of lines, is only

@@ -2,6 +2,7 @@
 import io
 import server/scenarios { check_all_or_nothing, check_concurrent, run_command }
 import ./queries { Query }
+import ./result_page { PageSize }
 import ./results
 import ./scopes { Scope }
 import ./snapshot
@@ -21,7 +22,7 @@ fn run_streaming(command: Str) {
       Query { bytes: "form" },
       Scope.everything(),
       :lines,
-      results.PageSize { documents: none, lines: none },
+      PageSize { documents: none, lines: none },
     )
     return
   }

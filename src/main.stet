@@ -13,6 +13,7 @@ import ./manifest { SegmentSize }
 import ./parts { Part }
 import ./queries { Query }
 import ./records
+import ./result_page { Limit, PageSize }
 import ./results
 import ./scopes { Scope }
 import ./segment { Segment }
@@ -46,8 +47,8 @@ data Search {
   ignore_case: Bool,            // let the letters A to Z match a to z
   prefixes: List<cli.AnyText>,  // search only the ids that begin with PREFIX
   after: cli.AnyText?,          // search only the ids that sort after ID
-  limit: results.Limit?,        // show only the first N documents that match
-  max_lines: results.Limit?,    // show the whole documents that fit in N lines, and at least one
+  limit: Limit?,                // show only the first N documents that match
+  max_lines: Limit?,            // show the whole documents that fit in N lines, and at least one
 }
   where are_ids(prefixes), "--in must be text with no control characters, and not empty",
     after.map(id => is_id(id)) else true,
@@ -179,7 +180,7 @@ fn search(folder: Path, typed: [u8], options: Search) -> u8 {
 
   query = Query { bytes: typed, ignores_case: options.ignore_case }
   scope = scope_of(options.prefixes, options.after)
-  page_size = results.PageSize { documents: options.limit, lines: options.max_lines }
+  page_size = PageSize { documents: options.limit, lines: options.max_lines }
   has_match = results.print(snapshot.open(folder), query, scope, style, page_size)
   if has_match { 0 } else { found_nothing }
 }

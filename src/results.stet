@@ -1,13 +1,13 @@
 // Prints what a search finds. The cores that read the documents also make their lines of output.
 import cores
-import io
 import printf
-import ./line_budget { LineBudget }
 import ./line_scan { Pattern }
 import ./lines { Line }
+import ./output { Output }
 import ./piles { Item, Pile }
 import ./places { Stored, padding }
 import ./queries { Query }
+import ./result_page { Page, PageSize }
 import ./scopes { Scope }
 import ./snapshot { Snapshot }
 
@@ -18,28 +18,6 @@ pub type Style =
 
 // A search of this cost is likely to print so much that whatever reads it needs a core of its own.
 const crowded_cost = 200 << 20
-
-// How many documents or lines a page may show.
-pub type Limit { count: Int } where count >= 1
-
-pub Limit is Shown {
-  fn text(self) -> Text { "{@count}" }
-}
-
-pub Limit is FromText {
-  misfit = "must be a whole number of at least 1"
-
-  fn read(text: Str) -> Limit? {
-    if text.is_empty() or not text.bytes.all(byte => byte.is_digit()) { return none }
-
-    // No index has so many of either that a number which is too large for an Int could matter.
-    count = text.to_int() else Int.max_value()
-    if count >= 1 { Limit { count } } else { none }
-  }
-}
-
-// A page ends at whichever limit it reaches first. With neither, it's the whole search.
-pub data PageSize { documents: Limit?, lines: Limit? }
 
 // Stops a search once it has printed all that it may.
 type PageIsFull {}
@@ -61,29 +39,24 @@ pub fn print(index: Snapshot, typed: Query, scope: Scope, style: Style, size: Pa
 
   // Narrowing may keep some documents from outside the scope, if they're next to ones inside it.
   is_everything = scope.is_everything()
-
-  // An empty document has no line, and so no id for the next page to go on from.
-  skips_empty = (size.documents is not none or size.lines is not none) and style is not :ids
-  var output = narrowed.advance(
+  skips_empty = style is not :ids and not size.takes_blanks()
+  var printer = narrowed.advance(
     index.parts,
     Int.max_value(),
-    Output {
-      room: size.documents?.count else Int.max_value(),
-      line_budget: size.lines.map(limit => LineBudget.new(limit.count)),
-    },
+    Printer { page: Page.new(size) },
     (stored, edit pile) => {
       if skips_empty and stored.text_size == 0 { return }
       if is_everything or scope.has(stored.id()) {
         render_either_way(stored, query, pattern, style, edit pile)
       }
     },
-    (edit so_far, pile, items) => so_far.add_items(pile, items, query, style),
+    (edit so_far, pile, items) => so_far.print(pile, items, query, style),
   ) catch PageIsFull(_) {
     return true
   }
 
-  output.flush()
-  output.has_match
+  printer.output.flush()
+  printer.page.documents > 0
 }
 
 // Output can be many times the size of its document. If it could take a job's pile past this, it's
@@ -191,37 +164,27 @@ fn harmless(line: [u8]) -> Text {
   text.split('\t').map(part => printf.replace_control_chars(part)).join("\t")
 }
 
-// A pipe holds 64 KB. With smaller writes, its reader works while the next one is being made.
-const write_size = 24 << 10
+type Printer { page: Page, output: Output = Output.new() }
 
-// `room` is for so many more documents.
-type Output { room: Int, line_budget: LineBudget?, buffer: List<u8> = [], has_match: Bool = false }
-
-inline fn Output.add_items(edit self, pile: Pile, items: [Item], query: Query, style: Style) {
-  @has_match = true
-  var rest = items.first_items(@room)
-  if edit @line_budget is some(budget) { rest = rest[..admitted(edit budget, pile, rest, query)] }
-  @room -= rest.size
+// Prints as many of the items as go on the page.
+inline fn Printer.print(edit self, pile: Pile, items: [Item], query: Query, style: Style) {
+  admitted = @page.admit_first(items.size, at => line_count_of(pile, items[at], query))
+  var rest = items[..admitted]
   while rest.find_where(item => item.kind is :document) is some(at) {
-    @add(pile.bytes_of(rest[..at]))
-    @add_document(pile.id(rest[at]), pile.text(rest[at]), query, style)
+    @output.add(pile.bytes_of(rest[..at]))
+    (id, padded) = (pile.id(rest[at]), pile.text(rest[at]))
+    each_matching_line(padded, query, line => {
+      @output.add_with((edit out) => add_line(edit out, id, padded, line, style))
+    })
+
     rest = rest[at + 1..]
   }
 
-  @add(pile.bytes_of(rest))
-  if @room == 0 or (@line_budget?.is_full else false) {
-    @flush()
+  @output.add(pile.bytes_of(rest))
+  if @page.is_full {
+    @output.flush()
     fail PageIsFull {}
   }
-}
-
-// Returns how many of the items go on the page.
-fn admitted(edit budget: LineBudget, pile: Pile, items: [Item], query: Query) -> Size {
-  for at, item in items {
-    if budget.is_full or not budget.admit(line_count_of(pile, item, query)) { return at }
-  }
-
-  items.size
 }
 
 // How many lines are printed for an item.
@@ -233,10 +196,6 @@ fn line_count_of(pile: Pile, item: Item, query: Query) -> Size {
   count
 }
 
-fn Output.add_document(edit self, id: [u8], padded: [u8], query: Query, style: Style) {
-  each_matching_line(padded, query, line => @add_line(id, padded, line, style))
-}
-
 fn each_matching_line<E>(padded: [u8], query: Query, visit: fn(Line) fails E) {
   size = padded.size - padding
   lowered = if query.ignores_case { padded.lower_ascii() } else { [] }
@@ -246,25 +205,4 @@ fn each_matching_line<E>(padded: [u8], query: Query, visit: fn(Line) fails E) {
   } else {
     for line in lines.matching(searched[..size], query.bytes) { visit(line) }
   }
-}
-
-fn Output.add_line(edit self, id: [u8], text: [u8], line: Line, style: Style) {
-  add_line(edit @buffer, id, text, line, style)
-  if @buffer.size >= write_size { @flush() }
-}
-
-fn Output.add(edit self, bytes: [u8]) {
-  if bytes.size < write_size / 2 {
-    @buffer.extend(bytes)
-    if @buffer.size >= write_size { @flush() }
-  } else {
-    @flush()
-    part_size = bytes.size.ceil_div(bytes.size.ceil_div(write_size))
-    io.with_stdout(write => for part in bytes.chunks(part_size) { write(part) })
-  }
-}
-
-fn Output.flush(edit self) {
-  if not @buffer.is_empty() { io.with_stdout(write => write(@buffer)) }
-  @buffer.clear()
 }
