@@ -9,7 +9,7 @@ import ./places { padding }
 const row_size = 64
 
 pub type Pattern {
-  pub readonly query: [u8],
+  pub readonly query: List<u8>,
   head: u64,       // up to eight of its first bytes
   head_mask: u64,  // the bits that those fill
 } where 1 <= query.size <= row_size

@@ -13,6 +13,7 @@ import ./manifest { SegmentSize }
 import ./parts { Part }
 import ./queries { Query }
 import ./records
+import ./rendering { Style }
 import ./result_page { Limit, PageSize }
 import ./results
 import ./scopes { Scope }
@@ -170,7 +171,7 @@ fn get(folder: Path, id: Id) -> u8 {
 }
 
 fn search(folder: Path, typed: [u8], options: Search) -> u8 {
-  style: results.Style = if options.ids {
+  style: Style = if options.ids {
     :ids
   } else if Terminal.is_terminal(:output) {
     :terminal
