@@ -1,9 +1,8 @@
 // The folder that holds an index. A command opens it once and reaches every file through that, so
 // it keeps to one index even if another is put at the same path meanwhile.
-import file_details
 import io
-import system
 import unix { FileInfo }
+import ./links
 
 pub type IndexFolder {
   path: Path,
@@ -122,7 +121,9 @@ pub fn IndexFolder.save_manifest(self, contents: [u8], is_first: Bool) {
   @held().save(@manifest_place(), contents, mode: if is_first { none } else { private })
 }
 
-fn IndexFolder.manifest_place(self) -> Text { @follow(manifest_name, @manifest_path()) }
+fn IndexFolder.manifest_place(self) -> Text {
+  links.follow(@held(), manifest_name, @manifest_path())
+}
 
 // Notices if a restore into the folder itself, which takes no turn, brings another manifest. The
 // file is kept open so that it keeps its inode.
@@ -141,55 +142,5 @@ pub fn ManifestWatch.check(self, folder: IndexFolder) {
 
 // `path` is the name's whole path.
 fn IndexFolder.open_as(self, name: Str, path: Path) -> io.File {
-  if @opened is none { return io.open(path) }
-  @held().open(name) catch io.Error { reason: :link, .. } {
-    target = @held().open(@follow(name, path)) catch io.Error(e) { fail io.error(path, e.reason) }
-    io.File.of(target.into_handle(), "{path}")
-  }
-}
-
-// As on Linux, more than this are taken for a loop.
-const max_links = 40
-
-// An open folder follows no links, so this returns the place in it that a name leads to. Only a
-// link that goes out of the folder, and may come back, has to be looked up by the whole `path`.
-fn IndexFolder.follow(self, name: Str, path: Path) -> Text {
-  var steps: List<Text> = [name], reached = List<Text>(), link_count = 0
-  while steps.pop() is some(step) {
-    if step is "" | "." { continue }
-    if step == ".." {
-      if reached.pop() is none { return @place_of(path) }
-      continue
-    }
-
-    reached.push(step)
-    place = reached.join("/")
-    if @held().stat(place)?.kind != :link { continue }
-
-    _ = reached.pop()
-    link_count += 1
-    if link_count > max_links { fail io.error(path, :invalid) }
-    var target = system.decode_file_name(file_details.link_target_in(@held(), place))
-    if target.starts_with("/") {
-      target = copy (target.strip_prefix(@real_prefix()) else return @place_of(path))
-      reached.clear()
-    }
-
-    steps.append(target.split('/').map(part => copy part).reversed())
-  }
-
-  reached.join("/")
-}
-
-// Returns where in the folder a path ends, and refuses one that ends elsewhere.
-fn IndexFolder.place_of(self, path: Path) -> Text {
-  copy (io.real_path(path).strip_prefix(@real_prefix()) else fail io.error(path, :denied))
-}
-
-// Returns where the folder is now, with no links and with a slash at the end.
-fn IndexFolder.real_prefix(self) -> Text {
-  match FileInfo.real_path_of(@held().handle) {
-    :ok(real) => "{real.trim_suffix("/")}/"
-    :failed(reason) => fail io.error(@path, reason)
-  }
+  if @opened is none { io.open(path) } else { links.open(@held(), name, path) }
 }
