@@ -2,18 +2,15 @@
 // it keeps to one index even if another is put at the same path meanwhile.
 import io
 import unix { FileInfo }
+import ./index_files { IndexFiles, NoIndex, manifest_name }
 import ./links
 
-pub type IndexFolder {
-  path: Path,
-  opened: io.Folder? = none,  // none for a reader that may open its files, but not list them
-  turn: io.Lock? = none,
-}
+pub type IndexFolder { path: Path, opened: io.Folder, turn: io.Lock? = none }
 
-pub data NoIndex { folder: Text }
+pub IndexFolder is IndexFiles {
+  fn folder_path(self) -> Path { @path }
 
-pub NoIndex is Shown {
-  fn text(self) -> LogLine { "there's no index in {@folder}" }
+  fn open(self, name: Str) -> io.File { links.open(@opened, name, @path_of(name)) }
 }
 
 pub data Replaced { folder: Text }
@@ -24,14 +21,13 @@ pub Replaced is Shown {
   }
 }
 
-const manifest_name = "manifest"
-
-pub fn open_to_read(path: Path) -> IndexFolder {
+// Returns none if it may not be listed.
+pub fn open_to_read(path: Path) -> IndexFolder? {
   opened = try_to_open(
     path,
     () => io.Folder.open_to_read(path),
   ) catch io.Error { reason: :denied, .. } {
-    return IndexFolder { path }
+    return none
   }
 
   IndexFolder { path, opened }
@@ -66,63 +62,48 @@ fn try_to_open<T: Owned>(path: Path, open: fn() -> T fails io.Error) -> T {
   }
 }
 
-fn IndexFolder.held(self) -> read io.Folder { @opened else fail io.error(@path, :denied) }
-
-pub fn IndexFolder.name(self) -> Text { "{@path}" }
-
-pub fn IndexFolder.manifest_name(self) -> Text { "{@manifest_path()}" }
-
-fn IndexFolder.manifest_path(self) -> Path { "{@path}/manifest" }
-
 // Says whether the path that it was opened by still leads to it.
 pub fn IndexFolder.is_in_place(self) -> Bool {
-  if @opened is none { return true }
   there = io.stat(@path) catch io.Error { reason: :denied, .. } { none }  // See `try_to_open`.
-  (some(ours), some(theirs)) = (@held().stat(), there) else return false
+  (some(ours), some(theirs)) = (@opened.stat(), there) else return false
   ours.is_same_file(theirs)
 }
 
-pub fn IndexFolder.replaced(self) -> Replaced { Replaced { folder: @name() } }
+pub fn IndexFolder.replaced(self) -> Replaced { Replaced { folder: @folder_name() } }
 
-pub fn IndexFolder.list_names(self) -> List<Text> { @held().list_names() }
+pub fn IndexFolder.list_names(self) -> List<Text> { @opened.list_names() }
 
-pub fn IndexFolder.size_of(self, name: Str) -> Int { @held().stat(name)?.size else 0 }
+pub fn IndexFolder.size_of(self, name: Str) -> Int { @opened.stat(name)?.size else 0 }
 
-pub fn IndexFolder.sync(self) { @held().sync() }
+pub fn IndexFolder.sync(self) { @opened.sync() }
 
 // It's gone for good once the folder is synced.
-pub fn IndexFolder.remove(self, name: Str) { @held().remove(name, durable: false) }
+pub fn IndexFolder.remove(self, name: Str) { @opened.remove(name, durable: false) }
 
 // The mode of a file that would have the manifest's, if someone has just deleted that.
 const private = 0o600
 
 // The file has the manifest's permissions before anything is written to it, whatever the umask.
 pub fn IndexFolder.create(self, name: Str) -> io.File {
-  @held().create_new(name, replacing: @manifest_place(), mode: private)
+  @opened.create_new(name, replacing: @manifest_place(), mode: private)
 }
 
 // Returns a private file that has the name only for a moment, and is gone once it's dropped.
 pub fn IndexFolder.create_unnamed(self, name: Str) -> io.File {
-  file = @held().create_new(name, none, mode: 0o400)
+  file = @opened.create_new(name, none, mode: 0o400)
   @remove(name)
   file
-}
-
-pub fn IndexFolder.open(self, name: Str) -> io.File { @open_as(name, "{@path}/{name}") }
-
-// Returns none if there's no manifest.
-pub fn IndexFolder.open_manifest(self) -> io.File? {
-  @open_as(manifest_name, @manifest_path()) catch io.Error { reason: :missing, .. } { none }
 }
 
 // The first manifest's permissions come from the umask, and each later one keeps them. This also
 // removes what a save that was killed left behind.
 pub fn IndexFolder.save_manifest(self, contents: [u8], is_first: Bool) {
-  @held().save(@manifest_place(), contents, mode: if is_first { none } else { private })
+  @opened.save(@manifest_place(), contents, mode: if is_first { none } else { private })
 }
 
+// Where the manifest is in the folder, which isn't at its name if that's a link.
 fn IndexFolder.manifest_place(self) -> Text {
-  links.follow(@held(), manifest_name, @manifest_path())
+  links.follow(@opened, manifest_name, @path_of(manifest_name))
 }
 
 // Notices if a restore into the folder itself, which takes no turn, brings another manifest. The
@@ -130,7 +111,7 @@ fn IndexFolder.manifest_place(self) -> Text {
 pub type ManifestWatch { file: io.File, stat: io.Stat }
 
 pub fn IndexFolder.watch_manifest(self) -> ManifestWatch {
-  file = @open_manifest() else fail NoIndex { folder: @name() }
+  file = @open_manifest() else fail NoIndex { folder: @folder_name() }
   stat = file.stat()
   ManifestWatch { file, stat }
 }
@@ -138,9 +119,4 @@ pub fn IndexFolder.watch_manifest(self) -> ManifestWatch {
 pub fn ManifestWatch.check(self, folder: IndexFolder) {
   file = folder.open_manifest() else fail folder.replaced()
   if file.stat() != @stat { fail folder.replaced() }
-}
-
-// `path` is the name's whole path.
-fn IndexFolder.open_as(self, name: Str, path: Path) -> io.File {
-  if @opened is none { io.open(path) } else { links.open(@held(), name, path) }
 }

@@ -3,7 +3,8 @@
 import bitset { BitSet }
 import bytes { Bytes }
 import xxh
-import ./index_folder { IndexFolder, NoIndex }
+import ./index_files { IndexFiles, NoIndex, manifest_name }
+import ./index_folder { IndexFolder }
 import ./indexed
 import ./masking { Masks }
 import ./places { Found }
@@ -118,14 +119,14 @@ pub fn save(folder: IndexFolder, manifest: Manifest, is_first: Bool = false) {
   folder.save_manifest(contents, is_first)
 }
 
-pub fn load(folder: IndexFolder) -> Manifest {
-  find(folder) else fail NoIndex { folder: folder.name() }
+pub fn load(folder: any IndexFiles) -> Manifest {
+  find(folder) else fail NoIndex { folder: folder.folder_name() }
 }
 
 // Returns none if the folder has no manifest.
-pub fn find(folder: IndexFolder) -> Manifest? {
+pub fn find(folder: any IndexFiles) -> Manifest? {
   file = try folder.open_manifest()
-  decode(file.read_all()) else fail Damaged { file: folder.manifest_name() }
+  decode(file.read_all()) else fail Damaged { file: "{folder.path_of(manifest_name)}" }
 }
 
 fn decode(contents: [u8]) -> Manifest? {

@@ -1,5 +1,5 @@
 // A part is an open segment together with its masks. Only a part gives out a document's text.
-import ./index_folder { IndexFolder }
+import ./index_files { IndexFiles }
 import ./manifest { Listing }
 import ./masking { Masks }
 import ./places { Found, Span, Stored }
@@ -10,7 +10,7 @@ pub type Part { pub readonly listing: Listing, pub readonly segment: Segment }
   // The masks are this segment's own. Its checksums start from the same identity.
   claim @listing.identity() == @segment.identity()
 
-pub fn Part.open(folder: IndexFolder, take listed: Listing) -> Part {
+pub fn Part.open(folder: any IndexFiles, take listed: Listing) -> Part {
   claim if succeeds {
     result.listing.identity() == listed.identity()
       and identical(result.listing.masked, listed.masked)

@@ -5,10 +5,11 @@ import ./first_layout
 import ./piles { Pile }
 import ./sealed_file { Damaged, Identity }
 import ./sealing
+import ./index_folder
 
 with Fs, Disk, FileInfo, FileControl = FakeDisk.new()
 
-fn here() -> IndexFolder { index_folder.open_to_change(".") }
+fn here() -> index_folder.IndexFolder { index_folder.open_to_change(".") }
 
 // Writes an unstamped segment in either layout. Its ids differ in size too.
 fn seal_unstamped(text_sizes: [u8]) -> List<Size> {

@@ -6,6 +6,7 @@ import io
 import tasks
 import sorted/numbers
 import ./first_layout { FirstLayout }
+import ./index_files { IndexFiles, manifest_name }
 import ./index_folder { IndexFolder }
 import ./indexed { Document, has_all, is_in_lists }
 import ./layout { Layout }
@@ -105,17 +106,17 @@ pub type Segment {
 
 pub fn Segment.identity(self) -> Identity { @file.identity }
 
-pub fn open(folder: IndexFolder, identity: Identity) -> Segment {
+pub fn open(folder: any IndexFiles, identity: Identity) -> Segment {
   claim if succeeds { result.identity() == identity }
 
   of(sealed_file.of(folder.open(name_of(identity.number)), identity))
 }
 
 // Opens a segment that's in the manifest.
-pub fn in_manifest(folder: IndexFolder, identity: Identity, take contents: List<u8>) -> Segment {
+pub fn in_manifest(folder: any IndexFiles, identity: Identity, take contents: List<u8>) -> Segment {
   claim if succeeds { result.identity() == identity }
 
-  of(sealed_file.in_memory(folder.manifest_name(), contents, identity))
+  of(sealed_file.in_memory("{folder.path_of(manifest_name)}", contents, identity))
 }
 
 fn of(take file: SealedFile) -> Segment {

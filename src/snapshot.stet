@@ -1,7 +1,8 @@
 // Reads an index as it was at one moment. Readers take no lock, so they never hold up a change.
 import cores
 import ./documents { Id }
-import ./index_folder { IndexFolder }
+import ./index_files { IndexFiles, UnlistableFolder }
+import ./index_folder
 import ./indexed { Document, is_found, is_indexed, is_wanted }
 import ./manifest { Listing }
 import ./narrowing { Plan }
@@ -24,17 +25,22 @@ pub fn open(path: Path) -> Snapshot {
   }
 
   loop {
-    folder = index_folder.open_to_read(path)
-    listings = manifest.load(folder).into_listings() catch e {
+    folder = index_folder.open_to_read(path) else return latest_in(UnlistableFolder { path })
+    return latest_in(folder) catch e {
+      // Someone may have put another index in its place, and be deleting this one.
       if not folder.is_in_place() { continue }
       fail e
     }
+  }
+}
 
+fn latest_in(folder: any IndexFiles) -> Snapshot {
+  loop {
+    listings = manifest.load(folder).into_listings()
     identities = listings.map(listing => listing.identity())
     opened = parts_of(folder, listings) catch e {
-      // Since the manifest was read, a merge may have removed a segment, or someone the whole
-      // index.
-      if not folder.is_in_place() or not are_listed(folder, identities) { continue }
+      // Since the manifest was read, a merge may have removed a segment.
+      if not are_listed(folder, identities) { continue }
       fail e
     }
 
@@ -42,13 +48,13 @@ pub fn open(path: Path) -> Snapshot {
   }
 }
 
-fn are_listed(folder: IndexFolder, identities: [Identity]) -> Bool {
+fn are_listed(folder: any IndexFiles, identities: [Identity]) -> Bool {
   latest = manifest.load(folder).listings.map(listing => listing.identity())
   identities.all(identity => latest.has(identity))
 }
 
 // Opens just these segments.
-pub fn parts_of(folder: IndexFolder, take listings: List<Listing>) -> List<Part> {
+pub fn parts_of(folder: any IndexFiles, take listings: List<Listing>) -> List<Part> {
   claim if succeeds { are_parts_of(result, listings) }
 
   var opened = List<Part>()

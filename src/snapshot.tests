@@ -114,7 +114,7 @@ test "a search stops sooner than show two live forms of a document" {
     writer.change("index", (edit change) => change.put("a", text))
   }
 
-  folder = index_folder.open_to_read("index")
+  folder = try index_folder.open_to_read("index")
   unmasked = manifest.load(folder).listings.map(listing => Listing { ..listing, masked: Masks {} })
   index = Snapshot { parts: parts_of(folder, unmasked) }
   sim.allow_panics(1)

@@ -35,7 +35,7 @@ fn part_of(contents: [first_layout.Document], number: Size, is_first_layout: Boo
   }
 
   live_size = contents.sum(each_one => each_one.id.size + each_one.text.size + 16)
-  Part.open(index_folder.open_to_read("."), Listing { number, live_size, masked: Masks {} })
+  Part.open(index_folder.open_to_change("."), Listing { number, live_size, masked: Masks {} })
 }
 
 test "wherever large documents are, none is held while it waits for its turn" (

@@ -3,6 +3,7 @@
 import cores
 import io
 import ./documents { Id }
+import ./index_files { IndexFiles }
 import ./index_folder { IndexFolder }
 import ./indexed { is_found }
 import ./layout
@@ -42,7 +43,7 @@ fn create_in(folder: IndexFolder, segment_size: SegmentSize) {
 
   // A new index would write over them.
   if folder.list_names().any(name => segment.number_in(name) is not none) {
-    fail ManifestLost { folder: folder.name() }
+    fail ManifestLost { folder: folder.folder_name() }
   }
 
   manifest.save(folder, Manifest.new(segment_size), is_first: true)

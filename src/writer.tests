@@ -12,7 +12,7 @@ fn get(id: Id) -> Text? {
   index.get(id).map(text => text.utf8_lossy())
 }
 
-fn saved() -> Manifest { manifest.load(index_folder.open_to_read("index")) }
+fn saved() -> Manifest { manifest.load(index_folder.open_to_change("index")) }
 
 fn masks() -> List<List<Size>> {
   saved().listings.map(listing => listing.masked.ordinals.list())
@@ -132,7 +132,7 @@ test "a merge keeps to the segment size" {
 }
 
 test "creating an index never loses one" {
-  expect put("a", "text") fails index_folder.NoIndex { .. }
+  expect put("a", "text") fails index_files.NoIndex { .. }
   create("index", 1000)
   put("a", "text")
   create("index", 1000)
