@@ -13,14 +13,6 @@ pub IndexFolder is IndexFiles {
   fn open(self, name: Str) -> io.File { links.open(@opened, name, @path_of(name)) }
 }
 
-pub data Replaced { folder: Text }
-
-pub Replaced is Shown {
-  fn text(self) -> LogLine {
-    "the index is no longer at {@folder}: it was moved, replaced or deleted during this change"
-  }
-}
-
 // Returns none if it may not be listed.
 pub fn open_to_read(path: Path) -> IndexFolder? {
   opened = try_to_open(
@@ -69,8 +61,6 @@ pub fn IndexFolder.is_in_place(self) -> Bool {
   ours.is_same_file(theirs)
 }
 
-pub fn IndexFolder.replaced(self) -> Replaced { Replaced { folder: @folder_name() } }
-
 pub fn IndexFolder.list_names(self) -> List<Text> { @opened.list_names() }
 
 pub fn IndexFolder.size_of(self, name: Str) -> Int { @opened.stat(name)?.size else 0 }
@@ -104,19 +94,4 @@ pub fn IndexFolder.save_manifest(self, contents: [u8], is_first: Bool) {
 // Where the manifest is in the folder, which isn't at its name if that's a link.
 fn IndexFolder.manifest_place(self) -> Text {
   links.follow(@opened, manifest_name, @path_of(manifest_name))
-}
-
-// Notices if a restore into the folder itself, which takes no turn, brings another manifest. The
-// file is kept open so that it keeps its inode.
-pub type ManifestWatch { file: io.File, stat: io.Stat }
-
-pub fn IndexFolder.watch_manifest(self) -> ManifestWatch {
-  file = @open_manifest() else fail NoIndex { folder: @folder_name() }
-  stat = file.stat()
-  ManifestWatch { file, stat }
-}
-
-pub fn ManifestWatch.check(self, folder: IndexFolder) {
-  file = folder.open_manifest() else fail folder.replaced()
-  if file.stat() != @stat { fail folder.replaced() }
 }

@@ -17,6 +17,7 @@ import ./sealing
 import ./segment { Segment, Wanted }
 import ./snapshot { Snapshot }
 import ./sweep
+import ./turns
 
 pub data ManifestLost { folder: Text }
 
@@ -27,13 +28,7 @@ pub ManifestLost is Shown {
 // Makes an empty index, unless the folder has an index already.
 pub fn create(path: Path, segment_size: SegmentSize) {
   io.make_folders(path)
-  folder = index_folder.open_to_change(path)
-  create_in(folder, segment_size) catch e {
-    check_in_place(folder)
-    fail e
-  }
-
-  check_in_place(folder)
+  turns.in_turn(path, folder => create_in(folder, segment_size))
 }
 
 fn create_in(folder: IndexFolder, segment_size: SegmentSize) {
@@ -47,12 +42,6 @@ fn create_in(folder: IndexFolder, segment_size: SegmentSize) {
   }
 
   manifest.save(folder, Manifest.new(segment_size), is_first: true)
-}
-
-fn check_in_place(folder: IndexFolder) {
-  claim if succeeds { last IndexFolder.is_in_place returned true }
-
-  if not folder.is_in_place() { fail folder.replaced() }
 }
 
 // Makes all of the puts and removals that `fill` asks for, or none. Other changes wait their turn.
@@ -70,31 +59,23 @@ pub fn change<E>(path: Path, fill: fn(edit Change) fails E) {
     after manifest.save(_, _) returned _ { IndexFolder.is_in_place returned true }
   }
 
-  folder = index_folder.open_to_change(path)
-  check_in_place(folder)
-  change_in(folder, fill) catch e {
-    check_in_place(folder)  // If it isn't, that's the likely cause.
-    fail e
-  }
-
-  check_in_place(folder)
+  turns.in_turn(path, folder => change_in(folder, fill))
 }
 
 fn change_in<E>(folder: IndexFolder, fill: fn(edit Change) fails E) {
-  watch = folder.watch_manifest()
+  base = turns.require_base(folder)
 
   // A change that was killed may have left files, and this one may need their space.
   before = remove_leftovers(folder)
   merged_before = before.merged_count()
   changed = {
     prepared = prepare(folder, before, fill)
-    check_in_place(folder)
-    watch.check(folder)
+    base.require_current()
     prepared
   } catch e {
     // The first failure matters more, and the next change retries.
     _ = remove_leftovers(folder) catch _ {}
-    watch.check(folder)
+    base.blame_restore()
     fail e
   }
 
