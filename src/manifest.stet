@@ -23,6 +23,15 @@ pub data Listing {
 
 pub fn Listing.identity(self) -> Identity { Identity { number: @number, stamp: @stamp } }
 
+// Masks these documents, and takes the size of each that was live off the live size.
+pub fn Listing.mask(edit self, found: [Found]) {
+  claim adds_masks(old self, self, found)
+
+  for form in found {
+    if @masked.ordinals.add(form.span.first) { @live_size -= form.size }
+  }
+}
+
 pub Listing is Bytes {
   version = 2
   fn upgrade(take old: ListingV1) -> Listing {
@@ -92,19 +101,14 @@ pub fn Manifest.add_segment(edit self, stamp: u64, size: Size, take contents: Li
   @next_number += 1
 }
 
-// Masks a document of this size in `listings[at]`, unless it's masked already.
-pub fn Manifest.mask(edit self, at: Size, ordinal: Size, size: Size) {
-  // It masks that document and no other, and brings none back.
+pub fn Manifest.mask(edit self, at: Size, found: [Found]) {
+  // It masks those documents of `listings[at]` and no others, and brings none back.
   claim @listings.size == old @listings.size
   claim every i, was in old @listings {
-    @listings[i].identity() == was.identity() and every other: Size {
-      @listings[i].masked.ordinals.has(other)
-        == (was.masked.ordinals.has(other) or (i == at and other == ordinal))
-    }
+    adds_masks(was, @listings[i], if i == at { found } else { [] })
   }
 
-  edit listing = @listings[at]
-  if listing.masked.ordinals.add(ordinal) { listing.live_size -= size }
+  @listings[at].mask(found)
 }
 
 pub fn Manifest.remove_segment(edit self, number: Size) {

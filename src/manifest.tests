@@ -1,21 +1,26 @@
 import io
 import system { FakeDisk }
+import ./places { Span }
 
 with Fs, Disk, FileInfo, FileControl = FakeDisk.new()
 
 fn here() -> IndexFolder { index_folder.open_to_change(".") }
 
+fn found_at(ordinal: Size, size: Size) -> Found {
+  Found { span: Span { first: ordinal, end: ordinal + 1, start: 0, stop: 0 }, size }
+}
+
 fn sample() -> Manifest {
   var manifest = Manifest.new(1000)
   manifest.add_segment(9, 500)
   manifest.add_segment(9, 70)
-  manifest.mask(0, 3, 40)
+  manifest.mask(0, [found_at(3, 40)])
   manifest
 }
 
 test "masking a document twice counts once" {
   var manifest = sample()
-  manifest.mask(0, 3, 40)
+  manifest.mask(0, [found_at(3, 40)])
   expect manifest.listings.map(
     listing => (listing.number, listing.live_size, listing.masked.ordinals.list())
   ) == [(1, 460, [3]), (2, 70, [])]
@@ -38,7 +43,7 @@ test "each segment's masks read back from the file, however few or many" (
     ordinals =
       numbers.map(n => Size(Int(n) % [65, 129, 32 * numbers.size, 1 << 16][(at + step) % 4]))
     manifest.add_segment(u64.max_value() - u64(at), ordinals.size)
-    for ordinal in ordinals { manifest.mask(at, ordinal, 1) }
+    manifest.mask(at, ordinals.map(ordinal => found_at(ordinal, 1)))
     expected.push(Set.of(ordinals).keys().sorted())
   }
 

@@ -31,16 +31,10 @@ pub fn Part.open(folder: any IndexFiles, take listed: Listing) -> Part {
   Part { listing, segment: sealed }
 }
 
-// A spill isn't in the manifest, so its masks are only here.
-pub fn Part.of_spill(take spill: Segment) -> Part {
+// A spill isn't in the manifest, so its listing is only here.
+pub fn Part.of_spill(take spill: Segment, live_size: Size) -> Part {
   identity = spill.identity()
-  listing = Listing {
-    number: identity.number,
-    stamp: identity.stamp,
-    live_size: 0,
-    masked: Masks {},
-  }
-
+  listing = Listing { number: identity.number, stamp: identity.stamp, live_size, masked: Masks {} }
   Part { listing, segment: spill }
 }
 
@@ -49,7 +43,7 @@ pub inline fn Part.is_masked(self, ordinal: Size) -> Bool { @listing.masked.ordi
 pub fn Part.mask(edit self, found: [Found]) {
   claim manifest.adds_masks(old @listing, @listing, found)
 
-  for form in found { @listing.masked.ordinals.add(form.span.first) }
+  @listing.mask(found)
 }
 
 // Visits the documents in these spans that aren't masked.

@@ -1,6 +1,5 @@
 // Changes an index. A change seals new segments, which nobody can see yet, and then saves one
 // manifest that both lists them and masks the documents that they replace.
-import cores
 import io
 import ./documents { Id }
 import ./index_files { IndexFiles }
@@ -8,8 +7,10 @@ import ./index_folder { IndexFolder }
 import ./indexed { is_found }
 import ./layout
 import ./live_documents { Live }
-import ./manifest { Listing, Manifest, SegmentSize, adds_masks }
+import ./manifest { Listing, Manifest, SegmentSize }
 import ./merge_policy
+import ./old_forms
+import ./on_cores
 import ./parts { Part }
 import ./piles { Item, Pile }
 import ./sealed_file { Identity }
@@ -118,7 +119,7 @@ fn remove_leftovers(folder: IndexFolder) -> Manifest {
   // If its writer was killed, a power cut could still bring back a manifest that lists them.
   folder.sync()
   is_slow = unlisted.sum(number => segment.file_size(folder, number)) > 32 << 20
-  _ = each_of(unlisted, is_slow, number => segment.remove(folder, number))
+  _ = on_cores.map_if_slow(unlisted, is_slow, number => segment.remove(folder, number))
   folder.sync()
   saved
 }
@@ -234,105 +235,14 @@ fn Change.mask(edit self, pile: Pile, items: [Item]) -> List<Item> {
 
   latest = pile.latest(items)
   latest_ids = latest.map(item => pile.id(item))
-
-  wanted = Wanted.new(latest_ids)
-  mask_listed(@folder, edit @manifest, wanted)
-  mask_spilled(edit @spills, wanted)
+  old_forms.mask(@folder, edit @manifest, edit @spills, Wanted.new(latest_ids))
   latest.filter(item => item.kind is not :removal)
-}
-
-// It's worth looking for more ids than this on all cores.
-const many_ids = 2000
-
-fn mask_listed(folder: IndexFolder, edit listed: Manifest, wanted: Wanted) {
-  // In each segment it masks what that same segment found, and nothing else.
-  claim listed.listings.size == old listed.listings.size
-  claim if succeeds {
-    every at, was in old listed.listings {
-      any Segment.find(asked, sought) returned found {
-        asked.identity() == was.identity()
-          and sought.ids == wanted.ids
-          and adds_masks(was, listed.listings[at], found)
-      }
-    }
-  }
-
-  all_found = each_of(
-    listed.listings,
-    wanted.ids.size > many_ids,
-    listing => Part.open(folder, listing).segment.find(wanted),
-  )
-  prove every at, was in listed.listings {
-    any Segment.find(asked, sought) returned found {
-      asked.identity() == was.identity() and sought.ids == wanted.ids and found == all_found[at]
-    }
-  }
-
-  for at, found in all_found {
-    invariant listed.listings.size == old listed.listings.size
-    invariant every i, was in old listed.listings {
-      adds_masks(was, listed.listings[i], if i < at { all_found[i] } else { [] })
-    }
-
-    for j, form in found {
-      invariant listed.listings.size == old listed.listings.size
-      invariant every i, was in old listed.listings {
-        adds_masks(
-          was,
-          listed.listings[i],
-          if i < at { all_found[i] } else if i == at { found[..j] } else { [] },
-        )
-      }
-
-      listed.mask(at, form.span.first, form.size)
-    }
-  }
-}
-
-fn mask_spilled(edit spills: List<Part>, wanted: Wanted) {
-  // The same goes for spills.
-  claim spills.size == old spills.size
-  claim if succeeds {
-    every at, was in old spills {
-      any Segment.find(asked, sought) returned found {
-        asked.identity() == was.listing.identity()
-          and sought.ids == wanted.ids
-          and adds_masks(was.listing, spills[at].listing, found)
-      }
-    }
-  }
-
-  all_found = each_of(spills, wanted.ids.size > many_ids, part => part.segment.find(wanted))
-  prove every at, was in spills {
-    any Segment.find(asked, sought) returned found {
-      asked.identity() == was.listing.identity()
-        and sought.ids == wanted.ids
-        and found == all_found[at]
-    }
-  }
-
-  for at, found in all_found {
-    invariant every i, was in old spills {
-      adds_masks(was.listing, spills[i].listing, if i < at { all_found[i] } else { [] })
-    }
-
-    spills[at].mask(found)
-  }
-}
-
-// Starting the other cores takes about a millisecond, which only a lot of work is worth.
-inline fn each_of<T, R: Copy + Owned, E: Copy>(
-  items: [T],
-  is_slow: Bool,
-  work: concurrent fn(T) -> R fails E,
-) -> List<R> {
-  if is_slow and items.size > 1 { cores.map(items, work) } else { items.map(work) }
 }
 
 fn Change.spill(edit self, pile: Pile, items: [Item]) {
   claim if succeeds { @spills.size == old @spills.size + 1 }
 
-  @spills.push(Part.of_spill(segment.spill(@folder, pile, items)))
+  @spills.push(Part.of_spill(segment.spill(@folder, pile, items), items.sum(item => item.size())))
 }
 
 // Replaces these segments with new ones that hold their live documents.

@@ -63,6 +63,15 @@ test "a large change's segments are in the order of their ids, however many spil
   expect io.list_names("index").size == index.parts.size + 1
 }
 
+test "a spill's live size leaves out what the change has since replaced or removed" {
+  create("index", 2 * (1 + 3 + 16))
+  change("index", (edit draft) => {
+    for id in ["a", "b", "c", "d", "a"] { draft.put(id, "old") }
+    for id in ["c", "d", "e"] { draft.remove(id) }
+    expect draft.spills.first_items(2).map(part => part.listing.live_size) == [20, 0]
+  })
+}
+
 test "a merge of more than fits in a window keeps every document, and the segment size" {
   set_time_limit(120s)
   create("index", 800_000)
