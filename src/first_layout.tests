@@ -1,4 +1,4 @@
-// Writes segments as the first release did, for src/segment.tests.
+// Writes segments as the first release did, for src/fixtures.tests.
 import ./pages
 import ./trigrams
 

@@ -7,6 +7,7 @@ import server/scenarios {
   CommandResult, HostProcess, check_all_or_nothing, check_concurrent, main_host, read_file_bytes,
   run_command, start_command, write_file,
 }
+import ./fixtures { AtMost }
 import ./model
 import ./piles { Pile }
 import ./sealed_file { Identity }
@@ -691,10 +692,9 @@ fn next_page(arguments: Str, edit after: Text?) -> Text? {
 
 type Number = Int where 0 <= it < 12
 type Change = put(Number, has_query: Bool) | remove(Number) | merge
-type Few<T> = List<T> where it.size <= 6
 
 test "whatever changes between pages of lines, each document comes once and whole" (
-  between_pages: Few<Few<(Number, Number)>>,
+  between_pages: AtMost<6, AtMost<6, (Number, Number)>>,
   max_lines: Number,
 ) with scenarios {
   with_index("--segment-size 100", () => {
@@ -725,7 +725,7 @@ test "whatever changes between pages of lines, each document comes once and whol
 }
 
 test "whatever changes between pages, none repeats a document or skips an untouched one" (
-  between_pages: Few<Few<Change>>,
+  between_pages: AtMost<6, AtMost<6, Change>>,
   limit: Number,
 ) with scenarios {
   with_index("--segment-size 100", () => {
@@ -848,7 +848,7 @@ fn id_of(name: Name) -> Text {
 data Asked {
   ids: Bool,
   ignores_case: Bool,
-  prefixes: Few<Name>,
+  prefixes: AtMost<6, Name>,
   after: Name?,
   limit: Number,
   max_lines: Number,
@@ -857,8 +857,8 @@ data Asked {
 }
 
 test "with any options, a search is the model's, and so are its pages laid end to end" (
-  batches: Few<Few<(Name, List<Character>?)>>,
-  searches: Few<Asked>,
+  batches: AtMost<6, AtMost<6, (Name, List<Character>?)>>,
+  searches: AtMost<6, Asked>,
 ) with scenarios {
   with_index("--segment-size {each(40, 1 << 20)}", () => {
     var live = Map<Text, Text>(), texts: List<Text> = [""]

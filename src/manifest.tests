@@ -1,10 +1,9 @@
 import io
 import system { FakeDisk }
+import ./fixtures { here }
 import ./places { Span }
 
 with Fs, Disk, FileInfo, FileControl = FakeDisk.new()
-
-fn here() -> IndexFolder { index_folder.open_to_change(".") }
 
 fn found_at(ordinal: Size, size: Size) -> Found {
   Found { span: Span { first: ordinal, end: ordinal + 1, start: 0, stop: 0 }, size }

@@ -1,19 +1,11 @@
-import io
 import system { FakeDisk }
-import ./index_folder
+import ./fixtures { document, segment_with }
 import ./model
-import ./piles { Pile }
-import ./sealed_file { Identity }
 
 with Fs, Disk, FileInfo, FileControl = FakeDisk.new()
 
 fn segment_of(texts: [Text]) -> Segment {
-  var pile = Pile {}
-  for i, text in texts { pile.add(i.zero_pad(4), text) }
-  io.remove("1.segment")
-  folder = index_folder.open_to_change(".")
-  _ = segment.seal(folder, Identity { number: 1 }, pile, pile.items)
-  segment.open(folder, Identity { number: 1 })
+  segment_with(List.filled_by(texts.size, i => document(i.zero_pad(4), texts[i])))
 }
 
 // Returns the offset and count of each clue, or none for a scan.

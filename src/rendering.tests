@@ -1,3 +1,5 @@
+import ./fixtures { AtMost }
+
 // The bytes of a stored document whose lines are all "a".
 fn document_bytes(id_size: Size, line_count: Size) -> List<u8> {
   concat(["i".repeat(id_size), "a\n".repeat(line_count), [u8(0); padding]])
@@ -12,9 +14,7 @@ test "a job holds little output, though its small documents each have a lot" {
   expect pile.bytes.size <= max_rendered_size + 5 * bytes.size
 }
 
-type Few<T> = List<T> where it.size <= 8
-
-test "a job holds no more than its documents and the limit" (sizes: Few<(u8, u8)>) {
+test "a job holds no more than its documents and the limit" (sizes: AtMost<8, (u8, u8)>) {
   (query, style) = each(("a", Style.lines), ("", :lines), ("a\n", :terminal), ("a", :ids))
   renderer = Renderer.new(Query { bytes: query }, style)
   var pile = Pile {}, stored_size = 0

@@ -1,5 +1,6 @@
 import sim
 import system { FakeDisk }
+import ./fixtures { LayoutName, document, here, segment_with }
 import ./model { Letter, spelled }
 import ./runs
 import ./sealed_file { Damaged }
@@ -8,26 +9,12 @@ import ./pages
 
 with Fs, Disk, FileInfo, FileControl = FakeDisk.new()
 
-fn here() -> IndexFolder { index_folder.open_to_change(".") }
-
 const unstamped = Identity { number: 1 }
 
 // Each test runs on both layouts. The documents' ids are 000, 002, 004 and so on.
 fn sealed(texts: [List<u8>]) -> Segment {
-  contents = List.filled_by(texts.size, i => first_layout.Document {
-    id: (2 * i).zero_pad(3),
-    text: texts[i],
-  })
-
-  if each(true, false) {
-    first_layout.seal("1.segment", 1, contents)
-  } else {
-    var pile = Pile {}
-    for document in contents { pile.add(document.id, document.text) }
-    _ = seal(here(), unstamped, pile, pile.items)
-  }
-
-  open(here(), unstamped)
+  contents = List.filled_by(texts.size, i => document((2 * i).zero_pad(3), texts[i]))
+  segment_with(contents, each(LayoutName.all))
 }
 
 // Returns the position of each byte of the texts, laid end to end.
@@ -89,9 +76,7 @@ test "a file with good checksums and a wrong layout is damaged" {
 }
 
 test "a header with a good checksum and wrong numbers is damaged" {
-  var pile = Pile {}
-  pile.add("a", "text")
-  _ = seal(here(), unstamped, pile, pile.items)
+  _ = segment_with([document("a", "text")])
   right = try layout.read(sealed_file.open("1.segment", unstamped))
   wrong = each(Layout { ..right, document_count: 2 }, Layout { ..right, trigram_count: 1 << 50 })
   Fs.files["1.segment"][..layout.header_size].copy_from(wrong.header(unstamped))
@@ -105,11 +90,9 @@ test "ids that have the same hash aren't taken for each other" {
     i += 1
   }
 
-  var pile = Pile {}
-  pile.add("{i}", "text")
-  _ = seal(here(), unstamped, pile, pile.items)
+  segment = segment_with([document("{i}", "text")])
   twin = seen[layout.id_key("{i}", 0)]
-  expect open(here(), unstamped).find(Wanted.new([twin.bytes])).is_empty()
+  expect segment.find(Wanted.new([twin.bytes])).is_empty()
 }
 
 // These have one hash, and are in order. Undoing the hash function gives any number of them.
@@ -121,10 +104,7 @@ const alike_ids = """
 
 // Returns the ordinals that a segment of the stored ids finds, and how many reads that takes.
 fn find_among(stored: [[u8]], sought: [[u8]]) -> (List<Size>, Int) {
-  var pile = Pile {}
-  for id in stored { pile.add(id, "text") }
-  _ = seal(here(), unstamped, pile, pile.items)
-  segment = open(here(), unstamped)
+  segment = segment_with(stored.map(id => document(id.utf8_lossy(), "text")))
   reads_before = Disk.read_at_yielding.calls.size
   found = segment.find(Wanted.new(sought))
   (found.map(each_found => each_found.span.first), Disk.read_at_yielding.calls.size - reads_before)
@@ -161,16 +141,13 @@ test "whatever their hashes, ids are found with no more reads than documents" (c
 test "a long id and a document of several windows read back, with all of their positions" {
   set_time_limit(120s)
   id = "i".repeat(300)
-  var text = List.filled(5 * runs.window_size, u8('.')), pile = Pile {}
+  var text = List.filled(5 * runs.window_size, u8('.'))
   start = layout.header_size + records.id_at + id.size
   edge = layout.header_size + runs.window_size - start
   offsets = [0, edge - 1, edge + runs.window_size, text.size - 3]
   for at in offsets { text[at..at + 3].copy_from("abc") }
-  pile.add(id, text)
-  pile.add("j", "abc")
-  _ = seal(here(), unstamped, pile, pile.items)
 
-  segment = open(here(), unstamped)
+  segment = segment_with([document(id, text), document("j", "abc")])
   found = segment.positions_of(segment.look_up([[(trigram("abc"), trigram("abc"))]])[0])
   expect found.size == 5 and found[..4] == offsets.map(at => Size(start + at))
   expect segment.first_id(segment.all_spans(1)[0]) == id.bytes

@@ -2,6 +2,7 @@ import io
 import sim
 import system { FakeDisk }
 import tasks
+import ./fixtures { AtMost }
 import ./masking { Masks }
 import ./model { Letter, spelled }
 import ./piles { Item, Pile }
@@ -69,9 +70,10 @@ fn queries_for(changes: [List<Edit>]) -> Set<List<u8>> {
   queries
 }
 
-type Few<T> = List<T> where it.size <= 12
-
-test "after any changes, a search finds what a scan does" (changes: Few<Few<Edit>>, size: u8) {
+test "after any changes, a search finds what a scan does" (
+  changes: AtMost<12, AtMost<12, Edit>>,
+  size: u8,
+) {
   // With the larger size, the smallest segments are kept in the manifest.
   writer.create("index", (Int(size) + 1) * each(1, 1024))
   var live = Map<Text, List<u8>>()

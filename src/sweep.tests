@@ -1,12 +1,9 @@
-import io
 import system { FakeDisk }
 import ./first_layout
-import ./index_folder
+import ./fixtures { AtMost, LayoutName, here }
 import ./manifest { Listing }
 import ./masking { Masks }
 import ./places { Reach }
-import ./sealed_file { Identity }
-import ./sealing
 import ./trigrams
 
 with Fs, Disk, FileInfo, FileControl = FakeDisk.new()
@@ -14,8 +11,6 @@ with Fs, Disk, FileInfo, FileControl = FakeDisk.new()
 const span_size = 100
 const job_cost = 3 * read_cost
 const large_size = 5 * job_cost
-
-type Few<T> = List<T> where it.size <= 6
 
 // Every text begins and ends with an x.
 fn document(rank: u8, part: Size, is_large: Bool) -> first_layout.Document {
@@ -25,22 +20,15 @@ fn document(rank: u8, part: Size, is_large: Bool) -> first_layout.Document {
   }
 }
 
-fn part_of(contents: [first_layout.Document], number: Size, is_first_layout: Bool) -> Part {
-  if is_first_layout {
-    first_layout.seal("./{number}.segment", number, contents)
-  } else {
-    var pile = Pile {}
-    for each_one in contents { pile.add(each_one.id, each_one.text) }
-    io.save("./{number}.segment", sealing.in_memory(Identity { number }, pile, pile.items))
-  }
-
+fn part_of(contents: [first_layout.Document], number: Size, layout: LayoutName) -> Part {
+  _ = fixtures.segment_with(contents, layout, number)
   live_size = contents.sum(each_one => each_one.id.size + each_one.text.size + 16)
-  Part.open(index_folder.open_to_change("."), Listing { number, live_size, masked: Masks {} })
+  Part.open(here(), Listing { number, live_size, masked: Masks {} })
 }
 
 test "wherever large documents are, none is held while it waits for its turn" (
-  drawn: Few<Few<(u8, Bool)>>,
-  is_first_layout: Bool,
+  drawn: AtMost<6, AtMost<6, (u8, Bool)>>,
+  layout: LayoutName,
   is_scan: Bool,
 ) {
   set_time_limit(120s)
@@ -50,7 +38,7 @@ test "wherever large documents are, none is held while it waits for its turn" (
     contents.sort_by(each_one => each_one.id[..])
     contents.dedup_by(each_one => each_one.id[..])
     ids.append(contents.map(each_one => copy each_one.id))
-    parts.push(part_of(contents, at + 1, is_first_layout))
+    parts.push(part_of(contents, at + 1, layout))
 
     sealed = parts[at].segment
     xs = sealed.positions_of(sealed.look_up([[trigrams.starting_with("x")]])[0])
