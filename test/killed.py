@@ -7,14 +7,11 @@ import subprocess
 import time
 from concurrent.futures import ThreadPoolExecutor
 
+from program import TIMEOUT, run, start
+
 random.seed(1)
-COMMAND = [os.environ["PROGRAM"], "index"]
 IDS = [f"comment/{i:05}" for i in range(20_000)]
 FILLER = {id: random.randbytes(200).hex() for id in IDS}
-
-
-def run(*arguments):
-    return subprocess.run(COMMAND + list(arguments), capture_output=True, check=True, timeout=100).stdout
 
 
 def edited(form):
@@ -35,14 +32,14 @@ def shown(forms):
 def search_during(process):
     answers = set()
     while process.poll() is None:
-        answers.add(run("search", "form"))
+        answers.add(run("index", "search", "form"))
     return answers
 
 
-run("init", "--segment-size", "2000000")
+run("index", "init", "--segment-size", "2000000")
 write_batch(0)
 started = time.monotonic()
-run("apply", "batch")
+run("index", "apply", "batch")
 usual_time = time.monotonic() - started
 forms = dict.fromkeys(IDS, 0)
 
@@ -51,22 +48,22 @@ for form in range(1, 31):
     changed = forms if is_merge else forms | dict.fromkeys(edited(form), form)
     before, after = shown(forms), shown(changed)
     write_batch(form)
-    process = subprocess.Popen(COMMAND + (["merge"] if is_merge else ["apply", "batch"]))
+    process = start("index", "merge") if is_merge else start("index", "apply", "batch")
     with ThreadPoolExecutor() as pool:
         searches = pool.submit(search_during, process)
         try:
-            process.wait(timeout=100 if form % 5 == 0 else random.uniform(0, 1.5 * usual_time))
+            process.wait(timeout=TIMEOUT if form % 5 == 0 else random.uniform(0, 1.5 * usual_time))
         except subprocess.TimeoutExpired:
             process.kill()
 
     assert process.wait() in (0, -9), (form, process.returncode)
-    now = run("search", "form")
+    now = run("index", "search", "form")
     assert now == after or (now == before and process.returncode != 0), form
     assert searches.result() <= {before, now}, form
     if now == after:
         forms = changed
 
 # The next change leaves nothing of those that were killed.
-run("merge")
-assert run("search", "form") == shown(forms)
-assert len(os.listdir("index")) == len(run("status").splitlines()) + 1
+run("index", "merge")
+assert run("index", "search", "form") == shown(forms)
+assert len(os.listdir("index")) == len(run("index", "status").splitlines()) + 1

@@ -1,12 +1,11 @@
 #!/usr/bin/env python3
 """Compares $PROGRAM with a plain scan, on enough reviews to fill several full-size segments."""
 import json
-import os
 import random
-import subprocess
+
+from program import run
 
 random.seed(1)
-COMMAND = [os.environ["PROGRAM"], "index"]
 WORDS = ["".join(random.choices("abcdefghiklmnoprstu_é", k=random.randint(2, 12))) for _ in range(5000)]
 WORDS += [word.title() for word in WORDS[:500]] + [word.upper() for word in WORDS[:500]]
 MARKS = [" ", " ", "(", ");", "->", "::", "[0]", " != ", "?.", "\t"]
@@ -17,10 +16,8 @@ LINES = [
 live = {}
 
 
-def run(*arguments, input=b""):
-    done = subprocess.run(COMMAND + list(arguments), input=input, capture_output=True, timeout=100)
-    assert done.returncode in (0, 1) and not done.stderr, (arguments, done.returncode, done.stderr)
-    return done.stdout
+def search(*arguments):
+    return run("index", "search", *arguments, exit_codes=(0, 1))
 
 
 def put(id, line_count):
@@ -35,7 +32,7 @@ def remove(id):
 
 
 def apply(operations):
-    run("apply", input="\n".join(map(json.dumps, operations)).encode())
+    run("index", "apply", input="\n".join(map(json.dumps, operations)).encode())
 
 
 def scan(query, fold=bytes, prefixes=("",), after=""):
@@ -56,7 +53,7 @@ def scan(query, fold=bytes, prefixes=("",), after=""):
 def expect_pages(limit, options, query, expected):
     """Of two uses of --after, the last wins."""
     after, at = [], 0
-    while page := run("search", *options, "--limit", str(limit), *after, "--", query):
+    while page := search(*options, "--limit", str(limit), *after, "--", query):
         assert expected.startswith(page, at), after
         ids = {line.split(b"\t")[0] for line in page.splitlines()}
         after, at = ["--after", max(ids)], at + len(page)
@@ -67,7 +64,7 @@ def expect_pages(limit, options, query, expected):
 def expect_pages_of_lines(max_lines, options, query, expected):
     """A page is too long only for one document, and is short only if the next wouldn't fit."""
     after, at, spare = [], 0, 0
-    while page := run("search", *options, "--max-lines", str(max_lines), *after, "--", query):
+    while page := search(*options, "--max-lines", str(max_lines), *after, "--", query):
         assert expected.startswith(page, at), after
         ids = [line.split(b"\t")[0] for line in page.splitlines()]
         assert len(ids) <= max_lines or ids[0] == ids[-1], after
@@ -78,17 +75,17 @@ def expect_pages_of_lines(max_lines, options, query, expected):
 
 def compare():
     for query, expected in answers.items():
-        assert run("search", "--", query) == expected, query
+        assert search("--", query) == expected, query
     for options, query, expected in scoped_answers:
-        assert run("search", *options, "--", query) == expected, query
+        assert search(*options, "--", query) == expected, query
     expect_pages(5000, [], b"?", answers[b"?"])
     expect_pages(20, *scoped_answers[0])
     expect_pages_of_lines(10_000, [], b"?", answers[b"?"])
     expect_pages_of_lines(50, *scoped_answers[0])
-    assert run("search", "--ids", "").decode().splitlines() == sorted(live)
+    assert search("--ids", "").decode().splitlines() == sorted(live)
 
 
-run("init")
+run("index", "init")
 apply([put(f"comment/{i}", random.randint(0, 8)) for i in range(200_000)])
 apply([put(f"patch/{i}", 2000) for i in range(300)] + [put("patch/huge", 100_000)])
 
@@ -116,6 +113,6 @@ for query, prefixes, after in [
     scoped_answers.append((options, query, scan(query, bytes.lower, prefixes, after)))
 
 compare()
-run("merge")
-assert all(line.endswith(b" 0 masked") for line in run("status").splitlines())
+run("index", "merge")
+assert all(line.endswith(b" 0 masked") for line in run("index", "status").splitlines())
 compare()

@@ -9,18 +9,19 @@ import shutil
 import subprocess
 import sys
 
+from program import run, start
+
 PATCH_SIZE = int(sys.argv[1] if len(sys.argv) > 1 else 6) * 10**6
 SEGMENT_SIZE = PATCH_SIZE * (32 << 20) // (38 * 10**6)
 LINE = "+    let version = read_header(&mut input)?;\n"
 LINE_COUNT = PATCH_SIZE // len(LINE)
 
 
-def run(*arguments, expected=None):
+def peak_of(*arguments, expected=None):
     """Returns the most memory that the command took. One that this process started would begin
     with this one's peak, so nothing large is ever held here."""
-    command = [os.environ["PROGRAM"], "index", *arguments]
     output = subprocess.DEVNULL if expected is None else subprocess.PIPE
-    process = subprocess.Popen(command, stdout=output, env=os.environ | {"STET_CORES": "4"})
+    process = start("index", *arguments, stdout=output, env=os.environ | {"STET_CORES": "4"})
     assert expected is None or process.stdout.read().decode() == expected, arguments
     _, status, usage = os.wait4(process.pid, 0)
     assert status == 0, (arguments, status)
@@ -35,34 +36,34 @@ def apply(comments, patches):
             batch.write(f'{{"op":"put","id":"{id}","text":"')
             batch.writelines(LINE.replace("\n", "\\n") for _ in range(LINE_COUNT))
             batch.write('"}\n')
-    return run("apply", "batch")
+    return peak_of("apply", "batch")
 
 
-def start():
+def make_index():
     shutil.rmtree("index", ignore_errors=True)
-    run("init", "--segment-size", str(SEGMENT_SIZE))
+    run("index", "init", "--segment-size", str(SEGMENT_SIZE))
 
 
 def in_one_batch(count):
-    start()
+    make_index()
     return {
         "apply": apply(["a"], [f"patch/{i:02}" for i in range(count)]),
-        "first page": run("search", "--limit", "1", "version", expected="a\t1\tbump the version\n"),
+        "first page": peak_of("search", "--limit", "1", "version", expected="a\t1\tbump the version\n"),
     }
 
 
 def among_comments(count):
     """Every segment has a patch, and comments that sort before all of the patches."""
-    start()
+    make_index()
     for i in range(count):
         apply([f"a/{i:02}", f"gone/{i:02}"], [f"patch/{i:02}"])
-    run("remove", *(f"gone/{i:02}" for i in range(count)))
+    run("index", "remove", *(f"gone/{i:02}" for i in range(count)))
     ids = "".join(f"{kind}/{i:02}\n" for kind in ("a", "patch") for i in range(count))
     return {
-        "first page": run("search", "--limit", "1", "version", expected="a/00\t1\tbump the version\n"),
-        "ids": run("search", "--ids", "-i", "VERSION", expected=ids),
-        "all lines": run("search", "version"),
-        "merge": run("merge"),
+        "first page": peak_of("search", "--limit", "1", "version", expected="a/00\t1\tbump the version\n"),
+        "ids": peak_of("search", "--ids", "-i", "VERSION", expected=ids),
+        "all lines": peak_of("search", "version"),
+        "merge": peak_of("merge"),
     }
 
 

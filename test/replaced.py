@@ -9,16 +9,12 @@ import subprocess
 import time
 from concurrent.futures import ThreadPoolExecutor
 
+from program import TIMEOUT, run, start
+
 random.seed(1)
-PROGRAM = os.environ["PROGRAM"]
 
-
-def run(*arguments, input=b""):
-    done = subprocess.run([PROGRAM, *arguments], input=input, capture_output=True, timeout=100)
-    # Stet's runtime says so if the link is switched just as it checks the path. That's tried again.
-    errors = [line for line in done.stderr.splitlines() if not line.startswith(b'Limits: denied a read of "live')]
-    assert (done.returncode, errors) == (0, []), (arguments, done.returncode, done.stderr)
-    return done.stdout
+# Stet's runtime says this if the link is switched just as it checks the path. That's tried again.
+DENIED_FOR_A_MOMENT = b'Limits: denied a read of "live'
 
 
 def make(index):
@@ -42,7 +38,9 @@ def search_while_a_link_is_switched():
     answers = {make("one"), make("two")}
     switch("live", "one")
     with ThreadPoolExecutor() as pool:
-        searches = pool.submit(lambda: {run("live", "search", "form") for _ in range(1000)})
+        searches = pool.submit(
+            lambda: {run("live", "search", "form", harmless=DENIED_FOR_A_MOMENT) for _ in range(1000)}
+        )
         while not searches.done():
             switch("live", "two")
             switch("live", "one")
@@ -61,11 +59,11 @@ def move_into_place_during_imports():
     for _ in range(10):
         make("index")
         answer, files = make("new"), files_in("new")
-        process = subprocess.Popen([PROGRAM, "index", "apply", "batch"], stderr=subprocess.PIPE)
+        process = start("index", "apply", "batch", stderr=subprocess.PIPE)
         time.sleep(random.uniform(0, usual_time))
         os.rename("index", "old")
         os.rename("new", "index")
-        error = process.communicate(timeout=100)[1]
+        error = process.communicate(timeout=TIMEOUT)[1]
         counts = [run(index, "search", "--ids", "").count(b"\n") for index in ("old", "index")]
         if process.returncode == 0:
             assert sorted(counts) == [3, 20_003], counts  # It ended before the move, or began after.
@@ -81,7 +79,7 @@ def move_into_place_during_imports():
 def back_up_and_restore_while_in_use():
     """Follows README.md, beside changes that keep replacing the manifest and deleting segments."""
     def shell(commands):
-        subprocess.run(commands, shell=True, check=True, timeout=100)
+        subprocess.run(commands, shell=True, check=True, timeout=TIMEOUT)
 
     def edit():
         for i in range(150):
