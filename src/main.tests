@@ -1,21 +1,22 @@
-// These tests run the real main on a simulated machine.
+// These tests run the real main on a simulated machine, as do those in src/end_to_end/.
 import file_details
 import json
 import sim
-import tasks
 import server/scenarios {
-  CommandResult, HostProcess, check_all_or_nothing, check_concurrent, main_host, read_file_bytes,
-  run_command, start_command, write_file,
+  CommandResult, HostProcess, main_host, read_file_bytes, run_command, start_command, write_file,
+}
+import ./end_to_end/disk {
+  copy_file, copy_folder, files_in, make_link, mode_of, names_in, rename, set_mode,
+  with_two_indexes,
 }
 import ./fixtures { AtMost }
 import ./model
 import ./piles { Pile }
 import ./sealed_file { Identity }
 import ./sealing
-import ./sweep
 
 // Runs a test's commands on a machine that has an empty index in the folder `i`.
-fn with_index(options: Str = "", scene: fn()) {
+pub fn with_index(options: Str = "", scene: fn()) {
   scenarios.run(main, autostart: false, () => {
     expect output("i init {options}") == ""
     scene()
@@ -23,13 +24,23 @@ fn with_index(options: Str = "", scene: fn()) {
 }
 
 // Runs a command that has to succeed, and returns what it printed.
-fn output(arguments: Str, input: Str = "") -> Text {
+pub fn output(arguments: Str, input: Str = "") -> Text {
   ran = run_command(arguments, input: input)
   expect (ran.exit_code, ran.stderr) == (0, "")
   ran.stdout
 }
 
-fn store(id: Str, text: Str) { expect output("i put {id}", text) == "" }
+pub fn store(id: Str, text: Str) { expect output("i put {id}", text) == "" }
+
+fn found_ids(arguments: Str) -> Text { output("i search --ids {arguments}").lines().join(" ") }
+
+pub fn put_line(id: Str, text: Str) -> Text {
+  "\{\"op\":\"put\",\"id\":{json.quote(id)},\"text\":{json.quote(text)}}\n"
+}
+
+pub fn remove_line(id: Str) -> Text { "\{\"op\":\"remove\",\"id\":{json.quote(id)}}\n" }
+
+const nothing_found = CommandResult { exit_code: 1 }
 
 fn failure(message: Str) -> CommandResult {
   CommandResult { exit_code: 2, stderr: "revgrep: {message}\n" }
@@ -116,12 +127,6 @@ test "a merge changes no answer" with scenarios {
   })
 }
 
-fn put_line(id: Str, text: Str) -> Text {
-  "\{\"op\":\"put\",\"id\":{json.quote(id)},\"text\":{json.quote(text)}}\n"
-}
-
-fn remove_line(id: Str) -> Text { "\{\"op\":\"remove\",\"id\":{json.quote(id)}}\n" }
-
 test "a batch is applied in order" with scenarios {
   with_index(scene: () => {
     store("a", "old")
@@ -157,147 +162,6 @@ test "a comment that was cut inside an emoji is kept, and an id may have a whole
   with_index(scene: () => {
     expect output("i apply", `{"op":"put","id":"c\ud83d\ude00\ufffd","text":"cut \ud83d"}`) == ""
     expect output("i search cut") == "c\u{1f600}\u{fffd}\t1\tcut \u{fffd}\n"
-  })
-}
-
-// An index with a masked document, where one more small segment brings on a merge. The batch in it
-// fills more than one segment.
-fn with_busy_index(scene: fn()) {
-  with_index("--segment-size 100", () => {
-    for id in ["a", "b", "c", "d", "e", "f", "g", "h"] {
-      store(id, "the first form of {id}")
-      if id == "c" { expect output("i remove c") == "" }
-    }
-
-    write_file("edit", "the second form")
-    write_file(
-      "batch",
-      put_line("a", "a long form ".repeat(9)) + remove_line("b") + put_line("z", "form"),
-    )
-    scene()
-  })
-}
-
-const changes: List<Text> = [
-  "i put new edit", "i put a edit", "i remove a d", "i apply batch", "i merge",
-]
-
-test "the busy index merges on the next put" with scenarios {
-  with_busy_index(() => {
-    expect output("i status").lines().size == 8
-    expect output("i put new edit") == ""
-    expect output("i status").lines().size == 4
-  })
-}
-
-test "whatever fails, a change is made whole or not at all" with scenarios {
-  command = changes[each(0..changes.size)]
-  with_busy_index(() => check_all_or_nothing(command, reads: ["i search form", "i get a"]))
-}
-
-// Seven short comments are in the manifest, and an eighth merges them into a file.
-fn with_short_comments(scene: fn()) {
-  with_index(scene: () => {
-    for i in 0..7 { store("c{i}", "form {i}{".".repeat(90)}") }
-    write_file("edit", "new form{".".repeat(90)}")
-    scene()
-  })
-}
-
-test "short comments need no files of their own until they're merged" with scenarios {
-  with_short_comments(() => {
-    expect output("i status").lines().size == 7 and read_file_bytes("i/7.segment") is none
-    expect output("i put new edit") == ""
-    expect output("i status") == "segment 9: 8 live, 0 masked\n"
-    expect read_file_bytes("i/9.segment") is not none
-  })
-}
-
-test "whatever fails, a short comment is saved whole or not at all" with scenarios {
-  command = each("i put c0 edit", "i put new edit")
-  with_short_comments(() => check_all_or_nothing(command, reads: ["i search form"]))
-}
-
-test "whatever fails, init can be run again" with scenarios {
-  with_index(scene: () => check_all_or_nothing("new init", reads: ["new status"]))
-}
-
-test "two changes at once act as if one ran after the other" with scenarios {
-  set_time_limit(120s)
-  (first, second) = (changes[each(0..changes.size)], changes[each(0..changes.size)])
-  with_busy_index(() => check_concurrent(first, second, reads: ["i search form"]))
-}
-
-test "a search during a change sees all of it or none" with scenarios {
-  (command, search_first) = (changes[each(0..changes.size)], each(true, false))
-  (first, second) = if search_first {
-    ("i search form", command[..])
-  } else {
-    (command[..], "i search form")
-  }
-
-  with_busy_index(() => check_concurrent(first, second, reads: ["i search form"]))
-}
-
-// Eight of these are enough for a merge to stream its documents, and four fill a window. Their bulk
-// is in the id, since text would take far longer to index in each of the many runs.
-fn bulky_id(i: Int) -> Text { "{i}" + ".".repeat(sweep.parallel_cost / 7) }
-
-// Two segments whose ids interleave, each with a masked document. Merging them streams two more,
-// and the first of those has two groups. So does the batch, which has to be spilled.
-fn with_bulky_index(scene: fn()) {
-  with_index("--segment-size {5 * bulky_id(0).size}", () => {
-    for first in 0..2 {
-      puts = List.filled_by(4, i => put_line(bulky_id(2 * i + first), "first form {i}"))
-      expect output("i apply", puts.join("") + put_line("gone{first}", "old form")) == ""
-    }
-
-    expect output("i remove gone0 gone1") == ""
-    edits = List.filled_by(8, i => put_line(bulky_id(8 - i), "second form {i}"))
-    write_file("batch", edits.join(""))
-    write_file("edit", "a new form")
-    scene()
-  })
-}
-
-const streamed_changes: List<Text> = ["i merge", "i apply batch"]
-
-test "the bulky index is streamed into two segments" with scenarios {
-  with_bulky_index(() => {
-    expect output(streamed_changes[each(0..2)]) == ""
-    expect output("i status")
-      .ends_with("segment 3: 5 live, 0 masked\nsegment 4: 3 live, 0 masked\n")
-  })
-}
-
-test "whatever fails, a streamed change is made whole or not at all" with scenarios {
-  set_time_limit(300s)
-  command = streamed_changes[each(0..2)]
-  with_bulky_index(() => check_all_or_nothing(command, reads: ["i search form", "i status"]))
-}
-
-test "a streamed change and another command act as if one ran after the other" with scenarios {
-  set_time_limit(300s)
-  (first, second) = each(
-    ("i merge", "i put new edit"),
-    ("i merge", "i search form"),
-    ("i search form", "i merge"),
-    ("i apply batch", "i search form"),
-  )
-
-  with_bulky_index(() => check_concurrent(first, second, reads: ["i search form"]))
-}
-
-test "among several editors and a merge, a reader sees exactly one form" with scenarios {
-  with_index(scene: () => {
-    store("a", "form 0")
-    simulate(only: [], () => tasks.map_index(5, i => match i {
-      0 | 1 => store("a", "form {i + 1}")
-      2 => expect output("i merge") == ""
-      else => for _ in 0..3 { expect output("i search form").lines().size == 1 }
-    }))
-
-    expect output("i search form") is "a\t1\tform 1\n" | "a\t1\tform 2\n"
   })
 }
 
@@ -354,10 +218,6 @@ test "damage never makes a read wrong, and no change builds on it" with scenario
 
     expect refused_changes > 0
   })
-}
-
-fn copy_file(from: Str, to: Str) {
-  write_file(to, read_file_bytes(from) else panic("the file is missing"))
 }
 
 // Expects every command that reads a's segment to refuse it.
@@ -530,10 +390,6 @@ fn with_repositories(segment_size: Int, scene: fn()) {
   })
 }
 
-fn found_ids(arguments: Str) -> Text { output("i search --ids {arguments}").lines().join(" ") }
-
-const nothing_found = CommandResult { exit_code: 1 }
-
 test "a search takes in just the ids under its prefixes, each once" with scenarios {
   with_repositories(each(1, 1 << 20), () => {
     expect found_ids("--in api ''") == "api/pr/1/c1 api/pr/1/p1 api2/pr/1/c1"
@@ -691,6 +547,7 @@ fn next_page(arguments: Str, edit after: Text?) -> Text? {
 }
 
 type Number = Int where 0 <= it < 12
+
 type Change = put(Number, has_query: Bool) | remove(Number) | merge
 
 test "whatever changes between pages of lines, each document comes once and whole" (
@@ -962,18 +819,6 @@ test "an index is the same by any path, and a change to one that isn't there fai
   })
 }
 
-fn names_in(folder: Str) -> List<Text> {
-  main_host().run_function(() => io.list_names("./{folder}"))
-}
-
-fn copy_folder(from: Str, to: Str) {
-  for name in names_in(from) { copy_file("{from}/{name}", "{to}/{name}") }
-}
-
-fn rename(from: Str, to: Str) {
-  main_host().run_function(() => io.rename(system.any_path(from), system.any_path(to)))
-}
-
 fn no_longer_at(index: Str) -> CommandResult {
   failure("the index is no longer at {index}: it was moved, replaced or deleted during this change")
 }
@@ -1008,30 +853,7 @@ test "a change doesn't undo those that were made to an index that has taken its 
   })
 }
 
-// Unlike `read_file_bytes`, this follows a link to the folder.
-fn files_in(folder: Str) -> List<(Text, List<u8>)> {
-  path = system.any_path(folder)
-  names_in(folder)
-    .map(name => (copy name, main_host().run_function(() => io.read("{path}/{name}"))))
-}
-
 fn state_of(index: Str) -> Text { output("{index} search form") + output("{index} status") }
-
-// The indexes `ours` and `theirs` use the same numbers. The batch has to be spilled.
-fn with_two_indexes(scene: fn()) {
-  with_index(scene: () => {
-    for index in ["ours", "theirs"] {
-      expect output("{index} init --segment-size 100") == ""
-      for id in ["a", "b"] {
-        expect output("{index} put {id}", "form {id} of {index}") == ""
-      }
-    }
-
-    write_file("edit", "the second form")
-    write_file("batch", put_line("a", "a long form ".repeat(9)) + put_line("z", "form"))
-    scene()
-  })
-}
 
 // What becomes of the index at a place when another takes its place.
 type Replacement = moved_away | link_switched | deleted
@@ -1045,12 +867,6 @@ fn set_up(place: Str, how: Replacement) {
   for (target, link) in [("{place}.old", "{place}"), ("{place}.new", "{place}.link")] {
     make_link(target, link)
   }
-}
-
-fn make_link(target: Str, at: Str) {
-  main_host().run_function(() => {
-    file_details.make_symlink(system.any_path(target), system.any_path(at))
-  })
 }
 
 fn replace_index(place: Str, how: Replacement) {
@@ -1211,14 +1027,6 @@ test "an index can be searched by someone who may not list its folder" with scen
     set_mode("ours", 0o111)
     expect output("ours search 'm b'") == "b\t1\tform b of ours\n"
   })
-}
-
-fn mode_of(path: Str) -> Int? {
-  main_host().run_function(() => file_details.metadata(system.any_path(path), false)?.mode)
-}
-
-fn set_mode(path: Str, mode: Int) {
-  main_host().run_function(() => file_details.chmod(system.any_path(path), mode))
 }
 
 test "a merge keeps private text private" with scenarios {
