@@ -6,14 +6,10 @@ import server/scenarios {
   CommandResult, HostProcess, main_host, read_file_bytes, run_command, start_command, write_file,
 }
 import ./end_to_end/disk {
-  copy_file, copy_folder, files_in, make_link, mode_of, names_in, rename, set_mode,
-  with_two_indexes,
+  copy_folder, files_in, make_link, mode_of, names_in, rename, set_mode, with_two_indexes,
 }
 import ./fixtures { AtMost }
 import ./model
-import ./piles { Pile }
-import ./sealed_file { Identity }
-import ./sealing
 
 // Runs a test's commands on a machine that has an empty index in the folder `i`.
 pub fn with_index(options: Str = "", scene: fn()) {
@@ -32,7 +28,7 @@ pub fn output(arguments: Str, input: Str = "") -> Text {
 
 pub fn store(id: Str, text: Str) { expect output("i put {id}", text) == "" }
 
-fn found_ids(arguments: Str) -> Text { output("i search --ids {arguments}").lines().join(" ") }
+pub fn found_ids(arguments: Str) -> Text { output("i search --ids {arguments}").lines().join(" ") }
 
 pub fn put_line(id: Str, text: Str) -> Text {
   "\{\"op\":\"put\",\"id\":{json.quote(id)},\"text\":{json.quote(text)}}\n"
@@ -42,7 +38,7 @@ pub fn remove_line(id: Str) -> Text { "\{\"op\":\"remove\",\"id\":{json.quote(id
 
 const nothing_found = CommandResult { exit_code: 1 }
 
-fn failure(message: Str) -> CommandResult {
+pub fn failure(message: Str) -> CommandResult {
   CommandResult { exit_code: 2, stderr: "revgrep: {message}\n" }
 }
 
@@ -162,192 +158,6 @@ test "a comment that was cut inside an emoji is kept, and an id may have a whole
   with_index(scene: () => {
     expect output("i apply", `{"op":"put","id":"c\ud83d\ude00\ufffd","text":"cut \ud83d"}`) == ""
     expect output("i search cut") == "c\u{1f600}\u{fffd}\t1\tcut \u{fffd}\n"
-  })
-}
-
-test "a damaged segment gives an error or the right answer" with scenarios {
-  with_index(scene: () => {
-    store("a", List.filled_by(2000, i => "line {i}\n").join(""))
-    right = run_command("i search 'e 777'")
-    expect right == CommandResult { stdout: "a\t778\tline 777\n" }
-
-    saved = read_file_bytes("i/1.segment") else panic("the segment is missing")
-    var errors = 0
-    for at in 0..saved.size by 1999 {
-      var damaged = copy saved
-      damaged[at] ^= 0x10
-      write_file("i/1.segment", damaged)
-      ran = run_command("i search 'e 777'")
-      expect ran == right or ran == failure("i/1.segment is damaged")
-      errors += Int(ran != right)
-    }
-
-    expect errors > 0
-  })
-}
-
-test "damage never makes a read wrong, and no change builds on it" with scenarios {
-  set_time_limit(120s)
-  change = each("i put b edit", "i remove b", "i merge")
-  reads: List<Text> = ["i search form", "i search m", "i search ''", "i get a", "i get b"]
-  with_index("--segment-size 1000", () => {
-    expect output("i apply", ["a", "b", "c"].map(id => put_line(id, "form {id}")).join("")) == ""
-    expect output("i remove c") == ""
-    write_file("edit", "new form")
-    saved = read_file_bytes("i/1.segment") else panic("the segment is missing")
-    copy_file("i/manifest", "manifest")
-    before = reads.map(command => run_command(command))
-    expect output(change) == ""
-    after = reads.map(command => run_command(command))
-
-    refusal = failure("i/1.segment is damaged")
-    var refused_changes = 0
-    for at in 0..saved.size by 3 {
-      var damaged = copy saved
-      damaged[at] ^= 1
-      write_file("i/1.segment", damaged)
-      copy_file("manifest", "i/manifest")
-      changed = run_command(change)
-      expect changed == CommandResult {} or changed == refusal
-      refused_changes += Int(changed == refusal)
-      for i, command in reads {
-        ran = run_command(command)
-        expect ran == refusal or ran == if changed == refusal { before[i] } else { after[i] }
-      }
-    }
-
-    expect refused_changes > 0
-  })
-}
-
-// Expects every command that reads a's segment to refuse it.
-fn expect_refused(name: Str) {
-  for command in ["search form", "get a", "get b", "explain form", "status", "remove a"] {
-    expect run_command("i {command}") == failure("i/{name} is damaged")
-  }
-}
-
-test "a segment from another index is damage, even if the index is a copy" with scenarios {
-  with_index(scene: () => {
-    expect output("j init") == ""
-    if each(true, false) { copy_file("i/manifest", "j/manifest") }
-    store("a", "our form".repeat(250))
-    expect output("j put b", "its form".repeat(250)) == ""
-    copy_file("j/1.segment", "i/1.segment")
-    expect_refused("1.segment")
-  })
-}
-
-test "a segment whose end is from another index gives an error or the right answer" with scenarios {
-  with_index(scene: () => {
-    expect output("j init") == ""
-    store("a", "our form".repeat(100))
-    expect output("j put a", "fur room".repeat(100)) == ""
-    [some(ours), some(theirs)] = [read_file_bytes("i/1.segment"), read_file_bytes("j/1.segment")]
-      else panic("a segment is missing")
-    expect ours.size == theirs.size
-
-    right = run_command("i search our")
-    for at in 0..ours.size by 13 {
-      write_file("i/1.segment", ours[..at] + theirs[at..])
-      ran = run_command("i search our")
-      expect ran == right or ran == failure("i/1.segment is damaged")
-    }
-  })
-}
-
-test "a change removes no segment on the word of a manifest that doesn't fit the folder"
-    with scenarios {
-  change = each("i put c edit", "i remove a", "i apply", "i merge")
-  (wrong, refusal) = each(
-    ("before_merge", `"i/2.segment": no such file or folder`),
-    ("j/manifest", "i/1.segment is damaged"),
-  )
-
-  with_index("--segment-size 1000", () => {
-    write_file("edit", "new form")
-    expect output("j init --segment-size 1000") == "" and output("j put z edit") == ""
-    store("full", "x".repeat(1000))
-    store("a", "form a")
-    copy_file("i/manifest", "before_merge")
-    store("b", "form b")
-    expect output("i merge") == ""
-    copy_file("i/manifest", "right")
-
-    copy_file(wrong, "i/manifest")
-    changed = run_command(change)
-    copy_file("right", "i/manifest")
-    expect output("i search form") == "a\t1\tform a\nb\t1\tform b\n"
-    expect changed == failure(refusal)
-  })
-}
-
-// The first release wrote these files. It imported "comment N\non line 7N" as cNNN for N below 200,
-// with every fiftieth one empty, and then edited c007 and removed c077.
-const first_release = embed "samples/first_release/"
-
-test "an index that the first release wrote can be read, changed and merged" with scenarios {
-  with_index(scene: () => {
-    for (name, contents) in first_release { write_file("i/{name}", contents) }
-    expect output("i status") == "segment 1: 198 live, 2 masked\nsegment 2: 1 live, 0 masked\n"
-    expect output("i search 'ne 49'") == "c070\t2\ton line 490\nc071\t2\ton line 497\n"
-    expect output("i search ed") == "c007\t1\tan edited comment\n"
-    expect output("i get c050") == "" and run_command("i get c077").exit_code == 1
-
-    store("c070", "now on line 49")
-    expect output("i remove c007") == ""
-    all_lines = output("i search ''")
-    for _ in 0..2 {
-      expect output("i search 'ne 49'") == "c070\t1\tnow on line 49\nc071\t2\ton line 497\n"
-      expect output("i search -l ''").lines().size == 198
-      expect output("i search ''") == all_lines
-      expect output("i merge") == ""
-    }
-
-    expect output("i status") == "segment 4: 198 live, 0 masked\n"
-  })
-}
-
-// The second release wrote these, with no stamps. It imported the same comments, made the same edit
-// and removal, and then put "filler " 100 times as long.
-const second_release = embed "samples/second_release/"
-
-test "an index that the second release wrote can be read and changed" with scenarios {
-  with_index(scene: () => {
-    for (name, contents) in second_release { write_file("i/{name}", contents) }
-    expect output("i search 'ne 49'") == "c070\t2\ton line 490\nc071\t2\ton line 497\n"
-    expect output("i search ed") == "c007\t1\tan edited comment\n"
-    expect output("i get long") == "filler ".repeat(100)
-      and run_command("i get c077").exit_code == 1
-
-    store("c070", "now on line 49")
-    for _ in 0..2 {
-      expect output("i search 'ne 49'") == "c070\t1\tnow on line 49\nc071\t2\ton line 497\n"
-      expect output("i search -l ''").lines().size == 200
-      expect output("i merge") == ""
-    }
-  })
-}
-
-test "an earlier release's segment can't stand in for a stamped one" with scenarios {
-  (_, contents) = each(first_release[0], second_release[0])
-  with_index(scene: () => {
-    store("a", "our form".repeat(250))
-    write_file("i/1.segment", contents)
-    expect_refused("1.segment")
-  })
-}
-
-test "an earlier release's index refuses an unstamped segment of other documents" with scenarios {
-  var theirs = Pile {}
-  for i in 0..each(1, 200) { theirs.add("c{i.zero_pad(3)}", "their form") }
-
-  with_index(scene: () => {
-    for (name, contents) in each(first_release, second_release) { write_file("i/{name}", contents) }
-
-    write_file("i/1.segment", sealing.in_memory(Identity { number: 1 }, theirs, theirs.items))
-    expect_refused("1.segment")
-    expect run_command("i merge") == failure("i/1.segment is damaged")
   })
 }
 
@@ -664,19 +474,6 @@ test "a long query matches in any case, in a document that's too large to make l
     store(id, "{line}\nshort\n".repeat(50))
     expect output("i search -i {query}")
       == List.filled_by(50, i => "{id}\t{2 * i + 1}\t{line}\n").join("")
-  })
-}
-
-test "an earlier release's index takes every option" with scenarios {
-  with_index(scene: () => {
-    for (name, contents) in each(first_release, second_release) { write_file("i/{name}", contents) }
-    expect output("i search -i --in c07 --in c00 --after c006 --limit 2 'NE 49'")
-      == "c070\t2\ton line 490\nc071\t2\ton line 497\n"
-    expect found_ids("-i --in c00 --in c07 --after c005 --limit 5 C") == "c006 c007 c008 c009 c070"
-    expect found_ids("--in c07 --after c075 ''") == "c076 c078 c079"
-    expect output("i explain --in c05 --in c07 ''").starts_with("segment 1: scan; 19 documents to")
-    expect output("i explain -i --in c07 COM")
-      .starts_with("segment 1: \"COM\" at 0 (196); 9 documents to check\n")
   })
 }
 
