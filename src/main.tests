@@ -3,11 +3,12 @@ import file_details
 import json
 import sim
 import server/scenarios {
-  CommandResult, HostProcess, main_host, read_file_bytes, run_command, start_command, write_file,
+  CommandResult, HostProcess, main_host, run_command, start_command, write_file,
 }
 import ./end_to_end/disk {
   copy_folder, files_in, make_link, mode_of, names_in, rename, set_mode, with_two_indexes,
 }
+import ./end_to_end/paging { Number, after_option, next_page }
 import ./fixtures { AtMost }
 import ./model
 
@@ -36,7 +37,7 @@ pub fn put_line(id: Str, text: Str) -> Text {
 
 pub fn remove_line(id: Str) -> Text { "\{\"op\":\"remove\",\"id\":{json.quote(id)}}\n" }
 
-const nothing_found = CommandResult { exit_code: 1 }
+pub const nothing_found = CommandResult { exit_code: 1 }
 
 pub fn failure(message: Str) -> CommandResult {
   CommandResult { exit_code: 2, stderr: "revgrep: {message}\n" }
@@ -67,49 +68,6 @@ test "mistakes are reported" with scenarios {
 
     write_file("i/manifest", "something else")
     expect run_command("i get a") == failure("i/manifest is damaged")
-  })
-}
-
-test "a search shows the matching lines of live documents, in the order of their ids"
-    with scenarios {
-  with_index(scene: () => {
-    store("p1", "@@ -1 +1 @@\n-x = parse_hdr(b)?;\n+x = parse_header(b)?;\n")
-    store("c1", "Why not\nparse_head?")
-    expect output("i search rse_hea") == "c1\t2\tparse_head?\np1\t3\t+x = parse_header(b)?;\n"
-    expect output("i search ')?;' --ids") == "p1\n"
-    expect output("i search '-x ='") == "p1\t2\t-x = parse_hdr(b)?;\n"
-    expect output("i search -l ''") == "c1\np1\n"
-    expect run_command("i search -- --ids") == CommandResult { exit_code: 1 }
-
-    store("c1", "Thanks, parse_header is clearer")
-    expect output("i remove p1") == ""
-    expect output("i search rse_hea") == "c1\t1\tThanks, parse_header is clearer\n"
-    expect run_command("i search Why") == CommandResult { exit_code: 1 }
-  })
-}
-
-test "a comment can't send commands to a terminal, but a pipe gets its bytes" with scenarios {
-  with_index(scene: () => {
-    store("c1", "\tx\u{1b}[2J\r\n")
-    expect output("i search x") == "c1\t1\t\tx\u{1b}[2J\r\n"
-    expect run_command("i search x", has_terminal: true).stdout == "c1\t1\t\tx\u{fffd}[2J\n"
-  })
-}
-
-test "explain and status describe each segment" with scenarios {
-  with_index(scene: () => {
-    store("a", "abcd abc")
-    store("b", "abcd bcd")
-    expect output("i explain abcd").lines() == [
-      `segment 1: "bcd" at 1 (1), "abc" at 0 (2); 1 document to check`,
-      `segment 2: "abc" at 0 (1), "bcd" at 1 (2); 1 document to check`,
-    ]
-
-    expect output("i remove a") == ""
-    expect output("i status") == "segment 1: 0 live, 1 masked\nsegment 2: 1 live, 0 masked\n"
-    expect output("i explain ''")
-      == "segment 1: scan; 0 documents to check\nsegment 2: scan; 1 document to check\n"
-    expect output("i explain '\"é'").starts_with(`segment 1: "\"\xc3\xa9" at 0 (0);`)
   })
 }
 
@@ -158,322 +116,6 @@ test "a comment that was cut inside an emoji is kept, and an id may have a whole
   with_index(scene: () => {
     expect output("i apply", `{"op":"put","id":"c\ud83d\ude00\ufffd","text":"cut \ud83d"}`) == ""
     expect output("i search cut") == "c\u{1f600}\u{fffd}\t1\tcut \u{fffd}\n"
-  })
-}
-
-test "long ids, long lines, high numbers and large documents are all printed whole" with scenarios {
-  id = "i".repeat(each(1, 32, 33, 5000))
-  texts = List.filled_by(1100, i => "{".".repeat(if i % 100 == 0 { 120 + i / 100 } else { 2 })} x")
-  with_index(scene: () => {
-    store(id, texts.join("\n"))
-    expected = List.filled_by(texts.size, i => "{id}\t{i + 1}\t{texts[i]}\n").join("")
-    expect output("i search x") == expected and output("i search ''") == expected
-  })
-}
-
-test "a job's lines stay whole and in order once it has no room for them" with scenarios {
-  query = each("a", "''")
-  ids = List.filled_by(5, i => "{i}" + ".".repeat(if i == 3 { 0 } else { 4000 }))
-  with_index(scene: () => {
-    expect output("i apply", ids.map(id => put_line(id, "a\n".repeat(1500))).join("")) == ""
-    expected = ids.flat_map(id => List.filled_by(1500, i => "{id}\t{i + 1}\ta\n"))
-    expect output("i search {query}") == expected.join("")
-  })
-}
-
-// Three repositories. One comment has been edited.
-fn with_repositories(segment_size: Int, scene: fn()) {
-  with_index("--segment-size {segment_size}", () => {
-    puts = [
-      put_line("web/pr/2/c1", "TODO old form"),
-      put_line("api/pr/1/c1", "TODO: retry\nfine\ntodo later\n"),
-      put_line("api/pr/1/p1", "-parse_hdr(b)\n+parseHeader(b) // ToDo\n"),
-      put_line("api2/pr/1/c1", "Todo in api2"),
-      put_line("web/pr/10/c1", "todo: É \{x}\nnot: é [x]\n"),
-      put_line("web/pr/2/c2", "toDO twice, TODO\n"),
-      put_line("web/pr/2/c3", "last todo"),
-      put_line("web/pr/2/c1", "Fine: é \{x}"),
-    ]
-
-    expect output("i apply", puts.join("")) == ""
-    scene()
-  })
-}
-
-test "a search takes in just the ids under its prefixes, each once" with scenarios {
-  with_repositories(each(1, 1 << 20), () => {
-    expect found_ids("--in api ''") == "api/pr/1/c1 api/pr/1/p1 api2/pr/1/c1"
-    expect found_ids("--in api/ ''") == "api/pr/1/c1 api/pr/1/p1"
-    expect output("i search --in web/pr/2/c3 --in api/pr/1/c --in api/ --in api/ todo")
-      == "api/pr/1/c1\t3\ttodo later\nweb/pr/2/c3\t1\tlast todo\n"
-    expect run_command("i search --in WEB/ --in pr/ --in web/pr/2/c33 ''") == nothing_found
-  })
-}
-
-test "a search goes on after any id, even one that isn't there or under a prefix" with scenarios {
-  with_repositories(each(1, 1 << 20), () => {
-    expect found_ids("--after web/pr/10/c1 todo") == "web/pr/2/c3"
-    expect found_ids("--after api/pr/1/d --in api ''") == "api/pr/1/p1 api2/pr/1/c1"
-    expect found_ids("--after b --in api --in web/pr/1 ''") == "web/pr/10/c1"
-    expect run_command("i search --in web/ --after web/pr/2/c2 TODO") == nothing_found
-  })
-}
-
-test "a prefix or an id to go on from may begin with a dash" with scenarios {
-  with_index(scene: () => {
-    for id in ["--ids", "-l", "a"] { store("-- {id}", "text") }
-    expect output("i search --after --ids --in -l text") == "-l\t1\ttext\n"
-  })
-}
-
-test "a prefix or an id to go on from has to be a valid id" with scenarios {
-  with_repositories(each(1, 1 << 20), () => {
-    for wrong in ["--in ''", "--in=", "--in 'a\tb'", "--after ''", "--after 'a\u{2028}'", "--in"] {
-      ran = run_command("i search todo --in api/ {wrong}")
-      expect (ran.exit_code, ran.stdout) == (2, "")
-    }
-  })
-}
-
-test "explain counts the documents under its prefixes, and all of each piece" with scenarios {
-  with_index(scene: () => {
-    expect output("i apply", ["a/1", "a/2", "a/3", "b/1"].map(id => put_line(id, "abc")).join(""))
-      == ""
-    expect output("i remove a/2") == ""
-    expect output("i explain --in a/ abc") == "segment 1: \"abc\" at 0 (4); 2 documents to check\n"
-    expect output("i explain --in c abc") == "segment 1: \"abc\" at 0 (4); 0 documents to check\n"
-    expect output("i explain --in a/2 --in b ''") == "segment 1: scan; 1 document to check\n"
-    expect run_command("i explain --in '' abc").exit_code == 2
-  })
-}
-
-test "a page has its first documents, each with all of its lines" with scenarios {
-  with_repositories(each(1, 1 << 20), () => {
-    expect output("i search --limit 1 e")
-      == "api/pr/1/c1\t1\tTODO: retry\napi/pr/1/c1\t2\tfine\n" + "api/pr/1/c1\t3\ttodo later\n"
-    expect found_ids("--limit 2 --after api/pr/1/c1 o") == "api/pr/1/p1 api2/pr/1/c1"
-    expect found_ids("--limit {"9".repeat(30)} todo") == found_ids("todo")
-    expect run_command("i search --in web/ --after web/pr/2/c2 --limit 20 TODO") == nothing_found
-  })
-}
-
-test "a limit has to be a whole number of at least 1" with scenarios {
-  with_repositories(each(1, 1 << 20), () => {
-    for wrong in ["0", "00", "-1", "1.5", "1e3", "' 1'", "''", "two", "-{"9".repeat(30)}"] {
-      ran = run_command("i search --limit {wrong} todo")
-      expect (ran.exit_code, ran.stdout) == (2, "")
-    }
-  })
-}
-
-test "an empty document is only on a page of ids" with scenarios {
-  with_index(scene: () => {
-    for (id, text) in [("a", ""), ("b", "\n"), ("c", "")] { store(id, text) }
-    expect output("i search --limit 1 ''") == "b\t1\t\n"
-    expect run_command("i search --limit 1 ''", has_terminal: true).stdout == "b\t1\t\n"
-    expect run_command("i search --limit 1 --after b ''") == nothing_found
-    expect output("i search --after b ''") == "" and found_ids("--limit 2 ''") == "a b"
-  })
-}
-
-test "a page is filled by its lines, with any other options" with scenarios {
-  with_index("--segment-size {each(1, 1 << 20)}", () => {
-    puts = [
-      put_line("web/pr/1/c1", "TODO old form\nTODO too\n"),
-      put_line("api/pr/1/c1", "TODO: retry\nfine\nTODO: log it\n"),
-      put_line("api/pr/1/c2", "todo later\nsee the TODO"),
-      put_line("api/pr/2/p1", "+// TODO one\n+// TODO two, TODO three\n"),
-      put_line("web/pr/1/c0", ""),
-      put_line("web/pr/2/c1", "last TODO"),
-      put_line("web/pr/1/c1", "One TODO is left"),
-    ]
-
-    expect output("i apply", puts.join("")) == ""
-    first = "api/pr/1/c1\t1\tTODO: retry\napi/pr/1/c1\t3\tTODO: log it\n"
-    expect output("i search --max-lines 3 TODO") == first + "api/pr/1/c2\t2\tsee the TODO\n"
-    expect output("i search --max-lines 3 --limit 20 --after api/pr/1/c2 TODO")
-      == "api/pr/2/p1\t1\t+// TODO one\napi/pr/2/p1\t2\t+// TODO two, TODO three\n"
-        + "web/pr/1/c1\t1\tOne TODO is left\n"
-    expect output("i search -i --in api/ --limit 2 --max-lines 50 todo")
-      == first + "api/pr/1/c2\t1\ttodo later\napi/pr/1/c2\t2\tsee the TODO\n"
-    expect output("i search --ids --max-lines 1 --max-lines 4 ''")
-      == "api/pr/1/c1\napi/pr/1/c2\napi/pr/2/p1\nweb/pr/1/c0\n"
-    expect run_command("i search --in web/pr/1/c0 --max-lines 5 ''") == nothing_found
-    expect output("i search --max-lines {"9".repeat(30)} TODO") == output("i search TODO")
-  })
-}
-
-test "a page of lines cuts no document, and leaps over none" with scenarios {
-  (query, has_terminal) = (each("x", "''", "'x\n'"), each(false, true))
-
-  // With the long ids, the lines of b and d are made only as they're printed.
-  tail = ".".repeat(each(0, 5000))
-  with_index("--segment-size {each(1, 1 << 20)}", () => {
-    var shown = Map<Text, Text>()
-    for (id, line_count, width) in [("a", 2, 1), ("b", 3, 2000), ("c", 1, 1), ("d", 2, 2000)] {
-      line = "x".repeat(width)
-      store("{id}{tail}", "{line}\n".repeat(line_count))
-      shown[id] = List.filled_by(line_count, i => "{id}{tail}\t{i + 1}\t{line}\n").join("")
-    }
-
-    for (options, ids) in [
-      ("1", "a"),
-      ("2", "a"),
-      ("4", "a"),
-      ("5", "a b"),
-      ("7", "a b c"),
-      ("8", "a b c d"),
-      ("2 --after a{tail}", "b"),
-      ("4 --after a{tail}", "b c"),
-    ] {
-      expect run_command("i search --max-lines {options} {query}", has_terminal: has_terminal)
-        == CommandResult { stdout: ids.words().map(id => copy shown[id]).join("") }
-    }
-  })
-}
-
-test "only search takes a number of lines, which is a whole number of at least 1" with scenarios {
-  with_repositories(1 << 20, () => {
-    for wrong in ["0", "00", "-1", "+1", "1.5", "1e3", "' 1'", "''", "two", ""] {
-      ran = run_command("i search todo --max-lines {wrong}")
-      expect (ran.exit_code, ran.stdout) == (2, "") and ran.stderr.contains("--max-lines")
-    }
-
-    expect run_command("i explain --max-lines 1 todo").exit_code == 2
-    expect output("i search --help").contains("--max-lines N")
-  })
-}
-
-fn after_option(after: Text?) -> Text { after.map(id => " --after {id}") else "" }
-
-// Returns the next page, and moves `after` on to its last id. Returns none after the last page.
-fn next_page(arguments: Str, edit after: Text?) -> Text? {
-  ran = run_command("i search {arguments}{after_option(after)}")
-  if ran == nothing_found { return none }
-  expect (ran.exit_code, ran.stderr) == (0, "")
-  last_line = ran.stdout.lines().last() else panic("the page has no id to go on from")
-  after = copy last_line.cut('\t').0
-  ran.stdout
-}
-
-type Number = Int where 0 <= it < 12
-
-type Change = put(Number, has_query: Bool) | remove(Number) | merge
-
-test "whatever changes between pages of lines, each document comes once and whole" (
-  between_pages: AtMost<6, AtMost<6, (Number, Number)>>,
-  max_lines: Number,
-) with scenarios {
-  with_index("--segment-size 100", () => {
-    var line_counts = Map.of(List.filled_by(12, n => n), n => ("c{n}", n % 4 + 1))
-    puts = line_counts.map((id, count) => put_line(id, "form\n".repeat(count)))
-    expect output("i apply", puts.join("")) == ""
-    var untouched = Set.of(line_counts.keys()), shown = Set<Text>()
-    var after: Text? = none, page_count = 0
-    while next_page("--max-lines {max_lines + 1} form", edit after) is some(page) {
-      ids = page.lines().map(line => copy line.cut('\t').0)
-      for id in Set.of(ids) {
-        expect not shown.has(id) and ids.count(other => other == id) == line_counts[id]
-        shown.add(id)
-      }
-
-      for (n, count) in between_pages.get(page_count) else [] {
-        store("c{n}", "form\n".repeat(count))
-        line_counts["c{n}"] = count
-        _ = untouched.swap_remove("c{n}")
-      }
-
-      if page_count == 2 { expect output("i merge") == "" }
-      page_count += 1
-    }
-
-    expect shown.has_all(untouched)
-  })
-}
-
-test "whatever changes between pages, none repeats a document or skips an untouched one" (
-  between_pages: AtMost<6, AtMost<6, Change>>,
-  limit: Number,
-) with scenarios {
-  with_index("--segment-size 100", () => {
-    all_ids = List.filled_by(12, n => "c{n}")
-    expect output("i apply", all_ids.map(id => put_line(id, "one form")).join("")) == ""
-    var untouched = Set.of(all_ids), shown = List<Text>(), after: Text? = none, page_count = 0
-    while next_page("--limit {limit % 3 + 1} form", edit after) is some(page) {
-      shown.append(page.lines().map(line => copy line.cut('\t').0))
-      for change in between_pages.get(page_count) else [] {
-        match change {
-          :put(n, has_query) => store("c{n}", if has_query { "new form" } else { "other" })
-          :remove(n) => expect output("i remove c{n}") == ""
-          :merge => expect output("i merge") == ""
-        }
-
-        if change is :put(n, _) | :remove(n) { _ = untouched.swap_remove("c{n}") }
-      }
-
-      page_count += 1
-    }
-
-    expect Set.of(shown).size == shown.size and Set.of(shown).has_all(untouched)
-  })
-}
-
-test "a page reads no further than it needs to, nor anything long before it" with scenarios {
-  with_index(scene: () => {
-    puts = List.filled_by(40, i => put_line(i.zero_pad(2), "form\n" + ".".repeat(200_000)))
-    expect output("i apply", puts.join("")) == ""
-    var damaged = read_file_bytes("i/1.segment") else panic("the segment is missing")
-    for ordinal in [1, 38] { damaged[ordinal * 200_000 + 100_000] ^= 1 }
-    write_file("i/1.segment", damaged)
-
-    expect run_command("i search --after 10 form").exit_code == 2
-    expect run_command("i search --limit 12 form").exit_code == 2
-    expect output("i search --after 10 --limit 2 form") == "11\t1\tform\n12\t1\tform\n"
-    expect output("i search --after 10 --max-lines 2 form") == "11\t1\tform\n12\t1\tform\n"
-
-    // Here each document has two lines, so the page ends with room to spare.
-    expect output("i search --after 10 --max-lines 3 'm\n.'")
-      == "11\t1\tform\n11\t2\t{".".repeat(200_000)}\n"
-  })
-}
-
-test "explain in any case shows a piece as it was typed, with all of its spellings' counts"
-    with scenarios {
-  with_repositories(1 << 20, () => {
-    expect output("i explain -i --in api/ Tod")
-      == "segment 1: \"Tod\" at 0 (8); 2 documents to check\n"
-  })
-}
-
-test "only the letters A to Z match in any case, and lines are printed as they were stored"
-    with scenarios {
-  with_repositories(each(1, 1 << 20), () => {
-    expect output("i search --ignore-case 'é \{X}'") == "web/pr/2/c1\t1\tFine: é \{x}\n"
-    expect output("i search -i --in web/pr/2/ --in api/ --in api/pr/1/c --in WEB/ --limit 3 todo")
-        .lines()
-      == [
-        "api/pr/1/c1\t1\tTODO: retry",
-        "api/pr/1/c1\t3\ttodo later",
-        "api/pr/1/p1\t2\t+parseHeader(b) // ToDo",
-        "web/pr/2/c2\t1\ttoDO twice, TODO",
-      ]
-
-    expect found_ids("-i --after api/pr/1/d --limit 3 dO")
-      == "api/pr/1/p1 api2/pr/1/c1 web/pr/10/c1"
-    expect run_command("i search -i --in api2 W", has_terminal: true) == nothing_found
-    expect run_command("i search -i --in api2 t", has_terminal: true).stdout
-      == "api2/pr/1/c1\t1\tTodo in api2\n"
-  })
-}
-
-test "a long query matches in any case, in a document that's too large to make lines for at once"
-    with scenarios {
-  (id, line) = ("i".repeat(5000), "Long".repeat(20))
-  query = each("lONG", "lONG".repeat(20)[..])
-  with_index(scene: () => {
-    store(id, "{line}\nshort\n".repeat(50))
-    expect output("i search -i {query}")
-      == List.filled_by(50, i => "{id}\t{2 * i + 1}\t{line}\n").join("")
   })
 }
 
