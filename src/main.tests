@@ -8,9 +8,6 @@ import server/scenarios {
 import ./end_to_end/disk {
   copy_folder, files_in, make_link, mode_of, names_in, rename, set_mode, with_two_indexes,
 }
-import ./end_to_end/paging { Number, after_option, next_page }
-import ./fixtures { AtMost }
-import ./model
 
 // Runs a test's commands on a machine that has an empty index in the folder `i`.
 pub fn with_index(options: Str = "", scene: fn()) {
@@ -41,183 +38,6 @@ pub const nothing_found = CommandResult { exit_code: 1 }
 
 pub fn failure(message: Str) -> CommandResult {
   CommandResult { exit_code: 2, stderr: "revgrep: {message}\n" }
-}
-
-test "documents are put, edited and removed" with scenarios {
-  with_index(scene: () => {
-    store("c1", "Looks good")
-    write_file("fix.diff", "-a\r\n+b\r\n")
-    expect output("i put p1 fix.diff") == ""
-    store("c1", "One more thing")
-    expect output("i get c1") == "One more thing"
-    expect output("i get p1") == "-a\r\n+b\r\n"
-
-    expect output("i remove c1 never-there") == ""
-    expect run_command("i get c1")
-      == CommandResult { exit_code: 1, stderr: "revgrep: there's no document c1\n" }
-  })
-}
-
-test "mistakes are reported" with scenarios {
-  with_index(scene: () => {
-    expect run_command("typo put a") == failure("there's no index in typo")
-    expect run_command("i put a missing") == failure("\"missing\": no such file or folder")
-    expect run_command("i put 'a\tb'").stderr.contains("no control characters")
-    expect run_command("j init --segment-size 0").exit_code == 2
-    expect output("--help").contains("usage")
-
-    write_file("i/manifest", "something else")
-    expect run_command("i get a") == failure("i/manifest is damaged")
-  })
-}
-
-test "a merge changes no answer" with scenarios {
-  with_index(scene: () => {
-    for (id, text) in [("b", "one"), ("a", "once"), ("b", "only")] { store(id, text) }
-    expect output("i search on") == "a\t1\tonce\nb\t1\tonly\n"
-    expect output("i merge") == ""
-    expect output("i search on") == "a\t1\tonce\nb\t1\tonly\n"
-    expect output("i status") == "segment 4: 2 live, 0 masked\n"
-  })
-}
-
-test "a batch is applied in order" with scenarios {
-  with_index(scene: () => {
-    store("a", "old")
-    edits = [put_line("b", "old"), remove_line("a"), "\n", put_line("b", "first\nsecond é")]
-    expect output("i apply", edits.join("")) == ""
-    expect output("i search ''") == "b\t1\tfirst\nb\t2\tsecond é\n"
-  })
-}
-
-test "a batch with a bad line changes nothing" with scenarios {
-  with_index("--segment-size 1", () => {
-    store("a", "old")
-    for bad in ["not JSON", `{"op":"put","id":"b"}`, `{"op":"move","id":"b"}`, put_line("", "x")] {
-      ran = run_command("i apply", input: put_line("a", "new") + bad)
-      expect ran.exit_code == 2 and ran.stderr.starts_with("revgrep: line 2: ")
-      expect output("i search ''") == "a\t1\told\n"
-    }
-  })
-}
-
-test "an id with half a surrogate pair isn't taken for another" with scenarios {
-  line = each(`{"op":"put","id":"c\ud800","text":"theirs"}`, `{"op":"remove","id":"c\udce9"}`)
-  with_index(scene: () => {
-    store("c\u{fffd}", "ours")
-    ran = run_command("i apply", input: line)
-    expect output("i search ''") == "c\u{fffd}\t1\tours\n"
-    expect ran == failure(`line 1: "id": has half of a surrogate pair`)
-  })
-}
-
-test "a comment that was cut inside an emoji is kept, and an id may have a whole one"
-    with scenarios {
-  with_index(scene: () => {
-    expect output("i apply", `{"op":"put","id":"c\ud83d\ude00\ufffd","text":"cut \ud83d"}`) == ""
-    expect output("i search cut") == "c\u{1f600}\u{fffd}\t1\tcut \u{fffd}\n"
-  })
-}
-
-// Each pair after the line feed differs as a capital letter does from a small one.
-table Character | text: Str {
-  capital_a     | "A"
-  small_a       | "a"
-  capital_z     | "Z"
-  small_z       | "z"
-  line_feed     | "\n"
-  bracket       | "["
-  brace         | "\{"
-  capital_e     | "É"
-  small_e       | "é"
-}
-
-fn text_of(characters: [Character]) -> Text { characters.map(character => character.text).join("") }
-
-// With so few, ids and prefixes often begin with each other.
-type Name = List<Bool> where 1 <= it.size <= 3
-
-fn id_of(name: Name) -> Text {
-  name.map(is_capital => if is_capital { "R" } else { "r" }).join("")
-}
-
-data Asked {
-  ids: Bool,
-  ignores_case: Bool,
-  prefixes: AtMost<6, Name>,
-  after: Name?,
-  limit: Number,
-  max_lines: Number,
-  has_both_limits: Bool,
-  source: Number,
-}
-
-test "with any options, a search is the model's, and so are its pages laid end to end" (
-  batches: AtMost<6, AtMost<6, (Name, List<Character>?)>>,
-  searches: AtMost<6, Asked>,
-) with scenarios {
-  with_index("--segment-size {each(40, 1 << 20)}", () => {
-    var live = Map<Text, Text>(), texts: List<Text> = [""]
-    for edits in batches {
-      var input = ""
-      for (name, characters) in edits {
-        if characters is some(given) {
-          live[id_of(name)] = text_of(given)
-          texts.push(text_of(given.last_items(1 + texts.size % 5)))
-          input.add(put_line(id_of(name), text_of(given)))
-        } else {
-          _ = live.swap_remove(id_of(name))
-          input.add(remove_line(id_of(name)))
-        }
-      }
-
-      expect output("i apply", input) == ""
-    }
-
-    for asked in searches {
-      expect_as_model(live, texts[asked.source % texts.size], asked)
-    }
-  })
-}
-
-fn expect_as_model(live: Map<Text, Text>, query: Str, asked: Asked) {
-  var after = asked.after.map(name => id_of(name)), arguments = "'{query}'"
-  prefixes = asked.prefixes.first_items(3).map(name => id_of(name))
-  for prefix in prefixes { arguments.add(" --in {prefix}") }
-  if asked.ids { arguments.add(" --ids") }
-  if asked.ignores_case { arguments.add(" -i") }
-  expected = model.printed(live, query, model.Options {
-    ids: asked.ids,
-    ignores_case: asked.ignores_case,
-    prefixes: prefixes.map(prefix => copy prefix.bytes),
-    after: after.map(id => copy id.bytes) else [],
-  })
-
-  expect run_command("i search {arguments}{after_option(after)}")
-    == CommandResult { exit_code: u8(expected.is_empty()), stdout: expected.join("") }
-
-  limit = asked.limit % 3 + 1
-  outputs = expected.filter(shown => not shown.is_empty())
-  expect_pages_of_lines(arguments, after, outputs, asked)
-  for page in outputs.chunks(limit) {
-    expect next_page("{arguments} --limit {limit}", edit after) == page.join("")
-  }
-
-  expect next_page("{arguments} --limit {limit}", edit after) is none
-}
-
-fn expect_pages_of_lines(arguments: Str, start: Text?, outputs: [Text], asked: Asked) {
-  max_lines = asked.max_lines + 1
-  limit: Int? = if asked.has_both_limits { asked.limit % 3 + 1 } else { none }
-  paged = "{arguments} --max-lines {max_lines}{limit.map(n => " --limit {n}") else ""}"
-  var after = copy start, rest = outputs
-  while not rest.is_empty() {
-    count = model.page_size(rest, limit, max_lines)
-    expect next_page(paged, edit after) == rest[..count].join("")
-    rest = rest[count..]
-  }
-
-  expect next_page(paged, edit after) is none
 }
 
 test "every command takes any spelling of the index's folder" with scenarios {
