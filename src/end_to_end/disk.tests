@@ -1,8 +1,9 @@
 // Helpers that look at and change the simulated machine's files, behind the program's back.
 import file_details
 import io
+import sim
 import system
-import server/scenarios { main_host, read_file_bytes, write_file }
+import server/scenarios { CommandResult, main_host, read_file_bytes, run_command, write_file }
 import /src/main { output, put_line, with_index }
 
 pub fn names_in(folder: Str) -> List<Text> {
@@ -56,4 +57,28 @@ pub fn with_two_indexes(scene: fn()) {
     write_file("batch", put_line("a", "a long form ".repeat(9)) + put_line("z", "form"))
     scene()
   })
+}
+
+// Runs a command again and again, each time on a new place that `set_up` fills. Each run is paused
+// one file operation later than the last, to call `meanwhile`. Then `check` gets what the command
+// and `meanwhile` returned. For the last run that's none, since it ended before its pause.
+pub fn at_each_file_operation<R: Owned>(
+  command: Str,
+  set_up: fn(Str),
+  meanwhile: concurrent fn(Str) -> R,
+  check: fn(Str, CommandResult, R?),
+) {
+  for operation in 1..Int.max_value() {
+    place = "at{operation}"
+    set_up(place)
+    (ran, paused) = sim.pause_at_file_operation(
+      operation,
+      1m,
+      () => run_command("{place} {command}"),
+      _ => meanwhile(place),
+    )
+
+    check(place, ran, paused)
+    if paused is none { return }
+  }
 }

@@ -1,8 +1,7 @@
 // No change writes text where the permissions are more open than the manifest's.
-import sim
-import server/scenarios { CommandResult, main_host, run_command, write_file }
+import server/scenarios { CommandResult, main_host, write_file }
 import /src/main { output, store, with_index }
-import ./disk { copy_folder, mode_of, names_in, set_mode, with_two_indexes }
+import ./disk { at_each_file_operation, copy_folder, mode_of, names_in, set_mode, with_two_indexes }
 
 test "a merge keeps private text private" with scenarios {
   with_index(scene: () => {
@@ -21,30 +20,25 @@ test "whatever the change and the umask, no new file is ever more open than the 
   with_two_indexes(() => {
     old_names = names_in("ours")
     main_host().edit_disk(disk => { disk.default_umask = umask })
-    for operation in 1..Int.max_value() {
-      place = "at{operation}"
-      copy_folder("ours", place)
-      for name in old_names {
-        set_mode("{place}/{name}", if name == "manifest" { mode } else { 0o644 })
-      }
-
-      (ran, paused) = sim.pause_at_file_operation(
-        operation,
-        1m,
-        () => run_command("{place} {command}"),
-        _ => for name in names_in(place).filter(name => not old_names.has(name)) {
-          expect mode_of("{place}/{name}") is some(found) and found & ~mode == 0
-        },
-      )
-
-      expect ran == CommandResult {} and names_in(place) != old_names
-      for name in names_in(place) {
-        is_old_segment = name != "manifest" and old_names.has(name)
-        expect mode_of("{place}/{name}") == if is_old_segment { 0o644 } else { mode }
-      }
-
-      if paused is none { break }
-    }
+    at_each_file_operation(
+      command,
+      set_up: place => {
+        copy_folder("ours", place)
+        for name in old_names {
+          set_mode("{place}/{name}", if name == "manifest" { mode } else { 0o644 })
+        }
+      },
+      meanwhile: place => for name in names_in(place).filter(name => not old_names.has(name)) {
+        expect mode_of("{place}/{name}") is some(found) and found & ~mode == 0
+      },
+      check: (place, ran, _) => {
+        expect ran == CommandResult {} and names_in(place) != old_names
+        for name in names_in(place) {
+          is_old_segment = name != "manifest" and old_names.has(name)
+          expect mode_of("{place}/{name}") == if is_old_segment { 0o644 } else { mode }
+        }
+      },
+    )
   })
 }
 
@@ -52,19 +46,16 @@ test "wherever a private manifest is deleted, a change leaves no text for others
     with scenarios {
   with_index(scene: () => {
     write_file("edit", "secret".repeat(each(1, 200)))
-    for operation in 1..Int.max_value() {
-      place = "at{operation}"
-      expect output("{place} init") == "" and mode_of("{place}/manifest") == 0o644
-      set_mode("{place}/manifest", 0o600)
-      (_, paused) = sim.pause_at_file_operation(
-        operation,
-        1m,
-        () => run_command("{place} put a edit"),
-        _ => scenarios.remove_file("{place}/manifest"),
-      )
-
-      for name in names_in(place) { expect mode_of("{place}/{name}") == 0o600 }
-      if paused is none { break }
-    }
+    at_each_file_operation(
+      "put a edit",
+      set_up: place => {
+        expect output("{place} init") == "" and mode_of("{place}/manifest") == 0o644
+        set_mode("{place}/manifest", 0o600)
+      },
+      meanwhile: place => scenarios.remove_file("{place}/manifest"),
+      check: (place, _, _) => for name in names_in(place) {
+        expect mode_of("{place}/{name}") == 0o600
+      },
+    )
   })
 }

@@ -1,11 +1,12 @@
 // Another index is put in the place of the one that a command is using.
 import io
-import sim
 import server/scenarios {
   CommandResult, HostProcess, main_host, run_command, start_command, write_file,
 }
 import /src/main { failure, found_ids, output, put_line, store, with_index }
-import ./disk { copy_folder, files_in, make_link, names_in, rename, with_two_indexes }
+import ./disk {
+  at_each_file_operation, copy_folder, files_in, make_link, names_in, rename, with_two_indexes,
+}
 
 fn no_longer_at(index: Str) -> CommandResult {
   failure("the index is no longer at {index}: it was moved, replaced or deleted during this change")
@@ -99,30 +100,26 @@ test "wherever its index is replaced, a change is kept or says that it wasn't, a
     }
 
     (before, after) = (state_of("ours"), state_of("ours.changed"))
-    for operation in 1..Int.max_value() {
-      place = "at{operation}"
-      set_up(place, how)
-      (ran, paused) = sim.pause_at_file_operation(
-        operation,
-        1m,
-        () => run_command("{place} {command}"),
-        _ => {
-          was_finished = state_of(place) == after and names_in(place) == names_in("ours.changed")
-          replace_index(place, how)
-          was_finished
-        },
-      )
+    at_each_file_operation(
+      command,
+      set_up: place => set_up(place, how),
+      meanwhile: place => {
+        was_finished = state_of(place) == after and names_in(place) == names_in("ours.changed")
+        replace_index(place, how)
+        was_finished
+      },
+      check: (place, ran, paused) => {
+        was_finished = paused else return
+        if files_in(place) == files_in("theirs") {
+          expect ran == no_longer_at(place) or (ran == CommandResult {} and was_finished)
+        } else {
+          // It hadn't begun, and took its turn on the new index.
+          expect ran == CommandResult {} and state_of(place) == state_of("theirs.changed")
+        }
 
-      was_finished = paused else break
-      if files_in(place) == files_in("theirs") {
-        expect ran == no_longer_at(place) or (ran == CommandResult {} and was_finished)
-      } else {
-        // It hadn't begun, and took its turn on the new index.
-        expect ran == CommandResult {} and state_of(place) == state_of("theirs.changed")
-      }
-
-      if how is not :deleted { expect [before[..], after].has(state_of("{place}.old")) }
-    }
+        if how is not :deleted { expect [before[..], after].has(state_of("{place}.old")) }
+      },
+    )
   })
 }
 
@@ -131,38 +128,28 @@ test "wherever its index is replaced, a command that reads answers from one of t
   (command, how) = (each("search form", "get b", "explain ours", "status"), each(Replacement.all))
   with_two_indexes(() => {
     answers = ["ours", "theirs"].map(index => run_command("{index} {command}"))
-    for operation in 1..Int.max_value() {
-      place = "at{operation}"
-      set_up(place, how)
-      (ran, paused) = sim.pause_at_file_operation(
-        operation,
-        1m,
-        () => run_command("{place} {command}"),
-        _ => replace_index(place, how),
-      )
-
-      expect answers.has(ran)
-      if paused is none { break }
-    }
+    at_each_file_operation(
+      command,
+      set_up: place => set_up(place, how),
+      meanwhile: place => replace_index(place, how),
+      check: (_, ran, _) => expect answers.has(ran),
+    )
   })
 }
 
 test "wherever its folder is replaced, init leaves the new index alone" with scenarios {
   with_two_indexes(() => {
-    for operation in 1..Int.max_value() {
-      place = "at{operation}"
-      copy_folder("theirs", "{place}.new")
-      write_file("{place}/notes", "not an index yet")
-      (ran, paused) = sim.pause_at_file_operation(
-        operation,
-        1m,
-        () => run_command("{place} init"),
-        _ => replace_index(place, :moved_away),
-      )
-
-      if paused is none { break }
-      expect ran == CommandResult {} or ran == no_longer_at(place)
-      expect files_in(place) == files_in("theirs")
-    }
+    at_each_file_operation(
+      "init",
+      set_up: place => {
+        copy_folder("theirs", "{place}.new")
+        write_file("{place}/notes", "not an index yet")
+      },
+      meanwhile: place => replace_index(place, :moved_away),
+      check: (place, ran, paused) => if paused is not none {
+        expect ran == CommandResult {} or ran == no_longer_at(place)
+        expect files_in(place) == files_in("theirs")
+      },
+    )
   })
 }
