@@ -77,3 +77,17 @@ test "a merge changes no answer" with scenarios {
     expect output("i status") == "segment 4: 2 live, 0 masked\n"
   })
 }
+
+test "a removed document doesn't come back in a merge" with scenarios {
+  with_index(scene: () => {
+    puts = [
+      put_line("kept", List.filled_by(300, i => "{i + 1}\n").join("")),
+      put_line("pw", "version secret\n"),
+    ]
+
+    expect output("i apply", puts.join("")) == ""
+    expect output("i remove pw") == "" and output("i merge") == ""
+    expect run_command("i get pw")
+      == CommandResult { exit_code: 1, stderr: "revgrep: there's no document pw\n" }
+  })
+}

@@ -6,8 +6,6 @@ import ./searching { with_repositories }
 
 pub type Number = Int where 0 <= it < 12
 
-type Change = put(Number, has_query: Bool) | remove(Number) | merge
-
 pub fn after_option(after: Text?) -> Text { after.map(id => " --after {id}") else "" }
 
 // Returns the next page, and moves `after` on to its last id. Returns none after the last page.
@@ -63,6 +61,24 @@ test "a page is filled by its lines, with any other options" with scenarios {
       == "api/pr/1/c1\napi/pr/1/c2\napi/pr/2/p1\nweb/pr/1/c0\n"
     expect run_command("i search --in web/pr/1/c0 --max-lines 5 ''") == nothing_found
     expect output("i search --max-lines {"9".repeat(30)} TODO") == output("i search TODO")
+  })
+}
+
+test "a page of lines stops short of a long document, which is then a page by itself"
+    with scenarios {
+  with_index(scene: () => {
+    puts = [
+      put_line("a", "bump the version\n"),
+      put_line("b", "version 1\nversion 2\nfine\nversion 3\n"),
+      put_line("kept", List.filled_by(300, i => "{i + 1}\n").join("")),
+      put_line("pw", "version secret\n"),
+    ]
+
+    expect output("i apply", puts.join("")) == ""
+    expect output("i remove pw") == "" and output("i merge") == ""
+    expect output("i search --max-lines 3 version") == "a\t1\tbump the version\n"
+    expect output("i search --max-lines 2 --after a version")
+      == "b\t1\tversion 1\nb\t2\tversion 2\nb\t4\tversion 3\n"
   })
 }
 
@@ -136,60 +152,53 @@ test "a page reads no further than it needs to, nor anything long before it" wit
   })
 }
 
-test "whatever changes between pages of lines, each document comes once and whole" (
-  between_pages: AtMost<6, AtMost<6, (Number, Number)>>,
-  max_lines: Number,
+// A document that's put has so many lines that match, or else only one that doesn't.
+type Change = put(Number, line_count: Number) | put_other(Number) | remove(Number) | merge
+
+// Makes the change, and returns the id that it touched and how many of its lines now match.
+fn make(change: Change) -> (Text, Int)? {
+  match change {
+    :put(n, line_count) => {
+      store("c{n}", "form\n".repeat(line_count))
+      return ("c{n}", line_count)
+    }
+    :put_other(n) => store("c{n}", "other")
+    :remove(n) => expect output("i remove c{n}") == ""
+    :merge => expect output("i merge") == ""
+  }
+
+  if change is :put_other(n) | :remove(n) { ("c{n}", 0) } else { none }
+}
+
+test "whatever changes between pages, each document comes once and whole, or was touched" (
+  between_pages: AtMost<6, AtMost<6, Change>>,
+  size: Number,
 ) with scenarios {
+  option = each("--limit {size % 3 + 1}", "--max-lines {size + 1}")
+  merges_midway = each(false, true)
   with_index("--segment-size 100", () => {
     var line_counts = Map.of(List.filled_by(12, n => n), n => ("c{n}", n % 4 + 1))
     puts = line_counts.map((id, count) => put_line(id, "form\n".repeat(count)))
     expect output("i apply", puts.join("")) == ""
     var untouched = Set.of(line_counts.keys()), shown = Set<Text>()
     var after: Text? = none, page_count = 0
-    while next_page("--max-lines {max_lines + 1} form", edit after) is some(page) {
+    while next_page("{option} form", edit after) is some(page) {
       ids = page.lines().map(line => copy line.cut('\t').0)
       for id in Set.of(ids) {
         expect not shown.has(id) and ids.count(other => other == id) == line_counts[id]
         shown.add(id)
       }
 
-      for (n, count) in between_pages.get(page_count) else [] {
-        store("c{n}", "form\n".repeat(count))
-        line_counts["c{n}"] = count
-        _ = untouched.swap_remove("c{n}")
+      for change in between_pages.get(page_count) else [] {
+        (id, line_count) = make(change) else continue
+        line_counts[id] = line_count
+        _ = untouched.swap_remove(id)
       }
 
-      if page_count == 2 { expect output("i merge") == "" }
+      if merges_midway and page_count == 2 { _ = make(:merge) }
       page_count += 1
     }
 
     expect shown.has_all(untouched)
-  })
-}
-
-test "whatever changes between pages, none repeats a document or skips an untouched one" (
-  between_pages: AtMost<6, AtMost<6, Change>>,
-  limit: Number,
-) with scenarios {
-  with_index("--segment-size 100", () => {
-    all_ids = List.filled_by(12, n => "c{n}")
-    expect output("i apply", all_ids.map(id => put_line(id, "one form")).join("")) == ""
-    var untouched = Set.of(all_ids), shown = List<Text>(), after: Text? = none, page_count = 0
-    while next_page("--limit {limit % 3 + 1} form", edit after) is some(page) {
-      shown.append(page.lines().map(line => copy line.cut('\t').0))
-      for change in between_pages.get(page_count) else [] {
-        match change {
-          :put(n, has_query) => store("c{n}", if has_query { "new form" } else { "other" })
-          :remove(n) => expect output("i remove c{n}") == ""
-          :merge => expect output("i merge") == ""
-        }
-
-        if change is :put(n, _) | :remove(n) { _ = untouched.swap_remove("c{n}") }
-      }
-
-      page_count += 1
-    }
-
-    expect Set.of(shown).size == shown.size and Set.of(shown).has_all(untouched)
   })
 }

@@ -1,7 +1,7 @@
 // The ways that an index's folder and files may be reached.
 import file_details
 import io
-import server/scenarios { CommandResult, main_host, run_command }
+import server/scenarios { main_host, run_command }
 import /src/main { failure, output, put_line, with_index }
 import ./disk { make_link, rename, set_mode, with_two_indexes }
 
@@ -20,24 +20,20 @@ test "every command takes any spelling of the index's folder" with scenarios {
   })
 }
 
-test "an index is the same by any path, and a change to one that isn't there fails" with scenarios {
+test "an index is the same by any path" with scenarios {
   with_index(scene: () => {
     expect output("site/live init") == ""
-    puts = [
-      put_line("a", "bump the version\n"),
-      put_line("b", "version 1\nversion 2\nfine\nversion 3\n"),
-      put_line("kept", List.filled_by(300, i => "{i + 1}\n").join("")),
-      put_line("pw", "version secret\n"),
-    ]
-
-    expect output("./site/live/ apply", puts.join("")) == ""
-    expect output("site/../site/live remove pw") == ""
+    expect output("./site/live/ apply", put_line("a", "form a") + put_line("b", "form b")) == ""
+    expect output("site/../site/live remove b") == ""
     expect output("site/live/. merge") == ""
-    expect output("site/live search --max-lines 3 version") == "a\t1\tbump the version\n"
-    expect output("site/live search --max-lines 2 --after a version")
-      == "b\t1\tversion 1\nb\t2\tversion 2\nb\t4\tversion 3\n"
-    expect run_command("site/live get pw")
-      == CommandResult { exit_code: 1, stderr: "revgrep: there's no document pw\n" }
+    expect output("site/live search form") == "a\t1\tform a\n"
+    expect output("site/live status") == "segment 2: 1 live, 0 masked\n"
+  })
+}
+
+test "a change to an index that isn't there fails" with scenarios {
+  with_index(scene: () => {
+    expect output("site/live init") == ""
     expect run_command("site/moved put late", input: "x")
       == failure("there's no index in site/moved")
   })
