@@ -91,3 +91,33 @@ test "a removed document doesn't come back in a merge" with scenarios {
       == CommandResult { exit_code: 1, stderr: "revgrep: there's no document pw\n" }
   })
 }
+
+test "a batch, a put from a file and a refused batch leave exactly what was accepted"
+    with scenarios {
+  with_index(scene: () => {
+    edits = [
+      `{"op": "put", "id": "c2", "text": "first form"}`,
+      "",
+      `{"op": "put", "id": "c10", "text": "Too na\u00efve?", "author": "ann"}`,
+      `{"op": "put", "id": "p1", "text": "a na\u00efve patch\n"}`,
+      `{"op": "remove", "id": "never-there"}`,
+      `{"op": "put", "id": "c2", "text": "Not na\u00efve.\n"}`,
+    ]
+
+    expect output("i apply", edits.join("\n") + "\n") == ""
+    patch = "-a = f(x);\r\n+a = g(x);\r\n done"
+    write_file("fix.diff", patch)
+    expect output("i put p1 fix.diff") == ""
+
+    refused = run_command("i apply", input: remove_line("c2") + `{"op": "put", "id": "c3"}` + "\n")
+    expect (refused.exit_code, refused.stdout) == (2, "") and refused.stderr.contains("line 2")
+
+    expect output("i status") == "segment 1: 2 live, 1 masked\nsegment 2: 1 live, 0 masked\n"
+    expect output("i search -- '-a = f(x);\r\n+'") == "p1\t1\t-a = f(x);\r\np1\t2\t+a = g(x);\r\n"
+    expect output("i get p1") == patch
+    expect output("i explain ïv").lines() == [
+      `segment 1: "\xc3\xafv" at 0 (3); 2 documents to check`,
+      `segment 2: "\xc3\xafv" at 0 (0); 0 documents to check`,
+    ]
+  })
+}
