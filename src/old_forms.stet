@@ -4,7 +4,6 @@ import ./index_folder { IndexFolder }
 import ./manifest { Listing, Manifest, adds_masks }
 import ./on_cores
 import ./parts { Part }
-import ./places { Found }
 import ./segment { Segment, Wanted }
 
 // It's worth looking for more ids than this on all cores.

@@ -75,15 +75,7 @@ proof fn decodes_rest(found: [Size], rest: [Size], limit: Size) {
   if rest.first() is some(first) { decodes_rest(found + [first], rest[1..], limit) }
 }
 
-// A list reads back as exactly the positions that were added to it.
-pub proof fn reads_back(list: Compressed, limit: Size) {
-  require list.last < limit
-  claim decompress(list.bytes, limit) == list.added
-
-  decodes_rest([], list.added, limit)
-}
-
-// So does one that was made in any other way.
+// A list reads back as exactly its positions, however it was made.
 pub proof fn any_list_reads_back(bytes: [u8], positions: [Size], limit: Size) {
   require is_list_of(bytes, positions), every position in positions { position < limit }
   claim decoding(bytes, [], limit) == positions

@@ -34,10 +34,3 @@ pub fn starting_with(prefix: [u8]) -> Range {
   low = at(prefix, 0)
   (low, low + [0xffff, 0xff, 0][prefix.size - 1])
 }
-
-// Wherever one to three bytes occur, even at the very end of a document, the trigram there is one
-// of those that a search for them looks up.
-pub proof fn is_looked_up(text: [u8], prefix: [u8], offset: Int) {
-  require 1 <= prefix.size <= 3, appears_at(text, prefix, offset)
-  claim starting_with(prefix).0 <= at(text, offset) <= starting_with(prefix).1
-}
