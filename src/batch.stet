@@ -19,18 +19,18 @@ pub BadLine is Shown {
   fn text(self) -> LogLine { "line {@number}: {system.unquoted_line(@problem)}" }
 }
 
-// Reads a piece at a time, so a batch can be larger than memory.
-pub fn add_to(edit change: Change, take input: io.Reader, piece_size: Size = 256 << 10) {
-  var source = Source { input, piece_size }, line_count = 0
+// Reads a *portion* of some whole lines at a time, so a batch can be larger than memory.
+pub fn add_to(edit change: Change, take input: io.Reader, portion_size: Size = 256 << 10) {
+  var source = Source { input, portion_size }, line_count = 0
   while source.input is not none {
     change.add((edit pending, room) => {
       var total = Parsed { pile: replace(edit pending, Pile {}), line_count }
       source.allowance = room
-      if source.is_at_start or room <= piece_size {
+      if source.is_at_start or room <= portion_size {
         // Starting the other cores would take longer than a short batch does.
-        if source.next() is some(piece) { total.add(parse(piece)) }
+        if source.next() is some(portion) { total.add(parse(portion)) }
       } else {
-        moved = replace(edit source, Source { input: none, piece_size })
+        moved = replace(edit source, Source { input: none, portion_size })
         (total, source) = cores.fold_stream(moved, Source.next, :in_order, total, parse, Parsed.add)
       }
 
@@ -41,7 +41,7 @@ pub fn add_to(edit change: Change, take input: io.Reader, piece_size: Size = 256
 
 type Source {
   input: io.Reader?,  // none once it has ended
-  piece_size: Size,
+  portion_size: Size,
   allowance: Int = 0,   // how many more bytes to give out before pausing
   rest: List<u8> = [],  // the start of a line that has been read
   is_at_start: Bool = true,
@@ -53,25 +53,25 @@ const byte_order_mark = "\u{feff}"
 fn Source.next(edit self) -> List<u8>? {
   if @allowance <= 0 { return none }
 
-  var input = try @input.take(), piece = @rest.take()
+  var input = try @input.take(), portion = @rest.take()
   while input.next() is some(chunk) {
-    if piece.size + chunk.size >= @piece_size and chunk.find_last('\n') is some(at) {
-      piece.extend(chunk[..at + 1])
-      @rest.reserve(2 * @piece_size)
+    if portion.size + chunk.size >= @portion_size and chunk.find_last('\n') is some(at) {
+      portion.extend(chunk[..at + 1])
+      @rest.reserve(2 * @portion_size)
       @rest.extend(chunk[at + 1..])
       @input = input
       break
     }
 
-    piece.extend(chunk)
+    portion.extend(chunk)
   }
 
-  if replace(edit @is_at_start, false) and piece.starts_with(byte_order_mark) {
-    piece.remove_range(0, byte_order_mark.size)
+  if replace(edit @is_at_start, false) and portion.starts_with(byte_order_mark) {
+    portion.remove_range(0, byte_order_mark.size)
   }
 
-  @allowance -= piece.size
-  piece
+  @allowance -= portion.size
+  portion
 }
 
 // What some lines ask for. If there's a problem, it's on the last line that was counted.
@@ -87,10 +87,10 @@ fn Parsed.add(edit self, take next: Parsed) {
   }
 }
 
-fn parse(take piece: List<u8>) -> Parsed {
-  size = piece.size
-  is_utf8 = piece.utf8() is not none
-  var bytes = piece, parsed = Parsed {}, at = 0
+fn parse(take portion: List<u8>) -> Parsed {
+  size = portion.size
+  is_utf8 = portion.utf8() is not none
+  var bytes = portion, parsed = Parsed {}, at = 0
   bytes.grow_by(1 + json_lines.row_size, '\n')
   parsed.pile.bytes.reserve(bytes.size)
   while at < size {

@@ -6,9 +6,9 @@ import ./writer
 with Fs, Disk, FileInfo, FileControl = FakeDisk.new()
 
 // Gives every line to the general decoder.
-fn plain_parse(piece: [u8]) -> Parsed {
+fn plain_parse(portion: [u8]) -> Parsed {
   var parsed = Parsed {}
-  for line in piece.split_inclusive('\n') {
+  for line in portion.split_inclusive('\n') {
     parsed.line_count += 1
     bare = line.strip_suffix("\r\n") else line.strip_suffix("\n") else line
     decode(edit parsed.pile, bare) catch e {
@@ -38,8 +38,8 @@ test "a line that's cut short or has a wrong byte reads as it does plainly" {
   line = usual_lines[each(0..usual_lines.size)].bytes
   for at in 0..line.size {
     for part in [concat([]), [0xff], [0], ['\n'], ['"'], ['\\'], [' '], ['+'], ['d'], [',']] {
-      for piece in [line[..at] + part, line[..at] + part + line[at + 1..]] {
-        expect parse(piece) == plain_parse(piece)
+      for portion in [line[..at] + part, line[..at] + part + line[at + 1..]] {
+        expect parse(portion) == plain_parse(portion)
       }
     }
   }
@@ -82,14 +82,14 @@ fn any_line() -> Text {
 
 test "generated lines read as they do plainly" (count: u8) {
   for _ in 0..count % 32 {
-    piece = any_line() + any_line()
-    expect parse(copy piece.bytes) == plain_parse(piece)
+    portion = any_line() + any_line()
+    expect parse(copy portion.bytes) == plain_parse(portion)
   }
 }
 
-fn apply(text: Str, piece_size: Size) {
+fn apply(text: Str, portion_size: Size) {
   io.save("batch", text)
-  writer.change("index", (edit change) => add_to(edit change, io.reader("batch"), piece_size))
+  writer.change("index", (edit change) => add_to(edit change, io.reader("batch"), portion_size))
 }
 
 test "a long batch keeps its order and its lines' numbers" {
@@ -99,9 +99,9 @@ test "a long batch keeps its order and its lines' numbers" {
     i => "\{\"op\":\"put\",\"id\":\"{i % 7}\",\"text\":\"{i}\"}{" ".repeat(1000)}",
   )
 
-  piece_size = each(1, 100_000)
-  expect apply(lines.join("\n") + "\n\nbad", piece_size) fails BadLine { number: 602, .. }
-  apply(byte_order_mark + "\n" + lines.join("\n"), piece_size)
+  portion_size = each(1, 100_000)
+  expect apply(lines.join("\n") + "\n\nbad", portion_size) fails BadLine { number: 602, .. }
+  apply(byte_order_mark + "\n" + lines.join("\n"), portion_size)
   index = snapshot.open("index")
   for i in 593..600 { expect index.get("{i % 7}") == "{i}".into_bytes() }
 }

@@ -1,6 +1,6 @@
 // Makes a segment's position lists. Each window of its text is sorted by trigram into a *run*, on
-// any core, and each list is then joined from its pieces in the runs.
-part proofs/joining, proofs/pieces, proofs/sorting
+// any core, and each list is then joined from its sublists in the runs.
+part proofs/joining, proofs/sorting, proofs/sublists
 
 import leb128
 import sorted/numbers
@@ -13,7 +13,7 @@ const offset_bits = 20
 const offset_mask: u32 = (1 << offset_bits) - 1
 const half_count = 1 << 12
 
-// With larger windows there would be fewer pieces to join, but more of the sorting would miss the
+// With larger windows there would be fewer sublists to join, but more of the sorting would miss the
 // cache.
 pub const window_size = 1 << 19
 
@@ -43,11 +43,11 @@ spec fn entries_in(bytes: [u8], stretch: Stretch) -> [Entry] {
     .map(offset => entry_at(bytes, offset.clamp(0, window_size - 1)))
 }
 
-// A piece is one trigram's offsets in a window. Its head has the trigram, and then the first and
+// A sublist is one trigram's offsets in a window. Its head has the trigram, and then the first and
 // the last offset. The distances from each to the next are in `gaps`, as in a compressed list.
-type Pieces {
+type Sublists {
   heads: List<u64> = [],
-  starts: List<u32> = [],  // where each piece's gaps start, and where the last one's end
+  starts: List<u32> = [],  // where each sublist's gaps start, and where the last one's end
   gaps: List<u8> = [],
 }
 
@@ -56,16 +56,17 @@ pub type Base = Size where it < 1 << 48
 
 pub type Run {
   pub readonly base: Base,  // the position of offset 0
-  pieces: Pieces,
+  sublists: Sublists,
   pub readonly entries: ProofOnly<List<Entry>>,
-} where pieces.heads.size <= window_size
-  claim has_pieces(@pieces, @entries, 1 << 24) and @pieces.starts.size == @pieces.heads.size + 1
+} where sublists.heads.size <= window_size
+  claim has_sublists(@sublists, @entries, 1 << 24)
+    and @sublists.starts.size == @sublists.heads.size + 1
 
 // Gaps are copied this many at a time, so there are some spare bytes after them.
 const copy_size = 32
 
 // Space to make runs in. It's slow to clear, so each core keeps one.
-pub type Sorter { by_low: List<u32> = [], sorted: List<u32> = [], draft: Pieces = Pieces {} }
+pub type Sorter { by_low: List<u32> = [], sorted: List<u32> = [], draft: Sublists = Sublists {} }
 
 pub fn Sorter.new() -> Sorter { Sorter {} }
 
@@ -91,7 +92,7 @@ pub fn Sorter.run_of(edit self, bytes: [u8], stretches: [Stretch], base: Base) -
     proof is_sorted_bucket(all, high)
     if end > start {
       items = @sorted[start..end]
-      @draft.add_pieces(
+      @draft.add_sublists(
         u64(high),
         items,
         edit @by_low[..end - start],
@@ -115,7 +116,7 @@ pub fn Sorter.run_of(edit self, bytes: [u8], stretches: [Stretch], base: Base) -
 
   @draft.starts.push(u32(@draft.gaps.size))
   @draft.gaps.grow_by(copy_size, 0)
-  Run { base, pieces: copy @draft, entries: proof_only(all) }  // A copy has no spare room.
+  Run { base, sublists: copy @draft, entries: proof_only(all) }  // A copy has no spare room.
 }
 
 // Sorts the stretches' offsets into `sorted`, and returns where those with each high half end.
@@ -308,8 +309,8 @@ inline fn deal(
   proof one_more_dealt(all, done, half, next_before, out_before, next, out)
 }
 
-// Adds the pieces of the trigrams that have this high half. The items stand for `own`.
-simd fn Pieces.add_pieces(
+// Adds the sublists of the trigrams that have this high half. The items stand for `own`.
+simd fn Sublists.add_sublists(
   edit self,
   high: u64,
   items: [u32],
@@ -343,10 +344,10 @@ simd fn Pieces.add_pieces(
     @heads.push(head)
 
     spec gaps = codes[first + 1..last + 1].flat_map(code => code_bytes(code))
-    spec next = Pieces { heads: @heads, starts: @starts, gaps: @gaps[..at] }
-    proof codes_make_piece(all, own, high, codes, first, last, head)
+    spec next = Sublists { heads: @heads, starts: @starts, gaps: @gaps[..at] }
+    proof codes_make_sublist(all, own, high, codes, first, last, head)
     proof skip_to(drafted, all, own, high, first, reached, own[first].trigram)
-    proof one_more_piece(drafted, next, all, head, gaps)
+    proof one_more_sublist(drafted, next, all, head, gaps)
     spec drafted = next
     spec reached = own[first].trigram + 1
     first = last + 1
@@ -356,7 +357,7 @@ simd fn Pieces.add_pieces(
   proof skip_to(drafted, all, own, high, first, reached, (high + 1) * half_count)
 }
 
-// A code has a gap's bytes, and their number in its top byte. It's 0 where a piece starts.
+// A code has a gap's bytes, and their number in its top byte. It's 0 where a sublist starts.
 inline fn code_between(before: u32, item: u32) -> u32 {
   spec distance = Int(item) % (1 << offset_bits) - Int(before) % (1 << offset_bits)
   claim (result != 0) == (before / (1 << offset_bits) == item / (1 << offset_bits))
@@ -411,12 +412,12 @@ pub fn shares(runs: [Run], size: Size) -> List<Share> {
   claim every share in result { share.low <= share.end }
 
   var found = List<Share>(), low = 0, reached = 0
-  if runs.max_by(run => run.pieces.gaps.size) is some(sample) {
-    for i, head in sample.pieces.heads {
+  if runs.max_by(run => run.sublists.gaps.size) is some(sample) {
+    for i, head in sample.sublists.heads {
       invariant low < 1 << 24
-        and every later in sample.pieces.heads[i..] { low <= trigram_of(later) }
+        and every later in sample.sublists.heads[i..] { low <= trigram_of(later) }
 
-      before = (Int(sample.pieces.starts[i]) + 8 * i) * runs.size
+      before = (Int(sample.sublists.starts[i]) + 8 * i) * runs.size
       if before - reached < size { continue }
       found.push(Share { low, end: trigram_of(head) })
       (low, reached) = (trigram_of(head), before)
@@ -492,7 +493,7 @@ pub fn join(
 
     (run, trigram) = (runs[run_number_of(key)], trigram_of(key))
     proof around_key(keys, k, runs, share)
-    previous = run.put_piece(index_of(key), previous, edit out, list_start, proof_only(so_far))
+    previous = run.put_sublist(index_of(key), previous, edit out, list_start, proof_only(so_far))
     spec so_far = so_far + shifted(offsets_of(run.entries, trigram), run.base)
     if k + 1 == keys.size or trigram_of(keys[k + 1]) != trigram {
       finish_list(edit out, trigram, list_start, finish)
@@ -524,7 +525,7 @@ spec fn was_finished(wanted: Int) -> Bool {
   any finish_list(_, trigram, _, _) returned _ { trigram == wanted }
 }
 
-// A key has a piece's trigram where a head does, and then its run's number and its index there.
+// A key has a sublist's trigram where a head does, and then its run's number and its index there.
 inline fn key_for(trigram: Trigram, number: Size, index: Size) -> u64 {
   proved require number < 1 << offset_bits and index < 1 << offset_bits
   claim trigram_of(result) == trigram
@@ -538,7 +539,7 @@ inline fn run_number_of(key: u64) -> Size { first_of(key) }
 
 inline fn index_of(key: u64) -> Size { last_of(key) }
 
-// Returns the keys of the share's pieces in order, and the size of all their gaps.
+// Returns the keys of the share's sublists in order, and the size of all their gaps.
 fn keys_of(runs: [Run], share: Share) -> (List<u64>, Int) {
   require runs.size <= 1 << offset_bits  // No memory holds more.
   claim are_keys(result.0, runs, share)
@@ -547,7 +548,7 @@ fn keys_of(runs: [Run], share: Share) -> (List<u64>, Int) {
   for number, run in runs {
     invariant are_gathered(keys, runs, share, number, 0)
 
-    (heads, starts) = (run.pieces.heads[..], run.pieces.starts[..])
+    (heads, starts) = (run.sublists.heads[..], run.sublists.starts[..])
     (first, end) = (count_heads_below(heads, share.low), count_heads_below(heads, share.end))
     for i in first..end {
       invariant are_gathered(keys, runs, share, number, i)
@@ -557,7 +558,7 @@ fn keys_of(runs: [Run], share: Share) -> (List<u64>, Int) {
       keys.push(key)
     }
 
-    for at in Int(starts[first])..Int(starts[end]) by 64 { run.pieces.gaps.prefetch(at) }
+    for at in Int(starts[first])..Int(starts[end]) by 64 { run.sublists.gaps.prefetch(at) }
     for i in first..end by 16 { starts.prefetch(i) }
     size += Int(starts[end] - starts[first])
   }
@@ -576,8 +577,8 @@ inline fn count_heads_below(heads: [u64], trigram: Int) -> Size {
   heads.partition_point(head => trigram_of(head) < trigram)
 }
 
-// Adds a piece to the list at `_list_start`, which has these positions. Returns its last one.
-inline fn Run.put_piece(
+// Adds a sublist to the list at `_list_start`, which has these positions. Returns its last one.
+inline fn Run.put_sublist(
   self,
   i: Size,
   previous: Size,
@@ -585,23 +586,23 @@ inline fn Run.put_piece(
   _list_start: Size,
   so_far: ProofOnly<List<Size>>,
 ) -> Size {
-  proved require i < @pieces.heads.size and _list_start <= out.size
+  proved require i < @sublists.heads.size and _list_start <= out.size
   proved require is_list_of(out[_list_start..], so_far) and previous == (so_far.last() else 0)
-  spec offsets = offsets_of(@entries, trigram_of(@pieces.heads[i]))
+  spec offsets = offsets_of(@entries, trigram_of(@sublists.heads[i]))
   spec all = so_far + shifted(offsets, @base)
   claim _list_start <= out.size and is_list_of(out[_list_start..], all) and result == all.last()
 
-  head = @pieces.heads[i]
-  (start, end) = (Int(@pieces.starts[i]), Int(@pieces.starts[i + 1]))
+  head = @sublists.heads[i]
+  (start, end) = (Int(@sublists.starts[i]), Int(@sublists.starts[i + 1]))
   distance = u64(@base + first_of(head) - previous)
   leb128.put(edit out, distance)
   if end - start <= copy_size {
-    out.extend(@pieces.gaps[start..start + copy_size])
+    out.extend(@sublists.gaps[start..start + copy_size])
     out.truncate(out.size - copy_size + end - start)
   } else {
-    out.extend(@pieces.gaps[start..end])
+    out.extend(@sublists.gaps[start..end])
   }
 
-  proof joins_piece(so_far, head, @pieces.gaps[start..end], @entries, @base)
+  proof joins_sublist(so_far, head, @sublists.gaps[start..end], @entries, @base)
   @base + last_of(head)
 }

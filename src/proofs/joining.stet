@@ -1,4 +1,4 @@
-// Why joining the runs' pieces in the order of their keys gives each trigram's whole list.
+// Why joining the runs' sublists in the order of their keys gives each trigram's whole list.
 part of runs
 
 spec fn shifted(offsets: [Size], base: Base) -> [Size] {
@@ -20,10 +20,10 @@ proof fn encodings_join(a: [Size], b: [Size], previous: Size) {
   if a.first() is some(first) { encodings_join(a[1..], b, first) }
 }
 
-proof fn joins_piece(so_far: [Size], head: u64, gaps: [u8], entries: [Entry], base: Base) {
+proof fn joins_sublist(so_far: [Size], head: u64, gaps: [u8], entries: [Entry], base: Base) {
   spec distance = base + first_of(head) - (so_far.last() else 0)
 
-  require ascends(so_far), is_piece(head, gaps, entries), distance >= 0
+  require ascends(so_far), is_sublist(head, gaps, entries), distance >= 0
 
   spec offsets = offsets_of(entries, trigram_of(head))
   spec all = so_far + shifted(offsets, base)
@@ -35,11 +35,11 @@ proof fn joins_piece(so_far: [Size], head: u64, gaps: [u8], entries: [Entry], ba
   encodings_join(so_far, shifted(offsets, base), 0)
 }
 
-// The key stands for a piece in the share.
+// The key stands for a sublist in the share.
 spec fn is_key(key: u64, runs: [Run], share: Share) -> Bool {
   run_number_of(key) < runs.size
-    and index_of(key) < runs[run_number_of(key)].pieces.heads.size
-    and trigram_of(runs[run_number_of(key)].pieces.heads[index_of(key)]) == trigram_of(key)
+    and index_of(key) < runs[run_number_of(key)].sublists.heads.size
+    and trigram_of(runs[run_number_of(key)].sublists.heads[index_of(key)]) == trigram_of(key)
     and share.low <= trigram_of(key) < share.end
 }
 
@@ -51,7 +51,7 @@ spec fn comes_before(key: u64, number: Int, index: Int) -> Bool {
   run_number_of(key) < number or (run_number_of(key) == number and index_of(key) < index)
 }
 
-// There's one key for each piece in the share that comes before this one.
+// There's one key for each sublist in the share that comes before this one.
 spec fn are_gathered(keys: [u64], runs: [Run], share: Share, number: Int, index: Int) -> Bool {
   (every key in keys {
     is_key(key, runs, share) and comes_before(key, number, index)
@@ -60,7 +60,7 @@ spec fn are_gathered(keys: [u64], runs: [Run], share: Share, number: Int, index:
       every i in 0..j { keys[i] != keys[j] }
     })
     and every n, run in runs {
-      every i, head in run.pieces.heads {
+      every i, head in run.sublists.heads {
         if (n < number or (n == number and i < index))
             and share.low <= trigram_of(head) < share.end {
           has_key(keys, trigram_of(head), n)
@@ -80,14 +80,15 @@ spec fn is_below(a: u64, b: u64) -> Bool {
     or (trigram_of(a) == trigram_of(b) and run_number_of(a) < run_number_of(b))
 }
 
-// There's one key for each piece in the share, in the order of their trigrams and then their runs.
+// There's one key for each sublist in the share, in the order of their trigrams and then their
+// runs.
 spec fn are_keys(keys: [u64], runs: [Run], share: Share) -> Bool {
   (every key in keys { is_key(key, runs, share) })
     and (every j in 0..keys.size {
       every i in 0..j { is_below(keys[i], keys[j]) }
     })
     and every n, run in runs {
-      every head in run.pieces.heads {
+      every head in run.sublists.heads {
         if share.low <= trigram_of(head) < share.end { has_key(keys, trigram_of(head), n) }
       }
     }
@@ -120,7 +121,7 @@ proof fn none_between(keys: [u64], runs: [Run], share: Share, trigram: Int, from
   if from < to {
     none_between(keys, runs, share, trigram, from, to - 1)
     spec run = runs[to - 1]
-    prove not has_head(run.pieces.heads, trigram)
+    prove not has_head(run.sublists.heads, trigram)
   }
 }
 

@@ -1,4 +1,4 @@
-// Why a run's pieces have exactly the offsets of each trigram.
+// Why a run's sublists have exactly the offsets of each trigram.
 part of runs
 
 spec fn with_trigram(entries: [Entry], trigram: Int) -> [Entry] {
@@ -9,7 +9,7 @@ pub spec fn offsets_of(entries: [Entry], trigram: Int) -> [Size] {
   with_trigram(entries, trigram).map(entry => entry.offset)
 }
 
-spec fn is_piece(head: u64, gaps: [u8], entries: [Entry]) -> Bool {
+spec fn is_sublist(head: u64, gaps: [u8], entries: [Entry]) -> Bool {
   opaque
 
   offsets = offsets_of(entries, trigram_of(head))
@@ -20,11 +20,16 @@ spec fn is_piece(head: u64, gaps: [u8], entries: [Entry]) -> Bool {
     and gaps == encoding(offsets[1..], offsets[0])
 }
 
-spec fn has_piece(pieces: Pieces, i: Int, entries: [Entry]) -> Bool {
-  end = if 0 <= i + 1 < pieces.starts.size { Int(pieces.starts[i + 1]) } else { pieces.gaps.size }
-  0 <= i < min(pieces.heads.size, pieces.starts.size)
-    and pieces.starts[i] <= end <= pieces.gaps.size
-    and is_piece(pieces.heads[i], pieces.gaps[pieces.starts[i]..end], entries)
+spec fn has_sublist(sublists: Sublists, i: Int, entries: [Entry]) -> Bool {
+  end = if 0 <= i + 1 < sublists.starts.size {
+    Int(sublists.starts[i + 1])
+  } else {
+    sublists.gaps.size
+  }
+
+  0 <= i < min(sublists.heads.size, sublists.starts.size)
+    and sublists.starts[i] <= end <= sublists.gaps.size
+    and is_sublist(sublists.heads[i], sublists.gaps[sublists.starts[i]..end], entries)
 }
 
 spec fn heads_ascend(heads: [u64]) -> Bool {
@@ -37,26 +42,26 @@ spec fn has_head(heads: [u64], trigram: Int) -> Bool {
   any head in heads { trigram_of(head) == trigram }
 }
 
-// There's one piece for each trigram below `end` that the entries have, in order.
-spec fn has_pieces(pieces: Pieces, entries: [Entry], end: Int) -> Bool {
-  heads_ascend(pieces.heads)
-    and (every head in pieces.heads { trigram_of(head) < end })
-    and (every i in 0..pieces.heads.size { has_piece(pieces, i, entries) })
+// There's one sublist for each trigram below `end` that the entries have, in order.
+spec fn has_sublists(sublists: Sublists, entries: [Entry], end: Int) -> Bool {
+  heads_ascend(sublists.heads)
+    and (every head in sublists.heads { trigram_of(head) < end })
+    and (every i in 0..sublists.heads.size { has_sublist(sublists, i, entries) })
     and every entry in entries {
-      entry.trigram >= end or has_head(pieces.heads, entry.trigram)
+      entry.trigram >= end or has_head(sublists.heads, entry.trigram)
     }
 }
 
-// Until they're all there, the last piece ends where the gaps do.
-spec fn is_draft(pieces: Pieces, entries: [Entry], end: Int) -> Bool {
-  has_pieces(pieces, entries, end) and pieces.starts.size == pieces.heads.size
+// Until they're all there, the last sublist ends where the gaps do.
+spec fn is_draft(sublists: Sublists, entries: [Entry], end: Int) -> Bool {
+  has_sublists(sublists, entries, end) and sublists.starts.size == sublists.heads.size
 }
 
-proof fn one_more_piece(pieces: Pieces, next: Pieces, all: [Entry], head: u64, gaps: [u8]) {
-  require is_draft(pieces, all, trigram_of(head)), is_piece(head, gaps, all)
-  require next.heads == pieces.heads + [head], next.gaps == pieces.gaps + gaps
-  require next.starts.size == pieces.starts.size + 1, pieces.starts.is_prefix_of(next.starts)
-  require next.starts[pieces.starts.size] == pieces.gaps.size
+proof fn one_more_sublist(sublists: Sublists, next: Sublists, all: [Entry], head: u64, gaps: [u8]) {
+  require is_draft(sublists, all, trigram_of(head)), is_sublist(head, gaps, all)
+  require next.heads == sublists.heads + [head], next.gaps == sublists.gaps + gaps
+  require next.starts.size == sublists.starts.size + 1, sublists.starts.is_prefix_of(next.starts)
+  require next.starts[sublists.starts.size] == sublists.gaps.size
   claim is_draft(next, all, trigram_of(head) + 1)
 }
 
@@ -150,9 +155,9 @@ spec fn is_cut(own: [Entry], at: Int, trigram: Int) -> Bool {
   0 <= at <= own.size and every i, entry in own { (i < at) == (entry.trigram < trigram) }
 }
 
-// No piece is due for the trigrams that come between two neighbors in a bucket.
+// No sublist is due for the trigrams that come between two neighbors in a bucket.
 proof fn skip_to(
-  pieces: Pieces,
+  sublists: Sublists,
   all: [Entry],
   own: [Entry],
   high: Int,
@@ -160,12 +165,12 @@ proof fn skip_to(
   from: Int,
   to: Int,
 ) {
-  require is_draft(pieces, all, from),
+  require is_draft(sublists, all, from),
     is_bucket_of(own, all, high),
     is_cut(own, at, from),
     is_cut(own, at, to)
   require high * half_count <= from <= to <= (high + 1) * half_count
-  claim is_draft(pieces, all, to)
+  claim is_draft(sublists, all, to)
 
   prove every entry in all { not (from <= entry.trigram < to) } by {
     if from <= entry.trigram < to { prove with_trigram(all, entry.trigram).size > 0 }
@@ -208,7 +213,7 @@ proof fn codes_spell(codes: [u32], offsets: [Size]) {
   }
 }
 
-proof fn codes_make_piece(
+proof fn codes_make_sublist(
   all: [Entry],
   own: [Entry],
   high: Int,
@@ -230,7 +235,7 @@ proof fn codes_make_piece(
     last_of(head) == own[last].offset
 
   claim is_cut(own, first, trigram) and is_cut(own, last + 1, trigram + 1)
-  claim is_piece(head, codes[first + 1..last + 1].flat_map(code => code_bytes(code)), all)
+  claim is_sublist(head, codes[first + 1..last + 1].flat_map(code => code_bytes(code)), all)
 
   prove every k in first..last + 1 { own[k].trigram == trigram }
   between_cuts(own, first, last + 1, trigram)
