@@ -1,4 +1,4 @@
-// Faults and races in the streamed merge. src/main.tests has some at its real size.
+// Faults and races in the streamed merge. src/end_to_end/faults.tests has some at its real size.
 import io
 import server/scenarios { check_all_or_nothing, check_concurrent, run_command }
 import ./queries { Query }

@@ -84,9 +84,18 @@ pub fn Manifest.lists(self, number: Size) -> Bool {
 // How many segments have ever been merged.
 pub fn Manifest.merged_count(self) -> Int { @next_number - 1 - @listings.size }
 
+// Every command reads the whole manifest, so it only takes a segment of about one short comment.
+const inline_size_limit = 640
+
+// Nor does it take one unless this many would fit in a full segment. So its segments are always
+// small enough to be merged, and an index with a tiny segment size keeps them all in files.
+const inline_per_segment = 1024
+
 // Says whether a segment of this size is kept in the manifest, which saves making, syncing and
 // removing a file for it. Merges leave only a few that are so small.
-pub fn Manifest.has_room_for(self, size: Size) -> Bool { size < min(640, @segment_size / 1024) }
+pub fn Manifest.has_room_for(self, size: Size) -> Bool {
+  size < min(inline_size_limit, @segment_size / inline_per_segment)
+}
 
 // Lists the segment that has been sealed under `next_number` and this stamp.
 pub fn Manifest.add_segment(edit self, stamp: u64, size: Size, take contents: List<u8> = []) {

@@ -312,10 +312,19 @@ fn has_live(span: Span, masked: BitSet) -> Bool {
   false
 }
 
-// About how long `spans` takes, in the units of `sweep.read_cost`.
+// A scan only lists its spans here, which takes about one unit of cost for this many positions.
+const positions_per_cost = 20
+
+// Reading and intersecting a list takes about this many units for each of its positions.
+const cost_per_position = 10
+
+// About how long `spans` takes, in the units of `sweep.read_cost`. It only decides whether to
+// narrow on all cores, so a rough figure will do.
 pub fn Plan.cost(self, sealed: Segment) -> Int {
   match self {
-    :scan => sealed.position_count / 20
-    :intersect(clues) => clues.first_items(rarest.max_pieces).sum(clue => clue.entries.count) * 10
+    :scan => sealed.position_count / positions_per_cost
+    :intersect(clues) => {
+      clues.first_items(rarest.max_pieces).sum(clue => clue.entries.count) * cost_per_position
+    }
   }
 }

@@ -1,7 +1,6 @@
 // Where things are in a segment, in terms that suit both of its layouts. The documents are in the
 // order of their ids, and one's *ordinal* is its place in that order. Each byte of their texts has
-// a
-// *position*, and those ascend from one document to the next.
+// a *position*, and those ascend from one document to the next.
 import ./trigrams { Trigram }
 
 // The documents from `first` up to `end`, which have the positions from `start` up to `stop`.

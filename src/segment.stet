@@ -279,7 +279,7 @@ spec fn keeps_all(
   }
 }
 
-// Does the same for one list.
+// Returns the starts that have a position of this list's trigram `offset` bytes on.
 fn Segment.intersect(self, take starts: List<Size>, list: ListPlace, offset: Size) -> List<Size> {
   proved require ascends(starts)
   claim if succeeds {

@@ -105,6 +105,9 @@ fn prepare<E>(
   draft.manifest
 }
 
+// Freeing a file takes time in step with its size. Past this many bytes, it's worth all cores.
+const slow_removal_size = 32 << 20
+
 // Removes the segments that were merged, and the files of changes that didn't happen. Returns the
 // manifest.
 fn remove_leftovers(folder: IndexFolder) -> Manifest {
@@ -118,7 +121,7 @@ fn remove_leftovers(folder: IndexFolder) -> Manifest {
 
   // If its writer was killed, a power cut could still bring back a manifest that lists them.
   folder.sync()
-  is_slow = unlisted.sum(number => segment.file_size(folder, number)) > 32 << 20
+  is_slow = unlisted.sum(number => segment.file_size(folder, number)) > slow_removal_size
   _ = on_cores.map_if_slow(unlisted, is_slow, number => segment.remove(folder, number))
   folder.sync()
   saved
@@ -132,8 +135,11 @@ pub type Change {
   manifest: Manifest,
   pending: Pile = Pile {},  // the puts and removals that are only in memory, in order
   spills: List<Part> = [],
-  unsynced: segment.Unsynced? = none,              // the last segment that it has sealed
-  pub streaming_cost: Size = sweep.parallel_cost,  // fewer documents aren't worth the other cores
+  unsynced: segment.Unsynced? = none,  // the last segment that it has sealed
+
+  // Sealing again is streamed from this cost up, since less isn't worth the other cores. It's
+  // public only so that src/live_documents.tests can stream a few documents.
+  pub streaming_cost: Size = sweep.parallel_cost,
 }
 
 // Each is an open file.
