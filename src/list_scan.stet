@@ -217,6 +217,8 @@ inline fn Intersection.add_row(edit self, part: [Size]) {
   edit starts = @starts[..]
   while seen < starts.size and starts[seen] <= last {
     invariant @seen <= seen and kept <= seen <= starts.size == @given.size
+
+    // The starts that are kept are written over those that have been seen.
     invariant starts[..kept] == confirmed(@given[..seen], added, @offset)
     invariant every i in seen..starts.size { starts[i] == @given[i] }
 

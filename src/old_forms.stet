@@ -47,7 +47,6 @@ pub fn mask(folder: IndexFolder, edit listed: Manifest, edit spills: List<Part>,
   }
 
   for at, found in all_found {
-    invariant listed.listings.size == count and spills.size == old spills.size
     invariant every i, was in before {
       adds_masks(was, listings_of(listed, spills)[i], if i < at { all_found[i] } else { [] })
     }

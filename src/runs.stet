@@ -127,7 +127,6 @@ fn Sorter.sort(edit self, bytes: [u8], stretches: [Stretch]) -> Counts {
   var lows: Counts = [0; half_count], highs: Counts = [0; half_count]
   for i, stretch in stretches {
     spec done = entries_of(bytes, stretches[..i]).size
-    proof next_stretch(bytes, stretches, i)
     count(bytes, stretch, edit lows, edit highs, proof_only(Step { all, done }))
   }
 
@@ -208,6 +207,8 @@ fn to_starts(edit counts: Counts, all: ProofOnly<List<Entry>>, half: ProofOnly<H
   var total: u32 = 0
   for key in 0..half_count {
     invariant total == count_below(all, half, key)
+
+    // Those before `key` are starts by now, and the rest are still counts.
     invariant every k in 0..half_count {
       counts[k] == if k < key { count_below(all, half, k) } else { bucket(all, half, k).size }
     }
@@ -336,6 +337,8 @@ simd fn Sublists.add_sublists(
   @gaps.grow_by(Int(size) + 3, 0)
   while first < items.size {
     invariant drafted.heads == @heads and drafted.starts == @starts and drafted.gaps == @gaps[..at]
+
+    // Every trigram below `reached` has its sublist, and `first` starts the next one.
     invariant is_draft(drafted, all, reached) and is_cut(own, first, reached)
 
     @starts.push(u32(at))

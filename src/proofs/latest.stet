@@ -223,8 +223,6 @@ proof fn stays_group(ids: [List<u8>], bits: IndexBits, before: [u64], keys: [u64
   require are_resorted(ids, bits, tie.depth, own_before, own)
 
   claim is_sorted_tie(ids, bits, keys, tie) and have_same_indexes(before, keys, bits, tie)
-
-  prove is_group(ids, bits, keys, tie)
 }
 
 // The keys from `low` up to `end` have the same bytes, and the next one's differ.

@@ -47,14 +47,6 @@ spec fn ended(bytes: [u8], end: Int) -> [Size] {
   before + [min(total(bytes, end), 1 << 56)]
 }
 
-proof fn total_grows(bytes: [u8], from: Int, to: Int) {
-  require from <= to
-  claim total(bytes, from) <= total(bytes, to)
-  decreases to - from
-
-  if from < to { total_grows(bytes, from, to - 1) }
-}
-
 spec fn bytewise(bytes: [u8], limit: Size) -> [Size]? {
   is_whole = bytes.size == 0 or (bytes[bytes.size - 1] < 0x80 and total(bytes, bytes.size) < limit)
   if is_whole { ended(bytes, bytes.size) } else { none }
@@ -78,7 +70,6 @@ proof fn rest_is_right(bytes: [u8], at: Int, limit: Size) {
     next_gap(bytes, at)
     size = leb128.end(bytes[at..], 0)
     if size > 0 {
-      total_grows(bytes, at + size, bytes.size)
       if total(bytes, at + size) < limit { rest_is_right(bytes, at + size, limit) }
     }
   }

@@ -40,8 +40,6 @@ proof fn next_stretch(bytes: [u8], stretches: [Stretch], i: Int) {
   spec end = before.size + stretches[i].end - stretches[i].start
   claim has_stretch(all, before.size, bytes, stretches[i])
   claim before == all[..before.size] and entries_of(bytes, stretches[..i + 1]) == all[..end]
-
-  prove all == entries_of(bytes, stretches[..i + 1]) + entries_of(bytes, stretches[i + 1..])
 }
 
 spec fn is_counted(entries: [Entry], half: Half, counts: Counts) -> Bool {

@@ -195,7 +195,7 @@ spec fn code_bytes(code: u32) -> [u8] {
 
 proof fn spells_gap(code: u32, gap: Int) {
   require 0 <= gap < window_size, code == code_for(gap)
-  claim code_bytes(code) == leb128.encoding(gap) by { cases Int(gap >= 0x80) + Int(gap >= 0x4000) }
+  claim code_bytes(code) == leb128.encoding(gap)
 }
 
 proof fn codes_spell(codes: [u32], offsets: [Size]) {
