@@ -109,8 +109,8 @@ either case. The patch is on the second, since its two lines don't fit after the
   `é`.
 - `--max-lines` never cuts a document, since `--after` would then skip the rest of its lines. So a
   page can be shorter than N with more to come, and **it's longer than N if its first document alone
-  is.** All of a document's matching lines are counted to see whether it fits, which adds up to 0.4 s
-  for one of 300 MB.
+  is.** All of a document's matching lines are counted to see whether it fits, which adds up to
+  0.4 s for one of 300 MB.
 
 **Waiting and size**
 - `apply` keeps its turn while it waits for input, so an edit that's sent during an import lands
@@ -239,10 +239,10 @@ proofs, and with `--list-claims` it lists the claims.
 
 **Pages** (src/result_page.stet)
 - Given each document's number of lines, a page that's sized by its lines accepts its first
-  document, and then each that fits until one doesn't, and none after that. So it's over N lines
-  only if it has just one document. A page never counts more documents than its limit. That a search
-  prints just what its page accepts, with the limits that were given and the true numbers of lines,
-  is only tested.
+  document, and then each that fits its limits until one doesn't, and none after that. So it's over
+  N lines only if it has just one document. A page never counts more documents than `--limit`. That
+  a search offers its page each match, with the limits that were given and the true numbers of
+  lines, and prints just those that it accepts, is only tested.
 
 **Edits and removals** (src/writer.stet, src/old_forms.stet, src/piles.stet, src/parts.stet,
 src/manifest.stet)
